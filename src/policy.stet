@@ -1,5 +1,7 @@
 // The kinds of account.
 
+import json
+
 // `level` is what server/members saves as a member's role, so a rank has to keep its number.
 pub table Rank | level: Int {
   employee     | 0
@@ -8,6 +10,8 @@ pub table Rank | level: Int {
   security     | 3
   admin        | 4
 }
+
+pub Rank is json.Json
 
 pub fn Rank.of_level(level: Int) -> Rank {
   claim result.level == level
