@@ -1,14 +1,22 @@
-// The routes by which administrators keep the catalog.
+// The catalog's routes. Administrators keep it, and anyone who's signed in may read it.
+import error
 import json { Json }
-import server/http { Request, Response, Staff }
+import server/http { Request, Response, SignedIn, Staff }
 import server/verbs { Verbs }
-import ./catalog { Action, Rating }
+import ./catalog { Action, Rating, RoleName, Unrated, risk_of }
+import ./paging { Listing, Paging }
 import ./state { database }
 
 pub fn add_routes(edit router: http.Router<Text>) {
-  // There's room here for the whole catalog in one body.
+  router.read("GET /actions", list_actions)
+  router.read("GET /roles", list_roles)
+  router.read("GET /roles/:name", show_role)
+  router.write("DELETE /roles/:name", retire_role)
+
+  // There's room here for every action in one body.
   router.with(http.Options { max_body: 5 << 20, cpu: 2s }, group => {
     group.write("POST /actions", rate_actions)
+    group.write("PUT /roles/:name", define_role)
   })
 }
 
@@ -18,6 +26,69 @@ data NewRatings is Json { actions: List<RatedAction> }
 fn rate_actions(caller: Staff<Text>, request: Request, new: NewRatings) -> Response {
   database.write(request, caller, (state, _) => {
     for rated in new.actions { state.catalog.rate(rated.action, rated.risk) }
+    http.empty(204)
+  })
+}
+
+fn list_actions(_: SignedIn<Text>, request: Request, paging: Paging) -> Listing<RatedAction> {
+  database.read(request, state => {
+    rows = state.catalog.ratings.all()
+    page = rows.page(paging.from, paging.limit, (action, risk) => RatedAction { action, risk })
+    Listing { items: page.items, next: page.next }
+  })
+}
+
+data RoleSummary is Json { name: Text, risk: Int, action_count: Int }
+
+fn list_roles(_: SignedIn<Text>, request: Request, paging: Paging) -> Listing<RoleSummary> {
+  database.read(request, state => {
+    page = state.catalog.current.all().page(paging.from, paging.limit, (name, version) => {
+      actions = state.catalog.actions_of(version)
+      RoleSummary {
+        name,
+        risk: risk_of(state.catalog.ratings, actions.value),
+        action_count: actions.size,
+      }
+    })
+
+    Listing { items: page.items, next: page.next }
+  })
+}
+
+data RoleDetail is Json { name: Text, risk: Int, actions: List<Text> }
+
+fn show_role(_: SignedIn<Text>, request: Request, name: Str) -> RoleDetail {
+  database.read(request, state => {
+    actions = error.found(state.catalog.role(name)).actions
+    RoleDetail {
+      name,
+      risk: risk_of(state.catalog.ratings, actions.value),
+      actions: actions.keys().sorted(),
+    }
+  })
+}
+
+type RoleActions = List<Action> where not it.is_empty(), "can't be empty"
+data NewRole is Json { actions: RoleActions }
+
+fn define_role(caller: Staff<Text>, request: Request, name: RoleName, new: NewRole) -> Response {
+  database.write(request, caller, (state, tx) => {
+    state.catalog.define(name, Set.of(new.actions), tx.new_id()) catch Unrated(unrated) {
+      at = new.actions.find(unrated.action) else panic("the action came from this list")
+      fail error.with_field(
+        error.bad_request("has no risk rating", code: "unrated"),
+        "actions[{at}]",
+      )
+    }
+
+    http.empty(204)
+  })
+}
+
+fn retire_role(caller: Staff<Text>, request: Request, name: Str) -> Response {
+  database.write(request, caller, (state, _) => {
+    _ = error.found(state.catalog.role(name))
+    state.catalog.retire(name)
     http.empty(204)
   })
 }

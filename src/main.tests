@@ -1,6 +1,6 @@
 // These tests run the real server on a simulated network, disk and clock.
 import json
-import server/scenarios { TestClient, anonymous, as_user }
+import server/scenarios { Reply, TestClient, anonymous, as_user }
 
 with scenarios
 
@@ -21,6 +21,49 @@ fn hire(root: TestClient, name: Str, rank: Str = "employee") -> TestClient {
 
 fn rating(action: Str, risk: Int) -> Text {
   `{"actions":[{"action":"` + action + `","risk":` + "{risk}}]}"
+}
+
+const ratings: List<(Text, Int)> = [
+  ("logs:read", 2),
+  ("logs:export", 8),
+  ("app:status", 1),
+  ("app:restart", 15),
+  ("app:deploy", 60),
+  ("db:read", 19),
+  ("db:write", 70),
+  ("db:drop", 500),
+  ("vault:open", 900),  // No role allows this.
+]
+
+const roles: List<(Text, Text)> = [
+  ("log-reader", "logs:read"),
+  ("log-admin", "logs:read logs:export"),
+  ("operator", "app:status app:restart"),
+  ("deployer", "app:status app:restart app:deploy"),
+  ("db-reader", "db:read"),
+  ("db-writer", "db:read db:write"),
+  (
+    "everything",
+    "logs:read logs:export app:status app:restart app:deploy db:read db:write db:drop",
+  ),
+]
+
+// Turns words into a JSON list.
+fn list_of(words: Str) -> Text { json.encode(words.words().map(word => "{word}")) }
+
+fn define(root: TestClient, role: Str, actions: Str) -> Reply {
+  root.put("/roles/{role}", `{"actions":` + list_of(actions) + "}")
+}
+
+// Fills the catalog, and returns the administrator.
+fn set_up_catalog() -> TestClient {
+  root = log_in("root")
+  for (action, risk) in ratings {
+    expect root.post("/actions", rating(action, risk)).status() == 204
+  }
+
+  for (role, actions) in roles { expect define(root, role, actions).status() == 204 }
+  root
 }
 
 test "an administrator rates actions, and bad names and ratings are refused" {
@@ -78,5 +121,28 @@ test "a password is changed by its owner, or reset by an administrator" {
 
     expect root.put("/people/ann/password", `{"password":"ann password"}`).status() == 204
     expect log_in("ann").post("/logout", "").status() == 204
+  })
+}
+
+test "an administrator keeps the roles, and an employee reads them" {
+  with_server(() => {
+    root = set_up_catalog()
+    ann = hire(root, "ann")
+    expect define(ann, "mine", "db:drop").status() == 403
+    expect ann.delete("/roles/operator").status() == 403
+    expect ann.post("/actions", rating("db:drop", 1)).status() == 403
+    expect ann.get("/actions").int_at("items.size") == 9
+
+    expect define(root, "typo", "db:read db:raed").text_at("field") == "actions[1]"
+    expect define(root, "empty", "").status() == 400
+    expect define(root, "operator", "logs:read app:restart logs:read").status() == 204
+    expect ann.get("/roles/operator").body
+      == `{"name":"operator","risk":17,"actions":["app:restart","logs:read"]}`
+
+    expect root.delete("/roles/operator").status() == 204
+    expect ann.get("/roles/operator").status() == 404
+    next = ann.get("/roles?limit=5").text_at("next")
+    expect ann.get("/roles?from={next}").body
+      == `{"items":[{"name":"log-reader","risk":2,"action_count":1}]}`
   })
 }

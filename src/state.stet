@@ -21,8 +21,14 @@ pub State is saved_state.Stored {
 fn guard_catalog(before: Catalog, after: Catalog, edit tx: Tx) {
   is_admin = Rank.of_level(tx.role) is :admin
   only_admins = after.ratings.all_changes(before.ratings, (_, _, _) => is_admin)
+    and after.current.all_changes(before.current, (_, _, _) => is_admin)
   tx.guard_rule("only an administrator changes the catalog", only_admins)
 
+  versions_stay = after.versions.all_old_rows(before.versions, _ => false)
+  tx.guard_rule("a role's version never changes", versions_stay)
+
   has_room = after.ratings.size() <= catalog.max_actions
+    and after.current.size() <= catalog.max_roles
+    and after.entries <= catalog.max_entries
   tx.guard_rule("the catalog has a size limit", has_room, message: "The catalog is full.")
 }
