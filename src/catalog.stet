@@ -73,6 +73,23 @@ pub fn Catalog.roles(self) -> List<Role> {
     .map(((name, version)) => Role { name, actions: @actions_of(version), version })
 }
 
+pub spec fn allows(roles: [Role], action: Text) -> Bool {
+  any role in roles { role.actions.has(action) }
+}
+
+pub fn actions_allowed_by(roles: [Role]) -> Set<Text> {
+  claim every action: Text { result.has(action) == allows(roles, action) }
+
+  var actions = Set<Text>()
+  for done, role in roles {
+    invariant every action: Text { actions.has(action) == allows(roles[..done], action) }
+
+    actions.add_all(role.actions.value)
+  }
+
+  actions
+}
+
 pub fn rating_of(ratings: Ratings, action: Str) -> Rating {
   ratings.get(action) else panic("a role only has actions that are rated")
 }

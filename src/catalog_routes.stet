@@ -74,7 +74,7 @@ data NewRole is Json { actions: RoleActions }
 fn define_role(caller: Staff<Text>, request: Request, name: RoleName, new: NewRole) -> Response {
   database.write(request, caller, (state, tx) => {
     state.catalog.define(name, Set.of(new.actions), tx.new_id()) catch Unrated(unrated) {
-      at = new.actions.find(unrated.action) else panic("the action came from this list")
+      at = new.actions.find(Action(unrated.action)) else panic("the action came from this list")
       fail error.with_field(
         error.bad_request("has no risk rating", code: "unrated"),
         "actions[{at}]",

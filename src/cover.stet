@@ -1,13 +1,9 @@
 // What makes a set of roles fit to offer. A search proposes the roles, and this module has the last
 // word, so no mistake in the search can leave an action out or a spare role in.
-import ./catalog { Role }
+import ./catalog { Role, allows }
 
 // `uncovered` has the wanted actions that no role allows.
 pub data Cover { roles: List<Role>, uncovered: List<Text> }
-
-pub spec fn allows(roles: [Role], action: Text) -> Bool {
-  any role in roles { role.actions.has(action) }
-}
 
 // Whether some wanted action would be lost without the role at this position.
 pub spec fn is_needed(roles: [Role], at: Int, wanted: [Text]) -> Bool {

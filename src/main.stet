@@ -11,12 +11,14 @@ import server/members
 import server/saved_state
 import ./accounts
 import ./catalog_routes
+import ./offer_routes
 import ./policy { Rank }
 import ./state { database }
 
 fn add_routes(edit router: http.Router<Text>) {
   accounts.add_routes(edit router)
   catalog_routes.add_routes(edit router)
+  offer_routes.add_routes(edit router)
   router.health("/healthz", () => true)
 }
 

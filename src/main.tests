@@ -146,3 +146,24 @@ test "an administrator keeps the roles, and an employee reads them" {
       == `{"items":[{"name":"log-reader","risk":2,"action_count":1}]}`
   })
 }
+
+fn offers(client: TestClient, refused: Str) -> Reply {
+  client.post("/offers", `{"refused":` + list_of(refused) + "}")
+}
+
+test "an offer has narrow roles, and names the actions that no role allows" {
+  with_server(() => {
+    ann = hire(set_up_catalog(), "ann")
+    reply = offers(ann, "app:restart vault:open logs:read Logs:Read app:restart")
+    expect reply.json_at("basic.roles")
+      == `[{"name":"log-reader","risk":2,"covers":["logs:read"]},`
+        + `{"name":"operator","risk":16,"covers":["app:restart"]}]`
+
+    expect reply.json_at("basic.uncovered") == list_of("vault:open Logs:Read")
+    expect reply.int_at("basic.risk") == 18 and reply.int_at("basic.excess") == 1
+
+    expect offers(ann, "logs:read db:drop").int_at("basic.roles.size") == 1
+    expect offers(ann, "vault:open").int_at("basic.roles.size") == 0
+    expect offers(ann, "").status() == 400
+  })
+}

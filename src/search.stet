@@ -112,6 +112,7 @@ fn Search.try_single_roles(edit self) {
 }
 
 // Tries the ways to finish the chosen roles. Returns whether it left out none that could be better.
+// allow(may-not-terminate): each level covers another wanted action.
 fn Search.explore(edit self, excess: Int, detours: Int) -> Bool {
   (action, least_cost) = match @hardest_action() {
     :all_covered => {

@@ -1,0 +1,19 @@
+// Turns wanted actions into an offer of roles from the catalog.
+import ./catalog { Catalog, allows }
+import ./cover { Cover, is_needed }
+import ./search { Finder }
+
+const effort = 20_000_000  // Some tens of milliseconds.
+
+pub fn cover_for(catalog: Catalog, wanted: [Text]) -> Cover {
+  claim every action in wanted { allows(result.roles, action) != result.uncovered.has(action) }
+  claim every action in result.uncovered {
+    wanted.has(action) and not allows(catalog.roles(), action)
+  }
+
+  claim every at in 0..result.roles.size { is_needed(result.roles, at, wanted) }
+
+  all_roles = catalog.roles()
+  useful = all_roles.filter(role => wanted.any(action => role.actions.has(action)))
+  cover.settle(all_roles, wanted, Finder(useful, catalog.ratings).propose(wanted, effort))
+}
