@@ -96,5 +96,11 @@ pub fn rating_of(ratings: Ratings, action: Str) -> Rating {
 
 // The risk of being allowed all of these actions.
 pub fn risk_of(ratings: Ratings, actions: Set<Text>) -> Int {
+  claim result == total_rating(ratings, actions.keys())
+
   actions.keys().sum(action => rating_of(ratings, action))
+}
+
+pub spec fn total_rating(ratings: Ratings, actions: [Text]) -> Int {
+  actions.sum(action => ratings.row(action) else 0)
 }

@@ -1,6 +1,6 @@
-// The kinds of account.
-
+// Who has to approve how much risk, and for how long it's then granted.
 import json
+import ./catalog { Ratings, Role, actions_allowed_by, allows, risk_of, total_rating }
 
 // `level` is what server/members saves as a member's role, so a rank has to keep its number.
 pub table Rank | level: Int {
@@ -17,4 +17,75 @@ pub fn Rank.of_level(level: Int) -> Rank {
   claim result.level == level
 
   Rank.all.first_where(rank => rank.level == level) else panic("every saved level is a rank's")
+}
+
+// The approval that a request needs. A role drops away once it has gone unused for `idle_limit`.
+pub table Tier | duration: Duration | idle_limit: Duration {
+  automatic    | 8h                 | 2h
+  manager      | 4h                 | 1h
+  security     | 1h                 | 20m
+}
+
+pub Tier is json.Json
+
+pub fn tier_for(risk: Int) -> Tier {
+  if risk <= 20 { :automatic } else if risk <= 100 { :manager } else { :security }
+}
+
+pub table may_approve(rank: Rank, tier: Tier) -> Bool {
+  :security or :admin | _                      => true
+  :manager            | :automatic or :manager => true
+  _                   | _                      => false
+}
+
+pub data Assessment { risk: Int, tier: Tier }
+
+// Weighs these roles together. An action counts once, however many of them allow it.
+pub fn assess(ratings: Ratings, roles: [Role]) -> Assessment {
+  claim is_enough(result.tier, ratings, roles)
+  claim result.tier == tier_for(result.risk)
+
+  allowed = actions_allowed_by(roles)
+  risk = risk_of(ratings, allowed)
+  prove every job: [Text] {
+    if is_possible_job(job, roles) { total_rating(ratings, job) <= risk }
+  } by {
+    part_is_no_riskier(ratings, job, allowed.keys())
+  }
+
+  Assessment { risk, tier: tier_for(risk) }
+}
+
+// Whether this approval would do for any job that the roles allow between them, however its actions
+// are shared out. The limits are written again here, so that a slip in `tier_for` can't hide.
+pub spec fn is_enough(tier: Tier, ratings: Ratings, roles: [Role]) -> Bool {
+  every job: [Text] {
+    if is_possible_job(job, roles) {
+      match tier {
+        :automatic => total_rating(ratings, job) <= 20
+        :manager => total_rating(ratings, job) <= 100
+        :security => true
+      }
+    }
+  }
+}
+
+spec fn is_possible_job(job: [Text], roles: [Role]) -> Bool {
+  job.all_distinct(action => action) and every action in job { allows(roles, action) }
+}
+
+proof fn part_is_no_riskier(ratings: Ratings, part: [Text], whole: [Text]) {
+  require part.all_distinct(action => action), every action in part { whole.has(action) }
+  claim total_rating(ratings, part) <= total_rating(ratings, whole)
+
+  if part.last() is some(last) and whole.find(last) is some(at) {
+    part_is_no_riskier(ratings, part[..part.size - 1], whole.without(at))
+  }
+}
+
+// Whoever may approve a risk may approve a smaller one, and only security staff approve over 100.
+pub proof fn approvers_are_in_order(rank: Rank, lower: Int, higher: Int) {
+  require lower <= higher, may_approve(rank, tier_for(higher))
+  claim may_approve(rank, tier_for(lower))
+  claim rank is :security | :admin or (rank is :manager and higher <= 100)
 }
