@@ -1,0 +1,118 @@
+// One request for temporary roles, from when it's made until it ends.
+import json { Json }
+import ./policy { Tier }
+
+const approval_wait = 24h  // A request lapses if nobody has decided it by then.
+
+// An elevation still counts toward later requests for this long after it ends.
+const cooling_off = 24h
+
+pub type Ending = denied | withdrawn | lapsed | released | revoked | expired | unused
+pub Ending is Json
+
+// `by` is who ended it, if a person did.
+pub data End { at: Moment, why: Ending, by: Text? = none }
+
+// One role of an elevation, with the risk that it had when it was asked for.
+pub data Lease {
+  role: Text,
+  version: Text,
+  risk: Int,
+  last_used_at: Moment? = none,
+  dropped: End? = none,
+}
+
+// `by` is none if no person had to approve. The times are saved, so a new policy can't extend them.
+pub data Approval {
+  by: Text?,
+  tier: Tier,
+  combined_risk: Int,
+  at: Moment,
+  ends_at: Moment,
+  idle_limit: Duration,
+}
+
+pub fn Approval.new(take by: Text?, tier: Tier, combined_risk: Int, now: Moment) -> Approval {
+  Approval {
+    by,
+    tier,
+    combined_risk,
+    at: now,
+    ends_at: now + tier.duration,
+    idle_limit: tier.idle_limit,
+  }
+}
+
+// `extra` is what was asked for up front, though it hadn't been refused yet.
+pub data Elevation {
+  employee: Text,
+  reason: Text,
+  refused: List<Text>,
+  extra: List<Text>,
+  uncovered: List<Text>,
+  leases: List<Lease>,
+  requested_at: Moment,
+  approval: Approval? = none,
+  ended: End? = none,
+}
+
+pub type Status = pending | active | ended
+pub Status is Json
+
+pub fn Elevation.status(self) -> Status {
+  if @ended is not none { :ended } else if @approval is none { :pending } else { :active }
+}
+
+// When the role drops away, unless it's used before then.
+pub fn Lease.deadline(self, approval: Approval) -> Moment {
+  min(approval.ends_at, (@last_used_at else approval.at) + approval.idle_limit)
+}
+
+// When the elevation next changes by itself.
+pub fn Elevation.due(self) -> Moment? {
+  if @ended is not none { return none }
+  approval = @approval else return @requested_at + approval_wait
+  @leases.filter(lease => lease.dropped is none).map(lease => lease.deadline(approval)).min()
+}
+
+// Until when its roles are added to the employee's other requests. It's none if they were never
+// granted and no longer can be.
+pub fn Elevation.counts_until(self) -> Moment? {
+  match (@approval, @ended) {
+    (none, none) => @requested_at + approval_wait
+    (none, some(_)) => none
+    (some(approval), none) => approval.ends_at + cooling_off
+    (some(_), some(end)) => end.at + cooling_off
+  }
+}
+
+// Applies whatever has come due, at the time that it was due.
+pub fn Elevation.catch_up(edit self, now: Moment) {
+  due = @due() else return
+  if now < due { return }
+  approval = @approval else return @end(End { at: due, why: :lapsed })
+  for edit lease in @leases {
+    at = lease.deadline(approval)
+    if lease.dropped is none and at <= now {
+      lease.dropped = End { at, why: if at == approval.ends_at { :expired } else { :unused } }
+    }
+  }
+
+  @end_if_no_role_is_left()
+}
+
+fn Elevation.end_if_no_role_is_left(edit self) {
+  if @leases.all(lease => lease.dropped is not none) {
+    @ended = @leases.filter_map(lease => lease.dropped).max_by(end => end.at)
+  }
+}
+
+pub fn Elevation.end(edit self, end: End) {
+  require @ended is none
+
+  for edit lease in @leases {
+    if lease.dropped is none { lease.dropped = end }
+  }
+
+  @ended = end
+}

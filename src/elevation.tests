@@ -1,0 +1,47 @@
+const start = Moment.epoch()
+
+fn pending(role_names: [Str]) -> Elevation {
+  Elevation {
+    employee: "ann",
+    reason: "a test",
+    refused: ["a"],
+    extra: [],
+    uncovered: [],
+    leases: role_names.map(role => Lease { role, version: role, risk: 1 }),
+    requested_at: start,
+  }
+}
+
+// It lasts for 4 hours, and a role may go unused for 1.
+fn granted(role_names: [Str]) -> Elevation {
+  Elevation { ..pending(role_names), approval: Approval("mia", :manager, 50, start) }
+}
+
+test "a request that nobody decides lapses after a day, and then no longer counts" {
+  var waiting = pending(["r"])
+  waiting.catch_up(start + 24h - 1ms)
+  expect waiting.status() == :pending and waiting.counts_until() == start + 24h
+
+  waiting.catch_up(start + 24h)
+  expect waiting.ended == End { at: start + 24h, why: :lapsed }
+  expect waiting.counts_until() is none and waiting.due() is none
+}
+
+test "an unused role drops away early, and a used one at the end" {
+  var held = granted(["idle", "busy"])
+  held.leases[1].last_used_at = start + 210m
+  held.catch_up(start + 1h)
+  expect held.leases.map(lease => lease.dropped) == [End { at: start + 1h, why: :unused }, none]
+  expect held.status() == :active and held.due() == start + 4h
+
+  held.catch_up(start + 100h)
+  expect held.ended == End { at: start + 4h, why: :expired }
+  expect held.counts_until() == start + 28h
+}
+
+test "an elevation ends with its last role, however late that's noticed" {
+  var held = granted(["first", "last"])
+  held.leases[1].last_used_at = start + 30m
+  held.catch_up(start + each(90m, 1_000h))
+  expect held.ended == End { at: start + 90m, why: :unused }
+}
