@@ -66,6 +66,8 @@ pub fn Catalog.role(self, name: Str) -> Role? {
   Role { name, actions: @actions_of(version), version }
 }
 
+pub fn Catalog.is_current(self, role: Role) -> Bool { @current.get(role.name) == role.version }
+
 // Returns today's roles, in the order of their names.
 pub fn Catalog.roles(self) -> List<Role> {
   @current.all()

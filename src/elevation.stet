@@ -101,6 +101,11 @@ pub fn Elevation.catch_up(edit self, now: Moment) {
   @end_if_no_role_is_left()
 }
 
+pub fn Elevation.as_of(take self, now: Moment) -> Elevation {
+  @catch_up(now)
+  self
+}
+
 fn Elevation.end_if_no_role_is_left(edit self) {
   if @leases.all(lease => lease.dropped is not none) {
     @ended = @leases.filter_map(lease => lease.dropped).max_by(end => end.at)

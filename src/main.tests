@@ -1,6 +1,7 @@
 // These tests run the real server on a simulated network, disk and clock.
 import json
-import server/scenarios { Reply, TestClient, anonymous, as_user }
+import tasks
+import server/scenarios { Reply, TestClient, anonymous, as_user, wait }
 
 with scenarios
 
@@ -165,5 +166,81 @@ test "an offer has narrow roles, and names the actions that no role allows" {
     expect offers(ann, "logs:read db:drop").int_at("basic.roles.size") == 1
     expect offers(ann, "vault:open").int_at("basic.roles.size") == 0
     expect offers(ann, "").status() == 400
+  })
+}
+
+fn ask(client: TestClient, refused: Str, extra: Str = "") -> Reply {
+  lists = `{"refused":` + list_of(refused) + `,"extra":` + list_of(extra)
+  client.post("/elevations", lists + `,"reason":"an outage"}`)
+}
+
+fn path_of(reply: Reply) -> Text { "/elevations/{reply.text_at("id")}" }
+
+test "the risk decides the approver and the duration" {
+  with_server(() => {
+    ann = hire(set_up_catalog(), "ann")
+    expect offers(ann, "db:read").json_at("basic.needs")
+      == `{"combined_risk":19,"approver":"automatic","minutes":480}`
+    expect offers(ann, "db:write").json_at("basic.needs")
+      == `{"combined_risk":89,"approver":"manager","minutes":240}`
+    expect offers(ann, "db:drop").json_at("basic.needs")
+      == `{"combined_risk":675,"approver":"security","minutes":60}`
+
+    small = ask(ann, "logs:read vault:open")
+    expect small.status() == 201 and small.text_at("status") == "active"
+    expect small.json_at("uncovered") == list_of("vault:open")
+    expect ask(ann, "logs:read", extra: "db:write").text_at("needs.approver") == "manager"
+    expect ask(ann, "vault:open").text_at("error") == "no_role"
+    expect ann.get("/elevations").text_at("items.1.id") == small.text_at("id")
+  })
+}
+
+test "a piece of a request counts while it waits, while it's held and for a day after" {
+  with_server(() => {
+    root = set_up_catalog()
+    (ann, bo) = (hire(root, "ann"), hire(root, "bo"))
+    expect ask(ann, "db:read").text_at("status") == "active"
+    expect ask(ann, "db:read").text_at("status") == "active"  // It adds nothing.
+    expect ask(bo, "db:write").text_at("needs.approver") == "manager"
+    expect ask(bo, "app:restart").text_at("needs.approver") == "security"
+
+    // Ann's role drops away after two hours, and Bo's requests lapse after a day.
+    wait(26h - 1m)
+    expect offers(ann, "app:restart").int_at("basic.needs.combined_risk") == 35
+    expect offers(bo, "app:restart").int_at("basic.needs.combined_risk") == 16
+    wait(2m)
+    expect ask(ann, "app:restart").text_at("status") == "active"
+  })
+}
+
+test "of pieces that are sent at the same time, only one is granted automatically" {
+  with_server(() => {
+    ann = hire(set_up_catalog(), "ann")
+    pieces = ["db:read", "app:restart", "logs:export"]
+    replies = simulate(only: [], () => tasks.map_index(3, i => ask(ann, pieces[i])))
+    expect replies.map(reply => reply.text_at("status")).sorted()
+      == ["active", "pending", "pending"]
+  })
+}
+
+test "an elevation is seen only by its employee and by approvers" {
+  with_server(() => {
+    root = set_up_catalog()
+    (ann, bo, gate) = (hire(root, "ann"), hire(root, "bo"), hire(root, "gate", "gateway"))
+    path = path_of(ask(ann, "db:write"))
+    expect ann.get(path).status() == 200 and hire(root, "mia", "manager").get(path).status() == 200
+    expect bo.get(path).status() == 404 and gate.get(path).status() == 404
+    expect bo.get("/elevations").int_at("items.size") == 0
+    expect ask(gate, "logs:read").status() == 403
+  })
+}
+
+test "an employee may make 100 requests in a day" {
+  with_server(() => {
+    ann = hire(set_up_catalog(), "ann")
+    for _ in 0..100 { expect ask(ann, "logs:read").status() == 201 }
+    expect ask(ann, "logs:read").status() == 429
+    wait(24h)
+    expect ask(ann, "logs:read").status() == 201
   })
 }

@@ -1,19 +1,66 @@
 // The stored data, and the rules that every change to it has to pass.
 import server/saved_state { Tx }
 import server/store
-import ./catalog { Catalog }
-import ./policy { Rank }
+import ./catalog { Catalog, Role }
+import ./elevation { Elevation }
+import ./policy { Assessment, Rank }
 
-pub type State { pub catalog: Catalog = Catalog() }
+pub data ElevationIndexes {
+  requested: store.Index<(Text, Moment)>,     // By employee.
+  counts_until: store.Index<(Text, Moment)>,  // By employee.
+  due: store.Due,
+}
+
+pub ElevationIndexes is store.Indexes<Text, Elevation> {
+  fn add_keys(edit self, _id: Text, row: Elevation) {
+    @requested.add((row.employee, row.requested_at))
+    if row.counts_until() is some(until) { @counts_until.add((row.employee, until)) }
+    @due.add(row.due())
+  }
+}
+
+pub type Elevations = store.Table<Text, Elevation, store.InMemory, ElevationIndexes>
+
+pub type State { pub catalog: Catalog = Catalog(), pub elevations: Elevations = store.Table() }
 pub State is store.Tables
 
 pub const database = saved_state.Database<State>.new()
+
+pub fn State.requests_since(self, employee: Str, since: Moment) -> Size {
+  @elevations.all_by(it => it.requested).under(employee).after((employee, since)).count()
+}
+
+// The employee's elevations that are waiting, are held, or ended only lately.
+fn State.counted(self, employee: Str, now: Moment) -> List<Elevation> {
+  @elevations.all_by(it => it.counts_until).under(employee).after((employee, now)).values()
+}
+
+pub fn State.roles_of(self, row: Elevation) -> List<Role> {
+  row.leases.map(lease => Role {
+    name: lease.role,
+    version: lease.version,
+    actions: @catalog.actions_of(lease.version),
+  })
+}
+
+// Returns the approval that the employee needs for `new_roles`, on top of all that counts for them.
+pub fn State.assess(self, employee: Str, new_roles: [Role], now: Moment) -> Assessment {
+  counted = @counted(employee, now).flat_map(row => @roles_of(row))
+  policy.assess(@catalog.ratings, counted + new_roles)
+}
+
+// A request that had to wait is always decided by a person, even if its risk has since fallen.
+pub fn State.assess_pending(self, row: Elevation, now: Moment) -> Assessment {
+  needed = @assess(row.employee, @roles_of(row), now)
+  Assessment { ..needed, tier: if needed.tier is :automatic { :manager } else { needed.tier } }
+}
 
 pub State is saved_state.Stored {
   keeps_members = true
 
   fn rules(before: State, after: State, edit tx: Tx) {
-    State { catalog: _ } = after  // A new table won't compile until it's listed here.
+    // A new table won't compile until it's listed here.
+    State { catalog: _, elevations: _ } = after
     guard_catalog(before.catalog, after.catalog, edit tx)
   }
 }

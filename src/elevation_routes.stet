@@ -1,0 +1,71 @@
+// The routes by which elevations are asked for and looked at.
+import json { Json }
+import server/http { Created, Reply, Request, Response, SignedIn }
+import server/jobs
+import server/saved_state
+import server/verbs { Verbs }
+import ./access
+import ./catalog { Action }
+import ./desk { Wish }
+import ./offer
+import ./offer_routes { Refused }
+import ./paging { Listing, Paging }
+import ./state { database }
+import ./views { ElevationView }
+
+pub fn add_routes(edit router: http.Router<Text>) {
+  router.write("POST /elevations", submit)
+  router.read("GET /elevations", list_own)
+  router.read("GET /elevations/:id", show)
+  router.background(() => {
+    jobs.when_due(
+      database,
+      state => state.elevations.times(it => it.due),
+      (state, tx, id) => { desk.catch_up(edit state, id, tx.now) },
+    )
+  })
+}
+
+type Reason = Text
+  where not it.is_blank() and it.size <= 1_000, "must be 1 to 1,000 bytes, and not blank"
+
+type Extra = List<Action> where it.size <= 100, "must have at most 100 actions"
+data NewElevation is Json { refused: Refused, extra: Extra = [], reason: Reason }
+
+fn submit(caller: SignedIn<Text>, request: Request, new: NewElevation) -> Response {
+  access.viewer_for(caller).permit(:ask)
+  refused = Set<Text>.of(new.refused).keys()
+  extra = Set<Text>.of(new.extra).keys().filter(action => not refused.has(action))
+
+  // The search comes before the change, so that other writers don't wait for it.
+  found = database.read(request, state => offer.cover_for(state.catalog, refused + extra))
+  database.write(request, caller, (state, tx) => {
+    id = tx.new_id()
+    desk.submit(
+      edit state,
+      id,
+      Wish { employee: tx.user_id, reason: new.reason, refused, extra },
+      found,
+      tx.now,
+    )
+    Created(views.show(state, tx.members, id, tx.now)).respond()
+  })
+}
+
+fn show(caller: SignedIn<Text>, request: Request, id: Str) -> ElevationView {
+  // The people are read after the State, so they include everyone that it names.
+  (saved, people, now) = (database.state(), database.members(), Clock.now())
+  saved_state.read(request, saved, state => {
+    _ = access.viewer_for(caller).find(state, id, now)
+    views.show(state, people.value, id, now)
+  })
+}
+
+fn list_own(caller: SignedIn<Text>, request: Request, paging: Paging) -> Listing<ElevationView> {
+  (saved, people, now) = (database.state(), database.members(), Clock.now())
+  saved_state.read(request, saved, state => {
+    rows = state.elevations.all_by(it => it.requested).under(caller.id).reversed()
+    page = rows.page(paging.from, paging.limit, (id, _) => views.show(state, people.value, id, now))
+    Listing { items: page.items, next: page.next }
+  })
+}

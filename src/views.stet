@@ -1,0 +1,87 @@
+// How an elevation is shown to clients.
+import json { Json }
+import server/members { Members }
+import ./elevation { Elevation, End, Ending, Lease, Status }
+import ./policy { Assessment, Tier }
+import ./state { State }
+
+// `combined_risk` counts the employee's other requests too.
+pub data Terms { combined_risk: Int, approver: Tier, minutes: Int }
+pub Terms is Json
+
+pub fn terms(needed: Assessment) -> Terms {
+  Terms {
+    combined_risk: needed.risk,
+    approver: needed.tier,
+    minutes: minutes(needed.tier.duration),
+  }
+}
+
+fn minutes(duration: Duration) -> Int { duration.seconds() / 60 }
+
+data EndView { at: Moment, why: Ending, by: Text? }
+data LeaseView { name: Text, risk: Int, last_used_at: Moment?, until: Moment?, dropped: EndView? }
+data ApprovalView { approver: Tier, by: Text?, combined_risk: Int, at: Moment, ends_at: Moment }
+
+pub data ElevationView {
+  id: Text,
+  employee: Text,
+  status: Status,
+  reason: Text,
+  refused: List<Text>,
+  extra: List<Text>,
+  uncovered: List<Text>,
+  roles: List<LeaseView>,
+  requested_at: Moment,
+  needs: Terms?,
+  approval: ApprovalView?,
+  ended: EndView?,
+}
+
+pub ElevationView is Json
+
+pub fn show(state: State, people: Members, id: Str, now: Moment) -> ElevationView {
+  shown = (state.elevations.get(id) else panic("the caller has found it")).as_of(now)
+  ElevationView {
+    id,
+    employee: name_of(people, shown.employee),
+    status: shown.status(),
+    reason: shown.reason,
+    refused: shown.refused,
+    extra: shown.extra,
+    uncovered: shown.uncovered,
+    roles: shown.leases.map(lease => show_lease(people, shown, lease)),
+    requested_at: shown.requested_at,
+    needs: if shown.status() is :pending { terms(state.assess_pending(shown, now)) } else { none },
+    approval: shown.approval.map(approval => ApprovalView {
+      approver: approval.tier,
+      by: approval.by.map(by => name_of(people, by)),
+      combined_risk: approval.combined_risk,
+      at: approval.at,
+      ends_at: approval.ends_at,
+    }),
+    ended: shown.ended.map(end => show_end(people, end)),
+  }
+}
+
+fn show_lease(people: Members, shown: Elevation, lease: Lease) -> LeaseView {
+  LeaseView {
+    name: lease.role,
+    risk: lease.risk,
+    last_used_at: lease.last_used_at,
+    until: if lease.dropped is none {
+      shown.approval.map(approval => lease.deadline(approval))
+    } else {
+      none
+    },
+    dropped: lease.dropped.map(end => show_end(people, end)),
+  }
+}
+
+fn show_end(people: Members, end: End) -> EndView {
+  EndView { at: end.at, why: end.why, by: end.by.map(by => name_of(people, by)) }
+}
+
+fn name_of(people: Members, id: Str) -> Text {
+  (people.get(id) else panic("accounts are never removed")).name
+}
