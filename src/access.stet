@@ -1,6 +1,7 @@
 // Who may see and do what with elevations.
 import error
 import server/http { SignedIn }
+import server/saved_state { Tx }
 import ./elevation { Elevation }
 import ./policy { Rank }
 import ./state { State }
@@ -10,6 +11,8 @@ pub data Viewer { id: Text, rank: Rank }
 pub fn viewer_for(caller: SignedIn<Text>) -> Viewer {
   Viewer { id: caller.id, rank: Rank.of_level(caller.role) }
 }
+
+pub fn writer_for(tx: Tx) -> Viewer { Viewer { id: tx.user_id, rank: Rank.of_level(tx.role) } }
 
 pub type Task = ask | review
 

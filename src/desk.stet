@@ -1,8 +1,9 @@
 // What the help desk does with elevations. Each of these is one change to the State.
 import error
+import ./access { Viewer }
 import ./catalog { Role, risk_of }
 import ./cover { Cover }
-import ./elevation { Approval, Elevation, Lease }
+import ./elevation { Approval, Elevation, End, Ending, Lease }
 import ./policy
 import ./state { State }
 
@@ -47,6 +48,52 @@ fn lease_for(state: State, role: Role) -> Lease {
     version: role.version,
     risk: risk_of(state.catalog.ratings, role.actions.value),
   }
+}
+
+// The risk is weighed again now, since other requests or new ratings may have changed it.
+pub fn approve(edit state: State, viewer: Viewer, id: Str, now: Moment) {
+  viewer.permit(:review)
+  row = viewer.find(state, id, now)
+  if row.employee == viewer.id {
+    fail error.forbidden("someone else has to approve your request", code: "own_request")
+  }
+
+  if row.status() is not :pending { fail not_pending() }
+  needed = state.assess_pending(row, now)
+  if not policy.may_approve(viewer.rank, needed.tier) {
+    fail error.forbidden("this much risk needs security's approval", code: "needs_security")
+  }
+
+  state.elevations.put(id, Elevation {
+    ..row,
+    approval: Approval(viewer.id, needed.tier, needed.risk, now),
+  })
+}
+
+// Any approver may deny or revoke, whatever the risk, since that grants nothing.
+pub fn deny(edit state: State, viewer: Viewer, id: Str, now: Moment) {
+  viewer.permit(:review)
+  if viewer.find(state, id, now).status() is not :pending { fail not_pending() }
+  end(edit state, viewer, id, now)
+}
+
+pub fn end(edit state: State, viewer: Viewer, id: Str, now: Moment) {
+  var row = viewer.find(state, id, now)
+  if row.ended is not none { fail error.conflict("it has already ended", code: "ended") }
+  why = ending(is_own: row.employee == viewer.id, is_granted: row.approval is not none)
+  row.end(End { at: now, why, by: viewer.id })
+  state.elevations.put(id, row)
+}
+
+table ending(is_own: Bool, is_granted: Bool) -> Ending {
+  true  | true  => :released
+  true  | false => :withdrawn
+  false | true  => :revoked
+  false | false => :denied
+}
+
+fn not_pending() -> error.Error {
+  error.conflict("it isn't waiting for a decision", code: "not_pending")
 }
 
 // The step that's run when an elevation comes due. Saving what has ended keeps it ended, even if

@@ -1,4 +1,4 @@
-// The routes by which elevations are asked for and looked at.
+// The routes by which elevations are asked for, looked at and decided.
 import json { Json }
 import server/http { Created, Reply, Request, Response, SignedIn }
 import server/jobs
@@ -7,6 +7,7 @@ import server/verbs { Verbs }
 import ./access
 import ./catalog { Action }
 import ./desk { Wish }
+import ./elevation { Status }
 import ./offer
 import ./offer_routes { Refused }
 import ./paging { Listing, Paging }
@@ -17,6 +18,10 @@ pub fn add_routes(edit router: http.Router<Text>) {
   router.write("POST /elevations", submit)
   router.read("GET /elevations", list_own)
   router.read("GET /elevations/:id", show)
+  router.read("GET /review", list_for_review)
+  router.write("POST /elevations/:id/approve", approve)
+  router.write("POST /elevations/:id/deny", deny)
+  router.write("POST /elevations/:id/end", end)
   router.background(() => {
     jobs.when_due(
       database,
@@ -67,5 +72,44 @@ fn list_own(caller: SignedIn<Text>, request: Request, paging: Paging) -> Listing
     rows = state.elevations.all_by(it => it.requested).under(caller.id).reversed()
     page = rows.page(paging.from, paging.limit, (id, _) => views.show(state, people.value, id, now))
     Listing { items: page.items, next: page.next }
+  })
+}
+
+data Filter is http.Query { status: Status = :pending }
+
+// Lists everyone's elevations, with the oldest first.
+fn list_for_review(
+  caller: SignedIn<Text>,
+  request: Request,
+  filter: Filter,
+  paging: Paging,
+) -> Listing<ElevationView> {
+  access.viewer_for(caller).permit(:review)
+  (saved, people, now) = (database.state(), database.members(), Clock.now())
+  saved_state.read(request, saved, state => {
+    rows = state.elevations.all_with_key(it => it.status, filter.status.name)
+    page = rows.page(paging.from, paging.limit, (id, _) => views.show(state, people.value, id, now))
+    Listing { items: page.items, next: page.next }
+  })
+}
+
+fn approve(caller: SignedIn<Text>, request: Request, id: Str) -> Response {
+  database.write(request, caller, (state, tx) => {
+    desk.approve(edit state, access.writer_for(tx), id, tx.now)
+    http.json_of(200, views.show(state, tx.members, id, tx.now))
+  })
+}
+
+fn deny(caller: SignedIn<Text>, request: Request, id: Str) -> Response {
+  database.write(request, caller, (state, tx) => {
+    desk.deny(edit state, access.writer_for(tx), id, tx.now)
+    http.json_of(200, views.show(state, tx.members, id, tx.now))
+  })
+}
+
+fn end(caller: SignedIn<Text>, request: Request, id: Str) -> Response {
+  database.write(request, caller, (state, tx) => {
+    desk.end(edit state, access.writer_for(tx), id, tx.now)
+    http.json_of(200, views.show(state, tx.members, id, tx.now))
   })
 }

@@ -1,6 +1,7 @@
 // These tests run the real server on a simulated network, disk and clock.
 import json
 import tasks
+import time
 import server/scenarios { Reply, TestClient, anonymous, as_user, wait }
 
 with scenarios
@@ -242,5 +243,81 @@ test "an employee may make 100 requests in a day" {
     expect ask(ann, "logs:read").status() == 429
     wait(24h)
     expect ask(ann, "logs:read").status() == 201
+  })
+}
+
+fn moment_at(reply: Reply, field: Str) -> Moment {
+  time.parse(reply.text_at(field)) else panic("it isn't a time")
+}
+
+test "a request is approved once, by someone else whose rank is high enough" {
+  with_server(() => {
+    root = set_up_catalog()
+    (ann, mia, sam) =
+      (hire(root, "ann"), hire(root, "mia", "manager"), hire(root, "sam", "security"))
+    (anns, sams) = (path_of(ask(ann, "db:write")), path_of(ask(sam, "db:drop")))
+    expect mia.get("/review").int_at("items.size") == 2 and ann.get("/review").status() == 403
+    expect ann.post("{anns}/approve", "").text_at("error") == "not_allowed"
+    expect sam.post("{sams}/approve", "").text_at("error") == "own_request"
+    expect mia.post("{sams}/approve", "").text_at("error") == "needs_security"
+    expect root.post("{sams}/approve", "").text_at("approval.approver") == "security"
+
+    wait(23h)
+    approved = mia.post("{anns}/approve", "")
+    expect approved.text_at("approval.by") == "mia"
+    expect moment_at(approved, "approval.ends_at") - moment_at(approved, "approval.at") == 4h
+    expect sam.post("{anns}/approve", "").text_at("error") == "not_pending"
+    expect mia.get("/review?status=active").text_at("items.0.employee") == "ann"
+    expect mia.get("/review").int_at("items.size") == 0
+  })
+}
+
+test "a request is weighed again when it's approved" {
+  with_server(() => {
+    root = set_up_catalog()
+    (ann, mia) = (hire(root, "ann"), hire(root, "mia", "manager"))
+    (first, second) = (path_of(ask(ann, "db:write")), path_of(ask(ann, "app:deploy")))
+    for path in [first, second] { expect mia.post("{path}/approve", "").status() == 403 }
+
+    expect mia.post("{second}/deny", "").text_at("ended.why") == "denied"
+    expect root.post("/actions", rating("db:write", 82)).status() == 204
+    expect mia.post("{first}/approve", "").status() == 403
+    expect root.post("/actions", rating("db:write", 1)).status() == 204
+    expect mia.post("{first}/approve", "").text_at("approval.approver") == "manager"
+  })
+}
+
+test "an elevation can be ended early, and giving it back doesn't reset the risk" {
+  with_server(() => {
+    root = set_up_catalog()
+    (ann, bo, mia) = (hire(root, "ann"), hire(root, "bo"), hire(root, "mia", "manager"))
+    held = path_of(ask(ann, "db:read"))
+    expect bo.post("{held}/end", "").status() == 404 and mia.post("{held}/deny", "").status() == 409
+    expect ann.post("{held}/end", "").text_at("ended.why") == "released"
+    expect ann.post("{held}/end", "").status() == 409
+
+    waiting = path_of(ask(ann, "app:restart"))
+    expect ann.post("{waiting}/end", "").text_at("ended.why") == "withdrawn"
+    expect mia.post("{waiting}/approve", "").status() == 409
+    expect mia.post("{path_of(ask(bo, "db:read"))}/end", "").text_at("ended.why") == "revoked"
+
+    forgotten = path_of(ask(bo, "db:write"))
+    wait(24h)
+    expect mia.post("{forgotten}/approve", "").status() == 409
+    expect bo.get(forgotten).text_at("ended.why") == "lapsed"
+  })
+}
+
+test "when two approvers decide at the same time, only one decision is saved" {
+  with_server(() => {
+    root = set_up_catalog()
+    (ann, mia) = (hire(root, "ann"), hire(root, "mia", "manager"))
+    path = path_of(ask(ann, "db:write"))
+    statuses = simulate(only: [], () => tasks.map_index(2, i => {
+      (if i == 0 { mia.post("{path}/approve", "") } else { root.post("{path}/deny", "") }).status()
+    }))
+
+    expect statuses.sorted() == [200, 409]
+    expect ann.get(path).text_at("status") == if statuses[0] == 200 { "active" } else { "ended" }
   })
 }

@@ -8,6 +8,7 @@ import ./policy { Assessment, Rank }
 pub data ElevationIndexes {
   requested: store.Index<(Text, Moment)>,     // By employee.
   counts_until: store.Index<(Text, Moment)>,  // By employee.
+  status: store.Index<Text>,
   due: store.Due,
 }
 
@@ -15,6 +16,7 @@ pub ElevationIndexes is store.Indexes<Text, Elevation> {
   fn add_keys(edit self, _id: Text, row: Elevation) {
     @requested.add((row.employee, row.requested_at))
     if row.counts_until() is some(until) { @counts_until.add((row.employee, until)) }
+    @status.add(row.status().name)
     @due.add(row.due())
   }
 }
