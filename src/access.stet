@@ -14,13 +14,13 @@ pub fn viewer_for(caller: SignedIn<Text>) -> Viewer {
 
 pub fn writer_for(tx: Tx) -> Viewer { Viewer { id: tx.user_id, rank: Rank.of_level(tx.role) } }
 
-pub type Task = ask | review
+pub type Task = ask | review | check
 
 pub table may(rank: Rank, task: Task) -> Bool {
-  :gateway                        | _       => false
-  _                               | :ask    => true
-  :manager or :security or :admin | :review => true
-  :employee                       | :review => false
+  :employee                       | :ask            => true
+  :manager or :security or :admin | :ask or :review => true
+  :gateway                        | :check          => true
+  _                               | _               => false
 }
 
 pub fn Viewer.permit(self, task: Task) {

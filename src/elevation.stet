@@ -68,6 +68,20 @@ pub fn Lease.deadline(self, approval: Approval) -> Moment {
   min(approval.ends_at, (@last_used_at else approval.at) + approval.idle_limit)
 }
 
+// This goes by the time, so a role is refused from its deadline on, even before that's been saved.
+pub fn Elevation.holds(self, lease: Lease, now: Moment) -> Bool {
+  approval = @approval else return false
+  @ended is none and lease.dropped is none and now < lease.deadline(approval)
+}
+
+// Records a use of this role, if it's held, and returns its new deadline.
+pub fn Elevation.use_role(edit self, version: Str, now: Moment) -> Moment? {
+  approval = try @approval
+  at = try @leases.find_where(lease => lease.version == version and @holds(lease, now))
+  @leases[at].last_used_at = now
+  @leases[at].deadline(approval)
+}
+
 // When the elevation next changes by itself.
 pub fn Elevation.due(self) -> Moment? {
   if @ended is not none { return none }

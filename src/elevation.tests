@@ -45,3 +45,10 @@ test "an elevation ends with its last role, however late that's noticed" {
   held.catch_up(start + each(90m, 1_000h))
   expect held.ended == End { at: start + 90m, why: :unused }
 }
+
+test "a role can't be used before it's approved, or from its deadline on" {
+  var waiting = pending(["r"]), held = granted(["r"])
+  expect waiting.use_role("r", start) is none
+  expect held.use_role("other", start) is none and held.use_role("r", start + 1h) is none
+  expect held.use_role("r", start + 1h - 1ms) == start + 2h - 1ms
+}

@@ -11,6 +11,7 @@ import server/members
 import server/saved_state
 import ./accounts
 import ./catalog_routes
+import ./check_routes
 import ./elevation_routes
 import ./offer_routes
 import ./policy { Rank }
@@ -21,6 +22,7 @@ fn add_routes(edit router: http.Router<Text>) {
   catalog_routes.add_routes(edit router)
   offer_routes.add_routes(edit router)
   elevation_routes.add_routes(edit router)
+  check_routes.add_routes(edit router)
   router.health("/healthz", () => true)
 }
 

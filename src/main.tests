@@ -2,7 +2,7 @@
 import json
 import tasks
 import time
-import server/scenarios { Reply, TestClient, anonymous, as_user, wait }
+import server/scenarios { Reply, TestClient, anonymous, as_user, becomes_true, kill, start, wait }
 
 with scenarios
 
@@ -319,5 +319,68 @@ test "when two approvers decide at the same time, only one decision is saved" {
 
     expect statuses.sorted() == [200, 409]
     expect ann.get(path).text_at("status") == if statuses[0] == 200 { "active" } else { "ended" }
+  })
+}
+
+fn attempt(gate: TestClient, employee: Str, action: Str) -> Reply {
+  gate.post("/checks", json.object().put("employee", employee).put("action", action).finish())
+}
+
+fn is_allowed(gate: TestClient, employee: Str, action: Str) -> Bool {
+  attempt(gate, employee, action).json_at("allowed") == "true"
+}
+
+test "a gateway is told yes only for what has been granted to that employee" {
+  with_server(() => {
+    root = set_up_catalog()
+    (ann, gate) = (hire(root, "ann"), hire(root, "gate", "gateway"))
+    path = path_of(ask(ann, "db:write"))
+    expect not is_allowed(gate, "ann", "db:write")
+    expect root.post("{path}/approve", "").status() == 200
+    expect attempt(gate, "ann", "db:write").text_at("role") == "db-writer"
+    expect not is_allowed(gate, "ann", "db:drop") and not is_allowed(gate, "root", "db:write")
+    expect attempt(gate, "nobody", "db:write").status() == 404
+    for other in [ann, root] { expect attempt(other, "ann", "db:write").status() == 403 }
+
+    repeater = gate.with_header("idempotency-key", "same")
+    expect is_allowed(repeater, "ann", "db:read")
+    expect ann.post("{path}/end", "").status() == 200
+    expect not is_allowed(repeater, "ann", "db:read")
+  })
+}
+
+test "an unused role drops away early, and a busy one lasts to the end and no longer" {
+  with_server(() => {
+    root = set_up_catalog()
+    (ann, gate) = (hire(root, "ann"), hire(root, "gate", "gateway"))
+    path = path_of(ask(ann, "logs:read app:restart"))
+    for _ in 0..7 {
+      wait(68m)
+      expect is_allowed(gate, "ann", "logs:read")
+    }
+
+    expect not is_allowed(gate, "ann", "app:restart")
+    expect ann.get(path).text_at("roles.1.dropped.why") == "unused"
+
+    kill()
+    wait(4m)
+    start([])
+    expect not is_allowed(gate, "ann", "logs:read")
+    expect ann.get(path).text_at("ended.why") == "expired"
+    expect becomes_true(1m, () => root.get("/review?status=ended").int_at("items.size") == 1)
+  })
+}
+
+test "a broad role isn't kept by uses that a narrower one allows" {
+  with_server(() => {
+    root = set_up_catalog()
+    (ann, gate) = (hire(root, "ann"), hire(root, "gate", "gateway"))
+    for action in ["logs:export", "logs:read"] { expect ask(ann, action).status() == 201 }
+    for _ in 0..2 {
+      wait(90m)
+      expect attempt(gate, "ann", "logs:read").text_at("role") == "log-reader"
+    }
+
+    expect not is_allowed(gate, "ann", "logs:export")
   })
 }

@@ -8,6 +8,7 @@ import ./policy { Assessment, Rank }
 pub data ElevationIndexes {
   requested: store.Index<(Text, Moment)>,     // By employee.
   counts_until: store.Index<(Text, Moment)>,  // By employee.
+  open: store.Index<Text>,                    // By employee, until it has ended.
   status: store.Index<Text>,
   due: store.Due,
 }
@@ -16,6 +17,7 @@ pub ElevationIndexes is store.Indexes<Text, Elevation> {
   fn add_keys(edit self, _id: Text, row: Elevation) {
     @requested.add((row.employee, row.requested_at))
     if row.counts_until() is some(until) { @counts_until.add((row.employee, until)) }
+    if row.ended is none { @open.add(row.employee) }
     @status.add(row.status().name)
     @due.add(row.due())
   }
@@ -27,6 +29,14 @@ pub type State { pub catalog: Catalog = Catalog(), pub elevations: Elevations = 
 pub State is store.Tables
 
 pub const database = saved_state.Database<State>.new()
+
+pub fn State.elevation(self, id: Str) -> Elevation {
+  @elevations.get(id) else panic("elevations are never removed")
+}
+
+pub fn State.open_ids(self, employee: Str) -> List<Text> {
+  @elevations.all_with_key(it => it.open, employee).keys()
+}
 
 pub fn State.requests_since(self, employee: Str, since: Moment) -> Size {
   @elevations.all_by(it => it.requested).under(employee).after((employee, since)).count()

@@ -41,7 +41,7 @@ pub data ElevationView {
 pub ElevationView is Json
 
 pub fn show(state: State, people: Members, id: Str, now: Moment) -> ElevationView {
-  shown = (state.elevations.get(id) else panic("the caller has found it")).as_of(now)
+  shown = state.elevation(id).as_of(now)
   ElevationView {
     id,
     employee: name_of(people, shown.employee),
