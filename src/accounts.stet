@@ -6,6 +6,7 @@ import server/account { Password }
 import server/http { Anyone, Created, NoLimit, Reply, Request, Response, SignedIn, Staff }
 import server/members { Member }
 import server/verbs { Verbs }
+import ./desk
 import ./paging { Listing, Paging }
 import ./policy { Rank }
 import ./state { database }
@@ -101,9 +102,10 @@ fn reset_password(caller: Staff<Text>, request: Request, name: Str, new: NewPass
 
 // Accounts are never removed, so the record can always name who asked and who approved.
 fn disable(caller: Staff<Text>, request: Request, name: Str) -> Response {
-  database.write(request, caller, (_, tx) => {
+  database.write(request, caller, (state, tx) => {
     member = error.found(tx.members.by_name(name))
     members.disable(edit tx, member.id, members.as_staff(caller), database)
+    desk.end_all_for_disabled(edit state, member.id, tx.user_id, tx.now)
     http.empty(204)
   })
 }

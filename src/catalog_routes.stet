@@ -4,6 +4,7 @@ import json { Json }
 import server/http { Request, Response, SignedIn, Staff }
 import server/verbs { Verbs }
 import ./catalog { Action, Rating, RoleName, Unrated, risk_of }
+import ./desk
 import ./paging { Listing, Paging }
 import ./state { database }
 
@@ -73,7 +74,10 @@ data NewRole is Json { actions: RoleActions }
 
 fn define_role(caller: Staff<Text>, request: Request, name: RoleName, new: NewRole) -> Response {
   database.write(request, caller, (state, tx) => {
-    state.catalog.define(name, Set.of(new.actions), tx.new_id()) catch Unrated(unrated) {
+    version = tx.new_id()
+    desk.change_role(edit state, name, tx.user_id, tx.now, edited => {
+      edited.define(name, Set.of(new.actions), version)
+    }) catch Unrated(unrated) {
       at = new.actions.find(Action(unrated.action)) else panic("the action came from this list")
       fail error.with_field(
         error.bad_request("has no risk rating", code: "unrated"),
@@ -86,9 +90,9 @@ fn define_role(caller: Staff<Text>, request: Request, name: RoleName, new: NewRo
 }
 
 fn retire_role(caller: Staff<Text>, request: Request, name: Str) -> Response {
-  database.write(request, caller, (state, _) => {
+  database.write(request, caller, (state, tx) => {
     _ = error.found(state.catalog.role(name))
-    state.catalog.retire(name)
+    desk.change_role(edit state, name, tx.user_id, tx.now, edited => edited.retire(name))
     http.empty(204)
   })
 }

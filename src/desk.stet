@@ -1,7 +1,7 @@
 // What the help desk does with elevations. Each of these is one change to the State.
 import error
 import ./access { Viewer }
-import ./catalog { Role, risk_of }
+import ./catalog { Catalog, Role, risk_of }
 import ./cover { Cover }
 import ./elevation { Approval, Elevation, End, Ending, Lease }
 import ./policy
@@ -94,6 +94,37 @@ table ending(is_own: Bool, is_granted: Bool) -> Ending {
 
 fn not_pending() -> error.Error {
   error.conflict("it isn't waiting for a decision", code: "not_pending")
+}
+
+// Edits the catalog, and takes the role from those who have it if that changed or removed it. A
+// system that goes by the role's name would otherwise allow them what nobody approved.
+pub fn change_role<E>(
+  edit state: State,
+  name: Str,
+  by: Str,
+  now: Moment,
+  change: fn(edit Catalog) fails E,
+) {
+  before = state.catalog.role(name)
+  change(edit state.catalog)
+  role = before else return
+  if state.catalog.is_current(role) { return }
+  for id in state.elevations.all_by(it => it.open).keys() {
+    row = state.elevation(id)
+    if row.leases.any(lease => lease.version == role.version) {
+      var changed = row.as_of(now)
+      changed.drop_role(role.version, End { at: now, why: :role_changed, by })
+      state.elevations.put(id, changed)
+    }
+  }
+}
+
+pub fn end_all_for_disabled(edit state: State, employee: Str, by: Str, now: Moment) {
+  for id in state.open_ids(employee) {
+    var row = state.elevation(id).as_of(now)
+    if row.ended is none { row.end(End { at: now, why: :disabled, by }) }
+    state.elevations.put(id, row)
+  }
 }
 
 // The step that's run when an elevation comes due. Saving what has ended keeps it ended, even if

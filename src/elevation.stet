@@ -7,7 +7,17 @@ const approval_wait = 24h  // A request lapses if nobody has decided it by then.
 // An elevation still counts toward later requests for this long after it ends.
 const cooling_off = 24h
 
-pub type Ending = denied | withdrawn | lapsed | released | revoked | expired | unused
+pub type Ending =
+  | denied
+  | withdrawn
+  | lapsed
+  | released
+  | revoked
+  | expired
+  | unused
+  | role_changed
+  | disabled
+
 pub Ending is Json
 
 // `by` is who ended it, if a person did.
@@ -118,6 +128,14 @@ pub fn Elevation.catch_up(edit self, now: Moment) {
 pub fn Elevation.as_of(take self, now: Moment) -> Elevation {
   @catch_up(now)
   self
+}
+
+// A request that's still waiting ends altogether, since it no longer covers what it says.
+pub fn Elevation.drop_role(edit self, version: Str, end: End) {
+  at = @leases.find_where(lease => lease.version == version and lease.dropped is none) else return
+  if @approval is none { return @end(end) }
+  @leases[at].dropped = end
+  @end_if_no_role_is_left()
 }
 
 fn Elevation.end_if_no_role_is_left(edit self) {

@@ -384,3 +384,52 @@ test "a broad role isn't kept by uses that a narrower one allows" {
     expect not is_allowed(gate, "ann", "logs:export")
   })
 }
+
+test "a role that's changed or removed is taken from those who hold it or wait for it" {
+  with_server(() => {
+    root = set_up_catalog()
+    (ann, bo, gate) = (hire(root, "ann"), hire(root, "bo"), hire(root, "gate", "gateway"))
+    held = path_of(ask(ann, "logs:read app:restart"))
+    waiting = path_of(ask(bo, "db:write app:restart"))
+    expect define(root, "operator", "app:restart app:status").status() == 204  // It's the same.
+    expect is_allowed(gate, "ann", "app:restart")
+
+    expect define(root, "operator", "app:restart app:status db:drop").status() == 204
+    expect not is_allowed(gate, "ann", "db:drop") and not is_allowed(gate, "ann", "app:restart")
+    expect is_allowed(gate, "ann", "logs:read")
+    expect bo.get(waiting).text_at("ended.why") == "role_changed"
+
+    expect root.delete("/roles/log-reader").status() == 204
+    expect ann.get(held).text_at("ended.why") == "role_changed"
+  })
+}
+
+test "a role that's widened during a request is never granted unweighed" {
+  with_server(() => {
+    root = set_up_catalog()
+    (ann, gate) = (hire(root, "ann"), hire(root, "gate", "gateway"))
+    statuses = simulate(only: [], () => tasks.map_index(2, i => {
+      (if i == 0 {
+        ask(ann, "db:read")
+      } else {
+        define(root, "db-reader", "db:read db:drop")
+      }).status()
+    }))
+
+    expect statuses == [201, 204] or statuses == [409, 204]
+    expect not is_allowed(gate, "ann", "db:read") and not is_allowed(gate, "ann", "db:drop")
+  })
+}
+
+test "disabling someone ends their elevations for good, and doesn't reset their risk" {
+  with_server(() => {
+    root = set_up_catalog()
+    (ann, gate) = (hire(root, "ann"), hire(root, "gate", "gateway"))
+    paths = [path_of(ask(ann, "db:read")), path_of(ask(ann, "db:write"))]
+    expect root.post("/people/ann/disable", "").status() == 204
+    expect root.post("/people/ann/enable", "").status() == 204
+    for path in paths { expect root.get(path).text_at("ended.why") == "disabled" }
+    expect not is_allowed(gate, "ann", "db:read")
+    expect ask(log_in("ann"), "app:restart").text_at("status") == "pending"
+  })
+}
