@@ -61,6 +61,10 @@ pub fn Catalog.actions_of(self, version: Str) -> Frozen<Set<Text>> {
   @versions.get(version) else panic("a role's versions are never removed")
 }
 
+pub spec fn Catalog.version_allows(self, version: Text, action: Text) -> Bool {
+  @versions.row(version) is some(actions) and actions.has(action)
+}
+
 pub fn Catalog.role(self, name: Str) -> Role? {
   version = try @current.get(name)
   Role { name, actions: @actions_of(version), version }

@@ -5,6 +5,8 @@ import ./catalog { Role, allows }
 // `uncovered` has the wanted actions that no role allows.
 pub data Cover { roles: List<Role>, uncovered: List<Text> }
 
+pub fn Cover.versions(self) -> List<Text> { @roles.map(role => role.version) }
+
 // Whether some wanted action would be lost without the role at this position.
 pub spec fn is_needed(roles: [Role], at: Int, wanted: [Text]) -> Bool {
   any action in wanted { is_only_role_for(roles, at, action) }

@@ -2,6 +2,7 @@
 import error
 import ./access { Viewer }
 import ./catalog { Catalog, Role, risk_of }
+import ./combined_risk { is_enough_for_all }
 import ./cover { Cover }
 import ./elevation { Approval, Elevation, End, Ending, Lease }
 import ./policy
@@ -13,6 +14,13 @@ pub data Wish { employee: Text, reason: Text, refused: List<Text>, extra: List<T
 
 // Saves a request for the roles in `found`, and grants it at once if nobody has to approve it.
 pub fn submit(edit state: State, id: Str, wish: Wish, found: Cover, now: Moment) {
+  claim if succeeds {
+    state.elevations.row(id) is some(saved)
+      and saved.employee == wish.employee
+      and (saved.approval is none
+        or is_enough_for_all(:automatic, old state, saved.employee, saved.versions(), now))
+  }
+
   if found.roles.is_empty() {
     fail error.new(422, "no role allows any of these actions", code: "no_role")
   }
@@ -25,7 +33,7 @@ pub fn submit(edit state: State, id: Str, wish: Wish, found: Cover, now: Moment)
     fail error.new(429, "you've made too many requests today", code: "too_many")
   }
 
-  needed = state.assess(wish.employee, found.roles, now)
+  needed = combined_risk.assess(state, wish.employee, found.versions(), now)
   state.elevations.insert(id, Elevation {
     employee: wish.employee,
     reason: wish.reason,
@@ -52,6 +60,15 @@ fn lease_for(state: State, role: Role) -> Lease {
 
 // The risk is weighed again now, since other requests or new ratings may have changed it.
 pub fn approve(edit state: State, viewer: Viewer, id: Str, now: Moment) {
+  claim if succeeds {
+    state.elevations.row(id) is some(saved)
+      and saved.employee != viewer.id
+      and saved.approval is some(approval)
+      and is_enough_for_all(approval.tier, old state, saved.employee, saved.versions(), now)
+      and (viewer.rank is :security | :admin
+        or (viewer.rank is :manager and approval.tier is :manager))
+  }
+
   viewer.permit(:review)
   row = viewer.find(state, id, now)
   if row.employee == viewer.id {
@@ -59,7 +76,7 @@ pub fn approve(edit state: State, viewer: Viewer, id: Str, now: Moment) {
   }
 
   if row.status() is not :pending { fail not_pending() }
-  needed = state.assess_pending(row, now)
+  needed = combined_risk.assess_pending(state, row, now)
   if not policy.may_approve(viewer.rank, needed.tier) {
     fail error.forbidden("this much risk needs security's approval", code: "needs_security")
   }

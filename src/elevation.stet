@@ -73,6 +73,8 @@ pub fn Elevation.status(self) -> Status {
   if @ended is not none { :ended } else if @approval is none { :pending } else { :active }
 }
 
+pub fn Elevation.versions(self) -> List<Text> { @leases.map(lease => lease.version) }
+
 // When the role drops away, unless it's used before then.
 pub fn Lease.deadline(self, approval: Approval) -> Moment {
   min(approval.ends_at, (@last_used_at else approval.at) + approval.idle_limit)

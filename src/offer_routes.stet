@@ -4,6 +4,7 @@ import server/http { Request, SignedIn }
 import server/verbs { Verbs }
 import ./access
 import ./catalog { Action, actions_allowed_by, risk_of }
+import ./combined_risk
 import ./offer
 import ./state { State, database }
 import ./views { Terms }
@@ -50,7 +51,7 @@ fn describe(state: State, employee: Str, wanted: [Text], now: Moment) -> Offer {
     needs: if found.roles.is_empty() {
       none
     } else {
-      views.terms(state.assess(employee, found.roles, now))
+      views.terms(combined_risk.assess(state, employee, found.versions(), now))
     },
   }
 }

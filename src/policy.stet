@@ -1,6 +1,6 @@
 // Who has to approve how much risk, and for how long it's then granted.
 import json
-import ./catalog { Ratings, Role, actions_allowed_by, allows, risk_of, total_rating }
+import ./catalog { Ratings, risk_of, total_rating }
 
 // `level` is what server/members saves as a member's role, so a rank has to keep its number.
 pub table Rank | level: Int {
@@ -40,15 +40,20 @@ pub table may_approve(rank: Rank, tier: Tier) -> Bool {
 
 pub data Assessment { risk: Int, tier: Tier }
 
-// Weighs these roles together. An action counts once, however many of them allow it.
-pub fn assess(ratings: Ratings, roles: [Role]) -> Assessment {
-  claim is_enough(result.tier, ratings, roles)
+// Weighs these actions together. The answer is enough for any job that can be done with them.
+pub fn assess(ratings: Ratings, allowed: Set<Text>) -> Assessment {
   claim result.tier == tier_for(result.risk)
+  claim every job: [Text] {
+    if job.all_distinct(action => action) and every action in job { allowed.has(action) } {
+      is_enough(result.tier, total_rating(ratings, job))
+    }
+  }
 
-  allowed = actions_allowed_by(roles)
   risk = risk_of(ratings, allowed)
   prove every job: [Text] {
-    if is_possible_job(job, roles) { total_rating(ratings, job) <= risk }
+    if job.all_distinct(action => action) and every action in job { allowed.has(action) } {
+      total_rating(ratings, job) <= risk
+    }
   } by {
     part_is_no_riskier(ratings, job, allowed.keys())
   }
@@ -56,22 +61,13 @@ pub fn assess(ratings: Ratings, roles: [Role]) -> Assessment {
   Assessment { risk, tier: tier_for(risk) }
 }
 
-// Whether this approval would do for any job that the roles allow between them, however its actions
-// are shared out. The limits are written again here, so that a slip in `tier_for` can't hide.
-pub spec fn is_enough(tier: Tier, ratings: Ratings, roles: [Role]) -> Bool {
-  every job: [Text] {
-    if is_possible_job(job, roles) {
-      match tier {
-        :automatic => total_rating(ratings, job) <= 20
-        :manager => total_rating(ratings, job) <= 100
-        :security => true
-      }
-    }
+// The limits are written again here, so that a slip in `tier_for` can't hide.
+pub spec fn is_enough(tier: Tier, risk: Int) -> Bool {
+  match tier {
+    :automatic => risk <= 20
+    :manager => risk <= 100
+    :security => true
   }
-}
-
-spec fn is_possible_job(job: [Text], roles: [Role]) -> Bool {
-  job.all_distinct(action => action) and every action in job { allows(roles, action) }
 }
 
 proof fn part_is_no_riskier(ratings: Ratings, part: [Text], whole: [Text]) {

@@ -7,6 +7,6 @@ test "each tier ends at its limit" {
 }
 
 test "roles are as risky as the distinct actions that they allow" {
-  expect assess(ratings([1, 10, 100]), roles("ab bc ab")).risk == 111
-  expect assess(ratings(), []).risk == 0
+  expect assess(ratings([1, 10, 100]), catalog.actions_allowed_by(roles("ab bc ab"))).risk == 111
+  expect assess(ratings(), Set()).risk == 0
 }

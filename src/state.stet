@@ -1,9 +1,9 @@
 // The stored data, and the rules that every change to it has to pass.
 import server/saved_state { Tx }
 import server/store
-import ./catalog { Catalog, Role }
+import ./catalog { Catalog }
 import ./elevation { Elevation }
-import ./policy { Assessment, Rank }
+import ./policy { Rank }
 
 pub data ElevationIndexes {
   requested: store.Index<(Text, Moment)>,     // By employee.
@@ -40,31 +40,6 @@ pub fn State.open_ids(self, employee: Str) -> List<Text> {
 
 pub fn State.requests_since(self, employee: Str, since: Moment) -> Size {
   @elevations.all_by(it => it.requested).under(employee).after((employee, since)).count()
-}
-
-// The employee's elevations that are waiting, are held, or ended only lately.
-fn State.counted(self, employee: Str, now: Moment) -> List<Elevation> {
-  @elevations.all_by(it => it.counts_until).under(employee).after((employee, now)).values()
-}
-
-pub fn State.roles_of(self, row: Elevation) -> List<Role> {
-  row.leases.map(lease => Role {
-    name: lease.role,
-    version: lease.version,
-    actions: @catalog.actions_of(lease.version),
-  })
-}
-
-// Returns the approval that the employee needs for `new_roles`, on top of all that counts for them.
-pub fn State.assess(self, employee: Str, new_roles: [Role], now: Moment) -> Assessment {
-  counted = @counted(employee, now).flat_map(row => @roles_of(row))
-  policy.assess(@catalog.ratings, counted + new_roles)
-}
-
-// A request that had to wait is always decided by a person, even if its risk has since fallen.
-pub fn State.assess_pending(self, row: Elevation, now: Moment) -> Assessment {
-  needed = @assess(row.employee, @roles_of(row), now)
-  Assessment { ..needed, tier: if needed.tier is :automatic { :manager } else { needed.tier } }
 }
 
 pub State is saved_state.Stored {

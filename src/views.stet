@@ -1,6 +1,7 @@
 // How an elevation is shown to clients.
 import json { Json }
 import server/members { Members }
+import ./combined_risk
 import ./elevation { Elevation, End, Ending, Lease, Status }
 import ./policy { Assessment, Tier }
 import ./state { State }
@@ -52,7 +53,11 @@ pub fn show(state: State, people: Members, id: Str, now: Moment) -> ElevationVie
     uncovered: shown.uncovered,
     roles: shown.leases.map(lease => show_lease(people, shown, lease)),
     requested_at: shown.requested_at,
-    needs: if shown.status() is :pending { terms(state.assess_pending(shown, now)) } else { none },
+    needs: if shown.status() is :pending {
+      terms(combined_risk.assess_pending(state, shown, now))
+    } else {
+      none
+    },
     approval: shown.approval.map(approval => ApprovalView {
       approver: approval.tier,
       by: approval.by.map(by => name_of(people, by)),

@@ -1,0 +1,126 @@
+// Adds a request to the employee's other recent ones, so that splitting it gains nothing.
+import ./catalog { total_rating }
+import ./elevation { Elevation }
+import ./policy { Assessment, Tier, is_enough }
+import ./state { State }
+
+// Returns the approval that the employee needs for these versions of roles.
+pub fn assess(state: State, employee: Str, versions: [Text], now: Moment) -> Assessment {
+  claim is_enough_for_all(result.tier, state, employee, versions, now)
+
+  var counted = counted_versions(state, employee, now)
+  counted.extend(versions)
+  policy.assess(state.catalog.ratings, actions_of_all(state, counted.keys()))
+}
+
+// A request that had to wait is always decided by a person, even if its risk has since fallen.
+pub fn assess_pending(state: State, row: Elevation, now: Moment) -> Assessment {
+  claim is_enough_for_all(result.tier, state, row.employee, row.versions(), now)
+
+  needed = assess(state, row.employee, row.versions(), now)
+  Assessment { ..needed, tier: if needed.tier is :automatic { :manager } else { needed.tier } }
+}
+
+// Whether this approval would do for any job that the employee could piece together, out of these
+// versions of roles and all their elevations that still count.
+pub spec fn is_enough_for_all(
+  tier: Tier,
+  state: State,
+  employee: Str,
+  versions: [Text],
+  now: Moment,
+) -> Bool {
+  every job: [Text] {
+    if job.all_distinct(action => action)
+        and every action in job { is_in_reach(action, state, employee, versions, now) } {
+      is_enough(tier, total_rating(state.catalog.ratings, job))
+    }
+  }
+}
+
+spec fn is_in_reach(
+  action: Text,
+  state: State,
+  employee: Str,
+  versions: [Text],
+  now: Moment,
+) -> Bool {
+  any version: Text {
+    state.catalog.version_allows(version, action)
+      and (versions.has(version) or still_counts(version, state, employee, now))
+  }
+}
+
+spec fn counts_for(row: Elevation, employee: Str, now: Moment) -> Bool {
+  row.employee == employee and row.counts_until() is some(until) and now < until
+}
+
+spec fn still_counts(version: Text, state: State, employee: Str, now: Moment) -> Bool {
+  any id: Text {
+    state.elevations.row(id) is some(row)
+      and counts_for(row, employee, now)
+      and any lease in row.leases { lease.version == version }
+  }
+}
+
+fn counted_versions(state: State, employee: Str, now: Moment) -> Set<Text> {
+  claim every version: Text {
+    if still_counts(version, state, employee, now) { result.has(version) }
+  }
+
+  var versions = Set<Text>()
+  ids = counted_ids(state, employee, now)
+  for done, id in ids {
+    invariant every earlier in ids[..done] {
+      state.elevations.row(earlier) is some(row)
+        and every lease in row.leases { versions.has(lease.version) }
+    }
+
+    versions.extend(state.elevation(id).versions())
+  }
+
+  versions
+}
+
+fn counted_ids(state: State, employee: Str, now: Moment) -> List<Text> {
+  claim every id: Text {
+    if state.elevations.row(id) is some(row) and counts_for(row, employee, now) { result.has(id) }
+  }
+
+  ids = state.elevations.all_by(it => it.counts_until).under(employee).after((employee, now)).keys()
+  prove every id: Text {
+    if state.elevations.row(id) is some(row) and row.counts_until() is some(until) {
+      state.elevations.rows_with(it => it.counts_until, (row.employee, until)).has(id)
+    }
+  }
+
+  prove every id: Text, until: Moment {
+    if now < until
+        and state.elevations.rows_with(it => it.counts_until, (employee, until)).has(id) {
+      ids.has(id)
+    }
+  }
+
+  ids
+}
+
+fn actions_of_all(state: State, versions: [Text]) -> Set<Text> {
+  claim every version in versions {
+    every action: Text {
+      if state.catalog.version_allows(version, action) { result.has(action) }
+    }
+  }
+
+  var actions = Set<Text>()
+  for done, version in versions {
+    invariant every earlier in versions[..done] {
+      every action: Text {
+        if state.catalog.version_allows(earlier, action) { actions.has(action) }
+      }
+    }
+
+    actions.add_all(state.catalog.actions_of(version).value)
+  }
+
+  actions
+}
