@@ -8,6 +8,8 @@ pub data Permit { role: Text, until: Moment }
 
 // If several roles allow the action, only the least risky counts as used, so the others can drop.
 pub fn check(edit state: State, employee: Str, action: Str, now: Moment) -> Permit? {
+  claim if result is not none { is_granted(old state, employee, action, now) }
+
   lease = try least_risky_lease(state, employee, action, now)
   var until = now
   for id in state.open_ids(employee) {
@@ -21,11 +23,34 @@ pub fn check(edit state: State, employee: Str, action: Str, now: Moment) -> Perm
   Permit { role: lease.role, until }
 }
 
+// Whether an approved elevation of this employee's allows the action, and hasn't run out in any
+// way.
+spec fn is_granted(state: State, employee: Str, action: Str, now: Moment) -> Bool {
+  any id: Text {
+    state.elevations.row(id) is some(row)
+      and row.employee == employee
+      and row.ended is none
+      and row.approval is some(approval)
+      and now < approval.ends_at
+      and any lease in row.leases {
+        lease.dropped is none
+          and now < (lease.last_used_at else approval.at) + approval.idle_limit
+          and state.catalog.version_allows(lease.version, action)
+      }
+  }
+}
+
 fn least_risky_lease(state: State, employee: Str, action: Str, now: Moment) -> Lease? {
+  claim if result is not none { is_granted(state, employee, action, now) }
+
   var best: Lease? = none
   for id in state.open_ids(employee) {
+    invariant if best is not none { is_granted(state, employee, action, now) }
+
     row = state.elevation(id)
     for lease in row.leases {
+      invariant if best is not none { is_granted(state, employee, action, now) }
+
       if row.holds(lease, now) and state.catalog.actions_of(lease.version).has(action) {
         if not (best is some(other) and other.risk <= lease.risk) { best = lease }
       }

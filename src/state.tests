@@ -1,5 +1,6 @@
 // These tests break each rule in `State.rules` on purpose. The routes never do, so nothing else
 // would notice if a rule were weakened or removed.
+import ./elevation { Approval, End, Lease }
 
 // Returns the name or the message of the rule that this edit breaks, or "" if it breaks none.
 fn broken_rule(
@@ -53,4 +54,87 @@ test "a role's version never changes" {
   before.catalog.define("r", Set.of(["a"]), "v")
   expect broken_rule(before, "root", :admin, state => state.catalog = Catalog())
     == "a role's version never changes"
+}
+
+const start = Moment.epoch()
+
+// A request for one role, which has the same name as its only action.
+fn request(employee: Str, role: Str) -> Elevation {
+  leases: List<Lease> = [Lease { role, version: role, risk: 1 }]
+  Elevation {
+    employee,
+    reason: "a test",
+    refused: [role],
+    extra: [],
+    uncovered: [],
+    leases,
+    requested_at: start,
+  }
+}
+
+// Ann is waiting for a role whose risk is 90, and there's another whose risk is 15.
+fn with_request() -> State {
+  var state = State {}
+  for (name, risk) in [("big", 90), ("small", 15)] {
+    state.catalog.rate(name, risk)
+    state.catalog.define(name, Set.of([name]), name)
+  }
+
+  state.elevations.insert("1", request("ann", "big"))
+  state
+}
+
+fn approve(edit state: State, id: Str, by: Text?, tier: policy.Tier) {
+  _ = state.elevations.update(id, row => { row.approval = Approval(by, tier, 1, start) })
+}
+
+test "an employee asks only for themselves" {
+  broken = broken_rule(
+    with_request(),
+    "bo",
+    :admin,
+    state => state.elevations.insert("2", request("ann", "small")),
+  )
+  expect broken == "an employee asks only for themselves"
+}
+
+test "a grant has the approval that the combined risk needs" {
+  rule = "a grant has the approval that the combined risk needs"
+  var before = with_request()
+  expect broken_rule(before, "mia", :manager, state => approve(edit state, "1", "mia", :manager))
+    == ""
+  expect broken_rule(before, "mia", :manager, state => approve(edit state, "1", "mia", :automatic))
+    == rule
+  expect broken_rule(before, "mia", :manager, state => approve(edit state, "1", "sam", :manager))
+    == rule
+  expect broken_rule(before, "mia", :manager, state => approve(edit state, "1", none, :manager))
+    == rule
+  expect broken_rule(before, "ann", :admin, state => approve(edit state, "1", "ann", :manager))
+    == rule
+  expect broken_rule(before, "bo", :employee, state => approve(edit state, "1", "bo", :manager))
+    == rule
+
+  before.elevations.insert("2", request("ann", "small"))
+  expect broken_rule(before, "mia", :manager, state => approve(edit state, "2", "mia", :security))
+    == rule
+  expect broken_rule(before, "sam", :security, state => approve(edit state, "2", "sam", :security))
+    == ""
+}
+
+test "what was asked for, approved or ended stays so" {
+  var before = with_request()
+  approve(edit before, "1", "mia", :manager)
+  var row = before.elevation("1")
+  end = End { at: start, why: :revoked }
+  match each(0..5) {
+    0 => row.leases[0].version = "small"
+    1 => row.approval = Approval("mia", :manager, 1, start + 1h)
+    2 => row.reason = "something else"
+    3 => _ = before.elevations.update("1", saved => { saved.ended = end })
+    else => _ = before.elevations.update("1", saved => { saved.leases[0].dropped = end })
+  }
+
+  rule = "what was asked for, approved or ended stays so"
+  expect broken_rule(before, "root", :admin, state => state.elevations.put("1", row)) == rule
+  expect broken_rule(before, "root", :admin, state => state.elevations.remove("1")) == rule
 }
