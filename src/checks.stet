@@ -10,17 +10,35 @@ pub data Permit { role: Text, until: Moment }
 pub fn check(edit state: State, employee: Str, action: Str, now: Moment) -> Permit? {
   claim if result is not none { is_granted(old state, employee, action, now) }
 
-  lease = try least_risky_lease(state, employee, action, now)
+  lease = least_risky_lease(state, employee, action, now) else {
+    note_refusals(edit state, employee, ["{action}"], now)
+    return none
+  }
+
   var until = now
   for id in state.open_ids(employee) {
     var row = state.elevation(id)
     if row.use_role(lease.version, now) is some(deadline) {
       until = max(until, deadline)
+      _ = row.note_need(action)  // A suggestion that's taken and used keeps being made.
       state.elevations.put(id, row)
     }
   }
 
   Permit { role: lease.role, until }
+}
+
+// Records that these refusals followed each of the employee's active elevations.
+pub fn note_refusals(edit state: State, employee: Str, refused: [Text], now: Moment) {
+  for id in state.open_ids(employee) {
+    var row = state.elevation(id).as_of(now), has_news = false
+    if row.status() is not :active { continue }
+    for action in refused {
+      if row.note_need(action) { has_news = true }
+    }
+
+    if has_news { state.elevations.put(id, row) }
+  }
 }
 
 // Whether an approved elevation of this employee's allows the action, and hasn't run out in any

@@ -53,7 +53,8 @@ pub fn Approval.new(take by: Text?, tier: Tier, combined_risk: Int, now: Moment)
   }
 }
 
-// `extra` is what was asked for up front, though it hadn't been refused yet.
+// `extra` is what was asked for up front, though it hadn't been refused yet. `later` is what the
+// employee went on to need while it was active, apart from what's in `refused`.
 pub data Elevation {
   employee: Text,
   reason: Text,
@@ -64,6 +65,7 @@ pub data Elevation {
   requested_at: Moment,
   approval: Approval? = none,
   ended: End? = none,
+  later: List<Text> = [],
 }
 
 pub type Status = pending | active | ended
@@ -92,6 +94,15 @@ pub fn Elevation.use_role(edit self, version: Str, now: Moment) -> Moment? {
   at = try @leases.find_where(lease => lease.version == version and @holds(lease, now))
   @leases[at].last_used_at = now
   @leases[at].deadline(approval)
+}
+
+const max_later = 500
+
+// Returns whether this was news.
+pub fn Elevation.note_need(edit self, action: Str) -> Bool {
+  if @refused.has(action) or @later.has(action) or @later.size >= max_later { return false }
+  @later.push(action)
+  true
 }
 
 // When the elevation next changes by itself.

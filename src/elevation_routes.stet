@@ -5,11 +5,10 @@ import server/jobs
 import server/saved_state
 import server/verbs { Verbs }
 import ./access
-import ./catalog { Action }
+import ./checks
 import ./desk { Wish }
 import ./elevation { Status }
-import ./offer
-import ./offer_routes { Refused }
+import ./offer { Extra, Refused }
 import ./paging { Listing, Paging }
 import ./state { database }
 import ./views { ElevationView }
@@ -34,7 +33,6 @@ pub fn add_routes(edit router: http.Router<Text>) {
 type Reason = Text
   where not it.is_blank() and it.size <= 1_000, "must be 1 to 1,000 bytes, and not blank"
 
-type Extra = List<Action> where it.size <= 100, "must have at most 100 actions"
 data NewElevation is Json { refused: Refused, extra: Extra = [], reason: Reason }
 
 fn submit(caller: SignedIn<Text>, request: Request, new: NewElevation) -> Response {
@@ -45,6 +43,7 @@ fn submit(caller: SignedIn<Text>, request: Request, new: NewElevation) -> Respon
   // The search comes before the change, so that other writers don't wait for it.
   found = database.read(request, state => offer.cover_for(state.catalog, refused + extra))
   database.write(request, caller, (state, tx) => {
+    checks.note_refusals(edit state, tx.user_id, refused, tx.now)
     id = tx.new_id()
     desk.submit(
       edit state,

@@ -433,3 +433,40 @@ test "disabling someone ends their elevations for good, and doesn't reset their 
     expect ask(log_in("ann"), "app:restart").text_at("status") == "pending"
   })
 }
+
+test "refusals that usually follow are suggested, and go on being so once they're taken" {
+  with_server(() => {
+    root = set_up_catalog()
+    gate = hire(root, "gate", "gateway")
+    (ann, bo, cy) = (hire(root, "ann"), hire(root, "bo"), hire(root, "cy"))
+    for person in [ann, bo, cy] {
+      expect ask(person, "app:restart").status() == 201
+      expect is_allowed(gate, person.name, "app:status")      // The basic offer has this.
+      expect not is_allowed(gate, person.name, "vault:open")  // No role has this.
+    }
+
+    // A refusal is learned from the gateway, or from the employee's next request.
+    expect not is_allowed(gate, "ann", "logs:read") and not is_allowed(gate, "bo", "logs:read")
+    expect ask(cy, "logs:read").status() == 201
+    expect offers(ann, "app:restart").json_at("suggestions") == "[]"  // They aren't past yet.
+
+    for _ in 0..2 {
+      wait(30h)
+      reply = offers(root, "app:restart")
+      expect reply.json_at("suggestions")
+        == `[{"action":"logs:read","after":"app:restart","people":3,"out_of":3}]`
+      expect reply.int_at("basic.roles.size") == 1 and reply.int_at("extended.risk") == 18
+      for person in [ann, bo, cy] {
+        expect ask(person, "app:restart", extra: "logs:read").text_at("status") == "active"
+        expect is_allowed(gate, person.name, "logs:read")
+      }
+    }
+
+    // A suggestion that's taken and then not used is dropped.
+    wait(30h)
+    expect ask(ann, "app:restart", extra: "logs:read").status() == 201
+    expect is_allowed(gate, "ann", "app:restart")
+    wait(3h)
+    expect offers(root, "app:restart").json_at("suggestions") == "[]"
+  })
+}

@@ -1,7 +1,12 @@
 // Turns wanted actions into an offer of roles from the catalog.
-import ./catalog { Catalog, allows }
+import ./catalog { Action, Catalog, allows }
 import ./cover { Cover, is_needed }
 import ./search { Finder }
+
+pub const max_actions = 100
+
+pub type Refused = List<Action> where 1 <= it.size <= max_actions, "must have 1 to 100 actions"
+pub type Extra = List<Action> where it.size <= max_actions, "must have at most 100 actions"
 
 const effort = 20_000_000  // Some tens of milliseconds.
 

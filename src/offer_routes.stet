@@ -3,15 +3,15 @@ import json { Json }
 import server/http { Request, SignedIn }
 import server/verbs { Verbs }
 import ./access
-import ./catalog { Action, actions_allowed_by, risk_of }
+import ./catalog { actions_allowed_by, risk_of }
 import ./combined_risk
-import ./offer
+import ./cover { Cover }
+import ./learning { Suggestion }
+import ./offer { Refused }
 import ./state { State, database }
 import ./views { Terms }
 
 pub fn add_routes(edit router: http.Router<Text>) { router.read("POST /offers", make_offers) }
-
-pub type Refused = List<Action> where 1 <= it.size <= 100, "must have 1 to 100 actions"
 
 data Question is Json { refused: Refused }
 
@@ -27,17 +27,43 @@ data Offer is Json {
   needs: Terms?,
 }
 
-data Offers is Json { basic: Offer }
+// `extended` covers the suggestions too, and is left out if there are none.
+data Offers is Json { basic: Offer, suggestions: List<Suggestion>, extended: Offer? }
 
 fn make_offers(caller: SignedIn<Text>, request: Request, question: Question) -> Offers {
   access.viewer_for(caller).permit(:ask)
   (refused, now) = (Set.of(question.refused).keys(), Clock.now())
-  database.read(request, state => Offers { basic: describe(state, caller.id, refused, now) })
+  database.read(request, state => {
+    basic = offer.cover_for(state.catalog, refused)
+    suggestions = suggestions_for(state, refused, basic)
+    wanted = refused + suggestions.map(suggestion => suggestion.action)
+    Offers {
+      basic: describe(state, caller.id, refused, basic, now),
+      extended: if suggestions.is_empty() {
+        none
+      } else {
+        describe(state, caller.id, wanted, offer.cover_for(state.catalog, wanted), now)
+      },
+      suggestions,
+    }
+  })
 }
 
-fn describe(state: State, employee: Str, wanted: [Text], now: Moment) -> Offer {
+// Leaves out what the basic offer allows anyway, and what no role allows.
+fn suggestions_for(state: State, refused: [Text], basic: Cover) -> List<Suggestion> {
+  var usual = learning.suggest(state.lessons, refused, id => state.elevation(id))
+  if usual.is_empty() { return usual }
+  (possible, included) =
+    (actions_allowed_by(state.catalog.roles()), actions_allowed_by(basic.roles))
+  usual.retain(
+    suggestion => possible.has(suggestion.action) and not included.has(suggestion.action)
+  )
+  usual.truncate(offer.max_actions)
+  usual
+}
+
+fn describe(state: State, employee: Str, wanted: [Text], found: Cover, now: Moment) -> Offer {
   ratings = state.catalog.ratings
-  found = offer.cover_for(state.catalog, wanted)
   allowed = actions_allowed_by(found.roles)
   Offer {
     roles: found.roles.map(role => OfferedRole {

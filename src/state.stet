@@ -4,6 +4,7 @@ import server/store
 import ./catalog { Catalog }
 import ./combined_risk
 import ./elevation { Elevation }
+import ./learning { Lessons }
 import ./policy { Rank }
 
 pub data ElevationIndexes {
@@ -26,7 +27,12 @@ pub ElevationIndexes is store.Indexes<Text, Elevation> {
 
 pub type Elevations = store.Table<Text, Elevation, store.InMemory, ElevationIndexes>
 
-pub type State { pub catalog: Catalog = Catalog(), pub elevations: Elevations = store.Table() }
+pub type State {
+  pub catalog: Catalog = Catalog(),
+  pub elevations: Elevations = store.Table(),
+  pub lessons: Lessons = store.Table(),
+}
+
 pub State is store.Tables
 
 pub const database = saved_state.Database<State>.new()
@@ -46,9 +52,20 @@ pub fn State.requests_since(self, employee: Str, since: Moment) -> Size {
 pub State is saved_state.Stored {
   keeps_members = true
 
+  // There are many ways for an elevation to end, and this learns from all of them.
+  fn add_to_change(before: State, edit after: State, edit _tx: Tx) {
+    _ = after.elevations.all_changes(before.elevations, (id, old_row, new_row) => {
+      if new_row is some(row) and row.ended is not none and old_row?.ended is none {
+        learning.learn(edit after.lessons, id, row)
+      }
+
+      true
+    })
+  }
+
   fn rules(before: State, after: State, edit tx: Tx) {
     // A new table won't compile until it's listed here.
-    State { catalog: _, elevations: _ } = after
+    State { catalog: _, elevations: _, lessons: _ } = after
     guard_catalog(before.catalog, after.catalog, edit tx)
     guard_elevations(before, after, edit tx)
   }

@@ -32,6 +32,7 @@ pub data ElevationView {
   refused: List<Text>,
   extra: List<Text>,
   uncovered: List<Text>,
+  needed_later: List<Text>,
   roles: List<LeaseView>,
   requested_at: Moment,
   needs: Terms?,
@@ -51,6 +52,7 @@ pub fn show(state: State, people: Members, id: Str, now: Moment) -> ElevationVie
     refused: shown.refused,
     extra: shown.extra,
     uncovered: shown.uncovered,
+    needed_later: shown.later,
     roles: shown.leases.map(lease => show_lease(people, shown, lease)),
     requested_at: shown.requested_at,
     needs: if shown.status() is :pending {

@@ -1,0 +1,68 @@
+// Learns from past elevations which further actions a job usually goes on to need.
+import json { Json }
+import server/store
+import ./elevation { Elevation }
+
+const people_asked = 50  // For each action, only this many people's latest jobs are looked at.
+const least_people = 3   // So that one or two people can't plant a suggestion.
+
+pub data LessonIndexes { newest: store.Index<(Text, Text)> }  // By action and elevation.
+
+pub LessonIndexes is store.Indexes<(Text, Text), Text> {
+  fn add_keys(edit self, key: (Text, Text), id: Text) { @newest.add((key.0, id)) }
+}
+
+// For each refused action and employee, the id of their last finished job that began with it. That
+// gives everyone one vote, however often they ask.
+pub type Lessons = store.Table<(Text, Text), Text, store.InMemory, LessonIndexes>
+
+// An elevation during which nothing was tried doesn't show what the job needs.
+pub fn learn(edit lessons: Lessons, id: Str, finished: Elevation) {
+  if finished.later.is_empty() and finished.leases.all(lease => lease.last_used_at is none) {
+    return
+  }
+
+  for action in finished.refused { lessons.put((action, finished.employee), id) }
+}
+
+// Of `out_of` people who were refused `after`, and not yet `action`, `people` went on to need it.
+pub data Suggestion { action: Text, after: Text, people: Int, out_of: Int }
+pub Suggestion is Json
+
+// Returns each action that usually follows one of these, with the likeliest first.
+pub fn suggest(
+  lessons: Lessons,
+  refused: [Text],
+  elevation_for: fn(Str) -> Elevation,
+) -> List<Suggestion> {
+  var all = refused.flat_map(action => {
+    ids = lessons.all_by(it => it.newest).under(action).reversed().limit(people_asked).values()
+    usual_followers(action, ids.map(id => elevation_for(id)))
+  })
+
+  all.sort_by(found => (-F64(found.people) / F64(found.out_of), -found.people, found.action[..]))
+  var seen = Set.of(refused), suggestions = List<Suggestion>()
+  for found in all {
+    if not seen.has(found.action) { suggestions.push(found) }
+    seen.add(found.action)
+  }
+
+  suggestions
+}
+
+fn usual_followers(after: Str, jobs: [Elevation]) -> List<Suggestion> {
+  var needed_later = Map<Text, Int>(), known_at_start = Map<Text, Int>()
+  for job in jobs {
+    for action in job.later { needed_later.increment(action) }
+    for action in job.refused { known_at_start.increment(action) }
+  }
+
+  needed_later.filter_map((action, people) => {
+    out_of = jobs.size - (known_at_start.get(action) else 0)
+    if people >= least_people and people * 2 > out_of {
+      Suggestion { action, after, people, out_of }
+    } else {
+      none
+    }
+  })
+}

@@ -1,0 +1,56 @@
+import ./samples { actions }
+
+// Each job is an employee, what they were refused at first, and what they needed later.
+fn suggested(jobs: [(Text, Text, Text)], refused: Str) -> Text {
+  var lessons: Lessons = store.Table(), rows = Map<Text, Elevation>()
+  for at, (employee, first, later) in jobs {
+    row = Elevation {
+      employee,
+      reason: "a test",
+      refused: actions(first),
+      extra: [],
+      uncovered: [],
+      leases: [],
+      requested_at: Moment.epoch(),
+      later: actions(later),
+    }
+
+    learn(edit lessons, at.zero_pad(4), row)
+    rows[at.zero_pad(4)] = row
+  }
+
+  found = suggest(lessons, actions(refused), id => rows.get(id) else panic("it was just saved"))
+  found.map(one => "{one.after}>{one.action} {one.people}/{one.out_of}").join(", ")
+}
+
+fn by_people(count: Size, team: Str, first: Str, later: Str) -> List<(Text, Text, Text)> {
+  List.filled_by(count, i => ("{team}{i}", "{first}", "{later}"))
+}
+
+test "an action is suggested if more than half needed it, and at least three people" {
+  expect suggested(by_people(2, "p", "a", "b"), "a") == ""
+  expect suggested(by_people(3, "p", "a", "b") + by_people(2, "q", "a", "c"), "a") == "a>b 3/5"
+  expect suggested(by_people(3, "p", "a", "b") + by_people(3, "q", "a", "c"), "a") == ""
+  expect suggested(by_people(3, "p", "a", "b"), "b") == ""
+}
+
+test "one person's many jobs are one vote" {
+  expect suggested(List.filled_by(60, _ => ("eve", "a", "z")), "a") == ""
+  expect suggested(by_people(3, "p", "a", "b") + List.filled_by(60, _ => ("eve", "a", "z")), "a")
+    == "a>b 3/4"
+}
+
+test "neither an idle job nor one that began with both actions counts against a suggestion" {
+  jobs = by_people(3, "p", "a", "b") + by_people(9, "q", "a", "")
+  expect suggested(jobs + by_people(1, "r", "ab", "c") + by_people(2, "s", "ab", "d"), "a")
+    == "a>b 3/3"
+}
+
+test "old habits are forgotten" {
+  expect suggested(by_people(60, "p", "a", "b") + by_people(26, "q", "a", "c"), "a") == "a>c 26/50"
+}
+
+test "each action is suggested once, for its best reason, and never if it was asked for" {
+  jobs = by_people(3, "p", "a", "bcd") + by_people(1, "q", "a", "z") + by_people(3, "r", "b", "d")
+  expect suggested(jobs, "ab") == "b>d 3/3, a>c 3/4"
+}
