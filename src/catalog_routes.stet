@@ -5,6 +5,7 @@ import server/http { Request, Response, SignedIn, Staff }
 import server/verbs { Verbs }
 import ./catalog { Action, Rating, RoleName, Unrated, risk_of }
 import ./desk
+import ./missing_roles { Report }
 import ./paging { Listing, Paging }
 import ./state { database }
 
@@ -12,6 +13,7 @@ pub fn add_routes(edit router: http.Router<Text>) {
   router.read("GET /actions", list_actions)
   router.read("GET /roles", list_roles)
   router.read("GET /roles/:name", show_role)
+  router.read("GET /missing-roles", report_missing_roles)
   router.write("DELETE /roles/:name", retire_role)
 
   // There's room here for every action in one body.
@@ -94,5 +96,15 @@ fn retire_role(caller: Staff<Text>, request: Request, name: Str) -> Response {
     _ = error.found(state.catalog.role(name))
     desk.change_role(edit state, name, tx.user_id, tx.now, edited => edited.retire(name))
     http.empty(204)
+  })
+}
+
+const elevations_in_report = 1_000
+
+fn report_missing_roles(_: Staff<Text>, request: Request) -> Report {
+  database.read(request, state => {
+    ids = state.elevations.all_by(it => it.finished).reversed().limit(elevations_in_report).keys()
+    needs = ids.map(id => missing_roles.needs_of(state.catalog, state.elevation(id)))
+    missing_roles.report(state.catalog.roles(), state.catalog.ratings, needs)
   })
 }

@@ -91,7 +91,7 @@ fn find_spare(roles: [Role], wanted: [Text]) -> Size? {
   none
 }
 
-fn alone_allows(roles: [Role], at: Size, action: Text) -> Bool {
+pub fn alone_allows(roles: [Role], at: Size, action: Text) -> Bool {
   require at < roles.size
   claim result == is_only_role_for(roles, at, action)
 

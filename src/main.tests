@@ -470,3 +470,25 @@ test "refusals that usually follow are suggested, and go on being so once they'r
     expect offers(root, "app:restart").json_at("suggestions") == "[]"
   })
 }
+
+test "an administrator sees which role is missing, until it's added" {
+  with_server(() => {
+    root = set_up_catalog()
+    gate = hire(root, "gate", "gateway")
+    for name in ["ann", "bo"] {
+      path = path_of(ask(hire(root, name), "db:drop", extra: "db:write"))
+      expect root.post("{path}/approve", "").status() == 200
+      expect is_allowed(gate, name, "db:read") and not is_allowed(gate, name, "vault:open")
+    }
+
+    expect root.post("{path_of(ask(hire(root, "cy"), "db:drop"))}/deny", "").status() == 200
+    wait(2h)
+    expect hire(root, "sam", "security").get("/missing-roles").status() == 403
+    expect root.get("/missing-roles").json_at("missing_roles")
+      == `[{"actions":["db:drop","db:read"],"risk":519,"avoided_excess":312,"elevations":2,`
+        + `"replaces":["everything"]}]`
+
+    expect define(root, "db-dropper", "db:drop db:read").status() == 204
+    expect root.get("/missing-roles").body == `{"elevations":2,"excess":0,"missing_roles":[]}`
+  })
+}

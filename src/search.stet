@@ -9,6 +9,7 @@ import ./catalog { Ratings, Role, rating_of }
 // Roles and their actions, by number. One of these serves any number of searches.
 pub type Finder {
   roles: List<Role>,
+  positions: Map<Text, Size> = Map(),  // By the role's version.
   numbers: Map<Text, Size> = Map(),
   action_risks: List<Int> = [],
   role_risks: List<Int> = [],
@@ -23,6 +24,7 @@ pub fn Finder.new(take roles: List<Role>, ratings: Ratings) -> Finder {
     for action in actions { finder.roles_with[action].push(at) }
     finder.role_risks.push(actions.sum(action => finder.action_risks[action]))
     finder.actions_in.push(actions)
+    finder.positions[role.version] = at
   }
 
   finder
@@ -49,6 +51,28 @@ pub fn Finder.propose(self, wanted: [Text], effort: Int) -> List<Role> {
 
   best = search.best else panic("the first path always ends in a cover")
   best.roles.sorted_by(at => @role_risks[at]).map(at => @roles[at])
+}
+
+// The risk that some roles allow beyond what's wanted: in all, and what only each of them allows.
+pub data Excess { total: Int, only_from: List<Int> }
+
+pub fn Finder.excess_of(self, roles: [Role], wanted: [Text]) -> Excess {
+  positions =
+    roles.map(role => @positions.get(role.version) else panic("it's one of this finder's"))
+  var risks = copy @action_risks, times_allowed = List.filled(@action_risks.size, 0), total = 0
+  for action in wanted.filter_map(action => @numbers.get(action)) { risks[action] = 0 }
+  for role in positions {
+    for action in @actions_in[role] {
+      times_allowed[action] += 1
+      if times_allowed[action] == 1 { total += risks[action] }
+    }
+  }
+
+  only_from = positions.map(role => {
+    @actions_in[role].sum(action => if times_allowed[action] == 1 { risks[action] } else { 0 })
+  })
+
+  Excess { total, only_from }
 }
 
 // Every cover has the wanted actions' risk, so covers are compared by their excess, which is the

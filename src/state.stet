@@ -12,6 +12,7 @@ pub data ElevationIndexes {
   counts_until: store.Index<(Text, Moment)>,  // By employee.
   open: store.Index<Text>,                    // By employee, until it has ended.
   status: store.Index<Text>,
+  finished: store.Index<Moment>,  // Those that were granted and have ended.
   due: store.Due,
 }
 
@@ -21,6 +22,7 @@ pub ElevationIndexes is store.Indexes<Text, Elevation> {
     if row.counts_until() is some(until) { @counts_until.add((row.employee, until)) }
     if row.ended is none { @open.add(row.employee) }
     @status.add(row.status().name)
+    if row.approval is not none and row.ended is some(end) { @finished.add(end.at) }
     @due.add(row.due())
   }
 }

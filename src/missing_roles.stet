@@ -1,0 +1,137 @@
+// Finds the roles that the catalog lacks. Past jobs are covered again from today's catalog, so a
+// role stops being reported once it has been added, or one that's as good.
+import json { Json }
+import ./catalog { Catalog, Ratings, Role, rating_of, risk_of }
+import ./cover
+import ./elevation { Elevation }
+import ./search { Finder }
+
+const effort_per_job = 200_000
+const ideas_tried = 200
+const roles_reported = 20
+
+// `avoided_excess` is for adding just this role, and `replaces` has the roles that it would spare.
+pub data MissingRole {
+  actions: List<Text>,
+  risk: Int,
+  avoided_excess: Int,
+  elevations: Int,
+  replaces: List<Text>,
+}
+
+// `excess` is the risk that today's catalog would give all of these elevations needlessly.
+pub data Report { elevations: Int, excess: Int, missing_roles: List<MissingRole> }
+pub Report is Json
+
+// The actions that an elevation turned out to need. Those that it was never granted are left out,
+// and so is a suggestion that wasn't used.
+pub fn needs_of(catalog: Catalog, finished: Elevation) -> List<Text> {
+  granted = finished.leases.map(lease => catalog.actions_of(lease.version))
+  (finished.refused + finished.later)
+    .filter(action => granted.any(actions => actions.has(action)))
+    .sorted()
+}
+
+// `count` elevations had just these needs.
+data Job { needs: List<Text>, count: Int, excess: Int, swaps: List<Swap> }
+
+// A new role that allows all of `must_allow` could replace `roles`, and so avoid `excess`.
+data Swap { roles: List<Text>, must_allow: List<Text>, excess: Int }
+
+// `past_needs` has each elevation's needs, sorted.
+pub fn report(all_roles: [Role], ratings: Ratings, past_needs: [List<Text>]) -> Report {
+  var counts = Map<List<Text>, Int>()
+  for needs in past_needs { counts.increment(needs) }
+  finder = Finder(all_roles, ratings)
+  jobs = counts.map((needs, count) => replay(finder, needs, count))
+
+  var missing = ideas(jobs)
+    .filter(idea => not all_roles.any(role => role.actions.value == idea))
+    .map(idea => weigh(idea, jobs, ratings))
+
+  missing.retain(role => role.avoided_excess > 0)
+  missing.sort_by(role => (-role.avoided_excess, role.risk))
+  missing.truncate(roles_reported)
+  Report {
+    elevations: past_needs.size,
+    excess: jobs.sum(job => job.excess * job.count),
+    missing_roles: missing,
+  }
+}
+
+// A new role might replace any one of a job's roles, or all of them.
+fn replay(finder: Finder, wanted: [Text], count: Int) -> Job {
+  found = cover.settle([], wanted, finder.propose(wanted, effort_per_job))
+  needs = wanted.filter(action => not found.uncovered.has(action))
+  excess = finder.excess_of(found.roles, needs)
+
+  var swaps = List<Swap>()
+  for at, role in found.roles {
+    must_allow = needs.filter(action => cover.alone_allows(found.roles, at, action))
+    swaps.push(Swap { roles: [role.name], must_allow, excess: excess.only_from[at] })
+  }
+
+  if found.roles.size > 1 {
+    swaps.push(Swap {
+      roles: found.roles.map(role => role.name),
+      must_allow: needs,
+      excess: excess.total,
+    })
+  }
+
+  Job { needs, count, excess: excess.total, swaps: swaps.filter(swap => swap.excess > 0) }
+}
+
+// Returns the most promising new roles. Each is either just what one swap takes, or a role of
+// today's that's been cut down to what all the jobs took it for.
+fn ideas(jobs: [Job]) -> List<Set<Text>> {
+  var promise = Map<List<Text>, Int>(), cut_down = Map<Text, (Set<Text>, Int)>()
+  for job in jobs {
+    for swap in job.swaps {
+      promise.get_or_insert(swap.must_allow, 0) += swap.excess * job.count
+      [name] = swap.roles else continue
+      edit role = cut_down.get_or_insert(name, (Set(), 0))
+      role.0.extend(swap.must_allow)
+      role.1 += swap.excess * job.count
+    }
+  }
+
+  for _, (actions, excess) in cut_down {
+    edit best = promise.get_or_insert(actions.keys().sorted(), 0)
+    best = max(best, excess)
+  }
+
+  promise.entry_list()
+    .sorted_by(entry => -entry.value)
+    .first_items(ideas_tried)
+    .map(entry => Set.of(entry.key))
+}
+
+// All of the idea that a job doesn't need is counted against it, so the saving is never overstated.
+fn weigh(idea: Set<Text>, jobs: [Job], ratings: Ratings) -> MissingRole {
+  risks = Map.of(idea.keys(), action => (action, rating_of(ratings, action)))
+  risk = risk_of(ratings, idea)
+  var avoided_excess = 0, elevations = 0, replaces = Set<Text>()
+  for job in jobs {
+    var best: Size? = none
+    for at, swap in job.swaps {
+      if best is some(other) and job.swaps[other].excess >= swap.excess { continue }
+      if swap.must_allow.all(action => idea.has(action)) { best = at }
+    }
+
+    swap = job.swaps[best else continue]
+    new_excess = risk - job.needs.sum(action => risks.get(action) else 0)
+    if new_excess >= swap.excess { continue }
+    avoided_excess += (swap.excess - new_excess) * job.count
+    elevations += job.count
+    replaces.extend(swap.roles)
+  }
+
+  MissingRole {
+    actions: idea.keys().sorted(),
+    risk,
+    avoided_excess,
+    elevations,
+    replaces: replaces.keys().sorted(),
+  }
+}

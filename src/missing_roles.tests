@@ -1,0 +1,52 @@
+import random
+import ./samples { actions, letters_in, ratings, role, roles }
+
+const z_is_risky: List<catalog.Rating> = List.filled(25, catalog.Rating(1)) + [100]
+
+fn reported(catalog_roles: Str, jobs: Str) -> List<Text> {
+  found = report(roles(catalog_roles), ratings(z_is_risky), jobs.words().map(job => actions(job)))
+  found.missing_roles.map(
+    one => "{one.actions.join("")} saves {one.avoided_excess} in {one.elevations}"
+  )
+}
+
+test "the role that would have avoided the most comes first" {
+  expect reported("az bc", "b a a b b") == ["a saves 200 in 2", "b saves 3 in 3"]
+}
+
+test "one role can serve jobs that differ" {
+  expect reported("abcz", "ab bc ac").first() == "abc saves 300 in 3"
+}
+
+test "a role can replace one part of jobs that differ, or several roles that share their excess" {
+  expect reported("az b c", "ab ac").first() == "a saves 200 in 2"
+  expect reported("az bz", "ab") == ["ab saves 100 in 1"]
+}
+
+test "nothing is missing once it has been added, or if no role allows the job any more" {
+  expect reported("az a", "a a").is_empty() and reported("bz", "a").is_empty()
+  expect reported("az", "").is_empty()
+}
+
+// The plain version: what the jobs get needlessly, if each is covered as an offer would be.
+fn total_excess(all_roles: [Role], rated: Ratings, jobs: [List<Text>]) -> Int {
+  jobs.sum(job => {
+    chosen = Finder(all_roles, rated).propose(job, 10_000_000)
+    risk_of(rated, catalog.actions_allowed_by(chosen).difference(Set.of(job)))
+  })
+}
+
+test "adding a reported role saves at least what was promised" (seed: u64) {
+  var rng = random.new(seed)
+  rated = ratings(List.filled_by(8, _ => 1 + rng.below(9)))
+  all_roles = List.filled_by(1 + rng.below(6), _ => role(letters_in(u8(rng.below(256)))))
+  jobs = List.filled_by(rng.below(6), _ => actions(letters_in(u8(rng.below(256) & rng.below(256)))))
+
+  found = report(all_roles, rated, jobs)
+  expect found.excess == total_excess(all_roles, rated, jobs)
+  expect found.missing_roles.is_empty() == (found.excess == 0)
+  for missing in found.missing_roles {
+    improved = all_roles + [role(missing.actions.join(""))]
+    expect found.excess - total_excess(improved, rated, jobs) >= missing.avoided_excess
+  }
+}
