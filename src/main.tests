@@ -2,6 +2,8 @@
 import json
 import tasks
 import time
+import server/access_test { Customer }
+import server/request_search
 import server/scenarios { Reply, TestClient, anonymous, as_user, becomes_true, kill, start, wait }
 
 with scenarios
@@ -491,4 +493,67 @@ test "an administrator sees which role is missing, until it's added" {
     expect define(root, "db-dropper", "db:drop db:read").status() == 204
     expect root.get("/missing-roles").body == `{"elevations":2,"excess":0,"missing_roles":[]}`
   })
+}
+
+test "whatever fails, a confirmed request is kept, and a retry neither repeats nor splits it" {
+  with_server(() => {
+    ann = hire(set_up_catalog(), "ann")
+    pieces = ["db:read", "app:restart"]
+    replies = simulate(
+      () => tasks.map_index(2, i => ask(ann.with_header("idempotency-key", "key-{i}"), pieces[i]))
+    )
+    for reply in replies {
+      if reply.end is :status(201) {
+        expect ann.get(path_of(reply)).text_at("status") == reply.text_at("status")
+      }
+    }
+
+    retries = tasks.map_index(2, i => ask(ann.with_header("idempotency-key", "key-{i}"), pieces[i]))
+    expect retries.map(reply => reply.text_at("status")).sorted() == ["active", "pending"]
+    expect ann.get("/elevations").int_at("items.size") == 2
+  })
+}
+
+fn with_company(scene: fn()) {
+  with_server(() => {
+    root = set_up_catalog()
+    _ = (hire(root, "mia", "manager"), hire(root, "gate", "gateway"))
+    scene()
+  })
+}
+
+// One employee, with an elevation in each state. The next two tests find every route by themselves.
+fn set_up_employee(name: Str) -> Customer {
+  (root, mia, gate) = (log_in("root"), log_in("mia"), log_in("gate"))
+  same_password =
+    json.object().put("old_password", "{name} password").put("password", "{name} password")
+  _ = hire(root, name).put("/password", same_password.finish())
+  (employee, spare) = (log_in(name), log_in(name))
+  _ = offers(employee, "db:write")
+  approved = path_of(ask(employee, "db:write"))
+  _ = mia.post("{approved}/approve", "")
+  _ = attempt(gate, name, "db:read")
+  _ = employee.post("{approved}/end", "")
+  _ = mia.post("{path_of(ask(employee, "db:drop"))}/deny", "")
+  _ = ask(employee, "logs:read")
+  Customer {
+    people: [employee],
+    staff: [root, mia, gate],
+    staff_only: [
+      "/people/*", "/review", "/checks", "/missing-roles", "/elevations/:id/approve",
+      "/elevations/:id/deny",
+    ],
+    refused: [(employee, "POST PUT DELETE /actions /roles/*")],
+    leavers: [(spare, spare.new_request("POST", "/logout", ""))],
+  }
+}
+
+test "each route keeps employees apart" {
+  set_time_limit(5m)
+  access_test.run(with_company, set_up_employee, [:shared("/actions"), :shared("/roles/*")])
+}
+
+test "no sequence of requests breaks a rule" (seed: request_search.Seed) {
+  set_time_limit(120s)
+  request_search.run(with_company, seed, set_up_employee)
 }

@@ -1,0 +1,72 @@
+// Runs random histories, and watches them only as a gateway could, by asking what's allowed.
+import ./checks
+import ./offer
+import ./samples { actions, letters_in }
+
+const risks: List<catalog.Rating> = [4, 9, 12, 20, 35, 50, 70, 120]
+
+type Step = ask(u8, u8) | approve(u8, Approver) | give_back(u8) | use(u8) | wait(u8) | wait_long(u8)
+
+type Approver = manager | security
+
+fn stocked() -> State {
+  var state = State {}
+  for at, action in actions("abcdefgh") { state.catalog.rate(action, risks[at]) }
+  for name in "a b c d ab ce ef g abcdefgh".words() {
+    state.catalog.define(name, Set.of(actions(name)), name)
+  }
+
+  state
+}
+
+test "whatever someone gets within a day was approved for all of it together" (steps: List<Step>) {
+  var state = stocked(), now = Moment.epoch() + 48h, ids = List<Text>()
+  var last_allowed = Map<Text, Moment>()
+  ann = Viewer { id: "ann", rank: :employee }
+  for at, step in steps {
+    var trusted_with: Int? = none  // The most risk that this step's grant may add up to.
+    match step {
+      :ask(some_bits, more_bits) => {
+        wish = Wish {
+          employee: "ann",
+          reason: "a test",
+          refused: actions(letters_in(some_bits & more_bits)),
+          extra: [],
+        }
+
+        if wish.refused.is_empty() or ids.size == max_requests_per_day { continue }
+        submit(edit state, "{at}", wish, offer.cover_for(state.catalog, wish.refused), now)
+        ids.push("{at}")
+        if state.elevation("{at}").status() is :active { trusted_with = 20 }
+      }
+      :approve(which, approver) => if not ids.is_empty() {
+        viewer = Viewer { id: "mia", rank: if approver is :manager { :manager } else { :security } }
+        approve(edit state, viewer, ids[which % ids.size], now) catch error.Error { status: 403
+            | 409, .. } {
+          continue
+        }
+
+        if approver is :manager { trusted_with = 100 }
+      }
+      :give_back(which) => if not ids.is_empty() {
+        end(edit state, ann, ids[which % ids.size], now) catch error.Error { status: 409, .. } {
+          continue
+        }
+      }
+      :use(bits) => for action in actions(letters_in(bits)) {
+        _ = checks.check(edit state, "ann", action, now)
+      }
+      :wait(minutes) => now += 1m * minutes
+      :wait_long(hours) => now += 1h * (hours % 30)
+    }
+
+    var lately = 0
+    for number, action in actions("abcdefgh") {
+      var probed = copy state  // A check counts as a use, so it's made on a copy.
+      if checks.check(edit probed, "ann", action, now) is not none { last_allowed[action] = now }
+      if last_allowed.get(action) is some(then) and now - then < 24h { lately += risks[number] }
+    }
+
+    if trusted_with is some(limit) { expect lately <= limit }
+  }
+}
