@@ -17,7 +17,7 @@ pub fn add_routes(edit router: http.Router<Text>) {
   router.write("DELETE /roles/:name", retire_role)
 
   // There's room here for every action in one body.
-  router.with(http.Options { max_body: 5 << 20, cpu: 2s }, group => {
+  router.with(http.Options { max_body: 5 << 20 }, group => {
     group.write("POST /actions", rate_actions)
     group.write("PUT /roles/:name", define_role)
   })

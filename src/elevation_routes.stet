@@ -11,7 +11,7 @@ import ./elevation { Status }
 import ./offer { Extra, Refused }
 import ./paging { Listing, Paging }
 import ./state { database }
-import ./views { ElevationView }
+import ./views { ElevationView, KnownNeeds }
 
 pub fn add_routes(edit router: http.Router<Text>) {
   router.write("POST /elevations", submit)
@@ -69,7 +69,11 @@ fn list_own(caller: SignedIn<Text>, request: Request, paging: Paging) -> Listing
   (saved, people, now) = (database.state(), database.members(), Clock.now())
   saved_state.read(request, saved, state => {
     rows = state.elevations.all_by(it => it.requested).under(caller.id).reversed()
-    page = rows.page(paging.from, paging.limit, (id, _) => views.show(state, people.value, id, now))
+    var known: KnownNeeds = Map()
+    page = rows.page(paging.from, paging.limit, (id, _) => {
+      views.show_in_list(state, people.value, id, now, edit known)
+    })
+
     Listing { items: page.items, next: page.next }
   })
 }
@@ -87,7 +91,11 @@ fn list_for_review(
   (saved, people, now) = (database.state(), database.members(), Clock.now())
   saved_state.read(request, saved, state => {
     rows = state.elevations.all_with_key(it => it.status, filter.status.name)
-    page = rows.page(paging.from, paging.limit, (id, _) => views.show(state, people.value, id, now))
+    var known: KnownNeeds = Map()
+    page = rows.page(paging.from, paging.limit, (id, _) => {
+      views.show_in_list(state, people.value, id, now, edit known)
+    })
+
     Listing { items: page.items, next: page.next }
   })
 }

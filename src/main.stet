@@ -19,10 +19,15 @@ import ./state { database }
 
 fn add_routes(edit router: http.Router<Text>) {
   accounts.add_routes(edit router)
-  catalog_routes.add_routes(edit router)
-  offer_routes.add_routes(edit router)
-  elevation_routes.add_routes(edit router)
   check_routes.add_routes(edit router)
+
+  // These search or weigh the catalog, which can take most of a second at its largest.
+  router.with(http.Options { cpu: 3s, time_limit: 60s }, group => {
+    catalog_routes.add_routes(edit group)
+    offer_routes.add_routes(edit group)
+    elevation_routes.add_routes(edit group)
+  })
+
   router.health("/healthz", () => true)
 }
 

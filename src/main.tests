@@ -258,7 +258,10 @@ test "a request is approved once, by someone else whose rank is high enough" {
     (ann, mia, sam) =
       (hire(root, "ann"), hire(root, "mia", "manager"), hire(root, "sam", "security"))
     (anns, sams) = (path_of(ask(ann, "db:write")), path_of(ask(sam, "db:drop")))
-    expect mia.get("/review").int_at("items.size") == 2 and ann.get("/review").status() == 403
+    queue = mia.get("/review")
+    expect queue.int_at("items.size") == 2 and ann.get("/review").status() == 403
+    expect queue.int_at("items.0.needs.combined_risk") == 89
+    expect queue.int_at("items.1.needs.combined_risk") == 675
     expect ann.post("{anns}/approve", "").text_at("error") == "not_allowed"
     expect sam.post("{sams}/approve", "").text_at("error") == "own_request"
     expect mia.post("{sams}/approve", "").text_at("error") == "needs_security"
@@ -528,6 +531,7 @@ fn set_up_employee(name: Str) -> Customer {
   same_password =
     json.object().put("old_password", "{name} password").put("password", "{name} password")
   _ = hire(root, name).put("/password", same_password.finish())
+  for change in ["disable", "enable"] { _ = root.post("/people/{name}/{change}", "") }
   (employee, spare) = (log_in(name), log_in(name))
   _ = offers(employee, "db:write")
   approved = path_of(ask(employee, "db:write"))

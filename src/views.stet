@@ -42,7 +42,22 @@ pub data ElevationView {
 
 pub ElevationView is Json
 
+// What each employee's pending requests need. They all count toward each other, so it's the same
+// for all of them, and a list works it out once.
+pub type KnownNeeds = Map<Text, Terms>
+
 pub fn show(state: State, people: Members, id: Str, now: Moment) -> ElevationView {
+  var known: KnownNeeds = Map()
+  show_in_list(state, people, id, now, edit known)
+}
+
+pub fn show_in_list(
+  state: State,
+  people: Members,
+  id: Str,
+  now: Moment,
+  edit known: KnownNeeds,
+) -> ElevationView {
   shown = state.elevation(id).as_of(now)
   ElevationView {
     id,
@@ -56,7 +71,10 @@ pub fn show(state: State, people: Members, id: Str, now: Moment) -> ElevationVie
     roles: shown.leases.map(lease => show_lease(people, shown, lease)),
     requested_at: shown.requested_at,
     needs: if shown.status() is :pending {
-      terms(combined_risk.assess_pending(state, shown, now))
+      known.get_or_insert_by(
+        shown.employee,
+        () => terms(combined_risk.assess_pending(state, shown, now)),
+      )
     } else {
       none
     },

@@ -1,0 +1,124 @@
+#!/usr/bin/env python3
+"""Runs the built server on the largest catalog and requests that it allows, and prints the times.
+
+It starts in an empty folder, with the program's path in PROGRAM and a free port in PORT. Its
+argument is how many elevations to ask for.
+"""
+import http.client
+import json
+import os
+import random
+import subprocess
+import sys
+import time
+from concurrent.futures import ThreadPoolExecutor
+
+PASSWORD = "a long password"
+ELEVATIONS = int(sys.argv[1]) if len(sys.argv) > 1 else 10
+DAILY_QUOTA = 100
+slowest = {}
+
+
+def start():
+    env = dict(os.environ, ADMIN_NAME="root", ADMIN_PASSWORD=PASSWORD)
+    server = subprocess.Popen([env["PROGRAM"]], env=env, stdout=subprocess.PIPE, stderr=open("log", "a"))
+    assert server.stdout.readline(), "the server didn't start"
+    return server
+
+
+def call(token, method, route, body=None, name="", status=200):
+    connection = http.client.HTTPConnection("127.0.0.1", int(os.environ["PORT"]), timeout=120)
+    headers = {"content-type": "application/json"}
+    if token:
+        headers["authorization"] = f"Bearer {token}"
+    began = time.monotonic()
+    connection.request(method, route.format(name), body and json.dumps(body), headers)
+    response = connection.getresponse()
+    text = response.read()
+    connection.close()
+    slowest[method, route] = max(slowest.get((method, route), 0), time.monotonic() - began)
+    assert response.status == status, (method, route, response.status, text[:200])
+    return text and json.loads(text)
+
+
+def log_in(name):
+    return call(None, "POST", "/login", {"name": name, "password": PASSWORD})["token"]
+
+
+def hire(root, name, rank):
+    call(root, "POST", "/people", {"name": name, "password": PASSWORD, "rank": rank}, status=201)
+    return log_in(name)
+
+
+def make_catalog(rng):
+    """20,000 of the longest names, in 5,000 overlapping roles of 500,000 actions in all."""
+    risks = {f"{i:05}:".ljust(200, "x"): rng.choice([1, 2, 5, 20, 1000]) for i in range(20_000)}
+    actions = list(risks)
+    roles = {"everything": set(actions)}
+    for i in range(4_999):
+        first = rng.randrange(19_500)
+        near = set(rng.sample(actions[first:first + 500], 90))
+        roles[f"role-{i}"] = near | set(rng.sample(actions[:100], 6))
+    return risks, roles
+
+
+def check_offer(offer, wanted, risks, roles):
+    chosen = [roles[role["name"]] for role in offer["roles"]]
+    allowed = set().union(*chosen)
+    assert allowed >= set(wanted) and not offer["uncovered"]
+    assert offer["risk"] == sum(risks[action] for action in allowed) < sum(risks.values())
+    for at in range(len(chosen)):
+        assert any(not any(action in other for other in chosen[:at] + chosen[at + 1:]) for action in wanted)
+
+
+def work(root, gate, name, actions, count):
+    """One employee makes the largest requests, which are all open at once and then all ended."""
+    rng, token = random.Random(name), hire(root, name, "employee")
+    ids = []
+    for _ in range(count):
+        picked = rng.sample(actions[100:], 199)
+        body = {"refused": picked[:99] + [actions[0]], "extra": picked[99:], "reason": "r" * 1_000}
+        ids.append(call(token, "POST", "/elevations", body, status=201)["id"])
+    assert len(call(root, "GET", "/review?limit=200")["items"]) > 0
+    assert len(call(token, "GET", "/elevations?limit=200")["items"]) > 0
+    for id in ids:
+        call(root, "POST", "/elevations/{}/approve", name=id)
+    assert call(gate, "POST", "/checks", {"employee": name, "action": picked[0]})["allowed"]
+    assert not call(gate, "POST", "/checks", {"employee": name, "action": "unknown"})["allowed"]
+    for id in ids:
+        call(token, "POST", "/elevations/{}/end", name=id)
+
+
+server = start()
+try:
+    rng, root = random.Random(1), log_in("root")
+    risks, roles = make_catalog(rng)
+    actions = list(risks)
+    call(root, "POST", "/actions", {"actions": [{"action": a, "risk": r} for a, r in risks.items()]}, status=204)
+    with ThreadPoolExecutor(8) as pool:
+        define = lambda name: call(root, "PUT", "/roles/{}", {"actions": list(roles[name])}, name, 204)
+        list(pool.map(define, roles))
+    call(root, "PUT", "/roles/{}", {"actions": actions[:1]}, "one-too-many", 409)
+    call(root, "GET", "/roles?limit=200")
+    call(root, "GET", "/roles/{}", name="everything")
+    for wanted in [actions[500:503], actions[:100], actions[9_000:9_100], rng.sample(actions, 100)]:
+        check_offer(call(root, "POST", "/offers", {"refused": wanted})["basic"], wanted, risks, roles)
+
+    gate = hire(root, "gate", "gateway")
+    for done in range(0, ELEVATIONS, DAILY_QUOTA):
+        work(root, gate, f"employee-{done}", actions, min(DAILY_QUOTA, ELEVATIONS - done))
+    call(root, "POST", "/offers", {"refused": actions[:100]})
+    report = call(root, "GET", "/missing-roles")
+    assert report["elevations"] == min(ELEVATIONS, 1_000) and report["missing_roles"]
+
+    # All of it is really on the disk.
+    server.kill()
+    server.wait()
+    server = start()
+    assert call(root, "GET", "/missing-roles") == report
+    server.terminate()
+    assert server.wait(30) == 0, "the server didn't stop cleanly"
+finally:
+    server.kill()
+    for (method, route), seconds in slowest.items():
+        print(f"{seconds:6.2f} s  {method} {route}")
