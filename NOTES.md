@@ -21,3 +21,48 @@ SPEC.md is a short brief. These were decided here, and the owner may want them o
 5. Nobody gets more than was approved, or keeps it for longer, and an unused role drops away early.
 6. What the service has confirmed survives a crash, and no elevation is erased from the record.
 7. Other employees can't see or change my requests, unless they're approvers.
+
+## Other rules
+**Offers and approval**
+- Of equally risky offers, the one with the fewest roles is made. An offer ignores what the
+  employee already holds, so asking again renews a role.
+- A request is searched afresh, so it can differ from an earlier offer if the catalog has changed.
+  It gets 422 if no role allows any of it, and 409 if one of its roles changes as it's being made.
+- A pending request is weighed again when it's approved, and its time starts then. It needs at least
+  a manager, even if its risk has fallen. It lapses after 24 hours.
+- A request that was denied, withdrawn or lapsed no longer counts. One that was given back does.
+- Any approver may deny or revoke, whatever the risk.
+
+**Checks**
+- Of several roles that allow an action, only the least risky counts as used.
+- A gateway should ask only about what permanent rights refuse, since each refusal is learned from.
+- A check ignores an idempotency key, and gets 404 for an unknown employee.
+
+**The catalog**
+- An action's name is compared exactly, and has 1 to 200 printable ASCII characters, without spaces
+  or `*`. A role's name has 1 to 100 letters, digits and `-_.:`.
+- A role has only rated actions. An action can be rated again but not removed, and a new rating
+  doesn't affect what's already granted.
+- Changing or removing a role takes it from those who hold it, and ends pending requests for it.
+
+**Suggestions**
+- For each refused action, they come from the last finished elevation of each of the latest 50
+  people who were refused it. An elevation in which nothing was tried is left out.
+- An action is suggested if at least three of them went on to need it, and more than half of those
+  who hadn't been refused it at the start. A need is a use, a gateway's refusal or a further request,
+  while the elevation is active. Each elevation records its first 500.
+- At most 100 are made, and none that the basic offer allows anyway or that no role allows.
+
+**Missing roles**
+- The report covers the last 1,000 finished elevations again from today's catalog. Excess is the
+  risk of what they'd be allowed but didn't need. A suggestion that wasn't used isn't a need.
+- It tries the 200 most promising roles and lists the best 20. Each figure is a cautious one for
+  adding that role alone, so the figures don't add up.
+
+**Accounts and limits**
+- Only an administrator adds an account, and nobody removes one. Disabling one ends its elevations.
+- Administrators are trusted, since they set ratings and passwords. One can't change another's
+  account, or their own rank.
+- A request has up to 100 refused and 100 extra actions, and a reason of up to 1,000 bytes. A person
+  may make 100 in 24 hours, and all are kept for good.
+- The catalog holds 20,000 actions and 5,000 roles, whose sizes add up to at most 500,000.
