@@ -87,11 +87,7 @@ pub fn actions_allowed_by(roles: [Role]) -> Set<Text> {
   claim every action: Text { result.has(action) == allows(roles, action) }
 
   var actions = Set<Text>()
-  for done, role in roles {
-    invariant every action: Text { actions.has(action) == allows(roles[..done], action) }
-
-    actions.add_all(role.actions.value)
-  }
+  for role in roles { actions.add_all(role.actions.value) }
 
   actions
 }

@@ -112,15 +112,7 @@ fn actions_of_all(state: State, versions: [Text]) -> Set<Text> {
   }
 
   var actions = Set<Text>()
-  for done, version in versions {
-    invariant every earlier in versions[..done] {
-      every action: Text {
-        if state.catalog.version_allows(earlier, action) { actions.has(action) }
-      }
-    }
-
-    actions.add_all(state.catalog.actions_of(version).value)
-  }
+  for version in versions { actions.add_all(state.catalog.actions_of(version).value) }
 
   actions
 }

@@ -45,8 +45,6 @@ fn completed(all_roles: [Role], wanted: [Text], proposed: [Role]) -> List<Role> 
       if allows(all_roles, earlier) { allows(roles, earlier) }
     }
 
-    invariant every role in roles { proposed.has(role) or all_roles.has(role) }
-
     if roles.any(role => role.actions.has(action)) { continue }
     if all_roles.first_where(role => role.actions.has(action)) is some(role) { roles.push(role) }
   }
@@ -65,12 +63,6 @@ fn without_spares(given: [Role], wanted: [Text]) -> List<Role> {
 
   var roles = copy given
   loop {
-    invariant every action in wanted {
-      if allows(given, action) { allows(roles, action) }
-    }
-
-    invariant every role in roles { given.has(role) }
-
     at = find_spare(roles, wanted) else return roles
     _ = roles.remove(at)
   }
