@@ -4,7 +4,9 @@ import tasks
 import time
 import server/access_test { Customer }
 import server/request_search
-import server/scenarios { Reply, TestClient, anonymous, as_user, becomes_true, kill, start, wait }
+import server/scenarios {
+  Reply, TestClient, anonymous, as_user, becomes_true, kill, move_clock, start, wait,
+}
 
 with scenarios
 
@@ -373,6 +375,74 @@ test "an unused role drops away early, and a busy one lasts to the end and no lo
     expect not is_allowed(gate, "ann", "logs:read")
     expect ann.get(path).text_at("ended.why") == "expired"
     expect becomes_true(1m, () => root.get("/review?status=ended").int_at("items.size") == 1)
+  })
+}
+
+// Has Ann ask for an action, and an administrator approve it if somebody has to.
+fn granted(root: TestClient, ann: TestClient, action: Str) -> Reply {
+  asked = ask(ann, action)
+  if asked.text_at("status") == "active" { return asked }
+  root.post("{path_of(asked)}/approve", "")
+}
+
+// An action for each approver, with how long it's granted for and how long it may go unused.
+const terms: List<(Text, Duration, Duration)> = [
+  ("db:read", 8h, 2h),
+  ("db:write", 4h, 1h),
+  ("db:drop", 1h, 20m),
+]
+
+test "a gateway is told exactly when a role drops away, which is never after the grant ends" {
+  (action, lasts, idle_limit) = each(terms)
+  with_server(() => {
+    root = set_up_catalog()
+    (ann, gate) = (hire(root, "ann"), hire(root, "gate", "gateway"))
+    grant = granted(root, ann, action)
+    ends_at = moment_at(grant, "approval.at") + lasts
+    var until = moment_at(grant, "approval.at") + idle_limit
+    expect moment_at(grant, "roles.0.until") == until
+
+    while until < ends_at {
+      wait(idle_limit - 1m)
+      until = moment_at(attempt(gate, "ann", action), "until")
+      shown = ann.get(path_of(grant))
+      expect until == min(moment_at(shown, "roles.0.last_used_at") + idle_limit, ends_at)
+      expect moment_at(shown, "roles.0.until") == until
+    }
+
+    wait(ends_at - Clock.now() - 5s)
+    expect moment_at(attempt(gate, "ann", action), "until") == ends_at
+    wait(5s)
+    expect attempt(gate, "ann", action).body == `{"allowed":false}`
+  })
+}
+
+test "whoever approved it, a role drops away at its idle limit" {
+  (action, _, idle_limit) = each(terms)
+  is_used_once = each(false, true)
+  with_server(() => {
+    root = set_up_catalog()
+    (ann, gate) = (hire(root, "ann"), hire(root, "gate", "gateway"))
+    path = path_of(granted(root, ann, action))
+    if is_used_once {
+      wait(idle_limit - 5s)
+      expect is_allowed(gate, "ann", action)
+    }
+
+    wait(idle_limit)
+    expect not is_allowed(gate, "ann", action)
+    expect ann.get(path).text_at("ended.why") == "unused"
+  })
+}
+
+test "a role that has dropped away stays gone if the clock is set back" {
+  with_server(() => {
+    root = set_up_catalog()
+    (ann, gate) = (hire(root, "ann"), hire(root, "gate", "gateway"))
+    expect ask(ann, "db:read").text_at("status") == "active"
+    wait(2h + 1m)
+    move_clock(-1h)
+    expect not is_allowed(gate, "ann", "db:read")
   })
 }
 
