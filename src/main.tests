@@ -174,6 +174,24 @@ test "an offer has narrow roles, and names the actions that no role allows" {
   })
 }
 
+test "the roles that are offered and then granted are the least risky together" {
+  with_server(() => {
+    root = set_up_catalog()
+
+    // A watcher adds less risk than a logger, but the three loggers add the same action.
+    for site in ["a", "b", "c"] {
+      expect root.post("/actions", rating("{site}:edit", 1)).status() == 204
+      expect root.post("/actions", rating("{site}:status", 1)).status() == 204
+      expect define(root, "{site}-watcher", "{site}:edit {site}:status").status() == 204
+      expect define(root, "{site}-logger", "{site}:edit logs:read").status() == 204
+    }
+
+    ann = hire(root, "ann")
+    expect offers(ann, "a:edit b:edit c:edit").int_at("basic.risk") == 5
+    expect ask(ann, "a:edit b:edit c:edit").int_at("approval.combined_risk") == 5
+  })
+}
+
 fn ask(client: TestClient, refused: Str, extra: Str = "") -> Reply {
   lists = `{"refused":` + list_of(refused) + `,"extra":` + list_of(extra)
   client.post("/elevations", lists + `,"reason":"an outage"}`)
