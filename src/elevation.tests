@@ -52,3 +52,14 @@ test "a role can't be used before it's approved, or from its deadline on" {
   expect held.use_role("other", start) is none and held.use_role("r", start + 1h) is none
   expect held.use_role("r", start + 1h - 1ms) == start + 2h - 1ms
 }
+
+test "an elevation records its first 500 needs, once each, and not what it began with" {
+  var held = granted(["r"])
+  expect not held.note_need("a")
+  for i in 0..500 {
+    expect held.note_need("need{i}") and not held.note_need("need{i}")
+  }
+
+  expect not held.note_need("one-too-many")
+  expect held.later == List.filled_by(500, i => "need{i}")
+}

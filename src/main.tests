@@ -564,6 +564,72 @@ test "refusals that usually follow are suggested, and go on being so once they'r
   })
 }
 
+test "a refusal is recorded only while an elevation is active, and only on that employee's" {
+  with_server(() => {
+    root = set_up_catalog()
+    (ann, gate) = (hire(root, "ann"), hire(root, "gate", "gateway"))
+    (path, bos) = (path_of(ask(ann, "db:write")), path_of(ask(hire(root, "bo"), "db:read")))
+    expect not is_allowed(gate, "ann", "too:early") and ask(ann, "logs:read").status() == 201
+    expect root.post("{path}/approve", "").json_at("needed_later") == "[]"
+
+    expect not is_allowed(gate, "ann", "in:time") and ask(ann, "app:status").status() == 201
+    wait(1h)
+    expect not is_allowed(gate, "ann", "too:late")
+    expect ann.get(path).json_at("needed_later") == list_of("in:time app:status")
+    expect root.get(bos).json_at("needed_later") == "[]"
+  })
+}
+
+// Returns so many actions, as words whose order is that of their numbers.
+fn numbered(from: Int, count: Size) -> Text {
+  List.filled_by(count, i => "step:{(from + i).zero_pad(3)}").join(" ")
+}
+
+fn rate_all(root: TestClient, actions: Str) {
+  rated = actions.words().map(action => json.object().put("action", action).put("risk", 1).finish())
+  expect root.post("/actions", `{"actions":[` + rated.join(",") + "]}").status() == 204
+}
+
+test "at most 100 actions are suggested, and they can all be asked for" {
+  with_server(() => {
+    root = set_up_catalog()
+    rate_all(root, numbered(0, 101))
+    expect define(root, "stepper", numbered(0, 101)).status() == 204
+    for name in ["ann", "bo", "cy"] {
+      person = hire(root, name)
+      expect ask(person, "logs:read").text_at("status") == "active"
+      for later in [numbered(0, 100), numbered(100, 1)] {
+        expect ask(person, later).status() == 201
+      }
+    }
+
+    wait(3h)
+    reply = offers(root, "logs:read")
+    expect reply.int_at("suggestions.size") == 100
+    suggested = List.filled_by(100, i => reply.text_at("suggestions.{i}.action")).join(" ")
+    expect suggested == numbered(0, 100)
+    expect ask(root, "logs:read", extra: suggested).status() == 201
+  })
+}
+
+test "a request has up to 100 refused and 100 extra actions, and a reason of up to 1,000 bytes" {
+  with_server(() => {
+    ann = hire(set_up_catalog(), "ann")
+    (most, too_many) = ("logs:read {numbered(0, 99)}", "logs:read {numbered(0, 100)}")
+    expect offers(ann, most).status() == 200 and offers(ann, too_many).status() == 400
+    expect ask(ann, most, extra: numbered(100, 100)).status() == 201
+    expect ask(ann, too_many).status() == 400 and ask(ann, most, extra: too_many).status() == 400
+    for (reason, status) in [
+      ("r".repeat(1_000), 201),
+      ("r".repeat(1_001), 400),
+      (" ".repeat(1), 400),
+    ] {
+      body = `{"refused":["logs:read"],"reason":` + json.quote(reason) + "}"
+      expect ann.post("/elevations", body).status() == status
+    }
+  })
+}
+
 test "an administrator sees which role is missing, until it's added" {
   with_server(() => {
     root = set_up_catalog()
@@ -583,6 +649,26 @@ test "an administrator sees which role is missing, until it's added" {
 
     expect define(root, "db-dropper", "db:drop db:read").status() == 204
     expect root.get("/missing-roles").body == `{"elevations":2,"excess":0,"missing_roles":[]}`
+  })
+}
+
+test "the report covers the last 1,000 elevations that finished" {
+  set_time_limit(120s)
+  with_server(() => {
+    root = set_up_catalog()
+    expect ask(hire(root, "ann"), "app:status").status() == 201  // This has an excess of 15.
+    wait(1h)
+    for i in 0..10 {
+      person = hire(root, "person{i}")
+      for _ in 0..if i == 0 { 99 } else { 100 } { expect ask(person, "logs:read").status() == 201 }
+    }
+
+    wait(3h)
+    report = root.get("/missing-roles")
+    expect report.int_at("elevations") == 1_000 and report.int_at("excess") == 15
+
+    expect root.post("{path_of(ask(root, "logs:read"))}/end", "").status() == 200
+    expect root.get("/missing-roles").body == `{"elevations":1000,"excess":0,"missing_roles":[]}`
   })
 }
 

@@ -50,3 +50,10 @@ test "adding a reported role saves at least what was promised" (seed: u64) {
     expect found.excess - total_excess(improved, rated, jobs) >= missing.avoided_excess
   }
 }
+
+test "only the best 20 roles are listed" {
+  letters = actions("abcdefghijklmnopqrstu")
+  jobs = letters + letters[1..]  // Only the first is needed just once.
+  found = reported(letters.map(letter => "{letter}z").join(" "), jobs.join(" "))
+  expect found == letters[1..].map(letter => "{letter} saves 200 in 2")
+}
