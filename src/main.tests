@@ -7,6 +7,7 @@ import server/request_search
 import server/scenarios {
   Reply, TestClient, anonymous, as_user, becomes_true, kill, move_clock, start, wait,
 }
+import server/two_worlds
 
 with scenarios
 
@@ -707,10 +708,10 @@ fn set_up_employee(name: Str) -> Customer {
   _ = hire(root, name).put("/password", same_password.finish())
   for change in ["disable", "enable"] { _ = root.post("/people/{name}/{change}", "") }
   (employee, spare) = (log_in(name), log_in(name))
-  _ = offers(employee, "db:write")
-  approved = path_of(ask(employee, "db:write"))
+  _ = offers(employee, "db:write {name}:first")
+  approved = path_of(ask(employee, "db:write {name}:first"))
   _ = mia.post("{approved}/approve", "")
-  _ = attempt(gate, name, "db:read")
+  for action in ["db:read", "{name}:later"] { _ = attempt(gate, name, action) }
   _ = employee.post("{approved}/end", "")
   _ = mia.post("{path_of(ask(employee, "db:drop"))}/deny", "")
   _ = ask(employee, "logs:read")
@@ -734,4 +735,64 @@ test "each route keeps employees apart" {
 test "no sequence of requests breaks a rule" (seed: request_search.Seed) {
   set_time_limit(120s)
   request_search.run(with_company, seed, set_up_employee)
+}
+
+test "other employees can't tell that Ann has made a request, or what became of it" {
+  two_worlds.run(with_company, worlds => {
+    (root, mia, gate) = (log_in("root"), log_in("mia"), log_in("gate"))
+    (ann, bo) = (hire(root, "ann"), hire(root, "bo"))
+    _ = worlds.secretly(owner: ann, outsiders: [bo, anonymous()], () => {
+      finished = path_of(ask(ann, "db:write"))
+      expect mia.post("{finished}/approve", "").status() == 200
+      expect is_allowed(gate, "ann", "db:write") and not is_allowed(gate, "ann", "logs:read")
+      expect ann.post("{finished}/end", "").status() == 200
+      expect mia.post("{path_of(ask(ann, "app:restart"))}/deny", "").status() == 200
+      expect ask(ann, "db:read").text_at("status") == "pending"
+      granted(root, ann, "db:drop")
+    })
+
+    for action in ["db:write", "db:read"] {
+      expect offers(bo, action).status() == 200 and ask(bo, action).status() == 201
+    }
+  })
+}
+
+// Does a whole job, which begins with app:restart and is then refused each of the `later` actions.
+fn restart_and_need(gate: TestClient, person: TestClient, later: Str) -> Reply {
+  path = path_of(ask(person, "app:restart"))
+  for action in later.words() { expect not is_allowed(gate, person.name, action) }
+
+  person.post("{path}/end", "")
+}
+
+test "an offer gives away nothing that only two people have needed" {
+  two_worlds.run(with_company, worlds => {
+    (root, gate) = (log_in("root"), log_in("gate"))
+    (ann, bo, cy) = (hire(root, "ann"), hire(root, "bo"), hire(root, "cy"))
+    expect restart_and_need(gate, bo, "logs:read").status() == 200
+    _ = worlds.secretly(owner: ann, outsiders: [bo, cy], () => {
+      expect restart_and_need(gate, ann, "logs:read").status() == 200
+      restart_and_need(gate, ann, "logs:read")
+    })
+
+    for outsider in [bo, cy] { expect offers(outsider, "app:restart").status() == 200 }
+  })
+}
+
+test "a suggestion doesn't give away whose job it came from, or what else they needed" {
+  two_worlds.run(with_company, worlds => {
+    (root, gate) = (log_in("root"), log_in("gate"))
+    (ann, bo, cy, di) = (hire(root, "ann"), hire(root, "bo"), hire(root, "cy"), hire(root, "di"))
+    for person in [bo, cy] {
+      expect restart_and_need(gate, person, "logs:read").status() == 200
+    }
+
+    _ = worlds.secretly_either(
+      owner: ann,
+      outsiders: [bo, cy],
+      () => restart_and_need(gate, ann, "logs:read db:drop"),
+      () => restart_and_need(gate, di, "db:read logs:read"),
+    )
+    expect offers(bo, "app:restart").int_at("suggestions.0.people") == 3
+  })
 }
