@@ -72,8 +72,27 @@ pub fn Catalog.role(self, name: Str) -> Role? {
 
 pub fn Catalog.is_current(self, role: Role) -> Bool { @current.get(role.name) == role.version }
 
+// Whether the catalog has this role today, with just these actions.
+pub spec fn Catalog.lists(self, role: Role) -> Bool {
+  @current.row(role.name) == role.version and every action: Text {
+    role.actions.has(action) == @version_allows(role.version, action)
+  }
+}
+
+// Whether any of today's roles allows the action.
+pub spec fn Catalog.can_allow(self, action: Text) -> Bool {
+  any name: Text {
+    @current.row(name) is some(version) and @version_allows(version, action)
+  }
+}
+
 // Returns today's roles, in the order of their names.
 pub fn Catalog.roles(self) -> List<Role> {
+  claim every role in result { @lists(role) }
+  claim every action: Text {
+    if @can_allow(action) { allows(result, action) }
+  }
+
   @current.all()
     .to_list()
     .map(((name, version)) => Role { name, actions: @actions_of(version), version })

@@ -21,6 +21,22 @@ pub fn submit(edit state: State, id: Str, wish: Wish, found: Cover, now: Moment)
         or is_enough_for_all(:automatic, old state, saved.employee, saved.versions(), now))
   }
 
+  // What's saved is the offer, and the catalog still has each of its roles.
+  claim if succeeds {
+    state.elevations.row(id) is some(saved)
+      and saved.refused == wish.refused
+      and saved.extra == wish.extra
+      and saved.uncovered == found.uncovered
+      and saved.versions() == found.versions()
+      and every lease in saved.leases { state.catalog.current.row(lease.role) == lease.version }
+  }
+
+  // Nothing else is a reason to refuse it.
+  claim fails
+    == (found.roles.is_empty()
+      or found.roles.any(role => (old state).catalog.current.row(role.name) != role.version)
+      or (old state).requests_since(wish.employee, now - 24h) >= 100)
+
   if found.roles.is_empty() {
     fail error.new(422, "no role allows any of these actions", code: "no_role")
   }

@@ -70,3 +70,16 @@ test "whatever someone gets within a day was approved for all of it together" (s
     if trusted_with is some(limit) { expect lately <= limit }
   }
 }
+
+test "an offer isn't saved if one of its roles has changed or gone since it was made" {
+  var state = stocked()
+  wish = Wish { employee: "ann", reason: "a test", refused: actions("ag"), extra: [] }
+  found = offer.cover_for(state.catalog, wish.refused)
+  if each(true, false) {
+    state.catalog.retire("g")
+  } else {
+    state.catalog.define("g", Set.of(actions("gh")), "wider")
+  }
+
+  expect submit(edit state, "1", wish, found, Moment.epoch()) fails error.Error { status: 409, .. }
+}

@@ -12,11 +12,9 @@ const effort = 20_000_000  // Some tens of milliseconds.
 
 pub fn cover_for(catalog: Catalog, wanted: [Text]) -> Cover {
   claim every action in wanted { allows(result.roles, action) != result.uncovered.has(action) }
-  claim every action in result.uncovered {
-    wanted.has(action) and not allows(catalog.roles(), action)
-  }
-
+  claim every action in result.uncovered { wanted.has(action) and not catalog.can_allow(action) }
   claim every at in 0..result.roles.size { is_needed(result.roles, at, wanted) }
+  claim every role in result.roles { catalog.lists(role) }
 
   all_roles = catalog.roles()
   useful = all_roles.filter(role => wanted.any(action => role.actions.has(action)))

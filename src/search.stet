@@ -8,7 +8,7 @@ import ./catalog { Ratings, Role, rating_of }
 
 // Roles and their actions, by number. One of these serves any number of searches.
 pub type Finder {
-  roles: List<Role>,
+  pub readonly roles: List<Role>,
   positions: Map<Text, Size> = Map(),  // By the role's version.
   numbers: Map<Text, Size> = Map(),
   action_risks: List<Int> = [],
@@ -18,6 +18,8 @@ pub type Finder {
 }
 
 pub fn Finder.new(take roles: List<Role>, ratings: Ratings) -> Finder {
+  claim identical(result.roles, old roles)
+
   var finder = Finder { roles: copy roles }
   for at, role in roles {
     actions = role.actions.keys().map(action => finder.number_for(action, ratings))
@@ -41,6 +43,8 @@ fn Finder.number_for(edit self, action: Str, ratings: Ratings) -> Size {
 
 // Returns the roles with the riskiest last. `effort` is roughly a number of simple steps.
 pub fn Finder.propose(self, wanted: [Text], effort: Int) -> List<Role> {
+  claim every role in result { @roles.has(role) }
+
   var search =
     Search(self, Set.of(wanted.filter_map(action => @numbers.get(action))).keys(), effort)
   search.try_single_roles()
