@@ -51,8 +51,12 @@ spec fn is_in_reach(
   }
 }
 
+// A piece counts while it waits, while it's held, and for a day after. The times are written again
+// here, so that a slip in `counts_until` can't hide.
 spec fn counts_for(row: Elevation, employee: Str, now: Moment) -> Bool {
-  row.employee == employee and row.counts_until() is some(until) and now < until
+  if row.employee != employee { return false }
+  approval = row.approval else return row.ended is none and now < row.requested_at + 24h
+  now < (row.ended?.at else approval.ends_at) + 24h
 }
 
 spec fn still_counts(version: Text, state: State, employee: Str, now: Moment) -> Bool {

@@ -85,6 +85,15 @@ pub fn approve(edit state: State, viewer: Viewer, id: Str, now: Moment) {
         or (viewer.rank is :manager and approval.tier is :manager))
   }
 
+  // Security can approve anyone else's request, for as long as it waits.
+  claim if viewer.rank is :security | :admin
+      and (old state).elevations.row(id) is some(asked)
+      and asked.employee != viewer.id
+      and asked.status() is :pending
+      and now < asked.requested_at + 24h {
+    succeeds
+  }
+
   viewer.permit(:review)
   row = viewer.find(state, id, now)
   if row.employee == viewer.id {
