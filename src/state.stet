@@ -2,10 +2,10 @@
 import server/saved_state { Tx }
 import server/store
 import ./catalog { Catalog }
-import ./combined_risk
 import ./elevation { Elevation }
 import ./learning { Lessons }
 import ./policy { Rank }
+import ./record
 
 pub data ElevationIndexes {
   requested: store.Index<(Text, Moment)>,     // By employee.
@@ -69,7 +69,7 @@ pub State is saved_state.Stored {
     // A new table won't compile until it's listed here.
     State { catalog: _, elevations: _, lessons: _ } = after
     guard_catalog(before.catalog, after.catalog, edit tx)
-    guard_elevations(before, after, edit tx)
+    record.guard(before, after, edit tx)
   }
 }
 
@@ -86,51 +86,4 @@ fn guard_catalog(before: Catalog, after: Catalog, edit tx: Tx) {
     and after.current.size() <= catalog.max_roles
     and after.entries <= catalog.max_entries
   tx.guard_rule("the catalog has a size limit", has_room, message: "The catalog is full.")
-}
-
-fn guard_elevations(before: State, after: State, edit tx: Tx) {
-  (rows, old_rows) = (after.elevations, before.elevations)
-  own_requests = rows.all_new_values(old_rows, row => row.employee, id => id == tx.user_id)
-  tx.guard_rule("an employee asks only for themselves", own_requests)
-
-  record_stays = rows.all_changes(old_rows, (_, old_row, new_row) => match (old_row, new_row) {
-    (some(earlier), some(later)) => only_moves_on(earlier, later)
-    (some(_), none) => false
-    (none, _) => true
-  })
-
-  tx.guard_rule("what was asked for, approved or ended stays so", record_stays)
-
-  rightly_approved = rows.all_changes(old_rows, (_, old_row, new_row) => {
-    row = new_row else return true
-    old_row?.approval is not none or is_rightly_approved(after, row, tx)
-  })
-
-  tx.guard_rule("a grant has the approval that the combined risk needs", rightly_approved)
-}
-
-fn only_moves_on(earlier: Elevation, later: Elevation) -> Bool {
-  if earlier.ended is not none { return later == earlier }
-  if earlier.approval is not none and later.approval != earlier.approval { return false }
-  if earlier.versions() != later.versions() { return false }
-  for at, lease in earlier.leases {
-    if lease.dropped is not none and later.leases[at] != lease { return false }
-  }
-
-  (earlier.employee, earlier.requested_at) == (later.employee, later.requested_at)
-    and earlier.reason == later.reason
-    and earlier.refused == later.refused
-    and earlier.extra == later.extra
-}
-
-fn is_rightly_approved(state: State, row: Elevation, tx: Tx) -> Bool {
-  approval = row.approval else return true
-  needed = combined_risk.assess(state, row.employee, row.versions(), tx.now).tier
-  approver_may = match approval.by {
-    none => needed is :automatic
-    some(by) =>
-      by == tx.user_id and by != row.employee and policy.may_approve(Rank.of_level(tx.role), needed)
-  }
-
-  approver_may and approval.ends_at <= tx.now + needed.duration
 }

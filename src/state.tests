@@ -98,27 +98,118 @@ test "an employee asks only for themselves" {
   expect broken == "an employee asks only for themselves"
 }
 
+test "a new request is dated now, and hasn't been used or ended" {
+  var row = request("ann", "small")
+  expect broken_rule(with_request(), "ann", :employee, state => state.elevations.insert("2", row))
+    == ""
+  match each(0..4) {
+    0 => row.requested_at = start - 1ms
+    1 => row.ended = End { at: start, why: :withdrawn }
+    2 => row.leases[0].last_used_at = start + 1h
+    else => row.leases[0].dropped = End { at: start, why: :unused }
+  }
+
+  expect broken_rule(with_request(), "ann", :employee, state => state.elevations.insert("2", row))
+    == "a new request is dated now, and hasn't been used or ended"
+}
+
+test "an employee can't change another's request" {
+  var row = with_request().elevation("1")
+  row.end(End { at: start, why: :withdrawn })
+  rule = "an employee can't change another's request"
+  (user_id, rank, broken) = each(
+    ("ann", Rank.employee, ""),
+    ("mia", Rank.manager, ""),
+    ("bo", Rank.employee, rule),
+    ("", Rank.employee, rule),
+  )
+  expect broken_rule(with_request(), user_id, rank, state => state.elevations.put("1", row))
+    == broken
+}
+
+// Returns the rule that's broken if this person saves an approval of Ann's request.
+fn broken_by_grant(user_id: Str, rank: Rank, approval: Approval) -> Text {
+  broken_rule(with_request(), user_id, rank, state => {
+    _ = state.elevations.update("1", row => { row.approval = approval })
+  })
+}
+
+test "a grant is made by someone else, whose rank allows it" {
+  rule = "a grant is made by someone else, whose rank allows it"
+  expect broken_by_grant("mia", :manager, Approval("mia", :manager, 1, start)) == ""
+  expect broken_by_grant("mia", :manager, Approval("mia", :security, 1, start)) == rule
+  expect broken_by_grant("mia", :manager, Approval("sam", :manager, 1, start)) == rule
+  expect broken_by_grant("mia", :manager, Approval(none, :manager, 1, start)) == rule
+  expect broken_by_grant("ann", :admin, Approval("ann", :manager, 1, start)) == rule
+  expect broken_by_grant("gate", :gateway, Approval("gate", :manager, 1, start)) == rule
+  expect broken_by_grant("bo", :employee, Approval("bo", :manager, 1, start))
+    == "an employee can't change another's request"
+}
+
+test "a grant starts now, and has no more time than its approval allows" {
+  var approval = Approval("sam", each(policy.Tier.manager, :security), 1, start)
+  expect broken_by_grant("sam", :security, approval) == ""
+  match each(0..3) {
+    0 => approval.at += 1ms
+    1 => approval.ends_at += 1ms
+    else => approval.idle_limit += 1ms
+  }
+
+  expect broken_by_grant("sam", :security, approval)
+    == "a grant starts now, and has no more time than its approval allows"
+}
+
 test "a grant has the approval that the combined risk needs" {
   rule = "a grant has the approval that the combined risk needs"
-  var before = with_request()
-  expect broken_rule(before, "mia", :manager, state => approve(edit state, "1", "mia", :manager))
-    == ""
-  expect broken_rule(before, "mia", :manager, state => approve(edit state, "1", "mia", :automatic))
-    == rule
-  expect broken_rule(before, "mia", :manager, state => approve(edit state, "1", "sam", :manager))
-    == rule
-  expect broken_rule(before, "mia", :manager, state => approve(edit state, "1", none, :manager))
-    == rule
-  expect broken_rule(before, "ann", :admin, state => approve(edit state, "1", "ann", :manager))
-    == rule
-  expect broken_rule(before, "bo", :employee, state => approve(edit state, "1", "bo", :manager))
-    == rule
+  expect broken_by_grant("mia", :manager, Approval("mia", :automatic, 1, start)) == rule
+  expect broken_by_grant("ann", :employee, Approval(none, :automatic, 1, start)) == rule
 
+  var before = with_request()
   before.elevations.insert("2", request("ann", "small"))
-  expect broken_rule(before, "mia", :manager, state => approve(edit state, "2", "mia", :security))
+  expect broken_rule(before, "mia", :manager, state => approve(edit state, "2", "mia", :manager))
     == rule
+  expect broken_rule(before, "mia", :manager, state => approve(edit state, "2", "mia", :security))
+    == "a grant is made by someone else, whose rank allows it"
   expect broken_rule(before, "sam", :security, state => approve(edit state, "2", "sam", :security))
     == ""
+}
+
+// A manager approved Ann's request a while ago, so its role may go unused for an hour from then.
+fn with_grant(ago: Duration) -> State {
+  var state = with_request()
+  _ = state.elevations.update("1", row => {
+    row.approval = Approval("mia", :manager, 1, start - ago)
+  })
+
+  state
+}
+
+fn broken_by_use(before: State, rank: Rank, at: Moment) -> Text {
+  broken_rule(before, "ann", rank, state => {
+    _ = state.elevations.update("1", row => { row.leases[0].last_used_at = at })
+  })
+}
+
+test "only a gateway keeps a role, by a use while it's held" {
+  rule = "only a gateway keeps a role, by a use while it's held"
+  rank = each(Rank.all)
+  expect broken_by_use(with_grant(59m), rank, start) == if rank is :gateway { "" } else { rule }
+  expect broken_by_use(with_grant(59m), :gateway, start + 1ms) == rule
+  expect broken_by_use(with_grant(1h), :gateway, start) == rule
+  expect broken_by_use(with_request(), :gateway, start) == rule
+}
+
+test "an ending isn't dated before the roles were lost" {
+  (ago, lost_at) = each((30m, start), (3h, start - 2h))
+  before = with_grant(ago)
+  var row = before.elevation("1")
+  row.end(End { at: lost_at, why: :released })
+  expect broken_rule(before, "ann", :employee, state => state.elevations.put("1", row)) == ""
+
+  early = End { at: lost_at - 1ms, why: :released }
+  if each(true, false) { row.ended = early } else { row.leases[0].dropped = early }
+  expect broken_rule(before, "ann", :employee, state => state.elevations.put("1", row))
+    == "an ending isn't dated before the roles were lost"
 }
 
 test "what was asked for, approved or ended stays so" {
@@ -126,11 +217,19 @@ test "what was asked for, approved or ended stays so" {
   approve(edit before, "1", "mia", :manager)
   var row = before.elevation("1")
   end = End { at: start, why: :revoked }
-  match each(0..5) {
+  match each(0..13) {
     0 => row.leases[0].version = "small"
     1 => row.approval = Approval("mia", :manager, 1, start + 1h)
     2 => row.reason = "something else"
     3 => _ = before.elevations.update("1", saved => { saved.ended = end })
+    4 => row.leases[0].role = "small"
+    5 => row.leases[0].risk = 2
+    6 => row.leases.push(row.leases[0])
+    7 => row.refused = []
+    8 => row.extra = ["small"]
+    9 => row.uncovered = ["small"]
+    10 => row.requested_at = start - 1h
+    11 => row.employee = "root"
     else => _ = before.elevations.update("1", saved => { saved.leases[0].dropped = end })
   }
 
