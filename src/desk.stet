@@ -6,6 +6,7 @@ import ./combined_risk { is_enough_for_all }
 import ./cover { Cover }
 import ./elevation { Approval, Elevation, End, Ending, Lease }
 import ./policy
+import ./record { all_wind_down }
 import ./state { State }
 
 const max_requests_per_day = 100
@@ -30,6 +31,9 @@ pub fn submit(edit state: State, id: Str, wish: Wish, found: Cover, now: Moment)
       and saved.versions() == found.versions()
       and every lease in saved.leases { state.catalog.current.row(lease.role) == lease.version }
   }
+
+  claim state.elevations.differs_only_at((old state).elevations, id)
+  claim if succeeds { (old state).elevations.row(id) is none }
 
   // Nothing else is a reason to refuse it.
   claim fails
@@ -150,21 +154,34 @@ pub fn change_role<E>(
   before = state.catalog.role(name)
   change(edit state.catalog)
   role = before else return
-  if state.catalog.is_current(role) { return }
+  if not state.catalog.is_current(role) { take_role_away(edit state, role.version, by, now) }
+}
+
+fn take_role_away(edit state: State, version: Str, by: Str, now: Moment) {
+  claim all_wind_down((old state).elevations, state.elevations, now)
+
   for id in state.elevations.all_by(it => it.open).keys() {
+    invariant all_wind_down((old state).elevations, state.elevations, now)
+
     row = state.elevation(id)
-    if row.leases.any(lease => lease.version == role.version) {
+    if row.leases.any(lease => lease.version == version) {
       var changed = row.as_of(now)
-      changed.drop_role(role.version, End { at: now, why: :role_changed, by })
+      changed.drop_role(version, End { at: now, why: :role_changed, by })
+      prove elevation.only_winds_down(state.elevation(id), changed, now)
       state.elevations.put(id, changed)
     }
   }
 }
 
 pub fn end_all_for_disabled(edit state: State, employee: Str, by: Str, now: Moment) {
+  claim all_wind_down((old state).elevations, state.elevations, now)
+
   for id in state.open_ids(employee) {
+    invariant all_wind_down((old state).elevations, state.elevations, now)
+
     var row = state.elevation(id).as_of(now)
     if row.ended is none { row.end(End { at: now, why: :disabled, by }) }
+    prove elevation.only_winds_down(state.elevation(id), row, now)
     state.elevations.put(id, row)
   }
 }
@@ -172,5 +189,5 @@ pub fn end_all_for_disabled(edit state: State, employee: Str, by: Str, now: Mome
 // The step that's run when an elevation comes due. Saving what has ended keeps it ended, even if
 // the clock is later set back.
 pub fn catch_up(edit state: State, id: Str, now: Moment) {
-  _ = state.elevations.update(id, held => held.catch_up(now))
+  state.elevations.put(id, state.elevation(id).as_of(now))
 }

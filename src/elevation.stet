@@ -88,8 +88,23 @@ pub fn Elevation.holds(self, lease: Lease, now: Moment) -> Bool {
   @ended is none and lease.dropped is none and now < lease.deadline(approval)
 }
 
+// Whether all that has happened, apart from noting needs, is that some held roles have been used.
+pub spec fn is_only_used(earlier: Elevation, later: Elevation, now: Moment) -> Bool {
+  if earlier.ended is not none { return later == earlier }
+  later == Elevation { ..earlier, leases: later.leases, later: later.later }
+    and later.leases.size == earlier.leases.size
+    and every at in 0..earlier.leases.size {
+      later.leases[at] == earlier.leases[at]
+        or (earlier.holds(earlier.leases[at], now)
+          and later.leases[at] == Lease { ..earlier.leases[at], last_used_at: now })
+    }
+}
+
 // Records a use of this role, if it's held, and returns its new deadline.
 pub fn Elevation.use_role(edit self, version: Str, now: Moment) -> Moment? {
+  claim is_only_used(old self, self, now)
+  claim if result is not none { @ended is none }
+
   approval = try @approval
   at = try @leases.find_where(lease => lease.version == version and @holds(lease, now))
   @leases[at].last_used_at = now
@@ -123,12 +138,44 @@ pub fn Elevation.counts_until(self) -> Moment? {
   }
 }
 
+// Whether all that has happened, apart from noting needs, is that some roles or the whole elevation
+// have ended, and none of that is dated before the role was lost.
+pub spec fn only_winds_down(earlier: Elevation, later: Elevation, now: Moment) -> Bool {
+  if earlier.ended is not none { return later == earlier }
+  later == Elevation { ..earlier, leases: later.leases, ended: later.ended, later: later.later }
+    and (later.ended is none or every lease in later.leases { lease.dropped is not none })
+    and later.leases.size == earlier.leases.size
+    and every at in 0..earlier.leases.size {
+      only_drops(earlier.leases[at], later.leases[at])
+        and (earlier.approval is not some(approval)
+          or (earlier.leases[at].held_until(approval, now)
+              <= (later.leases[at].dropped?.at else now)
+            and earlier.leases[at].held_until(approval, now) <= (later.ended?.at else now)))
+    }
+}
+
+spec fn only_drops(earlier: Lease, later: Lease) -> Bool {
+  later == Lease { ..earlier, dropped: earlier.dropped else later.dropped }
+}
+
+spec fn Lease.held_until(self, approval: Approval, now: Moment) -> Moment {
+  min(now, @dropped?.at else @deadline(approval))
+}
+
 // Applies whatever has come due, at the time that it was due.
 pub fn Elevation.catch_up(edit self, now: Moment) {
+  claim only_winds_down(old self, self, now)
+
   due = @due() else return
   if now < due { return }
   approval = @approval else return @end(End { at: due, why: :lapsed })
-  for edit lease in @leases {
+  for done, edit lease in @leases {
+    invariant every i in done..@leases.size { @leases[i] == (old @leases)[i] }
+    invariant every i in 0..done {
+      only_drops((old @leases)[i], @leases[i])
+        and (old @leases)[i].held_until(approval, now) <= (@leases[i].dropped?.at else now)
+    }
+
     at = lease.deadline(approval)
     if lease.dropped is none and at <= now {
       lease.dropped = End { at, why: if at == approval.ends_at { :expired } else { :unused } }
@@ -139,12 +186,17 @@ pub fn Elevation.catch_up(edit self, now: Moment) {
 }
 
 pub fn Elevation.as_of(take self, now: Moment) -> Elevation {
+  claim only_winds_down(old self, result, now)
+
   @catch_up(now)
   self
 }
 
 // A request that's still waiting ends altogether, since it no longer covers what it says.
 pub fn Elevation.drop_role(edit self, version: Str, end: End) {
+  claim if (old @ended) is none { only_winds_down(old self, self, end.at) }
+  claim if (old @leases).all(lease => lease.dropped is not none) { self == old self }
+
   at = @leases.find_where(lease => lease.version == version and lease.dropped is none) else return
   if @approval is none { return @end(end) }
   @leases[at].dropped = end
@@ -152,6 +204,11 @@ pub fn Elevation.drop_role(edit self, version: Str, end: End) {
 }
 
 fn Elevation.end_if_no_role_is_left(edit self) {
+  claim self == Elevation { ..old self, ended: @ended }
+  claim @ended == old @ended or every lease in @leases {
+    lease.dropped is some(drop) and @ended is some(end) and drop.at <= end.at
+  }
+
   if @leases.all(lease => lease.dropped is not none) {
     @ended = @leases.filter_map(lease => lease.dropped).max_by(end => end.at)
   }
@@ -159,10 +216,31 @@ fn Elevation.end_if_no_role_is_left(edit self) {
 
 pub fn Elevation.end(edit self, end: End) {
   require @ended is none
+  claim self == Elevation { ..old self, leases: @leases, ended: end }
+  claim @leases.size == (old @leases).size
+  claim every at in 0..@leases.size {
+    @leases[at] == Lease { ..(old @leases)[at], dropped: (old @leases)[at].dropped else end }
+  }
 
-  for edit lease in @leases {
+  for done, edit lease in @leases {
+    invariant every at in done..@leases.size { @leases[at] == (old @leases)[at] }
+    invariant every at in 0..done {
+      @leases[at] == Lease { ..(old @leases)[at], dropped: (old @leases)[at].dropped else end }
+    }
+
     if lease.dropped is none { lease.dropped = end }
   }
 
   @ended = end
+}
+
+pub proof fn winding_down_adds_up(
+  first: Elevation,
+  second: Elevation,
+  third: Elevation,
+  now: Moment,
+) {
+  claim if only_winds_down(first, second, now) and only_winds_down(second, third, now) {
+    only_winds_down(first, third, now)
+  }
 }

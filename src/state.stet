@@ -5,7 +5,7 @@ import ./catalog { Catalog }
 import ./elevation { Elevation }
 import ./learning { Lessons }
 import ./policy { Rank }
-import ./record
+import ./record { all_edits, all_grants }
 
 pub data ElevationIndexes {
   requested: store.Index<(Text, Moment)>,     // By employee.
@@ -69,7 +69,55 @@ pub State is saved_state.Stored {
     // A new table won't compile until it's listed here.
     State { catalog: _, elevations: _, lessons: _ } = after
     guard_catalog(before.catalog, after.catalog, edit tx)
-    record.guard(before, after, edit tx)
+
+    (rows, old_rows) = (after.elevations, before.elevations)
+    own_requests = rows.all_new_values(old_rows, row => row.employee, id => id == tx.user_id)
+    kept_own_requests = tx.keeps_rule("an employee asks only for themselves", own_requests)
+    proved require kept_own_requests
+
+    fresh = rows.all_changes(old_rows, (_, old_row, new_row) => {
+      old_row is not none or new_row is not some(row) or record.is_fresh(row, tx.now)
+    })
+
+    kept_fresh = tx.keeps_rule("a new request is dated now, and hasn't been used or ended", fresh)
+    proved require kept_fresh
+
+    no_meddling = all_edits(before, after, (earlier, later) => record.may_edit(tx, earlier, later))
+    kept_no_meddling = tx.keeps_rule("an employee can't change another's request", no_meddling)
+    proved require kept_no_meddling
+
+    stays = rows.all_changes(old_rows, (_, old_row, new_row) => match (old_row, new_row) {
+      (some(earlier), some(later)) => record.only_moves_on(earlier, later)
+      (some(_), none) => false
+      (none, _) => true
+    })
+
+    kept_stays = tx.keeps_rule("what was asked for, approved or ended stays so", stays)
+    proved require kept_stays
+
+    rightful = all_grants(before, after, (row, approval) => record.may_grant(tx, row, approval))
+    kept_rightful = tx.keeps_rule("a grant is made by someone else, whose rank allows it", rightful)
+    proved require kept_rightful
+
+    timed = all_grants(before, after, (_, approval) => record.is_rightly_timed(approval, tx.now))
+    kept_timed =
+      tx.keeps_rule("a grant starts now, and has no more time than its approval allows", timed)
+    proved require kept_timed
+
+    enough = all_grants(before, after, (row, approval) => {
+      record.is_approved_enough(after, row, approval, tx.now)
+    })
+
+    tx.guard_rule("a grant has the approval that the combined risk needs", enough)
+
+    used =
+      all_edits(before, after, (earlier, later) => record.has_only_real_uses(tx, earlier, later))
+    kept_used = tx.keeps_rule("only a gateway keeps a role, by a use while it's held", used)
+    proved require kept_used
+
+    dated = all_edits(before, after, (earlier, later) => record.ends_truly(earlier, later, tx.now))
+    kept_dated = tx.keeps_rule("an ending isn't dated before the roles were lost", dated)
+    proved require kept_dated
   }
 }
 
