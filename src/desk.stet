@@ -2,7 +2,7 @@
 import error
 import ./access { Viewer }
 import ./catalog { Catalog, Role, risk_of }
-import ./combined_risk { is_enough_for_all }
+import ./combined_risk { is_enough_for_all, is_enough_if_granted }
 import ./cover { Cover }
 import ./elevation { Approval, Elevation, End, Ending, Lease }
 import ./policy
@@ -21,6 +21,8 @@ pub fn submit(edit state: State, id: Str, wish: Wish, found: Cover, now: Moment)
       and (saved.approval is none
         or is_enough_for_all(:automatic, old state, saved.employee, saved.versions(), now))
   }
+
+  claim if succeeds { is_enough_if_granted(state, id, now) }
 
   // What's saved is the offer, and the catalog still has each of its roles.
   claim if succeeds {
@@ -68,6 +70,8 @@ pub fn submit(edit state: State, id: Str, wish: Wish, found: Cover, now: Moment)
       none
     },
   })
+
+  proof combined_risk.saving_adds_no_risk(needed.tier, old state, state, id, now)
 }
 
 fn lease_for(state: State, role: Role) -> Lease {
@@ -88,6 +92,8 @@ pub fn approve(edit state: State, viewer: Viewer, id: Str, now: Moment) {
       and (viewer.rank is :security | :admin
         or (viewer.rank is :manager and approval.tier is :manager))
   }
+
+  claim if succeeds { is_enough_if_granted(state, id, now) }
 
   // Security can approve anyone else's request, for as long as it waits.
   claim if viewer.rank is :security | :admin
@@ -114,6 +120,8 @@ pub fn approve(edit state: State, viewer: Viewer, id: Str, now: Moment) {
     ..row,
     approval: Approval(viewer.id, needed.tier, needed.risk, now),
   })
+
+  proof combined_risk.saving_adds_no_risk(needed.tier, old state, state, id, now)
 }
 
 // Any approver may deny or revoke, whatever the risk, since that grants nothing.

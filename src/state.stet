@@ -6,6 +6,7 @@ import ./elevation { Elevation }
 import ./learning { Lessons }
 import ./policy { Rank }
 import ./record { all_edits, all_grants }
+import ./combined_risk
 
 pub data ElevationIndexes {
   requested: store.Index<(Text, Moment)>,     // By employee.
@@ -118,6 +119,14 @@ pub State is saved_state.Stored {
     dated = all_edits(before, after, (earlier, later) => record.ends_truly(earlier, later, tx.now))
     kept_dated = tx.keeps_rule("an ending isn't dated before the roles were lost", dated)
     proved require kept_dated
+
+    if not tx.skips_proof {
+      proved require every id: Text {
+        if old_rows.row(id)?.approval is none {
+          combined_risk.is_enough_if_granted(after, id, tx.now)
+        }
+      }
+    }
   }
 }
 
