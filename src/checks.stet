@@ -1,7 +1,8 @@
 // Answers the company's systems, which ask here before they refuse an employee's action. That's how
 // temporary roles take effect, and how the service knows which of them are being used.
 import ./elevation { Elevation, Lease }
-import ./record { all_are_only_used, all_wind_down }
+import ./policy { longest_grant, longest_idle }
+import ./record { all_are_only_used, all_wind_down, has_allowed_times }
 import ./state { State }
 
 // `until` is when the role drops away if it isn't used again.
@@ -9,7 +10,12 @@ pub data Permit { role: Text, until: Moment }
 
 // If several roles allow the action, only the least risky counts as used, so the others can drop.
 pub fn check(edit state: State, employee: Str, action: Str, now: Moment) -> Permit? {
-  claim if result is not none { is_granted(old state, employee, action, now) }
+  claim (result is not none) == is_granted(old state, employee, action, now)
+  claim if result is some(permit) and has_allowed_times((old state).elevations) {
+    may_keep_until(permit.until, old state, employee, action, now)
+  }
+
+  claim if result is not none { keeps_only_roles_for(old state, state, employee, action) }
   claim if result is none { all_wind_down((old state).elevations, state.elevations, now) }
   claim if result is not none {
     all_are_only_used((old state).elevations, state.elevations, now)
@@ -23,6 +29,10 @@ pub fn check(edit state: State, employee: Str, action: Str, now: Moment) -> Perm
   var until = now
   for id in state.open_ids(employee) {
     invariant all_are_only_used((old state).elevations, state.elevations, now)
+    invariant keeps_only_roles_for(old state, state, employee, action)
+    invariant if has_allowed_times((old state).elevations) {
+      may_keep_until(until, old state, employee, action, now)
+    }
 
     var row = state.elevation(id)
     if row.use_role(lease.version, now) is some(deadline) {
@@ -81,16 +91,77 @@ spec fn is_granted(state: State, employee: Str, action: Str, now: Moment) -> Boo
   }
 }
 
+// Whether a gateway can allow the action from now until then, and give nobody more time than their
+// approver could. This goes by who approved and when, and not by the saved limits.
+spec fn may_keep_until(
+  until: Moment,
+  state: State,
+  employee: Str,
+  action: Str,
+  now: Moment,
+) -> Bool {
+  any id: Text {
+    state.elevations.row(id) is some(row)
+      and row.employee == employee
+      and row.ended is none
+      and row.approval is some(approval)
+      and now <= until <= approval.at + longest_grant(approval.tier)
+      and until <= now + longest_idle(approval.tier)
+      and any lease in row.leases {
+        lease.dropped is none
+          and now < (lease.last_used_at else approval.at) + longest_idle(approval.tier)
+          and state.catalog.version_allows(lease.version, action)
+      }
+  }
+}
+
+// Whether each role that has been changed is this employee's, and allows the action.
+spec fn keeps_only_roles_for(before: State, after: State, employee: Str, action: Str) -> Bool {
+  every id: Text {
+    if before.elevations.row(id) is some(earlier) and after.elevations.row(id) is some(later) {
+      every at in 0..min(earlier.leases.size, later.leases.size) {
+        later.leases[at] == earlier.leases[at]
+          or (earlier.employee == employee
+            and before.catalog.version_allows(earlier.leases[at].version, action))
+      }
+    }
+  }
+}
+
+spec fn grants(state: State, row: Elevation, lease: Lease, action: Str, now: Moment) -> Bool {
+  row.holds(lease, now) and state.catalog.version_allows(lease.version, action)
+}
+
 fn least_risky_lease(state: State, employee: Str, action: Str, now: Moment) -> Lease? {
-  claim if result is not none { is_granted(state, employee, action, now) }
+  claim (result is not none) == is_granted(state, employee, action, now)
+  claim if result is some(found) { state.catalog.version_allows(found.version, action) }
 
   var best: Lease? = none
-  for id in state.open_ids(employee) {
-    invariant if best is not none { is_granted(state, employee, action, now) }
+  ids = state.open_ids(employee)
+  for done, id in ids {
+    invariant if best is some(found) {
+      is_granted(state, employee, action, now)
+        and state.catalog.version_allows(found.version, action)
+    }
+
+    invariant if best is none {
+      every earlier in ids[..done] {
+        state.elevations.row(earlier) is some(seen)
+          and every one in seen.leases { not grants(state, seen, one, action, now) }
+      }
+    }
 
     row = state.elevation(id)
-    for lease in row.leases {
-      invariant if best is not none { is_granted(state, employee, action, now) }
+    spec had_none = best is none
+    for at, lease in row.leases {
+      invariant if best is some(found) {
+        is_granted(state, employee, action, now)
+          and state.catalog.version_allows(found.version, action)
+      }
+
+      invariant if best is none {
+        had_none and every one in row.leases[..at] { not grants(state, row, one, action, now) }
+      }
 
       if row.holds(lease, now) and state.catalog.actions_of(lease.version).has(action) {
         if not (best is some(other) and other.risk <= lease.risk) { best = lease }

@@ -103,7 +103,15 @@ pub spec fn is_only_used(earlier: Elevation, later: Elevation, now: Moment) -> B
 // Records a use of this role, if it's held, and returns its new deadline.
 pub fn Elevation.use_role(edit self, version: Str, now: Moment) -> Moment? {
   claim is_only_used(old self, self, now)
-  claim if result is not none { @ended is none }
+  claim every at in 0..@leases.size {
+    @leases[at] == (old @leases)[at] or @leases[at].version == version
+  }
+
+  claim if result is some(until) {
+    @approval is some(approval)
+      and until == min(approval.ends_at, now + approval.idle_limit)
+      and any lease in old @leases { lease.version == version and (old self).holds(lease, now) }
+  }
 
   approval = try @approval
   at = try @leases.find_where(lease => lease.version == version and @holds(lease, now))

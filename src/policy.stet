@@ -70,6 +70,23 @@ pub spec fn is_enough(tier: Tier, risk: Int) -> Bool {
   }
 }
 
+// So are the times, so that a slip in the table of tiers can't.
+pub spec fn longest_grant(tier: Tier) -> Duration {
+  match tier {
+    :automatic => 8h
+    :manager => 4h
+    :security => 1h
+  }
+}
+
+pub spec fn longest_idle(tier: Tier) -> Duration {
+  match tier {
+    :automatic => 2h
+    :manager => 1h
+    :security => 20m
+  }
+}
+
 proof fn part_is_no_riskier(ratings: Ratings, part: [Text], whole: [Text]) {
   require part.all_distinct(action => action), every action in part { whole.has(action) }
   claim total_rating(ratings, part) <= total_rating(ratings, whole)

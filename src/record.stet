@@ -2,7 +2,7 @@
 import server/saved_state { Tx }
 import ./combined_risk
 import ./elevation { Approval, Elevation, Lease, is_only_used, only_winds_down }
-import ./policy { Rank }
+import ./policy { Rank, longest_grant, longest_idle }
 import ./state { Elevations, State }
 
 // Tests each elevation that the change has edited, as it was before and after.
@@ -84,6 +84,18 @@ pub fn ends_truly(earlier: Elevation, later: Elevation, now: Moment) -> Bool {
     lost_at <= (later.leases[at].dropped?.at else now) and lost_at <= (later.ended?.at else now)
   }
 }
+
+// A new server starts like this, and `State.rules` proves that every change keeps it so.
+pub spec fn has_allowed_times(rows: Elevations) -> Bool {
+  every id: Text {
+    if rows.row(id)?.approval is some(approval) {
+      approval.ends_at <= approval.at + longest_grant(approval.tier)
+        and approval.idle_limit <= longest_idle(approval.tier)
+    }
+  }
+}
+
+pub proof fn new_state_has_allowed_times() { claim has_allowed_times(State {}.elevations) }
 
 // These two describe a loop's edits to the proofs of the rules. No row is added or removed.
 pub spec fn all_wind_down(before: Elevations, after: Elevations, now: Moment) -> Bool {

@@ -121,6 +121,7 @@ pub State is saved_state.Stored {
     proved require kept_dated
 
     if not tx.skips_proof {
+      proved require if record.has_allowed_times(old_rows) { record.has_allowed_times(rows) }
       proved require every id: Text {
         if old_rows.row(id)?.approval is none {
           combined_risk.is_enough_if_granted(after, id, tx.now)
