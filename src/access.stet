@@ -37,3 +37,29 @@ pub fn Viewer.find(self, state: State, id: Str, now: Moment) -> Elevation {
   if found.employee != @id and not may(@rank, :review) { fail error.not_found() }
   found
 }
+
+type Outcome = found(Elevation) | refused(error.Error)
+
+fn outcome_of(viewer: Viewer, state: State, id: Str, now: Moment) -> Outcome {
+  :found(viewer.find(state, id, now) catch refusal { return :refused(refusal) })
+}
+
+// Nothing calls this. It proves that adding, changing or removing someone else's elevation makes no
+// difference to what anyone but an approver gets from `find`, even if that's a refusal.
+pub fn others_elevations_are_hidden(
+  edit state: State,
+  viewer: Viewer,
+  asked_id: Str,
+  now: Moment,
+  id: Str,
+  replacement: Elevation?,
+) -> ProofOnly<Bool> fails nothing {
+  claim result
+
+  is_own = state.elevations.get(id)?.employee == viewer.id or replacement?.employee == viewer.id
+  if is_own or viewer.rank is :manager | :security | :admin { return proof_only(true) }
+
+  before = outcome_of(viewer, state, asked_id, now)
+  if replacement is some(row) { state.elevations.put(id, row) } else { state.elevations.remove(id) }
+  proof_only(identical(before, outcome_of(viewer, state, asked_id, now)))
+}
