@@ -71,6 +71,10 @@ pub State is saved_state.Stored {
     State { catalog: _, elevations: _, lessons: _ } = after
     guard_catalog(before.catalog, after.catalog, edit tx)
 
+    fixed = after.catalog.versions.all_old_rows(before.catalog.versions, _ => false)
+    kept_fixed = tx.keeps_rule("a role's version never changes", fixed)
+    proved require kept_fixed
+
     (rows, old_rows) = (after.elevations, before.elevations)
     own_requests = rows.all_new_values(old_rows, row => row.employee, id => id == tx.user_id)
     kept_own_requests = tx.keeps_rule("an employee asks only for themselves", own_requests)
@@ -136,9 +140,6 @@ fn guard_catalog(before: Catalog, after: Catalog, edit tx: Tx) {
   only_admins = after.ratings.all_changes(before.ratings, (_, _, _) => is_admin)
     and after.current.all_changes(before.current, (_, _, _) => is_admin)
   tx.guard_rule("only an administrator changes the catalog", only_admins)
-
-  versions_stay = after.versions.all_old_rows(before.versions, _ => false)
-  tx.guard_rule("a role's version never changes", versions_stay)
 
   has_room = after.ratings.size() <= catalog.max_actions
     and after.current.size() <= catalog.max_roles
