@@ -5,7 +5,7 @@ import time
 import server/access_test { Customer }
 import server/request_search
 import server/scenarios {
-  Reply, TestClient, anonymous, as_user, becomes_true, kill, move_clock, start, wait,
+  Reply, TestClient, anonymous, as_user, becomes_true, kill, move_clock, power_loss, start, wait,
 }
 import server/two_worlds
 
@@ -689,6 +689,86 @@ test "whatever fails, a confirmed request is kept, and a retry neither repeats n
     retries = tasks.map_index(2, i => ask(ann.with_header("idempotency-key", "key-{i}"), pieces[i]))
     expect retries.map(reply => reply.text_at("status")).sorted() == ["active", "pending"]
     expect ann.get("/elevations").int_at("items.size") == 2
+  })
+}
+
+type Removal = revoke | disable | retire
+
+fn take_away(root: TestClient, path: Str, how: Removal) -> Reply {
+  match how {
+    :revoke => root.post("{path}/end", "")
+    :disable => root.post("/people/ann/disable", "")
+    :retire => root.delete("/roles/db-writer")
+  }
+}
+
+test "an approval, a use and a removal each survive a power failure" {
+  how = each(Removal.all)
+  with_server(() => {
+    root = set_up_catalog()
+    (ann, gate) = (hire(root, "ann"), hire(root, "gate", "gateway"))
+    path = path_of(granted(root, ann, "db:write"))
+
+    // The second check is in time only if the first one's use was kept.
+    for _ in 0..2 {
+      power_loss()
+      wait(40m)
+      start([])
+      expect is_allowed(gate, "ann", "db:write")
+    }
+
+    expect take_away(root, path, how).status() is 200 | 204
+    power_loss()
+    start([])
+    expect not is_allowed(gate, "ann", "db:write")
+    expect root.get(path).text_at("status") == "ended"
+  })
+}
+
+test "whatever fails, a check that races a removal never brings the role back" {
+  how = each(Removal.all)
+  with_server(() => {
+    root = set_up_catalog()
+    (ann, gate) = (hire(root, "ann"), hire(root, "gate", "gateway"))
+    path = path_of(granted(root, ann, "db:write"))
+    replies = simulate(() => tasks.map_index(2, i => {
+      if i == 0 { take_away(root, path, how) } else { attempt(gate, "ann", "db:write") }
+    }))
+
+    has_ended = root.get(path).text_at("status") == "ended"
+    if replies[0].end is :status(200 | 204) { expect has_ended }
+    expect is_allowed(gate, "ann", "db:write") == not has_ended
+  })
+}
+
+test "someone who's disabled during their request is left with no role" {
+  with_server(() => {
+    root = set_up_catalog()
+    (ann, gate) = (hire(root, "ann"), hire(root, "gate", "gateway"))
+    statuses = simulate(only: [], () => tasks.map_index(2, i => {
+      (if i == 0 { ask(ann, "db:read") } else { root.post("/people/ann/disable", "") }).status()
+    }))
+
+    expect statuses == [201, 204] or statuses == [401, 204]
+    expect not is_allowed(gate, "ann", "db:read")
+  })
+}
+
+test "a piece that's asked for while another is approved isn't granted with it" {
+  with_server(() => {
+    root = set_up_catalog()
+    (ann, mia) = (hire(root, "ann"), hire(root, "mia", "manager"))
+    path = path_of(ask(ann, "db:write"))
+    replies = simulate(only: [], () => tasks.map_index(2, i => {
+      if i == 0 { ask(ann, "app:restart") } else { mia.post("{path}/approve", "") }
+    }))
+
+    expect replies[0].text_at("needs.approver") == "security"
+    if replies[1].status() == 200 {
+      expect replies[1].int_at("approval.combined_risk") == 89
+    } else {
+      expect replies[1].text_at("error") == "needs_security"
+    }
   })
 }
 
