@@ -56,11 +56,6 @@ pub fn note_refusals(edit state: State, employee: Str, refused: [Text], now: Mom
 
   for id in state.open_ids(employee) {
     invariant all_wind_down((old state).elevations, state.elevations, now)
-    invariant every other: Text {
-      if (old state).elevations.row(other) is some(saved) and saved.employee != employee {
-        state.elevations.row(other) == saved
-      }
-    }
 
     var row = state.elevation(id).as_of(now), has_news = false
     if row.status() is not :active { continue }

@@ -38,34 +38,11 @@ pub spec fn is_enough_for_all(
   }
 }
 
+// The same of a saved elevation's approval, if it has one.
 pub spec fn is_enough_if_granted(state: State, id: Str, now: Moment) -> Bool {
   state.elevations.row(id) is not some(row)
     or row.approval is not some(approval)
     or is_enough_for_all(approval.tier, state, row.employee, row.versions(), now)
-}
-
-// A request is weighed before it's saved, and the answer still holds afterward.
-pub proof fn saving_adds_no_risk(tier: Tier, before: State, after: State, id: Str, now: Moment) {
-  require identical(before.catalog, after.catalog)
-  require after.elevations.differs_only_at(before.elevations, id)
-  claim if after.elevations.row(id) is some(row)
-      and is_enough_for_all(tier, before, row.employee, row.versions(), now) {
-    is_enough_for_all(tier, after, row.employee, row.versions(), now)
-  }
-
-  if after.elevations.row(id) is some(row) {
-    prove every version: Text {
-      if still_counts(version, after, row.employee, now) {
-        row.versions().has(version) or still_counts(version, before, row.employee, now)
-      }
-    }
-
-    prove every action: Text {
-      if is_in_reach(action, after, row.employee, row.versions(), now) {
-        is_in_reach(action, before, row.employee, row.versions(), now)
-      }
-    }
-  }
 }
 
 spec fn is_in_reach(

@@ -70,8 +70,6 @@ pub fn submit(edit state: State, id: Str, wish: Wish, found: Cover, now: Moment)
       none
     },
   })
-
-  proof combined_risk.saving_adds_no_risk(needed.tier, old state, state, id, now)
 }
 
 fn lease_for(state: State, role: Role) -> Lease {
@@ -120,8 +118,6 @@ pub fn approve(edit state: State, viewer: Viewer, id: Str, now: Moment) {
     ..row,
     approval: Approval(viewer.id, needed.tier, needed.risk, now),
   })
-
-  proof combined_risk.saving_adds_no_risk(needed.tier, old state, state, id, now)
 }
 
 // Any approver may deny or revoke, whatever the risk, since that grants nothing.

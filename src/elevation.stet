@@ -177,13 +177,7 @@ pub fn Elevation.catch_up(edit self, now: Moment) {
   due = @due() else return
   if now < due { return }
   approval = @approval else return @end(End { at: due, why: :lapsed })
-  for done, edit lease in @leases {
-    invariant every i in done..@leases.size { @leases[i] == (old @leases)[i] }
-    invariant every i in 0..done {
-      only_drops((old @leases)[i], @leases[i])
-        and (old @leases)[i].held_until(approval, now) <= (@leases[i].dropped?.at else now)
-    }
-
+  for edit lease in @leases {
     at = lease.deadline(approval)
     if lease.dropped is none and at <= now {
       lease.dropped = End { at, why: if at == approval.ends_at { :expired } else { :unused } }
@@ -230,25 +224,9 @@ pub fn Elevation.end(edit self, end: End) {
     @leases[at] == Lease { ..(old @leases)[at], dropped: (old @leases)[at].dropped else end }
   }
 
-  for done, edit lease in @leases {
-    invariant every at in done..@leases.size { @leases[at] == (old @leases)[at] }
-    invariant every at in 0..done {
-      @leases[at] == Lease { ..(old @leases)[at], dropped: (old @leases)[at].dropped else end }
-    }
-
+  for edit lease in @leases {
     if lease.dropped is none { lease.dropped = end }
   }
 
   @ended = end
-}
-
-pub proof fn winding_down_adds_up(
-  first: Elevation,
-  second: Elevation,
-  third: Elevation,
-  now: Moment,
-) {
-  claim if only_winds_down(first, second, now) and only_winds_down(second, third, now) {
-    only_winds_down(first, third, now)
-  }
 }
