@@ -436,6 +436,19 @@ test "a gateway is told exactly when a role drops away, which is never after the
   })
 }
 
+test "a role that's held twice lasts as long as the longer grant" {
+  with_server(() => {
+    root = set_up_catalog()
+    (ann, gate) = (hire(root, "ann"), hire(root, "gate", "gateway"))
+    longer = path_of(ask(ann, "db:read"))
+    expect ask(ann, "db:drop").text_at("status") == "pending"
+    expect granted(root, ann, "db:read").text_at("approval.approver") == "security"
+
+    until = moment_at(attempt(gate, "ann", "db:read"), "until")
+    expect until == moment_at(ann.get(longer), "roles.0.last_used_at") + 2h
+  })
+}
+
 test "whoever approved it, a role drops away at its idle limit" {
   (action, _, idle_limit) = each(terms)
   is_used_once = each(false, true)
@@ -550,6 +563,7 @@ test "refusals that usually follow are suggested, and go on being so once they'r
       expect reply.json_at("suggestions")
         == `[{"action":"logs:read","after":"app:restart","people":3,"out_of":3}]`
       expect reply.int_at("basic.roles.size") == 1 and reply.int_at("extended.risk") == 18
+      expect reply.int_at("extended.excess") == 1
       for person in [ann, bo, cy] {
         expect ask(person, "app:restart", extra: "logs:read").text_at("status") == "active"
         expect is_allowed(gate, person.name, "logs:read")

@@ -57,3 +57,19 @@ test "only the best 20 roles are listed" {
   found = reported(letters.map(letter => "{letter}z").join(" "), jobs.join(" "))
   expect found == letters[1..].map(letter => "{letter} saves 200 in 2")
 }
+
+test "the 200 most promising roles are tried" {
+  // The role xy promises 198, and turns out to save 394. Each decoy promises 200, and saves that.
+  decoys = each(199, 200)
+  var rated = ratings([99, 100]), all_roles = roles("xa ya")
+  var jobs = ["xy", "xy", "x", "y"].map(job => actions(job))
+  for i in 0..decoys {
+    name = "decoy{i}"
+    rated.put(name, 1)
+    all_roles.push(Role { name, version: name, actions: Frozen.of(Set.of([name, "b"])) })
+    jobs += [[name], [name]]
+  }
+
+  best = report(all_roles, rated, jobs).missing_roles[0]
+  expect best.avoided_excess == if decoys == 199 { 394 } else { 200 }
+}
