@@ -174,6 +174,12 @@ spec fn Lease.held_until(self, approval: Approval, now: Moment) -> Moment {
 pub fn Elevation.catch_up(edit self, now: Moment) {
   claim only_winds_down(old self, self, now)
 
+  // Nothing ends before its time.
+  claim if @approval is none and now < @requested_at + 24h { self == old self }
+  claim every at, lease in old @leases {
+    if (old self).holds(lease, now) { @holds(@leases[at], now) }
+  }
+
   due = @due() else return
   if now < due { return }
   approval = @approval else return @end(End { at: due, why: :lapsed })
