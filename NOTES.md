@@ -11,6 +11,11 @@ SPEC.md is a short brief. These were decided here, and the owner may want them o
 - **Who enforces a role, and sees whether it's used?** The company's systems do, by asking this
   service about each action that they would otherwise refuse. It calls no other system.
 - **Whose manager approves?** There's no org chart, so any manager may approve anyone else.
+- **May a suggestion say how many people it came from?** It does, and that's the one exception to
+  rule 7. It names nobody, and takes three people. But the asker may be one of them, and someone who
+  watches the counts can tell that a job has finished, and may guess whose in a small team.
+- **May a gateway remember an answer until its `until`?** That's when the role drops away if nothing
+  else happens. A gateway isn't told of a revocation, so one that has to honor those asks every time.
 
 ## Rules that must always hold
 1. An offer covers every action that I asked for, or names those that no role allows.
@@ -36,6 +41,7 @@ SPEC.md is a short brief. These were decided here, and the owner may want them o
 **Checks**
 - Of several roles that allow an action, only the least risky counts as used.
 - A gateway should ask only about what permanent rights refuse, since each refusal is learned from.
+- If a role is held through several elevations, a use counts for each, and `until` is the latest.
 - A check ignores an idempotency key, and gets 404 for an unknown employee.
 
 **The catalog**

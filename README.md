@@ -75,22 +75,51 @@ A list has `items`, takes `?limit=` up to 200, and goes on at `?from=` its `next
 `{"error": code, "message": text}`. Send an `idempotency-key` header to retry a request safely.
 
 ## What's proved, and what's tested
-**Proved,** for calls that return, and trusting the library's store:
-- The roles that are chosen cover every requested action, apart from those named as uncovered, and
-  no role in the catalog allows any of those. Listing the catalog's roles is only tested.
-- None of the chosen roles can be removed without losing coverage.
-- When a request is granted, its approval is enough for any job that the employee could piece
-  together from it and their other elevations that still count. How long one counts is only tested.
-- Approving fails for your own request, and for a risk that's above your rank.
-- A check is allowed only by an approved, unended elevation of that employee's, whose role has the
-  action and is within its time and its idle limit. That those times are set right, and that a
-  granted action is allowed, is only tested.
+The numbers are those of the rules in NOTES.md. The proofs are for calls that return, and they trust
+the library's store, its sign-in and the machine's clock.
 
-**Checked on every change to the data:** only an administrator edits the catalog, a grant has the
-right approver and is no longer than its risk allows, and what was asked for, approved or ended
-isn't rewritten or erased.
+**Proved of every route and job** (`State.rules` in src/state.stet), with where each proof stops:
+- (3) When a request is granted, its approval is enough for any job that the employee could piece
+  together from it and their other requests that are waiting, are active, or were granted and ended
+  in the last 24 hours. An ending is never dated before the roles were lost. That no more approval
+  is asked for than the table says is only tested.
+- (4) A grant is automatic, or made by someone else whose rank allows it.
+- (5) A grant starts when it's made, and its duration and idle limit are at most its approver's in
+  the table above. Only a gateway records a use, at that moment, of a role that's still held. The
+  actions of a role's version never change.
+- (6) No elevation is erased, and what was asked for, approved or ended isn't rewritten.
+- (7) People ask only for themselves, and someone of the rank `employee` changes nobody else's
+  request, beyond saving what has come due.
 
-**Only tested:** the routes and their JSON, who may see what, suggestions, the report on missing
-roles, and surviving crashes and races. So is how little risk an offer has. The search
-matches trying every combination on small catalogs. On large ones it stops after a fixed effort,
-and may miss the very best.
+**Proved of the functions that decide.** That the routes pass them the right things, and send what
+they return, is only tested.
+- (1) The chosen roles are ones that the catalog has today, with just the actions that it gives them.
+  They cover every requested action apart from those named as uncovered, and no role of today's
+  allows any of those.
+- (2) None of the chosen roles can be removed without losing coverage.
+- A request saves just the roles that were chosen. It's refused only if there are none, one has
+  changed, or the day's 100 requests are used up. Counting those is only tested.
+- Security can approve anyone else's request for the 24 hours that it waits. That a manager can
+  approve is only tested.
+- (5) A check is allowed exactly when an approved, unended elevation of that employee's has a role
+  with the action, and that role is within its time and its idle limit. The check counts as a use
+  only of their roles that allow the action. Its `until` is no later than the table allows, both
+  from the approval and from now. That it's no earlier, and which role it names, is only tested.
+- (7) Unless you're an approver, looking up an elevation by its id gives the same elevation or
+  refusal whatever other people's are. The lists, the offers and the combined risk that's shown
+  aren't covered by that.
+
+**Checked on every change to the data:** only an administrator edits the catalog, and it stays within
+its limits. What's proved of every route is checked too.
+
+**Only tested:**
+- The routes and their JSON, which rank may call each, and that changing a role or disabling someone
+  takes the roles away.
+- (7) That no other reply gives away another employee's requests. Tests run the server with and
+  without them, and compare all that an outsider is sent. Suggestions do show counts, as NOTES.md
+  says. How long a reply takes isn't compared.
+- (6) Surviving crashes and races.
+- Suggestions, the report on missing roles, and their limits.
+- How little risk an offer has. With the effort that an employee gets, it matches trying every
+  combination on catalogs of 40 roles and 14 actions. On large ones it stops when that effort runs
+  out, and can miss the best. On five tangled ones, it's held to what it finds today.
