@@ -1,53 +1,16 @@
 #!/usr/bin/env python3
 """Runs the built server on the largest catalog and requests that it allows, and prints the times.
 
-It starts in an empty folder, with the program's path in PROGRAM and a free port in PORT. Its
-argument is how many elevations to ask for.
+Its argument is how many elevations to ask for.
 """
-import http.client
-import json
-import os
 import random
-import subprocess
 import sys
-import time
 from concurrent.futures import ThreadPoolExecutor
 
-PASSWORD = "a long password"
+from service import call, hire, log_in, slowest, start
+
 ELEVATIONS = int(sys.argv[1]) if len(sys.argv) > 1 else 10
 DAILY_QUOTA = 100
-slowest = {}
-
-
-def start():
-    env = dict(os.environ, ADMIN_NAME="root", ADMIN_PASSWORD=PASSWORD)
-    server = subprocess.Popen([env["PROGRAM"]], env=env, stdout=subprocess.PIPE, stderr=open("log", "a"))
-    assert server.stdout.readline(), "the server didn't start"
-    return server
-
-
-def call(token, method, route, body=None, name="", status=200):
-    connection = http.client.HTTPConnection("127.0.0.1", int(os.environ["PORT"]), timeout=120)
-    headers = {"content-type": "application/json"}
-    if token:
-        headers["authorization"] = f"Bearer {token}"
-    began = time.monotonic()
-    connection.request(method, route.format(name), body and json.dumps(body), headers)
-    response = connection.getresponse()
-    text = response.read()
-    connection.close()
-    slowest[method, route] = max(slowest.get((method, route), 0), time.monotonic() - began)
-    assert response.status == status, (method, route, response.status, text[:200])
-    return text and json.loads(text)
-
-
-def log_in(name):
-    return call(None, "POST", "/login", {"name": name, "password": PASSWORD})["token"]
-
-
-def hire(root, name, rank):
-    call(root, "POST", "/people", {"name": name, "password": PASSWORD, "rank": rank}, status=201)
-    return log_in(name)
 
 
 def make_catalog(rng):
