@@ -1,5 +1,5 @@
 #!/usr/bin/env python3
-"""Fills the built server's memory with requests, and then takes roles away."""
+"""Fills the built server's memory with requests, and then takes a role away in each way that there is."""
 import itertools
 
 from service import call, hire, log_in, send, start
@@ -34,10 +34,18 @@ try:
     root = log_in("root")
     gate, sam = hire(root, "gate", "gateway"), hire(root, "sam", "security")
     fillers = itertools.cycle([hire(root, f"filler-{i}", "employee") for i in range(30)])
-    _, id = grant("revoked")
-    fill_memory()
-    assert is_allowed("revoked")
-    call(sam, "POST", "/elevations/{}/end", name=id)
-    assert not is_allowed("revoked")
+    removals = {
+        "revoked": lambda _, id: call(sam, "POST", "/elevations/{}/end", name=id),
+        "released": lambda token, id: call(token, "POST", "/elevations/{}/end", name=id),
+        "disabled": lambda *_: call(root, "POST", "/people/disabled/disable", status=204),
+        "changed": lambda *_: call(root, "PUT", "/roles/changed", {"actions": ["revoked"]}, status=204),
+        "retired": lambda *_: call(root, "DELETE", "/roles/retired", status=204),
+    }
+    grants = {name: grant(name) for name in removals}
+    for name, take_away in removals.items():
+        fill_memory()
+        assert is_allowed(name), name
+        take_away(*grants[name])
+        assert not is_allowed(name), name
 finally:
     server.kill()
