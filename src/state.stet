@@ -55,11 +55,12 @@ pub fn State.requests_since(self, employee: Str, since: Moment) -> Size {
 pub State is saved_state.Stored {
   keeps_members = true
 
-  // There are many ways for an elevation to end, and this learns from all of them.
-  fn add_to_change(before: State, edit after: State, edit _tx: Tx) {
+  // There are many ways for an elevation to end, and this follows all of them.
+  fn add_to_change(before: State, edit after: State, edit tx: Tx) {
     _ = after.elevations.all_changes(before.elevations, (id, old_row, new_row) => {
       if new_row is some(row) and row.ended is not none and old_row?.ended is none {
         learning.learn(edit after.lessons, id, row)
+        tx.allow_when_full()  // Checks go on when memory is full, so revoking has to as well.
       }
 
       true
