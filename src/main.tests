@@ -579,6 +579,25 @@ test "refusals that usually follow are suggested, and go on being so once they'r
   })
 }
 
+test "a refusal is learned from people who then send their whole list again" {
+  with_server(() => {
+    root = set_up_catalog()
+    gate = hire(root, "gate", "gateway")
+    for name in ["ann", "bo", "cy"] {
+      person = hire(root, name)
+      expect ask(person, "app:restart").status() == 201
+      expect not is_allowed(gate, name, "logs:read")
+      expect ask(person, "app:restart logs:read").status() == 201
+      wait(1m)
+      expect is_allowed(gate, name, "logs:read")
+    }
+
+    wait(3h)
+    expect offers(root, "app:restart").json_at("suggestions")
+      == `[{"action":"logs:read","after":"app:restart","people":3,"out_of":3}]`
+  })
+}
+
 test "a refusal is recorded only while an elevation is active, and only on that employee's" {
   with_server(() => {
     root = set_up_catalog()
