@@ -598,6 +598,30 @@ test "a refusal is learned from people who then send their whole list again" {
   })
 }
 
+test "what a job needed is learned, however it's renewed or added to, and whichever part ends last" {
+  again = each("app:restart", "logs:read", "app:restart logs:read")
+  first_ends_after = each(0..=2)  // How many of the further requests end before the first does.
+  with_server(() => {
+    root = set_up_catalog()
+    gate = hire(root, "gate", "gateway")
+    for name in ["ann", "bo", "cy"] {
+      person = hire(root, name)
+      first = path_of(ask(person, "app:restart"))
+      expect not is_allowed(gate, name, "logs:read")
+      for done in 0..3 {
+        if done == first_ends_after { expect person.post("{first}/end", "").status() == 200 }
+        if done == 2 { break }
+        further = path_of(ask(person, again))
+        for action in again.words() { expect is_allowed(gate, name, action) }
+        expect person.post("{further}/end", "").status() == 200
+      }
+    }
+
+    expect offers(root, "app:restart").json_at("suggestions")
+      == `[{"action":"logs:read","after":"app:restart","people":3,"out_of":3}]`
+  })
+}
+
 test "a refusal is recorded only while an elevation is active, and only on that employee's" {
   with_server(() => {
     root = set_up_catalog()
