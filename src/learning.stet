@@ -2,6 +2,7 @@
 import json { Json }
 import server/store
 import ./elevation { Elevation }
+import ./state { Elevations }
 
 const people_asked = 50  // For each action, only this many people's latest jobs are looked at.
 const least_people = 3   // So that one or two people can't plant a suggestion.
@@ -17,12 +18,26 @@ pub LessonIndexes is store.Indexes<(Text, Text), Text> {
 pub type Lessons = store.Table<(Text, Text), Text, store.InMemory, LessonIndexes>
 
 // An elevation during which nothing was tried doesn't show what the job needs.
-pub fn learn(edit lessons: Lessons, id: Str, finished: Elevation) {
+pub fn learn(edit lessons: Lessons, rows: Elevations, id: Str, finished: Elevation) {
   if finished.later.is_empty() and finished.leases.all(lease => lease.last_used_at is none) {
     return
   }
 
-  for action in finished.refused { lessons.put((action, finished.employee), id) }
+  needs = Set.of(finished.later)
+  for action in finished.refused {
+    if lessons.get((action, finished.employee)) is some(last) and last < id {
+      if rows.read(last, earlier => shows_more(earlier, finished, needs)) == true { continue }
+    }
+
+    lessons.put((action, finished.employee), id)
+  }
+}
+
+// A request that renews or adds to an earlier one starts partway through the job, so it can miss
+// refusals that the earlier one met.
+fn shows_more(earlier: Elevation, sequel: Elevation, sequel_needs: Set<Text>) -> Bool {
+  is_same_job = earlier.counts_until() is some(until) and sequel.requested_at < until
+  is_same_job and not earlier.later.all(action => sequel_needs.has(action))
 }
 
 // Of `out_of` people who were refused `after`, and not yet `action`, `people` went on to need it.

@@ -1,9 +1,12 @@
+import ./elevation { Approval, End }
 import ./samples { actions }
 
-// Each job is an employee, what they were refused at first, and what they needed later.
-fn suggested(jobs: [(Text, Text, Text)], refused: Str) -> Text {
-  var lessons: Lessons = store.Table(), rows = Map<Text, Elevation>()
+// Each job is an employee, what they were refused at first, and what they needed later. It ends as
+// soon as it's asked for, and the next comes after `gap`.
+fn suggested(jobs: [(Text, Text, Text)], refused: Str, gap: Duration = 0s) -> Text {
+  var lessons: Lessons = store.Table(), rows: Elevations = store.Table()
   for at, (employee, first, later) in jobs {
+    now = Moment.epoch() + gap * at
     row = Elevation {
       employee,
       reason: "a test",
@@ -11,12 +14,14 @@ fn suggested(jobs: [(Text, Text, Text)], refused: Str) -> Text {
       extra: [],
       uncovered: [],
       leases: [],
-      requested_at: Moment.epoch(),
+      requested_at: now,
+      approval: Approval(none, :automatic, 1, now),
+      ended: End { at: now, why: :released },
       later: actions(later),
     }
 
-    learn(edit lessons, at.zero_pad(4), row)
-    rows[at.zero_pad(4)] = row
+    learn(edit lessons, rows, at.zero_pad(4), row)
+    rows.put(at.zero_pad(4), row)
   }
 
   found = suggest(lessons, actions(refused), id => rows.get(id) else panic("it was just saved"))
@@ -53,4 +58,12 @@ test "old habits are forgotten" {
 test "each action is suggested once, for its best reason, and never if it was asked for" {
   jobs = by_people(3, "p", "a", "bcd") + by_people(1, "q", "a", "z") + by_people(3, "r", "b", "d")
   expect suggested(jobs, "ab") == "b>d 3/3, a>c 3/4"
+}
+
+test "for a day, a job keeps its vote against a sequel that doesn't show all that it needed" {
+  jobs = by_people(2, "p", "a", "bc") + by_people(1, "q", "a", "b")
+  sequel = by_people(1, "q", "a", "c")
+  expect suggested(jobs + sequel, "a", gap: 24h - 1ms) == "a>b 3/3"
+  expect suggested(jobs + sequel, "a", gap: 24h) == "a>c 3/3"
+  expect suggested(jobs + by_people(1, "q", "a", "cb"), "a") == "a>b 3/3, a>c 3/3"
 }

@@ -59,7 +59,7 @@ pub State is saved_state.Stored {
   fn add_to_change(before: State, edit after: State, edit tx: Tx) {
     _ = after.elevations.all_changes(before.elevations, (id, old_row, new_row) => {
       if new_row is some(row) and row.ended is not none and old_row?.ended is none {
-        learning.learn(edit after.lessons, id, row)
+        learning.learn(edit after.lessons, after.elevations, id, row)
         tx.allow_when_full()  // Checks go on when memory is full, so revoking has to as well.
       }
 
