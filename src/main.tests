@@ -449,6 +449,16 @@ test "a role that's held twice lasts as long as the longer grant" {
   })
 }
 
+test "one use of a role doesn't rewrite every elevation that has it" {
+  with_server(() => {
+    root = set_up_catalog()
+    (ann, gate) = (hire(root, "ann"), hire(root, "gate", "gateway"))
+    paths = List.filled_by(20, _ => path_of(ask(ann, "logs:read")))
+    expect is_allowed(gate, "ann", "logs:read")
+    expect paths.filter(path => ann.get(path).contains("last_used_at")) == paths[17..]
+  })
+}
+
 test "whoever approved it, a role drops away at its idle limit" {
   (action, _, idle_limit) = each(terms)
   is_used_once = each(false, true)
