@@ -8,6 +8,11 @@ import ./state { State }
 // `until` is when the role drops away if it isn't used again.
 pub data Permit { role: Text, until: Moment }
 
+// Saving an elevation writes all of it while other writers wait, and an employee may have a hundred
+// large ones. So a use or a refusal is saved on only this many.
+const max_saved_per_use = 3
+const max_saved_per_refusal = 10
+
 // If several roles allow the action, only the least risky counts as used, so the others can drop.
 pub fn check(edit state: State, employee: Str, action: Str, now: Moment) -> Permit? {
   claim (result is not none) == is_granted(old state, employee, action, now)
@@ -26,8 +31,12 @@ pub fn check(edit state: State, employee: Str, action: Str, now: Moment) -> Perm
     return none
   }
 
+  holders = last_to_end(state, employee, max_saved_per_use, row => {
+    row.leases.any(held => held.version == lease.version and row.holds(held, now))
+  })
+
   var until = now
-  for id in state.open_ids(employee) {
+  for id in holders {
     invariant all_are_only_used((old state).elevations, state.elevations, now)
     invariant keeps_only_roles_for(old state, state, employee, action)
     invariant if has_allowed_times((old state).elevations) {
@@ -45,7 +54,7 @@ pub fn check(edit state: State, employee: Str, action: Str, now: Moment) -> Perm
   Permit { role: lease.role, until }
 }
 
-// Records that these refusals followed each of the employee's active elevations.
+// Records that these refusals followed the employee's active elevations.
 pub fn note_refusals(edit state: State, employee: Str, refused: [Text], now: Moment) {
   claim all_wind_down((old state).elevations, state.elevations, now)
   claim every id: Text {
@@ -54,7 +63,11 @@ pub fn note_refusals(edit state: State, employee: Str, refused: [Text], now: Mom
     }
   }
 
-  for id in state.open_ids(employee) {
+  active = last_to_end(state, employee, max_saved_per_refusal, row => {
+    row.leases.any(lease => row.holds(lease, now))
+  })
+
+  for id in active {
     invariant all_wind_down((old state).elevations, state.elevations, now)
 
     var row = state.elevation(id).as_of(now), has_news = false
@@ -67,6 +80,26 @@ pub fn note_refusals(edit state: State, employee: Str, refused: [Text], now: Mom
 
     if has_news { state.elevations.put(id, row) }
   }
+}
+
+// Of the employee's granted elevations that pass the test, returns the ids of those that end last.
+fn last_to_end(
+  state: State,
+  employee: Str,
+  count: Size,
+  passes: fn(Elevation) -> Bool,
+) -> List<Text> {
+  claim every id in result { state.elevations.row(id)?.employee == employee }
+
+  var found = List<(Moment, Text)>()
+  for id in state.open_ids(employee) {
+    invariant every one in found { state.elevations.row(one.1)?.employee == employee }
+
+    row = state.elevation(id)
+    if row.approval is some(approval) and passes(row) { found.push((approval.ends_at, id)) }
+  }
+
+  found.sorted().last_items(count).map(((_, id)) => id)
 }
 
 // Whether an approved elevation of this employee's allows the action, and hasn't run out in any
