@@ -1,5 +1,6 @@
 // These tests run the real server on a simulated network, disk and clock.
 import json
+import random
 import tasks
 import time
 import server/access_test { Customer }
@@ -717,6 +718,29 @@ test "an administrator sees which role is missing, until it's added" {
 
     expect define(root, "db-dropper", "db:drop db:read").status() == 204
     expect root.get("/missing-roles").body == `{"elevations":2,"excess":0,"missing_roles":[]}`
+  })
+}
+
+test "the report doesn't promise to avoid more excess than was granted" {
+  set_time_limit(120s)
+  with_server(() => {
+    // The catalog is too tangled for a search to finish.
+    (root, wanted) = (log_in("root"), numbered(0, 30))
+    var rng = random.new(1)
+    rate_all(root, wanted)
+    for i in 0..60 {
+      expect root.post("/actions", rating("other:{i}", 1 + rng.below(50))).status() == 204
+    }
+
+    for i in 0..300 {
+      others = List.filled_by(3, _ => "other:{rng.below(60)}").join(" ")
+      expect define(root, "role{i}", "{numbered(i % 30, 1)} {others}").status() == 204
+    }
+
+    ann = hire(root, "ann")
+    excess = offers(ann, wanted).int_at("basic.excess")
+    expect ann.post("{path_of(granted(root, ann, wanted))}/end", "").status() == 200
+    expect root.get("/missing-roles").int_at("missing_roles.0.avoided_excess") == excess
   })
 }
 
