@@ -104,7 +104,7 @@ const elevations_in_report = 1_000
 fn report_missing_roles(_: Staff<Text>, request: Request) -> Report {
   database.read(request, state => {
     ids = state.elevations.all_by(it => it.finished).reversed().limit(elevations_in_report).keys()
-    needs = ids.map(id => missing_roles.needs_of(state.catalog, state.elevation(id)))
-    missing_roles.report(state.catalog.roles(), state.catalog.ratings, needs)
+    past = ids.map(id => missing_roles.outcome_of(state.catalog, state.elevation(id)))
+    missing_roles.report(state.catalog.roles(), state.catalog.ratings, past)
   })
 }

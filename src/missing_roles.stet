@@ -23,13 +23,16 @@ pub data MissingRole {
 pub data Report { elevations: Int, excess: Int, missing_roles: List<MissingRole> }
 pub Report is Json
 
-// The actions that an elevation turned out to need. Those that it was never granted are left out,
-// and so is a suggestion that wasn't used.
-pub fn needs_of(catalog: Catalog, finished: Elevation) -> List<Text> {
+// The actions that an elevation turned out to need, sorted, and the versions of its roles.
+pub data Outcome { needs: List<Text>, versions: List<Text> }
+
+// Actions that it was never granted are left out, and so is a suggestion that wasn't used.
+pub fn outcome_of(catalog: Catalog, finished: Elevation) -> Outcome {
   granted = finished.leases.map(lease => catalog.actions_of(lease.version))
-  (finished.refused + finished.later)
-    .filter(action => granted.any(actions => actions.has(action)))
-    .sorted()
+  needs = (finished.refused + finished.later).filter(
+    action => granted.any(actions => actions.has(action))
+  )
+  Outcome { needs: needs.sorted(), versions: finished.versions() }
 }
 
 // `count` elevations had just these needs.
@@ -38,12 +41,11 @@ data Job { needs: List<Text>, count: Int, excess: Int, swaps: List<Swap> }
 // A new role that allows all of `must_allow` could replace `roles`, and so avoid `excess`.
 data Swap { roles: List<Text>, must_allow: List<Text>, excess: Int }
 
-// `past_needs` has each elevation's needs, sorted.
-pub fn report(all_roles: [Role], ratings: Ratings, past_needs: [List<Text>]) -> Report {
-  var counts = Map<List<Text>, Int>()
-  for needs in past_needs { counts.increment(needs) }
+pub fn report(all_roles: [Role], ratings: Ratings, past: [Outcome]) -> Report {
+  var counts = Map<Outcome, Int>()
+  for outcome in past { counts.increment(outcome) }
   finder = Finder(all_roles, ratings)
-  jobs = counts.map((needs, count) => replay(finder, needs, count))
+  jobs = counts.map((outcome, count) => replay(finder, outcome.needs, count))
 
   var missing = ideas(jobs)
     .filter(idea => not all_roles.any(role => role.actions.value == idea))
@@ -53,7 +55,7 @@ pub fn report(all_roles: [Role], ratings: Ratings, past_needs: [List<Text>]) -> 
   missing.sort_by(role => (-role.avoided_excess, role.risk))
   missing.truncate(roles_reported)
   Report {
-    elevations: past_needs.size,
+    elevations: past.size,
     excess: jobs.sum(job => job.excess * job.count),
     missing_roles: missing,
   }

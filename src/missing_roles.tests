@@ -1,10 +1,17 @@
 import random
-import ./samples { actions, letters_in, ratings, role, roles }
+import ./offer
+import ./samples { actions, letters_in, ratings, role, roles, tangled }
 
 const z_is_risky: List<catalog.Rating> = List.filled(25, catalog.Rating(1)) + [100]
 
+// Reports on jobs that have these needs, and none of whose roles are left.
+fn report_on(all_roles: [Role], rated: Ratings, jobs: [List<Text>]) -> Report {
+  report(all_roles, rated, jobs.map(needs => Outcome { needs, versions: ["gone"] }))
+}
+
 fn reported(catalog_roles: Str, jobs: Str) -> List<Text> {
-  found = report(roles(catalog_roles), ratings(z_is_risky), jobs.words().map(job => actions(job)))
+  found =
+    report_on(roles(catalog_roles), ratings(z_is_risky), jobs.words().map(job => actions(job)))
   found.missing_roles.map(
     one => "{one.actions.join("")} saves {one.avoided_excess} in {one.elevations}"
   )
@@ -42,13 +49,25 @@ test "adding a reported role saves at least what was promised" (seed: u64) {
   all_roles = List.filled_by(1 + rng.below(6), _ => role(letters_in(u8(rng.below(256)))))
   jobs = List.filled_by(rng.below(6), _ => actions(letters_in(u8(rng.below(256) & rng.below(256)))))
 
-  found = report(all_roles, rated, jobs)
+  found = report_on(all_roles, rated, jobs)
   expect found.excess == total_excess(all_roles, rated, jobs)
   expect found.missing_roles.is_empty() == (found.excess == 0)
   for missing in found.missing_roles {
     improved = all_roles + [role(missing.actions.join(""))]
     expect found.excess - total_excess(improved, rated, jobs) >= missing.avoided_excess
   }
+}
+
+test "however tangled the catalog, no more excess is reported than was granted" {
+  (stocked, size) = (tangled(u64(each(0..4))), each(12, 20, 30))
+  needs = List.filled_by(size, at => "wanted{at}").sorted()
+  granted = offer.cover_for(stocked, needs)
+  needless = catalog.actions_allowed_by(granted.roles).difference(Set.of(needs))
+
+  found =
+    report(stocked.roles(), stocked.ratings, [Outcome { needs, versions: granted.versions() }])
+  expect 0 < found.excess <= risk_of(stocked.ratings, needless)
+  expect found.missing_roles[0].avoided_excess == found.excess
 }
 
 test "only the best 20 roles are listed" {
@@ -70,6 +89,6 @@ test "the 200 most promising roles are tried" {
     jobs += [[name], [name]]
   }
 
-  best = report(all_roles, rated, jobs).missing_roles[0]
+  best = report_on(all_roles, rated, jobs).missing_roles[0]
   expect best.avoided_excess == if decoys == 199 { 394 } else { 200 }
 }

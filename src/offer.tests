@@ -1,7 +1,7 @@
 // These go through `cover_for`, so they judge the search with the effort that an employee gets.
 import random
 import ./catalog { Rating, actions_allowed_by, risk_of }
-import ./samples { actions, names }
+import ./samples { actions, names, tangled }
 
 fn catalog_of(role_names: Str, risks: [Rating]) -> Catalog {
   var stocked = Catalog()
@@ -64,19 +64,6 @@ test "from 40 roles, no combination is less risky than the offer" (seed: u64) {
   found = cover_for(stocked, actions_in(wanted))
   expect (risk_of(stocked.ratings, actions_allowed_by(found.roles)), Int(found.roles.size))
     == best_possible(roles, risks, wanted)
-}
-
-// Each of 30 wanted actions is in 10 roles, with three of 60 other actions.
-fn tangled(seed: u64) -> Catalog {
-  var rng = random.new(seed), stocked = Catalog()
-  for at in 0..30 { stocked.rate("wanted{at}", 1) }
-  for at in 0..60 { stocked.rate("other{at}", Rating(1 + rng.below(50))) }
-  for at in 0..300 {
-    others = List.filled_by(3, _ => "other{rng.below(60)}")
-    stocked.define("r{at}", Set.of(others + ["wanted{at % 30}"]), "v{at}")
-  }
-
-  stocked
 }
 
 // The search can't finish these, so the limits are what it found when this was written. With a

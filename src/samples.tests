@@ -1,6 +1,7 @@
-// Small catalogs for tests, in which each action is one letter.
+// Catalogs for tests. In the small ones, each action is one letter.
+import random
 import server/store
-import ./catalog { Rating, Role }
+import ./catalog { Catalog, Rating, Role }
 
 pub fn actions(letters: Str) -> List<Text> { letters.char_list().map(letter => "{letter}") }
 
@@ -31,4 +32,17 @@ pub fn letters_in(bits: u8) -> Text {
   }
 
   letters
+}
+
+// Each of 30 wanted actions is in 10 roles, with three of 60 other actions.
+pub fn tangled(seed: u64) -> Catalog {
+  var rng = random.new(seed), stocked = Catalog()
+  for at in 0..30 { stocked.rate("wanted{at}", 1) }
+  for at in 0..60 { stocked.rate("other{at}", Rating(1 + rng.below(50))) }
+  for at in 0..300 {
+    others = List.filled_by(3, _ => "other{rng.below(60)}")
+    stocked.define("r{at}", Set.of(others + ["wanted{at % 30}"]), "v{at}")
+  }
+
+  stocked
 }
