@@ -2,7 +2,7 @@
 // role stops being reported once it has been added, or one that's as good.
 import json { Json }
 import ./catalog { Catalog, Ratings, Role, rating_of, risk_of }
-import ./cover
+import ./cover { Cover }
 import ./elevation { Elevation }
 import ./search { Finder }
 
@@ -45,7 +45,7 @@ pub fn report(all_roles: [Role], ratings: Ratings, past: [Outcome]) -> Report {
   var counts = Map<Outcome, Int>()
   for outcome in past { counts.increment(outcome) }
   finder = Finder(all_roles, ratings)
-  jobs = counts.map((outcome, count) => replay(finder, outcome.needs, count))
+  jobs = counts.map((outcome, count) => replay(finder, outcome, count))
 
   var missing = ideas(jobs)
     .filter(idea => not all_roles.any(role => role.actions.value == idea))
@@ -61,10 +61,26 @@ pub fn report(all_roles: [Role], ratings: Ratings, past: [Outcome]) -> Report {
   }
 }
 
+// This searches with far less effort than an offer does, so the roles that were granted may be
+// better.
+fn best_cover(finder: Finder, outcome: Outcome) -> Cover {
+  needs = outcome.needs
+  searched = cover.settle([], needs, finder.propose(needs, effort_per_job))
+  granted = outcome.versions
+    .filter_map(version => finder.role(version))
+    .filter(role => needs.any(action => role.actions.has(action)))
+  kept = cover.settle(searched.roles, needs, granted)
+  if finder.excess_of(kept.roles, needs).total < finder.excess_of(searched.roles, needs).total {
+    kept
+  } else {
+    searched
+  }
+}
+
 // A new role might replace any one of a job's roles, or all of them.
-fn replay(finder: Finder, wanted: [Text], count: Int) -> Job {
-  found = cover.settle([], wanted, finder.propose(wanted, effort_per_job))
-  needs = wanted.filter(action => not found.uncovered.has(action))
+fn replay(finder: Finder, outcome: Outcome, count: Int) -> Job {
+  found = best_cover(finder, outcome)
+  needs = outcome.needs.filter(action => not found.uncovered.has(action))
   excess = finder.excess_of(found.roles, needs)
 
   var swaps = List<Swap>()

@@ -41,6 +41,8 @@ fn Finder.number_for(edit self, action: Str, ratings: Ratings) -> Size {
   number
 }
 
+pub fn Finder.role(self, version: Str) -> Role? { @roles[try @positions.get(version)] }
+
 // Returns the roles with the riskiest last. `effort` is roughly a number of simple steps.
 pub fn Finder.propose(self, wanted: [Text], effort: Int) -> List<Role> {
   claim every role in result { @roles.has(role) }
