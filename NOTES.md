@@ -16,6 +16,19 @@ SPEC.md is a short brief. These were decided here, and the owner may want them o
   watches the counts can tell that a job has finished, and may guess whose in a small team.
 - **May a gateway remember an answer until its `until`?** That's when the role drops away if nothing
   else happens. A gateway isn't told of a revocation, so one that has to honor those asks every time.
+- **Who can shut out an administrator?** Nobody can, so one who leaves, or whose password is stolen,
+  keeps every right. Letting administrators disable each other would let one lock out the rest.
+- **Are administrators bound by rules 3 and 4?** They're trusted. One can rate an action as 1, be
+  granted it automatically and put the rating back, or approve through an account that they made.
+  Stopping that would take a second person for ratings and accounts.
+- **Should a revocation stop someone from asking again?** It doesn't, so a role whose combined risk is
+  up to 20 comes straight back. Their next request could go to a manager instead.
+- **Should a grant outlive its grounds?** It runs its course, for up to 8 hours, though its action is
+  rated higher or its approver is disabled. Someone who's made a gateway keeps their requests too,
+  and can then report their own uses. Each of those could end the elevation instead.
+- **How long must the record be kept?** It's kept for good, in memory, and someone who pads their
+  requests adds up to 20 MB a day. When memory is full, new requests get 507. Roles can still be taken
+  away, but ending padded elevations can get 507 too. Old ones could be erased, or moved to disk.
 
 ## Rules that must always hold
 1. An offer covers every action that I asked for, or names those that no role allows.
@@ -41,7 +54,8 @@ SPEC.md is a short brief. These were decided here, and the owner may want them o
 **Checks**
 - Of several roles that allow an action, only the least risky counts as used.
 - A gateway should ask only about what permanent rights refuse, since each refusal is learned from.
-- If a role is held through several elevations, a use counts for each, and `until` is the latest.
+- If a role is held through several elevations, a use counts for the three that end last, and
+  `until` is the latest of theirs.
 - A check ignores an idempotency key, and gets 404 for an unknown employee.
 
 **The catalog**
@@ -53,22 +67,24 @@ SPEC.md is a short brief. These were decided here, and the owner may want them o
 
 **Suggestions**
 - For each refused action, they come from the last finished elevation of each of the latest 50
-  people who were refused it. An elevation in which nothing was tried is left out.
+  people who were refused it. An elevation in which nothing was tried is left out. So is one that was
+  asked for during an earlier one or within 24 hours of its end, unless it shows all of its needs.
 - An action is suggested if at least three of them went on to need it, and more than half of those
-  who hadn't been refused it at the start. A need is a use, a gateway's refusal or a further request,
-  while the elevation is active. Each elevation records its first 500.
+  who hadn't been refused it at the start. A need is a use of one of the elevation's roles, a
+  gateway's refusal or a further request, while it's active. Each elevation records its first 500.
+  A refusal or a request is recorded on the employee's ten active elevations that end last.
 - At most 100 are made, and none that the basic offer allows anyway or that no role allows.
 
 **Missing roles**
 - The report covers the last 1,000 finished elevations again from today's catalog. Excess is the
   risk of what they'd be allowed but didn't need. A suggestion that wasn't used isn't a need.
+  While an elevation's roles are unchanged, it's given no more excess than those have.
 - It tries the 200 most promising roles and lists the best 20. Each figure is a cautious one for
   adding that role alone, so the figures don't add up.
 
 **Accounts and limits**
 - Only an administrator adds an account, and nobody removes one. Disabling one ends its elevations.
-- Administrators are trusted, since they set ratings and passwords. One can't change another's
-  account, or their own rank.
+- An administrator can't change another's account, or their own rank.
 - A request has up to 100 refused and 100 extra actions, and a reason of up to 1,000 bytes. A person
   may make 100 in 24 hours, and all are kept for good.
 - The catalog holds 20,000 actions and 5,000 roles, whose sizes add up to at most 500,000.

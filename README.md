@@ -119,6 +119,8 @@ its limits. What's proved of every route is checked too.
   without them, and compare all that an outsider is sent. Suggestions do show counts, as NOTES.md
   says. How long a reply takes isn't compared.
 - (6) Surviving crashes and races.
+- That roles of ordinary requests can be taken away when memory is full, and which elevations a
+  check is saved on.
 - Suggestions, the report on missing roles, and their limits.
 - How little risk an offer has. With the effort that an employee gets, it matches trying every
   combination on catalogs of 40 roles and 14 actions. On large ones it stops when that effort runs
