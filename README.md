@@ -105,6 +105,8 @@ they return, is only tested.
   with the action, and that role is within its time and its idle limit. The check counts as a use
   only of their roles that allow the action. Its `until` is no later than the table allows, both
   from the approval and from now. That it's no earlier, and which role it names, is only tested.
+- Disabling someone ends all of their elevations. Once a role is taken away, nobody holds it or waits
+  for it. That changing or removing a role takes it away is only tested.
 - (7) Unless you're an approver, looking up an elevation by its id gives the same elevation or
   refusal whatever other people's are. The lists, the offers and the combined risk that's shown
   aren't covered by that.
@@ -113,8 +115,7 @@ they return, is only tested.
 its limits. What's proved of every route is checked too.
 
 **Only tested:**
-- The routes and their JSON, which rank may call each, and that changing a role or disabling someone
-  takes the roles away.
+- The routes and their JSON, and which rank may call each.
 - (7) That no other reply gives away another employee's requests. Tests run the server with and
   without them, and compare all that an outsider is sent. Suggestions do show counts, as NOTES.md
   says. How long a reply takes isn't compared.

@@ -163,8 +163,24 @@ pub fn change_role<E>(
 
 fn take_role_away(edit state: State, version: Str, by: Str, now: Moment) {
   claim all_wind_down((old state).elevations, state.elevations, now)
+  claim every id: Text {
+    if state.elevations.row(id) is some(left) { left.is_without(version) }
+  }
 
-  for id in state.elevations.all_by(it => it.open).keys() {
+  ids = state.elevations.all_by(it => it.open).keys()
+  prove every id: Text {
+    if state.elevations.row(id) is some(open) and open.ended is none {
+      state.elevations.rows_with(it => it.open, open.employee).has(id)
+    }
+  }
+
+  for done, id in ids {
+    invariant every other: Text {
+      if state.elevations.row(other) is some(left) and not left.is_without(version) {
+        ids[done..].has(other)
+      }
+    }
+
     invariant all_wind_down((old state).elevations, state.elevations, now)
 
     row = state.elevation(id)
@@ -179,8 +195,22 @@ fn take_role_away(edit state: State, version: Str, by: Str, now: Moment) {
 
 pub fn end_all_for_disabled(edit state: State, employee: Str, by: Str, now: Moment) {
   claim all_wind_down((old state).elevations, state.elevations, now)
+  claim every id: Text {
+    if state.elevations.row(id) is some(left) and left.employee == employee {
+      left.ended is not none
+    }
+  }
 
-  for id in state.open_ids(employee) {
+  ids = state.open_ids(employee)
+  for done, id in ids {
+    invariant every other: Text {
+      if state.elevations.row(other) is some(left)
+          and left.employee == employee
+          and left.ended is none {
+        ids[done..].has(other)
+      }
+    }
+
     invariant all_wind_down((old state).elevations, state.elevations, now)
 
     var row = state.elevation(id).as_of(now)

@@ -200,14 +200,24 @@ pub fn Elevation.as_of(take self, now: Moment) -> Elevation {
   self
 }
 
+// Whether it neither holds this role nor waits for it.
+pub spec fn Elevation.is_without(self, version: Str) -> Bool {
+  @ended is not none
+    or every lease in @leases { lease.version != version or lease.dropped is not none }
+}
+
 // A request that's still waiting ends altogether, since it no longer covers what it says.
 pub fn Elevation.drop_role(edit self, version: Str, end: End) {
   claim if (old @ended) is none { only_winds_down(old self, self, end.at) }
   claim if (old @leases).all(lease => lease.dropped is not none) { self == old self }
+  claim @is_without(version)
 
-  at = @leases.find_where(lease => lease.version == version and lease.dropped is none) else return
+  if not @leases.any(lease => lease.version == version and lease.dropped is none) { return }
   if @approval is none { return @end(end) }
-  @leases[at].dropped = end
+  for edit lease in @leases {
+    if lease.version == version and lease.dropped is none { lease.dropped = end }
+  }
+
   @end_if_no_role_is_left()
 }
 
