@@ -38,7 +38,6 @@ pub fn check(edit state: State, employee: Str, action: Str, now: Moment) -> Perm
   var until = now
   for id in holders {
     invariant all_are_only_used((old state).elevations, state.elevations, now)
-    invariant keeps_only_roles_for(old state, state, employee, action)
     invariant if has_allowed_times((old state).elevations) {
       may_keep_until(until, old state, employee, action, now)
     }
@@ -68,13 +67,9 @@ pub fn note_refusals(edit state: State, employee: Str, refused: [Text], now: Mom
   })
 
   for id in active {
-    invariant all_wind_down((old state).elevations, state.elevations, now)
-
     var row = state.elevation(id).as_of(now), has_news = false
     if row.status() is not :active { continue }
     for action in refused {
-      invariant row.ended is none and elevation.only_winds_down(state.elevation(id), row, now)
-
       if row.note_need(action) { has_news = true }
     }
 

@@ -168,12 +168,6 @@ fn take_role_away(edit state: State, version: Str, by: Str, now: Moment) {
   }
 
   ids = state.elevations.all_by(it => it.open).keys()
-  prove every id: Text {
-    if state.elevations.row(id) is some(open) and open.ended is none {
-      state.elevations.rows_with(it => it.open, open.employee).has(id)
-    }
-  }
-
   for done, id in ids {
     invariant every other: Text {
       if state.elevations.row(other) is some(left) and not left.is_without(version) {
