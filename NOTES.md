@@ -1,47 +1,33 @@
 # Notes
 
 ## Open questions
-SPEC.md is a short brief. These were decided here, and the owner may want them otherwise.
-- **How far apart may the pieces of a split request be?** An employee's requests are added up while
-  they wait, while they're held, and for 24 hours after they end. Pieces that are further apart
-  count as separate jobs. Without some such limit, everyone would end up needing the top approver.
-- **What is risk?** An administrator rates each action, and a set of roles is as risky as the sum of
-  the distinct actions that it allows. The service doesn't know anyone's permanent rights, so all
-  that a temporary role allows counts as added.
-- **Who enforces a role, and sees whether it's used?** The company's systems do, by asking this
-  service about each action that they would otherwise refuse. It calls no other system.
-- **Whose manager approves?** There's no org chart, so any manager may approve anyone else.
-- **May a suggestion say how many people it came from?** It does, and that's the one exception to
-  rule 7. It names nobody, and takes three people. But the asker may be one of them, and someone who
-  watches the counts can tell that a job has finished, and may guess whose in a small team.
-- **May a gateway remember an answer until its `until`?** That's when the role drops away if nothing
-  else happens. A gateway isn't told of a revocation, so one that has to honor those asks every time.
 - **Who can shut out an administrator?** Nobody can, so one who leaves, or whose password is stolen,
-  keeps every right. Letting administrators disable each other would let one lock out the rest.
-- **Are administrators bound by rules 3 and 4?** They're trusted. One can rate an action as 1, be
-  granted it automatically and put the rating back, or approve through an account that they made.
-  Stopping that would take a second person for ratings and accounts.
+  keeps every right.
 - **Should a revocation stop someone from asking again?** It doesn't, so a role whose combined risk is
-  up to 20 comes straight back. Their next request could go to a manager instead.
-- **Should a grant outlive its grounds?** It runs its course, for up to 8 hours, though its action is
-  rated higher or its approver is disabled. Someone who's made a gateway keeps their requests too,
-  and can then report their own uses. Each of those could end the elevation instead.
-- **How long must the record be kept?** It's kept for good, in memory, and someone who pads their
-  requests adds up to 20 MB a day. When memory is full, new requests get 507. Roles can still be taken
-  away, but ending padded elevations can get 507 too. Old ones could be erased, or moved to disk.
+  up to 20 comes straight back.
+- **Should someone who's made a gateway keep their requests?** They do, and can then report their own
+  uses.
+- **Must padded elevations be ended when memory is full?** That can get 507.
 
 ## Rules that must always hold
 1. An offer covers every action that I asked for, or names those that no role allows.
 2. No role in the basic offer can be removed without losing coverage.
 3. Splitting a request into several small ones never lowers the approval needed for their combined
-   risk.
+   risk. A piece counts while it waits, while it's held, and for 24 hours after it ends.
 4. Nobody approves their own request, or one that's riskier than their rank allows.
 5. Nobody gets more than was approved, or keeps it for longer, and an unused role drops away early.
 6. What the service has confirmed survives a crash, and no elevation is erased from the record.
-7. Other employees can't see or change my requests, unless they're approvers.
+7. Other employees can't see or change my requests, unless they're approvers. The one exception is a
+   suggestion's counts.
+
+Administrators are trusted. One could get round rules 3 and 4 by rating an action as 1 for a while,
+or by approving through an account that they made.
 
 ## Other rules
 **Offers and approval**
+- Risk is the sum of the ratings of the distinct actions that the roles allow. The service doesn't
+  know anyone's permanent rights, so all that a temporary role allows counts as added.
+- There's no org chart, so any manager may approve anyone else.
 - Of equally risky offers, the one with the fewest roles is made. An offer ignores what the
   employee already holds, so asking again renews a role.
 - A request is searched afresh, so it can differ from an earlier offer if the catalog has changed.
@@ -49,9 +35,14 @@ SPEC.md is a short brief. These were decided here, and the owner may want them o
 - A pending request is weighed again when it's approved, and its time starts then. It needs at least
   a manager, even if its risk has fallen. It lapses after 24 hours.
 - A request that was denied, withdrawn or lapsed no longer counts. One that was given back does.
+- A grant runs its course, even if its action is rated higher or its approver is disabled.
 - Any approver may deny or revoke, whatever the risk.
 
 **Checks**
+- Gateways enforce the roles, by asking about each action that they would otherwise refuse. The
+  service calls no other system.
+- A gateway may remember an answer until its `until`. It isn't told when a role is taken away, so one
+  that has to honor that at once asks every time.
 - Of several roles that allow an action, only the least risky counts as used.
 - A gateway should ask only about what permanent rights refuse, since each refusal is learned from.
 - If a role is held through several elevations, a use counts for the three that end last, and
@@ -61,8 +52,7 @@ SPEC.md is a short brief. These were decided here, and the owner may want them o
 **The catalog**
 - An action's name is compared exactly, and has 1 to 200 printable ASCII characters, without spaces
   or `*`. A role's name has 1 to 100 letters, digits and `-_.:`.
-- A role has only rated actions. An action can be rated again but not removed, and a new rating
-  doesn't affect what's already granted.
+- A role has only rated actions. An action can be rated again but not removed.
 - Changing or removing a role takes it from those who hold it, and ends pending requests for it.
 
 **Suggestions**
@@ -73,6 +63,8 @@ SPEC.md is a short brief. These were decided here, and the owner may want them o
   who hadn't been refused it at the start. A need is a use of one of the elevation's roles, a
   gateway's refusal or a further request, while it's active. Each elevation records its first 500.
   A refusal or a request is recorded on the employee's ten active elevations that end last.
+- A suggestion names nobody, but says how many people it came from. The asker may be one of them, and
+  someone who watches the counts can tell that a job has finished, and may guess whose in a small team.
 - At most 100 are made, and none that the basic offer allows anyway or that no role allows.
 
 **Missing roles**
@@ -86,5 +78,7 @@ SPEC.md is a short brief. These were decided here, and the owner may want them o
 - Only an administrator adds an account, and nobody removes one. Disabling one ends its elevations.
 - An administrator can't change another's account, or their own rank.
 - A request has up to 100 refused and 100 extra actions, and a reason of up to 1,000 bytes. A person
-  may make 100 in 24 hours, and all are kept for good.
+  may make 100 in 24 hours.
+- The record is kept for good, in memory, and someone who pads their requests adds up to 20 MB a day.
+  When memory is full, new requests get 507.
 - The catalog holds 20,000 actions and 5,000 roles, whose sizes add up to at most 500,000.
