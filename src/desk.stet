@@ -128,11 +128,30 @@ pub fn deny(edit state: State, viewer: Viewer, id: Str, now: Moment) {
 }
 
 pub fn end(edit state: State, viewer: Viewer, id: Str, now: Moment) {
+  // If it's someone else's, they're left with none of the roles that it held.
+  claim if succeeds
+      and (old state).elevations.row(id) is some(ended)
+      and ended.employee != viewer.id {
+    every lease in ended.leases {
+      if ended.holds(lease, now) { has_lost(state, ended.employee, lease.version) }
+    }
+  }
+
   var row = viewer.find(state, id, now)
   if row.ended is not none { fail error.conflict("it has already ended", code: "ended") }
   why = ending(is_own: row.employee == viewer.id, is_granted: row.approval is not none)
   row.end(End { at: now, why, by: viewer.id })
   state.elevations.put(id, row)
+}
+
+spec fn has_lost(state: State, employee: Str, version: Str) -> Bool {
+  every id: Text {
+    if state.elevations.row(id) is some(row)
+        and row.employee == employee
+        and row.approval is not none {
+      row.is_without(version)
+    }
+  }
 }
 
 table ending(is_own: Bool, is_granted: Bool) -> Ending {

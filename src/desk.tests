@@ -83,3 +83,70 @@ test "an offer isn't saved if one of its roles has changed or gone since it was 
 
   expect submit(edit state, "1", wish, found, Moment.epoch()) fails error.Error { status: 409, .. }
 }
+
+type Move =
+  | ask(Bool, u8)
+  | approve(u8)
+  | give_back(u8)
+  | revoke(u8)
+  | use(u8)
+  | wait(u8)
+  | wait_long
+
+// The roles that someone holds, each with the elevation that it's held through.
+fn held_roles(state: State, ids: [Text], now: Moment) -> List<(Text, Text)> {
+  ids.flat_map(id => {
+    row = state.elevation(id)
+    row.leases.filter(lease => row.holds(lease, now)).map(lease => (id, lease.role))
+  })
+}
+
+test "a revocation takes just its roles, and for a day nothing is automatic" (moves: List<Move>) {
+  var state = State {}, now = Moment.epoch(), ids = List<Text>(), revoked_at = Map<Text, Moment>()
+  for action in actions("abc") {
+    state.catalog.rate(action, 1)  // So only a revocation can make a request wait.
+    state.catalog.define(action, Set.of([action]), action)
+  }
+
+  sam = Viewer { id: "sam", rank: :security }
+  for at, move in moves {
+    match move {
+      :ask(is_ann, bits) => if ids.size < max_requests_per_day {
+        employee = if is_ann { "ann" } else { "bo" }
+        refused = actions(letters_in(1 + bits % 7))
+        wish = Wish { employee, reason: "a test", refused, extra: [] }
+        submit(edit state, "{at}", wish, offer.cover_for(state.catalog, refused), now)
+        ids.push("{at}")
+        has_to_wait = revoked_at.get(employee) is some(then) and now - then < 24h
+        expect state.elevation("{at}").status() == if has_to_wait { :pending } else { :active }
+      }
+      :approve(which) => if not ids.is_empty() {
+        id = ids[which % ids.size]
+        if state.elevation(id).as_of(now).status() is :pending { approve(edit state, sam, id, now) }
+      }
+      :give_back(which) | :revoke(which) => if not ids.is_empty() {
+        id = ids[which % ids.size]
+        row = state.elevation(id).as_of(now)
+        if row.status() is :ended { continue }
+        is_revocation = move is :revoke(_) and row.status() is :active
+        before = held_roles(state, ids, now)
+        expected = before.filter(((through, role)) => {
+          is_same = state.elevation(through).employee == row.employee and before.has((id, role))
+          through != id and not (is_revocation and is_same)
+        })
+
+        waiting = ids.filter(other => other != id and state.elevation(other).status() is :pending)
+        owner = Viewer { id: row.employee, rank: :employee }
+        end(edit state, if move is :revoke(_) { sam } else { owner }, id, now)
+        expect held_roles(state, ids, now) == expected
+        expect waiting.all(other => state.elevation(other).status() is :pending)
+        if is_revocation { revoked_at[row.employee] = now }
+      }
+      :use(bits) => for action in actions(letters_in(bits % 8)) {
+        _ = checks.check(edit state, "ann", action, now)
+      }
+      :wait(minutes) => now += 1m * (minutes % 90)
+      :wait_long => now += 12h
+    }
+  }
+}

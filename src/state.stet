@@ -125,13 +125,17 @@ pub State is saved_state.Stored {
     kept_dated = tx.keeps_rule("an ending isn't dated before the roles were lost", dated)
     proved require kept_dated
 
-    // These two are only proved. They have the limits of README.md's table written out.
+    // These are only proved. They have README.md's limits written out.
     if not tx.skips_proof {
       proved require if record.has_allowed_times(old_rows) { record.has_allowed_times(rows) }
       proved require every id: Text {
         if old_rows.row(id)?.approval is none {
           combined_risk.is_enough_if_granted(after, id, tx.now)
         }
+      }
+
+      proved require every id: Text {
+        if old_rows.row(id)?.approval is none { record.heeds_revocations(rows, id, tx.now) }
       }
     }
   }
