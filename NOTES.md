@@ -3,8 +3,6 @@
 ## Open questions
 - **Who can shut out an administrator?** Nobody can, so one who leaves, or whose password is stolen,
   keeps every right.
-- **Should a revocation stop someone from asking again?** It doesn't, so a role whose combined risk is
-  up to 20 comes straight back.
 - **Should someone who's made a gateway keep their requests?** They do, and can then report their own
   uses.
 - **Must padded elevations be ended when memory is full?** That can get 507.
@@ -19,6 +17,8 @@
 6. What the service has confirmed survives a crash, and no elevation is erased from the record.
 7. Other employees can't see or change my requests, unless they're approvers. The one exception is a
    suggestion's counts.
+8. Once a role is revoked, that employee is without it until it's granted again, and for 24 hours is
+   granted nothing without another person's approval.
 
 Administrators are trusted. One could get round rules 3 and 4 by rating an action as 1 for a while,
 or by approving through an account that they made.
@@ -37,6 +37,15 @@ or by approving through an account that they made.
 - A request that was denied, withdrawn or lapsed no longer counts. One that was given back does.
 - A grant runs its course, even if its action is rated higher or its approver is disabled.
 - Any approver may deny or revoke, whatever the risk.
+
+**Revocations**
+- A revocation is an approver's ending someone else's active elevation. Each role that it still holds
+  is also dropped from that employee's other active elevations, as `revoked` by the same approver.
+  One with no role left ends that way. Their other roles, and their pending requests, stay.
+- For 24 hours from their latest revocation, what would have been automatic needs a manager, and has
+  a manager's times. An approval doesn't shorten that, and no other kind of ending starts it.
+- During those hours every `needs` of theirs has `"after_revocation": true`, which is otherwise left
+  out. `combined_risk` stays the true figure.
 
 **Checks**
 - Gateways enforce the roles, by asking about each action that they would otherwise refuse. The

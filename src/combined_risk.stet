@@ -2,23 +2,27 @@
 import ./catalog { total_rating }
 import ./elevation { Elevation }
 import ./policy { Assessment, Tier, is_enough }
+import ./record { was_revoked_lately }
 import ./state { State }
 
 // Returns the approval that the employee needs for these versions of roles.
 pub fn assess(state: State, employee: Str, versions: [Text], now: Moment) -> Assessment {
   claim is_enough_for_all(result.tier, state, employee, versions, now)
+  claim result.is_after_revocation == was_revoked_lately(state.elevations, employee, now)
+  claim if result.is_after_revocation { result.tier is not :automatic }
 
   var counted = counted_versions(state, employee, now)
   counted.extend(versions)
-  policy.assess(state.catalog.ratings, actions_of_all(state, counted.keys()))
+  needed = policy.assess(state.catalog.ratings, actions_of_all(state, counted.keys()))
+  if not state.is_after_revocation(employee, now) { return needed }
+  Assessment { ..needed.by_person(), is_after_revocation: true }
 }
 
 // A request that had to wait is always decided by a person, even if its risk has since fallen.
 pub fn assess_pending(state: State, row: Elevation, now: Moment) -> Assessment {
   claim is_enough_for_all(result.tier, state, row.employee, row.versions(), now)
 
-  needed = assess(state, row.employee, row.versions(), now)
-  Assessment { ..needed, tier: if needed.tier is :automatic { :manager } else { needed.tier } }
+  assess(state, row.employee, row.versions(), now).by_person()
 }
 
 // Whether this approval would do for any job that the employee could piece together, out of these

@@ -6,7 +6,7 @@ import ./combined_risk { is_enough_for_all, is_enough_if_granted }
 import ./cover { Cover }
 import ./elevation { Approval, Elevation, End, Ending, Lease }
 import ./policy
-import ./record { all_wind_down }
+import ./record { all_wind_down, heeds_revocations }
 import ./state { State }
 
 const max_requests_per_day = 100
@@ -23,6 +23,7 @@ pub fn submit(edit state: State, id: Str, wish: Wish, found: Cover, now: Moment)
   }
 
   claim if succeeds { is_enough_if_granted(state, id, now) }
+  claim if succeeds { heeds_revocations(state.elevations, id, now) }
 
   // What's saved is the offer, and the catalog still has each of its roles.
   claim if succeeds {
@@ -92,6 +93,7 @@ pub fn approve(edit state: State, viewer: Viewer, id: Str, now: Moment) {
   }
 
   claim if succeeds { is_enough_if_granted(state, id, now) }
+  claim if succeeds { heeds_revocations(state.elevations, id, now) }
 
   // Security can approve anyone else's request, for as long as it waits.
   claim if viewer.rank is :security | :admin
@@ -140,8 +142,34 @@ pub fn end(edit state: State, viewer: Viewer, id: Str, now: Moment) {
   var row = viewer.find(state, id, now)
   if row.ended is not none { fail error.conflict("it has already ended", code: "ended") }
   why = ending(is_own: row.employee == viewer.id, is_granted: row.approval is not none)
+  if why is :revoked { return revoke(edit state, row, viewer.id, now) }
   row.end(End { at: now, why, by: viewer.id })
   state.elevations.put(id, row)
+}
+
+// Takes the roles that it still holds from all of the employee's active elevations. That ends this
+// one, and any other that has no role left.
+fn revoke(edit state: State, row: Elevation, by: Str, now: Moment) {
+  claim all_wind_down((old state).elevations, state.elevations, now)
+  claim every lease in row.leases {
+    if lease.dropped is none { has_lost(state, row.employee, lease.version) }
+  }
+
+  held = row.leases.filter(lease => lease.dropped is none).map(lease => lease.version)
+  prove every lease in row.leases {
+    if lease.dropped is none { held.has(lease.version) }
+  }
+
+  active = state.open_ids(row.employee).filter(id => state.elevation(id).approval is not none)
+  prove every id: Text {
+    if state.elevations.row(id) is some(other)
+        and other.employee == row.employee
+        and other.status() is :active {
+      active.has(id)
+    }
+  }
+
+  drop_roles(edit state, active, held, End { at: now, why: :revoked, by })
 }
 
 spec fn has_lost(state: State, employee: Str, version: Str) -> Bool {
@@ -187,23 +215,30 @@ fn take_role_away(edit state: State, version: Str, by: Str, now: Moment) {
   }
 
   ids = state.elevations.all_by(it => it.open).keys()
-  for done, id in ids {
-    invariant every other: Text {
-      if state.elevations.row(other) is some(left) and not left.is_without(version) {
-        ids[done..].has(other)
-      }
-    }
+  drop_roles(edit state, ids, [version], End { at: now, why: :role_changed, by })
+}
 
-    invariant all_wind_down((old state).elevations, state.elevations, now)
+// Takes these versions of roles from each of these open elevations that has any of them.
+fn drop_roles(edit state: State, ids: [Text], versions: [Text], end: End) {
+  claim all_wind_down((old state).elevations, state.elevations, end.at)
+  claim every id in ids { is_without_all(state, id, versions) }
+
+  for done, id in ids {
+    invariant every earlier in ids[..done] { is_without_all(state, earlier, versions) }
+    invariant all_wind_down((old state).elevations, state.elevations, end.at)
 
     row = state.elevation(id)
-    if row.leases.any(lease => lease.version == version) {
-      var changed = row.as_of(now)
-      changed.drop_role(version, End { at: now, why: :role_changed, by })
-      prove elevation.only_winds_down(state.elevation(id), changed, now)
+    if row.ended is none and row.leases.any(lease => versions.has(lease.version)) {
+      var changed = row.as_of(end.at)
+      changed.drop_roles(versions, end)
+      prove elevation.only_winds_down(state.elevation(id), changed, end.at)
       state.elevations.put(id, changed)
     }
   }
+}
+
+spec fn is_without_all(state: State, id: Str, versions: [Text]) -> Bool {
+  state.elevations.row(id) is some(row) and every version in versions { row.is_without(version) }
 }
 
 pub fn end_all_for_disabled(edit state: State, employee: Str, by: Str, now: Moment) {

@@ -7,6 +7,9 @@ const approval_wait = 24h  // A request lapses if nobody has decided it by then.
 // An elevation still counts toward later requests for this long after it ends.
 const cooling_off = 24h
 
+// Nothing of an employee's is automatic for this long after a revocation.
+const probation = 24h
+
 pub type Ending =
   | denied
   | withdrawn
@@ -146,6 +149,11 @@ pub fn Elevation.counts_until(self) -> Moment? {
   }
 }
 
+// Until when a person has to approve all of the employee's requests, if this one was revoked.
+pub fn Elevation.probation_until(self) -> Moment? {
+  if @ended is some(end) and end.why is :revoked { end.at + probation } else { none }
+}
+
 // Whether all that has happened, apart from noting needs, is that some roles or the whole elevation
 // have ended, and none of that is dated before the role was lost.
 pub spec fn only_winds_down(earlier: Elevation, later: Elevation, now: Moment) -> Bool {
@@ -207,18 +215,18 @@ pub spec fn Elevation.is_without(self, version: Str) -> Bool {
 }
 
 // A request that's still waiting ends altogether, since it no longer covers what it says.
-pub fn Elevation.drop_role(edit self, version: Str, end: End) {
+pub fn Elevation.drop_roles(edit self, versions: [Text], end: End) {
   claim if (old @ended) is none { only_winds_down(old self, self, end.at) }
   claim if (old @leases).all(lease => lease.dropped is not none) { self == old self }
-  claim @is_without(version)
+  claim every version in versions { @is_without(version) }
 
-  if not @leases.any(lease => lease.version == version and lease.dropped is none) { return }
+  if not @leases.any(lease => versions.has(lease.version) and lease.dropped is none) { return }
   if @approval is none { return @end(end) }
   for edit lease in @leases {
-    if lease.version == version and lease.dropped is none { lease.dropped = end }
+    if versions.has(lease.version) and lease.dropped is none { lease.dropped = end }
   }
 
-  @end_if_no_role_is_left()
+  if @leases.all(lease => lease.dropped is not none) { @ended = end }
 }
 
 fn Elevation.end_if_no_role_is_left(edit self) {

@@ -63,3 +63,12 @@ test "an elevation records its first 500 needs, once each, and not what it began
   expect not held.note_need("one-too-many")
   expect held.later == List.filled_by(500, i => "need{i}")
 }
+
+test "an elevation whose last role is taken ends that way, even if another has just dropped" {
+  var held = granted(each(["idle", "busy"], ["busy", "idle"]))
+  expect held.use_role("busy", start + 30m) is not none
+  held.catch_up(start + 1h)
+  revoked = End { at: start + 1h, why: :revoked, by: "sam" }
+  held.drop_roles(["busy"], revoked)
+  expect held.ended == revoked
+}

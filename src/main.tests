@@ -1018,8 +1018,8 @@ test "a revoked role is taken from the employee's other elevations, and nothing 
     expect not is_allowed(gate, "ann", "logs:read")
     expect is_allowed(gate, "ann", "app:restart") and is_allowed(gate, "bo", "logs:read")
     shown = ann.get(path_of(second))
-    expect shown.text_at("status") == "active" and shown.text_at("roles.1.name") == "logs"
-    expect ending(shown, "roles.1.dropped") == "revoked by sam"
+    expect shown.text_at("status") == "active" and shown.text_at("roles.0.name") == "logs"
+    expect ending(shown, "roles.0.dropped") == "revoked by sam"
     expect ann.get(waiting).text_at("status") == "pending"
     expect not ann.get(waiting).contains("dropped")
   })

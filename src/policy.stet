@@ -38,7 +38,12 @@ pub table may_approve(rank: Rank, tier: Tier) -> Bool {
   _                   | _                      => false
 }
 
-pub data Assessment { risk: Int, tier: Tier }
+pub data Assessment { risk: Int, tier: Tier, is_after_revocation: Bool = false }
+
+// The same, but a person has to approve it however low its risk is.
+pub fn Assessment.by_person(self) -> Assessment {
+  Assessment { ..self, tier: if @tier is :automatic { :manager } else { @tier } }
+}
 
 // Weighs these actions together. The answer is enough for any job that can be done with them.
 pub fn assess(ratings: Ratings, allowed: Set<Text>) -> Assessment {

@@ -9,9 +9,10 @@ import ./record { all_edits, all_grants }
 import ./combined_risk
 
 pub data ElevationIndexes {
-  requested: store.Index<(Text, Moment)>,     // By employee.
-  counts_until: store.Index<(Text, Moment)>,  // By employee.
-  open: store.Index<Text>,                    // By employee, until it has ended.
+  requested: store.Index<(Text, Moment)>,        // By employee.
+  counts_until: store.Index<(Text, Moment)>,     // By employee.
+  probation_until: store.Index<(Text, Moment)>,  // By employee.
+  open: store.Index<Text>,                       // By employee, until it has ended.
   status: store.Index<Text>,
   finished: store.Index<Moment>,  // Those that were granted and have ended.
   due: store.Due,
@@ -21,6 +22,7 @@ pub ElevationIndexes is store.Indexes<Text, Elevation> {
   fn add_keys(edit self, _id: Text, row: Elevation) {
     @requested.add((row.employee, row.requested_at))
     if row.counts_until() is some(until) { @counts_until.add((row.employee, until)) }
+    if row.probation_until() is some(until) { @probation_until.add((row.employee, until)) }
     if row.ended is none { @open.add(row.employee) }
     @status.add(row.status().name)
     if row.approval is not none and row.ended is some(end) { @finished.add(end.at) }
@@ -50,6 +52,25 @@ pub fn State.open_ids(self, employee: Str) -> List<Text> {
 
 pub fn State.requests_since(self, employee: Str, since: Moment) -> Size {
   @elevations.all_by(it => it.requested).under(employee).after((employee, since)).count()
+}
+
+pub fn State.is_after_revocation(self, employee: Str, now: Moment) -> Bool {
+  claim result == record.was_revoked_lately(@elevations, employee, now)
+
+  ids = @elevations.all_by(it => it.probation_until).under(employee).after((employee, now)).keys()
+  prove every id: Text {
+    if @elevations.row(id) is some(row) and row.probation_until() is some(until) {
+      @elevations.rows_with(it => it.probation_until, (row.employee, until)).has(id)
+    }
+  }
+
+  prove every id: Text, until: Moment {
+    if now < until and @elevations.rows_with(it => it.probation_until, (employee, until)).has(id) {
+      ids.has(id)
+    }
+  }
+
+  not ids.is_empty()
 }
 
 pub State is saved_state.Stored {

@@ -6,8 +6,8 @@ import ./elevation { Elevation, End, Ending, Lease, Status }
 import ./policy { Assessment, Tier }
 import ./state { State }
 
-// `combined_risk` counts the employee's other requests too.
-pub data Terms { combined_risk: Int, approver: Tier, minutes: Int }
+// `combined_risk` counts the employee's other requests too. `after_revocation` is true or left out.
+pub data Terms { combined_risk: Int, approver: Tier, minutes: Int, after_revocation: Bool? }
 pub Terms is Json
 
 pub fn terms(needed: Assessment) -> Terms {
@@ -15,6 +15,7 @@ pub fn terms(needed: Assessment) -> Terms {
     combined_risk: needed.risk,
     approver: needed.tier,
     minutes: minutes(needed.tier.duration),
+    after_revocation: if needed.is_after_revocation { true } else { none },
   }
 }
 
