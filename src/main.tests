@@ -1121,3 +1121,49 @@ test "a request that races a revocation doesn't keep the role" {
     expect statuses == [201, 200] and not is_allowed(gate, "ann", "logs:read")
   })
 }
+
+fn set_rank_of(admin: TestClient, name: Str, rank: Str) -> Reply {
+  admin.put("/people/{name}/rank", json.object().put("rank", rank).finish())
+}
+
+fn login_status(name: Str) -> Int {
+  anonymous().post("/login", "name={name}&password={name}+password", :form).status()
+}
+
+test "an administrator disables, enables and demotes another, but not themselves" {
+  with_firm(Firm { root, .. } => {
+    zed = hire(root, "zed", "admin")
+    path = path_of(ask(zed, "logs:read"))
+    expect root.put("/people/zed/password", `{"password":"only root knows"}`).status() == 403
+    expect root.post("/people/zed/disable", "").status() == 204
+    expect zed.get("/people").status() == 401 and login_status("zed") == 403
+    expect ending(root.get(path)) == "disabled by root"
+    expect root.put("/people/zed/password", `{"password":"only root knows"}`).status() == 403
+
+    expect root.post("/people/zed/enable", "").status() == 204
+    back = log_in("zed")
+    expect back.get("/people").status() == 200
+    expect set_rank_of(root, "zed", "employee").status() == 204
+    expect back.get("/people").status() == 403
+
+    for name in ["root", "ROOT"] {
+      expect root.post("/people/{name}/disable", "").status() == 403
+      expect root.post("/people/{name}/enable", "").status() == 403
+      expect set_rank_of(root, name, "manager").status() == 403
+    }
+  })
+}
+
+test "whoever runs the server adds an administrator, who can shut out the first" {
+  first = each("root", "root@example.com")
+  scenarios.run(main, settings: ["ADMIN_NAME={first}", "ADMIN_PASSWORD={first} password"], () => {
+    expect login_status(first) == 200
+    kill()
+    start(["ADMIN_NAME=rescuer", "ADMIN_PASSWORD=rescuer password"])
+    expect log_in("rescuer").post("/people/{first}/disable", "").status() == 204
+
+    kill()
+    start(["ADMIN_NAME={first}", "ADMIN_PASSWORD={first} password"])
+    expect login_status(first) == 403
+  })
+}
