@@ -1167,3 +1167,49 @@ test "whoever runs the server adds an administrator, who can shut out the first"
     expect login_status(first) == 403
   })
 }
+
+// Disables or enables someone, or gives them the rank that `change` names.
+fn change_account(by: TestClient, name: Str, change: Str) -> Reply {
+  if change is "disable" | "enable" { return by.post("/people/{name}/{change}", "") }
+  set_rank_of(by, name, change)
+}
+
+test "an account of any rank is changed by any other administrator, and by nobody else" {
+  rank = each(Rank.all)
+  with_firm(Firm { root, ann, mia, sam, gate, .. } => {
+    for at, change in Rank.all.map(new => "{new.name}") + ["disable", "enable"] {
+      name = "cy{at}"
+      cy = hire(root, name, rank.name)
+      if change == "enable" { expect change_account(root, name, "disable").status() == 204 }
+      before = root.get("/people").body
+      for other in [ann, mia, sam, gate] {
+        expect change_account(other, name, change).status() == 403
+      }
+
+      expect change_account(cy, name, change).status() == if change == "enable" { 401 } else { 403 }
+      expect root.get("/people").body == before
+
+      expect change_account(root, name, change).status() == 204
+      new_rank = Rank.from_name(change) else rank
+      person = json.object().put("name", name).put("rank", new_rank.name)
+      expect root.get("/people").json_at("items.{6 + at}")
+        == person.put("disabled", change == "disable").finish()
+    }
+  })
+}
+
+test "if two administrators shut each other out at once, just one succeeds" {
+  changes = each(["disable", "disable"], ["employee", "security"], ["disable", "gateway"])
+  with_server(() => {
+    root = log_in("root")
+    admins = [root, hire(root, "zed", "admin")]
+    statuses = simulate(only: [], () => tasks.map_index(2, i => {
+      change_account(admins[i], admins[1 - i].name, changes[i]).status()
+    }))
+
+    winner = statuses.find(204) else panic("neither succeeded")
+    refusal = if changes[winner] == "disable" { 401 } else { 403 }
+    expect statuses[1 - winner] == refusal and admins[1 - winner].get("/people").status() == refusal
+    expect admins[winner].get("/people").status() == 200
+  })
+}

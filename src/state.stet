@@ -93,6 +93,12 @@ pub State is saved_state.Stored {
     State { catalog: _, elevations: _, lessons: _ } = after
     guard_catalog(before.catalog, after.catalog, edit tx)
 
+    // Nobody else changes a rank or disables an account, so there's always an administrator left.
+    stays_admin = tx.role != Rank.admin.level
+      or tx.members.get(tx.user_id) is not some(admin)
+      or (admin.role == Rank.admin.level and not admin.disabled)
+    tx.guard_rule("an administrator is still one after their own change", stays_admin)
+
     fixed = after.catalog.versions.all_old_rows(before.catalog.versions, _ => false)
     kept_fixed = tx.keeps_rule("a role's version never changes", fixed)
     proved require kept_fixed

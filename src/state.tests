@@ -1,5 +1,6 @@
 // These tests break each rule in `State.rules` on purpose. The routes never do, so nothing else
 // would notice if a rule were weakened or removed.
+import server/members
 import ./elevation { Approval, End, Lease }
 
 // Returns the name or the message of the rule that this edit breaks, or "" if it breaks none.
@@ -236,4 +237,32 @@ test "what was asked for, approved or ended stays so" {
   rule = "what was asked for, approved or ended stays so"
   expect broken_rule(before, "root", :admin, state => state.elevations.put("1", row)) == rule
   expect broken_rule(before, "root", :admin, state => state.elevations.remove("1")) == rule
+}
+
+// Returns a change that's made by a new member of this rank.
+fn change_by_member(rank: Rank) -> Tx {
+  var setup = saved_state.fake_tx("", start)
+  id = members.add_account(edit setup, "ann", members.no_password(), database).id
+  members.set_role(edit setup, id, rank.level, members.allowed_by_app(), database)
+  var tx = saved_state.fake_tx(id, start, role: rank.level)
+  tx.members = setup.members
+  tx
+}
+
+fn rule_broken_in(edit tx: Tx, before: State, after: State) -> Text {
+  saved_state.run_rules(before, after, edit tx)
+  if tx.broken_rule is some(broken) { broken.text() } else { "" }
+}
+
+test "an administrator is still one after their own change" {
+  var tx = change_by_member(:admin)
+  expect rule_broken_in(edit tx, State {}, State {}) == ""
+  if each(true, false) {
+    members.disable(edit tx, tx.user_id, members.allowed_by_app(), database)
+  } else {
+    members.set_role(edit tx, tx.user_id, Rank.security.level, members.allowed_by_app(), database)
+  }
+
+  expect rule_broken_in(edit tx, State {}, State {})
+    == "an administrator is still one after their own change"
 }
