@@ -1,8 +1,6 @@
 # Notes
 
 ## Open questions
-- **Who can shut out an administrator?** Nobody can, so one who leaves, or whose password is stolen,
-  keeps every right.
 - **Should someone who's made a gateway keep their requests?** They do, and can then report their own
   uses.
 - **Must padded elevations be ended when memory is full?** That can get 507.
@@ -19,6 +17,7 @@
    suggestion's counts.
 8. Once a role is revoked, that employee is without it until it's granted again, and for 24 hours is
    granted nothing without another person's approval.
+9. There's always at least one administrator who isn't disabled.
 
 Administrators are trusted. One could get round rules 3 and 4 by rating an action as 1 for a while,
 or by approving through an account that they made.
@@ -85,7 +84,9 @@ or by approving through an account that they made.
 
 **Accounts and limits**
 - Only an administrator adds an account, and nobody removes one. Disabling one ends its elevations.
-- An administrator can't change another's account, or their own rank.
+- An administrator can disable, enable or change the rank of anyone but themselves, so one could shut
+  out the rest. If two shut each other out at once, only one succeeds.
+- An administrator can't set the password of someone who's an administrator at the time.
 - A request has up to 100 refused and 100 extra actions, and a reason of up to 1,000 bytes. A person
   may make 100 in 24 hours.
 - The record is kept for good, in memory, and someone who pads their requests adds up to 20 MB a day.

@@ -46,6 +46,10 @@ call $ann POST /elevations/$id/end
 call $root GET /missing-roles  # a role of db:write alone would have avoided 5
 ```
 
+**If the administrators are lost, or one has shut out the rest,** restart the server with an
+`ADMIN_NAME` that no account has, and a new `ADMIN_PASSWORD`. That adds another administrator, who can
+then disable, enable or demote the others. A name that's already in use changes nothing.
+
 ## Routes
 The ranks are `employee`, `manager`, `security`, `admin` and `gateway`. The middle three are
 *approvers*: a manager approves up to 100, and the other two approve any risk. A *person* is anyone

@@ -79,12 +79,19 @@ fn add_person(caller: Staff<Text>, request: Request, new: NewPerson) -> Response
   })
 }
 
+// What lets an administrator disable, enable or re-rank this member. The library's own permission
+// covers only lower ranks, so it's what refuses the caller's own account. The library checks the
+// caller again as each change begins, so two administrators can't both shut the other out.
+fn authority_over(member: Member, caller: Staff<Text>) -> members.Permission {
+  if member.id == caller.id { members.as_staff(caller) } else { members.allowed_by_app() }
+}
+
 data NewRank is Json { rank: Rank }
 
 fn set_rank(caller: Staff<Text>, request: Request, name: Str, new: NewRank) -> Response {
   database.write(request, caller, (_, tx) => {
     member = error.found(tx.members.by_name(name))
-    members.set_role(edit tx, member.id, new.rank.level, members.as_staff(caller), database)
+    members.set_role(edit tx, member.id, new.rank.level, authority_over(member, caller), database)
     http.empty(204)
   })
 }
@@ -104,7 +111,7 @@ fn reset_password(caller: Staff<Text>, request: Request, name: Str, new: NewPass
 fn disable(caller: Staff<Text>, request: Request, name: Str) -> Response {
   database.write(request, caller, (state, tx) => {
     member = error.found(tx.members.by_name(name))
-    members.disable(edit tx, member.id, members.as_staff(caller), database)
+    members.disable(edit tx, member.id, authority_over(member, caller), database)
     desk.end_all_for_disabled(edit state, member.id, tx.user_id, tx.now)
     http.empty(204)
   })
@@ -113,7 +120,7 @@ fn disable(caller: Staff<Text>, request: Request, name: Str) -> Response {
 fn enable(caller: Staff<Text>, request: Request, name: Str) -> Response {
   database.write(request, caller, (_, tx) => {
     member = error.found(tx.members.by_name(name))
-    members.enable(edit tx, member.id, members.as_staff(caller), database)
+    members.enable(edit tx, member.id, authority_over(member, caller), database)
     http.empty(204)
   })
 }
