@@ -1213,3 +1213,19 @@ test "if two administrators shut each other out at once, just one succeeds" {
     expect admins[winner].get("/people").status() == 200
   })
 }
+
+test "making someone a gateway ends their elevations, and another change of rank doesn't" {
+  with_firm(Firm { root, ann, sam, gate, .. } => {
+    paths = [path_of(ask(ann, "logs:read")), path_of(ask(ann, "db:write"))]
+    before = paths.map(path => root.get(path).body)
+    for rank in ["manager", "security", "admin", "employee", "manager"] {
+      expect set_rank_of(root, "ann", rank).status() == 204
+      expect paths.map(path => root.get(path).body) == before
+    }
+
+    expect set_rank_of(root, "ann", "gateway").status() == 204
+    for path in paths { expect ending(root.get(path)) == "made_gateway by root" }
+    expect not is_allowed(gate, "ann", "logs:read")
+    expect sam.post("{paths[1]}/approve", "").status() == 409
+  })
+}
