@@ -1229,3 +1229,24 @@ test "making someone a gateway ends their elevations, and another change of rank
     expect sam.post("{paths[1]}/approve", "").status() == 409
   })
 }
+
+test "someone who's disabled or made a gateway as they ask, or are approved, is left with nothing" {
+  rank = each("employee", "manager", "admin")
+  change = each("disable", "gateway")
+  with_firm(Firm { root, sam, .. } => {
+    cy = hire(root, "cy", rank)
+    waiting = path_of(ask(cy, "db:write"))
+    replies = simulate(only: [], () => tasks.map_index(3, i => match i {
+      0 => ask(cy, "logs:read")
+      1 => sam.post("{waiting}/approve", "")
+      else => change_account(root, "cy", change)
+    }))
+
+    refusal = if change == "disable" { 401 } else { 403 }
+    expect [201, refusal].has(replies[0].status())
+    expect replies[1].status() is 200 | 409 and replies[2].status() == 204
+    for status in ["pending", "active"] {
+      expect root.get("/review?status={status}").int_at("items.size") == 0
+    }
+  })
+}

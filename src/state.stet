@@ -104,6 +104,23 @@ pub State is saved_state.Stored {
     proved require kept_fixed
 
     (rows, old_rows) = (after.elevations, before.elevations)
+    only_people = rows.all_new_values(
+      old_rows,
+      row => row.employee,
+      id => {
+        tx.members.get(id) is not some(asker)
+          or (asker.role != Rank.gateway.level and not asker.disabled)
+      },
+    )
+
+    tx.guard_rule("nobody who's disabled or a gateway makes a request", only_people)
+
+    left_none = tx.members.new_roles().all(new => {
+      new.role != Rank.gateway.level or after.open_ids(new.id).is_empty()
+    })
+
+    tx.guard_rule("someone who's made a gateway has no open elevation", left_none)
+
     own_requests = rows.all_new_values(old_rows, row => row.employee, id => id == tx.user_id)
     kept_own_requests = tx.keeps_rule("an employee asks only for themselves", own_requests)
     proved require kept_own_requests

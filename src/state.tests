@@ -266,3 +266,26 @@ test "an administrator is still one after their own change" {
   expect rule_broken_in(edit tx, State {}, State {})
     == "an administrator is still one after their own change"
 }
+
+test "nobody who's disabled or a gateway makes a request" {
+  (rank, is_disabled) = (each(Rank.all), each(false, true))
+  var tx = change_by_member(:employee), after = with_request()
+  members.set_role(edit tx, tx.user_id, rank.level, members.allowed_by_app(), database)
+  if is_disabled {
+    members.disable(edit tx, tx.user_id, members.allowed_by_app(), database)
+  }
+
+  after.elevations.insert("2", request(tx.user_id, "small"))
+  rule = "nobody who's disabled or a gateway makes a request"
+  expect rule_broken_in(edit tx, with_request(), after)
+    == if rank is :gateway or is_disabled { rule } else { "" }
+}
+
+test "someone who's made a gateway has no open elevation" {
+  rank = each(Rank.all)
+  var tx = change_by_member(:employee), state = with_request()
+  state.elevations.insert("2", request(tx.user_id, "small"))
+  members.set_role(edit tx, tx.user_id, rank.level, members.allowed_by_app(), database)
+  expect rule_broken_in(edit tx, state, state)
+    == if rank is :gateway { "someone who's made a gateway has no open elevation" } else { "" }
+}
