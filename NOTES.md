@@ -1,8 +1,6 @@
 # Notes
 
 ## Open questions
-- **Should someone who's made a gateway keep their requests?** They do, and can then report their own
-  uses.
 - **Must padded elevations be ended when memory is full?** That can get 507.
 
 ## Rules that must always hold
@@ -18,6 +16,8 @@
 8. Once a role is revoked, that employee is without it until it's granted again, and for 24 hours is
    granted nothing without another person's approval.
 9. There's always at least one administrator who isn't disabled.
+10. Nobody who's disabled or a gateway holds a role or waits for one, unless they were made a gateway
+    by a build that had no `made_gateway`.
 
 Administrators are trusted. One could get round rules 3 and 4 by rating an action as 1 for a while,
 or by approving through an account that they made.
@@ -83,7 +83,9 @@ or by approving through an account that they made.
   adding that role alone, so the figures don't add up.
 
 **Accounts and limits**
-- Only an administrator adds an account, and nobody removes one. Disabling one ends its elevations.
+- Only an administrator adds an account, and nobody removes one.
+- Disabling someone ends their pending and active elevations as `disabled`, and making them a gateway
+  ends them as `made_gateway`, even if they already were one. Other changes of rank end nothing.
 - An administrator can disable, enable or change the rank of anyone but themselves, so one could shut
   out the rest. If two shut each other out at once, only one succeeds.
 - An administrator can't set the password of someone who's an administrator at the time.

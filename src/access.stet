@@ -27,6 +27,15 @@ pub fn Viewer.permit(self, task: Task) {
   if not may(@rank, task) { fail error.forbidden(code: "not_allowed") }
 }
 
+// `tx.role` is from when the request began, and the library refuses the change only if that level
+// has since been lowered. But a gateway's is above an employee's and below a manager's, so someone
+// can lose a right by being raised.
+pub fn permit_writer(tx: Tx, task: Task) {
+  writer_for(tx).permit(task)
+  member = tx.members.get(tx.user_id) else panic("accounts are never removed")
+  Viewer { id: member.id, rank: Rank.of_level(member.role) }.permit(task)
+}
+
 // Returns the elevation as it stands now. One that the viewer may not see gets 404.
 pub fn Viewer.find(self, state: State, id: Str, now: Moment) -> Elevation {
   claim if succeeds {

@@ -89,9 +89,13 @@ fn authority_over(member: Member, caller: Staff<Text>) -> members.Permission {
 data NewRank is Json { rank: Rank }
 
 fn set_rank(caller: Staff<Text>, request: Request, name: Str, new: NewRank) -> Response {
-  database.write(request, caller, (_, tx) => {
+  database.write(request, caller, (state, tx) => {
     member = error.found(tx.members.by_name(name))
     members.set_role(edit tx, member.id, new.rank.level, authority_over(member, caller), database)
+    if new.rank is :gateway {
+      desk.end_all(edit state, member.id, :made_gateway, tx.user_id, tx.now)
+    }
+
     http.empty(204)
   })
 }
@@ -112,7 +116,7 @@ fn disable(caller: Staff<Text>, request: Request, name: Str) -> Response {
   database.write(request, caller, (state, tx) => {
     member = error.found(tx.members.by_name(name))
     members.disable(edit tx, member.id, authority_over(member, caller), database)
-    desk.end_all_for_disabled(edit state, member.id, tx.user_id, tx.now)
+    desk.end_all(edit state, member.id, :disabled, tx.user_id, tx.now)
     http.empty(204)
   })
 }

@@ -241,7 +241,8 @@ spec fn is_without_all(state: State, id: Str, versions: [Text]) -> Bool {
   state.elevations.row(id) is some(row) and every version in versions { row.is_without(version) }
 }
 
-pub fn end_all_for_disabled(edit state: State, employee: Str, by: Str, now: Moment) {
+// Ends all of the employee's pending and active elevations.
+pub fn end_all(edit state: State, employee: Str, why: Ending, by: Str, now: Moment) {
   claim all_wind_down((old state).elevations, state.elevations, now)
   claim every id: Text {
     if state.elevations.row(id) is some(left) and left.employee == employee {
@@ -262,7 +263,7 @@ pub fn end_all_for_disabled(edit state: State, employee: Str, by: Str, now: Mome
     invariant all_wind_down((old state).elevations, state.elevations, now)
 
     var row = state.elevation(id).as_of(now)
-    if row.ended is none { row.end(End { at: now, why: :disabled, by }) }
+    if row.ended is none { row.end(End { at: now, why, by }) }
     prove elevation.only_winds_down(state.elevation(id), row, now)
     state.elevations.put(id, row)
   }

@@ -20,6 +20,7 @@ pub type Ending =
   | unused
   | role_changed
   | disabled
+  | made_gateway
 
 pub Ending is Json
 

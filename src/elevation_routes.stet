@@ -43,6 +43,7 @@ fn submit(caller: SignedIn<Text>, request: Request, new: NewElevation) -> Respon
   // The search comes before the change, so that other writers don't wait for it.
   found = database.read(request, state => offer.cover_for(state.catalog, refused + extra))
   database.write(request, caller, (state, tx) => {
+    access.permit_writer(tx, :ask)
     checks.note_refusals(edit state, tx.user_id, refused, tx.now)
     id = tx.new_id()
     desk.submit(
