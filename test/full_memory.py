@@ -1,51 +1,94 @@
 #!/usr/bin/env python3
 """Fills the built server's memory with requests, and then takes a role away in each way that there is."""
 import itertools
+import json
+import shutil
 
 from service import call, hire, log_in, send, start
 
-
-def grant(name):
-    """Hires someone and grants them the role of that name. Returns their token and its id."""
-    call(root, "POST", "/actions", {"actions": [{"action": name, "risk": 500}]}, status=204)
-    call(root, "PUT", "/roles/{}", {"actions": [name]}, name, 204)
-    token = hire(root, name, "employee")
-    id = call(token, "POST", "/elevations", {"refused": [name], "reason": "r"}, status=201)["id"]
-    call(root, "POST", "/elevations/{}/approve", name=id)
-    return token, id
+MEMORY = "128M"
 
 
-def is_allowed(name):
-    return call(gate, "POST", "/checks", {"employee": name, "action": name})["allowed"]
+def add_role(name, action, risk):
+    call(root, "POST", "/actions", {"actions": [{"action": action, "risk": risk}]}, status=204)
+    call(root, "PUT", "/roles/{}", {"actions": [action]}, name, 204)
+
+
+def ask(token, actions, reason="r"):
+    """Returns the status, and the elevation if there is one."""
+    body = {"refused": actions[:100], "extra": actions[100:], "reason": reason}
+    status, text = send(token, "POST", "/elevations", body)
+    return status, json.loads(text)
+
+
+def padding(count):
+    return [f"{i}".ljust(200, "x") for i in range(count)]
+
+
+def is_allowed(name, action):
+    return call(gate, "POST", "/checks", {"employee": name, "action": action})["allowed"]
 
 
 def fill_memory():
     """Makes smaller and smaller requests, until there's no room even for the smallest."""
-    for size in [99, 10, 0]:
-        padding = [f"{i}".ljust(200, "x") for i in range(2 * size)]
-        body = {"refused": ["revoked"] + padding[:size], "extra": padding[size:], "reason": "r"}
-        while (status := send(next(fillers), "POST", "/elevations", body)[0]) == 201:
-            pass
-        assert status == 507, status
+    for size in [199, 20, 0]:
+        for filler in fillers:
+            status, reply = ask(filler, ["app:restart"] + padding(size))
+            if status != 201:
+                break
+            call(filler, "POST", "/elevations/{}/end", name=reply["id"])
+        assert status == 507, (status, reply)
 
 
-server = start(STET_MEMORY="128M")
+def grant(name, requests):
+    """Hires someone who holds the role of that name through these requests, or as many as they may make."""
+    add_role(name, name, 5)
+    token, ids = hire(root, name, "employee"), []
+    for actions in requests:
+        status, reply = ask(token, [name] + actions)
+        if status == 429:
+            break
+        assert status == 201, (status, reply)
+        ids.append(reply["id"])
+    return token, ids
+
+
+def release(name, token, ids):
+    for id in ids:
+        call(token, "POST", "/elevations/{}/end", name=id)
+
+
+REMOVALS = {
+    "revoke": lambda name, _, ids: call(sam, "POST", "/elevations/{}/end", name=ids[0]),
+    "disable": lambda name, *_: call(root, "POST", "/people/{}/disable", None, name, 204),
+    "make a gateway": lambda name, *_: call(root, "PUT", "/people/{}/rank", {"rank": "gateway"}, name, 204),
+    "change the role": lambda name, *_: call(root, "PUT", "/roles/{}", {"actions": ["app:restart"]}, name, 204),
+    "remove the role": lambda name, *_: call(root, "DELETE", "/roles/{}", None, name, 204),
+    "release": release,
+}
+
+server = start(STET_MEMORY=MEMORY)
 try:
     root = log_in("root")
     gate, sam = hire(root, "gate", "gateway"), hire(root, "sam", "security")
+    add_role("app", "app:restart", 10)
     fillers = itertools.cycle([hire(root, f"filler-{i}", "employee") for i in range(30)])
-    removals = {
-        "revoked": lambda _, id: call(sam, "POST", "/elevations/{}/end", name=id),
-        "released": lambda token, id: call(token, "POST", "/elevations/{}/end", name=id),
-        "disabled": lambda *_: call(root, "POST", "/people/disabled/disable", status=204),
-        "changed": lambda *_: call(root, "PUT", "/roles/changed", {"actions": ["revoked"]}, status=204),
-        "retired": lambda *_: call(root, "DELETE", "/roles/retired", status=204),
-    }
-    grants = {name: grant(name) for name in removals}
-    for name, take_away in removals.items():
-        fill_memory()
-        assert is_allowed(name), name
-        take_away(*grants[name])
-        assert not is_allowed(name), name
+    grants = {"ordinary": grant("ordinary", [[]]), "padded": grant("padded", [padding(199)] * 100)}
+    fill_memory()
+    server.kill()
+    server.wait()
+    shutil.move("data", "full")
+
+    for how, take_away in REMOVALS.items():
+        shutil.copytree("full", "data")
+        server = start(STET_MEMORY=MEMORY)
+        for name, (token, ids) in grants.items():
+            fill_memory()
+            assert is_allowed(name, name), (how, name)
+            take_away(name, token, ids)
+            assert not is_allowed(name, name), (how, name)
+        server.kill()
+        server.wait()
+        shutil.rmtree("data")
 finally:
     server.kill()
