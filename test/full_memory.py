@@ -2,11 +2,14 @@
 """Fills the built server's memory with requests, and then takes a role away in each way that there is."""
 import itertools
 import json
+import random
 import shutil
+import string
 
 from service import call, hire, log_in, send, start
 
 MEMORY = "128M"
+rng = random.Random(1)
 
 
 def add_role(name, action, risk):
@@ -21,8 +24,8 @@ def ask(token, actions, reason="r"):
     return status, json.loads(text)
 
 
-def padding(count):
-    return [f"{i}".ljust(200, "x") for i in range(count)]
+def unknown(count, size):
+    return ["".join(rng.choices(string.ascii_letters, k=size)) for _ in range(count)]
 
 
 def is_allowed(name, action):
@@ -31,26 +34,49 @@ def is_allowed(name, action):
 
 def fill_memory():
     """Makes smaller and smaller requests, until there's no room even for the smallest."""
-    for size in [199, 20, 0]:
-        for filler in fillers:
-            status, reply = ask(filler, ["app:restart"] + padding(size))
+    for size in [99, 10, 0]:
+        for name, token in fillers:
+            status, reply = ask(token, ["app:restart"] + unknown(size, 200))
             if status != 201:
                 break
-            call(filler, "POST", "/elevations/{}/end", name=reply["id"])
+            assert is_allowed(name, "app:restart")  # So that the lessons fill much of the memory.
+            call(token, "POST", "/elevations/{}/end", name=reply["id"])
         assert status == 507, (status, reply)
 
 
-def grant(name, requests):
+def grant(name, requests, refusals=(), reason="r"):
     """Hires someone who holds the role of that name through these requests, or as many as they may make."""
     add_role(name, name, 5)
     token, ids = hire(root, name, "employee"), []
     for actions in requests:
-        status, reply = ask(token, [name] + actions)
+        status, reply = ask(token, [name] + actions, reason)
         if status == 429:
             break
         assert status == 201, (status, reply)
         ids.append(reply["id"])
+        if reply["status"] == "pending":
+            call(root, "POST", "/elevations/{}/approve", name=reply["id"])
+        assert is_allowed(name, name)  # Nothing is learned from one that wasn't used.
+    for action in refusals:
+        assert not is_allowed(name, action)
     return token, ids
+
+
+def grant_to_all():
+    """Ending an elevation rewrites its text, drops each role and learns from each action. So each of
+    these people makes one of those as large as they can."""
+    known = unknown(199, 4)
+    for action in known:
+        add_role(action.ljust(100, "x"), action, 1)
+    return {name: grant(name, *shape) for name, shape in {
+        "ordinary": [[[]]],
+        "padded": [[unknown(199, 200)] * 100],
+        "long-actions": [[unknown(99, 200) for _ in range(100)], unknown(500, 200)],
+        "short-actions": [[unknown(99, 4) for _ in range(100)], unknown(500, 4)],
+        "many-roles": [[known] * 100, unknown(500, 200)],
+        "many-requests": [[known[:10] + unknown(9, 60) for _ in range(100)], unknown(500, 200), "r" * 200],
+        "many-refusals": [[[]] * 100, unknown(500, 200), "r" * 1_000],
+    }.items()}
 
 
 def release(name, token, ids):
@@ -72,8 +98,8 @@ try:
     root = log_in("root")
     gate, sam = hire(root, "gate", "gateway"), hire(root, "sam", "security")
     add_role("app", "app:restart", 10)
-    fillers = itertools.cycle([hire(root, f"filler-{i}", "employee") for i in range(30)])
-    grants = {"ordinary": grant("ordinary", [[]]), "padded": grant("padded", [padding(199)] * 100)}
+    fillers = itertools.cycle([(f"filler-{i}", hire(root, f"filler-{i}", "employee")) for i in range(30)])
+    grants = grant_to_all()
     fill_memory()
     server.kill()
     server.wait()
