@@ -69,7 +69,8 @@ or by approving through an account that they made.
   asked for during an earlier one or within 24 hours of its end, unless it shows all of its needs.
 - An action is suggested if at least three of them went on to need it, and more than half of those
   who hadn't been refused it at the start. A need is a use of one of the elevation's roles, a
-  gateway's refusal or a further request, while it's active. Each elevation records its first 500.
+  gateway's refusal or a further request, while it's active. Each elevation records its first 500,
+  within the limit on open elevations that README.md gives.
   A refusal or a request is recorded on the employee's ten active elevations that end last.
 - A suggestion names nobody, but says how many people it came from. The asker may be one of them, and
   someone who watches the counts can tell that a job has finished, and may guess whose in a small team.

@@ -78,6 +78,15 @@ but a gateway.
 A list has `items`, takes `?limit=` up to 200, and goes on at `?from=` its `next`. An error is
 `{"error": code, "message": text}`. Send an `idempotency-key` header to retry a request safely.
 
+## When memory is full
+Taking someone's access away rewrites all of their open elevations, so those have a limit. An action
+weighs its length plus 200, and a reason weighs its bytes.
+- One person's pending and active requests may weigh 600,000 in all. A request that would go over
+  gets 429 `too_much_open`. That's room for 100 requests of 20 actions of 60 characters, each with a
+  reason of 200 bytes, or for 7 of the largest.
+- The needs that are recorded on those may weigh another 600,000. Further ones aren't recorded, and
+  checks are answered as usual.
+
 ## What's proved, and what's tested
 The numbers are those of the rules in NOTES.md. The proofs are for calls that return, and they trust
 the library's store, its sign-in and the machine's clock.

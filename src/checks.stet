@@ -35,7 +35,7 @@ pub fn check(edit state: State, employee: Str, action: Str, now: Moment) -> Perm
     row.leases.any(held => held.version == lease.version and row.holds(held, now))
   })
 
-  var until = now
+  var until = now, room = state.room_for_needs(employee)
   for id in holders {
     invariant all_are_only_used((old state).elevations, state.elevations, now)
     invariant if has_allowed_times((old state).elevations) {
@@ -45,7 +45,7 @@ pub fn check(edit state: State, employee: Str, action: Str, now: Moment) -> Perm
     var row = state.elevation(id)
     if row.use_role(lease.version, now) is some(deadline) {
       until = max(until, deadline)
-      _ = row.note_need(action)  // A suggestion that's taken and used keeps being made.
+      _ = row.note_need(action, edit room)  // A suggestion that's taken and used keeps being made.
       state.elevations.put(id, row)
     }
   }
@@ -66,11 +66,12 @@ pub fn note_refusals(edit state: State, employee: Str, refused: [Text], now: Mom
     row.leases.any(lease => row.holds(lease, now))
   })
 
+  var room = state.room_for_needs(employee)
   for id in active {
     var row = state.elevation(id).as_of(now), has_news = false
     if row.status() is not :active { continue }
     for action in refused {
-      if row.note_need(action) { has_news = true }
+      if row.note_need(action, edit room) { has_news = true }
     }
 
     if has_news { state.elevations.put(id, row) }

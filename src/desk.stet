@@ -13,6 +13,8 @@ const max_requests_per_day = 100
 
 pub data Wish { employee: Text, reason: Text, refused: List<Text>, extra: List<Text> }
 
+fn Wish.weight(self) -> Size { elevation.request_weight(@reason, @refused, @extra) }
+
 // Saves a request for the roles in `found`, and grants it at once if nobody has to approve it.
 pub fn submit(edit state: State, id: Str, wish: Wish, found: Cover, now: Moment) {
   claim if succeeds {
@@ -42,7 +44,8 @@ pub fn submit(edit state: State, id: Str, wish: Wish, found: Cover, now: Moment)
   claim fails
     == (found.roles.is_empty()
       or found.roles.any(role => (old state).catalog.current.row(role.name) != role.version)
-      or (old state).requests_since(wish.employee, now - 24h) >= 100)
+      or (old state).requests_since(wish.employee, now - 24h) >= 100
+      or wish.weight() > (old state).room_for_requests(wish.employee))
 
   if found.roles.is_empty() {
     fail error.new(422, "no role allows any of these actions", code: "no_role")
@@ -54,6 +57,14 @@ pub fn submit(edit state: State, id: Str, wish: Wish, found: Cover, now: Moment)
 
   if state.requests_since(wish.employee, now - 24h) >= max_requests_per_day {
     fail error.new(429, "you've made too many requests today", code: "too_many")
+  }
+
+  if wish.weight() > state.room_for_requests(wish.employee) {
+    fail error.new(
+      429,
+      "your open requests hold too much text, so end one first",
+      code: "too_much_open",
+    )
   }
 
   needed = combined_risk.assess(state, wish.employee, found.versions(), now)

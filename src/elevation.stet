@@ -123,11 +123,23 @@ pub fn Elevation.use_role(edit self, version: Str, now: Moment) -> Moment? {
   @leases[at].deadline(approval)
 }
 
+// What an action counts for against the limit on an employee's open elevations. It costs more than
+// its name, since it may bring a role with it.
+fn weight_of(action: Str) -> Size { action.size + 200 }
+
+pub fn total_weight(actions: [Text]) -> Size { actions.sum(action => weight_of(action)) }
+
+pub fn request_weight(reason: Str, refused: [Text], extra: [Text]) -> Size {
+  reason.size + total_weight(refused) + total_weight(extra)
+}
+
 const max_later = 500
 
-// Returns whether this was news.
-pub fn Elevation.note_need(edit self, action: Str) -> Bool {
+// Records a need, if it's news and its weight fits in `room`. Returns whether it did.
+pub fn Elevation.note_need(edit self, action: Str, edit room: Int) -> Bool {
   if @refused.has(action) or @later.has(action) or @later.size >= max_later { return false }
+  if weight_of(action) > room { return false }
+  room -= weight_of(action)
   @later.push(action)
   true
 }

@@ -54,13 +54,13 @@ test "a role can't be used before it's approved, or from its deadline on" {
 }
 
 test "an elevation records its first 500 needs, once each, and not what it began with" {
-  var held = granted(["r"])
-  expect not held.note_need("a")
+  var held = granted(["r"]), room = 600_000
+  expect not held.note_need("a", edit room)
   for i in 0..500 {
-    expect held.note_need("need{i}") and not held.note_need("need{i}")
+    expect held.note_need("need{i}", edit room) and not held.note_need("need{i}", edit room)
   }
 
-  expect not held.note_need("one-too-many")
+  expect not held.note_need("one-too-many", edit room)
   expect held.later == List.filled_by(500, i => "need{i}")
 }
 

@@ -1250,3 +1250,56 @@ test "someone who's disabled or made a gateway as they ask, or are approved, is 
     }
   })
 }
+
+// Returns so many actions of this length, as words. They all begin with `mark`.
+fn padding(mark: Str, count: Size, size: Size) -> Text {
+  List.filled_by(count, i => "{mark}:{i}:".pad_end(size, 'x')).join(" ")
+}
+
+fn ask_with_reason(client: TestClient, refused: Str, reason_size: Size) -> Reply {
+  reason = json.quote("r".repeat(reason_size))
+  client.post("/elevations", `{"refused":` + list_of(refused) + `,"reason":` + reason + "}")
+}
+
+test "100 open requests of 20 actions fit, however much has been needed" {
+  set_time_limit(120s)
+  with_firm(Firm { root, bo, .. } => {
+    known = padding("known", 1, 60)
+    expect root.post("/actions", rating(known, 1)).status() == 204
+    expect define(root, "r".repeat(100), known).status() == 204
+    for i in 0..100 {
+      expect ask_with_reason(bo, "{known} {padding("{i}", 19, 60)}", 200).status() == 201
+    }
+  })
+}
+
+test "a person's open requests may weigh 600,000, and one that has ended doesn't count" {
+  with_firm(Firm { ann, bo, .. } => {
+    // Each of these is pending, and weighs 208 + 99 * 400 + 192 = 40,000.
+    heavy = "db:write {padding("pad", 99, 200)}"
+    paths = List.filled_by(14, _ => path_of(ask_with_reason(ann, heavy, 192)))
+    refused = ask_with_reason(ann, heavy, 193)
+    expect refused.status() == 429 and refused.text_at("error") == "too_much_open"
+    expect ask(ann, "db:write", extra: padding("pad", 100, 200)).status() == 429
+    expect ask_with_reason(ann, heavy, 192).status() == 201
+    expect ask(ann, "logs:read").status() == 429 and ask(bo, "logs:read").status() == 201
+
+    expect ann.post("{paths[0]}/end", "").status() == 200
+    expect ask_with_reason(ann, heavy, 192).status() == 201
+  })
+}
+
+test "needs stop being recorded once they weigh 600,000, and checks go on" {
+  with_firm(Firm { ann, gate, .. } => {
+    paths = List.filled_by(10, _ => path_of(ask(ann, "logs:read")))
+    for action in padding("need", 151, 200).words() { expect not is_allowed(gate, "ann", action) }
+    newest = path_of(ask(ann, "logs:read", extra: "app:restart"))
+    expect is_allowed(gate, "ann", "app:restart") and ann.get(newest).contains("last_used_at")
+    expect ann.get(newest).json_at("needed_later") == "[]"
+    for path in paths { expect ann.get(path).int_at("needed_later.size") == 150 }
+
+    expect ann.post("{paths[0]}/end", "").status() == 200
+    expect is_allowed(gate, "ann", "app:restart")
+    expect ann.get(newest).json_at("needed_later") == list_of("app:restart")
+  })
+}

@@ -2,7 +2,7 @@
 import server/saved_state { Tx }
 import server/store
 import ./catalog { Catalog }
-import ./elevation { Elevation }
+import ./elevation { Elevation, request_weight, total_weight }
 import ./learning { Lessons }
 import ./policy { Rank }
 import ./record { all_edits, all_grants }
@@ -13,6 +13,8 @@ pub data ElevationIndexes {
   counts_until: store.Index<(Text, Moment)>,     // By employee.
   probation_until: store.Index<(Text, Moment)>,  // By employee.
   open: store.Index<Text>,                       // By employee, until it has ended.
+  // The same. These two add up the weights of requests and of needs.
+  open_needs: store.Index<Text>,
   status: store.Index<Text>,
   finished: store.Index<Moment>,  // Those that were granted and have ended.
   due: store.Due,
@@ -23,7 +25,11 @@ pub ElevationIndexes is store.Indexes<Text, Elevation> {
     @requested.add((row.employee, row.requested_at))
     if row.counts_until() is some(until) { @counts_until.add((row.employee, until)) }
     if row.probation_until() is some(until) { @probation_until.add((row.employee, until)) }
-    if row.ended is none { @open.add(row.employee) }
+    if row.ended is none {
+      @open.add_amount(row.employee, request_weight(row.reason, row.refused, row.extra))
+      @open_needs.add_amount(row.employee, total_weight(row.later))
+    }
+
     @status.add(row.status().name)
     if row.approval is not none and row.ended is some(end) { @finished.add(end.at) }
     @due.add(row.due())
@@ -48,6 +54,20 @@ pub fn State.elevation(self, id: Str) -> Elevation {
 
 pub fn State.open_ids(self, employee: Str) -> List<Text> {
   @elevations.all_with_key(it => it.open, employee).keys()
+}
+
+// Taking someone's access away rewrites all of their open elevations in one change, which has to
+// work when memory is full. Requests and needs may each weigh this much, so that needs can't crowd
+// out requests.
+const max_open_weight = 600_000
+
+// These two are negative for someone who was over the limit before there was one.
+pub fn State.room_for_requests(self, employee: Str) -> Int {
+  max_open_weight - @elevations.sum_by(it => it.open, employee)
+}
+
+pub fn State.room_for_needs(self, employee: Str) -> Int {
+  max_open_weight - @elevations.sum_by(it => it.open_needs, employee)
 }
 
 pub fn State.requests_since(self, employee: Str, since: Moment) -> Size {
@@ -124,6 +144,14 @@ pub State is saved_state.Stored {
     own_requests = rows.all_new_values(old_rows, row => row.employee, id => id == tx.user_id)
     kept_own_requests = tx.keeps_rule("an employee asks only for themselves", own_requests)
     proved require kept_own_requests
+
+    within_limit = rows.all_changes(old_rows, (_, _, new_row) => {
+      employee = new_row?.employee else return true
+      after.room_for_requests(employee) >= min(0, before.room_for_requests(employee))
+        and after.room_for_needs(employee) >= min(0, before.room_for_needs(employee))
+    })
+
+    tx.guard_rule("an employee's open elevations don't grow past their limit", within_limit)
 
     fresh = rows.all_changes(old_rows, (_, old_row, new_row) => {
       old_row is not none or new_row is not some(row) or record.is_fresh(row, tx.now)

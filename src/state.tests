@@ -289,3 +289,21 @@ test "someone who's made a gateway has no open elevation" {
   expect rule_broken_in(edit tx, state, state)
     == if rank is :gateway { "someone who's made a gateway has no open elevation" } else { "" }
 }
+
+test "an employee's open elevations don't grow past their limit" {
+  rule = "an employee's open elevations don't grow past their limit"
+  (is_need, before) = (each(false, true), with_request())
+  for (count, broken) in [(1_490, ""), (1_501, rule)] {
+    var row = request("ann", "small")
+    padding = List.filled(Size(count), "x".repeat(200))
+    if is_need { row.later = padding } else { row.extra = padding }
+    expect broken_rule(before, "ann", :employee, state => state.elevations.insert("2", row))
+      == broken
+
+    // Someone who's already over it can still be approved.
+    var saved = copy before
+    saved.elevations.insert("2", row)
+    expect broken_rule(saved, "sam", :security, state => approve(edit state, "2", "sam", :security))
+      == ""
+  }
+}

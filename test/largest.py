@@ -11,6 +11,7 @@ from service import call, hire, log_in, slowest, start
 
 ELEVATIONS = int(sys.argv[1]) if len(sys.argv) > 1 else 10
 DAILY_QUOTA = 100
+OPEN_AT_ONCE = 7  # One person may have no more of the largest requests open.
 
 
 def make_catalog(rng):
@@ -35,13 +36,20 @@ def check_offer(offer, wanted, risks, roles):
 
 
 def work(root, gate, name, actions, count):
-    """One employee makes the largest requests, which are all open at once and then all ended."""
+    """One employee makes the largest requests, with as many open at once as they may."""
     rng, token = random.Random(name), hire(root, name, "employee")
+    for done in range(0, count, OPEN_AT_ONCE):
+        do_batch(root, gate, name, token, rng, actions, min(OPEN_AT_ONCE, count - done))
+
+
+def do_batch(root, gate, name, token, rng, actions, count):
     ids = []
     for _ in range(count):
         picked = rng.sample(actions[100:], 199)
         body = {"refused": picked[:99] + [actions[0]], "extra": picked[99:], "reason": "r" * 1_000}
         ids.append(call(token, "POST", "/elevations", body, status=201)["id"])
+    if count == OPEN_AT_ONCE:
+        call(token, "POST", "/elevations", body, status=429)
     assert len(call(root, "GET", "/review?limit=200")["items"]) > 0
     assert len(call(token, "GET", "/elevations?limit=200")["items"]) > 0
     for id in ids:
