@@ -79,6 +79,9 @@ A list has `items`, takes `?limit=` up to 200, and goes on at `?from=` its `next
 `{"error": code, "message": text}`. Send an `idempotency-key` header to retry a request safely.
 
 ## When memory is full
+The data is kept in memory. Once it's within 4 MB of 70% of `STET_MEMORY`, new requests get 507. The
+rest is kept for revoking, disabling, making someone a gateway, and changing or removing a role.
+
 Taking someone's access away rewrites all of their open elevations, so those have a limit. An action
 weighs its length plus 200, and a reason weighs its bytes.
 - One person's pending and active requests may weigh 600,000 in all. A request that would go over

@@ -1,5 +1,7 @@
 // The routes by which elevations are asked for, looked at and decided.
+import error
 import json { Json }
+import server/config
 import server/http { Created, Reply, Request, Response, SignedIn }
 import server/jobs
 import server/saved_state
@@ -35,6 +37,15 @@ type Reason = Text
 
 data NewElevation is Json { refused: Refused, extra: Extra = [], reason: Reason }
 
+// Requests stop this far short of 70% of the memory limit, to leave room for taking access away.
+// The store goes on to 75%, but from there its reserve can refuse any change of more than a few KB.
+const spare_memory = 4 << 20
+
+fn memory_is_full() -> error.Error {
+  full = error.new_with_cause(507, "memory is full", :no_memory, code: "memory")
+  error.with_client_message(full, "there's no room to save it")
+}
+
 fn submit(caller: SignedIn<Text>, request: Request, new: NewElevation) -> Response {
   access.viewer_for(caller).permit(:ask)
   refused = Set<Text>.of(new.refused).keys()
@@ -42,8 +53,10 @@ fn submit(caller: SignedIn<Text>, request: Request, new: NewElevation) -> Respon
 
   // The search comes before the change, so that other writers don't wait for it.
   found = database.read(request, state => offer.cover_for(state.catalog, refused + extra))
+  has_memory = config.has_memory_for_growth(spare_memory)
   database.write(request, caller, (state, tx) => {
     access.permit_writer(tx, :ask)
+    if not has_memory { fail memory_is_full() }  // A repeat still gets its first response.
     checks.note_refusals(edit state, tx.user_id, refused, tx.now)
     id = tx.new_id()
     desk.submit(

@@ -1,6 +1,7 @@
 // These tests run the real server on a simulated network, disk and clock.
 import json
 import random
+import runtime
 import tasks
 import time
 import server/access_test { Customer }
@@ -1301,5 +1302,21 @@ test "needs stop being recorded once they weigh 600,000, and checks go on" {
     expect ann.post("{paths[0]}/end", "").status() == 200
     expect is_allowed(gate, "ann", "app:restart")
     expect ann.get(newest).json_at("needed_later") == list_of("app:restart")
+  })
+}
+
+test "when memory is full, a new request gets 507 whoever makes it, and a repeat is answered" {
+  with_firm(Firm { root, ann, .. } => {
+    repeater = ann.with_header("idempotency-key", "same")
+    first = ask(repeater, "logs:read")
+    runtime.simulate_memory_shortage(true)
+    for person in [ann, root] {
+      refused = ask(person, "logs:read")
+      expect refused.status() == 507 and refused.text_at("error") == "memory"
+    }
+
+    expect ask(repeater, "logs:read").body == first.body
+    runtime.simulate_memory_shortage(false)
+    expect ask(ann, "logs:read").status() == 201
   })
 }
