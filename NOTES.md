@@ -72,6 +72,8 @@ or by approving through an account that they made.
   gateway's refusal or a further request, while it's active. Each elevation records its first 500,
   within the limit on open elevations that README.md gives.
   A refusal or a request is recorded on the employee's ten active elevations that end last.
+- If elevations with over 200 refused actions between them end at once, the later ones are learned
+  from afterwards, at 100 actions a second.
 - A suggestion names nobody, but says how many people it came from. The asker may be one of them, and
   someone who watches the counts can tell that a job has finished, and may guess whose in a small team.
 - At most 100 are made, and none that the basic offer allows anyway or that no role allows.

@@ -30,6 +30,14 @@ pub fn add_routes(edit router: http.Router<Text>) {
       (state, tx, id) => { desk.catch_up(edit state, id, tx.now) },
     )
   })
+
+  router.background(() => {
+    jobs.when_due(
+      database,
+      state => state.backlog.times(it => it.due),
+      (state, _, id) => { state.learn_from_backlog(id) },
+    )
+  })
 }
 
 type Reason = Text

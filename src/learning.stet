@@ -17,6 +17,21 @@ pub LessonIndexes is store.Indexes<(Text, Text), Text> {
 // gives everyone one vote, however often they ask.
 pub type Lessons = store.Table<(Text, Text), Text, store.InMemory, LessonIndexes>
 
+pub data BacklogIndexes { due: store.Due }
+
+pub BacklogIndexes is store.Indexes<Text, Moment> {
+  fn add_keys(edit self, _id: Text, due: Moment) { @due.add(due) }
+}
+
+// The ids of ended elevations that are yet to be learned from, each with when that's due.
+pub type Backlog = store.Table<Text, Moment, store.InMemory, BacklogIndexes>
+
+// Each lesson can copy several KB of the table, which the store frees a little later, and one
+// change may end hundreds of elevations when memory is full. So it learns from only this many
+// refused actions. A job does the rest, and takes `backlog_pace` over each.
+pub const max_per_change = 200
+pub const backlog_pace = 10ms
+
 // An elevation during which nothing was tried doesn't show what the job needs.
 pub fn learn(edit lessons: Lessons, rows: Elevations, id: Str, finished: Elevation) {
   if finished.later.is_empty() and finished.leases.all(lease => lease.last_used_at is none) {

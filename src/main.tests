@@ -1320,3 +1320,23 @@ test "when memory is full, a new request gets 507 whoever makes it, and a repeat
     expect ask(ann, "logs:read").status() == 201
   })
 }
+
+test "all that many elevations show is learned, if they end at once and the power then fails" {
+  with_firm(Firm { root, ann, bo, mia, sam, gate } => {
+    for person in [ann, bo, mia] {
+      for job in 0..3 {
+        expect ask(person, "logs:read {padding("job{job}", 99, 10)}").status() == 201
+      }
+
+      expect not is_allowed(gate, person.name, "app:restart")
+    }
+
+    expect root.delete("/roles/logs").status() == 204
+    power_loss()
+    start([])
+    wait(10s)
+    for job in 0..3 {
+      expect offers(sam, padding("job{job}", 1, 10)).int_at("suggestions.0.people") == 3
+    }
+  })
+}

@@ -3,7 +3,7 @@ import server/saved_state { Tx }
 import server/store
 import ./catalog { Catalog }
 import ./elevation { Elevation, request_weight, total_weight }
-import ./learning { Lessons }
+import ./learning { Backlog, Lessons }
 import ./policy { Rank }
 import ./record { all_edits, all_grants }
 import ./combined_risk
@@ -42,6 +42,7 @@ pub type State {
   pub catalog: Catalog = Catalog(),
   pub elevations: Elevations = store.Table(),
   pub lessons: Lessons = store.Table(),
+  pub backlog: Backlog = store.Table(),
 }
 
 pub State is store.Tables
@@ -93,14 +94,27 @@ pub fn State.is_after_revocation(self, employee: Str, now: Moment) -> Bool {
   not ids.is_empty()
 }
 
+// The step that's run for each elevation in the backlog.
+pub fn State.learn_from_backlog(edit self, id: Str) {
+  learning.learn(edit @lessons, @elevations, id, @elevation(id))
+  @backlog.remove(id)
+}
+
 pub State is saved_state.Stored {
   keeps_members = true
 
   // There are many ways for an elevation to end, and this follows all of them.
   fn add_to_change(before: State, edit after: State, edit tx: Tx) {
+    var lessons = 0
     _ = after.elevations.all_changes(before.elevations, (id, old_row, new_row) => {
       if new_row is some(row) and row.ended is not none and old_row?.ended is none {
-        learning.learn(edit after.lessons, after.elevations, id, row)
+        lessons += row.refused.size
+        if lessons <= learning.max_per_change {
+          learning.learn(edit after.lessons, after.elevations, id, row)
+        } else {
+          after.backlog.put(id, tx.now + learning.backlog_pace * lessons)
+        }
+
         tx.allow_when_full()  // Checks go on when memory is full, so revoking has to as well.
       }
 
@@ -110,7 +124,7 @@ pub State is saved_state.Stored {
 
   fn rules(before: State, after: State, edit tx: Tx) {
     // A new table won't compile until it's listed here.
-    State { catalog: _, elevations: _, lessons: _ } = after
+    State { catalog: _, elevations: _, lessons: _, backlog: _ } = after
     guard_catalog(before.catalog, after.catalog, edit tx)
 
     // Nobody else changes a rank or disables an account, so there's always an administrator left.
