@@ -225,8 +225,28 @@ fn take_role_away(edit state: State, version: Str, by: Str, now: Moment) {
     if state.elevations.row(id) is some(left) { left.is_without(version) }
   }
 
-  ids = state.elevations.all_by(it => it.open).keys()
+  ids = open_with_role(state, version)
   drop_roles(edit state, ids, [version], End { at: now, why: :role_changed, by })
+}
+
+// When memory is full, there may be no room for a list of all the open elevations' ids.
+fn open_with_role(state: State, version: Str) -> List<Text> {
+  claim every id: Text {
+    if state.elevations.row(id) is some(row) and not row.is_without(version) { result.has(id) }
+  }
+
+  var ids = List<Text>()
+  for row in state.elevations.all_by(it => it.open) {
+    invariant every id: Text {
+      if state.elevations.row(id) is some(other) and not other.is_without(version) {
+        ids.has(id) or _rest.rows_left().has(id)
+      }
+    }
+
+    if row.read(open => open.versions().has(version)) { ids.push(row.key()) }
+  }
+
+  ids
 }
 
 // Takes these versions of roles from each of these open elevations that has any of them.

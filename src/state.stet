@@ -13,8 +13,7 @@ pub data ElevationIndexes {
   counts_until: store.Index<(Text, Moment)>,     // By employee.
   probation_until: store.Index<(Text, Moment)>,  // By employee.
   open: store.Index<Text>,                       // By employee, until it has ended.
-  // The same. These two add up the weights of requests and of needs.
-  open_needs: store.Index<Text>,
+  open_needs: store.Index<Text>,                 // The same, for the weight of its needs.
   status: store.Index<Text>,
   finished: store.Index<Moment>,  // Those that were granted and have ended.
   due: store.Due,
