@@ -1,7 +1,7 @@
 # Notes
 
 ## Open questions
-- **Must padded elevations be ended when memory is full?** That can get 507.
+None.
 
 ## Rules that must always hold
 1. An offer covers every action that I asked for, or names those that no role allows.
@@ -45,6 +45,8 @@ or by approving through an account that they made.
   a manager's times. An approval doesn't shorten that, and no other kind of ending starts it.
 - During those hours every `needs` of theirs has `"after_revocation": true`, which is otherwise left
   out. `combined_risk` stays the true figure.
+- A revocation that an earlier build saved starts the 24 hours too, but a role that it left in another
+  elevation isn't taken until that's revoked.
 
 **Checks**
 - Gateways enforce the roles, by asking about each action that they would otherwise refuse. The
@@ -70,8 +72,8 @@ or by approving through an account that they made.
 - An action is suggested if at least three of them went on to need it, and more than half of those
   who hadn't been refused it at the start. A need is a use of one of the elevation's roles, a
   gateway's refusal or a further request, while it's active. Each elevation records its first 500,
-  within the limit on open elevations that README.md gives.
-  A refusal or a request is recorded on the employee's ten active elevations that end last.
+  within README.md's limit on open elevations. A refusal or a request is recorded on the employee's
+  ten active elevations that end last.
 - If elevations with over 200 refused actions between them end at once, the later ones are learned
   from afterwards, at 100 actions a second.
 - A suggestion names nobody, but says how many people it came from. The asker may be one of them, and
@@ -95,5 +97,6 @@ or by approving through an account that they made.
 - A request has up to 100 refused and 100 extra actions, and a reason of up to 1,000 bytes. A person
   may make 100 in 24 hours.
 - The record is kept for good, in memory, and someone who pads their requests adds up to 20 MB a day.
-  When memory is full, new requests get 507.
+- With memory full, revoking, disabling, making someone a gateway, and changing or removing a role
+  all work, whatever any one person has asked for or been refused. README.md gives the limits.
 - The catalog holds 20,000 actions and 5,000 roles, whose sizes add up to at most 500,000.

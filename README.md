@@ -14,6 +14,10 @@ requests that are waiting, are active, or were granted and ended in the last 24 
 | 21 to 100 | manager | 4 hours | 1 hour |
 | Over 100 | security | 1 hour | 20 minutes |
 
+An approver can **revoke** someone else's active elevation, which takes its roles from their other
+active ones too. For 24 hours after that, nothing of theirs is automatic, and each `needs` that's
+shown for them has `"after_revocation": true`.
+
 The roles take effect through a **gateway**, which is any system of the company's that asks here
 before it refuses an action. Its checks also show which roles are used, and which refusals follow.
 
@@ -70,8 +74,8 @@ but a gateway.
 | `POST /actions` `{actions: [{action, risk}]}` | admin | Rates actions |
 | `PUT /roles/:name` `{actions}`, `DELETE /roles/:name` | admin | Defines or removes a role |
 | `GET /people`, `POST /people` `{name, password, rank}` | admin | Lists or adds accounts |
-| `PUT /people/:name/rank` `{rank}`, `/password` `{password}` | admin | Changes one |
-| `POST /people/:name/disable`, `/enable` | admin | Shuts one out, or lets it back in |
+| `PUT /people/:name/rank` `{rank}`, `/password` `{password}` | admin | Changes someone else's, but not an administrator's password. Making a gateway ends its elevations |
+| `POST /people/:name/disable`, `/enable` | admin | Shuts someone else out and ends their elevations, or lets them back in |
 | `POST /login` `{name, password}`, `GET /healthz` | anyone | Gives a bearer `token`, or says that the server is up |
 | `POST /logout`, `PUT /password` `{old_password, password}` | signed in | Ends the session, or changes your password |
 
@@ -90,6 +94,17 @@ weighs its length plus 200, and a reason weighs its bytes.
 - The needs that are recorded on those may weigh another 600,000. Further ones aren't recorded, and
   checks are answered as usual.
 
+With `STET_MEMORY=128M` or more, that leaves room to take away all that any one person holds. Taking
+access away can still get 507 or 503, and change nothing, in these cases:
+- **A role that very many elevations have,** or several people's padded ones. At 128M there's room for
+  about 1,000 short ones. Revoke or disable its holders one at a time, and then change the role.
+- **Requests that were saved before these limits,** if they're heavier, or if they had already taken
+  the memory past that point. Their employee can give them back one at a time, and none is open for more
+  than 28 hours.
+- **The spare memory has been used up.** Checks, endings and what's learned from them still add to the
+  data, so many people's can do that in time. Restart with a higher `STET_MEMORY`.
+- **Other work has it for the moment,** as a login's hashing or a large list may. Try again.
+
 ## What's proved, and what's tested
 The numbers are those of the rules in NOTES.md. The proofs are for calls that return, and they trust
 the library's store, its sign-in and the machine's clock.
@@ -106,6 +121,9 @@ the library's store, its sign-in and the machine's clock.
 - (6) No elevation is erased, and what was asked for, approved or ended isn't rewritten.
 - (7) People ask only for themselves, and someone of the rank `employee` changes nobody else's
   request, beyond saving what has come due.
+- (8) For 24 hours after one of an employee's elevations has ended as `revoked`, each grant to them is
+  another person's, and never automatic. That the hours then end, and that the reply has
+  `after_revocation`, is only tested.
 
 **Proved of the functions that decide.** That the routes pass them the right things, and send what
 they return, is only tested.
@@ -114,21 +132,28 @@ they return, is only tested.
   allows any of those.
 - (2) None of the chosen roles can be removed without losing coverage.
 - A request saves just the roles that were chosen. It's refused only if there are none, one has
-  changed, or the day's 100 requests are used up. Counting those is only tested.
+  changed, the day's 100 requests are used up, or it weighs more than there's room for. The counting
+  and the weighing are only tested, and so is the route's refusal when memory is full.
 - Security can approve anyone else's request for the 24 hours that it waits. That a manager can
   approve is only tested.
 - (5) A check is allowed exactly when an approved, unended elevation of that employee's has a role
   with the action, and that role is within its time and its idle limit. The check counts as a use
   only of their roles that allow the action. Its `until` is no later than the table allows, both
   from the approval and from now. That it's no earlier, and which role it names, is only tested.
-- Disabling someone ends all of their elevations. Once a role is taken away, nobody holds it or waits
-  for it. That changing or removing a role takes it away is only tested.
+- (8) After a revocation, none of the employee's elevations holds a role that the revoked one held.
+  That nothing else is taken, and that it's recorded as `revoked`, is only tested.
+- (10) Ending all of someone's elevations leaves none open. That disabling them does so is only tested.
+- Once a role is taken away, nobody holds it or waits for it. That changing or removing a role takes
+  it away is only tested.
 - (7) Unless you're an approver, looking up an elevation by its id gives the same elevation or
   refusal whatever other people's are. The lists, the offers and the combined risk that's shown
   aren't covered by that.
 
-**Checked on every change to the data:** only an administrator edits the catalog, and it stays within
-its limits. What's proved of every route is checked too.
+**Checked on every change to the data,** along with what's proved of every route:
+- Only an administrator edits the catalog, and it stays within its limits.
+- (9) An administrator who makes a change is still one after it, and isn't disabled.
+- (10) Nobody who's disabled or a gateway makes a request, and whoever is made a gateway has none open.
+- Nobody's open elevations grow past their limit.
 
 **Only tested:**
 - The routes and their JSON, and which rank may call each.
@@ -136,8 +161,9 @@ its limits. What's proved of every route is checked too.
   without them, and compare all that an outsider is sent. Suggestions do show counts, as NOTES.md
   says. How long a reply takes isn't compared.
 - (6) Surviving crashes and races.
-- That roles of ordinary requests can be taken away when memory is full, and which elevations a
-  check is saved on.
+- (9) That only administrators change accounts, and that of two who shut each other out, one succeeds.
+- That access can be taken away when memory is full, which is tried at 128M on people who have gone
+  to each limit. Which elevations a check is saved on is only tested too.
 - Suggestions, the report on missing roles, and their limits.
 - How little risk an offer has. With the effort that an employee gets, it matches trying every
   combination on catalogs of 40 roles and 14 actions. On large ones it stops when that effort runs
