@@ -784,12 +784,13 @@ test "whatever fails, a confirmed request is kept, and a retry neither repeats n
   })
 }
 
-type Removal = revoke | disable | retire
+type Removal = revoke | disable | make_gateway | retire
 
 fn take_away(root: TestClient, path: Str, how: Removal) -> Reply {
   match how {
     :revoke => root.post("{path}/end", "")
     :disable => root.post("/people/ann/disable", "")
+    :make_gateway => set_rank_of(root, "ann", "gateway")
     :retire => root.delete("/roles/db-writer")
   }
 }
