@@ -1,7 +1,10 @@
 # Notes
 
 ## Open questions
-None.
+- Do a team's owners count toward its 2,000 members? For now they don't, unless they're also listed in
+  `members`, so a team may have 20 owners and 2,000 others.
+- Should one person be able to give both a consent and the approval? For now an approver who owns the
+  team can, by two calls.
 
 ## Rules that must always hold
 1. An offer covers every action that I asked for, or names those that no role allows.
@@ -11,36 +14,70 @@ None.
 4. Nobody approves their own request, or one that's riskier than their rank allows.
 5. Nobody gets more than was approved, or keeps it for longer, and an unused role drops away early.
 6. What the service has confirmed survives a crash, and no elevation is erased from the record.
-7. Other employees can't see or change my requests, unless they're approvers. The one exception is a
-   suggestion's counts.
+7. Other employees can't see or change my requests, unless they're approvers, or own a team that owns
+   an action which that request's roles allow. The exceptions are a suggestion's counts, and that an
+   owner's revocation takes its roles from my other elevations too.
 8. Once a role is revoked, that employee is without it until it's granted again, and for 24 hours is
    granted nothing without another person's approval.
 9. There's always at least one administrator who isn't disabled.
 10. Nobody who's disabled or a gateway holds a role or waits for one, unless they were made a gateway
     by a build that had no `made_gateway`.
+11. Nobody outside a team holds one of its actions, unless one of its owners consented to that very
+    request.
+12. A consent never stands in for the approval that the combined risk or a revocation calls for.
+13. An owner who isn't an approver can't open or list anyone else's request that has none of their
+    teams' actions.
 
 Administrators are trusted. One could get round rules 3 and 4 by rating an action as 1 for a while,
-or by approving through an account that they made.
+or by approving through an account that they made, and round rule 11 by joining the team.
 
 ## Other rules
 **Offers and approval**
 - Risk is the sum of the ratings of the distinct actions that the roles allow. The service doesn't
   know anyone's permanent rights, so all that a temporary role allows counts as added.
 - There's no org chart, so any manager may approve anyone else.
-- Of equally risky offers, the one with the fewest roles is made. An offer ignores what the
-  employee already holds, so asking again renews a role.
+- In choosing roles, each consent that the employee would need counts as 20 more risk. The figures
+  that are shown, and the report on missing roles, ignore teams.
+- Of offers that are equally risky by that count, the one with the fewest roles is made. An offer
+  ignores what the employee already holds, so asking again renews a role.
 - A request is searched afresh, so it can differ from an earlier offer if the catalog has changed.
   It gets 422 if no role allows any of it, and 409 if one of its roles changes as it's being made.
-- A pending request is weighed again when it's approved, and its time starts then. It needs at least
-  a manager, even if its risk has fallen. It lapses after 24 hours.
+- A pending request is weighed again when it's approved, and its time starts then. If it lacks no
+  consent, it needs at least a manager, even if its risk has fallen. It lapses after 24 hours.
 - A request that was denied, withdrawn or lapsed no longer counts. One that was given back does.
 - A grant runs its course, even if its action is rated higher or its approver is disabled.
 - Any approver may deny or revoke, whatever the risk.
 
+**Teams**
+- There may be 200 teams, named as roles are. None is removed, but one may have no actions.
+- A team has 1 to 20 owners and up to 2,000 members, who are any existing accounts. Repeats count once.
+  Its actions are rated, and no other team's. All three lists have to be sent.
+- Changing a team grants nothing. Each held role that then needs a consent which its elevation doesn't
+  have drops at once, as `team_changed`, and an elevation with no role left ends that way. That isn't
+  a revocation. Pending requests stay, and follow the new teams.
+
+**Consents**
+- A request needs the consent of each team that owns any action that its roles allow, asked for or
+  not, unless the employee is a member or an owner. No rank is exempt, and a renewal needs it afresh.
+- While a consent is lacking, the request is pending. `needs.approver` is then what its combined risk
+  and any revocation call for, even `automatic`. An approval that would otherwise succeed gets 409.
+- One call gives the consent of every lacking team that the caller owns, to a pending request only.
+- The last consent weighs the request again. If that's automatic, it's granted from that moment.
+- A consent is the team's. It stands if its giver stops being an owner, and covers any of the
+  request's actions that the team comes to own later. It doesn't follow an action to another team.
+
+**Owners**
+- An owner may see, deny and revoke each elevation whose roles, held or not, allow an action that their
+  team owns today. They see what an approver sees. Owning gives no right to approve.
+- A gateway can do nothing as an owner.
+- `GET /review?team=` for a team that doesn't exist gets 404 for an approver, and 403 for anyone else.
+- Once an owner has lost a say over some action, a repeat of one of their earlier writes gets 409
+  `already_done`, and not its first response, which may show what they can no longer see.
+
 **Revocations**
-- A revocation is an approver's ending someone else's active elevation. Each role that it still holds
-  is also dropped from that employee's other active elevations, as `revoked` by the same approver.
-  One with no role left ends that way. Their other roles, and their pending requests, stay.
+- A revocation is an approver's or an owner's ending someone else's active elevation. Each role that it
+  still holds is also dropped from that employee's other active elevations, as `revoked` by the same
+  person. One with no role left ends that way. Their other roles, and their pending requests, stay.
 - For 24 hours from their latest revocation, what would have been automatic needs a manager, and has
   a manager's times. An approval doesn't shorten that, and no other kind of ending starts it.
 - During those hours every `needs` of theirs has `"after_revocation": true`, which is otherwise left
@@ -97,6 +134,7 @@ or by approving through an account that they made.
 - A request has up to 100 refused and 100 extra actions, and a reason of up to 1,000 bytes. A person
   may make 100 in 24 hours.
 - The record is kept for good, in memory, and someone who pads their requests adds up to 20 MB a day.
-- With memory full, revoking, disabling, making someone a gateway, and changing or removing a role
-  all work, whatever any one person has asked for or been refused. README.md gives the limits.
+- With memory full, revoking, disabling, making someone a gateway, taking someone out of a team, and
+  changing or removing a role all work, whatever any one person has asked for or been refused.
+  README.md gives the limits.
 - The catalog holds 20,000 actions and 5,000 roles, whose sizes add up to at most 500,000.
