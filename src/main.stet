@@ -16,6 +16,7 @@ import ./elevation_routes
 import ./offer_routes
 import ./policy { Rank }
 import ./state { database }
+import ./team_routes
 
 fn add_routes(edit router: http.Router<Text>) {
   accounts.add_routes(edit router)
@@ -24,6 +25,7 @@ fn add_routes(edit router: http.Router<Text>) {
   // These search or weigh the catalog, which can take most of a second at its largest.
   router.with(http.Options { cpu: 3s, time_limit: 60s }, group => {
     catalog_routes.add_routes(edit group)
+    team_routes.add_routes(edit group)
     offer_routes.add_routes(edit group)
     elevation_routes.add_routes(edit group)
   })

@@ -868,7 +868,8 @@ test "a piece that's asked for while another is approved isn't granted with it" 
 fn with_company(scene: fn()) {
   with_server(() => {
     root = set_up_catalog()
-    _ = (hire(root, "mia", "manager"), hire(root, "gate", "gateway"))
+    _ = (hire(root, "mia", "manager"), hire(root, "gate", "gateway"), hire(root, "olga"))
+    expect set_team(root, "logging", "olga", "", "logs:export").status() == 204
     scene()
   })
 }
@@ -895,14 +896,18 @@ fn set_up_employee(name: Str) -> Customer {
       "/people/*", "/review", "/checks", "/missing-roles", "/elevations/:id/approve",
       "/elevations/:id/deny",
     ],
-    refused: [(employee, "POST PUT DELETE /actions /roles/*")],
+    refused: [(employee, "POST PUT DELETE /actions /roles/* /teams/*")],
     leavers: [(spare, spare.new_request("POST", "/logout", ""))],
   }
 }
 
 test "each route keeps employees apart" {
   set_time_limit(5m)
-  access_test.run(with_company, set_up_employee, [:shared("/actions"), :shared("/roles/*")])
+  access_test.run(with_company, set_up_employee, [
+    :shared("/actions"),
+    :shared("/roles/*"),
+    :shared("/teams/*"),
+  ])
 }
 
 test "no sequence of requests breaks a rule" (seed: request_search.Seed) {
@@ -1339,5 +1344,132 @@ test "all that many elevations show is learned, if they end at once and the powe
     for job in 0..3 {
       expect offers(sam, padding("job{job}", 1, 10)).int_at("suggestions.0.people") == 3
     }
+  })
+}
+
+// Each of the three lists is given as words.
+fn set_team(by: TestClient, name: Str, owners: Str, listed: Str, actions: Str) -> Reply {
+  people = `{"owners":` + list_of(owners) + `,"members":` + list_of(listed)
+  by.put("/teams/{name}", people + `,"actions":` + list_of(actions) + "}")
+}
+
+// The company that has teams. Olga owns payroll, and Pat is in it. Dan owns data.
+data Office {
+  root: TestClient,
+  ann: TestClient,
+  bo: TestClient,
+  pat: TestClient,
+  olga: TestClient,
+  dan: TestClient,
+  mia: TestClient,
+  sam: TestClient,
+  gate: TestClient,
+}
+
+fn set_up_office() -> Office {
+  root = log_in("root")
+  for (role, action, risk) in [
+    ("logs", "logs:read", 5),
+    ("db", "db:read", 6),
+    ("pay", "pay:read", 8),
+    ("app", "app:restart", 15),
+  ] {
+    expect root.post("/actions", rating(action, risk)).status() == 204
+    expect define(root, role, action).status() == 204
+  }
+
+  expect root.post("/actions", rating("pay:write", 40)).status() == 204
+  expect define(root, "pay-edit", "pay:read pay:write").status() == 204
+  office = Office {
+    ann: hire(root, "ann"),
+    bo: hire(root, "bo"),
+    pat: hire(root, "pat"),
+    olga: hire(root, "olga"),
+    dan: hire(root, "dan"),
+    mia: hire(root, "mia", "manager"),
+    sam: hire(root, "sam", "security"),
+    gate: hire(root, "gate", "gateway"),
+    root,
+  }
+
+  expect set_team(root, "payroll", "olga", "pat", "pay:read pay:write").status() == 204
+  expect set_team(root, "data", "dan", "", "db:read").status() == 204
+  office
+}
+
+fn with_office(scene: fn(Office)) { with_server(() => scene(set_up_office())) }
+
+test "anyone who's signed in reads the teams, whose lists are sorted and have no repeats" {
+  with_office(Office { root, ann, gate, .. } => {
+    for reader in [ann, gate] {
+      expect reader.get("/teams/payroll").body
+        == `{"name":"payroll","owners":["olga"],"members":["pat"],`
+          + `"actions":["pay:read","pay:write"]}`
+      expect reader.get("/teams").body == `{"items":[{"name":"data"},{"name":"payroll"}]}`
+    }
+
+    expect ann.get("/teams/nobody").status() == 404 and anonymous().get("/teams").status() == 401
+    next = ann.get("/teams?limit=1").text_at("next")
+    expect ann.get("/teams?from={next}").body == `{"items":[{"name":"payroll"}]}`
+
+    expect set_team(root, "data", "pat dan PAT", "pat bo ann bo", "logs:read db:read db:read")
+        .status()
+      == 204
+    expect ann.get("/teams/data").body
+      == `{"name":"data","owners":["dan","pat"],"members":["ann","bo","pat"],`
+        + `"actions":["db:read","logs:read"]}`
+  })
+}
+
+test "only an administrator replaces a team, with known people and rated actions of no other team's" {
+  with_office(Office { root, olga, sam, .. } => {
+    before = [root.get("/teams/payroll").body, root.get("/teams/data").body]
+    for other in [olga, sam] {
+      expect set_team(other, "payroll", "olga", "", "").status() == 403
+    }
+
+    for (owners, listed, actions, field) in [
+      ("", "pat", "pay:read", "owners"),
+      ("olga nobody", "pat", "pay:read", "owners[1]"),
+      ("olga", "nobody", "pay:read", "members[0]"),
+      ("olga", "pat", "db:read pay:raed", "actions[1]"),
+    ] {
+      refused = set_team(root, "payroll", owners, listed, actions)
+      expect refused.status() == 400 and refused.text_at("field") == field
+    }
+
+    expect root.put("/teams/payroll", `{"owners":["olga"],"members":[]}`).status() == 400
+    expect set_team(root, "a*", "olga", "", "").status() == define(root, "a*", "db:read").status()
+    taken = set_team(root, "data", "dan", "", "logs:read pay:read")
+    expect taken.status() == 409 and taken.text_at("error") == "already_owned"
+    expect [root.get("/teams/payroll").body, root.get("/teams/data").body] == before
+
+    expect set_team(root, "payroll", "olga", "pat", "pay:write").status() == 204
+    expect set_team(root, "data", "dan", "", "logs:read pay:read").status() == 204
+    expect root.get("/teams/data").json_at("actions") == list_of("logs:read pay:read")
+  })
+}
+
+test "there may be 200 teams, and a team may have 20 owners" {
+  with_office(Office { root, .. } => {
+    for i in 0..198 {
+      expect set_team(root, "team{i}", "dan", "", "").status() == 204
+    }
+
+    expect set_team(root, "one-too-many", "dan", "", "").status() == 409
+
+    owners = List.filled_by(20, i => hire(root, "owner{i}").name).join(" ")
+    expect set_team(root, "data", "{owners} owner0", "", "").status() == 204
+    expect set_team(root, "data", "{owners} dan", "", "").status() == 400
+  })
+}
+
+test "of two teams that are given an action at once, just one gets it" {
+  with_office(Office { root, .. } => {
+    statuses = simulate(only: [], () => tasks.map_index(2, i => {
+      set_team(root, "team{i}", "dan", "", "logs:read").status()
+    }))
+
+    expect statuses.sorted() == [204, 409]
   })
 }

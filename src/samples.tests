@@ -2,6 +2,7 @@
 import random
 import server/store
 import ./catalog { Catalog, Rating, Role }
+import ./teams { Roster }
 
 pub fn actions(letters: Str) -> List<Text> { letters.char_list().map(letter => "{letter}") }
 
@@ -45,4 +46,12 @@ pub fn tangled(seed: u64) -> Catalog {
   }
 
   stocked
+}
+
+// A team's people, given as words.
+pub fn roster(owners: Str, members: Str = "") -> Roster {
+  Roster {
+    owners: Frozen.of(Set.of(owners.words().map(id => "{id}"))),
+    members: Frozen.of(Set.of(members.words().map(id => "{id}"))),
+  }
 }

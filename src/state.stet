@@ -6,6 +6,7 @@ import ./elevation { Elevation, request_weight, total_weight }
 import ./learning { Backlog, Lessons }
 import ./policy { Rank }
 import ./record { all_edits, all_grants }
+import ./teams { Teams }
 import ./combined_risk
 
 pub data ElevationIndexes {
@@ -42,6 +43,7 @@ pub type State {
   pub elevations: Elevations = store.Table(),
   pub lessons: Lessons = store.Table(),
   pub backlog: Backlog = store.Table(),
+  pub teams: Teams = Teams(),
 }
 
 pub State is store.Tables
@@ -123,8 +125,9 @@ pub State is saved_state.Stored {
 
   fn rules(before: State, after: State, edit tx: Tx) {
     // A new table won't compile until it's listed here.
-    State { catalog: _, elevations: _, lessons: _, backlog: _ } = after
+    State { catalog: _, elevations: _, lessons: _, backlog: _, teams: _ } = after
     guard_catalog(before.catalog, after.catalog, edit tx)
+    guard_teams(before.teams, after.teams, edit tx)
 
     // Nobody else changes a rank or disables an account, so there's always an administrator left.
     stays_admin = tx.role != Rank.admin.level
@@ -236,4 +239,18 @@ fn guard_catalog(before: Catalog, after: Catalog, edit tx: Tx) {
     and after.current.size() <= catalog.max_roles
     and after.entries <= catalog.max_entries
   tx.guard_rule("the catalog has a size limit", has_room, message: "The catalog is full.")
+}
+
+fn guard_teams(before: Teams, after: Teams, edit tx: Tx) {
+  is_admin = Rank.of_level(tx.role) is :admin
+  only_admins = after.rosters.all_changes(before.rosters, (_, _, _) => is_admin)
+    and after.owning.all_changes(before.owning, (_, _, _) => is_admin)
+  tx.guard_rule("only an administrator changes a team", only_admins)
+
+  has_room = after.rosters.size() <= teams.max_teams
+  tx.guard_rule(
+    "the number of teams has a limit",
+    has_room,
+    message: "There are 200 teams already.",
+  )
 }

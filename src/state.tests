@@ -2,13 +2,14 @@
 // would notice if a rule were weakened or removed.
 import server/members
 import ./elevation { Approval, End, Lease }
+import ./samples { roster }
 
 // Returns the name or the message of the rule that this edit breaks, or "" if it breaks none.
 fn broken_rule(
   before: State,
   user_id: Str,
   rank: Rank,
-  make_edit: fn(edit State) fails catalog.Unrated,
+  make_edit: fn(edit State) fails catalog.Unrated | teams.AlreadyOwned,
 ) -> Text {
   var after = copy before, tx = saved_state.fake_tx(user_id, Moment.epoch(), role: rank.level)
   make_edit(edit after)
@@ -318,4 +319,16 @@ test "an employee's open elevations don't grow past their limit" {
     expect broken_rule(saved, "sam", :security, state => approve(edit state, "2", "sam", :security))
       == ""
   }
+}
+
+test "only an administrator changes a team" {
+  rank = each(Rank.all)
+  (listed, actions) = each(("pat", Set<Text>.of(["big"])), ("", Set<Text>()))
+  var before = with_request()
+  before.teams.define("payroll", roster("olga"), Set.of(["big"]))
+  broken = broken_rule(before, "olga", rank, state => {
+    state.teams.define("payroll", roster("olga", listed), actions)
+  })
+
+  expect broken == if rank is :admin { "" } else { "only an administrator changes a team" }
 }

@@ -108,6 +108,6 @@ fn show_end(people: Members, end: End) -> EndView {
   EndView { at: end.at, why: end.why, by: end.by.map(by => name_of(people, by)) }
 }
 
-fn name_of(people: Members, id: Str) -> Text {
+pub fn name_of(people: Members, id: Str) -> Text {
   (people.get(id) else panic("accounts are never removed")).name
 }

@@ -1,0 +1,45 @@
+// The teams, each of which has a say over the actions that it owns.
+import server/store
+
+pub const max_teams = 200
+pub const max_owners = 20
+pub const max_members = 2_000
+
+// A team's people, by their ids. An owner counts as a member without being listed as one.
+pub data Roster { owners: Frozen<Set<Text>>, members: Frozen<Set<Text>> }
+
+// The actions are kept apart from the people, so that taking someone out of a team writes little.
+pub type Teams {
+  pub readonly rosters: store.Table<Text, Roster> = store.Table(),  // By the team's name.
+  pub readonly owning: store.Table<Text, Text> = store.Table(),     // A team's name, by the action.
+}
+
+pub Teams is store.Tables
+
+pub fn Teams.new() -> Teams { Teams {} }
+
+pub data AlreadyOwned { action: Text }
+
+// Adds the team, or replaces it.
+pub fn Teams.define(edit self, name: Str, take roster: Roster, actions: Set<Text>) {
+  for action in actions {
+    if @owning.get(action) is some(team) and team != name { fail AlreadyOwned { action } }
+  }
+
+  for action in @actions_of(name, action => not actions.has(action)) { @owning.remove(action) }
+  for action in actions {
+    if not @owning.has(action) { @owning.put(action, name) }
+  }
+
+  @rosters.put(name, roster)
+}
+
+// Returns those of the team's actions that pass the test, in order.
+pub fn Teams.actions_of(self, team: Str, passes: fn(Str) -> Bool) -> List<Text> {
+  var actions = List<Text>()
+  for row in @owning.all() {
+    if row.read(owner => owner == team) and passes(row.key()) { actions.push(row.key()) }
+  }
+
+  actions
+}
