@@ -18,7 +18,7 @@ pub fn assess(state: State, employee: Str, versions: [Text], now: Moment) -> Ass
   Assessment { ..needed.by_person(), is_after_revocation: true }
 }
 
-// A request that had to wait is always decided by a person, even if its risk has since fallen.
+// A request that waits, and lacks no consent, is decided by a person even if its risk has fallen.
 pub fn assess_pending(state: State, row: Elevation, now: Moment) -> Assessment {
   claim is_enough_for_all(result.tier, state, row.employee, row.versions(), now)
 

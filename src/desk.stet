@@ -3,6 +3,7 @@ import error
 import ./access { Viewer }
 import ./catalog { Catalog, Role, risk_of }
 import ./combined_risk { is_enough_for_all, is_enough_if_granted }
+import ./consent
 import ./cover { Cover }
 import ./elevation { Approval, Elevation, End, Ending, Lease }
 import ./policy
@@ -15,7 +16,8 @@ pub data Wish { employee: Text, reason: Text, refused: List<Text>, extra: List<T
 
 fn Wish.weight(self) -> Size { elevation.request_weight(@reason, @refused, @extra) }
 
-// Saves a request for the roles in `found`, and grants it at once if nobody has to approve it.
+// Saves a request for the roles in `found`, and grants it at once if it needs nobody's approval or
+// consent.
 pub fn submit(edit state: State, id: Str, wish: Wish, found: Cover, now: Moment) {
   claim if succeeds {
     state.elevations.row(id) is some(saved)
@@ -68,6 +70,7 @@ pub fn submit(edit state: State, id: Str, wish: Wish, found: Cover, now: Moment)
   }
 
   needed = combined_risk.assess(state, wish.employee, found.versions(), now)
+  consents = consent.needed(state, wish.employee, consent.teams_of(state, found.versions()))
   state.elevations.insert(id, Elevation {
     employee: wish.employee,
     reason: wish.reason,
@@ -76,7 +79,7 @@ pub fn submit(edit state: State, id: Str, wish: Wish, found: Cover, now: Moment)
     uncovered: found.uncovered,
     leases: found.roles.map(role => lease_for(state, role)),
     requested_at: now,
-    approval: if needed.tier is :automatic {
+    approval: if needed.tier is :automatic and consents.is_empty() {
       Approval(none, :automatic, needed.risk, now)
     } else {
       none
@@ -125,6 +128,10 @@ pub fn approve(edit state: State, viewer: Viewer, id: Str, now: Moment) {
   needed = combined_risk.assess_pending(state, row, now)
   if not policy.may_approve(viewer.rank, needed.tier) {
     fail error.forbidden("this much risk needs security's approval", code: "needs_security")
+  }
+
+  if not consent.needed(state, row.employee, consent.teams_of(state, row.versions())).is_empty() {
+    fail error.conflict("a team has yet to consent to it", code: "needs_consent")
   }
 
   state.elevations.put(id, Elevation {

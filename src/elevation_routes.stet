@@ -13,7 +13,7 @@ import ./elevation { Status }
 import ./offer { Extra, Refused }
 import ./paging { Listing, Paging }
 import ./state { database }
-import ./views { ElevationView, KnownNeeds }
+import ./views { ElevationView, Known }
 
 pub fn add_routes(edit router: http.Router<Text>) {
   router.write("POST /elevations", submit)
@@ -91,7 +91,7 @@ fn list_own(caller: SignedIn<Text>, request: Request, paging: Paging) -> Listing
   (saved, people, now) = (database.state(), database.members(), Clock.now())
   saved_state.read(request, saved, state => {
     rows = state.elevations.all_by(it => it.requested).under(caller.id).reversed()
-    var known: KnownNeeds = Map()
+    var known = Known {}
     page = rows.page(paging.from, paging.limit, (id, _) => {
       views.show_in_list(state, people.value, id, now, edit known)
     })
@@ -113,7 +113,7 @@ fn list_for_review(
   (saved, people, now) = (database.state(), database.members(), Clock.now())
   saved_state.read(request, saved, state => {
     rows = state.elevations.all_with_key(it => it.status, filter.status.name)
-    var known: KnownNeeds = Map()
+    var known = Known {}
     page = rows.page(paging.from, paging.limit, (id, _) => {
       views.show_in_list(state, people.value, id, now, edit known)
     })

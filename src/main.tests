@@ -1473,3 +1473,52 @@ test "of two teams that are given an action at once, just one gets it" {
     expect statuses.sorted() == [204, 409]
   })
 }
+
+test "a team's own people get its actions as usual, and anyone else waits for its consent" {
+  with_office(Office { root, ann, pat, olga, sam, gate, .. } => {
+    for member in [pat, olga] {
+      held = ask(member, "pay:read")
+      expect held.text_at("approval.approver") == "automatic"
+      expect held.int_at("approval.combined_risk") == 8
+        and is_allowed(gate, member.name, "pay:read")
+    }
+
+    needs = `{"combined_risk":8,"approver":"automatic","minutes":480,"consents":["payroll"]}`
+    for outsider in [ann, root] {
+      expect offers(outsider, "pay:read").json_at("basic.needs") == needs
+      asked = ask(outsider, "pay:read")
+      expect asked.text_at("status") == "pending" and asked.json_at("needs") == needs
+      expect not is_allowed(gate, outsider.name, "pay:read")
+      refused = sam.post("{path_of(asked)}/approve", "")
+      expect refused.status() == 409 and refused.text_at("error") == "needs_consent"
+    }
+  })
+}
+
+test "a consent is needed for an action that a role allows, even if it wasn't asked for" {
+  with_office(Office { root, ann, .. } => {
+    expect define(root, "app", "app:restart pay:read db:read").status() == 204
+    expect ask(ann, "app:restart").json_at("needs.consents") == list_of("data payroll")
+  })
+}
+
+test "each pending request in a list has its own consents, and other refusals come first" {
+  with_office(Office { root, ann, mia, .. } => {
+    paths = ["pay:read", "db:read", "app:restart"].map(action => path_of(ask(ann, action)))
+    expect ann.post("{paths[2]}/end", "").status() == 200
+    expect ask(ann, "logs:read").text_at("status") == "active"
+    expect root.post("/actions", rating("app:restart", 100)).status() == 204
+    heavy = path_of(ask(ann, "app:restart"))
+    expect mia.post("{paths[0]}/approve", "").text_at("error") == "needs_security"
+    expect root.post("/actions", rating("app:restart", 1)).status() == 204
+
+    listed = mia.get("/review")
+    automatic = `{"combined_risk":20,"approver":"automatic","minutes":480,"consents":`
+    expect listed.json_at("items.0.needs") == automatic + `["payroll"]}`
+    expect listed.json_at("items.1.needs") == automatic + `["data"]}`
+    expect listed.json_at("items.2.needs")
+      == `{"combined_risk":20,"approver":"manager","minutes":240}`
+    expect mia.post("{heavy}/approve", "").status() == 200
+    expect mia.post("{path_of(ask(mia, "pay:read"))}/approve", "").text_at("error") == "own_request"
+  })
+}

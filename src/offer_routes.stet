@@ -5,6 +5,7 @@ import server/verbs { Verbs }
 import ./access
 import ./catalog { actions_allowed_by, risk_of }
 import ./combined_risk
+import ./consent
 import ./cover { Cover }
 import ./learning { Suggestion }
 import ./offer { Refused }
@@ -77,7 +78,10 @@ fn describe(state: State, employee: Str, wanted: [Text], found: Cover, now: Mome
     needs: if found.roles.is_empty() {
       none
     } else {
-      views.terms(combined_risk.assess(state, employee, found.versions(), now))
+      views.terms(
+        combined_risk.assess(state, employee, found.versions(), now),
+        consent.needed(state, employee, consent.teams_of(state, found.versions())),
+      )
     },
   }
 }

@@ -18,6 +18,10 @@ pub Teams is store.Tables
 
 pub fn Teams.new() -> Teams { Teams {} }
 
+pub fn Teams.has_member(self, team: Str, person: Str) -> Bool {
+  @rosters.get(team) is some(roster) and (roster.members.has(person) or roster.owners.has(person))
+}
+
 pub data AlreadyOwned { action: Text }
 
 // Adds the team, or replaces it.

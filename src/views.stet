@@ -2,20 +2,30 @@
 import json { Json }
 import server/members { Members }
 import ./combined_risk
+import ./consent { KnownTeams }
 import ./elevation { Elevation, End, Ending, Lease, Status }
 import ./policy { Assessment, Tier }
 import ./state { State }
 
-// `combined_risk` counts the employee's other requests too. `after_revocation` is true or left out.
-pub data Terms { combined_risk: Int, approver: Tier, minutes: Int, after_revocation: Bool? }
+// `combined_risk` counts the employee's other requests too. `after_revocation` is true or left out,
+// and `consents` is left out if no team's is lacking.
+pub data Terms {
+  combined_risk: Int,
+  approver: Tier,
+  minutes: Int,
+  after_revocation: Bool?,
+  consents: List<Text>?,
+}
+
 pub Terms is Json
 
-pub fn terms(needed: Assessment) -> Terms {
+pub fn terms(needed: Assessment, take lacking: List<Text>) -> Terms {
   Terms {
     combined_risk: needed.risk,
     approver: needed.tier,
     minutes: minutes(needed.tier.duration),
     after_revocation: if needed.is_after_revocation { true } else { none },
+    consents: if lacking.is_empty() { none } else { lacking },
   }
 }
 
@@ -43,12 +53,12 @@ pub data ElevationView {
 
 pub ElevationView is Json
 
-// What each employee's pending requests need. They all count toward each other, so it's the same
-// for all of them, and a list works it out once.
-pub type KnownNeeds = Map<Text, Terms>
+// What a list works out only once. An employee's pending requests all count toward each other, so
+// they have the same risk.
+pub data Known { risks: Map<Text, Assessment> = Map(), teams: KnownTeams = Map() }
 
 pub fn show(state: State, people: Members, id: Str, now: Moment) -> ElevationView {
-  var known: KnownNeeds = Map()
+  var known = Known {}
   show_in_list(state, people, id, now, edit known)
 }
 
@@ -57,7 +67,7 @@ pub fn show_in_list(
   people: Members,
   id: Str,
   now: Moment,
-  edit known: KnownNeeds,
+  edit known: Known,
 ) -> ElevationView {
   shown = state.elevation(id).as_of(now)
   ElevationView {
@@ -71,14 +81,7 @@ pub fn show_in_list(
     needed_later: shown.later,
     roles: shown.leases.map(lease => show_lease(people, shown, lease)),
     requested_at: shown.requested_at,
-    needs: if shown.status() is :pending {
-      known.get_or_insert_by(
-        shown.employee,
-        () => terms(combined_risk.assess_pending(state, shown, now)),
-      )
-    } else {
-      none
-    },
+    needs: if shown.status() is :pending { needs_of(state, shown, now, edit known) } else { none },
     approval: shown.approval.map(approval => ApprovalView {
       approver: approval.tier,
       by: approval.by.map(by => name_of(people, by)),
@@ -88,6 +91,17 @@ pub fn show_in_list(
     }),
     ended: shown.ended.map(end => show_end(people, end)),
   }
+}
+
+fn needs_of(state: State, pending: Elevation, now: Moment, edit known: Known) -> Terms {
+  concerned = consent.recall_teams_of(state, pending.versions(), edit known.teams)
+  lacking = consent.needed(state, pending.employee, concerned)
+  needed = known.risks.get_or_insert_by(
+    pending.employee,
+    () => combined_risk.assess(state, pending.employee, pending.versions(), now),
+  )
+
+  terms(if lacking.is_empty() { needed.by_person() } else { needed }, lacking)
 }
 
 fn show_lease(people: Members, shown: Elevation, lease: Lease) -> LeaseView {

@@ -1,0 +1,35 @@
+// Finds the teams that have a say in a request, and those whose consent it lacks.
+import ./state { State }
+
+// The teams that own each role's actions, by the role's version. A role may have thousands of
+// actions, so work that goes through many elevations keeps one of these.
+pub type KnownTeams = Map<Text, Set<Text>>
+
+// Returns the teams that own any action that these versions of roles allow.
+pub fn teams_of(state: State, versions: [Text]) -> Set<Text> {
+  var known: KnownTeams = Map()
+  recall_teams_of(state, versions, edit known)
+}
+
+pub fn recall_teams_of(state: State, versions: [Text], edit known: KnownTeams) -> Set<Text> {
+  var found = Set<Text>()
+  for version in versions {
+    found.add_all(known.get_or_insert_by(version, () => teams_of_role(state, version)))
+  }
+
+  found
+}
+
+fn teams_of_role(state: State, version: Str) -> Set<Text> {
+  var found = Set<Text>()
+  for action in state.catalog.actions_of(version).value {
+    if state.teams.owning.get(action) is some(team) { found.add(team) }
+  }
+
+  found
+}
+
+// Of these teams, returns those whose consent a request of this employee's needs, sorted.
+pub fn needed(state: State, employee: Str, concerned: Set<Text>) -> List<Text> {
+  concerned.keys().filter(team => not state.teams.has_member(team, employee)).sorted()
+}
