@@ -2,6 +2,7 @@
 import error
 import server/http { SignedIn }
 import server/saved_state { Tx }
+import ./consent
 import ./elevation { Elevation }
 import ./policy { Rank }
 import ./state { State }
@@ -12,7 +13,17 @@ pub fn viewer_for(caller: SignedIn<Text>) -> Viewer {
   Viewer { id: caller.id, rank: Rank.of_level(caller.role) }
 }
 
-pub fn writer_for(tx: Tx) -> Viewer { Viewer { id: tx.user_id, rank: Rank.of_level(tx.role) } }
+// `tx.role` is from when the request began, and the library refuses the change only if that level
+// has since been lowered. But a gateway's is above an employee's and below a manager's, so someone
+// can lose a right by being raised.
+fn latest_rank(tx: Tx) -> Rank {
+  Rank.of_level((tx.members.get(tx.user_id) else panic("accounts are never removed")).role)
+}
+
+pub fn writer_for(tx: Tx) -> Viewer {
+  rank = if latest_rank(tx) is :gateway { Rank.gateway } else { Rank.of_level(tx.role) }
+  Viewer { id: tx.user_id, rank }
+}
 
 pub type Task = ask | review | check
 
@@ -27,24 +38,49 @@ pub fn Viewer.permit(self, task: Task) {
   if not may(@rank, task) { fail error.forbidden(code: "not_allowed") }
 }
 
-// `tx.role` is from when the request began, and the library refuses the change only if that level
-// has since been lowered. But a gateway's is above an employee's and below a manager's, so someone
-// can lose a right by being raised.
 pub fn permit_writer(tx: Tx, task: Task) {
-  writer_for(tx).permit(task)
-  member = tx.members.get(tx.user_id) else panic("accounts are never removed")
-  Viewer { id: member.id, rank: Rank.of_level(member.role) }.permit(task)
+  Viewer { id: tx.user_id, rank: Rank.of_level(tx.role) }.permit(task)
+  Viewer { id: tx.user_id, rank: latest_rank(tx) }.permit(task)
+}
+
+pub fn Viewer.owns(self, state: State, team: Str) -> Bool {
+  @rank is not :gateway and state.teams.has_owner(team, @id)
+}
+
+// Whether its roles, held or not, allow an action of a team that the viewer owns.
+fn Viewer.oversees(self, state: State, row: Elevation) -> Bool {
+  consent.teams_of(state, row.versions()).keys().any(team => @owns(state, team))
+}
+
+// Anyone else is refused in the same way whether or not there's such an elevation.
+pub fn Viewer.permit_denial(self, state: State, id: Str) {
+  if may(@rank, :review) { return }
+  if not (state.elevations.get(id) is some(row) and @oversees(state, row)) { @permit(:review) }
 }
 
 // Returns the elevation as it stands now. One that the viewer may not see gets 404.
 pub fn Viewer.find(self, state: State, id: Str, now: Moment) -> Elevation {
   claim if succeeds {
-    result.employee == @id or @rank is :manager | :security | :admin
+    result.employee == @id or @rank is :manager | :security | :admin or @has_stake(state, result)
   }
 
   found = error.found(state.elevations.get(id)).as_of(now)
-  if found.employee != @id and not may(@rank, :review) { fail error.not_found() }
+  may_see = found.employee == @id or may(@rank, :review) or @oversees(state, found)
+  if not may_see { fail error.not_found() }
   found
+}
+
+// Whether the viewer owns a team, and isn't a gateway, and one of the elevation's roles allows an
+// action of that team's.
+pub spec fn Viewer.has_stake(self, state: State, row: Elevation) -> Bool {
+  @rank is not :gateway and any lease in row.leases {
+    any action: Text {
+      state.catalog.version_allows(lease.version, action)
+        and state.teams.owning.row(action) is some(team)
+        and state.teams.rosters.row(team) is some(roster)
+        and roster.owners.has(@id)
+    }
+  }
 }
 
 type Outcome = found(Elevation) | refused(error.Error)
@@ -54,7 +90,8 @@ fn outcome_of(viewer: Viewer, state: State, id: Str, now: Moment) -> Outcome {
 }
 
 // Nothing calls this. It proves that adding, changing or removing someone else's elevation makes no
-// difference to what anyone but an approver gets from `find`, even if that's a refusal.
+// difference to what anyone but an approver gets from `find`, even if that's a refusal, unless it
+// has an action of a team that they own.
 pub fn others_elevations_are_hidden(
   edit state: State,
   viewer: Viewer,
@@ -67,6 +104,10 @@ pub fn others_elevations_are_hidden(
 
   is_own = state.elevations.get(id)?.employee == viewer.id or replacement?.employee == viewer.id
   if is_own or viewer.rank is :manager | :security | :admin { return proof_only(true) }
+  has_stake = state.elevations.get(id) is some(saved) and viewer.oversees(state, saved)
+  if has_stake or (replacement is some(new) and viewer.oversees(state, new)) {
+    return proof_only(true)
+  }
 
   before = outcome_of(viewer, state, asked_id, now)
   if replacement is some(row) { state.elevations.put(id, row) } else { state.elevations.remove(id) }

@@ -140,9 +140,10 @@ pub fn approve(edit state: State, viewer: Viewer, id: Str, now: Moment) {
   })
 }
 
-// Any approver may deny or revoke, whatever the risk, since that grants nothing.
+// Any approver may deny or revoke, whatever the risk, since that grants nothing. So may an owner of
+// a team that has a say in it.
 pub fn deny(edit state: State, viewer: Viewer, id: Str, now: Moment) {
-  viewer.permit(:review)
+  viewer.permit_denial(state, id)
   if viewer.find(state, id, now).status() is not :pending { fail not_pending() }
   end(edit state, viewer, id, now)
 }

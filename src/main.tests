@@ -1522,3 +1522,47 @@ test "each pending request in a list has its own consents, and other refusals co
     expect mia.post("{path_of(ask(mia, "pay:read"))}/approve", "").text_at("error") == "own_request"
   })
 }
+
+test "an owner sees, denies and revokes what has their team's actions, and nothing else" {
+  with_office(Office { root, ann, pat, olga, dan, mia, gate, .. } => {
+    (logs, waiting) = (path_of(ask(ann, "logs:read")), path_of(ask(ann, "pay:read")))
+    held = path_of(ask(pat, "pay:read"))
+    for path in [waiting, held] {
+      expect olga.get(path).body == mia.get(path).body and dan.get(path).status() == 404
+      expect olga.post("{path}/approve", "").text_at("error") == "not_allowed"
+    }
+
+    expect pat.get(waiting).status() == 404 and pat.post("{waiting}/deny", "").status() == 403
+    for path in [logs, path_of(ask(dan, "db:read")), "/elevations/none"] {
+      expect olga.get(path).status() == 404 and olga.post("{path}/end", "").status() == 404
+      expect olga.post("{path}/deny", "").status() == 403
+    }
+
+    expect olga.post("{held}/deny", "").text_at("error") == "not_pending"
+    expect ending(olga.post("{waiting}/deny", "")) == "denied by olga"
+    expect ending(olga.get(waiting)) == "denied by olga"
+    expect ending(olga.post("{held}/end", "")) == "revoked by olga"
+    expect not is_allowed(gate, "pat", "pay:read")
+    expect offers(pat, "pay:read").json_at("basic.needs.after_revocation") == "true"
+
+    next = path_of(ask(ann, "pay:read"))
+    expect set_rank_of(root, "olga", "gateway").status() == 204
+    expect olga.get(waiting).status() == 404 and olga.post("{next}/end", "").status() == 404
+    expect olga.post("{next}/deny", "").status() == 403
+  })
+}
+
+test "an owner revokes an elevation that has lost the team's role, with all the usual effects" {
+  with_office(Office { root, pat, olga, gate, .. } => {
+    (mixed, other) = (path_of(ask(pat, "pay:read logs:read")), path_of(ask(pat, "logs:read")))
+    expect root.delete("/roles/pay").status() == 204
+    expect ending(olga.post("{mixed}/end", "")) == "revoked by olga"
+    expect ending(pat.get(other)) == "revoked by olga" and olga.get(other).status() == 404
+    expect not is_allowed(gate, "pat", "logs:read")
+
+    expect set_team(root, "payroll", "olga", "pat", "logs:read").status() == 204
+    expect olga.get(other).status() == 200
+    expect set_team(root, "payroll", "olga", "pat", "pay:write").status() == 204
+    expect olga.get(mixed).status() == 404
+  })
+}

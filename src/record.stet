@@ -27,8 +27,11 @@ pub fn is_fresh(row: Elevation, now: Moment) -> Bool {
 }
 
 // A job has an employee's rank, and all that it does is to save what has come due.
-pub fn may_edit(tx: Tx, earlier: Elevation, later: Elevation) -> Bool {
-  earlier.employee == tx.user_id or tx.role != Rank.employee.level or later == earlier.as_of(tx.now)
+pub fn may_edit(tx: Tx, before: State, earlier: Elevation, later: Elevation) -> Bool {
+  earlier.employee == tx.user_id
+    or tx.role != Rank.employee.level
+    or later == earlier.as_of(tx.now)
+    or before.teams.is_an_owner(tx.user_id)
 }
 
 pub fn only_moves_on(earlier: Elevation, later: Elevation) -> Bool {

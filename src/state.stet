@@ -176,7 +176,8 @@ pub State is saved_state.Stored {
     kept_fresh = tx.keeps_rule("a new request is dated now, and hasn't been used or ended", fresh)
     proved require kept_fresh
 
-    no_meddling = all_edits(before, after, (earlier, later) => record.may_edit(tx, earlier, later))
+    no_meddling =
+      all_edits(before, after, (earlier, later) => record.may_edit(tx, before, earlier, later))
     kept_no_meddling = tx.keeps_rule("an employee can't change another's request", no_meddling)
     proved require kept_no_meddling
 

@@ -86,6 +86,13 @@ fn with_request() -> State {
   state
 }
 
+// The same, but the role that she's waiting for is payroll's. Olga owns that, and Pat is in it.
+fn with_team() -> State {
+  var state = with_request()
+  state.teams.define("payroll", roster("olga", "pat"), Set.of(["big"]))
+  state
+}
+
 fn approve(edit state: State, id: Str, by: Text?, tier: policy.Tier) {
   _ = state.elevations.update(id, row => { row.approval = Approval(by, tier, 1, start) })
 }
@@ -122,11 +129,12 @@ test "an employee can't change another's request" {
   (user_id, rank, broken) = each(
     ("ann", Rank.employee, ""),
     ("mia", Rank.manager, ""),
+    ("olga", Rank.employee, ""),
+    ("pat", Rank.employee, rule),
     ("bo", Rank.employee, rule),
     ("", Rank.employee, rule),
   )
-  expect broken_rule(with_request(), user_id, rank, state => state.elevations.put("1", row))
-    == broken
+  expect broken_rule(with_team(), user_id, rank, state => state.elevations.put("1", row)) == broken
 }
 
 // Returns the rule that's broken if this person saves an approval of Ann's request.
@@ -323,10 +331,8 @@ test "an employee's open elevations don't grow past their limit" {
 
 test "only an administrator changes a team" {
   rank = each(Rank.all)
-  (listed, actions) = each(("pat", Set<Text>.of(["big"])), ("", Set<Text>()))
-  var before = with_request()
-  before.teams.define("payroll", roster("olga"), Set.of(["big"]))
-  broken = broken_rule(before, "olga", rank, state => {
+  (listed, actions) = each(("", Set<Text>.of(["big"])), ("pat", Set<Text>()))
+  broken = broken_rule(with_team(), "olga", rank, state => {
     state.teams.define("payroll", roster("olga", listed), actions)
   })
 

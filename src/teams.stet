@@ -22,6 +22,14 @@ pub fn Teams.has_member(self, team: Str, person: Str) -> Bool {
   @rosters.get(team) is some(roster) and (roster.members.has(person) or roster.owners.has(person))
 }
 
+pub fn Teams.has_owner(self, team: Str, person: Str) -> Bool {
+  @rosters.get(team) is some(roster) and roster.owners.has(person)
+}
+
+pub fn Teams.is_an_owner(self, person: Str) -> Bool {
+  @rosters.all().values().any(roster => roster.owners.has(person))
+}
+
 pub data AlreadyOwned { action: Text }
 
 // Adds the team, or replaces it.
