@@ -1,5 +1,12 @@
 // Finds the teams that have a say in a request, and those whose consent it lacks.
+import server/store
 import ./state { State }
+
+pub data Consent { by: Text, at: Moment }
+
+// By the elevation's id and the team's name. They aren't in the elevation, since it may have 200,
+// and taking access away rewrites all of it.
+pub type Consents = store.Table<(Text, Text), Consent>
 
 // The teams that own each role's actions, by the role's version. A role may have thousands of
 // actions, so work that goes through many elevations keeps one of these.
@@ -32,4 +39,9 @@ fn teams_of_role(state: State, version: Str) -> Set<Text> {
 // Of these teams, returns those whose consent a request of this employee's needs, sorted.
 pub fn needed(state: State, employee: Str, concerned: Set<Text>) -> List<Text> {
   concerned.keys().filter(team => not state.teams.has_member(team, employee)).sorted()
+}
+
+// The same for a saved request, leaving out the teams that have consented to it.
+pub fn lacking(state: State, id: Str, employee: Str, concerned: Set<Text>) -> List<Text> {
+  needed(state, employee, concerned).filter(team => not state.consents.has((id, team)))
 }

@@ -3,7 +3,7 @@ import error
 import ./access { Viewer }
 import ./catalog { Catalog, Role, risk_of }
 import ./combined_risk { is_enough_for_all, is_enough_if_granted }
-import ./consent
+import ./consent { Consent }
 import ./cover { Cover }
 import ./elevation { Approval, Elevation, End, Ending, Lease }
 import ./policy
@@ -130,7 +130,7 @@ pub fn approve(edit state: State, viewer: Viewer, id: Str, now: Moment) {
     fail error.forbidden("this much risk needs security's approval", code: "needs_security")
   }
 
-  if not consent.needed(state, row.employee, consent.teams_of(state, row.versions())).is_empty() {
+  if not lacking_consents(state, id, row).is_empty() {
     fail error.conflict("a team has yet to consent to it", code: "needs_consent")
   }
 
@@ -138,6 +138,34 @@ pub fn approve(edit state: State, viewer: Viewer, id: Str, now: Moment) {
     ..row,
     approval: Approval(viewer.id, needed.tier, needed.risk, now),
   })
+}
+
+fn lacking_consents(state: State, id: Str, pending: Elevation) -> List<Text> {
+  consent.lacking(state, id, pending.employee, consent.teams_of(state, pending.versions()))
+}
+
+// Consents for each lacking team that the viewer owns. If those were the last, the risk is weighed
+// again, and the request is granted if nobody has to approve it.
+pub fn give_consent(edit state: State, viewer: Viewer, id: Str, now: Moment) {
+  row = viewer.find(state, id, now)
+  if row.status() is not :pending { fail not_pending() }
+  lacking = lacking_consents(state, id, row)
+  owned = lacking.filter(team => viewer.owns(state, team))
+  if owned.is_empty() {
+    fail error.conflict("it lacks no consent that you can give", code: "no_consent_to_give")
+  }
+
+  for team in owned {
+    state.consents.put((id, team), Consent { by: viewer.id, at: now })
+  }
+
+  if not lacking.all(team => owned.has(team)) { return }
+
+  needed = combined_risk.assess(state, row.employee, row.versions(), now)
+  if needed.tier is :automatic {
+    approval = Approval(none, :automatic, needed.risk, now)
+    state.elevations.put(id, Elevation { ..row, approval })
+  }
 }
 
 // Any approver may deny or revoke, whatever the risk, since that grants nothing. So may an owner of

@@ -21,6 +21,7 @@ pub fn add_routes(edit router: http.Router<Text>) {
   router.read("GET /elevations/:id", show)
   router.read("GET /review", list_for_review)
   router.write("POST /elevations/:id/approve", approve)
+  router.write("POST /elevations/:id/consent", give_consent)
   router.write("POST /elevations/:id/deny", deny)
   router.write("POST /elevations/:id/end", end)
   router.background(() => {
@@ -125,6 +126,13 @@ fn list_for_review(
 fn approve(caller: SignedIn<Text>, request: Request, id: Str) -> Response {
   database.write(request, caller, (state, tx) => {
     desk.approve(edit state, access.writer_for(tx), id, tx.now)
+    http.json_of(200, views.show(state, tx.members, id, tx.now))
+  })
+}
+
+fn give_consent(caller: SignedIn<Text>, request: Request, id: Str) -> Response {
+  database.write(request, caller, (state, tx) => {
+    desk.give_consent(edit state, access.writer_for(tx), id, tx.now)
     http.json_of(200, views.show(state, tx.members, id, tx.now))
   })
 }

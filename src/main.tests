@@ -869,7 +869,9 @@ fn with_company(scene: fn()) {
   with_server(() => {
     root = set_up_catalog()
     _ = (hire(root, "mia", "manager"), hire(root, "gate", "gateway"), hire(root, "olga"))
-    expect set_team(root, "logging", "olga", "", "logs:export").status() == 204
+    expect root.post("/actions", rating("pay:read", 1)).status() == 204
+    expect define(root, "pay", "pay:read").status() == 204
+    expect set_team(root, "payroll", "olga", "", "pay:read vault:open").status() == 204
     scene()
   })
 }
@@ -882,6 +884,14 @@ fn set_up_employee(name: Str) -> Customer {
   _ = hire(root, name).put("/password", same_password.finish())
   for change in ["disable", "enable"] { _ = root.post("/people/{name}/{change}", "") }
   (employee, spare) = (log_in(name), log_in(name))
+
+  // The owner has a team for long enough to consent to one request.
+  owner = hire(root, "{name}-owner")
+  _ = set_team(root, "payroll", owner.name, "", "pay:read")
+  _ = consent_to(owner, path_of(ask(employee, "pay:read")))
+  _ = set_team(root, "payroll", "olga", "", "pay:read vault:open")
+  _ = ask(employee, "pay:read")
+
   _ = offers(employee, "db:write {name}:first")
   approved = path_of(ask(employee, "db:write {name}:first"))
   _ = mia.post("{approved}/approve", "")
@@ -890,8 +900,8 @@ fn set_up_employee(name: Str) -> Customer {
   _ = mia.post("{path_of(ask(employee, "db:drop"))}/deny", "")
   _ = ask(employee, "logs:read")
   Customer {
-    people: [employee],
-    staff: [root, mia, gate],
+    people: [employee, owner],
+    staff: [root, mia, gate, log_in("olga")],
     staff_only: [
       "/people/*", "/review", "/checks", "/missing-roles", "/elevations/:id/approve",
       "/elevations/:id/deny",
@@ -919,7 +929,8 @@ test "other employees can't tell that Ann has made a request, or what became of 
   two_worlds.run(with_company, worlds => {
     (root, mia, gate) = (log_in("root"), log_in("mia"), log_in("gate"))
     (ann, bo) = (hire(root, "ann"), hire(root, "bo"))
-    _ = worlds.secretly(owner: ann, outsiders: [bo, anonymous()], () => {
+    outsiders: List<TestClient> = [bo, log_in("olga"), anonymous()]  // Olga owns a team.
+    secret = worlds.secretly(owner: ann, outsiders, () => {
       finished = path_of(ask(ann, "db:write"))
       expect mia.post("{finished}/approve", "").status() == 200
       expect is_allowed(gate, "ann", "db:write") and not is_allowed(gate, "ann", "logs:read")
@@ -929,6 +940,7 @@ test "other employees can't tell that Ann has made a request, or what became of 
       granted(root, ann, "db:drop")
     })
 
+    for outsider in outsiders { _ = consent_to(outsider, path_of(secret)) }
     for action in ["db:write", "db:read"] {
       expect offers(bo, action).status() == 200 and ask(bo, action).status() == 201
     }
@@ -948,12 +960,15 @@ test "an offer gives away nothing that only two people have needed" {
     (root, gate) = (log_in("root"), log_in("gate"))
     (ann, bo, cy) = (hire(root, "ann"), hire(root, "bo"), hire(root, "cy"))
     expect restart_and_need(gate, bo, "logs:read").status() == 200
-    _ = worlds.secretly(owner: ann, outsiders: [bo, cy], () => {
+    secret = worlds.secretly(owner: ann, outsiders: [bo, cy], () => {
       expect restart_and_need(gate, ann, "logs:read").status() == 200
       restart_and_need(gate, ann, "logs:read")
     })
 
-    for outsider in [bo, cy] { expect offers(outsider, "app:restart").status() == 200 }
+    for outsider in [bo, cy] {
+      expect offers(outsider, "app:restart").status() == 200
+      expect consent_to(outsider, path_of(secret)).status() == 404
+    }
   })
 }
 
@@ -965,13 +980,14 @@ test "a suggestion doesn't give away whose job it came from, or what else they n
       expect restart_and_need(gate, person, "logs:read").status() == 200
     }
 
-    _ = worlds.secretly_either(
+    secret = worlds.secretly_either(
       owner: ann,
       outsiders: [bo, cy],
       () => restart_and_need(gate, ann, "logs:read db:drop"),
       () => restart_and_need(gate, di, "db:read logs:read"),
     )
     expect offers(bo, "app:restart").int_at("suggestions.0.people") == 3
+    for outsider in [bo, cy] { expect consent_to(outsider, path_of(secret)).status() == 404 }
   })
 }
 
@@ -1564,5 +1580,102 @@ test "an owner revokes an elevation that has lost the team's role, with all the 
     expect olga.get(other).status() == 200
     expect set_team(root, "payroll", "olga", "pat", "pay:write").status() == 204
     expect olga.get(mixed).status() == 404
+  })
+}
+
+fn consent_to(owner: TestClient, path: Str) -> Reply { owner.post("{path}/consent", "") }
+
+// Says who has consented, as in "data by dan, payroll by olga".
+fn consents_in(shown: Reply) -> Text {
+  List
+    .filled_by(Size(shown.int_at("consents.size")), i => {
+      "{shown.text_at("consents.{i}.team")} by {shown.text_at("consents.{i}.by")}"
+    })
+    .join(", ")
+}
+
+test "an owner's consent grants a low-risk request from that moment, and a renewal needs another" {
+  with_office(Office { ann, pat, olga, dan, sam, gate, .. } => {
+    asked = ask(ann, "pay:read")
+    path = path_of(asked)
+    expect not asked.contains(`"consents":[{`)
+    for (other, status) in [(sam, 409), (ann, 409), (pat, 404), (dan, 404), (gate, 404)] {
+      expect consent_to(other, path).status() == status
+    }
+
+    wait(30m)
+    given = consent_to(olga, path)
+    expect given.status() == 200 and given.text_at("status") == "active"
+    expect given.text_at("approval.approver") == "automatic"
+    expect given.int_at("approval.combined_risk") == 8 and consents_in(given) == "payroll by olga"
+    expect moment_at(given, "consents.0.at") >= moment_at(asked, "requested_at") + 30m
+    expect moment_at(given, "approval.ends_at") == moment_at(given, "consents.0.at") + 8h
+    expect is_allowed(gate, "ann", "pay:read") and consent_to(olga, path).status() == 409
+
+    again = path_of(ask(ann, "pay:read"))
+    expect ann.get(again).text_at("status") == "pending"
+    wait(24h)
+    expect consent_to(olga, again).status() == 409
+    expect ann.get(again).text_at("ended.why") == "lapsed"
+      and not ann.get(again).contains("consents")
+  })
+}
+
+test "a request needs every team's consent, and then its approval" {
+  with_office(Office { root, ann, bo, olga, dan, mia, .. } => {
+    needs = `{"combined_risk":54,"approver":"manager","minutes":240`
+    asked = ask(ann, "pay:write db:read")
+    path = path_of(asked)
+    expect asked.json_at("needs") == needs + `,"consents":["data","payroll"]}`
+    expect consent_to(olga, path).json_at("needs.consents") == list_of("data")
+    expect consent_to(olga, path).status() == 409
+
+    power_loss()
+    start([])
+    expect mia.post("{path}/approve", "").text_at("error") == "needs_consent"
+    last = consent_to(dan, path)
+    expect last.text_at("status") == "pending" and last.json_at("needs") == needs + "}"
+    expect consents_in(last) == "data by dan, payroll by olga"
+    expect dan.post("{path}/approve", "").status() == 403
+    approved = mia.post("{path}/approve", "")
+    expect approved.text_at("approval.approver") == "manager"
+    expect approved.int_at("approval.combined_risk") == 54
+
+    expect set_team(root, "data", "olga", "", "db:read").status() == 204
+    both = consent_to(olga, path_of(ask(bo, "pay:write db:read")))
+    expect consents_in(both) == "data by olga, payroll by olga"
+  })
+}
+
+test "a consent doesn't stand in for the approval that the combined risk or a revocation calls for" {
+  with_office(Office { ann, bo, olga, sam, .. } => {
+    (first, second) = (path_of(ask(ann, "pay:read")), ask(ann, "app:restart"))
+    at_23 = `{"combined_risk":23,"approver":"manager","minutes":240}`
+    expect second.json_at("needs") == at_23 and consent_to(olga, first).json_at("needs") == at_23
+    expect ann.post("{path_of(second)}/end", "").status() == 200
+    expect ann.get(first).json_at("needs")
+      == `{"combined_risk":8,"approver":"manager","minutes":240}`
+    expect consent_to(olga, first).status() == 409
+
+    expect sam.post("{path_of(ask(bo, "logs:read"))}/end", "").status() == 200
+    asked = ask(bo, "pay:read")
+    needs = `{"combined_risk":13,"approver":"manager","minutes":240,"after_revocation":true`
+    expect asked.json_at("needs") == needs + `,"consents":["payroll"]}`
+    given = consent_to(olga, path_of(asked))
+    expect given.text_at("status") == "pending" and given.json_at("needs") == needs + "}"
+  })
+}
+
+test "whatever fails, two owners who consent at once grant the request, and only together" {
+  with_office(Office { ann, olga, dan, gate, .. } => {
+    (path, owners) = (path_of(ask(ann, "pay:read db:read")), [dan, olga])
+    replies = simulate(() => tasks.map_index(2, i => consent_to(owners[i], path)))
+    shown = ann.get(path)
+    saved = ["dan", "olga"].map(name => shown.contains(`"by":"` + name + `"`))
+    for i in 0..2 {
+      if replies[i].end is :status(200) { expect saved[i] }
+    }
+
+    expect is_allowed(gate, "ann", "pay:read") == (saved[0] and saved[1])
   })
 }

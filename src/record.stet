@@ -1,7 +1,8 @@
 // What the rules in `State.rules` ask of each elevation that a change adds or edits.
 import server/saved_state { Tx }
 import ./combined_risk
-import ./elevation { Approval, Elevation, Lease, is_only_used, only_winds_down }
+import ./consent { Consent }
+import ./elevation { Approval, Elevation, Lease, Status, is_only_used, only_winds_down }
 import ./policy { Rank, longest_grant, longest_idle }
 import ./state { Elevations, State }
 
@@ -57,6 +58,13 @@ pub fn may_grant(tx: Tx, row: Elevation, approval: Approval) -> Bool {
   by == tx.user_id
     and by != row.employee
     and policy.may_approve(Rank.of_level(tx.role), approval.tier)
+}
+
+pub fn may_consent(tx: Tx, before: State, id: Str, team: Str, given: Consent) -> Bool {
+  given == Consent { by: tx.user_id, at: tx.now }
+    and tx.role != Rank.gateway.level
+    and before.teams.has_owner(team, tx.user_id)
+    and before.elevations.read(id, row => row.status()) == Status.pending
 }
 
 pub fn is_approved_enough(state: State, row: Elevation, approval: Approval, now: Moment) -> Bool {

@@ -2,6 +2,7 @@
 import server/saved_state { Tx }
 import server/store
 import ./catalog { Catalog }
+import ./consent { Consents }
 import ./elevation { Elevation, request_weight, total_weight }
 import ./learning { Backlog, Lessons }
 import ./policy { Rank }
@@ -44,6 +45,7 @@ pub type State {
   pub lessons: Lessons = store.Table(),
   pub backlog: Backlog = store.Table(),
   pub teams: Teams = Teams(),
+  pub consents: Consents = store.Table(),
 }
 
 pub State is store.Tables
@@ -125,7 +127,7 @@ pub State is saved_state.Stored {
 
   fn rules(before: State, after: State, edit tx: Tx) {
     // A new table won't compile until it's listed here.
-    State { catalog: _, elevations: _, lessons: _, backlog: _, teams: _ } = after
+    State { catalog: _, elevations: _, lessons: _, backlog: _, teams: _, consents: _ } = after
     guard_catalog(before.catalog, after.catalog, edit tx)
     guard_teams(before.teams, after.teams, edit tx)
 
@@ -193,6 +195,13 @@ pub State is saved_state.Stored {
     rightful = all_grants(before, after, (row, approval) => record.may_grant(tx, row, approval))
     kept_rightful = tx.keeps_rule("a grant is made by someone else, whose rank allows it", rightful)
     proved require kept_rightful
+
+    by_owners = after.consents.all_changes(before.consents, ((id, team), old_row, new_row) => {
+      old_row is none and new_row is some(given) and record.may_consent(tx, before, id, team, given)
+    })
+
+    kept_by_owners = tx.keeps_rule("an owner consents to a pending request, for good", by_owners)
+    proved require kept_by_owners
 
     timed = all_grants(before, after, (_, approval) => record.is_rightly_timed(approval, tx.now))
     kept_timed =

@@ -1,6 +1,7 @@
 // These tests break each rule in `State.rules` on purpose. The routes never do, so nothing else
 // would notice if a rule were weakened or removed.
 import server/members
+import ./consent { Consent }
 import ./elevation { Approval, End, Lease }
 import ./samples { roster }
 
@@ -337,4 +338,28 @@ test "only an administrator changes a team" {
   })
 
   expect broken == if rank is :admin { "" } else { "only an administrator changes a team" }
+}
+
+fn broken_by_consent(before: State, user_id: Str, rank: Rank, id: Str, given: Consent) -> Text {
+  broken_rule(before, user_id, rank, state => state.consents.put((id, "payroll"), given))
+}
+
+test "an owner consents to a pending request, for good" {
+  rule = "an owner consents to a pending request, for good"
+  (rank, given) = (each(Rank.all), Consent { by: "olga", at: start })
+  expect broken_by_consent(with_team(), "olga", rank, "1", given)
+    == if rank is :gateway { rule } else { "" }
+  expect broken_by_consent(with_team(), "pat", rank, "1", Consent { ..given, by: "pat" }) == rule
+  expect broken_by_consent(with_team(), "olga", rank, "1", Consent { ..given, by: "pat" }) == rule
+  expect broken_by_consent(with_team(), "olga", rank, "2", given) == rule
+  earlier = Consent { ..given, at: start - 1ms }
+  expect broken_by_consent(with_team(), "olga", rank, "1", earlier) == rule
+
+  var active = with_team(), consented = with_team()
+  approve(edit active, "1", "mia", :manager)
+  expect broken_by_consent(active, "olga", rank, "1", given) == rule
+  consented.consents.put(("1", "payroll"), earlier)
+  expect broken_by_consent(consented, "olga", rank, "1", given) == rule
+  expect broken_rule(consented, "olga", rank, state => state.consents.remove(("1", "payroll")))
+    == rule
 }

@@ -33,6 +33,7 @@ fn minutes(duration: Duration) -> Int { duration.seconds() / 60 }
 
 data EndView { at: Moment, why: Ending, by: Text? }
 data LeaseView { name: Text, risk: Int, last_used_at: Moment?, until: Moment?, dropped: EndView? }
+data ConsentView { team: Text, by: Text, at: Moment }
 data ApprovalView { approver: Tier, by: Text?, combined_risk: Int, at: Moment, ends_at: Moment }
 
 pub data ElevationView {
@@ -47,6 +48,7 @@ pub data ElevationView {
   roles: List<LeaseView>,
   requested_at: Moment,
   needs: Terms?,
+  consents: List<ConsentView>?,
   approval: ApprovalView?,
   ended: EndView?,
 }
@@ -81,7 +83,12 @@ pub fn show_in_list(
     needed_later: shown.later,
     roles: shown.leases.map(lease => show_lease(people, shown, lease)),
     requested_at: shown.requested_at,
-    needs: if shown.status() is :pending { needs_of(state, shown, now, edit known) } else { none },
+    needs: if shown.status() is :pending {
+      needs_of(state, id, shown, now, edit known)
+    } else {
+      none
+    },
+    consents: show_consents(state, people, id),
     approval: shown.approval.map(approval => ApprovalView {
       approver: approval.tier,
       by: approval.by.map(by => name_of(people, by)),
@@ -93,15 +100,21 @@ pub fn show_in_list(
   }
 }
 
-fn needs_of(state: State, pending: Elevation, now: Moment, edit known: Known) -> Terms {
+fn needs_of(state: State, id: Str, pending: Elevation, now: Moment, edit known: Known) -> Terms {
   concerned = consent.recall_teams_of(state, pending.versions(), edit known.teams)
-  lacking = consent.needed(state, pending.employee, concerned)
+  lacking = consent.lacking(state, id, pending.employee, concerned)
   needed = known.risks.get_or_insert_by(
     pending.employee,
     () => combined_risk.assess(state, pending.employee, pending.versions(), now),
   )
 
   terms(if lacking.is_empty() { needed.by_person() } else { needed }, lacking)
+}
+
+fn show_consents(state: State, people: Members, id: Str) -> List<ConsentView>? {
+  given = state.consents.all().under(id).to_list()
+  if given.is_empty() { return none }
+  given.map((((_, team), one)) => ConsentView { team, by: name_of(people, one.by), at: one.at })
 }
 
 fn show_lease(people: Members, shown: Elevation, lease: Lease) -> LeaseView {
