@@ -94,6 +94,9 @@ fn set_rank(caller: Staff<Text>, request: Request, name: Str, new: NewRank) -> R
     members.set_role(edit tx, member.id, new.rank.level, authority_over(member, caller), database)
     if new.rank is :gateway {
       desk.end_all(edit state, member.id, :made_gateway, tx.user_id, tx.now)
+
+      // The library does this only for a rank that's lowered, and an employee's is raised.
+      if state.teams.is_an_owner(member.id) { tx.withhold_stored_responses(member.id) }
     }
 
     http.empty(204)

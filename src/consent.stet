@@ -1,5 +1,6 @@
 // Finds the teams that have a say in a request, and those whose consent it lacks.
 import server/store
+import ./elevation { Status }
 import ./state { State }
 
 pub data Consent { by: Text, at: Moment }
@@ -44,4 +45,20 @@ pub fn needed(state: State, employee: Str, concerned: Set<Text>) -> List<Text> {
 // The same for a saved request, leaving out the teams that have consented to it.
 pub fn lacking(state: State, id: Str, employee: Str, concerned: Set<Text>) -> List<Text> {
   needed(state, employee, concerned).filter(team => not state.consents.has((id, team)))
+}
+
+// Returns the active elevations that hold one of the team's actions without the consent that it
+// needs, and the versions of the roles that allow those.
+pub fn held_without(state: State, team: Str) -> (List<Text>, List<Text>) {
+  var ids = List<Text>(), versions = Set<Text>(), known: KnownTeams = Map()
+  for row in state.elevations.all_with_key(it => it.status, Status.active.name) {
+    (employee, held) = row.read(active => (active.employee, active.held_versions()))
+    owned = held.filter(version => recall_teams_of(state, [version], edit known).has(team))
+    if owned.is_empty() or state.teams.has_member(team, employee) { continue }
+    if state.consents.has((row.key(), team)) { continue }
+    ids.push(row.key())
+    versions.extend(owned)
+  }
+
+  (ids, versions.keys())
 }

@@ -9,6 +9,7 @@ import ./elevation { Approval, Elevation, End, Ending, Lease }
 import ./policy
 import ./record { all_wind_down, heeds_revocations }
 import ./state { State }
+import ./teams { Roster }
 
 const max_requests_per_day = 100
 
@@ -202,7 +203,7 @@ fn revoke(edit state: State, row: Elevation, by: Str, now: Moment) {
     if lease.dropped is none { has_lost(state, row.employee, lease.version) }
   }
 
-  held = row.leases.filter(lease => lease.dropped is none).map(lease => lease.version)
+  held = row.held_versions()
   prove every lease in row.leases {
     if lease.dropped is none { held.has(lease.version) }
   }
@@ -283,6 +284,21 @@ fn open_with_role(state: State, version: Str) -> List<Text> {
   }
 
   ids
+}
+
+// Adds or replaces a team, and drops each held role that then needs a consent which it doesn't
+// have.
+pub fn change_team(
+  edit state: State,
+  name: Str,
+  roster: Roster,
+  actions: Set<Text>,
+  by: Str,
+  now: Moment,
+) {
+  state.teams.define(name, roster, actions)
+  (ids, versions) = consent.held_without(state, name)
+  drop_roles(edit state, ids, versions, End { at: now, why: :team_changed, by })
 }
 
 // Takes these versions of roles from each of these open elevations that has any of them.

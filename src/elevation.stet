@@ -21,6 +21,7 @@ pub type Ending =
   | role_changed
   | disabled
   | made_gateway
+  | team_changed
 
 pub Ending is Json
 
@@ -80,6 +81,10 @@ pub fn Elevation.status(self) -> Status {
 }
 
 pub fn Elevation.versions(self) -> List<Text> { @leases.map(lease => lease.version) }
+
+pub fn Elevation.held_versions(self) -> List<Text> {
+  @leases.filter(lease => lease.dropped is none).map(lease => lease.version)
+}
 
 // When the role drops away, unless it's used before then.
 pub fn Lease.deadline(self, approval: Approval) -> Moment {

@@ -784,7 +784,7 @@ test "whatever fails, a confirmed request is kept, and a retry neither repeats n
   })
 }
 
-type Removal = revoke | disable | make_gateway | retire
+type Removal = revoke | disable | make_gateway | retire | give_to_team
 
 fn take_away(root: TestClient, path: Str, how: Removal) -> Reply {
   match how {
@@ -792,6 +792,7 @@ fn take_away(root: TestClient, path: Str, how: Removal) -> Reply {
     :disable => root.post("/people/ann/disable", "")
     :make_gateway => set_rank_of(root, "ann", "gateway")
     :retire => root.delete("/roles/db-writer")
+    :give_to_team => set_team(root, "data", "root", "", "db:write")
   }
 }
 
@@ -1677,5 +1678,81 @@ test "whatever fails, two owners who consent at once grant the request, and only
     }
 
     expect is_allowed(gate, "ann", "pay:read") == (saved[0] and saved[1])
+  })
+}
+
+test "changing a team drops the roles that lack its consent, and grants nothing" {
+  with_office(Office { root, ann, bo, pat, olga, dan, gate, .. } => {
+    (held, waiting) = (ask(pat, "pay:read logs:read"), ask(pat, "pay:write"))
+    expect held.int_at("approval.combined_risk") == 13
+    expect waiting.int_at("needs.combined_risk") == 53
+    anns = path_of(consent_to(olga, path_of(ask(ann, "pay:read"))))
+
+    expect set_team(root, "payroll", "dan", "", "pay:read pay:write").status() == 204
+    shown = pat.get(path_of(held))
+    expect shown.text_at("status") == "active" and shown.text_at("roles.1.name") == "pay"
+    expect ending(shown, "roles.1.dropped") == "team_changed by root"
+    expect is_allowed(gate, "pat", "logs:read") and not is_allowed(gate, "pat", "pay:read")
+    needs = `{"combined_risk":53,"approver":"manager","minutes":240`
+    expect pat.get(path_of(waiting)).json_at("needs") == needs + `,"consents":["payroll"]}`
+    expect is_allowed(gate, "ann", "pay:read") and olga.get(anns).status() == 404
+    expect consent_to(dan, path_of(held)).status() == 409
+
+    expect set_team(root, "data", "dan", "", "db:read logs:read").status() == 204
+    expect ending(pat.get(path_of(held))) == "team_changed by root"
+    expect set_team(root, "payroll", "dan", "pat", "pay:read pay:write").status() == 204
+    expect not is_allowed(gate, "pat", "pay:read")
+    expect pat.get(path_of(waiting)).json_at("needs") == needs + "}"
+
+    bos = path_of(ask(bo, "db:read"))
+    expect set_team(root, "data", "dan", "bo", "db:read logs:read").status() == 204
+    expect bo.get(bos).json_at("needs") == `{"combined_risk":6,"approver":"manager","minutes":240}`
+    expect consent_to(dan, bos).status() == 409 and not is_allowed(gate, "bo", "db:read")
+  })
+}
+
+test "a consent covers what its team comes to own, and doesn't follow an action to another team" {
+  with_office(Office { root, ann, olga, gate, .. } => {
+    path = path_of(consent_to(olga, path_of(ask(ann, "pay:read logs:read"))))
+    expect set_team(root, "payroll", "olga", "", "logs:read").status() == 204
+    expect is_allowed(gate, "ann", "logs:read") and is_allowed(gate, "ann", "pay:read")
+    expect set_team(root, "data", "olga", "", "pay:read").status() == 204
+    expect is_allowed(gate, "ann", "logs:read") and not is_allowed(gate, "ann", "pay:read")
+    expect consents_in(ann.get(path)) == "payroll by olga"
+  })
+}
+
+test "someone who's taken out of a team as they ask, or are approved, is left with none of its roles" {
+  with_office(Office { root, pat, mia, gate, .. } => {
+    waiting = path_of(ask(pat, "pay:write"))
+    statuses = simulate(only: [], () => tasks.map_index(3, i => match i {
+      0 => ask(pat, "pay:read").status()
+      1 => mia.post("{waiting}/approve", "").status()
+      else => set_team(root, "payroll", "olga", "", "pay:read pay:write").status()
+    }))
+
+    expect statuses == [201, 200, 204] or statuses == [201, 409, 204]
+    expect not is_allowed(gate, "pat", "pay:read") and not is_allowed(gate, "pat", "pay:write")
+  })
+}
+
+type Dismissal = replace_owner | remove_action | make_gateway
+
+test "a repeated consent is answered as before, until its giver can no longer see the request" {
+  how = each(Dismissal.all)
+  with_office(Office { root, ann, olga, .. } => {
+    (path, repeater) = (path_of(ask(ann, "pay:read")), olga.with_header("idempotency-key", "same"))
+    first = consent_to(repeater, path)
+    expect set_team(root, "payroll", "olga dan", "", "pay:read pay:write logs:read").status() == 204
+    expect first.status() == 200 and consent_to(repeater, path).body == first.body
+
+    dismissed = match how {
+      :replace_owner => set_team(root, "payroll", "dan", "olga", "pay:read pay:write logs:read")
+      :remove_action => set_team(root, "payroll", "olga", "", "pay:write")
+      :make_gateway => set_rank_of(root, "olga", "gateway")
+    }
+
+    expect dismissed.status() == 204
+      and consent_to(repeater, path).text_at("error") == "already_done"
   })
 }

@@ -6,6 +6,7 @@ import server/members { Members }
 import server/saved_state
 import server/verbs { Verbs }
 import ./catalog { Action, RoleName }
+import ./desk
 import ./paging { Listing, Paging }
 import ./state { database }
 import ./teams { AlreadyOwned, Roster }
@@ -57,7 +58,20 @@ fn define_team(caller: Staff<Text>, request: Request, name: RoleName, new: NewTe
       fail error.with_field(unrated, "actions[{at}]")
     }
 
-    state.teams.define(name, roster, Set.of(new.actions)) catch AlreadyOwned(owned) {
+    // A stored response may show an elevation that they can no longer see.
+    actions = Set<Text>.of(new.actions)
+    for owner in state.teams.owners_who_lose(name, roster, actions) {
+      tx.withhold_stored_responses(owner)
+    }
+
+    desk.change_team(
+      edit state,
+      name,
+      roster,
+      actions,
+      tx.user_id,
+      tx.now,
+    ) catch AlreadyOwned(owned) {
       at = new.actions.find(Action(owned.action)) else panic("the action came from this list")
       taken = error.conflict("is another team's", code: "already_owned")
       fail error.with_field(taken, "actions[{at}]")

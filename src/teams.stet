@@ -46,6 +46,13 @@ pub fn Teams.define(edit self, name: Str, take roster: Roster, actions: Set<Text
   @rosters.put(name, roster)
 }
 
+// Returns the team's owners who would lose their say over some action, if it were replaced by this.
+pub fn Teams.owners_who_lose(self, name: Str, roster: Roster, actions: Set<Text>) -> List<Text> {
+  former = @rosters.get(name) else return []
+  loses_action = not @actions_of(name, action => not actions.has(action)).is_empty()
+  former.owners.keys().filter(owner => loses_action or not roster.owners.has(owner))
+}
+
 // Returns those of the team's actions that pass the test, in order.
 pub fn Teams.actions_of(self, team: Str, passes: fn(Str) -> Bool) -> List<Text> {
   var actions = List<Text>()
