@@ -58,6 +58,12 @@ pub fn Viewer.permit_denial(self, state: State, id: Str) {
   if not (state.elevations.get(id) is some(row) and @oversees(state, row)) { @permit(:review) }
 }
 
+// An approver may list any team's elevations, and an owner their own team's.
+pub fn Viewer.permit_team_list(self, state: State, team: Str) {
+  if not @owns(state, team) { @permit(:review) }
+  if not state.teams.rosters.has(team) { fail error.not_found() }
+}
+
 // Returns the elevation as it stands now. One that the viewer may not see gets 404.
 pub fn Viewer.find(self, state: State, id: Str, now: Moment) -> Elevation {
   claim if succeeds {

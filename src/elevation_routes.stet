@@ -8,6 +8,7 @@ import server/saved_state
 import server/verbs { Verbs }
 import ./access
 import ./checks
+import ./consent
 import ./desk { Wish }
 import ./elevation { Status }
 import ./offer { Extra, Refused }
@@ -101,21 +102,29 @@ fn list_own(caller: SignedIn<Text>, request: Request, paging: Paging) -> Listing
   })
 }
 
-data Filter is http.Query { status: Status = :pending }
+data Filter is http.Query { status: Status = :pending, team: Text? = none }
 
-// Lists everyone's elevations, with the oldest first.
+// Lists everyone's elevations, or those that have one of a team's actions, with the oldest first.
 fn list_for_review(
   caller: SignedIn<Text>,
   request: Request,
   filter: Filter,
   paging: Paging,
 ) -> Listing<ElevationView> {
-  access.viewer_for(caller).permit(:review)
+  viewer = access.viewer_for(caller)
+  if filter.team is none { viewer.permit(:review) }
   (saved, people, now) = (database.state(), database.members(), Clock.now())
   saved_state.read(request, saved, state => {
+    if filter.team is some(team) { viewer.permit_team_list(state, team) }
     rows = state.elevations.all_with_key(it => it.status, filter.status.name)
     var known = Known {}
-    page = rows.page(paging.from, paging.limit, (id, _) => {
+    page = rows.page<ElevationView>(paging.from, paging.limit, (id, row) => {
+      if filter.team is some(team) {
+        if not consent.recall_teams_of(state, row.versions(), edit known.teams).has(team) {
+          return none
+        }
+      }
+
       views.show_in_list(state, people.value, id, now, edit known)
     })
 

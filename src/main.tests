@@ -1756,3 +1756,71 @@ test "a repeated consent is answered as before, until its giver can no longer se
       and consent_to(repeater, path).text_at("error") == "already_done"
   })
 }
+
+// Returns the ids in a list, by following its pages.
+fn ids_in(client: TestClient, query: Str) -> List<Text> {
+  var ids = List<Text>(), from = ""
+  loop {
+    page = client.get("/review?{query}&from={from}")
+    for i in 0..page.int_at("items.size") { ids.push(page.text_at("items.{i}.id")) }
+    if not page.contains(`"next"`) { return ids }
+    from = page.text_at("next")
+  }
+}
+
+test "a team's elevations are listed for its owners and for approvers" {
+  with_office(Office { root, ann, pat, olga, mia, .. } => {
+    expect ask(ann, "logs:read").status() == 201
+    (waiting, held) = (ask(ann, "pay:read"), ask(pat, "pay:read"))
+    for reviewer in [olga, mia] {
+      expect reviewer.get("/review?team=payroll").body == `{"items":[` + waiting.body + "]}"
+      expect ids_in(reviewer, "team=payroll&status=active") == [held.text_at("id")]
+    }
+
+    expect pat.get("/review?team=payroll").status() == 403
+    for query in ["", "team=", "team=data", "team=nobody"] {
+      expect olga.get("/review?{query}").status() == 403
+    }
+
+    expect mia.get("/review?team=nobody").status() == 404 and ids_in(mia, "team=data") == []
+    expect olga.post("{path_of(held)}/end", "").status() == 200
+    expect ids_in(olga, "team=payroll&status=ended") == [held.text_at("id")]
+    expect set_rank_of(root, "olga", "gateway").status() == 204
+    expect olga.get("/review?team=payroll").status() == 403
+  })
+}
+
+test "a team's list has full pages, and no page after its last elevation" {
+  with_office(Office { ann, olga, .. } => {
+    ids = List.filled_by(4, _ => {
+      id = ask(ann, "pay:read").text_at("id")
+      for _ in 0..3 { expect ask(ann, "db:read").status() == 201 }
+      id
+    })
+
+    expect ids_in(olga, "team=payroll&limit=3") == ids
+    expect olga.get("/review?team=payroll&limit=3").int_at("items.size") == 3
+    expect not olga.get("/review?team=payroll&limit=4").contains(`"next"`)
+  })
+}
+
+test "an owner can't tell that Ann has made requests without their team's actions" {
+  two_worlds.run(with_company, worlds => {
+    (root, olga) = (log_in("root"), log_in("olga"))
+    (ann, bo) = (hire(root, "ann"), hire(root, "bo"))
+    expect ask(bo, "pay:read").status() == 201
+    secret = worlds.secretly(owner: ann, outsiders: [olga], () => {
+      expect ann.post("{path_of(ask(ann, "db:read"))}/end", "").status() == 200
+      expect ask(ann, "db:read").text_at("status") == "active"
+      ask(ann, "db:write")
+    })
+
+    for step in ["consent", "approve", "deny", "end"] {
+      _ = olga.post("{path_of(secret)}/{step}", "")
+    }
+
+    worlds.also_get(
+      ["pending", "active", "ended"].map(status => "/review?team=payroll&limit=1&status={status}")
+    )
+  })
+}
