@@ -22,7 +22,13 @@ fn with_grants(edit rng: random.Rng, count: Int) -> State {
 
     refused = actions(["a", "b", "ab"][rng.below(3)])
     wish = Wish { employee: "ann", reason: "a test", refused, extra: [] }
-    desk.submit(edit state, id, wish, offer.cover_for(state.catalog, refused), now)
+    desk.submit(
+      edit state,
+      id,
+      wish,
+      offer.cover_for(state.catalog, state.teams, wish.employee, refused),
+      now,
+    )
     if state.elevation(id).status() is :pending {
       desk.approve(edit state, Viewer { id: "sam", rank: :security }, id, now)
     }

@@ -35,7 +35,13 @@ test "whatever someone gets within a day was approved for all of it together" (s
         }
 
         if wish.refused.is_empty() or ids.size == max_requests_per_day { continue }
-        submit(edit state, "{at}", wish, offer.cover_for(state.catalog, wish.refused), now)
+        submit(
+          edit state,
+          "{at}",
+          wish,
+          offer.cover_for(state.catalog, state.teams, wish.employee, wish.refused),
+          now,
+        )
         ids.push("{at}")
         if state.elevation("{at}").status() is :active { trusted_with = 20 }
       }
@@ -74,7 +80,7 @@ test "whatever someone gets within a day was approved for all of it together" (s
 test "an offer isn't saved if one of its roles has changed or gone since it was made" {
   var state = stocked()
   wish = Wish { employee: "ann", reason: "a test", refused: actions("ag"), extra: [] }
-  found = offer.cover_for(state.catalog, wish.refused)
+  found = offer.cover_for(state.catalog, state.teams, wish.employee, wish.refused)
   if each(true, false) {
     state.catalog.retire("g")
   } else {
@@ -115,7 +121,13 @@ test "a revocation takes just its roles, and for a day nothing is automatic" (mo
         employee = if is_ann { "ann" } else { "bo" }
         refused = actions(letters_in(1 + bits % 7))
         wish = Wish { employee, reason: "a test", refused, extra: [] }
-        submit(edit state, "{at}", wish, offer.cover_for(state.catalog, refused), now)
+        submit(
+          edit state,
+          "{at}",
+          wish,
+          offer.cover_for(state.catalog, state.teams, wish.employee, refused),
+          now,
+        )
         ids.push("{at}")
         has_to_wait = revoked_at.get(employee) is some(then) and now - then < 24h
         expect state.elevation("{at}").status() == if has_to_wait { :pending } else { :active }

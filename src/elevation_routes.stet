@@ -62,7 +62,10 @@ fn submit(caller: SignedIn<Text>, request: Request, new: NewElevation) -> Respon
   extra = Set<Text>.of(new.extra).keys().filter(action => not refused.has(action))
 
   // The search comes before the change, so that other writers don't wait for it.
-  found = database.read(request, state => offer.cover_for(state.catalog, refused + extra))
+  found = database.read(request, state => {
+    offer.cover_for(state.catalog, state.teams, caller.id, refused + extra)
+  })
+
   has_memory = config.has_memory_for_growth(spare_memory)
   database.write(request, caller, (state, tx) => {
     access.permit_writer(tx, :ask)

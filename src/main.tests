@@ -1824,3 +1824,60 @@ test "an owner can't tell that Ann has made requests without their team's action
     )
   })
 }
+
+// Says what a basic offer has, as in "logs: 5, excess 0".
+fn summary_of(offered: Reply) -> Text {
+  chosen = List.filled_by(Size(offered.int_at("basic.roles.size")), i => {
+    offered.text_at("basic.roles.{i}.name")
+  })
+
+  "{chosen.join(" ")}: {offered.int_at("basic.risk")}, excess {offered.int_at("basic.excess")}"
+}
+
+test "in choosing roles, a consent counts as 20 more risk, which isn't shown" {
+  with_office(Office { root, ann, pat, .. } => {
+    for (action, risk) in [("wiki:edit", 2), ("wiki:admin", 27)] {
+      expect root.post("/actions", rating(action, risk)).status() == 204
+    }
+
+    expect define(root, "wiki-pay", "wiki:edit pay:read").status() == 204
+    expect define(root, "wiki-all", "wiki:edit wiki:admin").status() == 204
+    (anns, pats) = (offers(ann, "wiki:edit"), offers(pat, "wiki:edit"))
+    expect summary_of(anns) == "wiki-all: 29, excess 27"
+    expect anns.json_at("basic.needs") == `{"combined_risk":29,"approver":"manager","minutes":240}`
+    expect summary_of(pats) == "wiki-pay: 10, excess 8"
+    expect pats.text_at("basic.needs.approver") == "automatic"
+    expect summary_of(offers(ann, "wiki:edit pay:read")) == "wiki-pay: 10, excess 0"
+
+    asked = ask(ann, "wiki:edit")
+    expect asked.json_at("roles") == `[{"name":"wiki-all","risk":29}]`
+    expect ann.post("{path_of(asked)}/end", "").status() == 200
+
+    expect root.post("/actions", rating("wiki:admin", 29)).status() == 204
+    expect summary_of(offers(ann, "wiki:edit")) == "wiki-pay: 10, excess 8"
+    expect offers(ann, "wiki:edit").json_at("basic.needs")
+      == `{"combined_risk":10,"approver":"automatic","minutes":480,"consents":["payroll"]}`
+
+    // The riskiest role still comes last, and the report goes by the least risky one.
+    expect summary_of(offers(ann, "app:restart wiki:edit")) == "wiki-pay app: 25, excess 8"
+    expect root.post("/actions", rating("wiki:admin", 27)).status() == 204
+    expect ann.post("{path_of(granted(root, ann, "wiki:edit"))}/end", "").status() == 200
+    expect root.get("/missing-roles").int_at("excess") == 8
+  })
+}
+
+test "an extended offer avoids a consent as a basic one does" {
+  with_office(Office { root, ann, pat, bo, dan, gate, .. } => {
+    expect root.post("/actions", rating("wiki:edit", 2)).status() == 204
+    expect define(root, "wiki-db", "wiki:edit db:read").status() == 204
+    expect define(root, "wiki-pay", "wiki:edit pay:read").status() == 204
+    for person in [ann, bo, dan] {
+      expect restart_and_need(gate, person, "wiki:edit").status() == 200
+    }
+
+    (anns, pats) = (offers(ann, "app:restart"), offers(pat, "app:restart"))
+    expect anns.text_at("extended.roles.0.name") == "wiki-db"
+    expect anns.json_at("extended.needs.consents") == list_of("data")
+    expect pats.text_at("extended.roles.0.name") == "wiki-pay" and not pats.contains("consents")
+  })
+}

@@ -1,6 +1,7 @@
 import random
 import ./offer
 import ./samples { actions, letters_in, ratings, role, roles, tangled }
+import ./teams
 
 const z_is_risky: List<catalog.Rating> = List.filled(25, catalog.Rating(1)) + [100]
 
@@ -61,7 +62,7 @@ test "adding a reported role saves at least what was promised" (seed: u64) {
 test "however tangled the catalog, no more excess is reported than was granted" {
   (stocked, size) = (tangled(u64(each(0..4))), each(12, 20, 30))
   needs = List.filled_by(size, at => "wanted{at}").sorted()
-  granted = offer.cover_for(stocked, needs)
+  granted = offer.cover_for(stocked, teams.Teams(), "ann", needs)
   needless = catalog.actions_allowed_by(granted.roles).difference(Set.of(needs))
 
   found =

@@ -2,6 +2,7 @@
 import ./catalog { Action, Catalog, allows }
 import ./cover { Cover, is_needed }
 import ./search { Finder }
+import ./teams { Teams }
 
 pub const max_actions = 100
 
@@ -10,7 +11,10 @@ pub type Extra = List<Action> where it.size <= max_actions, "must have at most 1
 
 const effort = 20_000_000  // Some tens of milliseconds.
 
-pub fn cover_for(catalog: Catalog, wanted: [Text]) -> Cover {
+// In choosing roles, each consent that the employee would need counts as this much risk.
+const consent_risk = 20
+
+pub fn cover_for(catalog: Catalog, teams: Teams, employee: Str, wanted: [Text]) -> Cover {
   claim every action in wanted { allows(result.roles, action) != result.uncovered.has(action) }
   claim every action in result.uncovered { wanted.has(action) and not catalog.can_allow(action) }
   claim every at in 0..result.roles.size { is_needed(result.roles, at, wanted) }
@@ -18,5 +22,18 @@ pub fn cover_for(catalog: Catalog, wanted: [Text]) -> Cover {
 
   all_roles = catalog.roles()
   useful = all_roles.filter(role => wanted.any(action => role.actions.has(action)))
-  cover.settle(all_roles, wanted, Finder(useful, catalog.ratings).propose(wanted, effort))
+
+  // Every cover needs these consents, and counting them would only weaken the search's bounds.
+  unavoidable = wanted.filter_map(action => {
+    team = try teams.consent_for(employee, action)
+    if useful.any(role => role.actions.has(action)) { team } else { none }
+  })
+
+  var finder = Finder(useful, catalog.ratings)
+  finder.add_surcharges(consent_risk, action => {
+    team = try teams.consent_for(employee, action)
+    if unavoidable.has(team) { none } else { team }
+  })
+
+  cover.settle(all_roles, wanted, finder.propose(wanted, effort))
 }

@@ -35,7 +35,7 @@ fn make_offers(caller: SignedIn<Text>, request: Request, question: Question) -> 
   access.viewer_for(caller).permit(:ask)
   (refused, now) = (Set.of(question.refused).keys(), Clock.now())
   database.read(request, state => {
-    basic = offer.cover_for(state.catalog, refused)
+    basic = offer.cover_for(state.catalog, state.teams, caller.id, refused)
     suggestions = suggestions_for(state, refused, basic)
     wanted = refused + suggestions.map(suggestion => suggestion.action)
     Offers {
@@ -43,7 +43,13 @@ fn make_offers(caller: SignedIn<Text>, request: Request, question: Question) -> 
       extended: if suggestions.is_empty() {
         none
       } else {
-        describe(state, caller.id, wanted, offer.cover_for(state.catalog, wanted), now)
+        describe(
+          state,
+          caller.id,
+          wanted,
+          offer.cover_for(state.catalog, state.teams, caller.id, wanted),
+          now,
+        )
       },
       suggestions,
     }

@@ -13,6 +13,7 @@ pub type Finder {
   numbers: Map<Text, Size> = Map(),
   action_risks: List<Int> = [],
   role_risks: List<Int> = [],
+  role_costs: List<Int> = [],  // The risks, with any surcharges.
   actions_in: List<List<Size>> = [],
   roles_with: List<List<Size>> = [],
 }
@@ -29,6 +30,7 @@ pub fn Finder.new(take roles: List<Role>, ratings: Ratings) -> Finder {
     finder.positions[role.version] = at
   }
 
+  finder.role_costs = finder.role_risks
   finder
 }
 
@@ -39,6 +41,26 @@ fn Finder.number_for(edit self, action: Str, ratings: Ratings) -> Size {
   @action_risks.push(rating_of(ratings, action))
   @roles_with.push([])
   number
+}
+
+// Counts `risk` against a cover, once for each group that it allows any action of. To the search, a
+// group is one more action, which all of those roles allow.
+pub fn Finder.add_surcharges(edit self, risk: Int, group_of: fn(Str) -> Text?) {
+  var roles_by_group = Map<Text, Set<Size>>()
+  for action, number in @numbers {
+    group = group_of(action) else continue
+    roles_by_group.get_or_insert(group, Set()).extend(@roles_with[number])
+  }
+
+  for _, roles in roles_by_group {
+    for role in roles {
+      @actions_in[role].push(@action_risks.size)
+      @role_costs[role] += risk
+    }
+
+    @action_risks.push(risk)
+    @roles_with.push(roles.keys())
+  }
 }
 
 pub fn Finder.role(self, version: Str) -> Role? { @roles[try @positions.get(version)] }
@@ -111,7 +133,7 @@ fn Search.new(finder: read Finder, wanted: [Size], effort: Int) -> Search {
     is_wanted: List.filled(action_count, false),
     times_chosen: List.filled(action_count, 0),
     gain: List.filled(role_count, 0),
-    cost: copy finder.role_risks,
+    cost: copy finder.role_costs,
     is_tried: List.filled(role_count, false),
   }
 

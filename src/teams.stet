@@ -22,6 +22,12 @@ pub fn Teams.has_member(self, team: Str, person: Str) -> Bool {
   @rosters.get(team) is some(roster) and (roster.members.has(person) or roster.owners.has(person))
 }
 
+// Returns the team whose consent this person needs for the action, if there is one.
+pub fn Teams.consent_for(self, person: Str, action: Str) -> Text? {
+  team = try @owning.get(action)
+  if @has_member(team, person) { none } else { team }
+}
+
 pub fn Teams.has_owner(self, team: Str, person: Str) -> Bool {
   @rosters.get(team) is some(roster) and roster.owners.has(person)
 }
