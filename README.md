@@ -83,8 +83,10 @@ A list has `items`, takes `?limit=` up to 200, and goes on at `?from=` its `next
 `{"error": code, "message": text}`. Send an `idempotency-key` header to retry a request safely.
 
 ## When memory is full
-The data is kept in memory. Once it's within 4 MB of 70% of `STET_MEMORY`, new requests get 507. The
-rest is kept for revoking, disabling, making someone a gateway, and changing or removing a role.
+The data is kept in memory. Once it's within 4 MB of 70% of `STET_MEMORY`, new requests get 507. They
+stop 1,000 bytes sooner for each action that a team owns, since changing a team means sending all of
+its actions again. The rest is kept for revoking, disabling, making someone a gateway, taking someone
+out of a team, and changing or removing a role.
 
 Taking someone's access away rewrites all of their open elevations, so those have a limit. An action
 weighs its length plus 200, and a reason weighs its bytes.
@@ -98,11 +100,13 @@ With `STET_MEMORY=128M` or more, that leaves room to take away all that any one 
 access away can still get 507 or 503, and change nothing, in these cases:
 - **A role that very many elevations have,** or several people's padded ones. At 128M there's room for
   about 1,000 short ones. Revoke or disable its holders one at a time, and then change the role.
+  The same goes for a change to a team that drops roles from that many.
 - **Requests that were saved before these limits,** if they're heavier, or if they had already taken
   the memory past that point. Their employee can give them back one at a time, and none is open for more
-  than 28 hours.
-- **The spare memory has been used up.** Checks, endings and what's learned from them still add to the
-  data, so many people's can do that in time. Restart with a higher `STET_MEMORY`.
+  than 32 hours.
+- **The spare memory has been used up.** Checks, consents, endings and what's learned from them still
+  add to the data, so many people's can do that in time. So can giving teams many more actions
+  once memory is nearly full. Restart with a higher `STET_MEMORY`.
 - **Other work has it for the moment,** as a login's hashing or a large list may. Try again.
 
 ## What's proved, and what's tested

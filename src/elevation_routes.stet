@@ -51,6 +51,9 @@ data NewElevation is Json { refused: Refused, extra: Extra = [], reason: Reason 
 // The store goes on to 75%, but from there its reserve can refuse any change of more than a few KB.
 const spare_memory = 4 << 20
 
+// Taking someone out of a team means sending all of its actions again, which takes room to read.
+const spare_per_owned_action = 1_000
+
 fn memory_is_full() -> error.Error {
   full = error.new_with_cause(507, "memory is full", :no_memory, code: "memory")
   error.with_client_message(full, "there's no room to save it")
@@ -66,7 +69,8 @@ fn submit(caller: SignedIn<Text>, request: Request, new: NewElevation) -> Respon
     offer.cover_for(state.catalog, state.teams, caller.id, refused + extra)
   })
 
-  has_memory = config.has_memory_for_growth(spare_memory)
+  owned_actions = database.state().teams.owning.size()
+  has_memory = config.has_memory_for_growth(spare_memory + owned_actions * spare_per_owned_action)
   database.write(request, caller, (state, tx) => {
     access.permit_writer(tx, :ask)
     if not has_memory { fail memory_is_full() }  // A repeat still gets its first response.

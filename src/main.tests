@@ -1881,3 +1881,28 @@ test "an extended offer avoids a consent as a basic one does" {
     expect pats.text_at("extended.roles.0.name") == "wiki-pay" and not pats.contains("consents")
   })
 }
+
+test "a team may have 2,000 members besides its owners" {
+  set_time_limit(120s)
+  with_office(Office { root, .. } => {
+    names = List.filled_by(2_000, i => "member{i}")
+    for name in names {
+      body = json.object().put("name", name).put("password", "a password").put("rank", "employee")
+      expect root.post("/people", body.finish()).status() == 201
+    }
+
+    listed = names.join(" ")
+    expect set_team(root, "data", "dan", "{listed} member0", "db:read").status() == 204
+    expect set_team(root, "data", "dan", "{listed} ann", "db:read").status() == 400
+    expect root.get("/teams/data").int_at("members.size") == 2_000
+  })
+}
+
+test "when memory is short, someone is taken out of a team, even if no elevation ends" {
+  with_office(Office { root, pat, gate, .. } => {
+    expect ask(pat, "pay:read logs:read").text_at("status") == "active"
+    runtime.simulate_memory_shortage(true)
+    expect set_team(root, "payroll", "olga", "", "pay:read pay:write").status() == 204
+    expect not is_allowed(gate, "pat", "pay:read")
+  })
+}

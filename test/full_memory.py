@@ -9,6 +9,7 @@ import string
 from service import call, hire, log_in, send, start
 
 MEMORY = "128M"
+MAX_ACTIONS = 20_000
 rng = random.Random(1)
 
 
@@ -22,6 +23,11 @@ def ask(token, actions, reason="r"):
     body = {"refused": actions[:100], "extra": actions[100:], "reason": reason}
     status, text = send(token, "POST", "/elevations", body)
     return status, json.loads(text)
+
+
+def list_all(route, cursor=""):
+    page = call(root, "GET", route + "?limit=200&from={}", name=cursor)
+    return page["items"] + (list_all(route, page["next"]) if "next" in page else [])
 
 
 def unknown(count, size):
@@ -79,6 +85,16 @@ def grant_to_all():
     }.items()}
 
 
+def set_team():
+    """The team has all of the holders' actions, and as many more as it takes to fill the catalog."""
+    call(root, "PUT", "/teams/{}", {"owners": ["olga"], "members": members, "actions": owned}, "team", 204)
+
+
+def take_out_of_team(name, *_):
+    members.remove(name)
+    set_team()
+
+
 def release(name, token, ids):
     for id in ids:
         call(token, "POST", "/elevations/{}/end", name=id)
@@ -86,6 +102,8 @@ def release(name, token, ids):
 
 REMOVALS = {
     "revoke": lambda name, _, ids: call(sam, "POST", "/elevations/{}/end", name=ids[0]),
+    "revoke as an owner": lambda name, _, ids: call(olga, "POST", "/elevations/{}/end", name=ids[0]),
+    "take out of the team": take_out_of_team,
     "disable": lambda name, *_: call(root, "POST", "/people/{}/disable", None, name, 204),
     "make a gateway": lambda name, *_: call(root, "PUT", "/people/{}/rank", {"rank": "gateway"}, name, 204),
     "change the role": lambda name, *_: call(root, "PUT", "/roles/{}", {"actions": ["app:restart"]}, name, 204),
@@ -100,6 +118,12 @@ try:
     add_role("app", "app:restart", 10)
     fillers = itertools.cycle([(f"filler-{i}", hire(root, f"filler-{i}", "employee")) for i in range(30)])
     grants = grant_to_all()
+    olga, members = hire(root, "olga", "employee"), list(grants)
+    owned = [item["action"] for item in list_all("/actions") if item["action"] != "app:restart"]
+    padding = unknown(MAX_ACTIONS - 1 - len(owned), 200)
+    call(root, "POST", "/actions", {"actions": [{"action": a, "risk": 1} for a in padding]}, status=204)
+    owned += padding
+    set_team()
     fill_memory()
     server.kill()
     server.wait()

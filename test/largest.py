@@ -60,6 +60,42 @@ def do_batch(root, gate, name, token, rng, actions, count):
         call(token, "POST", "/elevations/{}/end", name=id)
 
 
+def set_team(root, name, members, actions):
+    call(root, "PUT", "/teams/{}", {"owners": ["olga"], "members": members, "actions": actions}, name, 204)
+
+
+def work_with_teams(root, gate, rng, actions):
+    """One team owns every action, and then 200 share them, so that the largest requests need nearly all."""
+    olga, ann, pat = (hire(root, name, "employee") for name in ["olga", "ann", "pat"])
+    is_allowed = lambda name, action: call(gate, "POST", "/checks", {"employee": name, "action": action})["allowed"]
+
+    def ask(token):
+        picked = rng.sample(actions, 200)
+        body = {"refused": picked[:100], "extra": picked[100:], "reason": "r" * 1_000}
+        return call(token, "POST", "/elevations", body, status=201)
+
+    set_team(root, "team-0", ["pat"], actions)
+    assert call(ann, "GET", "/teams/{}", name="team-0")["actions"] == actions
+    for held in [ask(pat) for _ in range(OPEN_AT_ONCE)]:
+        call(root, "POST", "/elevations/{}/approve", name=held["id"])
+    assert is_allowed("pat", held["refused"][0])
+    set_team(root, "team-0", [], actions)
+    assert not is_allowed("pat", held["refused"][0])
+
+    for i in range(200):
+        set_team(root, f"team-{i}", [], actions[100 * i:100 * (i + 1)])
+    assert call(ann, "POST", "/offers", {"refused": rng.sample(actions, 100)})["basic"]["needs"]["consents"]
+    asked = [ask(ann) for _ in range(OPEN_AT_ONCE)]
+    assert len(call(olga, "GET", "/review?limit=200&team=team-0")["items"]) > 0
+    call(olga, "GET", "/review?limit=200&team=team-199&status=ended")
+    for held in asked:
+        given = call(olga, "POST", "/elevations/{}/consent", name=held["id"])["consents"]
+        assert [one["team"] for one in given] == held["needs"]["consents"]
+        call(root, "POST", "/elevations/{}/approve", name=held["id"])
+    assert is_allowed("ann", held["refused"][0])
+    assert call(olga, "POST", "/elevations/{}/end", name=held["id"])["ended"]["why"] == "revoked"
+
+
 server = start()
 try:
     rng, root = random.Random(1), log_in("root")
@@ -87,6 +123,7 @@ try:
     server.wait()
     server = start()
     assert call(root, "GET", "/missing-roles") == report
+    work_with_teams(root, gate, rng, actions)
     server.terminate()
     assert server.wait(30) == 0, "the server didn't stop cleanly"
 finally:
