@@ -1,7 +1,7 @@
 // Runs random histories, and watches them only as a gateway could, by asking what's allowed.
 import ./checks
 import ./offer
-import ./samples { actions, letters_in }
+import ./samples { actions, letters_in, roster }
 
 const risks: List<catalog.Rating> = [4, 9, 12, 20, 35, 50, 70, 120]
 
@@ -161,4 +161,124 @@ test "a revocation takes just its roles, and for a day nothing is automatic" (mo
       :wait_long => now += 12h
     }
   }
+}
+
+type Turn =
+  | ask(u8)
+  | consent(u8, u8)
+  | approve(u8)
+  | end(u8, u8)
+  | set_team(Bool, u8, u8, u8)
+  | wait(u8)
+
+const staff: List<Text> = ["ann", "bo", "cy"]
+
+// The plain version of a team, and of what Ann has asked for.
+data PlainTeam { owner: Text, member: Text, letters: Text }
+data PlainRequest { roles: List<Text>, consents: Set<Text> = Set(), lost: Set<Text> = Set() }
+
+// The teams whose consent is missing for these roles, which are named after their actions.
+fn missing(plain: Map<Text, PlainTeam>, asked: PlainRequest, roles: [Text]) -> List<Text> {
+  plain.filter_map((name, team) => {
+    has_say = actions(team.letters).any(letter => roles.any(role => role.contains(letter)))
+    is_outside = team.owner != "ann" and team.member != "ann"
+    if has_say and is_outside and not asked.consents.has(name) { name } else { none }
+  })
+}
+
+test "Ann holds just what a plain version of the teams and consents allows" (turns: List<Turn>) {
+  var state = State {}, now = Moment.epoch(), plain = Map<Text, PlainTeam>()
+  var asked = List<PlainRequest>(), active = Set<Size>(), pending = Set<Size>()
+  for action in actions("abcd") { state.catalog.rate(action, 1) }
+  for role in ["a", "b", "bc", "cd"] { state.catalog.define(role, Set.of(actions(role)), role) }
+
+  var was_revoked = false
+  for turn in turns.first_items(100) {
+    match turn {
+      :ask(bits) => {
+        refused = actions(letters_in(1 + bits % 15))
+        found = offer.cover_for(state.catalog, state.teams, "ann", refused)
+        wish = Wish { employee: "ann", reason: "a test", refused, extra: [] }
+        submit(edit state, "{asked.size}", wish, found, now)
+        request = PlainRequest { roles: found.versions() }
+        has_to_wait = was_revoked or not missing(plain, request, request.roles).is_empty()
+        if has_to_wait { pending.add(asked.size) } else { active.add(asked.size) }
+        asked.push(request)
+      }
+      :consent(who, which) => if not asked.is_empty() {
+        (at, viewer) = (Size(which % asked.size), Viewer { id: staff[who % 3], rank: :employee })
+        lacking = if pending.has(at) { missing(plain, asked[at], asked[at].roles) } else { [] }
+        owned = lacking.filter(name => plain.get(name)?.owner == viewer.id)
+        expect works(() => give_consent(edit state, viewer, "{at}", now)) == not owned.is_empty()
+        asked[at].consents.extend(owned)
+        if not owned.is_empty() and owned == lacking and not was_revoked {
+          pending.swap_remove(at)
+          active.add(at)
+        }
+      }
+      :approve(which) => if not asked.is_empty() {
+        (at, sam) = (Size(which % asked.size), Viewer { id: "sam", rank: :security })
+        is_ready = pending.has(at) and missing(plain, asked[at], asked[at].roles).is_empty()
+        expect works(() => approve(edit state, sam, "{at}", now)) == is_ready
+        if is_ready {
+          pending.swap_remove(at)
+          active.add(at)
+        }
+      }
+      :end(who, which) => if not asked.is_empty() {
+        (at, viewer) =
+          (Size(which % asked.size), Viewer { id: staff[1 + who % 2], rank: :employee })
+        has_say = plain.any((_, team) => {
+          team.owner == viewer.id
+            and actions(team.letters)
+              .any(letter => asked[at].roles.any(role => role.contains(letter)))
+        })
+
+        may_end = has_say and (pending.has(at) or active.has(at))
+        expect works(() => end(edit state, viewer, "{at}", now)) == may_end
+        if may_end and not pending.swap_remove(at) {
+          was_revoked = true
+          held = asked[at].roles.filter(role => not asked[at].lost.has(role))
+          for other in active { asked[other].lost.extend(held) }
+        }
+      }
+      :set_team(is_first, owner, member, bits) => {
+        (name, other) = if is_first { ("first", "second") } else { ("second", "first") }
+        letters = actions(letters_in(bits % 16)).filter(
+          letter => not (plain.get(other) is some(rival) and rival.letters.contains(letter))
+        )
+        team = PlainTeam {
+          owner: staff[owner % 3],
+          member: staff[member % 3],
+          letters: letters.join(""),
+        }
+
+        change_team(edit state, name, roster(team.owner, team.member), Set.of(letters), "root", now)
+        plain[name] = team
+        for at in active {
+          lost = asked[at].roles.filter(role => not missing(plain, asked[at], [role]).is_empty())
+          asked[at].lost.extend(lost)
+        }
+      }
+      :wait(seconds) => now += 1s * (seconds % 30)  // No role has time to drop away.
+    }
+
+    active.retain(at => asked[at].roles.any(role => not asked[at].lost.has(role)))
+    for at, request in asked {
+      row = state.elevation("{at}")
+      expected = if active.has(at) {
+        request.roles.filter(role => not request.lost.has(role))
+      } else {
+        []
+      }
+
+      expect row.leases.filter(lease => row.holds(lease, now)).map(lease => lease.role) == expected
+      expect (row.status() is :pending) == pending.has(at)
+    }
+  }
+}
+
+fn works(step: fn() fails error.Error) -> Bool {
+  step() catch error.Error { status: 404 | 409, .. } { return false }
+  true
 }
