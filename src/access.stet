@@ -49,7 +49,23 @@ pub fn Viewer.owns(self, state: State, team: Str) -> Bool {
 
 // Whether its roles, held or not, allow an action of a team that the viewer owns.
 fn Viewer.oversees(self, state: State, row: Elevation) -> Bool {
-  consent.teams_of(state, row.versions()).keys().any(team => @owns(state, team))
+  claim result == @has_stake(state, row)
+
+  concerned = consent.teams_of(state, row.versions())
+  prove every lease in row.leases {
+    every action: Text {
+      if state.catalog.version_allows(lease.version, action)
+          and state.teams.owning.row(action) is some(team) {
+        concerned.has(team)
+      }
+    }
+  }
+
+  for team in concerned {
+    if @owns(state, team) { return true }
+  }
+
+  false
 }
 
 // Anyone else is refused in the same way whether or not there's such an elevation.
@@ -117,5 +133,6 @@ pub fn others_elevations_are_hidden(
 
   before = outcome_of(viewer, state, asked_id, now)
   if replacement is some(row) { state.elevations.put(id, row) } else { state.elevations.remove(id) }
-  proof_only(identical(before, outcome_of(viewer, state, asked_id, now)))
+  after = outcome_of(viewer, state, asked_id, now)
+  proof_only(identical(before, after))
 }

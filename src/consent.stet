@@ -13,15 +13,48 @@ pub type Consents = store.Table<(Text, Text), Consent>
 // actions, so work that goes through many elevations keeps one of these.
 pub type KnownTeams = Map<Text, Set<Text>>
 
+// Whether the team owns an action that this version of a role allows.
+pub spec fn has_say(state: State, team: Text, version: Text) -> Bool {
+  any action: Text {
+    state.catalog.version_allows(version, action) and state.teams.owning.row(action) == team
+  }
+}
+
+pub spec fn are_teams_of(found: Set<Text>, state: State, versions: [Text]) -> Bool {
+  every version in versions { state.catalog.versions.row(version) is not none }
+    and every team: Text {
+      found.has(team) == any version in versions { has_say(state, team, version) }
+    }
+}
+
+spec fn are_teams_of_role(found: Set<Text>, state: State, version: Text) -> Bool {
+  state.catalog.versions.row(version) is not none
+    and every team: Text { found.has(team) == has_say(state, team, version) }
+}
+
+pub spec fn is_up_to_date(known: KnownTeams, state: State) -> Bool {
+  every version, found in known { are_teams_of_role(found, state, version) }
+}
+
 // Returns the teams that own any action that these versions of roles allow.
 pub fn teams_of(state: State, versions: [Text]) -> Set<Text> {
+  claim are_teams_of(result, state, versions)
+
   var known: KnownTeams = Map()
   recall_teams_of(state, versions, edit known)
 }
 
 pub fn recall_teams_of(state: State, versions: [Text], edit known: KnownTeams) -> Set<Text> {
+  claim if is_up_to_date(old known, state) {
+    is_up_to_date(known, state) and are_teams_of(result, state, versions)
+  }
+
   var found = Set<Text>()
-  for version in versions {
+  for done, version in versions {
+    invariant if is_up_to_date(old known, state) {
+      is_up_to_date(known, state) and are_teams_of(found, state, versions[..done])
+    }
+
     found.add_all(known.get_or_insert_by(version, () => teams_of_role(state, version)))
   }
 
@@ -29,21 +62,56 @@ pub fn recall_teams_of(state: State, versions: [Text], edit known: KnownTeams) -
 }
 
 fn teams_of_role(state: State, version: Str) -> Set<Text> {
+  claim are_teams_of_role(result, state, version)
+
   var found = Set<Text>()
-  for action in state.catalog.actions_of(version).value {
+  actions = state.catalog.actions_of(version)
+  for action in actions.value {
+    invariant every team in found { has_say(state, team, version) }
+    invariant every seen in actions.value {
+      if not _rest.has(seen) and state.teams.owning.row(seen) is some(team) { found.has(team) }
+    }
+
     if state.teams.owning.get(action) is some(team) { found.add(team) }
   }
 
   found
 }
 
+// Whether the employee is in each team that owns an action of this role, or else that team has
+// consented to the elevation with this id.
+pub spec fn may_hold(state: State, id: Text, employee: Text, version: Text) -> Bool {
+  every action: Text {
+    if state.catalog.version_allows(version, action)
+        and state.teams.owning.row(action) is some(team) {
+      is_in(state, team, employee) or state.consents.row((id, team)) is not none
+    }
+  }
+}
+
+pub spec fn is_in(state: State, team: Text, person: Text) -> Bool {
+  state.teams.rosters.row(team) is some(roster)
+    and (roster.owners.has(person) or roster.members.has(person))
+}
+
 // Of these teams, returns those whose consent a request of this employee's needs, sorted.
 pub fn needed(state: State, employee: Str, concerned: Set<Text>) -> List<Text> {
+  claim every team: Text {
+    result.has(team) == (concerned.has(team) and not is_in(state, team, employee))
+  }
+
   concerned.keys().filter(team => not state.teams.has_member(team, employee)).sorted()
 }
 
 // The same for a saved request, leaving out the teams that have consented to it.
 pub fn lacking(state: State, id: Str, employee: Str, concerned: Set<Text>) -> List<Text> {
+  claim every team: Text {
+    result.has(team)
+      == (concerned.has(team)
+        and not is_in(state, team, employee)
+        and state.consents.row((id, team)) is none)
+  }
+
   needed(state, employee, concerned).filter(team => not state.consents.has((id, team)))
 }
 

@@ -110,12 +110,13 @@ pub fn approve(edit state: State, viewer: Viewer, id: Str, now: Moment) {
   claim if succeeds { is_enough_if_granted(state, id, now) }
   claim if succeeds { heeds_revocations(state.elevations, id, now) }
 
-  // Security can approve anyone else's request, for as long as it waits.
+  // Security can approve anyone else's request, for as long as it waits and lacks no consent.
   claim if viewer.rank is :security | :admin
       and (old state).elevations.row(id) is some(asked)
       and asked.employee != viewer.id
       and asked.status() is :pending
-      and now < asked.requested_at + 24h {
+      and now < asked.requested_at + 24h
+      and is_consented(old state, id, asked) {
     succeeds
   }
 
@@ -141,7 +142,13 @@ pub fn approve(edit state: State, viewer: Viewer, id: Str, now: Moment) {
   })
 }
 
+spec fn is_consented(state: State, id: Str, row: Elevation) -> Bool {
+  every lease in row.leases { consent.may_hold(state, id, row.employee, lease.version) }
+}
+
 fn lacking_consents(state: State, id: Str, pending: Elevation) -> List<Text> {
+  claim result.is_empty() == is_consented(state, id, pending)
+
   consent.lacking(state, id, pending.employee, consent.teams_of(state, pending.versions()))
 }
 

@@ -35,5 +35,13 @@ pub fn cover_for(catalog: Catalog, teams: Teams, employee: Str, wanted: [Text]) 
     if unavoidable.has(team) { none } else { team }
   })
 
-  cover.settle(all_roles, wanted, finder.propose(wanted, effort))
+  proposed = finder.propose(wanted, effort)
+  prove every role in proposed { all_roles.has(role) }
+  found = cover.settle(all_roles, wanted, proposed)
+  prove every role in found.roles { all_roles.has(role) }
+  prove every role in found.roles {
+    any listed in all_roles { listed == role and catalog.lists(listed) }
+  }
+
+  found
 }

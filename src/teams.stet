@@ -33,6 +33,10 @@ pub fn Teams.has_owner(self, team: Str, person: Str) -> Bool {
 }
 
 pub fn Teams.is_an_owner(self, person: Str) -> Bool {
+  claim result == any team: Text {
+    @rosters.row(team) is some(roster) and roster.owners.has(person)
+  }
+
   @rosters.all().values().any(roster => roster.owners.has(person))
 }
 
