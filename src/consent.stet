@@ -89,6 +89,25 @@ pub spec fn may_hold(state: State, id: Text, employee: Text, version: Text) -> B
   }
 }
 
+// Whether each role that this elevation holds exists, and is one that its employee may hold.
+pub spec fn holds_rightly(state: State, id: Text) -> Bool {
+  state.elevations.row(id) is not some(row)
+    or row.status() is not :active
+    or every lease in row.leases {
+      if lease.dropped is none {
+        state.catalog.versions.row(lease.version) is not none
+          and may_hold(state, id, row.employee, lease.version)
+      }
+    }
+}
+
+// This is so of any data that has no teams, and `State.rules` proves that every change keeps it so.
+pub spec fn all_hold_rightly(state: State) -> Bool {
+  every id: Text { holds_rightly(state, id) }
+}
+
+pub proof fn new_state_holds_rightly() { claim all_hold_rightly(State {}) }
+
 pub spec fn is_in(state: State, team: Text, person: Text) -> Bool {
   state.teams.rosters.row(team) is some(roster)
     and (roster.owners.has(person) or roster.members.has(person))
@@ -118,15 +137,59 @@ pub fn lacking(state: State, id: Str, employee: Str, concerned: Set<Text>) -> Li
 // Returns the active elevations that hold one of the team's actions without the consent that it
 // needs, and the versions of the roles that allow those.
 pub fn held_without(state: State, team: Str) -> (List<Text>, List<Text>) {
+  claim every id: Text, version: Text {
+    if is_held_without(state, team, id, version) { result.0.has(id) and result.1.has(version) }
+  }
+
   var ids = List<Text>(), versions = Set<Text>(), known: KnownTeams = Map()
   for row in state.elevations.all_with_key(it => it.status, Status.active.name) {
-    (employee, held) = row.read(active => (active.employee, active.held_versions()))
-    owned = held.filter(version => recall_teams_of(state, [version], edit known).has(team))
-    if owned.is_empty() or state.teams.has_member(team, employee) { continue }
-    if state.consents.has((row.key(), team)) { continue }
-    ids.push(row.key())
-    versions.extend(owned)
+    invariant is_up_to_date(known, state)
+    invariant every id: Text, version: Text {
+      if is_held_without(state, team, id, version) {
+        _rest.rows_left().has(id) or (ids.has(id) and versions.has(version))
+      }
+    }
+
+    found = roles_held_without(state, team, row.key(), edit known)
+    if not found.is_empty() { ids.push(row.key()) }
+    versions.extend(found)
   }
 
   (ids, versions.keys())
+}
+
+fn roles_held_without(state: State, team: Str, id: Str, edit known: KnownTeams) -> List<Text> {
+  claim if is_up_to_date(old known, state) {
+    is_up_to_date(known, state) and every version: Text {
+      if is_held_without(state, team, id, version) { result.has(version) }
+    }
+  }
+
+  row = state.elevation(id)
+  if state.teams.has_member(team, row.employee) or state.consents.has((id, team)) { return [] }
+  var found = List<Text>()
+  for done, lease in row.leases {
+    invariant if is_up_to_date(old known, state) {
+      is_up_to_date(known, state) and every earlier in row.leases[..done] {
+        if earlier.dropped is none and has_say(state, team, earlier.version) {
+          found.has(earlier.version)
+        }
+      }
+    }
+
+    if lease.dropped is none and recall_teams_of(state, [lease.version], edit known).has(team) {
+      found.push(lease.version)
+    }
+  }
+
+  found
+}
+
+spec fn is_held_without(state: State, team: Text, id: Text, version: Text) -> Bool {
+  state.elevations.row(id) is some(row)
+    and row.status() is :active
+    and not row.is_without(version)
+    and has_say(state, team, version)
+    and not is_in(state, team, row.employee)
+    and state.consents.row((id, team)) is none
 }

@@ -3,7 +3,7 @@ import error
 import ./access { Viewer }
 import ./catalog { Catalog, Role, risk_of }
 import ./combined_risk { is_enough_for_all, is_enough_if_granted }
-import ./consent { Consent }
+import ./consent { Consent, all_hold_rightly, holds_rightly }
 import ./cover { Cover }
 import ./elevation { Approval, Elevation, End, Ending, Lease }
 import ./policy
@@ -29,6 +29,7 @@ pub fn submit(edit state: State, id: Str, wish: Wish, found: Cover, now: Moment)
 
   claim if succeeds { is_enough_if_granted(state, id, now) }
   claim if succeeds { heeds_revocations(state.elevations, id, now) }
+  claim if succeeds { holds_rightly(state, id) }
 
   // What's saved is the offer, and the catalog still has each of its roles.
   claim if succeeds {
@@ -109,6 +110,7 @@ pub fn approve(edit state: State, viewer: Viewer, id: Str, now: Moment) {
 
   claim if succeeds { is_enough_if_granted(state, id, now) }
   claim if succeeds { heeds_revocations(state.elevations, id, now) }
+  claim if succeeds { holds_rightly(state, id) }
 
   // Security can approve anyone else's request, for as long as it waits and lacks no consent.
   claim if viewer.rank is :security | :admin
@@ -155,6 +157,10 @@ fn lacking_consents(state: State, id: Str, pending: Elevation) -> List<Text> {
 // Consents for each lacking team that the viewer owns. If those were the last, the risk is weighed
 // again, and the request is granted if nobody has to approve it.
 pub fn give_consent(edit state: State, viewer: Viewer, id: Str, now: Moment) {
+  claim if succeeds { is_enough_if_granted(state, id, now) }
+  claim if succeeds { heeds_revocations(state.elevations, id, now) }
+  claim if succeeds { holds_rightly(state, id) }
+
   row = viewer.find(state, id, now)
   if row.status() is not :pending { fail not_pending() }
   lacking = lacking_consents(state, id, row)
@@ -210,7 +216,7 @@ fn revoke(edit state: State, row: Elevation, by: Str, now: Moment) {
     if lease.dropped is none { has_lost(state, row.employee, lease.version) }
   }
 
-  held = row.held_versions()
+  held = row.leases.filter(lease => lease.dropped is none).map(lease => lease.version)
   prove every lease in row.leases {
     if lease.dropped is none { held.has(lease.version) }
   }
@@ -303,6 +309,8 @@ pub fn change_team(
   by: Str,
   now: Moment,
 ) {
+  claim if succeeds and all_hold_rightly(old state) { all_hold_rightly(state) }
+
   state.teams.define(name, roster, actions)
   (ids, versions) = consent.held_without(state, name)
   drop_roles(edit state, ids, versions, End { at: now, why: :team_changed, by })

@@ -82,10 +82,6 @@ pub fn Elevation.status(self) -> Status {
 
 pub fn Elevation.versions(self) -> List<Text> { @leases.map(lease => lease.version) }
 
-pub fn Elevation.held_versions(self) -> List<Text> {
-  @leases.filter(lease => lease.dropped is none).map(lease => lease.version)
-}
-
 // When the role drops away, unless it's used before then.
 pub fn Lease.deadline(self, approval: Approval) -> Moment {
   min(approval.ends_at, (@last_used_at else approval.at) + approval.idle_limit)

@@ -225,6 +225,7 @@ pub State is saved_state.Stored {
 
     // These are only proved. They have README.md's limits written out.
     if not tx.skips_proof {
+      proved require if consent.all_hold_rightly(before) { consent.all_hold_rightly(after) }
       proved require if record.has_allowed_times(old_rows) { record.has_allowed_times(rows) }
       proved require every id: Text {
         if old_rows.row(id)?.approval is none {

@@ -44,6 +44,11 @@ pub data AlreadyOwned { action: Text }
 
 // Adds the team, or replaces it.
 pub fn Teams.define(edit self, name: Str, take roster: Roster, actions: Set<Text>) {
+  claim @rosters.differs_only_at(old @rosters, name)
+  claim every action: Text {
+    if @owning.row(action) is some(team) and team != name { (old @owning).row(action) == team }
+  }
+
   for action in actions {
     if @owning.get(action) is some(team) and team != name { fail AlreadyOwned { action } }
   }
