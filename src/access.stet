@@ -76,6 +76,11 @@ pub fn Viewer.permit_denial(self, state: State, id: Str) {
 
 // An approver may list any team's elevations, and an owner their own team's.
 pub fn Viewer.permit_team_list(self, state: State, team: Str) {
+  claim succeeds
+    == (state.teams.rosters.row(team) is some(roster)
+      and (@rank is :manager | :security | :admin
+        or (@rank is :employee and roster.owners.has(@id))))
+
   if not @owns(state, team) { @permit(:review) }
   if not state.teams.rosters.has(team) { fail error.not_found() }
 }

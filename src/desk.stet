@@ -216,6 +216,13 @@ fn revoke(edit state: State, row: Elevation, by: Str, now: Moment) {
     if lease.dropped is none { has_lost(state, row.employee, lease.version) }
   }
 
+  claim every id: Text {
+    if (old state).elevations.row(id) is some(other) {
+      (other.employee == row.employee and other.status() is :active)
+        or state.elevations.row(id) == other
+    }
+  }
+
   held = row.leases.filter(lease => lease.dropped is none).map(lease => lease.version)
   prove every lease in row.leases {
     if lease.dropped is none { held.has(lease.version) }
@@ -320,6 +327,9 @@ pub fn change_team(
 fn drop_roles(edit state: State, ids: [Text], versions: [Text], end: End) {
   claim all_wind_down((old state).elevations, state.elevations, end.at)
   claim every id in ids { is_without_all(state, id, versions) }
+  claim every id: Text {
+    ids.has(id) or state.elevations.row(id) == (old state).elevations.row(id)
+  }
 
   for done, id in ids {
     invariant every earlier in ids[..done] { is_without_all(state, earlier, versions) }

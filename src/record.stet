@@ -1,5 +1,6 @@
 // What the rules in `State.rules` ask of each elevation that a change adds or edits.
 import server/saved_state { Tx }
+import ./access { Viewer }
 import ./combined_risk
 import ./consent { Consent }
 import ./elevation { Approval, Elevation, Lease, Status, is_only_used, only_winds_down }
@@ -27,12 +28,25 @@ pub fn is_fresh(row: Elevation, now: Moment) -> Bool {
     and row.leases.all(lease => lease.last_used_at is none and lease.dropped is none)
 }
 
-// A job has an employee's rank, and all that it does is to save what has come due.
+// A job has an employee's rank, and all that it does is to save what has come due. Which elevations
+// an owner may edit is too slow to test here, so `is_in_owners_reach` is only proved.
 pub fn may_edit(tx: Tx, before: State, earlier: Elevation, later: Elevation) -> Bool {
   earlier.employee == tx.user_id
     or tx.role != Rank.employee.level
     or later == earlier.as_of(tx.now)
     or before.teams.is_an_owner(tx.user_id)
+}
+
+// Whether the elevation has an action of one of this owner's teams, or is active beside one of the
+// same employee's that does, whose revocation takes roles from it.
+pub spec fn is_in_owners_reach(state: State, owner: Viewer, row: Elevation) -> Bool {
+  owner.has_stake(state, row)
+    or (row.status() is :active and any id: Text {
+      state.elevations.row(id) is some(revoked)
+        and revoked.employee == row.employee
+        and revoked.status() is :active
+        and owner.has_stake(state, revoked)
+    })
 }
 
 pub fn only_moves_on(earlier: Elevation, later: Elevation) -> Bool {

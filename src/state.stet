@@ -1,6 +1,7 @@
 // The stored data, and the rules that every change to it has to pass.
 import server/saved_state { Tx }
 import server/store
+import ./access { Viewer }
 import ./catalog { Catalog }
 import ./consent { Consents }
 import ./elevation { Elevation, request_weight, total_weight }
@@ -235,6 +236,18 @@ pub State is saved_state.Stored {
 
       proved require every id: Text {
         if old_rows.row(id)?.approval is none { record.heeds_revocations(rows, id, tx.now) }
+      }
+
+      proved require tx.role != Rank.employee.level or every id: Text {
+        if old_rows.row(id) is some(earlier) and rows.row(id) is some(later) and later != earlier {
+          earlier.employee == tx.user_id
+            or record.is_in_owners_reach(
+              before,
+              Viewer { id: tx.user_id, rank: :employee },
+              earlier,
+            )
+            or later == earlier.as_of(tx.now)
+        }
       }
     }
   }
