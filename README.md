@@ -18,6 +18,10 @@ An approver can **revoke** someone else's active elevation, which takes its role
 active ones too. For 24 hours after that, nothing of theirs is automatic, and each `needs` that's
 shown for them has `"after_revocation": true`.
 
+A **team** can own actions. Anyone outside it then needs the **consent** of one of its owners for a
+role that allows any of them, as well as the approval in the table. `needs.consents` lists the teams
+that are still lacking. Owners can see, deny and revoke the elevations that have their team's actions.
+
 The roles take effect through a **gateway**, which is any system of the company's that asks here
 before it refuses an action. Its checks also show which roles are used, and which refusals follow.
 
@@ -50,6 +54,28 @@ call $ann POST /elevations/$id/end
 call $root GET /missing-roles  # a role of db:write alone would have avoided 5
 ```
 
+Here's a team at work, in the same shell. Payroll's own staff get `pay:read` at once, and Ann waits
+for its owner.
+
+```sh
+for name in olga pat; do
+  call $root POST /people '{"name":"'$name'","password":"a long password","rank":"employee"}'
+done
+call $root POST /actions '{"actions":[{"action":"pay:read","risk":8}]}'
+call $root PUT /roles/pay '{"actions":["pay:read"]}'
+call $root PUT /teams/payroll '{"owners":["olga"],"members":["pat"],"actions":["pay:read"]}'
+
+olga=$(login olga)
+call $(login pat) POST /elevations '{"refused":["pay:read"],"reason":"Month end"}'  # active
+id=$(call $ann POST /elevations '{"refused":["pay:read"],"reason":"Audit"}' | field id)
+call $olga GET '/review?team=payroll'  # Ann's, whose needs have "consents":["payroll"]
+call $root POST /elevations/$id/approve  # needs_consent
+call $olga POST /elevations/$id/consent  # still pending, since with db-writer her risk is 53
+call $root POST /elevations/$id/approve  # active
+call $root PUT /teams/payroll '{"owners":["olga"],"members":[],"actions":["pay:read"]}'
+call $(login gate) POST /checks '{"employee":"pat","action":"pay:read"}'  # no longer allowed
+```
+
 **If the administrators are lost, or one has shut out the rest,** restart the server with an
 `ADMIN_NAME` that no account has, and a new `ADMIN_PASSWORD`. That adds another administrator, who can
 then disable, enable or demote the others. A name that's already in use changes nothing.
@@ -57,22 +83,27 @@ then disable, enable or demote the others. A name that's already in use changes 
 ## Routes
 The ranks are `employee`, `manager`, `security`, `admin` and `gateway`. The middle three are
 *approvers*: a manager approves up to 100, and the other two approve any risk. A *person* is anyone
-but a gateway.
+but a gateway. An elevation's *owners* are the people who own a team that has any action of its roles.
 
 | Route | Who | What it does |
 |-|-|-|
 | `POST /offers` `{refused}` | a person | Shows the `basic` offer, the `suggestions`, and an `extended` offer that covers those too. Saves nothing |
 | `POST /elevations` `{refused, reason, extra?}` | a person | Asks for the roles. Put the suggestions that you want in `extra` |
 | `GET /elevations` | signed in | Lists your own, with the newest first |
-| `GET /elevations/:id` | its employee, approvers | Shows one |
-| `POST /elevations/:id/end` | its employee, approvers | Withdraws, gives back or revokes it |
+| `GET /elevations/:id` | its employee, its owners, approvers | Shows one |
+| `POST /elevations/:id/end` | its employee, its owners, approvers | Withdraws, gives back, denies or revokes it |
 | `GET /review?status=` | approvers | Lists everyone's that are `pending` (the default), `active` or `ended` |
-| `POST /elevations/:id/approve`, `/deny` | approvers | Decides a pending one |
+| `GET /review?team=&status=` | that team's owners, approvers | Lists just those that have one of its actions |
+| `POST /elevations/:id/approve` | approvers | Grants a pending one that lacks no consent |
+| `POST /elevations/:id/deny` | its owners, approvers | Refuses a pending one |
+| `POST /elevations/:id/consent` | its owners | Consents for each of your teams that it lacks. The last consent grants it, if that's automatic |
 | `POST /checks` `{employee, action}` | a gateway | Says whether it's `allowed`, and records the use or the refusal |
 | `GET /missing-roles` | admin | Lists the new roles that would have avoided the most excess risk |
 | `GET /actions`, `/roles`, `/roles/:name` | signed in | Reads the catalog |
 | `POST /actions` `{actions: [{action, risk}]}` | admin | Rates actions |
 | `PUT /roles/:name` `{actions}`, `DELETE /roles/:name` | admin | Defines or removes a role |
+| `GET /teams`, `/teams/:name` | signed in | Reads the teams |
+| `PUT /teams/:name` `{owners, members, actions}` | admin | Defines or replaces a team, and drops the held roles that then lack its consent |
 | `GET /people`, `POST /people` `{name, password, rank}` | admin | Lists or adds accounts |
 | `PUT /people/:name/rank` `{rank}`, `/password` `{password}` | admin | Changes someone else's, but not an administrator's password. Making a gateway ends its elevations |
 | `POST /people/:name/disable`, `/enable` | admin | Shuts someone else out and ends their elevations, or lets them back in |
@@ -114,20 +145,26 @@ The numbers are those of the rules in NOTES.md. The proofs are for calls that re
 the library's store, its sign-in and the machine's clock.
 
 **Proved of every route and job** (`State.rules` in src/state.stet), with where each proof stops:
-- (3) When a request is granted, its approval is enough for any job that the employee could piece
-  together from it and their other requests that are waiting, are active, or were granted and ended
-  in the last 24 hours. An ending is never dated before the roles were lost. That no more approval
-  is asked for than the table says is only tested.
+- (3, 12) When a request is granted, even by a consent, its approval is enough for any job that the
+  employee could piece together from it and their other requests that are waiting, are active, or
+  were granted and ended in the last 24 hours. An ending is never dated before the roles were lost.
+  That no more approval is asked for than the table says is only tested.
 - (4) A grant is automatic, or made by someone else whose rank allows it.
 - (5) A grant starts when it's made, and its duration and idle limit are at most its approver's in
   the table above. Only a gateway records a use, at that moment, of a role that's still held. The
   actions of a role's version never change.
 - (6) No elevation is erased, and what was asked for, approved or ended isn't rewritten.
 - (7) People ask only for themselves, and someone of the rank `employee` changes nobody else's
-  request, beyond saving what has come due.
-- (8) For 24 hours after one of an employee's elevations has ended as `revoked`, each grant to them is
-  another person's, and never automatic. That the hours then end, and that the reply has
+  request, beyond saving what has come due. The exceptions are one that they're an owner of, and an
+  active one whose employee has an active one that they're an owner of. That they only consent, deny
+  or revoke is only tested.
+- (8, 12) For 24 hours after one of an employee's elevations has ended as `revoked`, each grant to
+  them is another person's, and never automatic. That the hours then end, and that the reply has
   `after_revocation`, is only tested.
+- (11) Whoever holds a role is in each team that owns one of its actions, or else that team has
+  consented to that very elevation. A consent is given by one of the team's owners to a pending
+  request, and is never changed or removed. That no other role is dropped, that a consent which is
+  due can be given, and that someone who's made a gateway as they consent is refused, is only tested.
 
 **Proved of the functions that decide.** That the routes pass them the right things, and send what
 they return, is only tested.
@@ -138,8 +175,8 @@ they return, is only tested.
 - A request saves just the roles that were chosen. It's refused only if there are none, one has
   changed, the day's 100 requests are used up, or it weighs more than there's room for. The counting
   and the weighing are only tested, and so is the route's refusal when memory is full.
-- Security can approve anyone else's request for the 24 hours that it waits. That a manager can
-  approve is only tested.
+- Security can approve anyone else's request for the 24 hours that it waits, if it lacks no consent.
+  That a manager can approve is only tested.
 - (5) A check is allowed exactly when an approved, unended elevation of that employee's has a role
   with the action, and that role is within its time and its idle limit. The check counts as a use
   only of their roles that allow the action. Its `until` is no later than the table allows, both
@@ -149,19 +186,22 @@ they return, is only tested.
 - (10) Ending all of someone's elevations leaves none open. That disabling them does so is only tested.
 - Once a role is taken away, nobody holds it or waits for it. That changing or removing a role takes
   it away is only tested.
-- (7) Unless you're an approver, looking up an elevation by its id gives the same elevation or
-  refusal whatever other people's are. The lists, the offers and the combined risk that's shown
-  aren't covered by that.
+- Changing a team grants nothing.
+- (7, 13) Unless you're an approver, looking up an elevation by its id gives the same elevation or
+  refusal whatever other people's are, apart from those that you're an owner of. The lists, the offers
+  and the combined risk that's shown aren't covered by that.
+- (13) Only approvers and a team's owners may list its elevations. Which ones are listed is only tested.
 
 **Checked on every change to the data,** along with what's proved of every route:
-- Only an administrator edits the catalog, and it stays within its limits.
+- Only an administrator edits the catalog or a team. The catalog stays within its limits, and there
+  are at most 200 teams.
 - (9) An administrator who makes a change is still one after it, and isn't disabled.
 - (10) Nobody who's disabled or a gateway makes a request, and whoever is made a gateway has none open.
 - Nobody's open elevations grow past their limit.
 
 **Only tested:**
 - The routes and their JSON, and which rank may call each.
-- (7) That no other reply gives away another employee's requests. Tests run the server with and
+- (7, 13) That no other reply gives away another employee's requests. Tests run the server with and
   without them, and compare all that an outsider is sent. Suggestions do show counts, as NOTES.md
   says. How long a reply takes isn't compared.
 - (6) Surviving crashes and races.
@@ -170,5 +210,6 @@ they return, is only tested.
   to each limit. Which elevations a check is saved on is only tested too.
 - Suggestions, the report on missing roles, and their limits.
 - How little risk an offer has. With the effort that an employee gets, it matches trying every
-  combination on catalogs of 40 roles and 14 actions. On large ones it stops when that effort runs
-  out, and can miss the best. On five tangled ones, it's held to what it finds today.
+  combination on catalogs of 40 roles and 14 actions, and on smaller ones with teams. On large ones it
+  stops when that effort runs out, and can miss the best. On five tangled ones, it's held to what it
+  finds today.

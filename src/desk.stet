@@ -316,6 +316,7 @@ pub fn change_team(
   by: Str,
   now: Moment,
 ) {
+  claim all_wind_down((old state).elevations, state.elevations, now)
   claim if succeeds and all_hold_rightly(old state) { all_hold_rightly(state) }
 
   state.teams.define(name, roster, actions)
