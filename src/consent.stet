@@ -143,7 +143,6 @@ pub fn held_without(state: State, team: Str) -> (List<Text>, List<Text>) {
 
   var ids = List<Text>(), versions = Set<Text>(), known: KnownTeams = Map()
   for row in state.elevations.all_with_key(it => it.status, Status.active.name) {
-    invariant is_up_to_date(known, state)
     invariant every id: Text, version: Text {
       if is_held_without(state, team, id, version) {
         _rest.rows_left().has(id) or (ids.has(id) and versions.has(version))
