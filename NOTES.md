@@ -68,7 +68,8 @@ or by approving through an account that they made, and round rule 11 by joining 
 
 **Owners**
 - An owner may see, deny and revoke each elevation whose roles, held or not, allow an action that their
-  team owns today. They see what an approver sees. Owning gives no right to approve.
+  team owns today. They see what an approver sees, including the combined risk and the later needs,
+  which the employee's other requests add to. Owning gives no right to approve.
 - A gateway can do nothing as an owner.
 - `GET /review?team=` for a team that doesn't exist gets 404 for an approver, and 403 for anyone else.
 - Once an owner has lost a say over some action, a repeat of one of their earlier writes gets 409
