@@ -1,10 +1,10 @@
 # Notes
 
 ## Open questions
-- Do a team's owners count toward its 2,000 members? For now they don't, unless they're also listed in
-  `members`, so a team may have 20 owners and 2,000 others.
-- Should one person be able to give both a consent and the approval? For now an approver who owns the
-  team can, by two calls.
+- Should an owner see all that's in a request's `counted_with`? The ticket asks for it wherever a
+  request is shown, but rules 7 and 13 keep some of the employee's elevations from an owner. For now
+  those rules win, so the others are neither listed nor counted in `counted_more`, and what an owner
+  is shown may not explain the whole combined risk.
 
 ## Rules that must always hold
 1. An offer covers every action that I asked for, or names those that no role allows.
@@ -27,6 +27,8 @@
 12. A consent never stands in for the approval that the combined risk or a revocation calls for.
 13. An owner who isn't an approver can't open or list anyone else's request that has none of their
     teams' actions.
+14. Each elevation in a request's `counted_with` is that same employee's, and counts toward the
+    combined risk beside it.
 
 Administrators are trusted. One could get round rules 3 and 4 by rating an action as 1 for a while,
 or by approving through an account that they made, and round rule 11 by joining the team.
@@ -48,10 +50,19 @@ or by approving through an account that they made, and round rule 11 by joining 
 - A grant runs its course, even if its action is rated higher or its approver is disabled.
 - Any approver may deny or revoke, whatever the risk.
 
+**What else is counted**
+- A pending request's `counted_with` has up to five of the employee's other elevations that count at
+  that moment, even if they repeat each other's roles, and `counted_more` says how many more there are.
+- The one with the riskiest single role, held or not, comes first, by the figures that it shows and
+  not today's ratings. Of equals, the one that was asked for last comes first, even if the clock was
+  set back in between.
+- Both fields cover just the elevations that the reader could open.
+
 **Teams**
 - There may be 200 teams, named as roles are. None is removed, but one may have no actions.
-- A team has 1 to 20 owners and up to 2,000 members, who are any existing accounts. Repeats count once.
-  Its actions are rated, and no other team's. All three lists have to be sent.
+- A team has 1 to 20 owners and up to 2,000 members, who are any existing accounts. Repeats count once,
+  and owners don't count toward the 2,000 unless they're also listed in `members`. Its actions are
+  rated, and no other team's. All three lists have to be sent.
 - Changing a team grants nothing. Each held role that then needs a consent which its elevation doesn't
   have drops at once, as `team_changed`, and an elevation with no role left ends that way. That isn't
   a revocation. Pending requests stay, and follow the new teams.
@@ -62,14 +73,16 @@ or by approving through an account that they made, and round rule 11 by joining 
 - While a consent is lacking, the request is pending. `needs.approver` is then what its combined risk
   and any revocation call for, even `automatic`. An approval that would otherwise succeed gets 409.
 - One call gives the consent of every lacking team that the caller owns, to a pending request only.
+- An approver who owns the team may give both the consent and the approval, by two calls.
 - The last consent weighs the request again. If that's automatic, it's granted from that moment.
 - A consent is the team's. It stands if its giver stops being an owner, and covers any of the
   request's actions that the team comes to own later. It doesn't follow an action to another team.
 
 **Owners**
 - An owner may see, deny and revoke each elevation whose roles, held or not, allow an action that their
-  team owns today. They see what an approver sees, including the combined risk and the later needs,
-  which the employee's other requests add to. Owning gives no right to approve.
+  team owns today. Apart from `counted_with` and `counted_more`, they see what an approver sees,
+  including the combined risk and the later needs, which the employee's other requests add to. Owning
+  gives no right to approve.
 - A gateway can do nothing as an owner.
 - `GET /review?team=` for a team that doesn't exist gets 404 for an approver, and 403 for anyone else.
 - Once an owner has lost a say over some action, a repeat of one of their earlier writes gets 409
