@@ -2,7 +2,7 @@
 import error
 import server/http { SignedIn }
 import server/saved_state { Tx }
-import ./consent
+import ./consent { KnownTeams }
 import ./elevation { Elevation }
 import ./policy { Rank }
 import ./state { State }
@@ -51,7 +51,12 @@ pub fn Viewer.owns(self, state: State, team: Str) -> Bool {
 fn Viewer.oversees(self, state: State, row: Elevation) -> Bool {
   claim result == @has_stake(state, row)
 
-  concerned = consent.teams_of(state, row.versions())
+  var known: KnownTeams = Map()
+  @recall_oversees(state, row, edit known)
+}
+
+fn Viewer.recall_oversees(self, state: State, row: Elevation, edit known: KnownTeams) -> Bool {
+  concerned = consent.recall_teams_of(state, row.versions(), edit known)
   prove every lease in row.leases {
     every action: Text {
       if state.catalog.version_allows(lease.version, action)
@@ -85,6 +90,10 @@ pub fn Viewer.permit_team_list(self, state: State, team: Str) {
   if not state.teams.rosters.has(team) { fail error.not_found() }
 }
 
+pub fn Viewer.may_see(self, state: State, row: Elevation, edit known: KnownTeams) -> Bool {
+  row.employee == @id or may(@rank, :review) or @recall_oversees(state, row, edit known)
+}
+
 // Returns the elevation as it stands now. One that the viewer may not see gets 404.
 pub fn Viewer.find(self, state: State, id: Str, now: Moment) -> Elevation {
   claim if succeeds {
@@ -92,8 +101,8 @@ pub fn Viewer.find(self, state: State, id: Str, now: Moment) -> Elevation {
   }
 
   found = error.found(state.elevations.get(id)).as_of(now)
-  may_see = found.employee == @id or may(@rank, :review) or @oversees(state, found)
-  if not may_see { fail error.not_found() }
+  var known: KnownTeams = Map()
+  if not @may_see(state, found, edit known) { fail error.not_found() }
   found
 }
 

@@ -97,7 +97,8 @@ fn counted_versions(state: State, employee: Str, now: Moment) -> Set<Text> {
   versions
 }
 
-fn counted_ids(state: State, employee: Str, now: Moment) -> List<Text> {
+// Returns the employee's elevations whose roles are added to a request of theirs now.
+pub fn counted_ids(state: State, employee: Str, now: Moment) -> List<Text> {
   claim every id: Text {
     if state.elevations.row(id) is some(row) and counts_for(row, employee, now) { result.has(id) }
   }

@@ -83,26 +83,29 @@ fn submit(caller: SignedIn<Text>, request: Request, new: NewElevation) -> Respon
       found,
       tx.now,
     )
-    Created(views.show(state, tx.members, id, tx.now)).respond()
+    Created(views.show(state, tx.members, access.writer_for(tx), id, tx.now)).respond()
   })
 }
 
 fn show(caller: SignedIn<Text>, request: Request, id: Str) -> ElevationView {
+  viewer = access.viewer_for(caller)
+
   // The people are read after the State, so they include everyone that it names.
   (saved, people, now) = (database.state(), database.members(), Clock.now())
   saved_state.read(request, saved, state => {
-    _ = access.viewer_for(caller).find(state, id, now)
-    views.show(state, people.value, id, now)
+    _ = viewer.find(state, id, now)
+    views.show(state, people.value, viewer, id, now)
   })
 }
 
 fn list_own(caller: SignedIn<Text>, request: Request, paging: Paging) -> Listing<ElevationView> {
+  viewer = access.viewer_for(caller)
   (saved, people, now) = (database.state(), database.members(), Clock.now())
   saved_state.read(request, saved, state => {
     rows = state.elevations.all_by(it => it.requested).under(caller.id).reversed()
     var known = Known {}
     page = rows.page(paging.from, paging.limit, (id, _) => {
-      views.show_in_list(state, people.value, id, now, edit known)
+      views.show_in_list(state, people.value, viewer, id, now, edit known)
     })
 
     Listing { items: page.items, next: page.next }
@@ -132,7 +135,7 @@ fn list_for_review(
         }
       }
 
-      views.show_in_list(state, people.value, id, now, edit known)
+      views.show_in_list(state, people.value, viewer, id, now, edit known)
     })
 
     Listing { items: page.items, next: page.next }
@@ -142,27 +145,27 @@ fn list_for_review(
 fn approve(caller: SignedIn<Text>, request: Request, id: Str) -> Response {
   database.write(request, caller, (state, tx) => {
     desk.approve(edit state, access.writer_for(tx), id, tx.now)
-    http.json_of(200, views.show(state, tx.members, id, tx.now))
+    http.json_of(200, views.show(state, tx.members, access.writer_for(tx), id, tx.now))
   })
 }
 
 fn give_consent(caller: SignedIn<Text>, request: Request, id: Str) -> Response {
   database.write(request, caller, (state, tx) => {
     desk.give_consent(edit state, access.writer_for(tx), id, tx.now)
-    http.json_of(200, views.show(state, tx.members, id, tx.now))
+    http.json_of(200, views.show(state, tx.members, access.writer_for(tx), id, tx.now))
   })
 }
 
 fn deny(caller: SignedIn<Text>, request: Request, id: Str) -> Response {
   database.write(request, caller, (state, tx) => {
     desk.deny(edit state, access.writer_for(tx), id, tx.now)
-    http.json_of(200, views.show(state, tx.members, id, tx.now))
+    http.json_of(200, views.show(state, tx.members, access.writer_for(tx), id, tx.now))
   })
 }
 
 fn end(caller: SignedIn<Text>, request: Request, id: Str) -> Response {
   database.write(request, caller, (state, tx) => {
     desk.end(edit state, access.writer_for(tx), id, tx.now)
-    http.json_of(200, views.show(state, tx.members, id, tx.now))
+    http.json_of(200, views.show(state, tx.members, access.writer_for(tx), id, tx.now))
   })
 }

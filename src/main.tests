@@ -1540,12 +1540,18 @@ test "each pending request in a list has its own consents, and other refusals co
   })
 }
 
+fn without_counted(shown: Reply) -> Text {
+  shown.body.replace(`,"counted_with":` + shown.json_at("counted_with"), "")
+}
+
 test "an owner sees, denies and revokes what has their team's actions, and nothing else" {
   with_office(Office { root, ann, pat, olga, dan, mia, gate, .. } => {
     (logs, waiting) = (path_of(ask(ann, "logs:read")), path_of(ask(ann, "pay:read")))
     held = path_of(ask(pat, "pay:read"))
+    expect olga.get(waiting).body == without_counted(mia.get(waiting))  // It lists just `logs`.
+    expect olga.get(held).body == mia.get(held).body
     for path in [waiting, held] {
-      expect olga.get(path).body == mia.get(path).body and dan.get(path).status() == 404
+      expect dan.get(path).status() == 404
       expect olga.post("{path}/approve", "").text_at("error") == "not_allowed"
     }
 
@@ -1772,8 +1778,8 @@ test "a team's elevations are listed for its owners and for approvers" {
   with_office(Office { root, ann, pat, olga, mia, .. } => {
     expect ask(ann, "logs:read").status() == 201
     (waiting, held) = (ask(ann, "pay:read"), ask(pat, "pay:read"))
-    for reviewer in [olga, mia] {
-      expect reviewer.get("/review?team=payroll").body == `{"items":[` + waiting.body + "]}"
+    for (reviewer, shown) in [(olga, without_counted(waiting)), (mia, waiting.body)] {
+      expect reviewer.get("/review?team=payroll").body == `{"items":[` + shown + "]}"
       expect ids_in(reviewer, "team=payroll&status=active") == [held.text_at("id")]
     }
 
@@ -1904,5 +1910,145 @@ test "when memory is short, someone is taken out of a team, even if no elevation
     runtime.simulate_memory_shortage(true)
     expect set_team(root, "payroll", "olga", "", "pay:read pay:write").status() == 204
     expect not is_allowed(gate, "pat", "pay:read")
+  })
+}
+
+// The office, but `db` is a risky role of no team's.
+fn with_risky_db(scene: fn(Office)) {
+  with_office(office => {
+    expect office.root.post("/actions", rating("db:write", 90)).status() == 204
+    expect define(office.root, "db", "db:write").status() == 204
+    expect set_team(office.root, "payroll", "olga", "", "pay:read pay:write").status() == 204
+    scene(office)
+  })
+}
+
+// Says what's counted with a request, as in "B pending, A active, 2 more". The letters stand for
+// the replies in `asked`, in turn.
+fn counted_in(shown: Reply, asked: [Reply], prefix: Str = "") -> Text {
+  var parts = List<Text>()
+  for i in 0..shown.int_at("{prefix}counted_with.size") {
+    entry = "{prefix}counted_with.{i}"
+    at = asked.find_where(one => one.text_at("id") == shown.text_at("{entry}.id"))
+    letter = "ABCDEFGH".char_list()[at else panic("another elevation is listed")]
+    parts.push("{letter} {shown.text_at("{entry}.status")}")
+  }
+
+  if shown.contains("counted_more") { parts.push("{shown.int_at("{prefix}counted_more")} more") }
+  parts.join(", ")
+}
+
+fn has_neither_field(shown: Reply) -> Bool {
+  shown.status() < 300 and not shown.contains("counted_")
+}
+
+// Says what a request needs, as in "manager at 95".
+fn needs_in(shown: Reply) -> Text {
+  "{shown.text_at("needs.approver")} at {shown.int_at("needs.combined_risk")}"
+}
+
+test "wherever a pending request is shown, so is what else counts toward its risk" {
+  with_risky_db(Office { ann, bo, mia, sam, .. } => {
+    expect ask(bo, "logs:read").status() == 201
+    a = ann.post("/elevations", `{"refused":["db:write"],"reason":"Mend order 17"}`)
+    expect a.text_at("status") == "pending" and has_neither_field(a)
+    expect mia.post("{path_of(a)}/approve", "").status() == 200
+    expect ann.post("{path_of(a)}/end", "").status() == 200
+    expect has_neither_field(offers(ann, "app:restart"))
+
+    b = ask(ann, "app:restart")
+    expect needs_in(b) == "security at 105"
+    expected = `[{"id":"`
+      + a.text_at("id")
+      + `","status":"ended","reason":"Mend order 17","roles":[{"name":"db","risk":90}]}]`
+    for (shown, prefix) in [
+      (b, ""),
+      (ann.get("/elevations"), "items.0."),
+      (mia.get("/review"), "items.0."),
+      (sam.get(path_of(b)), ""),
+    ] {
+      expect shown.json_at("{prefix}counted_with") == expected
+        and not shown.contains("counted_more")
+    }
+
+    expect has_neither_field(sam.post("{path_of(b)}/approve", ""))
+    expect has_neither_field(ann.get("/elevations"))
+  })
+}
+
+test "what's waiting or active is counted with a request, and what was denied or withdrawn isn't" {
+  with_risky_db(Office { ann, mia, .. } => {
+    asked = "logs:read db:write app:restart".words().map(action => ask(ann, action))
+    (b, c) = (path_of(asked[1]), path_of(asked[2]))
+    expect counted_in(mia.get(c), asked) == "B pending, A active"
+    expect counted_in(mia.get(b), asked) == "C pending, A active"
+
+    expect has_neither_field(mia.post("{b}/deny", ""))
+    expect needs_in(mia.get(c)) == "manager at 20" and counted_in(mia.get(c), asked) == "A active"
+    expect has_neither_field(ann.post("{c}/end", ""))
+    again = ask(ann, "db:write")
+    expect needs_in(again) == "manager at 95" and counted_in(again, asked) == "A active"
+  })
+}
+
+test "an elevation that was given back is listed for as long as it counts" {
+  with_risky_db(Office { ann, .. } => {
+    a = ask(ann, "logs:read")
+    expect ann.post("{path_of(a)}/end", "").status() == 200
+    wait(23h)
+    b = ask(ann, "db:write")
+    expect needs_in(b) == "manager at 95" and counted_in(b, [a]) == "A ended"
+    wait(2h)
+    later = ann.get(path_of(b))
+    expect needs_in(later) == "manager at 90" and has_neither_field(later)
+  })
+}
+
+test "the five with the riskiest roles are listed, the latest of equals first, and the rest counted" {
+  with_risky_db(Office { ann, sam, .. } => {
+    var asked = "app:restart logs:read logs:read logs:read logs:read db:write".words()
+      .map(action => ask(ann, action))
+    expect needs_in(asked[5]) == "security at 110"
+    expect counted_in(asked[5], asked) == "A active, E active, D active, C active, B active"
+
+    for _ in 0..2 { asked.push(ask(ann, "logs:read")) }
+    with_f = "A active, H pending, G pending, E active, D active, 2 more"
+    with_h = "F pending, A active, G pending, E active, D active, 2 more"
+    expect counted_in(sam.get(path_of(asked[5])), asked) == with_f
+    expect counted_in(sam.get(path_of(asked[7])), asked) == with_h
+    queue = sam.get("/review")
+    expect counted_in(queue, asked, "items.0.") == with_f
+    expect counted_in(queue, asked, "items.2.") == with_h
+  })
+}
+
+test "a listed elevation has the roles and figures that it shows itself, held or not" {
+  with_risky_db(Office { root, ann, .. } => {
+    expect set_team(root, "payroll", "olga", "", "").status() == 204
+    a = ask(ann, "logs:read pay:read")
+    expect root.delete("/roles/pay").status() == 204
+    expect root.post("/actions", rating("logs:read", 7)).status() == 204
+    b = ask(ann, "db:write")
+    expect needs_in(b) == "security at 105" and counted_in(b, [a]) == "A active"
+    expect a.text_at("roles.0.name") == "logs" and a.text_at("roles.1.name") == "pay"
+    expect b.json_at("counted_with.0.roles") == `[{"name":"logs","risk":5},{"name":"pay","risk":8}]`
+
+    kill()
+    start([])
+    expect ann.get(path_of(b)).body == b.body
+  })
+}
+
+test "an owner is shown what's counted with a request, as they review it and consent to it" {
+  with_risky_db(Office { ann, olga, .. } => {
+    a = ask(ann, "pay:read")
+    expect has_neither_field(consent_to(olga, path_of(a)))
+    b = path_of(ask(ann, "pay:write"))
+    (queue, consented) = (olga.get("/review?team=payroll"), consent_to(olga, b))
+    expect needs_in(consented) == "manager at 48"
+    for (shown, prefix) in [(queue, "items.0."), (consented, "")] {
+      expect counted_in(shown, [a], prefix) == "A active"
+      expect shown.json_at("{prefix}counted_with.0.roles") == `[{"name":"pay","risk":8}]`
+    }
   })
 }

@@ -1,8 +1,10 @@
 // How an elevation is shown to clients.
 import json { Json }
 import server/members { Members }
+import ./access { Viewer }
 import ./combined_risk
 import ./consent { KnownTeams }
+import ./counted_with
 import ./elevation { Elevation, End, Ending, Lease, Status }
 import ./policy { Assessment, Tier }
 import ./state { State }
@@ -35,6 +37,8 @@ data EndView { at: Moment, why: Ending, by: Text? }
 data LeaseView { name: Text, risk: Int, last_used_at: Moment?, until: Moment?, dropped: EndView? }
 data ConsentView { team: Text, by: Text, at: Moment }
 data ApprovalView { approver: Tier, by: Text?, combined_risk: Int, at: Moment, ends_at: Moment }
+data CountedRole { name: Text, risk: Int }
+data CountedView { id: Text, status: Status, reason: Text, roles: List<CountedRole> }
 
 pub data ElevationView {
   id: Text,
@@ -48,6 +52,8 @@ pub data ElevationView {
   roles: List<LeaseView>,
   requested_at: Moment,
   needs: Terms?,
+  counted_with: List<CountedView>?,
+  counted_more: Int?,
   consents: List<ConsentView>?,
   approval: ApprovalView?,
   ended: EndView?,
@@ -55,23 +61,34 @@ pub data ElevationView {
 
 pub ElevationView is Json
 
-// What a list works out only once. An employee's pending requests all count toward each other, so
-// they have the same risk.
-pub data Known { risks: Map<Text, Assessment> = Map(), teams: KnownTeams = Map() }
+// What one viewer's list works out only once. An employee's pending requests all count toward each
+// other, so they have the same risk, and the same elevations count toward it.
+pub data Known {
+  risks: Map<Text, Assessment> = Map(),
+  counted: Map<Text, List<Text>> = Map(),
+  teams: KnownTeams = Map(),
+}
 
-pub fn show(state: State, people: Members, id: Str, now: Moment) -> ElevationView {
+pub fn show(state: State, people: Members, viewer: Viewer, id: Str, now: Moment) -> ElevationView {
   var known = Known {}
-  show_in_list(state, people, id, now, edit known)
+  show_in_list(state, people, viewer, id, now, edit known)
 }
 
 pub fn show_in_list(
   state: State,
   people: Members,
+  viewer: Viewer,
   id: Str,
   now: Moment,
   edit known: Known,
 ) -> ElevationView {
   shown = state.elevation(id).as_of(now)
+  (listed, more) = if shown.status() is :pending {
+    others_counted(state, viewer, id, shown.employee, now, edit known)
+  } else {
+    (List<Text>(), 0)
+  }
+
   ElevationView {
     id,
     employee: name_of(people, shown.employee),
@@ -88,6 +105,12 @@ pub fn show_in_list(
     } else {
       none
     },
+    counted_with: if listed.is_empty() {
+      none
+    } else {
+      listed.map(other => show_counted(state, other, now))
+    },
+    counted_more: if more == 0 { none } else { more },
     consents: show_consents(state, people, id),
     approval: shown.approval.map(approval => ApprovalView {
       approver: approval.tier,
@@ -109,6 +132,32 @@ fn needs_of(state: State, id: Str, pending: Elevation, now: Moment, edit known: 
   )
 
   terms(if lacking.is_empty() { needed.by_person() } else { needed }, lacking)
+}
+
+fn others_counted(
+  state: State,
+  viewer: Viewer,
+  id: Str,
+  employee: Str,
+  now: Moment,
+  edit known: Known,
+) -> (List<Text>, Size) {
+  ranked = known.counted.get_or_insert_by(
+    employee,
+    () => counted_with.ranked(state, viewer, employee, now, edit known.teams),
+  )
+
+  counted_with.others_than(id, ranked)
+}
+
+fn show_counted(state: State, id: Str, now: Moment) -> CountedView {
+  shown = state.elevation(id).as_of(now)
+  CountedView {
+    id,
+    status: shown.status(),
+    reason: shown.reason,
+    roles: shown.leases.map(lease => CountedRole { name: lease.role, risk: lease.risk }),
+  }
 }
 
 fn show_consents(state: State, people: Members, id: Str) -> List<ConsentView>? {
