@@ -2052,3 +2052,73 @@ test "an owner is shown what's counted with a request, as they review it and con
     }
   })
 }
+
+test "a request is shown to an owner with just the elevations that they could open" {
+  with_risky_db(Office { root, ann, olga, dan, mia, .. } => {
+    expect set_team(root, "data", "dan", "", "app:restart").status() == 204
+    var asked = "pay:read app:restart".words().map(action => ask(ann, action))
+    for _ in 0..5 { asked.push(ask(ann, "db:write")) }
+    asked.push(ask(ann, "pay:write"))
+    path = path_of(asked[7])
+    all = "G pending, F pending, E pending, D pending, C pending, 2 more"
+    for reader in [ann, mia] { expect counted_in(reader.get(path), asked) == all }
+    expect counted_in(mia.get("/review?team=payroll"), asked, "items.1.") == all
+
+    expect counted_in(olga.get(path), asked) == "A pending"
+    expect counted_in(olga.get("/review?team=payroll"), asked, "items.1.") == "A pending"
+    expect counted_in(consent_to(olga, path), asked) == "A pending"
+    expect needs_in(olga.get(path)) == "security at 153"
+    expect has_neither_field(dan.get(path_of(asked[1])))
+
+    expect set_team(root, "data", "dan olga", "", "app:restart").status() == 204
+    expect counted_in(olga.get("/review?team=payroll"), asked, "items.1.") == "B pending, A pending"
+
+    // Her own are all hers to see.
+    own = "logs:read db:write".words().map(action => ask(olga, action))
+    expect counted_in(own[1], own) == "A active"
+  })
+}
+
+test "an owner learns nothing of Ann's other requests from one of their team's, apart from the risk" {
+  two_worlds.run(with_company, worlds => {
+    (olga, ann) = (log_in("olga"), hire(log_in("root"), "ann"))
+    secret = worlds.secretly_either(
+      owner: ann,
+      outsiders: [olga],
+      () => ask_with_reason(ann, "db:read", 10),
+      () => {
+        for _ in 0..6 { expect ask(ann, "db:read").status() == 201 }
+        ask(ann, "db:read")
+      },
+    )
+
+    for step in ["consent", "end"] {
+      expect olga.post("{path_of(secret)}/{step}", "").status() == 404
+    }
+
+    paths = List.filled_by(2, _ => path_of(ask(ann, "pay:read app:restart")))
+    expect consent_to(olga, paths[0]).int_at("counted_with.size") == 1
+    worlds.also_get(paths + ["/review?team=payroll"])
+  })
+}
+
+test "a repeated consent doesn't list an elevation that its giver can no longer see" {
+  is_approver = each(false, true)
+  with_office(Office { root, ann, olga, .. } => {
+    expect set_team(root, "data", "olga", "", "db:read").status() == 204
+    if is_approver { expect set_rank_of(root, "olga", "manager").status() == 204 }
+    other = ask(ann, if is_approver { "logs:read" } else { "db:read" }).text_at("id")
+    (path, repeater) = (path_of(ask(ann, "pay:write")), olga.with_header("idempotency-key", "same"))
+    expect consent_to(repeater, path).text_at("counted_with.0.id") == other
+
+    demoted = if is_approver {
+      set_rank_of(root, "olga", "employee")
+    } else {
+      set_team(root, "data", "dan", "", "db:read")
+    }
+
+    expect demoted.status() == 204 and has_neither_field(olga.get(path))
+    expect consent_to(repeater, path).text_at("error")
+      == if is_approver { "role_lowered" } else { "already_done" }
+  })
+}
