@@ -2122,3 +2122,12 @@ test "a repeated consent doesn't list an elevation that its giver can no longer 
       == if is_approver { "role_lowered" } else { "already_done" }
   })
 }
+
+test "of equals, the one that was asked for last is listed first, even if the clock was set back" {
+  with_risky_db(Office { ann, .. } => {
+    a = ask(ann, "logs:read")
+    move_clock(-10m)
+    b = ask(ann, "logs:read")
+    expect counted_in(ask(ann, "db:write"), [a, b]) == "B active, A active"
+  })
+}
