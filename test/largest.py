@@ -35,6 +35,13 @@ def check_offer(offer, wanted, risks, roles):
         assert any(not any(action in other for other in chosen[:at] + chosen[at + 1:]) for action in wanted)
 
 
+def check_counted(shown, others):
+    """`others` are the employee's other elevations, in the order of asking. All of them count."""
+    ranked = sorted(reversed(others), key=lambda other: -max(role["risk"] for role in other["roles"]))
+    assert [one["id"] for one in shown["counted_with"]] == [other["id"] for other in ranked[:5]]
+    assert shown["counted_more"] == len(others) - 5
+
+
 def work(root, gate, name, actions, count):
     """One employee makes the largest requests, with as many open at once as they may."""
     rng, token = random.Random(name), hire(root, name, "employee")
@@ -88,12 +95,34 @@ def work_with_teams(root, gate, rng, actions):
     asked = [ask(ann) for _ in range(OPEN_AT_ONCE)]
     assert len(call(olga, "GET", "/review?limit=200&team=team-0")["items"]) > 0
     call(olga, "GET", "/review?limit=200&team=team-199&status=ended")
+    check_counted(call(olga, "GET", "/elevations/{}", name=asked[0]["id"]), asked[1:])
     for held in asked:
         given = call(olga, "POST", "/elevations/{}/consent", name=held["id"])["consents"]
         assert [one["team"] for one in given] == held["needs"]["consents"]
         call(root, "POST", "/elevations/{}/approve", name=held["id"])
     assert is_allowed("ann", held["refused"][0])
     assert call(olga, "POST", "/elevations/{}/end", name=held["id"])["ended"]["why"] == "revoked"
+
+
+def work_with_longest_lists(root):
+    """The rest of a day's requests are each shown with five that have the most roles, and the longest names."""
+    token, actions = hire(root, "lee", "employee"), [f"small-{i}" for i in range(200)]
+    call(root, "POST", "/actions", {"actions": [{"action": a, "risk": 1} for a in actions]}, status=204)
+    for action in actions:
+        call(root, "PUT", "/roles/{}", {"actions": [action]}, action.ljust(100, "x"), 204)
+    large = {"refused": actions[:100], "extra": actions[100:], "reason": "r" * 1_000}
+    call(root, "POST", "/actions", {"actions": [{"action": actions[-1], "risk": 2}]}, status=204)
+    bodies = [large] * 5 + [{"refused": actions[:1], "reason": "r"}] * (DAILY_QUOTA - 5)
+    asked = [call(token, "POST", "/elevations", body, status=201) for body in bodies]
+
+    listed, page = [], {"next": ""}
+    while "next" in page:
+        page = call(root, "GET", "/review?limit=200&from={}", name=page["next"])
+        listed += page["items"]
+    assert [shown["id"] for shown in listed] == [one["id"] for one in asked]
+    for at, shown in enumerate(listed):
+        check_counted(shown, asked[:at] + asked[at + 1:])
+    assert [len(one["roles"]) for one in listed[-1]["counted_with"]] == [200] * 5
 
 
 server = start()
@@ -126,6 +155,10 @@ try:
     work_with_teams(root, gate, rng, actions)
     server.terminate()
     assert server.wait(30) == 0, "the server didn't stop cleanly"
+
+    # The catalog is full, so these roles need a new one.
+    server = start(DATA="other")
+    work_with_longest_lists(log_in("root"))
 finally:
     server.kill()
     for (method, route), seconds in slowest.items():
