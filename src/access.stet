@@ -2,7 +2,7 @@
 import error
 import server/http { SignedIn }
 import server/saved_state { Tx }
-import ./consent { KnownTeams }
+import ./consent { KnownTeams, is_up_to_date }
 import ./elevation { Elevation }
 import ./policy { Rank }
 import ./state { State }
@@ -56,21 +56,30 @@ fn Viewer.oversees(self, state: State, row: Elevation) -> Bool {
 }
 
 fn Viewer.recall_oversees(self, state: State, row: Elevation, edit known: KnownTeams) -> Bool {
+  claim if is_up_to_date(old known, state) {
+    is_up_to_date(known, state) and result == @has_stake(state, row)
+  }
+
   concerned = consent.recall_teams_of(state, row.versions(), edit known)
-  prove every lease in row.leases {
-    every action: Text {
-      if state.catalog.version_allows(lease.version, action)
-          and state.teams.owning.row(action) is some(team) {
-        concerned.has(team)
+  proof stake_is_in_a_team(self, state, row, concerned)
+  concerned.any(team => @owns(state, team))
+}
+
+proof fn stake_is_in_a_team(viewer: Viewer, state: State, row: Elevation, concerned: Set<Text>) {
+  claim if consent.are_teams_of(concerned, state, row.versions()) {
+    viewer.has_stake(state, row) == any team in concerned { viewer.owns(state, team) }
+  }
+
+  if consent.are_teams_of(concerned, state, row.versions()) {
+    prove every lease in row.leases {
+      every action: Text {
+        if state.catalog.version_allows(lease.version, action)
+            and state.teams.owning.row(action) is some(team) {
+          concerned.has(team)
+        }
       }
     }
   }
-
-  for team in concerned {
-    if @owns(state, team) { return true }
-  }
-
-  false
 }
 
 // Anyone else is refused in the same way whether or not there's such an elevation.
@@ -91,6 +100,10 @@ pub fn Viewer.permit_team_list(self, state: State, team: Str) {
 }
 
 pub fn Viewer.may_see(self, state: State, row: Elevation, edit known: KnownTeams) -> Bool {
+  claim if is_up_to_date(old known, state) {
+    is_up_to_date(known, state) and result == @is_entitled_to(state, row)
+  }
+
   row.employee == @id or may(@rank, :review) or @recall_oversees(state, row, edit known)
 }
 
@@ -104,6 +117,10 @@ pub fn Viewer.find(self, state: State, id: Str, now: Moment) -> Elevation {
   var known: KnownTeams = Map()
   if not @may_see(state, found, edit known) { fail error.not_found() }
   found
+}
+
+pub spec fn Viewer.is_entitled_to(self, state: State, row: Elevation) -> Bool {
+  row.employee == @id or @rank is :manager | :security | :admin or @has_stake(state, row)
 }
 
 // Whether the viewer owns a team, and isn't a gateway, and one of the elevation's roles allows an

@@ -64,7 +64,7 @@ spec fn is_in_reach(
 
 // A piece counts while it waits, while it's held, and for a day after. The times are written again
 // here, so that a slip in `counts_until` can't hide.
-spec fn counts_for(row: Elevation, employee: Str, now: Moment) -> Bool {
+pub spec fn counts_for(row: Elevation, employee: Str, now: Moment) -> Bool {
   if row.employee != employee { return false }
   approval = row.approval else return row.ended is none and now < row.requested_at + 24h
   now < (row.ended?.at else approval.ends_at) + 24h
@@ -101,6 +101,10 @@ fn counted_versions(state: State, employee: Str, now: Moment) -> Set<Text> {
 pub fn counted_ids(state: State, employee: Str, now: Moment) -> List<Text> {
   claim every id: Text {
     if state.elevations.row(id) is some(row) and counts_for(row, employee, now) { result.has(id) }
+  }
+
+  claim every id in result {
+    state.elevations.row(id) is some(row) and counts_for(row, employee, now)
   }
 
   ids = state.elevations.all_by(it => it.counts_until).under(employee).after((employee, now)).keys()

@@ -4,7 +4,7 @@ import server/members { Members }
 import ./access { Viewer }
 import ./combined_risk
 import ./consent { KnownTeams }
-import ./counted_with
+import ./counted_with { are_counted, is_counted }
 import ./elevation { Elevation, End, Ending, Lease, Status }
 import ./policy { Assessment, Tier }
 import ./state { State }
@@ -69,7 +69,29 @@ pub data Known {
   teams: KnownTeams = Map(),
 }
 
+spec fn Known.is_right_for(self, state: State, viewer: Viewer, now: Moment) -> Bool {
+  consent.is_up_to_date(@teams, state)
+    and every employee, ids in @counted { are_counted(ids, state, viewer, employee, now) }
+}
+
+// Whether all that's listed with this elevation is another of the same employee's, which counts now
+// and which the viewer may open.
+spec fn lists_rightly(
+  shown: ElevationView,
+  state: State,
+  viewer: Viewer,
+  id: Str,
+  now: Moment,
+) -> Bool {
+  shown.counted_with is not some(entries)
+    or (state.elevations.row(id) is some(row) and every entry in entries {
+      entry.id != id and is_counted(entry.id, state, viewer, row.employee, now)
+    })
+}
+
 pub fn show(state: State, people: Members, viewer: Viewer, id: Str, now: Moment) -> ElevationView {
+  claim lists_rightly(result, state, viewer, id, now)
+
   var known = Known {}
   show_in_list(state, people, viewer, id, now, edit known)
 }
@@ -82,6 +104,10 @@ pub fn show_in_list(
   now: Moment,
   edit known: Known,
 ) -> ElevationView {
+  claim if (old known).is_right_for(state, viewer, now) {
+    known.is_right_for(state, viewer, now) and lists_rightly(result, state, viewer, id, now)
+  }
+
   shown = state.elevation(id).as_of(now)
   (listed, more) = if shown.status() is :pending {
     others_counted(state, viewer, id, shown.employee, now, edit known)
@@ -142,6 +168,12 @@ fn others_counted(
   now: Moment,
   edit known: Known,
 ) -> (List<Text>, Size) {
+  claim if (old known).is_right_for(state, viewer, now) {
+    known.is_right_for(state, viewer, now) and every other in result.0 {
+      other != id and is_counted(other, state, viewer, employee, now)
+    }
+  }
+
   ranked = known.counted.get_or_insert_by(
     employee,
     () => counted_with.ranked(state, viewer, employee, now, edit known.teams),
