@@ -14,6 +14,16 @@ requests that are waiting, are active, or were granted and ended in the last 24 
 | 21 to 100 | manager | 4 hours | 1 hour |
 | Over 100 | security | 1 hour | 20 minutes |
 
+Beside its `needs`, a pending request has `counted_with`, which lists the employee's other elevations
+that count toward its combined risk at that moment:
+
+    "counted_with": [{"id": "…", "status": "ended", "reason": "Mend order 17", "roles": [{"name": "db", "risk": 90}]}]
+
+`roles` has each role, held or not, with the figures and order that its elevation shows. The elevation
+with the riskiest single role comes first, and of equals, the one that was asked for last. There are
+at most five, and `counted_more` says how many more there are. Each field is left out if there are
+none. The figures needn't add up to the combined risk, which counts each action once, at today's rating.
+
 An approver can **revoke** someone else's active elevation, which takes its roles from their other
 active ones too. For 24 hours after that, nothing of theirs is automatic, and each `needs` that's
 shown for them has `"after_revocation": true`.
@@ -21,6 +31,7 @@ shown for them has `"after_revocation": true`.
 A **team** can own actions. Anyone outside it then needs the **consent** of one of its owners for a
 role that allows any of them, as well as the approval in the table. `needs.consents` lists the teams
 that are still lacking. Owners can see, deny and revoke the elevations that have their team's actions.
+Unless they're approvers, `counted_with` and `counted_more` leave out the ones that they can't see.
 
 The roles take effect through a **gateway**, which is any system of the company's that asks here
 before it refuses an action. Its checks also show which roles are used, and which refusals follow.
@@ -110,8 +121,10 @@ but a gateway. An elevation's *owners* are the people who own a team that has an
 | `POST /login` `{name, password}`, `GET /healthz` | anyone | Gives a bearer `token`, or says that the server is up |
 | `POST /logout`, `PUT /password` `{old_password, password}` | signed in | Ends the session, or changes your password |
 
-A list has `items`, takes `?limit=` up to 200, and goes on at `?from=` its `next`. An error is
-`{"error": code, "message": text}`. Send an `idempotency-key` header to retry a request safely.
+A list has `items`, takes `?limit=` up to 200, and goes on at `?from=` its `next`. A page of large
+items ends early, at about 1 MB. An error is `{"error": code, "message": text}`. Send an
+`idempotency-key` header to retry a request safely. Once memory is half full, a reply of over 2,000
+bytes isn't kept, so its repeat gets 409 `already_done`. A long `counted_with` can make it that large.
 
 ## When memory is full
 The data is kept in memory. Once it's within 4 MB of 70% of `STET_MEMORY`, new requests get 507. They
@@ -191,6 +204,10 @@ they return, is only tested.
   refusal whatever other people's are, apart from those that you're an owner of. The lists, the offers
   and the combined risk that's shown aren't covered by that.
 - (13) Only approvers and a team's owners may list its elevations. Which ones are listed is only tested.
+- (7, 13, 14) Each id in a request's `counted_with` is another elevation of that same employee's, which
+  the reader may open, and which is waiting, is active, or was granted and ended in the last 24 hours.
+  That the figure beside it includes each one is only tested. So are which five are listed, their
+  order, what each entry shows, and `counted_more`.
 
 **Checked on every change to the data,** along with what's proved of every route:
 - Only an administrator edits the catalog or a team. The catalog stays within its limits, and there
