@@ -1,0 +1,62 @@
+# Reviews
+
+## 2027-01-09, of 987e3b2
+No wrong offer, approval, consent or check was found. There's one bug in the program, which takes
+deliberate abuse, and one in README.md's example.
+
+### What was tried
+- 200 random histories of 250 steps on the built server, with kills, against a model written from
+  NOTES.md. It compared offers, decisions, teams, checks, paged lists and `counted_with`.
+- Strangers and each rank, repeats, 30 pieces at once, racing decisions, another person's cursor, a
+  second server on the same data, a journal cut short, a rescue administrator, and odd names and reasons.
+- In simulated time: a long outage, a lapse to the second, a full disk, and a new rating during a grant.
+- 70,000 open elevations, a review of 200 people who each ask for 20,000 actions, and suggestions and
+  the report on long jobs. The slowest reply took 2 seconds.
+- Memory full at 128M, followed by a million checks, or 23,000 needs of one person's. Revoking still worked.
+
+### Bugs
+**1. With memory full, one employee can stop access from being taken away, by logging in and out.**
+- *Input:* `STET_MEMORY=128M`. ann holds `logs` through 100 requests, each for `logs:read` and 13 new
+  unknown actions of 200 characters. Others ask and give back until the smallest request gets 507.
+  One employee then calls `POST /login` and `POST /logout` 45,000 times, which takes five minutes.
+  Once that has stopped, security ends one of ann's elevations.
+- *Right answer:* 200, and a check refuses her. NOTES.md says that with memory full, revoking,
+  disabling, making a gateway and removing a role all work, whatever any one person has asked for.
+  README.md's exceptions are for many people's data, or for work that has the memory for a moment.
+- *What it did:* 507, and the same for a minute of retries. Disabling her, making her a gateway,
+  `DELETE /roles/logs` and giving `logs:read` to a team got 507 too, while checks went on allowing
+  her. After a restart with the same memory, the revocation got 200.
+- It failed in all five runs with 45,000 or 60,000 logouts, whether they were ann's or someone
+  else's. It worked after 30,000, after 60,000 logins alone, and after an idle wait as long. Smaller
+  revocations sometimes still worked. On a nearly empty server, 490,000 logouts did no harm.
+
+**2. README.md's example of a team doesn't do what it says.**
+- *Input:* its two blocks of shell, as written.
+- *Right answer:* the three calls on Ann's request give `needs_consent`, pending, and then active.
+- *What it did:* `not_pending`, `not_found` and `not_pending`. `$id` was that of her earlier elevation,
+  from `counted_with`. The server's replies were right, and this review mends the example.
+
+### For the owner to decide
+Each of these was seen, and README.md or NOTES.md allows it or says nothing.
+1. **A gateway that remembers an answer until its `until` ends a role that's in constant use.** NOTES.md
+   lets it. ann gets `logs` at 09:00 for 8 hours, and the gateway is told 11:00. It next asks at
+   11:00, and is refused, since the role has just dropped as `unused`. So behind such a gateway, no
+   grant outlasts one idle limit. Should gateways have to ask sooner, or be given an earlier time?
+2. **An owner can read what's in requests that they can't open.** ann holds `pay`, asks separately for
+   `logs:read` and `secret:thing`, and is refused `hr:complaint` by a gateway. Payroll's owner gets 404
+   for the second request, but the first one's `needed_later` names all three actions. They also see
+   `after_revocation` if the second is revoked. NOTES.md allows this under Owners, but rule 7 doesn't
+   list it as an exception, and `counted_with` hides even a count for that rule's sake.
+3. **A role with very many holders can't be removed, even with gigabytes free.** 130 people each made
+   14 requests with 99 unknown actions of 200 characters. `DELETE /roles/logs` got 413, as did giving
+   its action to a team, and checks went on allowing it. Removing it also got 413 with 30,000 requests
+   of 20 actions of 60 characters, though not with 10,000. README.md warns of this only for full memory.
+4. **After a new rating, uses keep the riskier role alive.** ann holds `rx` (`logs:read` and `x`, at 6)
+   and `ry` (`logs:read` and `y`, at 8), and `x` is then rated 900. Her uses of `logs:read` count for
+   `rx`, so `ry` drops, and she still has `x` seven hours later. Should "least risky" go by today's ratings?
+5. **A full disk stops all temporary access.** On a simulated one, a check that would be allowed got
+   the error `full`, and so did a revocation. Roles that were in use then dropped as `unused`.
+6. **Large offers can miss the best roles, as README.md says.** On catalogs of 40 separate systems, none
+   of 840 offers for up to 36 actions missed. 14 of 120 for 60 actions did, by at most 3.2% of the risk.
+7. **A request within the limits can get 413,** if JSON has to escape most of it, as with 199 actions
+   that are each nearly 200 quotation marks. That's unlikely to matter.
