@@ -46,7 +46,7 @@ It listens on `HOST` and `PORT` (127.0.0.1:8080), and keeps its data in the fold
 
 ```sh
 call() { curl -s -X "$2" "127.0.0.1:8080$3" -H "Authorization: Bearer $1" --json "${4:-{\}}"; echo; }
-field() { sed -E "s/.*\"$1\":\"([^\"]*)\".*/\1/"; }
+field() { grep -o "\"$1\":\"[^\"]*" | head -n 1 | cut -d '"' -f 4; }
 login() { curl -s 127.0.0.1:8080/login -d "name=$1&password=a long password" | field token; }
 
 root=$(login root)
