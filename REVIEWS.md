@@ -8,7 +8,9 @@ deliberate abuse, and one in README.md's example.
 - 200 random histories of 250 steps on the built server, with kills, against a model written from
   NOTES.md. It compared offers, decisions, teams, checks, paged lists and `counted_with`.
 - Strangers and each rank, repeats, 30 pieces at once, racing decisions, another person's cursor, a
-  second server on the same data, a journal cut short, a rescue administrator, and odd names and reasons.
+  second server on the same data, a rescue administrator, and odd names and reasons.
+- A journal cut in half. After a clean stop, the server refuses to start. After a kill, the library
+  takes it for a torn write, logs that, and starts with what's left.
 - In simulated time: a long outage, a lapse to the second, a full disk, and a new rating during a grant.
 - 70,000 open elevations, a review of 200 people who each ask for 20,000 actions, and suggestions and
   the report on long jobs. The slowest reply took 2 seconds.
