@@ -155,29 +155,34 @@ access away can still get 507 or 503, and change nothing, in these cases:
 
 ## What's proved, and what's tested
 The numbers are those of the rules in NOTES.md. The proofs are for calls that return, and they trust
-the library's store, its sign-in and the machine's clock.
+the library's store, its sign-in and the machine's clock. Two gaps run through them:
+- They don't promise that a call to take access away succeeds, only what's true if it does. It can be
+  refused for lack of room, as "When memory is full" and REVIEWS.md describe.
+- They say which elevations an owner can open, and not what those give away. The combined risk,
+  `after_revocation` and `needed_later` draw on all of the employee's requests, and `needed_later`
+  names their refused actions.
 
-**Proved of every route and job** (`State.rules` in src/state.stet), with where each proof stops:
-- (3, 12) When a request is granted, even by a consent, its approval is enough for any job that the
-  employee could piece together from it and their other requests that are waiting, are active, or
-  were granted and ended in the last 24 hours. An ending is never dated before the roles were lost.
-  That no more approval is asked for than the table says is only tested.
+**Proved of every route and job** (`State.rules` in src/state.stet):
+- (3, 12) Every grant, even one that a consent sets off, has at least the approval that its combined
+  risk needs at that moment. An ending is never dated before the roles were lost, so the 24 hours
+  can't be cut short. That no more approval is asked for than the table says is only tested.
 - (4) A grant is automatic, or made by someone else whose rank allows it.
 - (5) A grant starts when it's made, and its duration and idle limit are at most its approver's in
   the table above. Only a gateway records a use, at that moment, of a role that's still held. The
   actions of a role's version never change.
 - (6) No elevation is erased, and what was asked for, approved or ended isn't rewritten.
-- (7) People ask only for themselves, and someone of the rank `employee` changes nobody else's
-  request, beyond saving what has come due. The exceptions are one that they're an owner of, and an
-  active one whose employee has an active one that they're an owner of. That they only consent, deny
-  or revoke is only tested.
+- (7) People ask only for themselves. Someone of the rank `employee` can change another person's
+  elevation only if they're one of its owners. The exception is for revoking: an owner of one active
+  elevation can change that person's other active ones too. That an owner can do no more than consent,
+  deny or revoke is only tested.
 - (8, 12) For 24 hours after one of an employee's elevations has ended as `revoked`, each grant to
   them is another person's, and never automatic. That the hours then end, and that the reply has
   `after_revocation`, is only tested.
 - (11) Whoever holds a role is in each team that owns one of its actions, or else that team has
   consented to that very elevation. A consent is given by one of the team's owners to a pending
-  request, and is never changed or removed. That no other role is dropped, that a consent which is
-  due can be given, and that someone who's made a gateway as they consent is refused, is only tested.
+  request, and is never changed or removed. It's only tested that an owner's consent is accepted,
+  that changing a team drops no more roles than it has to, and that an owner who's made a gateway in
+  the middle of their call is refused.
 
 **Proved of the functions that decide.** That the routes pass them the right things, and send what
 they return, is only tested.
@@ -191,25 +196,24 @@ they return, is only tested.
 - Security can approve anyone else's request for the 24 hours that it waits, if it lacks no consent.
   That a manager can approve is only tested.
 - (5) A check is allowed exactly when an approved, unended elevation of that employee's has a role
-  with the action, and that role is within its time and its idle limit. The check counts as a use
-  only of their roles that allow the action. Its `until` is no later than the table allows, both
-  from the approval and from now. That it's no earlier, and which role it names, is only tested.
+  with the action, and that role is within its time and its idle limit. A check never keeps alive a
+  role that lacks the action, and its `until` is never later than the table allows. That it does
+  keep a role alive, which role that is, and that `until` isn't too early, are only tested.
 - (8) After a revocation, none of the employee's elevations holds a role that the revoked one held.
   That nothing else is taken, and that it's recorded as `revoked`, is only tested.
 - (10) Ending all of someone's elevations leaves none open. That disabling them does so is only tested.
 - Once a role is taken away, nobody holds it or waits for it. That changing or removing a role takes
   it away is only tested.
 - Changing a team grants nothing.
-- (7, 13) Unless you're an approver, looking up an elevation by its id gives the same elevation or
-  refusal whatever other people's are, apart from those that you're an owner of. The lists, the offers
-  and the combined risk that's shown aren't covered by that.
+- (7, 13) Only its employee, its owners and approvers can open an elevation by its id. Anyone else
+  gets the same refusal as if it didn't exist.
 - (13) Only approvers and a team's owners may list its elevations. Which ones are listed is only tested.
 - (7, 13, 14) Each id in a request's `counted_with` is another elevation of that same employee's, which
   the reader may open, and which is waiting, is active, or was granted and ended in the last 24 hours.
   That the figure beside it includes each one is only tested. So are which five are listed, their
   order, what each entry shows, and `counted_more`.
 
-**Checked on every change to the data,** along with what's proved of every route:
+**Not proved, but checked on every change to the data:**
 - Only an administrator edits the catalog or a team. The catalog stays within its limits, and there
   are at most 200 teams.
 - (9) An administrator who makes a change is still one after it, and isn't disabled.
@@ -218,9 +222,9 @@ they return, is only tested.
 
 **Only tested:**
 - The routes and their JSON, and which rank may call each.
-- (7, 13) That no other reply gives away another employee's requests. Tests run the server with and
-  without them, and compare all that an outsider is sent. Suggestions do show counts, as NOTES.md
-  says. How long a reply takes isn't compared.
+- (7, 13) That lists, offers and other replies don't give away another employee's requests, beyond a
+  suggestion's counts and what an owner sees. Tests run the server with and without those requests,
+  and compare all that an outsider is sent, but not how long it takes.
 - (6) Surviving crashes and races.
 - (9) That only administrators change accounts, and that of two who shut each other out, one succeeds.
 - That access can be taken away when memory is full, which is tried at 128M on people who have gone
