@@ -62,3 +62,65 @@ Each of these was seen, and README.md or NOTES.md allows it or says nothing.
    of 840 offers for up to 36 actions missed. 14 of 120 for 60 actions did, by at most 3.2% of the risk.
 7. **A request within the limits can get 413,** if JSON has to escape most of it, as with 199 actions
    that are each nearly 200 quotation marks. That's unlikely to matter.
+
+## 2027-01-09, a second review, of a190cb0
+The code is the same as above, and this review looked where that one didn't. It found two more bugs,
+and neither grants anything that wasn't approved. Bug 1 above is still open, and wasn't run again.
+
+### What was tried
+- Suggestions, recorded needs, extended offers and the report on missing roles, on 120 random histories
+  of 300 steps with kills, against a model that tries every combination of roles. Every suggestion and
+  total was right, and no saving was overstated. These histories had no teams, and let no hours pass.
+- Data from four earlier builds, which was all kept. The three without teams refuse to start on data
+  that has one.
+- About 30 odd account names, each of which was refused, or could be checked and disabled by its path.
+- Memory full at 128M: changing large roles, taking someone out of a team of 2,000, demoting, disabling,
+  a new password or rating, and revoking while an employee leaves 600 long lists unread.
+- In simulated time: a clock that's put right, a gateway's session, and a renewal by a wider role.
+
+### Bugs
+**1. With memory full, an action can't be taken out of a very large role.**
+- *Input:* `STET_MEMORY=128M`. The role `wide` has 19,999 actions of 60 characters, and ann holds it
+  through one short request. Others ask and give back until the smallest request gets 507. With nothing
+  else running, root sends `PUT /roles/wide` with all of its actions but the one that ann asked for.
+- *Right answer:* 204, and a check refuses her. NOTES.md says that changing a role works with memory
+  full. None of README.md's exceptions fits, since the role has one holder, and the spare memory is unused.
+- *What it did:* 503 `unavailable`, on four tries over 30 seconds and again after a restart, while checks
+  went on allowing her. `DELETE /roles/wide` worked, but the narrower role then couldn't be added.
+- It did the same with 10,000 actions of 200 characters. With 19,999 of 200, it got 500 `unsure` at 128M
+  and 503 at 256M, and worked at 512M. At 128M, 10,000 of 40 and 5,000 of 200 worked, and the sizes in
+  between came and went.
+
+**2. One unrelated job can hide the role that would have avoided the most excess.**
+- *Input:* `db:0` to `db:9` are rated 5, and `iam:grant` 1,000. The only role, `admin`, has all eleven.
+  120 elevations are asked for, approved and given back, one for each set of three `db:` actions. So is
+  one more, for `iam:grant`. root calls `GET /missing-roles`.
+- *Right answer:* a role of the ten `db:` actions comes first, or one that's about as good. SPEC.md says
+  that administrators see which missing roles would have avoided the most excess. Adding that role takes
+  the report's own `excess` from 124,250 to 4,250. Without the last elevation, the report does put it first.
+- *What it did:* that role isn't listed. The best of the 20 is `db:7`, `db:8` and `db:9`, which avoids
+  1,035, or under 1%. Adding all 20 avoids only 20,700. Nothing in the reply or README.md warns of this,
+  and NOTES.md only says that the 200 most promising roles are tried.
+- It isn't special to that input. With one `admin` role over five systems, and 1,000 random jobs that each
+  kept to one system, the best that was listed avoided 32,402. A role for the busiest system avoids 791,588.
+
+### For the owner to decide
+Each of these was seen, and README.md or NOTES.md allows it or says nothing.
+1. **A grant that's made while the clock is fast outlasts its limits once the clock is put right.** With
+   the clock ten days fast, ann was granted a role for an hour, with an idle limit of 20 minutes. The clock
+   was corrected. After five days without a use she was allowed, and still was after five hours of uses.
+   README.md says that the proofs trust the clock. Should a grant that's dated in the future be refused?
+2. **A gateway is signed out 30 days after its login, however busy it is,** and by 20 or so later logins
+   to the same account. Its checks then fail until it logs in again. Neither README.md nor NOTES.md says so.
+3. **A renewal by a wider role can drop while the employee is working.** ann gets `log-reader` at 09:00,
+   and uses `logs:read` every ten minutes. At 14:00 she asks for that and `logs:export`, and gets
+   `log-admin` until 22:00. Her uses count only for the narrower role, so `log-admin` drops as `unused` at
+   16:00, and she's refused from 17:00. Should a use also keep the role that would outlast the narrower one?
+4. **A revocation leaves the same action in another role.** ann holds both of those roles, and the
+   elevation for `log-reader` is revoked. She's still allowed `logs:read`, and the reply doesn't say so.
+   Rule 8 is about roles, but whoever revokes may expect the action to stop.
+5. **Editing a role uses memory for good, even if nobody ever held it.** At 128M, after about 270 edits of
+   one role of 2,500 actions, new requests got 507. Removing the role and restarting didn't help. That
+   would matter if the catalog is copied from another system each night.
+6. **A team's only owner can be disabled without warning.** Outsiders' requests for its actions then wait
+   for a consent that nobody can give, until an administrator changes the team.
