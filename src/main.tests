@@ -655,8 +655,9 @@ fn numbered(from: Int, count: Size) -> Text {
   List.filled_by(count, i => "step:{(from + i).zero_pad(3)}").join(" ")
 }
 
-fn rate_all(root: TestClient, actions: Str) {
-  rated = actions.words().map(action => json.object().put("action", action).put("risk", 1).finish())
+fn rate_all(root: TestClient, actions: Str, risk: Int = 1) {
+  rated =
+    actions.words().map(action => json.object().put("action", action).put("risk", risk).finish())
   expect root.post("/actions", `{"actions":[` + rated.join(",") + "]}").status() == 204
 }
 
@@ -2129,5 +2130,63 @@ test "of equals, the one that was asked for last is listed first, even if the cl
     move_clock(-10m)
     b = ask(ann, "logs:read")
     expect counted_in(ask(ann, "db:write"), [a, b]) == "B active, A active"
+  })
+}
+
+// Returns a system's ten actions, as words.
+fn actions_of(system: Str) -> Text { List.filled_by(10, i => "{system}:{i}").join(" ") }
+
+// Returns each set of so many of a system's actions, as words.
+fn sets_of(system: Str, size: Int) -> List<Text> {
+  List
+    .filled_by(1 << 10, bits => List.filled_by(10, i => i).filter(i => ((bits >> i) & 1) == 1))
+    .filter(set => set.size == size)
+    .map(set => set.map(i => "{system}:{i}").join(" "))
+}
+
+// Has each job approved and given back, by new people whose names begin with `team`.
+fn do_jobs(root: TestClient, team: Str, jobs: [Text]) {
+  for at, share in jobs.chunks(100).list() {
+    person = hire(root, "{team}{at}")
+    for job in share {
+      expect person.post("{path_of(granted(root, person, job))}/end", "").status() == 200
+    }
+  }
+}
+
+test "one unrelated job doesn't hide the best missing role" {
+  (last_job, excess) = each(("iam:grant", 124_250), ("db:0 iam:grant", 124_245))
+  with_server(() => {
+    root = log_in("root")
+    rate_all(root, actions_of("db"), risk: 5)
+    rate_all(root, "iam:grant", risk: 1_000)
+    expect define(root, "admin", "{actions_of("db")} iam:grant").status() == 204
+    do_jobs(root, "dba", sets_of("db", 3) + [last_job])
+
+    report = root.get("/missing-roles")
+    expect report.int_at("elevations") == 121 and report.int_at("excess") == excess
+    expect report.json_at("missing_roles.0")
+      == `{"actions":`
+        + list_of(actions_of("db"))
+        + `,"risk":50,"avoided_excess":120000,"elevations":120,"replaces":["admin"]}`
+  })
+}
+
+test "a missing role is found when one role serves five systems, and a few jobs span two" {
+  with_server(() => {
+    (root, others) = (log_in("root"), ["app", "logs", "pay", "net"])
+    all = "db app logs pay net".words().map(system => actions_of(system)).join(" ")
+    rate_all(root, all, risk: 5)
+    expect define(root, "admin", all).status() == 204
+    for (team, jobs, excess) in [
+      ("first", sets_of("db", 3) + others.flat_map(system => sets_of(system, 2)), 71_400),
+      ("second", others.map(system => "db:0 {system}:0"), 72_360),
+    ] {
+      do_jobs(root, team, jobs)
+      report = root.get("/missing-roles")
+      expect report.int_at("excess") == excess
+      expect report.int_at("missing_roles.0.avoided_excess") >= 24_000
+      expect report.body.contains(list_of(actions_of("db")) + `,"risk":50,"avoided_excess":24000`)
+    }
   })
 }
