@@ -1,4 +1,5 @@
 import random
+import server/store
 import ./offer
 import ./samples { actions, letters_in, ratings, role, roles, tangled }
 import ./teams
@@ -92,4 +93,58 @@ test "the 200 most promising roles are tried" {
 
   best = report_on(all_roles, rated, jobs).missing_roles[0]
   expect best.avoided_excess == if decoys == 199 { 394 } else { 200 }
+}
+
+// Draws up to six systems, and jobs that each keep to one. A few more span two, or are unrelated.
+fn draw_systems(edit rng: random.Rng, edit rated: Ratings) -> (List<List<Text>>, List<List<Text>>) {
+  systems = List.filled_by(1 + rng.below(6), system => {
+    List.filled_by(3 + rng.below(12), at => "{system}:{at}")
+  })
+
+  var jobs = List<List<Text>>()
+  for system in systems {
+    (least_risk, spread) = (1 + rng.below(20), [1, 1, 30][rng.below(3)])
+    for action in system {
+      rated.put(action, catalog.Rating(least_risk + rng.below(spread)))
+    }
+
+    size = 1 + rng.below(8)
+    for _ in 0..5 + rng.below(150) { jobs.push(draw_from(edit rng, system, size)) }
+  }
+
+  in_systems = systems.flat_map(system => copy system)
+  for _ in 0..rng.below(6) { jobs.push(draw_from(edit rng, in_systems, 2)) }
+  for at in 0..rng.below(4) {
+    rated.put("odd:{at}", catalog.Rating([1, 50, 1_000][rng.below(3)]))
+    jobs.push(draw_from(edit rng, in_systems, rng.below(2)) + ["odd:{at}"])
+  }
+
+  (systems, jobs)
+}
+
+fn draw_from(edit rng: random.Rng, choices: [Text], count: Int) -> List<Text> {
+  var shuffled = copy choices
+  rng.shuffle(edit shuffled)
+  shuffled.first_items(count).sorted()
+}
+
+// The search can miss the very best, so the seeds are fixed, and it may fall short by a tenth.
+test "the first role is about as good as one for any system that a broad role serves" {
+  var rng = random.new(u64(each(0..200))), rated: Ratings = store.Table()
+  (systems, jobs) = draw_systems(edit rng, edit rated)
+  broad = [Role { name: "all", version: "all", actions: Frozen.of(Set.of(rated.all().keys())) }]
+  found = report_on(broad, rated, jobs)
+  saving = found.missing_roles.first()?.avoided_excess else 0
+  for system in systems {
+    expect saving * 10 >= (found.excess - excess_with(system, broad, rated, jobs)) * 9
+  }
+
+  if found.missing_roles.first() is some(first) {
+    expect saving <= found.excess - excess_with(first.actions, broad, rated, jobs)
+  }
+}
+
+fn excess_with(added: [Text], all_roles: [Role], rated: Ratings, jobs: [List<Text>]) -> Int {
+  new = Role { name: "new", version: "new", actions: Frozen.of(Set.of(added)) }
+  total_excess(all_roles + [new], rated, jobs)
 }
