@@ -135,8 +135,9 @@ or by approving through an account that they made, and round rule 11 by joining 
 - The report covers the last 1,000 finished elevations again from today's catalog. Excess is the
   risk of what they'd be allowed but didn't need. A suggestion that wasn't used isn't a need.
   While an elevation's roles are unchanged, it's given no more excess than those have.
-- It tries the 200 most promising roles and lists the best 20. Each figure is a cautious one for
-  adding that role alone, so the figures don't add up.
+- It tries the 200 most promising roles that would serve one job, or all the jobs that took a role,
+  and the best 20 that it finds for some of those jobs to share. It lists the best 20 of them all,
+  which may overlap. Each figure is a cautious one for adding that role alone, so they don't add up.
 
 **Accounts and limits**
 - Only an administrator adds an account, and nobody removes one.

@@ -36,6 +36,11 @@ Unless they're approvers, `counted_with` and `counted_more` leave out the ones t
 The roles take effect through a **gateway**, which is any system of the company's that asks here
 before it refuses an action. Its checks also show which roles are used, and which refusals follow.
 
+The report on **missing roles** looks for narrower roles that many jobs could share, even if other
+jobs took the same broad role for something else. It doesn't always find the very best one, and never
+overstates a saving. Where one role serves several systems, the first that's listed may join two or
+three of them, since that avoids the most in all. Roles for just one often come further down.
+
 ## Running it
 
     stet build
@@ -229,7 +234,8 @@ they return, is only tested.
 - (9) That only administrators change accounts, and that of two who shut each other out, one succeeds.
 - That access can be taken away when memory is full, which is tried at 128M on people who have gone
   to each limit. Which elevations a check is saved on is only tested too.
-- Suggestions, the report on missing roles, and their limits.
+- Suggestions, the report on missing roles, and their limits. On 200 drawn histories in which one role
+  serves up to six systems, the first role saves at least nine tenths of what one for any system would.
 - How little risk an offer has. With the effort that an employee gets, it matches trying every
   combination on catalogs of 40 roles and 14 actions, and on smaller ones with teams. On large ones it
   stops when that effort runs out, and can miss the best. On five tangled ones, it's held to what it

@@ -13,8 +13,12 @@ pub fn add_routes(edit router: http.Router<Text>) {
   router.read("GET /actions", list_actions)
   router.read("GET /roles", list_roles)
   router.read("GET /roles/:name", show_role)
-  router.read("GET /missing-roles", report_missing_roles)
   router.write("DELETE /roles/:name", retire_role)
+
+  // The report holds several copies of up to 600,000 needs.
+  router.with(http.Options { memory: 2 << 30 }, group => {
+    group.read("GET /missing-roles", report_missing_roles)
+  })
 
   // There's room here for every action in one body.
   router.with(http.Options { max_body: 5 << 20 }, group => {

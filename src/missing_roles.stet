@@ -4,6 +4,7 @@ import json { Json }
 import ./catalog { Catalog, Ratings, Role, rating_of, risk_of }
 import ./cover { Cover }
 import ./elevation { Elevation }
+import ./narrowing { Demand }
 import ./search { Finder }
 
 const effort_per_job = 200_000
@@ -47,9 +48,13 @@ pub fn report(all_roles: [Role], ratings: Ratings, past: [Outcome]) -> Report {
   finder = Finder(all_roles, ratings)
   jobs = counts.map((outcome, count) => replay(finder, outcome, count))
 
-  var missing = ideas(jobs)
+  var tried = Set.of(ideas(jobs))
+  tried.extend(shared_ideas(jobs, ratings))
+  starts = swaps_by_first_action(jobs)
+  var missing = tried.keys()
+    .map(actions => Set.of(actions))
     .filter(idea => not all_roles.any(role => role.actions.value == idea))
-    .map(idea => weigh(idea, jobs, ratings))
+    .map(idea => weigh(idea, jobs, starts, ratings))
 
   missing.retain(role => role.avoided_excess > 0)
   missing.sort_by(role => (-role.avoided_excess, role.risk))
@@ -102,7 +107,7 @@ fn replay(finder: Finder, outcome: Outcome, count: Int) -> Job {
 
 // Returns the most promising new roles. Each is either just what one swap takes, or a role of
 // today's that's been cut down to what all the jobs took it for.
-fn ideas(jobs: [Job]) -> List<Set<Text>> {
+fn ideas(jobs: [Job]) -> List<List<Text>> {
   var promise = Map<List<Text>, Int>(), cut_down = Map<Text, (Set<Text>, Int)>()
   for job in jobs {
     for swap in job.swaps {
@@ -122,22 +127,59 @@ fn ideas(jobs: [Job]) -> List<Set<Text>> {
   promise.entry_list()
     .sorted_by(entry => -entry.value)
     .first_items(ideas_tried)
-    .map(entry => Set.of(entry.key))
+    .map(entry => entry.key)
+}
+
+// Returns the best of the roles that serve only some of the jobs which took the same roles. One odd
+// job can make a role for all of them as risky as what it would replace.
+fn shared_ideas(jobs: [Job], ratings: Ratings) -> List<List<Text>> {
+  var demands = Map<List<Text>, List<Demand>>()  // By the roles that would be replaced.
+  for job in jobs {
+    for swap in job.swaps {
+      demand = Demand { actions: swap.must_allow, excess: swap.excess, count: job.count }
+      demands.get_or_insert(swap.roles.sorted(), []).push(demand)
+    }
+  }
+
+  var found = List<narrowing.Narrower>()
+  for _, alike in demands { found.append(narrowing.narrower_roles(alike, ratings)) }
+  found.sort_by(role => -role.saving)
+  found.first_items(roles_reported).map(role => role.actions)
+}
+
+// The positions of each job and its swap, by the first action that the swap has to allow. A history
+// may have 200,000 swaps, which are too many to try on every idea.
+type Starts = Map<Text, List<(Size, Size)>>
+
+fn swaps_by_first_action(jobs: [Job]) -> Starts {
+  var starts: Starts = Map()
+  for job_at, job in jobs {
+    for at, swap in job.swaps {
+      first = swap.must_allow.first() else panic("a cover has no spare role")
+      starts.get_or_insert(first, []).push((job_at, at))
+    }
+  }
+
+  starts
 }
 
 // All of the idea that a job doesn't need is counted against it, so the saving is never overstated.
-fn weigh(idea: Set<Text>, jobs: [Job], ratings: Ratings) -> MissingRole {
+fn weigh(idea: Set<Text>, jobs: [Job], starts: Starts, ratings: Ratings) -> MissingRole {
+  var possible = Map<Size, List<Size>>()  // The swaps that the idea allows, by the job.
+  for action in idea {
+    for (job_at, at) in starts.get(action) else continue {
+      if jobs[job_at].swaps[at].must_allow.all(needed => idea.has(needed)) {
+        possible.get_or_insert(job_at, []).push(at)
+      }
+    }
+  }
+
   risks = Map.of(idea.keys(), action => (action, rating_of(ratings, action)))
   risk = risk_of(ratings, idea)
   var avoided_excess = 0, elevations = 0, replaces = Set<Text>()
-  for job in jobs {
-    var best: Size? = none
-    for at, swap in job.swaps {
-      if best is some(other) and job.swaps[other].excess >= swap.excess { continue }
-      if swap.must_allow.all(action => idea.has(action)) { best = at }
-    }
-
-    swap = job.swaps[best else continue]
+  for job_at, choices in possible {
+    job = jobs[job_at]
+    swap = job.swaps[choices.min_by(at => (-job.swaps[at].excess, at)) else continue]
     new_excess = risk - job.needs.sum(action => risks.get(action) else 0)
     if new_excess >= swap.excess { continue }
     avoided_excess += (swap.excess - new_excess) * job.count
