@@ -2190,3 +2190,31 @@ test "a missing role is found when one role serves five systems, and a few jobs 
     }
   })
 }
+
+test "later needs are shown to the employee and to approvers, and not to an owner" {
+  with_office(Office { root, ann, olga, mia, gate, .. } => {
+    expect set_team(root, "payroll", "olga", "", "pay:read").status() == 204
+    a = path_of(ask(ann, "pay:read"))
+    consented = consent_to(olga, a)
+    b = path_of(ask(ann, "logs:read secret:thing"))
+    expect not is_allowed(gate, "ann", "hr:complaint")
+    needs = list_of("logs:read secret:thing hr:complaint")
+    for reader in [ann, mia] { expect reader.get(a).json_at("needed_later") == needs }
+
+    expect olga.get(b).status() == 404
+    (shown, listed) = (olga.get(a), olga.get("/review?team=payroll&status=active"))
+    for reply in [consented, shown, listed, olga.post("{a}/end", "")] {
+      expect reply.status() == 200 and reply.contains("pay:read")
+      expect not reply.contains("needed_later")
+    }
+
+    own = path_of(ask(olga, "pay:read"))
+    expect not is_allowed(gate, "olga", "hr:complaint")
+    expect olga.get(own).json_at("needed_later") == list_of("hr:complaint")
+    expect olga.get("/review?team=payroll&status=active").json_at("items.0.needed_later")
+      == list_of("hr:complaint")
+
+    expect set_rank_of(root, "olga", "manager").status() == 204
+    expect olga.get(a).json_at("needed_later") == needs
+  })
+}
