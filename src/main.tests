@@ -2218,3 +2218,40 @@ test "later needs are shown to the employee and to approvers, and not to an owne
     expect olga.get(a).json_at("needed_later") == needs
   })
 }
+
+// Has Ann ask for `db:read`, which is no team's, and be refused. The other actions end in `mark`.
+fn do_hidden_work(ann: TestClient, gate: TestClient, mark: Str) -> Reply {
+  expect not is_allowed(gate, "ann", "refused:{mark}")
+  ask(ann, "db:read asked:{mark}", extra: "extra:{mark}")
+}
+
+test "whenever Ann's other requests and refusals come, an owner can't tell what they're for" {
+  set_time_limit(120s)
+  steps_before = each(0..=3)
+  two_worlds.run(with_company, worlds => {
+    (olga, gate, ann) = (log_in("olga"), log_in("gate"), hire(log_in("root"), "ann"))
+    var paths = List<Text>()
+    for step in 0..=3 {
+      if step == steps_before {
+        secret = worlds.secretly_either(
+          owner: ann,
+          outsiders: [olga],
+          () => do_hidden_work(ann, gate, "one"),
+          () => do_hidden_work(ann, gate, "other"),
+        )
+
+        expect olga.post("{path_of(secret)}/end", "").status() == 404
+      }
+
+      match step {
+        0 => paths = List.filled_by(3, _ => path_of(ask(ann, "pay:read")))
+        1 => expect consent_to(olga, paths[0]).text_at("status") == "active"
+        2 => expect olga.post("{paths[1]}/deny", "").status() == 200
+        else => expect olga.post("{paths[0]}/end", "").status() == 200
+      }
+    }
+
+    lists = ["pending", "active", "ended"].map(status => "/review?team=payroll&status={status}")
+    worlds.also_get(paths + lists)
+  })
+}

@@ -48,7 +48,7 @@ pub data ElevationView {
   refused: List<Text>,
   extra: List<Text>,
   uncovered: List<Text>,
-  needed_later: List<Text>,
+  needed_later: List<Text>?,
   roles: List<LeaseView>,
   requested_at: Moment,
   needs: Terms?,
@@ -89,8 +89,17 @@ spec fn lists_rightly(
     })
 }
 
+// Later needs name the actions of the employee's other requests, so they're for just those who
+// could open all of them.
+spec fn shows_needs_rightly(shown: ElevationView, state: State, viewer: Viewer, id: Str) -> Bool {
+  state.elevations.row(id) is some(row)
+    and (shown.needed_later is not none)
+      == (row.employee == viewer.id or viewer.rank is :manager | :security | :admin)
+}
+
 pub fn show(state: State, people: Members, viewer: Viewer, id: Str, now: Moment) -> ElevationView {
   claim lists_rightly(result, state, viewer, id, now)
+  claim shows_needs_rightly(result, state, viewer, id)
 
   var known = Known {}
   show_in_list(state, people, viewer, id, now, edit known)
@@ -107,6 +116,8 @@ pub fn show_in_list(
   claim if (old known).is_right_for(state, viewer, now) {
     known.is_right_for(state, viewer, now) and lists_rightly(result, state, viewer, id, now)
   }
+
+  claim shows_needs_rightly(result, state, viewer, id)
 
   shown = state.elevation(id).as_of(now)
   (listed, more) = if shown.status() is :pending {
