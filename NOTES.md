@@ -15,8 +15,9 @@
 5. Nobody gets more than was approved, or keeps it for longer, and an unused role drops away early.
 6. What the service has confirmed survives a crash, and no elevation is erased from the record.
 7. Other employees can't see or change my requests, unless they're approvers, or own a team that owns
-   an action which that request's roles allow. The exceptions are a suggestion's counts, and that an
-   owner's revocation takes its roles from my other elevations too.
+   an action which that request's roles allow. The exceptions are a suggestion's counts, the combined
+   risk and `after_revocation` that an owner sees, and that an owner's revocation takes its roles from
+   my other elevations too.
 8. Once a role is revoked, that employee is without it until it's granted again, and for 24 hours is
    granted nothing without another person's approval.
 9. There's always at least one administrator who isn't disabled.
@@ -29,6 +30,7 @@
     teams' actions.
 14. Each elevation in a request's `counted_with` is that same employee's, and counts toward the
     combined risk beside it.
+15. Suggestions aside, an owner never learns an action's name from a request that they can't open.
 
 Administrators are trusted. One could get round rules 3 and 4 by rating an action as 1 for a while,
 or by approving through an account that they made, and round rule 11 by joining the team.
@@ -80,9 +82,8 @@ or by approving through an account that they made, and round rule 11 by joining 
 
 **Owners**
 - An owner may see, deny and revoke each elevation whose roles, held or not, allow an action that their
-  team owns today. Apart from `counted_with` and `counted_more`, they see what an approver sees,
-  including the combined risk and the later needs, which the employee's other requests add to. Owning
-  gives no right to approve.
+  team owns today. They see what an approver sees, apart from `counted_with`, `counted_more` and
+  `needed_later`, which is left out unless the elevation is their own. Owning gives no right to approve.
 - A gateway can do nothing as an owner.
 - `GET /review?team=` for a team that doesn't exist gets 404 for an approver, and 403 for anyone else.
 - Once an owner has lost a say over some action, a repeat of one of their earlier writes gets 409

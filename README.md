@@ -31,7 +31,8 @@ shown for them has `"after_revocation": true`.
 A **team** can own actions. Anyone outside it then needs the **consent** of one of its owners for a
 role that allows any of them, as well as the approval in the table. `needs.consents` lists the teams
 that are still lacking. Owners can see, deny and revoke the elevations that have their team's actions.
-Unless they're approvers, `counted_with` and `counted_more` leave out the ones that they can't see.
+Unless they're approvers, `counted_with` and `counted_more` leave out the ones that they can't see,
+and someone else's elevation has no `needed_later`, which lists what its employee went on to need.
 
 The roles take effect through a **gateway**, which is any system of the company's that asks here
 before it refuses an action. Its checks also show which roles are used, and which refusals follow.
@@ -163,9 +164,8 @@ The numbers are those of the rules in NOTES.md. The proofs are for calls that re
 the library's store, its sign-in and the machine's clock. Two gaps run through them:
 - They don't promise that a call to take access away succeeds, only what's true if it does. It can be
   refused for lack of room, as "When memory is full" and REVIEWS.md describe.
-- They say which elevations an owner can open, and not what those give away. The combined risk,
-  `after_revocation` and `needed_later` draw on all of the employee's requests, and `needed_later`
-  names their refused actions.
+- They say which elevations an owner can open, and not all that those give away. The combined risk and
+  `after_revocation` draw on all of the employee's requests.
 
 **Proved of every route and job** (`State.rules` in src/state.stet):
 - (3, 12) Every grant, even one that a consent sets off, has at least the approval that its combined
@@ -217,6 +217,8 @@ they return, is only tested.
   the reader may open, and which is waiting, is active, or was granted and ended in the last 24 hours.
   That the figure beside it includes each one is only tested. So are which five are listed, their
   order, what each entry shows, and `counted_more`.
+- (15) An elevation is shown with `needed_later` to its employee and to approvers, and to nobody else.
+  That no other field names an action of a request that an owner can't open is only tested.
 
 **Not proved, but checked on every change to the data:**
 - Only an administrator edits the catalog or a team. The catalog stays within its limits, and there
@@ -227,7 +229,7 @@ they return, is only tested.
 
 **Only tested:**
 - The routes and their JSON, and which rank may call each.
-- (7, 13) That lists, offers and other replies don't give away another employee's requests, beyond a
+- (7, 13, 15) That lists, offers and other replies don't give away another employee's requests, beyond a
   suggestion's counts and what an owner sees. Tests run the server with and without those requests,
   and compare all that an outsider is sent, but not how long it takes.
 - (6) Surviving crashes and races.

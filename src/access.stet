@@ -99,12 +99,14 @@ pub fn Viewer.permit_team_list(self, state: State, team: Str) {
   if not state.teams.rosters.has(team) { fail error.not_found() }
 }
 
+pub fn Viewer.may_see_all_of(self, employee: Str) -> Bool { employee == @id or may(@rank, :review) }
+
 pub fn Viewer.may_see(self, state: State, row: Elevation, edit known: KnownTeams) -> Bool {
   claim if is_up_to_date(old known, state) {
     is_up_to_date(known, state) and result == @is_entitled_to(state, row)
   }
 
-  row.employee == @id or may(@rank, :review) or @recall_oversees(state, row, edit known)
+  @may_see_all_of(row.employee) or @recall_oversees(state, row, edit known)
 }
 
 // Returns the elevation as it stands now. One that the viewer may not see gets 404.

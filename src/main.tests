@@ -1541,16 +1541,24 @@ test "each pending request in a list has its own consents, and other refusals co
   })
 }
 
-fn without_counted(shown: Reply) -> Text {
-  shown.body.replace(`,"counted_with":` + shown.json_at("counted_with"), "")
+// Returns the body, less these fields, which are given as words.
+fn without(shown: Reply, fields: Str) -> Text {
+  var body = shown.body
+  for field in fields.words() {
+    body = body.replace(",\"{field}\":{shown.json_at(field)}", "")
+  }
+
+  body
 }
 
 test "an owner sees, denies and revokes what has their team's actions, and nothing else" {
   with_office(Office { root, ann, pat, olga, dan, mia, gate, .. } => {
     (logs, waiting) = (path_of(ask(ann, "logs:read")), path_of(ask(ann, "pay:read")))
     held = path_of(ask(pat, "pay:read"))
-    expect olga.get(waiting).body == without_counted(mia.get(waiting))  // It lists just `logs`.
-    expect olga.get(held).body == mia.get(held).body
+
+    // All that's counted with it is `logs`.
+    expect olga.get(waiting).body == without(mia.get(waiting), "needed_later counted_with")
+    expect olga.get(held).body == without(mia.get(held), "needed_later")
     for path in [waiting, held] {
       expect dan.get(path).status() == 404
       expect olga.post("{path}/approve", "").text_at("error") == "not_allowed"
@@ -1779,7 +1787,10 @@ test "a team's elevations are listed for its owners and for approvers" {
   with_office(Office { root, ann, pat, olga, mia, .. } => {
     expect ask(ann, "logs:read").status() == 201
     (waiting, held) = (ask(ann, "pay:read"), ask(pat, "pay:read"))
-    for (reviewer, shown) in [(olga, without_counted(waiting)), (mia, waiting.body)] {
+    for (reviewer, shown) in [
+      (olga, without(waiting, "needed_later counted_with")),
+      (mia, waiting.body),
+    ] {
       expect reviewer.get("/review?team=payroll").body == `{"items":[` + shown + "]}"
       expect ids_in(reviewer, "team=payroll&status=active") == [held.text_at("id")]
     }
