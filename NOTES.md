@@ -31,6 +31,7 @@
 14. Each elevation in a request's `counted_with` is that same employee's, and counts toward the
     combined risk beside it.
 15. Suggestions aside, an owner never learns an action's name from a request that they can't open.
+16. Nothing that one employee does can stop access from being taken away, except for a moment.
 
 Administrators are trusted. One could get round rules 3 and 4 by rating an action as 1 for a while,
 or by approving through an account that they made, and round rule 11 by joining the team.

@@ -132,6 +132,10 @@ items ends early, at about 1 MB. An error is `{"error": code, "message": text}`.
 `idempotency-key` header to retry a request safely. Once memory is half full, a reply of over 2,000
 bytes isn't kept, so its repeat gets 409 `already_done`. A long `counted_with` can make it that large.
 
+An account may log in 1,000 times in ten minutes, counted from the first, and change its password as
+often. It then gets 429 `too_many` until the ten minutes are up, and its sessions go on working. A call
+with a wrong password doesn't count, so nobody can bring that on without the right one.
+
 ## When memory is full
 The data is kept in memory. Once it's within 4 MB of 70% of `STET_MEMORY`, new requests get 507. They
 stop 1,000 bytes sooner for each action that a team owns, since changing a team means sending all of

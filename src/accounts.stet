@@ -5,10 +5,12 @@ import json { Json }
 import server/account { Password }
 import server/http { Anyone, Created, NoLimit, Reply, Request, Response, SignedIn, Staff }
 import server/members { Member }
+import server/saved_state { Draft }
 import server/verbs { Verbs }
 import ./desk
 import ./paging { Listing, Paging }
 import ./policy { Rank }
+import ./sessions
 import ./state { database }
 
 pub fn add_routes(edit router: http.Router<Text>) {
@@ -36,7 +38,10 @@ fn person(member: Member) -> Person {
 // server/members limits a guesser itself.
 fn log_in(_: Anyone<NoLimit>, request: Request) -> Response {
   login = members.login_in(request, "name")
-  members.log_in(request, login, database, (_, member) => http.json_of(200, person(member)))
+  members.log_in(request, login, database, (Draft { state, tx }, member) => {
+    sessions.count_new(edit state.sessions, member.id, :login, tx.now)
+    http.json_of(200, person(member))
+  })
 }
 
 fn log_out(caller: SignedIn<Text>, request: Request) -> Response {
@@ -52,7 +57,10 @@ fn change_password(caller: SignedIn<Text>, request: Request, change: PasswordCha
     change.old_password,
     change.password,
     database,
-    (_, member) => { http.json_of(200, person(member)) },
+    (Draft { state, tx }, member) => {
+      sessions.count_new(edit state.sessions, member.id, :new_password, tx.now)
+      http.json_of(200, person(member))
+    },
   )
 }
 

@@ -10,6 +10,7 @@ import server/scenarios {
   Reply, TestClient, anonymous, as_user, becomes_true, kill, move_clock, power_loss, start, wait,
 }
 import server/two_worlds
+import ./sessions { Entrance }
 
 with scenarios
 
@@ -2266,9 +2267,6 @@ test "whenever Ann's other requests and refusals come, an owner can't tell what 
     worlds.also_get(paths + lists)
   })
 }
-
-// The two calls that start a session.
-type Entrance = login | new_password
 
 fn start_session(client: TestClient, entrance: Entrance, password: Str) -> Reply {
   body = json.object().put("password", password)

@@ -8,6 +8,7 @@ import ./elevation { Elevation, request_weight, total_weight }
 import ./learning { Backlog, Lessons }
 import ./policy { Rank }
 import ./record { all_edits, all_grants }
+import ./sessions { Tallies }
 import ./teams { Teams }
 import ./combined_risk
 
@@ -47,6 +48,7 @@ pub type State {
   pub backlog: Backlog = store.Table(),
   pub teams: Teams = Teams(),
   pub consents: Consents = store.Table(),
+  pub sessions: Tallies = store.Table(),
 }
 
 pub State is store.Tables
@@ -128,7 +130,16 @@ pub State is saved_state.Stored {
 
   fn rules(before: State, after: State, edit tx: Tx) {
     // A new table won't compile until it's listed here.
-    State { catalog: _, elevations: _, lessons: _, backlog: _, teams: _, consents: _ } = after
+    State {
+      catalog: _,
+      elevations: _,
+      lessons: _,
+      backlog: _,
+      teams: _,
+      consents: _,
+      sessions: _,
+    } = after
+
     guard_catalog(before.catalog, after.catalog, edit tx)
     guard_teams(before.teams, after.teams, edit tx)
 

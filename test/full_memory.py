@@ -134,6 +134,7 @@ try:
         server = start(STET_MEMORY=MEMORY)
         for name, (token, ids) in grants.items():
             fill_memory()
+            sam = log_in("sam")
             assert is_allowed(name, name), (how, name)
             take_away(name, token, ids)
             assert not is_allowed(name, name), (how, name)
