@@ -136,6 +136,18 @@ An account may log in 1,000 times in ten minutes, counted from the first, and ch
 often. It then gets 429 `too_many` until the ten minutes are up, and its sessions go on working. A call
 with a wrong password doesn't count, so nobody can bring that on without the right one.
 
+## A role with very many holders
+Removing a role, changing it or changing a team takes the role from everyone at once. That rewrites
+each open elevation that loses it, and checks and other writes wait meanwhile: about 2 seconds for
+30,000. It may write 512 MB, which is enough for any of these:
+- 200,000 short requests
+- 70,000 requests of 20 actions of 60 characters
+- 480 people who have each gone to the limits in the next section
+
+Past that it gets 413, and changes nothing. It also needs a `STET_MEMORY` of about eight times what it
+writes, so 4G at that limit, and otherwise gets 507 or 503. In either case, revoke or disable some of
+the holders first.
+
 ## When memory is full
 The data is kept in memory. Once it's within 4 MB of 70% of `STET_MEMORY`, new requests get 507. They
 stop 1,000 bytes sooner for each action that a team owns, since changing a team means sending all of

@@ -7,13 +7,13 @@ import ./catalog { Action, Rating, RoleName, Unrated, risk_of }
 import ./desk
 import ./missing_roles { Report }
 import ./paging { Listing, Paging }
-import ./state { database }
+import ./state { database, takes_role_away }
 
 pub fn add_routes(edit router: http.Router<Text>) {
   router.read("GET /actions", list_actions)
   router.read("GET /roles", list_roles)
   router.read("GET /roles/:name", show_role)
-  router.write("DELETE /roles/:name", retire_role)
+  router.with(takes_role_away, group => group.write("DELETE /roles/:name", retire_role))
 
   // The report holds several copies of up to 600,000 needs.
   router.with(http.Options { memory: 2 << 30 }, group => {
@@ -23,7 +23,7 @@ pub fn add_routes(edit router: http.Router<Text>) {
   // There's room here for every action in one body.
   router.with(http.Options { max_body: 5 << 20 }, group => {
     group.write("POST /actions", rate_actions)
-    group.write("PUT /roles/:name", define_role)
+    group.with(takes_role_away, inner => inner.write("PUT /roles/:name", define_role))
   })
 }
 

@@ -15,7 +15,7 @@ import ./check_routes
 import ./elevation_routes
 import ./offer_routes
 import ./policy { Rank }
-import ./state { database }
+import ./state { database, max_change_bytes }
 import ./team_routes
 
 fn add_routes(edit router: http.Router<Text>) {
@@ -23,7 +23,7 @@ fn add_routes(edit router: http.Router<Text>) {
   check_routes.add_routes(edit router)
 
   // These search or weigh the catalog, which can take most of a second at its largest.
-  router.with(http.Options { cpu: 3s, time_limit: 60s }, group => {
+  router.with(http.Options { time_limit: 60s }, group => {
     catalog_routes.add_routes(edit group)
     team_routes.add_routes(edit group)
     offer_routes.add_routes(edit group)
@@ -43,13 +43,16 @@ fn main() {
   port = settings.port("PORT") else 8080
   http_config = http.Config {
     max_body: 65_536,
+
+    // Any write may be the one that copies a very large change, as the store rewrites its log.
+    cpu: 3s,
     staff_role: Rank.admin.level,
     logged_params: ["id"],
   }
 
   // Check the settings first, since opening the data may upgrade it, and that can't be undone.
   http_config.validate(host)
-  with saved_state.Store = database.open() {
+  with saved_state.Store = database.open(saved_state.Options { max_change_bytes }) {
     members.add_admin_from_env("ADMIN_NAME", "ADMIN_PASSWORD", database, role: Rank.admin.level)
     cores.each(config.core_count(port), _ => {
       http.serve(

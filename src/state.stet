@@ -1,4 +1,6 @@
 // The stored data, and the rules that every change to it has to pass.
+import system
+import server/http
 import server/saved_state { Tx }
 import server/store
 import ./access { Viewer }
@@ -54,6 +56,11 @@ pub type State {
 pub State is store.Tables
 
 pub const database = saved_state.Database<State>.new()
+
+// Taking a role away rewrites every open elevation that has it, in one change, so that everyone
+// loses it at once. A route that can do so needs these options, as well as room in the store's log.
+pub const max_change_bytes = 512 << 20
+pub const takes_role_away = http.Options { cpu: 60s, memory: system.no_limit }
 
 pub fn State.elevation(self, id: Str) -> Elevation {
   @elevations.get(id) else panic("elevations are never removed")

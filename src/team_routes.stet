@@ -8,7 +8,7 @@ import server/verbs { Verbs }
 import ./catalog { Action, RoleName }
 import ./desk
 import ./paging { Listing, Paging }
-import ./state { database }
+import ./state { database, takes_role_away }
 import ./teams { AlreadyOwned, Roster }
 import ./views { name_of }
 
@@ -18,7 +18,7 @@ pub fn add_routes(edit router: http.Router<Text>) {
 
   // There's room here for every action, and the longest names of a full team.
   router.with(http.Options { max_body: 5 << 20 }, group => {
-    group.write("PUT /teams/:name", define_team)
+    group.with(takes_role_away, inner => inner.write("PUT /teams/:name", define_team))
   })
 }
 
