@@ -2326,3 +2326,38 @@ test "wrong passwords use up no sessions, and logins that come together get no e
     expect login_status("bo") == 200
   })
 }
+
+// Each of the actions b, d, e and f has a role of its own. These people have each asked for b, and
+// been refused all of `later`.
+fn with_habit(names: Str, later: Str, scene: fn(TestClient, TestClient)) {
+  with_server(() => {
+    root = log_in("root")
+    gate = hire(root, "gate", "gateway")
+    rate_all(root, "b d e f")
+    for action in "b d e f".words() { expect define(root, action, action).status() == 204 }
+    for name in names.words() {
+      expect ask(hire(root, name), "b").status() == 201
+      for action in later.words() { expect not is_allowed(gate, name, action) }
+    }
+
+    scene(root, gate)
+  })
+}
+
+test "a suggestion counts the elevation that ended last, whether or not the server was up" {
+  (gap, is_down) = each((30m, true), (30m, false), (2s, false), (2s, true))
+  with_habit("ann cy di", "d", (root, gate) => {
+    (bo, mia) = (hire(root, "bo"), hire(root, "mia", "manager"))
+    for refused in ["b d", "b"] { expect ask(bo, refused).status() == 201 }
+    expect is_allowed(gate, "bo", "b")
+    wait(gap)
+    expect is_allowed(gate, "bo", "d")
+
+    if is_down { kill() }
+    wait(3h)
+    if is_down { start([]) }
+    wait(1m)
+    expect offers(mia, "b").json_at("suggestions")
+      == `[{"action":"d","after":"b","people":3,"out_of":3}]`
+  })
+}
