@@ -2361,3 +2361,96 @@ test "a suggestion counts the elevation that ended last, whether or not the serv
       == `[{"action":"d","after":"b","people":3,"out_of":3}]`
   })
 }
+
+// What Bo does, or has happen to him. An outage may be followed at once by another step.
+type Event = ask(u8) | try_action(u8) | give_back(u8) | lose_role | wait(u8) | outage(u8) | next_day
+
+fn later_needs(shown: Reply) -> List<Text> {
+  List.filled_by(Size(shown.int_at("needed_later.size")), i => shown.text_at("needed_later.{i}"))
+}
+
+// The plain version: goes through one person's elevations in the order that they ended, and returns
+// the needs of the one that counts. `asked` is in the order of asking.
+fn needs_that_count(asked: [Reply]) -> List<Text> {
+  var counted: Size? = none
+  for at in List.filled_by(asked.size, i => i).sorted_by(i => moment_at(asked[i], "ended.at")) {
+    needs = later_needs(asked[at])
+    if needs.is_empty() and not asked[at].contains("last_used_at") { continue }
+    is_partial = counted is some(earlier)
+      and earlier < at
+      and moment_at(asked[at], "requested_at") < moment_at(asked[earlier], "ended.at") + 24h
+      and later_needs(asked[earlier]).any(action => not needs.has(action))
+    if not is_partial { counted = at }
+  }
+
+  later_needs(asked[counted else return []])
+}
+
+// Two others have needed every action, so what's suggested is just what Bo's elevation needed. If
+// his requests are padded, three that end at once are too much to learn from in one change.
+fn check_suggestions(events: [Event], is_padded: Bool) {
+  with_habit("ann cy", "d e f", (root, gate) => {
+    (bo, pad) = (hire(root, "bo"), padding("pad", if is_padded { 98 } else { 0 }, 8))
+    var paths = List<Text>()
+    for event in events {
+      match event {
+        :ask(n) => paths.push(path_of(ask(bo, "{["b", "b d", "b e"][n % 3]} {pad}")))
+        :try_action(n) => _ = is_allowed(gate, "bo", ["b", "d", "e", "f"][n % 4])
+        :give_back(n) => if not paths.is_empty() { _ = bo.post("{paths[n % paths.size]}/end", "") }
+        :lose_role => {
+          expect root.delete("/roles/b").status() == 204 and define(root, "b", "b").status() == 204
+        }
+        :wait(minutes) => wait(1m * (minutes % 90))
+        :outage(minutes) => {
+          kill()
+          wait(1m * minutes)
+          start([])
+        }
+        :next_day => wait(23h)
+      }
+
+      wait(10ms)  // So that endings are at the same moment only if they're saved together.
+    }
+
+    kill()
+    wait(9h)
+    start([])
+    wait(1m)
+    offered = offers(root, "b")
+    suggested = List.filled_by(Size(offered.int_at("suggestions.size")), i => {
+      offered.text_at("suggestions.{i}.action")
+    })
+
+    expect suggested == needs_that_count(paths.map(path => bo.get(path))).sorted()
+  })
+}
+
+test "whenever endings are saved or learned from, suggestions go by when they happened" (
+  seed: u64,
+) {
+  set_time_limit(120s)
+  var rng = random.new(seed)
+  events = List.filled_by(25, _ => {
+    n = u8(rng.below(256))
+    match rng.below(20) {
+      0..=5 => Event.ask(n)
+      6..=11 => :try_action(n)
+      12..=14 => :give_back(n)
+      15 => :lose_role
+      16 | 17 => :wait(n)
+      18 => :outage(n)
+      else => if n < 64 { :next_day } else { :outage(n) }
+    }
+  })
+
+  check_suggestions(events, is_padded: rng.below(2) == 0)
+}
+
+test "an elevation that waits to be learned from doesn't replace one that ended after it" {
+  // The last of the three that lose their role needed `d`. The one after that needed `e` too.
+  piled_up: List<Event> = [:ask(0), :ask(0), :ask(0), :try_action(1), :lose_role]
+  check_suggestions(
+    piled_up + [:ask(0), :try_action(1), :try_action(2), :give_back(3)],
+    is_padded: true,
+  )
+}
