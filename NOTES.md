@@ -32,6 +32,7 @@
     combined risk beside it.
 15. Suggestions aside, an owner never learns an action's name from a request that they can't open.
 16. Nothing that one employee does can stop access from being taken away, except for a moment.
+17. Suggestions go by when elevations ended, whether or not the server was up.
 
 Administrators are trusted. One could get round rules 3 and 4 by rating an action as 1 for a while,
 or by approving through an account that they made, and round rule 11 by joining the team.
@@ -128,7 +129,8 @@ or by approving through an account that they made, and round rule 11 by joining 
   within README.md's limit on open elevations. A refusal or a request is recorded on the employee's
   ten active elevations that end last.
 - If elevations with over 200 refused actions between them end at once, the later ones are learned
-  from afterwards, at 100 actions a second.
+  from afterwards, at 100 actions a second. Each person's are learned from in the order that they
+  ended, so their next ones wait for those. Of two that end together, the one asked for later is last.
 - A suggestion names nobody, but says how many people it came from. The asker may be one of them, and
   someone who watches the counts can tell that a job has finished, and may guess whose in a small team.
 - At most 100 are made, and none that the basic offer allows anyway or that no role allows.

@@ -11,6 +11,7 @@ import ./checks
 import ./consent
 import ./desk { Wish }
 import ./elevation { Status }
+import ./learning
 import ./offer { Extra, Refused }
 import ./paging { Listing, Paging }
 import ./state { database }
@@ -37,7 +38,9 @@ pub fn add_routes(edit router: http.Router<Text>) {
     jobs.when_due(
       database,
       state => state.backlog.times(it => it.due),
-      (state, _, id) => { state.learn_from_backlog(id) },
+      (state, tx, id) => {
+        learning.take_turn(edit state.lessons, edit state.backlog, state.elevations, id, tx.now)
+      },
     )
   })
 }

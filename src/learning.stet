@@ -29,11 +29,83 @@ pub type Backlog = store.Table<Text, Moment, store.InMemory, BacklogIndexes>
 // Each lesson can copy several KB of the table, which the store frees a little later, and one
 // change may end hundreds of elevations when memory is full. So it learns from only this many
 // refused actions. A job does the rest, and takes `backlog_pace` over each.
-pub const max_per_change = 200
-pub const backlog_pace = 10ms
+const max_per_change = 200
+const backlog_pace = 10ms
 
-// An elevation during which nothing was tried doesn't show what the job needs.
-pub fn learn(edit lessons: Lessons, rows: Elevations, id: Str, finished: Elevation) {
+// Learns from the elevations that one change has ended, or leaves them in the backlog. `ended` has
+// when each did, and its id.
+pub fn take_up(
+  edit lessons: Lessons,
+  edit backlog: Backlog,
+  rows: Elevations,
+  ended: [(Moment, Text)],
+  now: Moment,
+) {
+  var actions = 0, is_up_to_date = Map<Text, Bool>()  // By employee.
+  for (_, id) in ended.sorted() {
+    row = finished_row(rows, id)
+    actions += row.refused.size
+    is_next = actions <= max_per_change and is_up_to_date.get_or_insert_by(row.employee, () => {
+      first_waiting(backlog, rows, row.employee) is none and not is_overdue(rows, row.employee, now)
+    })
+
+    if is_next {
+      learn(edit lessons, rows, id, row)
+    } else {
+      backlog.put(id, now + backlog_pace * actions)
+    }
+  }
+}
+
+// The step that's run when an elevation's turn in the backlog comes. If one of the same employee's
+// ended sooner, the two swap turns.
+pub fn take_turn(
+  edit lessons: Lessons,
+  edit backlog: Backlog,
+  rows: Elevations,
+  id: Str,
+  now: Moment,
+) {
+  if not backlog.has(id) { return }  // An earlier step has swapped with it.
+  employee = finished_row(rows, id).employee
+  if is_overdue(rows, employee, now) { return backlog.put(id, now + 1s) }
+
+  first = first_waiting(backlog, rows, employee) else panic("this one is waiting")
+  turn = backlog.get(first) else panic("it was found there")
+  learn(edit lessons, rows, first, finished_row(rows, first))
+  backlog.remove(first)
+  if first != id { backlog.put(id, max(turn, now + 1ms)) }
+}
+
+fn finished_row(rows: Elevations, id: Str) -> Elevation {
+  rows.get(id) else panic("elevations are never removed")
+}
+
+// Of the employee's elevations in the backlog, returns the one that ended first.
+fn first_waiting(backlog: Backlog, rows: Elevations, employee: Str) -> Text? {
+  if backlog.size() == 0 { return none }
+  var waiting = List<(Moment, Text)>()
+  for row in rows.all_by(it => it.requested).under(employee) {
+    if backlog.has(row.key()) and row.read(one => one.ended?.at) is some(at) {
+      waiting.push((at, row.key()))
+    }
+  }
+
+  waiting.min()?.1
+}
+
+// Whether one of the employee's elevations may have ended without that being saved yet.
+fn is_overdue(rows: Elevations, employee: Str, now: Moment) -> Bool {
+  for row in rows.all_with_key(it => it.open, employee) {
+    if row.read(open => open.due()) is some(due) and due <= now { return true }
+  }
+
+  false
+}
+
+// Each elevation is compared with the one that counts so far, so an employee's have to come here in
+// the order that they ended. One during which nothing was tried doesn't show what the job needs.
+fn learn(edit lessons: Lessons, rows: Elevations, id: Str, finished: Elevation) {
   if finished.later.is_empty() and finished.leases.all(lease => lease.last_used_at is none) {
     return
   }

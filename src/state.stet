@@ -107,32 +107,22 @@ pub fn State.is_after_revocation(self, employee: Str, now: Moment) -> Bool {
   not ids.is_empty()
 }
 
-// The step that's run for each elevation in the backlog.
-pub fn State.learn_from_backlog(edit self, id: Str) {
-  learning.learn(edit @lessons, @elevations, id, @elevation(id))
-  @backlog.remove(id)
-}
-
 pub State is saved_state.Stored {
   keeps_members = true
 
   // There are many ways for an elevation to end, and this follows all of them.
   fn add_to_change(before: State, edit after: State, edit tx: Tx) {
-    var lessons = 0
+    var ended = List<(Moment, Text)>()
     _ = after.elevations.all_changes(before.elevations, (id, old_row, new_row) => {
-      if new_row is some(row) and row.ended is not none and old_row?.ended is none {
-        lessons += row.refused.size
-        if lessons <= learning.max_per_change {
-          learning.learn(edit after.lessons, after.elevations, id, row)
-        } else {
-          after.backlog.put(id, tx.now + learning.backlog_pace * lessons)
-        }
-
+      if new_row?.ended is some(end) and old_row?.ended is none {
+        ended.push((end.at, id))
         tx.allow_when_full()  // Checks go on when memory is full, so revoking has to as well.
       }
 
       true
     })
+
+    learning.take_up(edit after.lessons, edit after.backlog, after.elevations, ended, tx.now)
   }
 
   fn rules(before: State, after: State, edit tx: Tx) {
