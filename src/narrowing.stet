@@ -39,7 +39,7 @@ pub fn narrower_roles(demands: [Demand], ratings: Ratings) -> List<Narrower> {
 // Finds a role whose risk is under `ceiling`. Then it looks for others, both for the jobs that it
 // leaves out, and within it, since the role that saves most often joins several systems.
 fn shared_roles(needs: [Need], risks: [Int], ceiling: Int, depth: Int) -> List<(List<Size>, Int)> {
-  if depth == 0 { return [] }
+  if depth <= 0 { return [] }
   (one, other) = (trim(needs, risks, ceiling, :each_action), trim(needs, risks, ceiling, :shared))
   best = if other.saving > one.saving { other } else { one }
   if best.saving == 0 { return [] }
