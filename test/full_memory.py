@@ -123,6 +123,10 @@ try:
     padding = unknown(MAX_ACTIONS - 1 - len(owned), 200)
     call(root, "POST", "/actions", {"actions": [{"action": a, "risk": 1} for a in padding]}, status=204)
     owned += padding
+    call(root, "PUT", "/roles/{}", {"actions": padding}, "wide", 204)
+    _, wide = ask(hire(root, "wide", "employee"), padding[:1])
+    call(root, "POST", "/elevations/{}/approve", name=wide["id"])
+    members.append("wide")
     set_team()
     fill_memory()
     server.kill()
@@ -141,5 +145,13 @@ try:
         server.kill()
         server.wait()
         shutil.rmtree("data")
+
+    # Changing a role of this many actions may be refused, so removing it has to work.
+    shutil.copytree("full", "data")
+    server = start(STET_MEMORY=MEMORY)
+    fill_memory()
+    assert is_allowed("wide", padding[0])
+    call(root, "DELETE", "/roles/{}", None, "wide", 204)
+    assert not is_allowed("wide", padding[0])
 finally:
     server.kill()
