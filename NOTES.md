@@ -1,10 +1,9 @@
 # Notes
 
 ## Open questions
-- Should an owner see all that's in a request's `counted_with`? The ticket asks for it wherever a
-  request is shown, but rules 7 and 13 keep some of the employee's elevations from an owner. For now
-  those rules win, so the others are neither listed nor counted in `counted_more`, and what an owner
-  is shown may not explain the whole combined risk.
+- Should rule 17 also choose the 50 people that a suggestion comes from? For now it only chooses which
+  of each person's elevations counts, and the 50 are those who asked for theirs last. That differs only
+  if over 50 people were refused the action, and an outage makes no difference to it.
 
 ## Rules that must always hold
 1. An offer covers every action that I asked for, or names those that no role allows.
@@ -60,7 +59,8 @@ or by approving through an account that they made, and round rule 11 by joining 
 - The one with the riskiest single role, held or not, comes first, by the figures that it shows and
   not today's ratings. Of equals, the one that was asked for last comes first, even if the clock was
   set back in between.
-- Both fields cover just the elevations that the reader could open.
+- Both fields cover just the elevations that the reader could open, so what an owner is shown may not
+  explain the whole combined risk.
 
 **Teams**
 - There may be 200 teams, named as roles are. None is removed, but one may have no actions.
@@ -105,8 +105,8 @@ or by approving through an account that they made, and round rule 11 by joining 
 **Checks**
 - Gateways enforce the roles, by asking about each action that they would otherwise refuse. The
   service calls no other system.
-- A gateway may remember an answer until its `until`. It isn't told when a role is taken away, so one
-  that has to honor that at once asks every time.
+- A gateway isn't told when a role is taken away, so one that has to honor that at once asks every
+  time. README.md says how long another may remember an answer.
 - Of several roles that allow an action, only the least risky counts as used.
 - A gateway should ask only about what permanent rights refuse, since each refusal is learned from.
 - If a role is held through several elevations, a use counts for the three that end last, and
@@ -154,6 +154,6 @@ or by approving through an account that they made, and round rule 11 by joining 
   may make 100 in 24 hours.
 - The record is kept for good, in memory, and someone who pads their requests adds up to 20 MB a day.
 - With memory full, revoking, disabling, making someone a gateway, taking someone out of a team, and
-  changing or removing a role all work, whatever any one person has asked for or been refused.
-  README.md gives the limits.
+  removing a role all work, whatever any one person has done. So does changing a role, unless it has
+  thousands of actions. README.md gives the limits.
 - The catalog holds 20,000 actions and 5,000 roles, whose sizes add up to at most 500,000.

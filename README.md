@@ -36,6 +36,10 @@ and someone else's elevation has no `needed_later`, which lists what its employe
 
 The roles take effect through a **gateway**, which is any system of the company's that asks here
 before it refuses an action. Its checks also show which roles are used, and which refusals follow.
+A gateway should remember an answer for five minutes at most, and never past its `until`. Only a check
+counts as a use, so one that waits for `until` loses a role that's in constant use. It has to log in
+again after 30 days, however busy it is. An account keeps 20 sessions, so a further login ends the one
+that has gone unused for longest.
 
 The report on **missing roles** looks for narrower roles that many jobs could share, even if other
 jobs took the same broad role for something else. It doesn't always find the very best one, and never
@@ -167,6 +171,8 @@ access away can still get 507 or 503, and change nothing, in these cases:
 - **A role that very many elevations have,** or several people's padded ones. At 128M there's room for
   about 1,000 short ones. Revoke or disable its holders one at a time, and then change the role.
   The same goes for a change to a team that drops roles from that many.
+- **Changing a role of thousands of actions.** Remove the role instead, which works, and add the
+  narrower one once there's more memory.
 - **Requests that were saved before these limits,** if they're heavier, or if they had already taken
   the memory past that point. Their employee can give them back one at a time, and none is open for more
   than 32 hours.
@@ -175,11 +181,23 @@ access away can still get 507 or 503, and change nothing, in these cases:
   once memory is nearly full. Restart with a higher `STET_MEMORY`.
 - **Other work has it for the moment,** as a login's hashing or a large list may. Try again.
 
+## What may surprise you
+- **A full disk stops all temporary access.** Checks and revocations fail, and roles that are in use
+  then drop as unused.
+- **Keep the clock right.** A grant that's made while it's fast outlasts its limits once it's put right.
+- **Each edit of a role uses memory for good.** About 270 edits of one with 2,500 actions fill 128M.
+- **A revocation takes roles, and not actions.** Another role of the employee's may still allow them.
+- **A use keeps only the least risky role that allows it,** by the ratings when each was asked for. So a
+  renewal by a wider role can drop while the employee is working, and a role that has since been rated
+  higher can be the one that's kept.
+- **A team's only owner can be disabled without warning.** Outsiders then wait for a consent that nobody
+  can give, until an administrator changes the team.
+
 ## What's proved, and what's tested
 The numbers are those of the rules in NOTES.md. The proofs are for calls that return, and they trust
 the library's store, its sign-in and the machine's clock. Two gaps run through them:
 - They don't promise that a call to take access away succeeds, only what's true if it does. It can be
-  refused for lack of room, as "When memory is full" and REVIEWS.md describe.
+  refused for lack of room, as the sections on very many holders and on full memory describe.
 - They say which elevations an owner can open, and not all that those give away. The combined risk and
   `after_revocation` draw on all of the employee's requests.
 
@@ -250,10 +268,14 @@ they return, is only tested.
   and compare all that an outsider is sent, but not how long it takes.
 - (6) Surviving crashes and races.
 - (9) That only administrators change accounts, and that of two who shut each other out, one succeeds.
-- That access can be taken away when memory is full, which is tried at 128M on people who have gone
-  to each limit. Which elevations a check is saved on is only tested too.
-- Suggestions, the report on missing roles, and their limits. On 200 drawn histories in which one role
-  serves up to six systems, the first role saves at least nine tenths of what one for any system would.
+- (16) That access can be taken away when memory is full, which is tried at 128M on people who have gone
+  to each limit, and after 60,000 tries at logging in and out. The limit on logins, and which elevations
+  a check is saved on, are only tested too.
+- That a role is taken from very many holders, at each of the sizes above.
+- (17) That suggestions go by when elevations ended, on random histories with outages.
+- The rest of suggestions, the report on missing roles, and their limits. On 200 drawn histories in
+  which one role serves up to six systems, the first role saves at least nine tenths of what a role for
+  any one system would.
 - How little risk an offer has. With the effort that an employee gets, it matches trying every
   combination on catalogs of 40 roles and 14 actions, and on smaller ones with teams. On large ones it
   stops when that effort runs out, and can miss the best. On five tangled ones, it's held to what it

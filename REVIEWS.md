@@ -124,3 +124,7 @@ Each of these was seen, and README.md or NOTES.md allows it or says nothing.
    would matter if the catalog is copied from another system each night.
 6. **A team's only owner can be disabled without warning.** Outsiders' requests for its actions then wait
    for a consent that nobody can give, until an administrator changes the team.
+
+## What became of these
+The owner has decided them all. The logins, the owner's `needed_later`, the role with very many holders
+and the hidden missing role are mended. The rest stay, and README.md warns of the main ones.
