@@ -38,7 +38,10 @@ pub fn narrower_roles(demands: [Demand], ratings: Ratings) -> List<Narrower> {
 
 // Finds a role whose risk is under `ceiling`. Then it looks for others, both for the jobs that it
 // leaves out, and within it, since the role that saves most often joins several systems.
+// allow(deep-input): it goes no deeper than `max_depth`.
 fn shared_roles(needs: [Need], risks: [Int], ceiling: Int, depth: Int) -> List<(List<Size>, Int)> {
+  decreases depth
+
   if depth <= 0 { return [] }
   (one, other) = (trim(needs, risks, ceiling, :each_action), trim(needs, risks, ceiling, :shared))
   best = if other.saving > one.saving { other } else { one }
