@@ -146,7 +146,7 @@ each open elevation that loses it, and checks and other writes wait meanwhile: a
 30,000. It may write 512 MB, which is enough for any of these:
 - 200,000 short requests
 - 70,000 requests of 20 actions of 60 characters
-- 480 people who have each gone to the limits in the next section
+- 480 people who each have 14 requests of 100 actions of 200 characters
 
 Past that it gets 413, and changes nothing. It also needs a `STET_MEMORY` of about eight times what it
 writes, so 4G at that limit, and otherwise gets 507 or 503. In either case, revoke or disable some of
