@@ -1,10 +1,5 @@
 # Notes
 
-## Open questions
-- Should rule 17 also choose the 50 people that a suggestion comes from? For now it only chooses which
-  of each person's elevations counts, and the 50 are those who asked for theirs last. That differs only
-  if over 50 people were refused the action, and an outage makes no difference to it.
-
 ## Rules that must always hold
 1. An offer covers every action that I asked for, or names those that no role allows.
 2. No role in the basic offer can be removed without losing coverage.
@@ -120,9 +115,10 @@ or by approving through an account that they made, and round rule 11 by joining 
 - Changing or removing a role takes it from those who hold it, and ends pending requests for it.
 
 **Suggestions**
-- For each refused action, they come from the last finished elevation of each of the latest 50
-  people who were refused it. An elevation in which nothing was tried is left out. So is one that was
-  asked for during an earlier one or within 24 hours of its end, unless it shows all of its needs.
+- For each refused action, one elevation counts for each person who was refused it, which is the one
+  that ended last. An elevation in which nothing was tried is left out. So is one that was asked for
+  during an earlier one or within 24 hours of its end, unless it shows all of that one's needs.
+- They come from the 50 people who asked for those elevations last, whenever those ended.
 - An action is suggested if at least three of them went on to need it, and more than half of those
   who hadn't been refused it at the start. A need is a use of one of the elevation's roles, a
   gateway's refusal or a further request, while it's active. Each elevation records its first 500,
