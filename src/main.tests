@@ -3,34 +3,23 @@ import json
 import random
 import runtime
 import tasks
-import time
 import server/access_test { Customer }
 import server/request_search
 import server/scenarios {
   Reply, TestClient, anonymous, as_user, becomes_true, kill, move_clock, power_loss, start, wait,
 }
 import server/two_worlds
+import ./scenes/calls {
+  add_person, ask, attempt, change_account, consent_to, define, ending, fields_of, granted, hire,
+  is_allowed, items_of, list_of, log_in, moment_at, numbered, offers, padding, path_of,
+  post_ratings, rate, restart_and_need, set_rank_of, set_team, try_login,
+}
 import ./sessions { Entrance }
 
 with scenarios
 
 fn with_server(scene: fn()) {
   scenarios.run(main, settings: ["ADMIN_NAME=root", "ADMIN_PASSWORD=root password"], scene)
-}
-
-fn log_in(name: Str) -> TestClient {
-  as_user(name)
-    .with_login(anonymous().post("/login", "name={name}&password={name}+password", :form))
-}
-
-fn hire(root: TestClient, name: Str, rank: Str = "employee") -> TestClient {
-  body = json.object().put("name", name).put("password", "{name} password").put("rank", rank)
-  expect root.post("/people", body.finish()).status() == 201
-  log_in(name)
-}
-
-fn rating(action: Str, risk: Int) -> Text {
-  `{"actions":[{"action":"` + action + `","risk":` + "{risk}}]}"
 }
 
 const ratings: List<(Text, Int)> = [
@@ -58,20 +47,10 @@ const roles: List<(Text, Text)> = [
   ),
 ]
 
-// Turns words into a JSON list.
-fn list_of(words: Str) -> Text { json.encode(words.words().map(word => "{word}")) }
-
-fn define(root: TestClient, role: Str, actions: Str) -> Reply {
-  root.put("/roles/{role}", `{"actions":` + list_of(actions) + "}")
-}
-
 // Fills the catalog, and returns the administrator.
 fn set_up_catalog() -> TestClient {
   root = log_in("root")
-  for (action, risk) in ratings {
-    expect root.post("/actions", rating(action, risk)).status() == 204
-  }
-
+  expect post_ratings(root, ratings).status() == 204
   for (role, actions) in roles { expect define(root, role, actions).status() == 204 }
   root
 }
@@ -79,8 +58,8 @@ fn set_up_catalog() -> TestClient {
 test "an administrator rates actions, and bad names and ratings are refused" {
   with_server(() => {
     root = log_in("root")
-    expect root.post("/actions", rating("logs:read", 2)).status() == 204
-    expect anonymous().post("/actions", rating("logs:read", 2)).status() == 401
+    expect post_ratings(root, [("logs:read", 2)]).status() == 204
+    expect post_ratings(anonymous(), [("logs:read", 2)]).status() == 401
     for (action, risk) in [
       ("logs:read", 0),
       ("logs:read", 1_001),
@@ -88,7 +67,7 @@ test "an administrator rates actions, and bad names and ratings are refused" {
       ("a b", 1),
       ("logs:*", 1),
     ] {
-      expect root.post("/actions", rating(action, risk)).status() == 400
+      expect post_ratings(root, [(action, risk)]).status() == 400
     }
   })
 }
@@ -97,14 +76,13 @@ test "only an administrator adds people, and a new rank applies at once" {
   with_server(() => {
     root = log_in("root")
     ann = hire(root, "ann@example.com", "security")
-    twin = `{"name":"ann2","password":"ann2 password","rank":"employee"}`
-    expect ann.post("/people", twin).status() == 403
-    expect ann.put("/people/ann@example.com/rank", `{"rank":"admin"}`).status() == 403
-    expect root.put("/people/nobody/rank", `{"rank":"admin"}`).status() == 404
+    expect add_person(ann, "ann2").status() == 403
+    expect set_rank_of(ann, "ann@example.com", "admin").status() == 403
+    expect set_rank_of(root, "nobody", "admin").status() == 404
 
-    expect root.put("/people/ann@example.com/rank", `{"rank":"admin"}`).status() == 204
-    expect ann.post("/people", twin).status() == 201
-    expect ann.post("/people", twin).status() == 409
+    expect set_rank_of(root, "ann@example.com", "admin").status() == 204
+    expect add_person(ann, "ann2").status() == 201
+    expect add_person(ann, "ann2").status() == 409
     expect ann.get("/people").text_at("items.2.rank") == "employee"
   })
 }
@@ -115,7 +93,7 @@ test "a disabled person is shut out until they're enabled" {
     ann = hire(root, "ann")
     expect root.post("/people/ann/disable", "").status() == 204
     expect ann.post("/logout", "").status() == 401
-    expect anonymous().post("/login", "name=ann&password=ann+password", :form).status() == 403
+    expect try_login("ann").status() == 403
 
     expect root.post("/people/ann/enable", "").status() == 204
     expect log_in("ann").post("/logout", "").status() == 204
@@ -127,7 +105,7 @@ test "a password is changed by its owner, or reset by an administrator" {
     root = log_in("root")
     change = `{"old_password":"ann password","password":"only ann knows"}`
     expect hire(root, "ann").put("/password", change).status() == 200
-    expect anonymous().post("/login", "name=ann&password=ann+password", :form).status() == 401
+    expect try_login("ann").status() == 401
 
     expect root.put("/people/ann/password", `{"password":"ann password"}`).status() == 204
     expect log_in("ann").post("/logout", "").status() == 204
@@ -140,7 +118,7 @@ test "an administrator keeps the roles, and an employee reads them" {
     ann = hire(root, "ann")
     expect define(ann, "mine", "db:drop").status() == 403
     expect ann.delete("/roles/operator").status() == 403
-    expect ann.post("/actions", rating("db:drop", 1)).status() == 403
+    expect post_ratings(ann, [("db:drop", 1)]).status() == 403
     expect ann.get("/actions").int_at("items.size") == 9
 
     expect define(root, "typo", "db:read db:raed").text_at("field") == "actions[1]"
@@ -155,10 +133,6 @@ test "an administrator keeps the roles, and an employee reads them" {
     expect ann.get("/roles?from={next}").body
       == `{"items":[{"name":"log-reader","risk":2,"action_count":1}]}`
   })
-}
-
-fn offers(client: TestClient, refused: Str) -> Reply {
-  client.post("/offers", `{"refused":` + list_of(refused) + "}")
 }
 
 test "an offer has narrow roles, and names the actions that no role allows" {
@@ -184,8 +158,8 @@ test "the roles that are offered and then granted are the least risky together" 
 
     // A watcher adds less risk than a logger, but the three loggers add the same action.
     for site in ["a", "b", "c"] {
-      expect root.post("/actions", rating("{site}:edit", 1)).status() == 204
-      expect root.post("/actions", rating("{site}:status", 1)).status() == 204
+      rate(root, "{site}:edit", 1)
+      rate(root, "{site}:status", 1)
       expect define(root, "{site}-watcher", "{site}:edit {site}:status").status() == 204
       expect define(root, "{site}-logger", "{site}:edit logs:read").status() == 204
     }
@@ -195,13 +169,6 @@ test "the roles that are offered and then granted are the least risky together" 
     expect ask(ann, "a:edit b:edit c:edit").int_at("approval.combined_risk") == 5
   })
 }
-
-fn ask(client: TestClient, refused: Str, extra: Str = "") -> Reply {
-  lists = `{"refused":` + list_of(refused) + `,"extra":` + list_of(extra)
-  client.post("/elevations", lists + `,"reason":"an outage"}`)
-}
-
-fn path_of(reply: Reply) -> Text { "/elevations/{reply.text_at("id")}" }
 
 test "the risk decides the approver and the duration" {
   with_server(() => {
@@ -272,10 +239,6 @@ test "an employee may make 100 requests in a day" {
   })
 }
 
-fn moment_at(reply: Reply, field: Str) -> Moment {
-  time.parse(reply.text_at(field)) else panic("it isn't a time")
-}
-
 test "a request is approved once, by someone else whose rank is high enough" {
   with_server(() => {
     root = set_up_catalog()
@@ -309,9 +272,9 @@ test "a request is weighed again when it's approved" {
     for path in [first, second] { expect mia.post("{path}/approve", "").status() == 403 }
 
     expect mia.post("{second}/deny", "").text_at("ended.why") == "denied"
-    expect root.post("/actions", rating("db:write", 82)).status() == 204
+    rate(root, "db:write", 82)
     expect mia.post("{first}/approve", "").status() == 403
-    expect root.post("/actions", rating("db:write", 1)).status() == 204
+    rate(root, "db:write", 1)
     expect mia.post("{first}/approve", "").text_at("approval.approver") == "manager"
   })
 }
@@ -349,14 +312,6 @@ test "when two approvers decide at the same time, only one decision is saved" {
     expect statuses.sorted() == [200, 409]
     expect ann.get(path).text_at("status") == if statuses[0] == 200 { "active" } else { "ended" }
   })
-}
-
-fn attempt(gate: TestClient, employee: Str, action: Str) -> Reply {
-  gate.post("/checks", json.object().put("employee", employee).put("action", action).finish())
-}
-
-fn is_allowed(gate: TestClient, employee: Str, action: Str) -> Bool {
-  attempt(gate, employee, action).json_at("allowed") == "true"
 }
 
 test "a gateway is told yes only for what has been granted to that employee" {
@@ -398,13 +353,6 @@ test "an unused role drops away early, and a busy one lasts to the end and no lo
     expect ann.get(path).text_at("ended.why") == "expired"
     expect becomes_true(1m, () => root.get("/review?status=ended").int_at("items.size") == 1)
   })
-}
-
-// Has Ann ask for an action, and an administrator approve it if somebody has to.
-fn granted(root: TestClient, ann: TestClient, action: Str) -> Reply {
-  asked = ask(ann, action)
-  if asked.text_at("status") == "active" { return asked }
-  root.post("{path_of(asked)}/approve", "")
 }
 
 // An action for each approver, with how long it's granted for and how long it may go unused.
@@ -651,21 +599,10 @@ test "a refusal is recorded only while an elevation is active, and only on that 
   })
 }
 
-// Returns so many actions, as words whose order is that of their numbers.
-fn numbered(from: Int, count: Size) -> Text {
-  List.filled_by(count, i => "step:{(from + i).zero_pad(3)}").join(" ")
-}
-
-fn rate_all(root: TestClient, actions: Str, risk: Int = 1) {
-  rated =
-    actions.words().map(action => json.object().put("action", action).put("risk", risk).finish())
-  expect root.post("/actions", `{"actions":[` + rated.join(",") + "]}").status() == 204
-}
-
 test "at most 100 actions are suggested, and they can all be asked for" {
   with_server(() => {
     root = set_up_catalog()
-    rate_all(root, numbered(0, 101))
+    rate(root, numbered(0, 101), 1)
     expect define(root, "stepper", numbered(0, 101)).status() == 204
     for name in ["ann", "bo", "cy"] {
       person = hire(root, name)
@@ -678,7 +615,7 @@ test "at most 100 actions are suggested, and they can all be asked for" {
     wait(3h)
     reply = offers(root, "logs:read")
     expect reply.int_at("suggestions.size") == 100
-    suggested = List.filled_by(100, i => reply.text_at("suggestions.{i}.action")).join(" ")
+    suggested = fields_of(reply, "suggestions", "action").join(" ")
     expect suggested == numbered(0, 100)
     expect ask(root, "logs:read", extra: suggested).status() == 201
   })
@@ -696,8 +633,7 @@ test "a request has up to 100 refused and 100 extra actions, and a reason of up 
       ("r".repeat(1_001), 400),
       (" ".repeat(1), 400),
     ] {
-      body = `{"refused":["logs:read"],"reason":` + json.quote(reason) + "}"
-      expect ann.post("/elevations", body).status() == status
+      expect ask(ann, "logs:read", reason: reason).status() == status
     }
   })
 }
@@ -730,10 +666,8 @@ test "the report doesn't promise to avoid more excess than was granted" {
     // The catalog is too tangled for a search to finish.
     (root, wanted) = (log_in("root"), numbered(0, 30))
     var rng = random.new(1)
-    rate_all(root, wanted)
-    for i in 0..60 {
-      expect root.post("/actions", rating("other:{i}", 1 + rng.below(50))).status() == 204
-    }
+    rate(root, wanted, 1)
+    for i in 0..60 { rate(root, "other:{i}", 1 + rng.below(50)) }
 
     for i in 0..300 {
       others = List.filled_by(3, _ => "other:{rng.below(60)}").join(" ")
@@ -872,7 +806,7 @@ fn with_company(scene: fn()) {
   with_server(() => {
     root = set_up_catalog()
     _ = (hire(root, "mia", "manager"), hire(root, "gate", "gateway"), hire(root, "olga"))
-    expect root.post("/actions", rating("pay:read", 1)).status() == 204
+    rate(root, "pay:read", 1)
     expect define(root, "pay", "pay:read").status() == 204
     expect set_team(root, "payroll", "olga", "", "pay:read vault:open").status() == 204
     scene()
@@ -950,14 +884,6 @@ test "other employees can't tell that Ann has made a request, or what became of 
   })
 }
 
-// Does a whole job, which begins with app:restart and is then refused each of the `later` actions.
-fn restart_and_need(gate: TestClient, person: TestClient, later: Str) -> Reply {
-  path = path_of(ask(person, "app:restart"))
-  for action in later.words() { expect not is_allowed(gate, person.name, action) }
-
-  person.post("{path}/end", "")
-}
-
 test "an offer gives away nothing that only two people have needed" {
   two_worlds.run(with_company, worlds => {
     (root, gate) = (log_in("root"), log_in("gate"))
@@ -1012,7 +938,7 @@ fn with_firm(scene: fn(Firm)) {
       ("app", "app:restart", 10),
       ("db", "db:write", 40),
     ] {
-      expect root.post("/actions", rating(action, risk)).status() == 204
+      rate(root, action, risk)
       expect define(root, role, action).status() == 204
     }
 
@@ -1025,11 +951,6 @@ fn with_firm(scene: fn(Firm)) {
       root,
     })
   })
-}
-
-// Says how an elevation or one of its roles ended, as in "revoked by sam".
-fn ending(shown: Reply, field: Str = "ended") -> Text {
-  "{shown.text_at("{field}.why")} by {shown.text_at("{field}.by")}"
 }
 
 test "a revoked role is taken from the employee's other elevations, and nothing else is" {
@@ -1107,7 +1028,7 @@ test "an approver is told of a revocation for 24 hours, whatever the request nee
       == `{"combined_risk":45,"approver":"manager","minutes":240,"after_revocation":true}`
 
     wait(23h)
-    expect root.post("/actions", rating("db:write", 400)).status() == 204
+    rate(root, "db:write", 400)
     later = ask(ann, "db:write")
     expect later.json_at("needs")
       == `{"combined_risk":405,"approver":"security","minutes":60,"after_revocation":true}`
@@ -1148,21 +1069,13 @@ test "a request that races a revocation doesn't keep the role" {
   })
 }
 
-fn set_rank_of(admin: TestClient, name: Str, rank: Str) -> Reply {
-  admin.put("/people/{name}/rank", json.object().put("rank", rank).finish())
-}
-
-fn login_status(name: Str) -> Int {
-  anonymous().post("/login", "name={name}&password={name}+password", :form).status()
-}
-
 test "an administrator disables, enables and demotes another, but not themselves" {
   with_firm(Firm { root, .. } => {
     zed = hire(root, "zed", "admin")
     path = path_of(ask(zed, "logs:read"))
     expect root.put("/people/zed/password", `{"password":"only root knows"}`).status() == 403
     expect root.post("/people/zed/disable", "").status() == 204
-    expect zed.get("/people").status() == 401 and login_status("zed") == 403
+    expect zed.get("/people").status() == 401 and try_login("zed").status() == 403
     expect ending(root.get(path)) == "disabled by root"
     expect root.put("/people/zed/password", `{"password":"only root knows"}`).status() == 403
 
@@ -1183,21 +1096,15 @@ test "an administrator disables, enables and demotes another, but not themselves
 test "whoever runs the server adds an administrator, who can shut out the first" {
   first = each("root", "root@example.com")
   scenarios.run(main, settings: ["ADMIN_NAME={first}", "ADMIN_PASSWORD={first} password"], () => {
-    expect login_status(first) == 200
+    expect try_login(first).status() == 200
     kill()
     start(["ADMIN_NAME=rescuer", "ADMIN_PASSWORD=rescuer password"])
     expect log_in("rescuer").post("/people/{first}/disable", "").status() == 204
 
     kill()
     start(["ADMIN_NAME={first}", "ADMIN_PASSWORD={first} password"])
-    expect login_status(first) == 403
+    expect try_login(first).status() == 403
   })
-}
-
-// Disables or enables someone, or gives them the rank that `change` names.
-fn change_account(by: TestClient, name: Str, change: Str) -> Reply {
-  if change is "disable" | "enable" { return by.post("/people/{name}/{change}", "") }
-  set_rank_of(by, name, change)
 }
 
 test "an account of any rank is changed by any other administrator, and by nobody else" {
@@ -1277,24 +1184,14 @@ test "someone who's disabled or made a gateway as they ask, or are approved, is 
   })
 }
 
-// Returns so many actions of this length, as words. They all begin with `mark`.
-fn padding(mark: Str, count: Size, size: Size) -> Text {
-  List.filled_by(count, i => "{mark}:{i}:".pad_end(size, 'x')).join(" ")
-}
-
-fn ask_with_reason(client: TestClient, refused: Str, reason_size: Size) -> Reply {
-  reason = json.quote("r".repeat(reason_size))
-  client.post("/elevations", `{"refused":` + list_of(refused) + `,"reason":` + reason + "}")
-}
-
 test "100 open requests of 20 actions fit, however much has been needed" {
   set_time_limit(120s)
   with_firm(Firm { root, bo, .. } => {
     known = padding("known", 1, 60)
-    expect root.post("/actions", rating(known, 1)).status() == 204
+    rate(root, known, 1)
     expect define(root, "r".repeat(100), known).status() == 204
     for i in 0..100 {
-      expect ask_with_reason(bo, "{known} {padding("{i}", 19, 60)}", 200).status() == 201
+      expect ask(bo, "{known} {padding("{i}", 19, 60)}", reason: "r".repeat(200)).status() == 201
     }
   })
 }
@@ -1303,15 +1200,15 @@ test "a person's open requests may weigh 600,000, and one that has ended doesn't
   with_firm(Firm { ann, bo, .. } => {
     // Each of these is pending, and weighs 208 + 99 * 400 + 192 = 40,000.
     heavy = "db:write {padding("pad", 99, 200)}"
-    paths = List.filled_by(14, _ => path_of(ask_with_reason(ann, heavy, 192)))
-    refused = ask_with_reason(ann, heavy, 193)
+    paths = List.filled_by(14, _ => path_of(ask(ann, heavy, reason: "r".repeat(192))))
+    refused = ask(ann, heavy, reason: "r".repeat(193))
     expect refused.status() == 429 and refused.text_at("error") == "too_much_open"
     expect ask(ann, "db:write", extra: padding("pad", 100, 200)).status() == 429
-    expect ask_with_reason(ann, heavy, 192).status() == 201
+    expect ask(ann, heavy, reason: "r".repeat(192)).status() == 201
     expect ask(ann, "logs:read").status() == 429 and ask(bo, "logs:read").status() == 201
 
     expect ann.post("{paths[0]}/end", "").status() == 200
-    expect ask_with_reason(ann, heavy, 192).status() == 201
+    expect ask(ann, heavy, reason: "r".repeat(192)).status() == 201
   })
 }
 
@@ -1366,12 +1263,6 @@ test "all that many elevations show is learned, if they end at once and the powe
   })
 }
 
-// Each of the three lists is given as words.
-fn set_team(by: TestClient, name: Str, owners: Str, listed: Str, actions: Str) -> Reply {
-  people = `{"owners":` + list_of(owners) + `,"members":` + list_of(listed)
-  by.put("/teams/{name}", people + `,"actions":` + list_of(actions) + "}")
-}
-
 // The company that has teams. Olga owns payroll, and Pat is in it. Dan owns data.
 data Office {
   root: TestClient,
@@ -1393,11 +1284,11 @@ fn set_up_office() -> Office {
     ("pay", "pay:read", 8),
     ("app", "app:restart", 15),
   ] {
-    expect root.post("/actions", rating(action, risk)).status() == 204
+    rate(root, action, risk)
     expect define(root, role, action).status() == 204
   }
 
-  expect root.post("/actions", rating("pay:write", 40)).status() == 204
+  rate(root, "pay:write", 40)
   expect define(root, "pay-edit", "pay:read pay:write").status() == 204
   office = Office {
     ann: hire(root, "ann"),
@@ -1526,10 +1417,10 @@ test "each pending request in a list has its own consents, and other refusals co
     paths = ["pay:read", "db:read", "app:restart"].map(action => path_of(ask(ann, action)))
     expect ann.post("{paths[2]}/end", "").status() == 200
     expect ask(ann, "logs:read").text_at("status") == "active"
-    expect root.post("/actions", rating("app:restart", 100)).status() == 204
+    rate(root, "app:restart", 100)
     heavy = path_of(ask(ann, "app:restart"))
     expect mia.post("{paths[0]}/approve", "").text_at("error") == "needs_security"
-    expect root.post("/actions", rating("app:restart", 1)).status() == 204
+    rate(root, "app:restart", 1)
 
     listed = mia.get("/review")
     automatic = `{"combined_risk":20,"approver":"automatic","minutes":480,"consents":`
@@ -1600,14 +1491,10 @@ test "an owner revokes an elevation that has lost the team's role, with all the 
   })
 }
 
-fn consent_to(owner: TestClient, path: Str) -> Reply { owner.post("{path}/consent", "") }
-
 // Says who has consented, as in "data by dan, payroll by olga".
 fn consents_in(shown: Reply) -> Text {
-  List
-    .filled_by(Size(shown.int_at("consents.size")), i => {
-      "{shown.text_at("consents.{i}.team")} by {shown.text_at("consents.{i}.by")}"
-    })
+  items_of(shown, "consents")
+    .map(item => "{shown.text_at("{item}.team")} by {shown.text_at("{item}.by")}")
     .join(", ")
 }
 
@@ -1778,7 +1665,7 @@ fn ids_in(client: TestClient, query: Str) -> List<Text> {
   var ids = List<Text>(), from = ""
   loop {
     page = client.get("/review?{query}&from={from}")
-    for i in 0..page.int_at("items.size") { ids.push(page.text_at("items.{i}.id")) }
+    ids += fields_of(page, "items", "id")
     if not page.contains(`"next"`) { return ids }
     from = page.text_at("next")
   }
@@ -1846,18 +1733,13 @@ test "an owner can't tell that Ann has made requests without their team's action
 
 // Says what a basic offer has, as in "logs: 5, excess 0".
 fn summary_of(offered: Reply) -> Text {
-  chosen = List.filled_by(Size(offered.int_at("basic.roles.size")), i => {
-    offered.text_at("basic.roles.{i}.name")
-  })
-
+  chosen = fields_of(offered, "basic.roles", "name")
   "{chosen.join(" ")}: {offered.int_at("basic.risk")}, excess {offered.int_at("basic.excess")}"
 }
 
 test "in choosing roles, a consent counts as 20 more risk, which isn't shown" {
   with_office(Office { root, ann, pat, .. } => {
-    for (action, risk) in [("wiki:edit", 2), ("wiki:admin", 27)] {
-      expect root.post("/actions", rating(action, risk)).status() == 204
-    }
+    for (action, risk) in [("wiki:edit", 2), ("wiki:admin", 27)] { rate(root, action, risk) }
 
     expect define(root, "wiki-pay", "wiki:edit pay:read").status() == 204
     expect define(root, "wiki-all", "wiki:edit wiki:admin").status() == 204
@@ -1872,14 +1754,14 @@ test "in choosing roles, a consent counts as 20 more risk, which isn't shown" {
     expect asked.json_at("roles") == `[{"name":"wiki-all","risk":29}]`
     expect ann.post("{path_of(asked)}/end", "").status() == 200
 
-    expect root.post("/actions", rating("wiki:admin", 29)).status() == 204
+    rate(root, "wiki:admin", 29)
     expect summary_of(offers(ann, "wiki:edit")) == "wiki-pay: 10, excess 8"
     expect offers(ann, "wiki:edit").json_at("basic.needs")
       == `{"combined_risk":10,"approver":"automatic","minutes":480,"consents":["payroll"]}`
 
     // The riskiest role still comes last, and the report goes by the least risky one.
     expect summary_of(offers(ann, "app:restart wiki:edit")) == "wiki-pay app: 25, excess 8"
-    expect root.post("/actions", rating("wiki:admin", 27)).status() == 204
+    rate(root, "wiki:admin", 27)
     expect ann.post("{path_of(granted(root, ann, "wiki:edit"))}/end", "").status() == 200
     expect root.get("/missing-roles").int_at("excess") == 8
   })
@@ -1887,7 +1769,7 @@ test "in choosing roles, a consent counts as 20 more risk, which isn't shown" {
 
 test "an extended offer avoids a consent as a basic one does" {
   with_office(Office { root, ann, pat, bo, dan, gate, .. } => {
-    expect root.post("/actions", rating("wiki:edit", 2)).status() == 204
+    rate(root, "wiki:edit", 2)
     expect define(root, "wiki-db", "wiki:edit db:read").status() == 204
     expect define(root, "wiki-pay", "wiki:edit pay:read").status() == 204
     for person in [ann, bo, dan] {
@@ -1905,10 +1787,7 @@ test "a team may have 2,000 members besides its owners" {
   set_time_limit(120s)
   with_office(Office { root, .. } => {
     names = List.filled_by(2_000, i => "member{i}")
-    for name in names {
-      body = json.object().put("name", name).put("password", "a password").put("rank", "employee")
-      expect root.post("/people", body.finish()).status() == 201
-    }
+    for name in names { expect add_person(root, name).status() == 201 }
 
     listed = names.join(" ")
     expect set_team(root, "data", "dan", "{listed} member0", "db:read").status() == 204
@@ -1929,7 +1808,7 @@ test "when memory is short, someone is taken out of a team, even if no elevation
 // The office, but `db` is a risky role of no team's.
 fn with_risky_db(scene: fn(Office)) {
   with_office(office => {
-    expect office.root.post("/actions", rating("db:write", 90)).status() == 204
+    rate(office.root, "db:write", 90)
     expect define(office.root, "db", "db:write").status() == 204
     expect set_team(office.root, "payroll", "olga", "", "pay:read pay:write").status() == 204
     scene(office)
@@ -1940,8 +1819,7 @@ fn with_risky_db(scene: fn(Office)) {
 // the replies in `asked`, in turn.
 fn counted_in(shown: Reply, asked: [Reply], prefix: Str = "") -> Text {
   var parts = List<Text>()
-  for i in 0..shown.int_at("{prefix}counted_with.size") {
-    entry = "{prefix}counted_with.{i}"
+  for entry in items_of(shown, "{prefix}counted_with") {
     at = asked.find_where(one => one.text_at("id") == shown.text_at("{entry}.id"))
     letter = "ABCDEFGH".char_list()[at else panic("another elevation is listed")]
     parts.push("{letter} {shown.text_at("{entry}.status")}")
@@ -2040,7 +1918,7 @@ test "a listed elevation has the roles and figures that it shows itself, held or
     expect set_team(root, "payroll", "olga", "", "").status() == 204
     a = ask(ann, "logs:read pay:read")
     expect root.delete("/roles/pay").status() == 204
-    expect root.post("/actions", rating("logs:read", 7)).status() == 204
+    rate(root, "logs:read", 7)
     b = ask(ann, "db:write")
     expect needs_in(b) == "security at 105" and counted_in(b, [a]) == "A active"
     expect a.text_at("roles.0.name") == "logs" and a.text_at("roles.1.name") == "pay"
@@ -2098,7 +1976,7 @@ test "an owner learns nothing of Ann's other requests from one of their team's, 
     secret = worlds.secretly_either(
       owner: ann,
       outsiders: [olga],
-      () => ask_with_reason(ann, "db:read", 10),
+      () => ask(ann, "db:read", reason: "r".repeat(10)),
       () => {
         for _ in 0..6 { expect ask(ann, "db:read").status() == 201 }
         ask(ann, "db:read")
@@ -2170,8 +2048,8 @@ test "one unrelated job doesn't hide the best missing role" {
   (last_job, excess) = each(("iam:grant", 124_250), ("db:0 iam:grant", 124_245))
   with_server(() => {
     root = log_in("root")
-    rate_all(root, actions_of("db"), risk: 5)
-    rate_all(root, "iam:grant", risk: 1_000)
+    rate(root, actions_of("db"), 5)
+    rate(root, "iam:grant", 1_000)
     expect define(root, "admin", "{actions_of("db")} iam:grant").status() == 204
     do_jobs(root, "dba", sets_of("db", 3) + [last_job])
 
@@ -2188,7 +2066,7 @@ test "a missing role is found when one role serves five systems, and a few jobs 
   with_server(() => {
     (root, others) = (log_in("root"), ["app", "logs", "pay", "net"])
     all = "db app logs pay net".words().map(system => actions_of(system)).join(" ")
-    rate_all(root, all, risk: 5)
+    rate(root, all, 5)
     expect define(root, "admin", all).status() == 204
     for (team, jobs, excess) in [
       ("first", sets_of("db", 3) + others.flat_map(system => sets_of(system, 2)), 71_400),
@@ -2323,7 +2201,7 @@ test "wrong passwords use up no sessions, and logins that come together get no e
 
     move_clock(-24h)  // That mustn't make it a day's wait.
     wait(10m)
-    expect login_status("bo") == 200
+    expect try_login("bo").status() == 200
   })
 }
 
@@ -2333,7 +2211,7 @@ fn with_habit(names: Str, later: Str, scene: fn(TestClient, TestClient)) {
   with_server(() => {
     root = log_in("root")
     gate = hire(root, "gate", "gateway")
-    rate_all(root, "b d e f")
+    rate(root, "b d e f", 1)
     for action in "b d e f".words() { expect define(root, action, action).status() == 204 }
     for name in names.words() {
       expect ask(hire(root, name), "b").status() == 201
@@ -2366,7 +2244,7 @@ test "a suggestion counts the elevation that ended last, whether or not the serv
 type Event = ask(u8) | try_action(u8) | give_back(u8) | lose_role | wait(u8) | outage(u8) | next_day
 
 fn later_needs(shown: Reply) -> List<Text> {
-  List.filled_by(Size(shown.int_at("needed_later.size")), i => shown.text_at("needed_later.{i}"))
+  items_of(shown, "needed_later").map(item => shown.text_at(item))
 }
 
 // The plain version: goes through one person's elevations in the order that they ended, and returns
@@ -2416,11 +2294,7 @@ fn check_suggestions(events: [Event], is_padded: Bool) {
     wait(9h)
     start([])
     wait(1m)
-    offered = offers(root, "b")
-    suggested = List.filled_by(Size(offered.int_at("suggestions.size")), i => {
-      offered.text_at("suggestions.{i}.action")
-    })
-
+    suggested = fields_of(offers(root, "b"), "suggestions", "action")
     expect suggested == needs_that_count(paths.map(path => bo.get(path))).sorted()
   })
 }
