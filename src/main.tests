@@ -14,45 +14,13 @@ import ./scenes/calls {
   is_allowed, items_of, list_of, log_in, moment_at, numbered, offers, padding, path_of,
   post_ratings, rate, restart_and_need, set_rank_of, set_team, try_login,
 }
+import ./scenes/company { Company, with_catalog, with_company }
 import ./sessions { Entrance }
 
 with scenarios
 
-fn with_server(scene: fn()) {
+pub fn with_server(scene: fn()) {
   scenarios.run(main, settings: ["ADMIN_NAME=root", "ADMIN_PASSWORD=root password"], scene)
-}
-
-const ratings: List<(Text, Int)> = [
-  ("logs:read", 2),
-  ("logs:export", 8),
-  ("app:status", 1),
-  ("app:restart", 15),
-  ("app:deploy", 60),
-  ("db:read", 19),
-  ("db:write", 70),
-  ("db:drop", 500),
-  ("vault:open", 900),  // No role allows this.
-]
-
-const roles: List<(Text, Text)> = [
-  ("log-reader", "logs:read"),
-  ("log-admin", "logs:read logs:export"),
-  ("operator", "app:status app:restart"),
-  ("deployer", "app:status app:restart app:deploy"),
-  ("db-reader", "db:read"),
-  ("db-writer", "db:read db:write"),
-  (
-    "everything",
-    "logs:read logs:export app:status app:restart app:deploy db:read db:write db:drop",
-  ),
-]
-
-// Fills the catalog, and returns the administrator.
-fn set_up_catalog() -> TestClient {
-  root = log_in("root")
-  expect post_ratings(root, ratings).status() == 204
-  for (role, actions) in roles { expect define(root, role, actions).status() == 204 }
-  root
 }
 
 test "an administrator rates actions, and bad names and ratings are refused" {
@@ -113,38 +81,37 @@ test "a password is changed by its owner, or reset by an administrator" {
 }
 
 test "an administrator keeps the roles, and an employee reads them" {
-  with_server(() => {
-    root = set_up_catalog()
+  with_catalog(root => {
     ann = hire(root, "ann")
     expect define(ann, "mine", "db:drop").status() == 403
     expect ann.delete("/roles/operator").status() == 403
     expect post_ratings(ann, [("db:drop", 1)]).status() == 403
-    expect ann.get("/actions").int_at("items.size") == 9
+    expect ann.get("/actions").int_at("items.size") == 12
 
     expect define(root, "typo", "db:read db:raed").text_at("field") == "actions[1]"
     expect define(root, "empty", "").status() == 400
     expect define(root, "operator", "logs:read app:restart logs:read").status() == 204
     expect ann.get("/roles/operator").body
-      == `{"name":"operator","risk":17,"actions":["app:restart","logs:read"]}`
+      == `{"name":"operator","risk":19,"actions":["app:restart","logs:read"]}`
 
     expect root.delete("/roles/operator").status() == 204
     expect ann.get("/roles/operator").status() == 404
-    next = ann.get("/roles?limit=5").text_at("next")
+    next = ann.get("/roles?limit=8").text_at("next")
     expect ann.get("/roles?from={next}").body
-      == `{"items":[{"name":"log-reader","risk":2,"action_count":1}]}`
+      == `{"items":[{"name":"stats","risk":6,"action_count":1}]}`
   })
 }
 
 test "an offer has narrow roles, and names the actions that no role allows" {
-  with_server(() => {
-    ann = hire(set_up_catalog(), "ann")
+  with_catalog(root => {
+    ann = hire(root, "ann")
     reply = offers(ann, "app:restart vault:open logs:read Logs:Read app:restart")
     expect reply.json_at("basic.roles")
-      == `[{"name":"log-reader","risk":2,"covers":["logs:read"]},`
-        + `{"name":"operator","risk":16,"covers":["app:restart"]}]`
+      == `[{"name":"logs","risk":5,"covers":["logs:read"]},`
+        + `{"name":"operator","risk":15,"covers":["app:restart"]}]`
 
     expect reply.json_at("basic.uncovered") == list_of("vault:open Logs:Read")
-    expect reply.int_at("basic.risk") == 18 and reply.int_at("basic.excess") == 1
+    expect reply.int_at("basic.risk") == 20 and reply.int_at("basic.excess") == 1
 
     expect offers(ann, "logs:read db:drop").int_at("basic.roles.size") == 1
     expect offers(ann, "vault:open").int_at("basic.roles.size") == 0
@@ -153,15 +120,13 @@ test "an offer has narrow roles, and names the actions that no role allows" {
 }
 
 test "the roles that are offered and then granted are the least risky together" {
-  with_server(() => {
-    root = set_up_catalog()
-
+  with_catalog(root => {
     // A watcher adds less risk than a logger, but the three loggers add the same action.
+    rate(root, "audit:read", 2)
     for site in ["a", "b", "c"] {
-      rate(root, "{site}:edit", 1)
-      rate(root, "{site}:status", 1)
+      rate(root, "{site}:edit {site}:status", 1)
       expect define(root, "{site}-watcher", "{site}:edit {site}:status").status() == 204
-      expect define(root, "{site}-logger", "{site}:edit logs:read").status() == 204
+      expect define(root, "{site}-logger", "{site}:edit audit:read").status() == 204
     }
 
     ann = hire(root, "ann")
@@ -171,14 +136,14 @@ test "the roles that are offered and then granted are the least risky together" 
 }
 
 test "the risk decides the approver and the duration" {
-  with_server(() => {
-    ann = hire(set_up_catalog(), "ann")
+  with_catalog(root => {
+    ann = hire(root, "ann")
     expect offers(ann, "db:read").json_at("basic.needs")
       == `{"combined_risk":19,"approver":"automatic","minutes":480}`
     expect offers(ann, "db:write").json_at("basic.needs")
-      == `{"combined_risk":89,"approver":"manager","minutes":240}`
+      == `{"combined_risk":90,"approver":"manager","minutes":240}`
     expect offers(ann, "db:drop").json_at("basic.needs")
-      == `{"combined_risk":675,"approver":"security","minutes":60}`
+      == `{"combined_risk":680,"approver":"security","minutes":60}`
 
     small = ask(ann, "logs:read vault:open")
     expect small.status() == 201 and small.text_at("status") == "active"
@@ -190,8 +155,7 @@ test "the risk decides the approver and the duration" {
 }
 
 test "a piece of a request counts while it waits, while it's held and for a day after" {
-  with_server(() => {
-    root = set_up_catalog()
+  with_catalog(root => {
     (ann, bo) = (hire(root, "ann"), hire(root, "bo"))
     expect ask(ann, "db:read").text_at("status") == "active"
     expect ask(ann, "db:read").text_at("status") == "active"  // It adds nothing.
@@ -200,16 +164,16 @@ test "a piece of a request counts while it waits, while it's held and for a day 
 
     // Ann's role drops away after two hours, and Bo's requests lapse after a day.
     wait(26h - 1m)
-    expect offers(ann, "app:restart").int_at("basic.needs.combined_risk") == 35
-    expect offers(bo, "app:restart").int_at("basic.needs.combined_risk") == 16
+    expect offers(ann, "app:restart").int_at("basic.needs.combined_risk") == 34
+    expect offers(bo, "app:restart").int_at("basic.needs.combined_risk") == 15
     wait(2m)
     expect ask(ann, "app:restart").text_at("status") == "active"
   })
 }
 
 test "of pieces that are sent at the same time, only one is granted automatically" {
-  with_server(() => {
-    ann = hire(set_up_catalog(), "ann")
+  with_catalog(root => {
+    ann = hire(root, "ann")
     pieces = ["db:read", "app:restart", "logs:export"]
     replies = simulate(only: [], () => tasks.map_index(3, i => ask(ann, pieces[i])))
     expect replies.map(reply => reply.text_at("status")).sorted()
@@ -218,8 +182,7 @@ test "of pieces that are sent at the same time, only one is granted automaticall
 }
 
 test "an elevation is seen only by its employee and by approvers" {
-  with_server(() => {
-    root = set_up_catalog()
+  with_catalog(root => {
     (ann, bo, gate) = (hire(root, "ann"), hire(root, "bo"), hire(root, "gate", "gateway"))
     path = path_of(ask(ann, "db:write"))
     expect ann.get(path).status() == 200 and hire(root, "mia", "manager").get(path).status() == 200
@@ -230,8 +193,8 @@ test "an elevation is seen only by its employee and by approvers" {
 }
 
 test "an employee may make 100 requests in a day" {
-  with_server(() => {
-    ann = hire(set_up_catalog(), "ann")
+  with_catalog(root => {
+    ann = hire(root, "ann")
     for _ in 0..100 { expect ask(ann, "logs:read").status() == 201 }
     expect ask(ann, "logs:read").status() == 429
     wait(24h)
@@ -240,15 +203,14 @@ test "an employee may make 100 requests in a day" {
 }
 
 test "a request is approved once, by someone else whose rank is high enough" {
-  with_server(() => {
-    root = set_up_catalog()
+  with_catalog(root => {
     (ann, mia, sam) =
       (hire(root, "ann"), hire(root, "mia", "manager"), hire(root, "sam", "security"))
     (anns, sams) = (path_of(ask(ann, "db:write")), path_of(ask(sam, "db:drop")))
     queue = mia.get("/review")
     expect queue.int_at("items.size") == 2 and ann.get("/review").status() == 403
-    expect queue.int_at("items.0.needs.combined_risk") == 89
-    expect queue.int_at("items.1.needs.combined_risk") == 675
+    expect queue.int_at("items.0.needs.combined_risk") == 90
+    expect queue.int_at("items.1.needs.combined_risk") == 680
     expect ann.post("{anns}/approve", "").text_at("error") == "not_allowed"
     expect sam.post("{sams}/approve", "").text_at("error") == "own_request"
     expect mia.post("{sams}/approve", "").text_at("error") == "needs_security"
@@ -265,8 +227,7 @@ test "a request is approved once, by someone else whose rank is high enough" {
 }
 
 test "a request is weighed again when it's approved" {
-  with_server(() => {
-    root = set_up_catalog()
+  with_catalog(root => {
     (ann, mia) = (hire(root, "ann"), hire(root, "mia", "manager"))
     (first, second) = (path_of(ask(ann, "db:write")), path_of(ask(ann, "app:deploy")))
     for path in [first, second] { expect mia.post("{path}/approve", "").status() == 403 }
@@ -280,8 +241,7 @@ test "a request is weighed again when it's approved" {
 }
 
 test "an elevation can be ended early, and giving it back doesn't reset the risk" {
-  with_server(() => {
-    root = set_up_catalog()
+  with_catalog(root => {
     (ann, bo, mia) = (hire(root, "ann"), hire(root, "bo"), hire(root, "mia", "manager"))
     held = path_of(ask(ann, "db:read"))
     expect bo.post("{held}/end", "").status() == 404 and mia.post("{held}/deny", "").status() == 409
@@ -301,8 +261,7 @@ test "an elevation can be ended early, and giving it back doesn't reset the risk
 }
 
 test "when two approvers decide at the same time, only one decision is saved" {
-  with_server(() => {
-    root = set_up_catalog()
+  with_catalog(root => {
     (ann, mia) = (hire(root, "ann"), hire(root, "mia", "manager"))
     path = path_of(ask(ann, "db:write"))
     statuses = simulate(only: [], () => tasks.map_index(2, i => {
@@ -315,8 +274,7 @@ test "when two approvers decide at the same time, only one decision is saved" {
 }
 
 test "a gateway is told yes only for what has been granted to that employee" {
-  with_server(() => {
-    root = set_up_catalog()
+  with_catalog(root => {
     (ann, gate) = (hire(root, "ann"), hire(root, "gate", "gateway"))
     path = path_of(ask(ann, "db:write"))
     expect not is_allowed(gate, "ann", "db:write")
@@ -334,8 +292,7 @@ test "a gateway is told yes only for what has been granted to that employee" {
 }
 
 test "an unused role drops away early, and a busy one lasts to the end and no longer" {
-  with_server(() => {
-    root = set_up_catalog()
+  with_catalog(root => {
     (ann, gate) = (hire(root, "ann"), hire(root, "gate", "gateway"))
     path = path_of(ask(ann, "logs:read app:restart"))
     for _ in 0..7 {
@@ -364,8 +321,7 @@ const terms: List<(Text, Duration, Duration)> = [
 
 test "a gateway is told exactly when a role drops away, which is never after the grant ends" {
   (action, lasts, idle_limit) = each(terms)
-  with_server(() => {
-    root = set_up_catalog()
+  with_catalog(root => {
     (ann, gate) = (hire(root, "ann"), hire(root, "gate", "gateway"))
     grant = granted(root, ann, action)
     ends_at = moment_at(grant, "approval.at") + lasts
@@ -388,8 +344,7 @@ test "a gateway is told exactly when a role drops away, which is never after the
 }
 
 test "a role that's held twice lasts as long as the longer grant" {
-  with_server(() => {
-    root = set_up_catalog()
+  with_catalog(root => {
     (ann, gate) = (hire(root, "ann"), hire(root, "gate", "gateway"))
     longer = path_of(ask(ann, "db:read"))
     expect ask(ann, "db:drop").text_at("status") == "pending"
@@ -401,8 +356,7 @@ test "a role that's held twice lasts as long as the longer grant" {
 }
 
 test "one use of a role doesn't rewrite every elevation that has it" {
-  with_server(() => {
-    root = set_up_catalog()
+  with_catalog(root => {
     (ann, gate) = (hire(root, "ann"), hire(root, "gate", "gateway"))
     paths = List.filled_by(20, _ => path_of(ask(ann, "logs:read")))
     expect is_allowed(gate, "ann", "logs:read")
@@ -413,8 +367,7 @@ test "one use of a role doesn't rewrite every elevation that has it" {
 test "whoever approved it, a role drops away at its idle limit" {
   (action, _, idle_limit) = each(terms)
   is_used_once = each(false, true)
-  with_server(() => {
-    root = set_up_catalog()
+  with_catalog(root => {
     (ann, gate) = (hire(root, "ann"), hire(root, "gate", "gateway"))
     path = path_of(granted(root, ann, action))
     if is_used_once {
@@ -429,8 +382,7 @@ test "whoever approved it, a role drops away at its idle limit" {
 }
 
 test "a role that has dropped away stays gone if the clock is set back" {
-  with_server(() => {
-    root = set_up_catalog()
+  with_catalog(root => {
     (ann, gate) = (hire(root, "ann"), hire(root, "gate", "gateway"))
     expect ask(ann, "db:read").text_at("status") == "active"
     wait(2h + 1m)
@@ -440,13 +392,12 @@ test "a role that has dropped away stays gone if the clock is set back" {
 }
 
 test "a broad role isn't kept by uses that a narrower one allows" {
-  with_server(() => {
-    root = set_up_catalog()
+  with_catalog(root => {
     (ann, gate) = (hire(root, "ann"), hire(root, "gate", "gateway"))
     for action in ["logs:export", "logs:read"] { expect ask(ann, action).status() == 201 }
     for _ in 0..2 {
       wait(90m)
-      expect attempt(gate, "ann", "logs:read").text_at("role") == "log-reader"
+      expect attempt(gate, "ann", "logs:read").text_at("role") == "logs"
     }
 
     expect not is_allowed(gate, "ann", "logs:export")
@@ -454,8 +405,7 @@ test "a broad role isn't kept by uses that a narrower one allows" {
 }
 
 test "a role that's changed or removed is taken from those who hold it or wait for it" {
-  with_server(() => {
-    root = set_up_catalog()
+  with_catalog(root => {
     (ann, bo, gate) = (hire(root, "ann"), hire(root, "bo"), hire(root, "gate", "gateway"))
     held = path_of(ask(ann, "logs:read app:restart"))
     waiting = path_of(ask(bo, "db:write app:restart"))
@@ -467,14 +417,13 @@ test "a role that's changed or removed is taken from those who hold it or wait f
     expect is_allowed(gate, "ann", "logs:read")
     expect bo.get(waiting).text_at("ended.why") == "role_changed"
 
-    expect root.delete("/roles/log-reader").status() == 204
+    expect root.delete("/roles/logs").status() == 204
     expect ann.get(held).text_at("ended.why") == "role_changed"
   })
 }
 
 test "a role that's widened during a request is never granted unweighed" {
-  with_server(() => {
-    root = set_up_catalog()
+  with_catalog(root => {
     (ann, gate) = (hire(root, "ann"), hire(root, "gate", "gateway"))
     statuses = simulate(only: [], () => tasks.map_index(2, i => {
       (if i == 0 {
@@ -490,8 +439,7 @@ test "a role that's widened during a request is never granted unweighed" {
 }
 
 test "disabling someone ends their elevations for good, and doesn't reset their risk" {
-  with_server(() => {
-    root = set_up_catalog()
+  with_catalog(root => {
     (ann, gate) = (hire(root, "ann"), hire(root, "gate", "gateway"))
     paths = [path_of(ask(ann, "db:read")), path_of(ask(ann, "db:write"))]
     expect root.post("/people/ann/disable", "").status() == 204
@@ -503,8 +451,7 @@ test "disabling someone ends their elevations for good, and doesn't reset their 
 }
 
 test "refusals that usually follow are suggested, and go on being so once they're taken" {
-  with_server(() => {
-    root = set_up_catalog()
+  with_catalog(root => {
     gate = hire(root, "gate", "gateway")
     (ann, bo, cy) = (hire(root, "ann"), hire(root, "bo"), hire(root, "cy"))
     for person in [ann, bo, cy] {
@@ -523,7 +470,7 @@ test "refusals that usually follow are suggested, and go on being so once they'r
       reply = offers(root, "app:restart")
       expect reply.json_at("suggestions")
         == `[{"action":"logs:read","after":"app:restart","people":3,"out_of":3}]`
-      expect reply.int_at("basic.roles.size") == 1 and reply.int_at("extended.risk") == 18
+      expect reply.int_at("basic.roles.size") == 1 and reply.int_at("extended.risk") == 20
       expect reply.int_at("extended.excess") == 1
       for person in [ann, bo, cy] {
         expect ask(person, "app:restart", extra: "logs:read").text_at("status") == "active"
@@ -541,8 +488,7 @@ test "refusals that usually follow are suggested, and go on being so once they'r
 }
 
 test "a refusal is learned from people who then send their whole list again" {
-  with_server(() => {
-    root = set_up_catalog()
+  with_catalog(root => {
     gate = hire(root, "gate", "gateway")
     for name in ["ann", "bo", "cy"] {
       person = hire(root, name)
@@ -562,8 +508,7 @@ test "a refusal is learned from people who then send their whole list again" {
 test "what a job needed is learned, however it's renewed or added to, and whichever part ends last" {
   again = each("app:restart", "logs:read", "app:restart logs:read")
   first_ends_after = each(0..=2)  // How many of the further requests end before the first does.
-  with_server(() => {
-    root = set_up_catalog()
+  with_catalog(root => {
     gate = hire(root, "gate", "gateway")
     for name in ["ann", "bo", "cy"] {
       person = hire(root, name)
@@ -584,8 +529,7 @@ test "what a job needed is learned, however it's renewed or added to, and whiche
 }
 
 test "a refusal is recorded only while an elevation is active, and only on that employee's" {
-  with_server(() => {
-    root = set_up_catalog()
+  with_catalog(root => {
     (ann, gate) = (hire(root, "ann"), hire(root, "gate", "gateway"))
     (path, bos) = (path_of(ask(ann, "db:write")), path_of(ask(hire(root, "bo"), "db:read")))
     expect not is_allowed(gate, "ann", "too:early") and ask(ann, "logs:read").status() == 201
@@ -600,8 +544,7 @@ test "a refusal is recorded only while an elevation is active, and only on that 
 }
 
 test "at most 100 actions are suggested, and they can all be asked for" {
-  with_server(() => {
-    root = set_up_catalog()
+  with_catalog(root => {
     rate(root, numbered(0, 101), 1)
     expect define(root, "stepper", numbered(0, 101)).status() == 204
     for name in ["ann", "bo", "cy"] {
@@ -622,8 +565,8 @@ test "at most 100 actions are suggested, and they can all be asked for" {
 }
 
 test "a request has up to 100 refused and 100 extra actions, and a reason of up to 1,000 bytes" {
-  with_server(() => {
-    ann = hire(set_up_catalog(), "ann")
+  with_catalog(root => {
+    ann = hire(root, "ann")
     (most, too_many) = ("logs:read {numbered(0, 99)}", "logs:read {numbered(0, 100)}")
     expect offers(ann, most).status() == 200 and offers(ann, too_many).status() == 400
     expect ask(ann, most, extra: numbered(100, 100)).status() == 201
@@ -639,8 +582,7 @@ test "a request has up to 100 refused and 100 extra actions, and a reason of up 
 }
 
 test "an administrator sees which role is missing, until it's added" {
-  with_server(() => {
-    root = set_up_catalog()
+  with_catalog(root => {
     gate = hire(root, "gate", "gateway")
     for name in ["ann", "bo"] {
       path = path_of(ask(hire(root, name), "db:drop", extra: "db:write"))
@@ -652,7 +594,7 @@ test "an administrator sees which role is missing, until it's added" {
     wait(2h)
     expect hire(root, "sam", "security").get("/missing-roles").status() == 403
     expect root.get("/missing-roles").json_at("missing_roles")
-      == `[{"actions":["db:drop","db:read"],"risk":519,"avoided_excess":312,"elevations":2,`
+      == `[{"actions":["db:drop","db:read"],"risk":519,"avoided_excess":322,"elevations":2,`
         + `"replaces":["everything"]}]`
 
     expect define(root, "db-dropper", "db:drop db:read").status() == 204
@@ -683,9 +625,8 @@ test "the report doesn't promise to avoid more excess than was granted" {
 
 test "the report covers the last 1,000 elevations that finished" {
   set_time_limit(120s)
-  with_server(() => {
-    root = set_up_catalog()
-    expect ask(hire(root, "ann"), "app:status").status() == 201  // This has an excess of 15.
+  with_catalog(root => {
+    expect ask(hire(root, "ann"), "app:status").status() == 201  // This has an excess of 14.
     wait(1h)
     for i in 0..10 {
       person = hire(root, "person{i}")
@@ -694,7 +635,7 @@ test "the report covers the last 1,000 elevations that finished" {
 
     wait(3h)
     report = root.get("/missing-roles")
-    expect report.int_at("elevations") == 1_000 and report.int_at("excess") == 15
+    expect report.int_at("elevations") == 1_000 and report.int_at("excess") == 14
 
     expect root.post("{path_of(ask(root, "logs:read"))}/end", "").status() == 200
     expect root.get("/missing-roles").body == `{"elevations":1000,"excess":0,"missing_roles":[]}`
@@ -702,8 +643,8 @@ test "the report covers the last 1,000 elevations that finished" {
 }
 
 test "whatever fails, a confirmed request is kept, and a retry neither repeats nor splits it" {
-  with_server(() => {
-    ann = hire(set_up_catalog(), "ann")
+  with_catalog(root => {
+    ann = hire(root, "ann")
     pieces = ["db:read", "app:restart"]
     replies = simulate(
       () => tasks.map_index(2, i => ask(ann.with_header("idempotency-key", "key-{i}"), pieces[i]))
@@ -734,8 +675,7 @@ fn take_away(root: TestClient, path: Str, how: Removal) -> Reply {
 
 test "an approval, a use and a removal each survive a power failure" {
   how = each(Removal.all)
-  with_server(() => {
-    root = set_up_catalog()
+  with_catalog(root => {
     (ann, gate) = (hire(root, "ann"), hire(root, "gate", "gateway"))
     path = path_of(granted(root, ann, "db:write"))
 
@@ -757,8 +697,7 @@ test "an approval, a use and a removal each survive a power failure" {
 
 test "whatever fails, a check that races a removal never brings the role back" {
   how = each(Removal.all)
-  with_server(() => {
-    root = set_up_catalog()
+  with_catalog(root => {
     (ann, gate) = (hire(root, "ann"), hire(root, "gate", "gateway"))
     path = path_of(granted(root, ann, "db:write"))
     replies = simulate(() => tasks.map_index(2, i => {
@@ -772,8 +711,7 @@ test "whatever fails, a check that races a removal never brings the role back" {
 }
 
 test "someone who's disabled during their request is left with no role" {
-  with_server(() => {
-    root = set_up_catalog()
+  with_catalog(root => {
     (ann, gate) = (hire(root, "ann"), hire(root, "gate", "gateway"))
     statuses = simulate(only: [], () => tasks.map_index(2, i => {
       (if i == 0 { ask(ann, "db:read") } else { root.post("/people/ann/disable", "") }).status()
@@ -785,8 +723,7 @@ test "someone who's disabled during their request is left with no role" {
 }
 
 test "a piece that's asked for while another is approved isn't granted with it" {
-  with_server(() => {
-    root = set_up_catalog()
+  with_catalog(root => {
     (ann, mia) = (hire(root, "ann"), hire(root, "mia", "manager"))
     path = path_of(ask(ann, "db:write"))
     replies = simulate(only: [], () => tasks.map_index(2, i => {
@@ -795,19 +732,20 @@ test "a piece that's asked for while another is approved isn't granted with it" 
 
     expect replies[0].text_at("needs.approver") == "security"
     if replies[1].status() == 200 {
-      expect replies[1].int_at("approval.combined_risk") == 89
+      expect replies[1].int_at("approval.combined_risk") == 90
     } else {
       expect replies[1].text_at("error") == "needs_security"
     }
   })
 }
 
-fn with_company(scene: fn()) {
-  with_server(() => {
-    root = set_up_catalog()
-    _ = (hire(root, "mia", "manager"), hire(root, "gate", "gateway"), hire(root, "olga"))
-    rate(root, "pay:read", 1)
-    expect define(root, "pay", "pay:read").status() == 204
+// The library runs each of these scenes many times, so they have just part of the company.
+fn with_staff(scene: fn()) {
+  with_catalog(root => {
+    for (name, rank) in [("mia", "manager"), ("gate", "gateway"), ("olga", "employee")] {
+      expect add_person(root, name, rank).status() == 201
+    }
+
     expect set_team(root, "payroll", "olga", "", "pay:read vault:open").status() == 204
     scene()
   })
@@ -850,7 +788,7 @@ fn set_up_employee(name: Str) -> Customer {
 
 test "each route keeps employees apart" {
   set_time_limit(5m)
-  access_test.run(with_company, set_up_employee, [
+  access_test.run(with_staff, set_up_employee, [
     :shared("/actions"),
     :shared("/roles/*"),
     :shared("/teams/*"),
@@ -859,11 +797,11 @@ test "each route keeps employees apart" {
 
 test "no sequence of requests breaks a rule" (seed: request_search.Seed) {
   set_time_limit(120s)
-  request_search.run(with_company, seed, set_up_employee)
+  request_search.run(with_staff, seed, set_up_employee)
 }
 
 test "other employees can't tell that Ann has made a request, or what became of it" {
-  two_worlds.run(with_company, worlds => {
+  two_worlds.run(with_staff, worlds => {
     (root, mia, gate) = (log_in("root"), log_in("mia"), log_in("gate"))
     (ann, bo) = (hire(root, "ann"), hire(root, "bo"))
     outsiders: List<TestClient> = [bo, log_in("olga"), anonymous()]  // Olga owns a team.
@@ -885,7 +823,7 @@ test "other employees can't tell that Ann has made a request, or what became of 
 }
 
 test "an offer gives away nothing that only two people have needed" {
-  two_worlds.run(with_company, worlds => {
+  two_worlds.run(with_staff, worlds => {
     (root, gate) = (log_in("root"), log_in("gate"))
     (ann, bo, cy) = (hire(root, "ann"), hire(root, "bo"), hire(root, "cy"))
     expect restart_and_need(gate, bo, "logs:read").status() == 200
@@ -902,7 +840,7 @@ test "an offer gives away nothing that only two people have needed" {
 }
 
 test "a suggestion doesn't give away whose job it came from, or what else they needed" {
-  two_worlds.run(with_company, worlds => {
+  two_worlds.run(with_staff, worlds => {
     (root, gate) = (log_in("root"), log_in("gate"))
     (ann, bo, cy, di) = (hire(root, "ann"), hire(root, "bo"), hire(root, "cy"), hire(root, "di"))
     for person in [bo, cy] {
@@ -920,44 +858,11 @@ test "a suggestion doesn't give away whose job it came from, or what else they n
   })
 }
 
-// The company in which access is taken away. Each role allows one action.
-data Firm {
-  root: TestClient,
-  ann: TestClient,
-  bo: TestClient,
-  mia: TestClient,
-  sam: TestClient,
-  gate: TestClient,
-}
-
-fn with_firm(scene: fn(Firm)) {
-  with_server(() => {
-    root = log_in("root")
-    for (role, action, risk) in [
-      ("logs", "logs:read", 5),
-      ("app", "app:restart", 10),
-      ("db", "db:write", 40),
-    ] {
-      rate(root, action, risk)
-      expect define(root, role, action).status() == 204
-    }
-
-    scene(Firm {
-      ann: hire(root, "ann"),
-      bo: hire(root, "bo"),
-      mia: hire(root, "mia", "manager"),
-      sam: hire(root, "sam", "security"),
-      gate: hire(root, "gate", "gateway"),
-      root,
-    })
-  })
-}
-
 test "a revoked role is taken from the employee's other elevations, and nothing else is" {
-  with_firm(Firm { ann, bo, sam, gate, .. } => {
+  with_company(Company { ann, bo, sam, gate, .. } => {
     (first, second) = (ask(ann, "logs:read"), ask(ann, "logs:read app:restart"))
     expect first.int_at("approval.combined_risk") == 5
-    expect second.int_at("approval.combined_risk") == 15
+    expect second.int_at("approval.combined_risk") == 20
     waiting = path_of(ask(ann, "logs:read db:write"))
     expect ask(bo, "logs:read").status() == 201
 
@@ -973,7 +878,7 @@ test "a revoked role is taken from the employee's other elevations, and nothing 
 }
 
 test "an elevation whose last role is revoked ends that way" {
-  with_firm(Firm { ann, sam, .. } => {
+  with_company(Company { ann, sam, .. } => {
     paths = [path_of(ask(ann, "logs:read")), path_of(ask(ann, "logs:read app:restart"))]
     expect sam.post("{paths[1]}/end", "").status() == 200
     for path in paths { expect ending(ann.get(path)) == "revoked by sam" }
@@ -981,7 +886,7 @@ test "an elevation whose last role is revoked ends that way" {
 }
 
 test "giving a role back, or revoking an elevation that has lost it, leaves it in the others" {
-  with_firm(Firm { ann, sam, gate, .. } => {
+  with_company(Company { ann, sam, gate, .. } => {
     (first, second) = (path_of(ask(ann, "logs:read")), path_of(ask(ann, "logs:read app:restart")))
     expect ending(ann.post("{first}/end", "")) == "released by ann"
     expect not ann.get(second).contains("dropped")
@@ -996,12 +901,12 @@ test "giving a role back, or revoking an elevation that has lost it, leaves it i
 }
 
 test "after a revocation, what would have been automatic needs a manager, and has a manager's times" {
-  with_firm(Firm { ann, bo, mia, sam, gate, .. } => {
+  with_company(Company { ann, bo, mia, sam, gate, .. } => {
     expect sam.post("{path_of(ask(ann, "logs:read"))}/end", "").status() == 200
     expect offers(ann, "app:restart").json_at("basic.needs")
-      == `{"combined_risk":15,"approver":"manager","minutes":240,"after_revocation":true}`
+      == `{"combined_risk":20,"approver":"manager","minutes":240,"after_revocation":true}`
     expect offers(bo, "app:restart").json_at("basic.needs")
-      == `{"combined_risk":10,"approver":"automatic","minutes":480}`
+      == `{"combined_risk":15,"approver":"automatic","minutes":480}`
 
     again = ask(ann, "logs:read")
     expect again.text_at("status") == "pending" and not is_allowed(gate, "ann", "logs:read")
@@ -1020,26 +925,26 @@ test "after a revocation, what would have been automatic needs a manager, and ha
 }
 
 test "an approver is told of a revocation for 24 hours, whatever the request needs" {
-  with_firm(Firm { root, ann, mia, sam, .. } => {
+  with_company(Company { root, ann, mia, sam, .. } => {
     (held, earlier) = (path_of(ask(ann, "logs:read")), path_of(ask(ann, "db:write")))
     expect not mia.get(earlier).contains("after_revocation")
     expect sam.post("{held}/end", "").status() == 200
     expect mia.get("/review").json_at("items.0.needs")
-      == `{"combined_risk":45,"approver":"manager","minutes":240,"after_revocation":true}`
+      == `{"combined_risk":95,"approver":"manager","minutes":240,"after_revocation":true}`
 
     wait(23h)
     rate(root, "db:write", 400)
     later = ask(ann, "db:write")
     expect later.json_at("needs")
-      == `{"combined_risk":405,"approver":"security","minutes":60,"after_revocation":true}`
+      == `{"combined_risk":424,"approver":"security","minutes":60,"after_revocation":true}`
     wait(1h)
     expect mia.get(path_of(later)).json_at("needs")
-      == `{"combined_risk":400,"approver":"security","minutes":60}`
+      == `{"combined_risk":419,"approver":"security","minutes":60}`
   })
 }
 
 test "a revocation counts for 24 hours, across a restart, and other endings don't" {
-  with_firm(Firm { ann, bo, mia, sam, .. } => {
+  with_company(Company { ann, bo, mia, sam, .. } => {
     expect sam.post("{path_of(ask(ann, "logs:read"))}/end", "").status() == 200
     kill()
     start([])
@@ -1059,7 +964,9 @@ test "a revocation counts for 24 hours, across a restart, and other endings don'
 }
 
 test "a request that races a revocation doesn't keep the role" {
-  with_firm(Firm { ann, sam, gate, .. } => {
+  with_catalog(root => {
+    (ann, gate) = (hire(root, "ann"), hire(root, "gate", "gateway"))
+    sam = hire(root, "sam", "security")
     path = path_of(ask(ann, "logs:read"))
     statuses = simulate(only: [], () => tasks.map_index(2, i => {
       (if i == 0 { ask(ann, "logs:read") } else { sam.post("{path}/end", "") }).status()
@@ -1070,7 +977,7 @@ test "a request that races a revocation doesn't keep the role" {
 }
 
 test "an administrator disables, enables and demotes another, but not themselves" {
-  with_firm(Firm { root, .. } => {
+  with_company(Company { root, .. } => {
     zed = hire(root, "zed", "admin")
     path = path_of(ask(zed, "logs:read"))
     expect root.put("/people/zed/password", `{"password":"only root knows"}`).status() == 403
@@ -1109,7 +1016,7 @@ test "whoever runs the server adds an administrator, who can shut out the first"
 
 test "an account of any rank is changed by any other administrator, and by nobody else" {
   rank = each(Rank.all)
-  with_firm(Firm { root, ann, mia, sam, gate, .. } => {
+  with_company(Company { root, ann, mia, sam, gate, .. } => {
     for at, change in Rank.all.map(new => "{new.name}") + ["disable", "enable"] {
       name = "cy{at}"
       cy = hire(root, name, rank.name)
@@ -1125,7 +1032,7 @@ test "an account of any rank is changed by any other administrator, and by nobod
       expect change_account(root, name, change).status() == 204
       new_rank = Rank.from_name(change) else rank
       person = json.object().put("name", name).put("rank", new_rank.name)
-      expect root.get("/people").json_at("items.{6 + at}")
+      expect root.get("/people").json_at("items.{9 + at}")
         == person.put("disabled", change == "disable").finish()
     }
   })
@@ -1148,7 +1055,7 @@ test "if two administrators shut each other out at once, just one succeeds" {
 }
 
 test "making someone a gateway ends their elevations, and another change of rank doesn't" {
-  with_firm(Firm { root, ann, sam, gate, .. } => {
+  with_company(Company { root, ann, sam, gate, .. } => {
     paths = [path_of(ask(ann, "logs:read")), path_of(ask(ann, "db:write"))]
     before = paths.map(path => root.get(path).body)
     for rank in ["manager", "security", "admin", "employee", "manager"] {
@@ -1166,7 +1073,7 @@ test "making someone a gateway ends their elevations, and another change of rank
 test "someone who's disabled or made a gateway as they ask, or are approved, is left with nothing" {
   rank = each("employee", "manager", "admin")
   change = each("disable", "gateway")
-  with_firm(Firm { root, sam, .. } => {
+  with_company(Company { root, sam, .. } => {
     cy = hire(root, "cy", rank)
     waiting = path_of(ask(cy, "db:write"))
     replies = simulate(only: [], () => tasks.map_index(3, i => match i {
@@ -1186,7 +1093,7 @@ test "someone who's disabled or made a gateway as they ask, or are approved, is 
 
 test "100 open requests of 20 actions fit, however much has been needed" {
   set_time_limit(120s)
-  with_firm(Firm { root, bo, .. } => {
+  with_company(Company { root, bo, .. } => {
     known = padding("known", 1, 60)
     rate(root, known, 1)
     expect define(root, "r".repeat(100), known).status() == 204
@@ -1197,7 +1104,7 @@ test "100 open requests of 20 actions fit, however much has been needed" {
 }
 
 test "a person's open requests may weigh 600,000, and one that has ended doesn't count" {
-  with_firm(Firm { ann, bo, .. } => {
+  with_company(Company { ann, bo, .. } => {
     // Each of these is pending, and weighs 208 + 99 * 400 + 192 = 40,000.
     heavy = "db:write {padding("pad", 99, 200)}"
     paths = List.filled_by(14, _ => path_of(ask(ann, heavy, reason: "r".repeat(192))))
@@ -1213,7 +1120,7 @@ test "a person's open requests may weigh 600,000, and one that has ended doesn't
 }
 
 test "needs stop being recorded once they weigh 600,000, and checks go on" {
-  with_firm(Firm { ann, gate, .. } => {
+  with_company(Company { ann, gate, .. } => {
     paths = List.filled_by(10, _ => path_of(ask(ann, "logs:read")))
     for action in padding("need", 151, 200).words() { expect not is_allowed(gate, "ann", action) }
     newest = path_of(ask(ann, "logs:read", extra: "app:restart"))
@@ -1228,7 +1135,7 @@ test "needs stop being recorded once they weigh 600,000, and checks go on" {
 }
 
 test "when memory is full, a new request gets 507 whoever makes it, and a repeat is answered" {
-  with_firm(Firm { root, ann, .. } => {
+  with_company(Company { root, ann, .. } => {
     repeater = ann.with_header("idempotency-key", "same")
     first = ask(repeater, "logs:read")
     runtime.simulate_memory_shortage(true)
@@ -1244,7 +1151,7 @@ test "when memory is full, a new request gets 507 whoever makes it, and a repeat
 }
 
 test "all that many elevations show is learned, if they end at once and the power then fails" {
-  with_firm(Firm { root, ann, bo, mia, sam, gate } => {
+  with_company(Company { root, ann, bo, mia, sam, gate, .. } => {
     for person in [ann, bo, mia] {
       for job in 0..3 {
         expect ask(person, "logs:read {padding("job{job}", 99, 10)}").status() == 201
@@ -1263,54 +1170,8 @@ test "all that many elevations show is learned, if they end at once and the powe
   })
 }
 
-// The company that has teams. Olga owns payroll, and Pat is in it. Dan owns data.
-data Office {
-  root: TestClient,
-  ann: TestClient,
-  bo: TestClient,
-  pat: TestClient,
-  olga: TestClient,
-  dan: TestClient,
-  mia: TestClient,
-  sam: TestClient,
-  gate: TestClient,
-}
-
-fn set_up_office() -> Office {
-  root = log_in("root")
-  for (role, action, risk) in [
-    ("logs", "logs:read", 5),
-    ("db", "db:read", 6),
-    ("pay", "pay:read", 8),
-    ("app", "app:restart", 15),
-  ] {
-    rate(root, action, risk)
-    expect define(root, role, action).status() == 204
-  }
-
-  rate(root, "pay:write", 40)
-  expect define(root, "pay-edit", "pay:read pay:write").status() == 204
-  office = Office {
-    ann: hire(root, "ann"),
-    bo: hire(root, "bo"),
-    pat: hire(root, "pat"),
-    olga: hire(root, "olga"),
-    dan: hire(root, "dan"),
-    mia: hire(root, "mia", "manager"),
-    sam: hire(root, "sam", "security"),
-    gate: hire(root, "gate", "gateway"),
-    root,
-  }
-
-  expect set_team(root, "payroll", "olga", "pat", "pay:read pay:write").status() == 204
-  expect set_team(root, "data", "dan", "", "db:read").status() == 204
-  office
-}
-
-fn with_office(scene: fn(Office)) { with_server(() => scene(set_up_office())) }
-
 test "anyone who's signed in reads the teams, whose lists are sorted and have no repeats" {
-  with_office(Office { root, ann, gate, .. } => {
+  with_company(Company { root, ann, gate, .. } => {
     for reader in [ann, gate] {
       expect reader.get("/teams/payroll").body
         == `{"name":"payroll","owners":["olga"],"members":["pat"],`
@@ -1322,17 +1183,17 @@ test "anyone who's signed in reads the teams, whose lists are sorted and have no
     next = ann.get("/teams?limit=1").text_at("next")
     expect ann.get("/teams?from={next}").body == `{"items":[{"name":"payroll"}]}`
 
-    expect set_team(root, "data", "pat dan PAT", "pat bo ann bo", "logs:read db:read db:read")
+    expect set_team(root, "data", "pat dan PAT", "pat bo ann bo", "stats:read logs:read logs:read")
         .status()
       == 204
     expect ann.get("/teams/data").body
       == `{"name":"data","owners":["dan","pat"],"members":["ann","bo","pat"],`
-        + `"actions":["db:read","logs:read"]}`
+        + `"actions":["logs:read","stats:read"]}`
   })
 }
 
 test "only an administrator replaces a team, with known people and rated actions of no other team's" {
-  with_office(Office { root, olga, sam, .. } => {
+  with_company(Company { root, olga, sam, .. } => {
     before = [root.get("/teams/payroll").body, root.get("/teams/data").body]
     for other in [olga, sam] {
       expect set_team(other, "payroll", "olga", "", "").status() == 403
@@ -1342,14 +1203,15 @@ test "only an administrator replaces a team, with known people and rated actions
       ("", "pat", "pay:read", "owners"),
       ("olga nobody", "pat", "pay:read", "owners[1]"),
       ("olga", "nobody", "pay:read", "members[0]"),
-      ("olga", "pat", "db:read pay:raed", "actions[1]"),
+      ("olga", "pat", "stats:read pay:raed", "actions[1]"),
     ] {
       refused = set_team(root, "payroll", owners, listed, actions)
       expect refused.status() == 400 and refused.text_at("field") == field
     }
 
     expect root.put("/teams/payroll", `{"owners":["olga"],"members":[]}`).status() == 400
-    expect set_team(root, "a*", "olga", "", "").status() == define(root, "a*", "db:read").status()
+    expect set_team(root, "a*", "olga", "", "").status()
+      == define(root, "a*", "stats:read").status()
     taken = set_team(root, "data", "dan", "", "logs:read pay:read")
     expect taken.status() == 409 and taken.text_at("error") == "already_owned"
     expect [root.get("/teams/payroll").body, root.get("/teams/data").body] == before
@@ -1361,7 +1223,7 @@ test "only an administrator replaces a team, with known people and rated actions
 }
 
 test "there may be 200 teams, and a team may have 20 owners" {
-  with_office(Office { root, .. } => {
+  with_company(Company { root, .. } => {
     for i in 0..198 {
       expect set_team(root, "team{i}", "dan", "", "").status() == 204
     }
@@ -1375,7 +1237,8 @@ test "there may be 200 teams, and a team may have 20 owners" {
 }
 
 test "of two teams that are given an action at once, just one gets it" {
-  with_office(Office { root, .. } => {
+  with_catalog(root => {
+    expect add_person(root, "dan").status() == 201
     statuses = simulate(only: [], () => tasks.map_index(2, i => {
       set_team(root, "team{i}", "dan", "", "logs:read").status()
     }))
@@ -1385,7 +1248,7 @@ test "of two teams that are given an action at once, just one gets it" {
 }
 
 test "a team's own people get its actions as usual, and anyone else waits for its consent" {
-  with_office(Office { root, ann, pat, olga, sam, gate, .. } => {
+  with_company(Company { root, ann, pat, olga, sam, gate, .. } => {
     for member in [pat, olga] {
       held = ask(member, "pay:read")
       expect held.text_at("approval.approver") == "automatic"
@@ -1406,21 +1269,21 @@ test "a team's own people get its actions as usual, and anyone else waits for it
 }
 
 test "a consent is needed for an action that a role allows, even if it wasn't asked for" {
-  with_office(Office { root, ann, .. } => {
-    expect define(root, "app", "app:restart pay:read db:read").status() == 204
+  with_company(Company { root, ann, .. } => {
+    expect define(root, "operator", "app:restart pay:read stats:read").status() == 204
     expect ask(ann, "app:restart").json_at("needs.consents") == list_of("data payroll")
   })
 }
 
 test "each pending request in a list has its own consents, and other refusals come first" {
-  with_office(Office { root, ann, mia, .. } => {
-    paths = ["pay:read", "db:read", "app:restart"].map(action => path_of(ask(ann, action)))
+  with_company(Company { root, ann, mia, .. } => {
+    paths = ["pay:read", "stats:read", "db:read"].map(action => path_of(ask(ann, action)))
     expect ann.post("{paths[2]}/end", "").status() == 200
     expect ask(ann, "logs:read").text_at("status") == "active"
-    rate(root, "app:restart", 100)
-    heavy = path_of(ask(ann, "app:restart"))
+    rate(root, "db:read", 100)
+    heavy = path_of(ask(ann, "db:read"))
     expect mia.post("{paths[0]}/approve", "").text_at("error") == "needs_security"
-    rate(root, "app:restart", 1)
+    rate(root, "db:read", 1)
 
     listed = mia.get("/review")
     automatic = `{"combined_risk":20,"approver":"automatic","minutes":480,"consents":`
@@ -1444,7 +1307,7 @@ fn without(shown: Reply, fields: Str) -> Text {
 }
 
 test "an owner sees, denies and revokes what has their team's actions, and nothing else" {
-  with_office(Office { root, ann, pat, olga, dan, mia, gate, .. } => {
+  with_company(Company { root, ann, pat, olga, dan, mia, gate, .. } => {
     (logs, waiting) = (path_of(ask(ann, "logs:read")), path_of(ask(ann, "pay:read")))
     held = path_of(ask(pat, "pay:read"))
 
@@ -1457,7 +1320,7 @@ test "an owner sees, denies and revokes what has their team's actions, and nothi
     }
 
     expect pat.get(waiting).status() == 404 and pat.post("{waiting}/deny", "").status() == 403
-    for path in [logs, path_of(ask(dan, "db:read")), "/elevations/none"] {
+    for path in [logs, path_of(ask(dan, "stats:read")), "/elevations/none"] {
       expect olga.get(path).status() == 404 and olga.post("{path}/end", "").status() == 404
       expect olga.post("{path}/deny", "").status() == 403
     }
@@ -1477,9 +1340,9 @@ test "an owner sees, denies and revokes what has their team's actions, and nothi
 }
 
 test "an owner revokes an elevation that has lost the team's role, with all the usual effects" {
-  with_office(Office { root, pat, olga, gate, .. } => {
+  with_company(Company { root, pat, olga, gate, .. } => {
     (mixed, other) = (path_of(ask(pat, "pay:read logs:read")), path_of(ask(pat, "logs:read")))
-    expect root.delete("/roles/pay").status() == 204
+    expect root.delete("/roles/pay-reader").status() == 204
     expect ending(olga.post("{mixed}/end", "")) == "revoked by olga"
     expect ending(pat.get(other)) == "revoked by olga" and olga.get(other).status() == 404
     expect not is_allowed(gate, "pat", "logs:read")
@@ -1499,7 +1362,7 @@ fn consents_in(shown: Reply) -> Text {
 }
 
 test "an owner's consent grants a low-risk request from that moment, and a renewal needs another" {
-  with_office(Office { ann, pat, olga, dan, sam, gate, .. } => {
+  with_company(Company { ann, pat, olga, dan, sam, gate, .. } => {
     asked = ask(ann, "pay:read")
     path = path_of(asked)
     expect not asked.contains(`"consents":[{`)
@@ -1526,9 +1389,9 @@ test "an owner's consent grants a low-risk request from that moment, and a renew
 }
 
 test "a request needs every team's consent, and then its approval" {
-  with_office(Office { root, ann, bo, olga, dan, mia, .. } => {
+  with_company(Company { root, ann, bo, olga, dan, mia, .. } => {
     needs = `{"combined_risk":54,"approver":"manager","minutes":240`
-    asked = ask(ann, "pay:write db:read")
+    asked = ask(ann, "pay:write stats:read")
     path = path_of(asked)
     expect asked.json_at("needs") == needs + `,"consents":["data","payroll"]}`
     expect consent_to(olga, path).json_at("needs.consents") == list_of("data")
@@ -1545,14 +1408,14 @@ test "a request needs every team's consent, and then its approval" {
     expect approved.text_at("approval.approver") == "manager"
     expect approved.int_at("approval.combined_risk") == 54
 
-    expect set_team(root, "data", "olga", "", "db:read").status() == 204
-    both = consent_to(olga, path_of(ask(bo, "pay:write db:read")))
+    expect set_team(root, "data", "olga", "", "stats:read").status() == 204
+    both = consent_to(olga, path_of(ask(bo, "pay:write stats:read")))
     expect consents_in(both) == "data by olga, payroll by olga"
   })
 }
 
 test "a consent doesn't stand in for the approval that the combined risk or a revocation calls for" {
-  with_office(Office { ann, bo, olga, sam, .. } => {
+  with_company(Company { ann, bo, olga, sam, .. } => {
     (first, second) = (path_of(ask(ann, "pay:read")), ask(ann, "app:restart"))
     at_23 = `{"combined_risk":23,"approver":"manager","minutes":240}`
     expect second.json_at("needs") == at_23 and consent_to(olga, first).json_at("needs") == at_23
@@ -1571,8 +1434,8 @@ test "a consent doesn't stand in for the approval that the combined risk or a re
 }
 
 test "whatever fails, two owners who consent at once grant the request, and only together" {
-  with_office(Office { ann, olga, dan, gate, .. } => {
-    (path, owners) = (path_of(ask(ann, "pay:read db:read")), [dan, olga])
+  with_company(Company { ann, olga, dan, gate, .. } => {
+    (path, owners) = (path_of(ask(ann, "pay:read stats:read")), [dan, olga])
     replies = simulate(() => tasks.map_index(2, i => consent_to(owners[i], path)))
     shown = ann.get(path)
     saved = ["dan", "olga"].map(name => shown.contains(`"by":"` + name + `"`))
@@ -1585,7 +1448,7 @@ test "whatever fails, two owners who consent at once grant the request, and only
 }
 
 test "changing a team drops the roles that lack its consent, and grants nothing" {
-  with_office(Office { root, ann, bo, pat, olga, dan, gate, .. } => {
+  with_company(Company { root, ann, bo, pat, olga, dan, gate, .. } => {
     (held, waiting) = (ask(pat, "pay:read logs:read"), ask(pat, "pay:write"))
     expect held.int_at("approval.combined_risk") == 13
     expect waiting.int_at("needs.combined_risk") == 53
@@ -1593,7 +1456,7 @@ test "changing a team drops the roles that lack its consent, and grants nothing"
 
     expect set_team(root, "payroll", "dan", "", "pay:read pay:write").status() == 204
     shown = pat.get(path_of(held))
-    expect shown.text_at("status") == "active" and shown.text_at("roles.1.name") == "pay"
+    expect shown.text_at("status") == "active" and shown.text_at("roles.1.name") == "pay-reader"
     expect ending(shown, "roles.1.dropped") == "team_changed by root"
     expect is_allowed(gate, "pat", "logs:read") and not is_allowed(gate, "pat", "pay:read")
     needs = `{"combined_risk":53,"approver":"manager","minutes":240`
@@ -1601,21 +1464,21 @@ test "changing a team drops the roles that lack its consent, and grants nothing"
     expect is_allowed(gate, "ann", "pay:read") and olga.get(anns).status() == 404
     expect consent_to(dan, path_of(held)).status() == 409
 
-    expect set_team(root, "data", "dan", "", "db:read logs:read").status() == 204
+    expect set_team(root, "data", "dan", "", "stats:read logs:read").status() == 204
     expect ending(pat.get(path_of(held))) == "team_changed by root"
     expect set_team(root, "payroll", "dan", "pat", "pay:read pay:write").status() == 204
     expect not is_allowed(gate, "pat", "pay:read")
     expect pat.get(path_of(waiting)).json_at("needs") == needs + "}"
 
-    bos = path_of(ask(bo, "db:read"))
-    expect set_team(root, "data", "dan", "bo", "db:read logs:read").status() == 204
+    bos = path_of(ask(bo, "stats:read"))
+    expect set_team(root, "data", "dan", "bo", "stats:read logs:read").status() == 204
     expect bo.get(bos).json_at("needs") == `{"combined_risk":6,"approver":"manager","minutes":240}`
-    expect consent_to(dan, bos).status() == 409 and not is_allowed(gate, "bo", "db:read")
+    expect consent_to(dan, bos).status() == 409 and not is_allowed(gate, "bo", "stats:read")
   })
 }
 
 test "a consent covers what its team comes to own, and doesn't follow an action to another team" {
-  with_office(Office { root, ann, olga, gate, .. } => {
+  with_company(Company { root, ann, olga, gate, .. } => {
     path = path_of(consent_to(olga, path_of(ask(ann, "pay:read logs:read"))))
     expect set_team(root, "payroll", "olga", "", "logs:read").status() == 204
     expect is_allowed(gate, "ann", "logs:read") and is_allowed(gate, "ann", "pay:read")
@@ -1626,7 +1489,7 @@ test "a consent covers what its team comes to own, and doesn't follow an action 
 }
 
 test "someone who's taken out of a team as they ask, or are approved, is left with none of its roles" {
-  with_office(Office { root, pat, mia, gate, .. } => {
+  with_company(Company { root, pat, mia, gate, .. } => {
     waiting = path_of(ask(pat, "pay:write"))
     statuses = simulate(only: [], () => tasks.map_index(3, i => match i {
       0 => ask(pat, "pay:read").status()
@@ -1643,7 +1506,7 @@ type Dismissal = replace_owner | remove_action | make_gateway
 
 test "a repeated consent is answered as before, until its giver can no longer see the request" {
   how = each(Dismissal.all)
-  with_office(Office { root, ann, olga, .. } => {
+  with_company(Company { root, ann, olga, .. } => {
     (path, repeater) = (path_of(ask(ann, "pay:read")), olga.with_header("idempotency-key", "same"))
     first = consent_to(repeater, path)
     expect set_team(root, "payroll", "olga dan", "", "pay:read pay:write logs:read").status() == 204
@@ -1672,7 +1535,7 @@ fn ids_in(client: TestClient, query: Str) -> List<Text> {
 }
 
 test "a team's elevations are listed for its owners and for approvers" {
-  with_office(Office { root, ann, pat, olga, mia, .. } => {
+  with_company(Company { root, ann, pat, olga, mia, .. } => {
     expect ask(ann, "logs:read").status() == 201
     (waiting, held) = (ask(ann, "pay:read"), ask(pat, "pay:read"))
     for (reviewer, shown) in [
@@ -1697,10 +1560,10 @@ test "a team's elevations are listed for its owners and for approvers" {
 }
 
 test "a team's list has full pages, and no page after its last elevation" {
-  with_office(Office { ann, olga, .. } => {
+  with_company(Company { ann, olga, .. } => {
     ids = List.filled_by(4, _ => {
       id = ask(ann, "pay:read").text_at("id")
-      for _ in 0..3 { expect ask(ann, "db:read").status() == 201 }
+      for _ in 0..3 { expect ask(ann, "stats:read").status() == 201 }
       id
     })
 
@@ -1711,7 +1574,7 @@ test "a team's list has full pages, and no page after its last elevation" {
 }
 
 test "an owner can't tell that Ann has made requests without their team's actions" {
-  two_worlds.run(with_company, worlds => {
+  two_worlds.run(with_staff, worlds => {
     (root, olga) = (log_in("root"), log_in("olga"))
     (ann, bo) = (hire(root, "ann"), hire(root, "bo"))
     expect ask(bo, "pay:read").status() == 201
@@ -1738,7 +1601,7 @@ fn summary_of(offered: Reply) -> Text {
 }
 
 test "in choosing roles, a consent counts as 20 more risk, which isn't shown" {
-  with_office(Office { root, ann, pat, .. } => {
+  with_company(Company { root, ann, pat, .. } => {
     for (action, risk) in [("wiki:edit", 2), ("wiki:admin", 27)] { rate(root, action, risk) }
 
     expect define(root, "wiki-pay", "wiki:edit pay:read").status() == 204
@@ -1760,7 +1623,7 @@ test "in choosing roles, a consent counts as 20 more risk, which isn't shown" {
       == `{"combined_risk":10,"approver":"automatic","minutes":480,"consents":["payroll"]}`
 
     // The riskiest role still comes last, and the report goes by the least risky one.
-    expect summary_of(offers(ann, "app:restart wiki:edit")) == "wiki-pay app: 25, excess 8"
+    expect summary_of(offers(ann, "app:restart wiki:edit")) == "wiki-pay operator: 25, excess 9"
     rate(root, "wiki:admin", 27)
     expect ann.post("{path_of(granted(root, ann, "wiki:edit"))}/end", "").status() == 200
     expect root.get("/missing-roles").int_at("excess") == 8
@@ -1768,16 +1631,16 @@ test "in choosing roles, a consent counts as 20 more risk, which isn't shown" {
 }
 
 test "an extended offer avoids a consent as a basic one does" {
-  with_office(Office { root, ann, pat, bo, dan, gate, .. } => {
+  with_company(Company { root, ann, pat, bo, dan, gate, .. } => {
     rate(root, "wiki:edit", 2)
-    expect define(root, "wiki-db", "wiki:edit db:read").status() == 204
+    expect define(root, "wiki-stats", "wiki:edit stats:read").status() == 204
     expect define(root, "wiki-pay", "wiki:edit pay:read").status() == 204
     for person in [ann, bo, dan] {
       expect restart_and_need(gate, person, "wiki:edit").status() == 200
     }
 
     (anns, pats) = (offers(ann, "app:restart"), offers(pat, "app:restart"))
-    expect anns.text_at("extended.roles.0.name") == "wiki-db"
+    expect anns.text_at("extended.roles.0.name") == "wiki-stats"
     expect anns.json_at("extended.needs.consents") == list_of("data")
     expect pats.text_at("extended.roles.0.name") == "wiki-pay" and not pats.contains("consents")
   })
@@ -1785,33 +1648,23 @@ test "an extended offer avoids a consent as a basic one does" {
 
 test "a team may have 2,000 members besides its owners" {
   set_time_limit(120s)
-  with_office(Office { root, .. } => {
+  with_company(Company { root, .. } => {
     names = List.filled_by(2_000, i => "member{i}")
     for name in names { expect add_person(root, name).status() == 201 }
 
     listed = names.join(" ")
-    expect set_team(root, "data", "dan", "{listed} member0", "db:read").status() == 204
-    expect set_team(root, "data", "dan", "{listed} ann", "db:read").status() == 400
+    expect set_team(root, "data", "dan", "{listed} member0", "stats:read").status() == 204
+    expect set_team(root, "data", "dan", "{listed} ann", "stats:read").status() == 400
     expect root.get("/teams/data").int_at("members.size") == 2_000
   })
 }
 
 test "when memory is short, someone is taken out of a team, even if no elevation ends" {
-  with_office(Office { root, pat, gate, .. } => {
+  with_company(Company { root, pat, gate, .. } => {
     expect ask(pat, "pay:read logs:read").text_at("status") == "active"
     runtime.simulate_memory_shortage(true)
     expect set_team(root, "payroll", "olga", "", "pay:read pay:write").status() == 204
     expect not is_allowed(gate, "pat", "pay:read")
-  })
-}
-
-// The office, but `db` is a risky role of no team's.
-fn with_risky_db(scene: fn(Office)) {
-  with_office(office => {
-    rate(office.root, "db:write", 90)
-    expect define(office.root, "db", "db:write").status() == 204
-    expect set_team(office.root, "payroll", "olga", "", "pay:read pay:write").status() == 204
-    scene(office)
   })
 }
 
@@ -1839,7 +1692,7 @@ fn needs_in(shown: Reply) -> Text {
 }
 
 test "wherever a pending request is shown, so is what else counts toward its risk" {
-  with_risky_db(Office { ann, bo, mia, sam, .. } => {
+  with_company(Company { ann, bo, mia, sam, .. } => {
     expect ask(bo, "logs:read").status() == 201
     a = ann.post("/elevations", `{"refused":["db:write"],"reason":"Mend order 17"}`)
     expect a.text_at("status") == "pending" and has_neither_field(a)
@@ -1851,7 +1704,7 @@ test "wherever a pending request is shown, so is what else counts toward its ris
     expect needs_in(b) == "security at 105"
     expected = `[{"id":"`
       + a.text_at("id")
-      + `","status":"ended","reason":"Mend order 17","roles":[{"name":"db","risk":90}]}]`
+      + `","status":"ended","reason":"Mend order 17","roles":[{"name":"db-writer","risk":90}]}]`
     for (shown, prefix) in [
       (b, ""),
       (ann.get("/elevations"), "items.0."),
@@ -1868,7 +1721,7 @@ test "wherever a pending request is shown, so is what else counts toward its ris
 }
 
 test "what's waiting or active is counted with a request, and what was denied or withdrawn isn't" {
-  with_risky_db(Office { ann, mia, .. } => {
+  with_company(Company { ann, mia, .. } => {
     asked = "logs:read db:write app:restart".words().map(action => ask(ann, action))
     (b, c) = (path_of(asked[1]), path_of(asked[2]))
     expect counted_in(mia.get(c), asked) == "B pending, A active"
@@ -1883,7 +1736,7 @@ test "what's waiting or active is counted with a request, and what was denied or
 }
 
 test "an elevation that was given back is listed for as long as it counts" {
-  with_risky_db(Office { ann, .. } => {
+  with_company(Company { ann, .. } => {
     a = ask(ann, "logs:read")
     expect ann.post("{path_of(a)}/end", "").status() == 200
     wait(23h)
@@ -1896,7 +1749,7 @@ test "an elevation that was given back is listed for as long as it counts" {
 }
 
 test "the five with the riskiest roles are listed, the latest of equals first, and the rest counted" {
-  with_risky_db(Office { ann, sam, .. } => {
+  with_company(Company { ann, sam, .. } => {
     var asked = "app:restart logs:read logs:read logs:read logs:read db:write".words()
       .map(action => ask(ann, action))
     expect needs_in(asked[5]) == "security at 110"
@@ -1914,15 +1767,16 @@ test "the five with the riskiest roles are listed, the latest of equals first, a
 }
 
 test "a listed elevation has the roles and figures that it shows itself, held or not" {
-  with_risky_db(Office { root, ann, .. } => {
+  with_company(Company { root, ann, .. } => {
     expect set_team(root, "payroll", "olga", "", "").status() == 204
     a = ask(ann, "logs:read pay:read")
-    expect root.delete("/roles/pay").status() == 204
+    expect root.delete("/roles/pay-reader").status() == 204
     rate(root, "logs:read", 7)
     b = ask(ann, "db:write")
     expect needs_in(b) == "security at 105" and counted_in(b, [a]) == "A active"
-    expect a.text_at("roles.0.name") == "logs" and a.text_at("roles.1.name") == "pay"
-    expect b.json_at("counted_with.0.roles") == `[{"name":"logs","risk":5},{"name":"pay","risk":8}]`
+    expect a.text_at("roles.0.name") == "logs" and a.text_at("roles.1.name") == "pay-reader"
+    expect b.json_at("counted_with.0.roles")
+      == `[{"name":"logs","risk":5},{"name":"pay-reader","risk":8}]`
 
     kill()
     start([])
@@ -1931,7 +1785,7 @@ test "a listed elevation has the roles and figures that it shows itself, held or
 }
 
 test "an owner is shown what's counted with a request, as they review it and consent to it" {
-  with_risky_db(Office { ann, olga, .. } => {
+  with_company(Company { ann, olga, .. } => {
     a = ask(ann, "pay:read")
     expect has_neither_field(consent_to(olga, path_of(a)))
     b = path_of(ask(ann, "pay:write"))
@@ -1939,13 +1793,13 @@ test "an owner is shown what's counted with a request, as they review it and con
     expect needs_in(consented) == "manager at 48"
     for (shown, prefix) in [(queue, "items.0."), (consented, "")] {
       expect counted_in(shown, [a], prefix) == "A active"
-      expect shown.json_at("{prefix}counted_with.0.roles") == `[{"name":"pay","risk":8}]`
+      expect shown.json_at("{prefix}counted_with.0.roles") == `[{"name":"pay-reader","risk":8}]`
     }
   })
 }
 
 test "a request is shown to an owner with just the elevations that they could open" {
-  with_risky_db(Office { root, ann, olga, dan, mia, .. } => {
+  with_company(Company { root, ann, olga, dan, mia, .. } => {
     expect set_team(root, "data", "dan", "", "app:restart").status() == 204
     var asked = "pay:read app:restart".words().map(action => ask(ann, action))
     for _ in 0..5 { asked.push(ask(ann, "db:write")) }
@@ -1971,7 +1825,7 @@ test "a request is shown to an owner with just the elevations that they could op
 }
 
 test "an owner learns nothing of Ann's other requests from one of their team's, apart from the risk" {
-  two_worlds.run(with_company, worlds => {
+  two_worlds.run(with_staff, worlds => {
     (olga, ann) = (log_in("olga"), hire(log_in("root"), "ann"))
     secret = worlds.secretly_either(
       owner: ann,
@@ -1995,17 +1849,17 @@ test "an owner learns nothing of Ann's other requests from one of their team's, 
 
 test "a repeated consent doesn't list an elevation that its giver can no longer see" {
   is_approver = each(false, true)
-  with_office(Office { root, ann, olga, .. } => {
-    expect set_team(root, "data", "olga", "", "db:read").status() == 204
+  with_company(Company { root, ann, olga, .. } => {
+    expect set_team(root, "data", "olga", "", "stats:read").status() == 204
     if is_approver { expect set_rank_of(root, "olga", "manager").status() == 204 }
-    other = ask(ann, if is_approver { "logs:read" } else { "db:read" }).text_at("id")
+    other = ask(ann, if is_approver { "logs:read" } else { "stats:read" }).text_at("id")
     (path, repeater) = (path_of(ask(ann, "pay:write")), olga.with_header("idempotency-key", "same"))
     expect consent_to(repeater, path).text_at("counted_with.0.id") == other
 
     demoted = if is_approver {
       set_rank_of(root, "olga", "employee")
     } else {
-      set_team(root, "data", "dan", "", "db:read")
+      set_team(root, "data", "dan", "", "stats:read")
     }
 
     expect demoted.status() == 204 and has_neither_field(olga.get(path))
@@ -2015,7 +1869,7 @@ test "a repeated consent doesn't list an elevation that its giver can no longer 
 }
 
 test "of equals, the one that was asked for last is listed first, even if the clock was set back" {
-  with_risky_db(Office { ann, .. } => {
+  with_company(Company { ann, .. } => {
     a = ask(ann, "logs:read")
     move_clock(-10m)
     b = ask(ann, "logs:read")
@@ -2082,7 +1936,7 @@ test "a missing role is found when one role serves five systems, and a few jobs 
 }
 
 test "later needs are shown to the employee and to approvers, and not to an owner" {
-  with_office(Office { root, ann, olga, mia, gate, .. } => {
+  with_company(Company { root, ann, olga, mia, gate, .. } => {
     expect set_team(root, "payroll", "olga", "", "pay:read").status() == 204
     a = path_of(ask(ann, "pay:read"))
     consented = consent_to(olga, a)
@@ -2109,16 +1963,16 @@ test "later needs are shown to the employee and to approvers, and not to an owne
   })
 }
 
-// Has Ann ask for `db:read`, which is no team's, and be refused. The other actions end in `mark`.
+// Has Ann ask for `logs:read`, which is no team's, and be refused. The other actions end in `mark`.
 fn do_hidden_work(ann: TestClient, gate: TestClient, mark: Str) -> Reply {
   expect not is_allowed(gate, "ann", "refused:{mark}")
-  ask(ann, "db:read asked:{mark}", extra: "extra:{mark}")
+  ask(ann, "logs:read asked:{mark}", extra: "extra:{mark}")
 }
 
 test "whenever Ann's other requests and refusals come, an owner can't tell what they're for" {
   set_time_limit(120s)
   steps_before = each(0..=3)
-  two_worlds.run(with_company, worlds => {
+  two_worlds.run(with_staff, worlds => {
     (olga, gate, ann) = (log_in("olga"), log_in("gate"), hire(log_in("root"), "ann"))
     var paths = List<Text>()
     for step in 0..=3 {
@@ -2170,7 +2024,7 @@ fn after_sessions(client: TestClient, entrance: Entrance, count: Int) -> TestCli
 test "each way of starting a session works 1,000 times in ten minutes, and no more" {
   set_time_limit(120s)
   (entrance, other) = each((Entrance.login, Entrance.new_password), (:new_password, :login))
-  with_firm(Firm { ann, bo, .. } => {
+  with_company(Company { ann, bo, .. } => {
     wait(10m)
     latest = after_sessions(bo, entrance, 1_000)
     refused = start_session(latest, entrance, "bo password")
@@ -2189,7 +2043,7 @@ test "each way of starting a session works 1,000 times in ten minutes, and no mo
 
 test "wrong passwords use up no sessions, and logins that come together get no extra ones" {
   set_time_limit(120s)
-  with_firm(Firm { bo, .. } => {
+  with_company(Company { bo, .. } => {
     wait(10m)
     _ = after_sessions(bo, :login, 998)
     statuses = tasks.map_index(8, i => {
@@ -2205,38 +2059,31 @@ test "wrong passwords use up no sessions, and logins that come together get no e
   })
 }
 
-// Each of the actions b, d, e and f has a role of its own. These people have each asked for b, and
-// been refused all of `later`.
-fn with_habit(names: Str, later: Str, scene: fn(TestClient, TestClient)) {
-  with_server(() => {
-    root = log_in("root")
-    gate = hire(root, "gate", "gateway")
-    rate(root, "b d e f", 1)
-    for action in "b d e f".words() { expect define(root, action, action).status() == 204 }
-    for name in names.words() {
-      expect ask(hire(root, name), "b").status() == 201
-      for action in later.words() { expect not is_allowed(gate, name, action) }
-    }
-
-    scene(root, gate)
-  })
+// Has each of these people ask for logs:read, and be refused all of the `needs`.
+fn form_habit(root: TestClient, gate: TestClient, names: Str, needs: Str) {
+  for name in names.words() {
+    expect ask(hire(root, name), "logs:read").status() == 201
+    for action in needs.words() { expect not is_allowed(gate, name, action) }
+  }
 }
 
 test "a suggestion counts the elevation that ended last, whether or not the server was up" {
   (gap, is_down) = each((30m, true), (30m, false), (2s, false), (2s, true))
-  with_habit("ann cy di", "d", (root, gate) => {
+  with_catalog(root => {
+    gate = hire(root, "gate", "gateway")
+    form_habit(root, gate, "ann cy di", "stats:read")
     (bo, mia) = (hire(root, "bo"), hire(root, "mia", "manager"))
-    for refused in ["b d", "b"] { expect ask(bo, refused).status() == 201 }
-    expect is_allowed(gate, "bo", "b")
+    for refused in ["logs:read stats:read", "logs:read"] { expect ask(bo, refused).status() == 201 }
+    expect is_allowed(gate, "bo", "logs:read")
     wait(gap)
-    expect is_allowed(gate, "bo", "d")
+    expect is_allowed(gate, "bo", "stats:read")
 
     if is_down { kill() }
     wait(3h)
     if is_down { start([]) }
     wait(1m)
-    expect offers(mia, "b").json_at("suggestions")
-      == `[{"action":"d","after":"b","people":3,"out_of":3}]`
+    expect offers(mia, "logs:read").json_at("suggestions")
+      == `[{"action":"stats:read","after":"logs:read","people":3,"out_of":3}]`
   })
 }
 
@@ -2267,16 +2114,21 @@ fn needs_that_count(asked: [Reply]) -> List<Text> {
 // Two others have needed every action, so what's suggested is just what Bo's elevation needed. If
 // his requests are padded, three that end at once are too much to learn from in one change.
 fn check_suggestions(events: [Event], is_padded: Bool) {
-  with_habit("ann cy", "d e f", (root, gate) => {
+  actions = ["logs:read", "stats:read", "pay:read", "db:read"]
+  requests = ["logs:read", "logs:read stats:read", "logs:read pay:read"]
+  with_catalog(root => {
+    gate = hire(root, "gate", "gateway")
+    form_habit(root, gate, "ann cy", "stats:read pay:read db:read")
     (bo, pad) = (hire(root, "bo"), padding("pad", if is_padded { 98 } else { 0 }, 8))
     var paths = List<Text>()
     for event in events {
       match event {
-        :ask(n) => paths.push(path_of(ask(bo, "{["b", "b d", "b e"][n % 3]} {pad}")))
-        :try_action(n) => _ = is_allowed(gate, "bo", ["b", "d", "e", "f"][n % 4])
+        :ask(n) => paths.push(path_of(ask(bo, "{requests[n % 3]} {pad}")))
+        :try_action(n) => _ = is_allowed(gate, "bo", actions[n % 4])
         :give_back(n) => if not paths.is_empty() { _ = bo.post("{paths[n % paths.size]}/end", "") }
         :lose_role => {
-          expect root.delete("/roles/b").status() == 204 and define(root, "b", "b").status() == 204
+          expect root.delete("/roles/logs").status() == 204
+          expect define(root, "logs", "logs:read").status() == 204
         }
         :wait(minutes) => wait(1m * (minutes % 90))
         :outage(minutes) => {
@@ -2294,7 +2146,7 @@ fn check_suggestions(events: [Event], is_padded: Bool) {
     wait(9h)
     start([])
     wait(1m)
-    suggested = fields_of(offers(root, "b"), "suggestions", "action")
+    suggested = fields_of(offers(root, "logs:read"), "suggestions", "action")
     expect suggested == needs_that_count(paths.map(path => bo.get(path))).sorted()
   })
 }
@@ -2321,7 +2173,8 @@ test "whenever endings are saved or learned from, suggestions go by when they ha
 }
 
 test "an elevation that waits to be learned from doesn't replace one that ended after it" {
-  // The last of the three that lose their role needed `d`. The one after that needed `e` too.
+  // The last of the three that lose their role needed stats:read. The one after that needed
+  // pay:read too.
   piled_up: List<Event> = [:ask(0), :ask(0), :ask(0), :try_action(1), :lose_role]
   check_suggestions(
     piled_up + [:ask(0), :try_action(1), :try_action(2), :give_back(3)],
