@@ -1,4 +1,5 @@
-// These tests run the real server on a simulated network, disk and clock.
+// A scene runs the real server on a simulated network, disk and clock. scenes/ has a file of them
+// for each subject, with their calls in calls.tests and their set-up in company.tests.
 import json
 import random
 import runtime
@@ -6,133 +7,21 @@ import tasks
 import server/access_test { Customer }
 import server/request_search
 import server/scenarios {
-  Reply, TestClient, anonymous, as_user, becomes_true, kill, move_clock, power_loss, start, wait,
+  Reply, TestClient, anonymous, becomes_true, kill, move_clock, power_loss, start, wait,
 }
 import server/two_worlds
 import ./scenes/calls {
   add_person, ask, attempt, change_account, consent_to, define, ending, fields_of, granted, hire,
-  is_allowed, items_of, list_of, log_in, moment_at, numbered, offers, padding, path_of,
-  post_ratings, rate, restart_and_need, set_rank_of, set_team, try_login,
+  is_allowed, items_of, list_of, log_in, moment_at, numbered, offers, padding, path_of, rate,
+  restart_and_need, set_rank_of, set_team,
 }
 import ./scenes/company { Company, with_catalog, with_company }
-import ./sessions { Entrance }
 
 with scenarios
 
-pub fn with_server(scene: fn()) {
-  scenarios.run(main, settings: ["ADMIN_NAME=root", "ADMIN_PASSWORD=root password"], scene)
-}
-
-test "an administrator rates actions, and bad names and ratings are refused" {
-  with_server(() => {
-    root = log_in("root")
-    expect post_ratings(root, [("logs:read", 2)]).status() == 204
-    expect post_ratings(anonymous(), [("logs:read", 2)]).status() == 401
-    for (action, risk) in [
-      ("logs:read", 0),
-      ("logs:read", 1_001),
-      ("", 1),
-      ("a b", 1),
-      ("logs:*", 1),
-    ] {
-      expect post_ratings(root, [(action, risk)]).status() == 400
-    }
-  })
-}
-
-test "only an administrator adds people, and a new rank applies at once" {
-  with_server(() => {
-    root = log_in("root")
-    ann = hire(root, "ann@example.com", "security")
-    expect add_person(ann, "ann2").status() == 403
-    expect set_rank_of(ann, "ann@example.com", "admin").status() == 403
-    expect set_rank_of(root, "nobody", "admin").status() == 404
-
-    expect set_rank_of(root, "ann@example.com", "admin").status() == 204
-    expect add_person(ann, "ann2").status() == 201
-    expect add_person(ann, "ann2").status() == 409
-    expect ann.get("/people").text_at("items.2.rank") == "employee"
-  })
-}
-
-test "a disabled person is shut out until they're enabled" {
-  with_server(() => {
-    root = log_in("root")
-    ann = hire(root, "ann")
-    expect root.post("/people/ann/disable", "").status() == 204
-    expect ann.post("/logout", "").status() == 401
-    expect try_login("ann").status() == 403
-
-    expect root.post("/people/ann/enable", "").status() == 204
-    expect log_in("ann").post("/logout", "").status() == 204
-  })
-}
-
-test "a password is changed by its owner, or reset by an administrator" {
-  with_server(() => {
-    root = log_in("root")
-    change = `{"old_password":"ann password","password":"only ann knows"}`
-    expect hire(root, "ann").put("/password", change).status() == 200
-    expect try_login("ann").status() == 401
-
-    expect root.put("/people/ann/password", `{"password":"ann password"}`).status() == 204
-    expect log_in("ann").post("/logout", "").status() == 204
-  })
-}
-
-test "an administrator keeps the roles, and an employee reads them" {
-  with_catalog(root => {
-    ann = hire(root, "ann")
-    expect define(ann, "mine", "db:drop").status() == 403
-    expect ann.delete("/roles/operator").status() == 403
-    expect post_ratings(ann, [("db:drop", 1)]).status() == 403
-    expect ann.get("/actions").int_at("items.size") == 12
-
-    expect define(root, "typo", "db:read db:raed").text_at("field") == "actions[1]"
-    expect define(root, "empty", "").status() == 400
-    expect define(root, "operator", "logs:read app:restart logs:read").status() == 204
-    expect ann.get("/roles/operator").body
-      == `{"name":"operator","risk":19,"actions":["app:restart","logs:read"]}`
-
-    expect root.delete("/roles/operator").status() == 204
-    expect ann.get("/roles/operator").status() == 404
-    next = ann.get("/roles?limit=8").text_at("next")
-    expect ann.get("/roles?from={next}").body
-      == `{"items":[{"name":"stats","risk":6,"action_count":1}]}`
-  })
-}
-
-test "an offer has narrow roles, and names the actions that no role allows" {
-  with_catalog(root => {
-    ann = hire(root, "ann")
-    reply = offers(ann, "app:restart vault:open logs:read Logs:Read app:restart")
-    expect reply.json_at("basic.roles")
-      == `[{"name":"logs","risk":5,"covers":["logs:read"]},`
-        + `{"name":"operator","risk":15,"covers":["app:restart"]}]`
-
-    expect reply.json_at("basic.uncovered") == list_of("vault:open Logs:Read")
-    expect reply.int_at("basic.risk") == 20 and reply.int_at("basic.excess") == 1
-
-    expect offers(ann, "logs:read db:drop").int_at("basic.roles.size") == 1
-    expect offers(ann, "vault:open").int_at("basic.roles.size") == 0
-    expect offers(ann, "").status() == 400
-  })
-}
-
-test "the roles that are offered and then granted are the least risky together" {
-  with_catalog(root => {
-    // A watcher adds less risk than a logger, but the three loggers add the same action.
-    rate(root, "audit:read", 2)
-    for site in ["a", "b", "c"] {
-      rate(root, "{site}:edit {site}:status", 1)
-      expect define(root, "{site}-watcher", "{site}:edit {site}:status").status() == 204
-      expect define(root, "{site}-logger", "{site}:edit audit:read").status() == 204
-    }
-
-    ann = hire(root, "ann")
-    expect offers(ann, "a:edit b:edit c:edit").int_at("basic.risk") == 5
-    expect ask(ann, "a:edit b:edit c:edit").int_at("approval.combined_risk") == 5
-  })
+// Starts the server with nothing in it but an administrator.
+pub fn with_server(admin: Str = "root", scene: fn()) {
+  scenarios.run(main, settings: ["ADMIN_NAME={admin}", "ADMIN_PASSWORD={admin} password"], scene)
 }
 
 test "the risk decides the approver and the duration" {
@@ -976,84 +865,6 @@ test "a request that races a revocation doesn't keep the role" {
   })
 }
 
-test "an administrator disables, enables and demotes another, but not themselves" {
-  with_company(Company { root, .. } => {
-    zed = hire(root, "zed", "admin")
-    path = path_of(ask(zed, "logs:read"))
-    expect root.put("/people/zed/password", `{"password":"only root knows"}`).status() == 403
-    expect root.post("/people/zed/disable", "").status() == 204
-    expect zed.get("/people").status() == 401 and try_login("zed").status() == 403
-    expect ending(root.get(path)) == "disabled by root"
-    expect root.put("/people/zed/password", `{"password":"only root knows"}`).status() == 403
-
-    expect root.post("/people/zed/enable", "").status() == 204
-    back = log_in("zed")
-    expect back.get("/people").status() == 200
-    expect set_rank_of(root, "zed", "employee").status() == 204
-    expect back.get("/people").status() == 403
-
-    for name in ["root", "ROOT"] {
-      expect root.post("/people/{name}/disable", "").status() == 403
-      expect root.post("/people/{name}/enable", "").status() == 403
-      expect set_rank_of(root, name, "manager").status() == 403
-    }
-  })
-}
-
-test "whoever runs the server adds an administrator, who can shut out the first" {
-  first = each("root", "root@example.com")
-  scenarios.run(main, settings: ["ADMIN_NAME={first}", "ADMIN_PASSWORD={first} password"], () => {
-    expect try_login(first).status() == 200
-    kill()
-    start(["ADMIN_NAME=rescuer", "ADMIN_PASSWORD=rescuer password"])
-    expect log_in("rescuer").post("/people/{first}/disable", "").status() == 204
-
-    kill()
-    start(["ADMIN_NAME={first}", "ADMIN_PASSWORD={first} password"])
-    expect try_login(first).status() == 403
-  })
-}
-
-test "an account of any rank is changed by any other administrator, and by nobody else" {
-  rank = each(Rank.all)
-  with_company(Company { root, ann, mia, sam, gate, .. } => {
-    for at, change in Rank.all.map(new => "{new.name}") + ["disable", "enable"] {
-      name = "cy{at}"
-      cy = hire(root, name, rank.name)
-      if change == "enable" { expect change_account(root, name, "disable").status() == 204 }
-      before = root.get("/people").body
-      for other in [ann, mia, sam, gate] {
-        expect change_account(other, name, change).status() == 403
-      }
-
-      expect change_account(cy, name, change).status() == if change == "enable" { 401 } else { 403 }
-      expect root.get("/people").body == before
-
-      expect change_account(root, name, change).status() == 204
-      new_rank = Rank.from_name(change) else rank
-      person = json.object().put("name", name).put("rank", new_rank.name)
-      expect root.get("/people").json_at("items.{9 + at}")
-        == person.put("disabled", change == "disable").finish()
-    }
-  })
-}
-
-test "if two administrators shut each other out at once, just one succeeds" {
-  changes = each(["disable", "disable"], ["employee", "security"], ["disable", "gateway"])
-  with_server(() => {
-    root = log_in("root")
-    admins = [root, hire(root, "zed", "admin")]
-    statuses = simulate(only: [], () => tasks.map_index(2, i => {
-      change_account(admins[i], admins[1 - i].name, changes[i]).status()
-    }))
-
-    winner = statuses.find(204) else panic("neither succeeded")
-    refusal = if changes[winner] == "disable" { 401 } else { 403 }
-    expect statuses[1 - winner] == refusal and admins[1 - winner].get("/people").status() == refusal
-    expect admins[winner].get("/people").status() == 200
-  })
-}
-
 test "making someone a gateway ends their elevations, and another change of rank doesn't" {
   with_company(Company { root, ann, sam, gate, .. } => {
     paths = [path_of(ask(ann, "logs:read")), path_of(ask(ann, "db:write"))]
@@ -1594,58 +1405,6 @@ test "an owner can't tell that Ann has made requests without their team's action
   })
 }
 
-// Says what a basic offer has, as in "logs: 5, excess 0".
-fn summary_of(offered: Reply) -> Text {
-  chosen = fields_of(offered, "basic.roles", "name")
-  "{chosen.join(" ")}: {offered.int_at("basic.risk")}, excess {offered.int_at("basic.excess")}"
-}
-
-test "in choosing roles, a consent counts as 20 more risk, which isn't shown" {
-  with_company(Company { root, ann, pat, .. } => {
-    for (action, risk) in [("wiki:edit", 2), ("wiki:admin", 27)] { rate(root, action, risk) }
-
-    expect define(root, "wiki-pay", "wiki:edit pay:read").status() == 204
-    expect define(root, "wiki-all", "wiki:edit wiki:admin").status() == 204
-    (anns, pats) = (offers(ann, "wiki:edit"), offers(pat, "wiki:edit"))
-    expect summary_of(anns) == "wiki-all: 29, excess 27"
-    expect anns.json_at("basic.needs") == `{"combined_risk":29,"approver":"manager","minutes":240}`
-    expect summary_of(pats) == "wiki-pay: 10, excess 8"
-    expect pats.text_at("basic.needs.approver") == "automatic"
-    expect summary_of(offers(ann, "wiki:edit pay:read")) == "wiki-pay: 10, excess 0"
-
-    asked = ask(ann, "wiki:edit")
-    expect asked.json_at("roles") == `[{"name":"wiki-all","risk":29}]`
-    expect ann.post("{path_of(asked)}/end", "").status() == 200
-
-    rate(root, "wiki:admin", 29)
-    expect summary_of(offers(ann, "wiki:edit")) == "wiki-pay: 10, excess 8"
-    expect offers(ann, "wiki:edit").json_at("basic.needs")
-      == `{"combined_risk":10,"approver":"automatic","minutes":480,"consents":["payroll"]}`
-
-    // The riskiest role still comes last, and the report goes by the least risky one.
-    expect summary_of(offers(ann, "app:restart wiki:edit")) == "wiki-pay operator: 25, excess 9"
-    rate(root, "wiki:admin", 27)
-    expect ann.post("{path_of(granted(root, ann, "wiki:edit"))}/end", "").status() == 200
-    expect root.get("/missing-roles").int_at("excess") == 8
-  })
-}
-
-test "an extended offer avoids a consent as a basic one does" {
-  with_company(Company { root, ann, pat, bo, dan, gate, .. } => {
-    rate(root, "wiki:edit", 2)
-    expect define(root, "wiki-stats", "wiki:edit stats:read").status() == 204
-    expect define(root, "wiki-pay", "wiki:edit pay:read").status() == 204
-    for person in [ann, bo, dan] {
-      expect restart_and_need(gate, person, "wiki:edit").status() == 200
-    }
-
-    (anns, pats) = (offers(ann, "app:restart"), offers(pat, "app:restart"))
-    expect anns.text_at("extended.roles.0.name") == "wiki-stats"
-    expect anns.json_at("extended.needs.consents") == list_of("data")
-    expect pats.text_at("extended.roles.0.name") == "wiki-pay" and not pats.contains("consents")
-  })
-}
-
 test "a team may have 2,000 members besides its owners" {
   set_time_limit(120s)
   with_company(Company { root, .. } => {
@@ -1997,65 +1756,6 @@ test "whenever Ann's other requests and refusals come, an owner can't tell what 
 
     lists = ["pending", "active", "ended"].map(status => "/review?team=payroll&status={status}")
     worlds.also_get(paths + lists)
-  })
-}
-
-fn start_session(client: TestClient, entrance: Entrance, password: Str) -> Reply {
-  body = json.object().put("password", password)
-  match entrance {
-    :login => anonymous().post("/login", body.put("name", client.name.upper_ascii()).finish())
-    :new_password => client.put("/password", body.put("old_password", password).finish())
-  }
-}
-
-// Starts and uses so many sessions, and returns the last.
-fn after_sessions(client: TestClient, entrance: Entrance, count: Int) -> TestClient {
-  var latest = copy client
-  for _ in 0..count {
-    reply = start_session(latest, entrance, "{client.name} password")
-    expect reply.status() == 200
-    latest = as_user(client.name).with_login(reply)
-    expect latest.get("/teams").status() == 200
-  }
-
-  latest
-}
-
-test "each way of starting a session works 1,000 times in ten minutes, and no more" {
-  set_time_limit(120s)
-  (entrance, other) = each((Entrance.login, Entrance.new_password), (:new_password, :login))
-  with_company(Company { ann, bo, .. } => {
-    wait(10m)
-    latest = after_sessions(bo, entrance, 1_000)
-    refused = start_session(latest, entrance, "bo password")
-    expect refused.status() == 429 and refused.text_at("error") == "too_many"
-    expect latest.get("/teams").status() == 200
-
-    // Nobody else is held up, and someone whose password is being misused can still change it.
-    _ = after_sessions(ann, entrance, 1)
-    last = after_sessions(latest, other, 1)
-    wait(9m)
-    expect start_session(last, entrance, "bo password").status() == 429
-    wait(1m)
-    _ = after_sessions(last, entrance, 1)
-  })
-}
-
-test "wrong passwords use up no sessions, and logins that come together get no extra ones" {
-  set_time_limit(120s)
-  with_company(Company { bo, .. } => {
-    wait(10m)
-    _ = after_sessions(bo, :login, 998)
-    statuses = tasks.map_index(8, i => {
-      start_session(bo, :login, if i < 3 { "a wrong guess" } else { "bo password" }).status()
-    })
-
-    expect statuses.sorted() == [200, 200, 401, 401, 401, 429, 429, 429]
-    expect start_session(bo, :login, "a wrong guess").status() == 401
-
-    move_clock(-24h)  // That mustn't make it a day's wait.
-    wait(10m)
-    expect try_login("bo").status() == 200
   })
 }
 
