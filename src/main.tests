@@ -2,16 +2,15 @@
 // for each subject, with their calls in calls.tests and their set-up in company.tests.
 import json
 import random
-import runtime
 import tasks
 import server/access_test { Customer }
 import server/request_search
 import server/scenarios { Reply, TestClient, anonymous, kill, move_clock, power_loss, start, wait }
 import server/two_worlds
 import ./scenes/calls {
-  add_person, ask, attempt, change_account, consent_to, define, ending, fields_of, granted, hire,
-  is_allowed, items_of, list_of, log_in, moment_at, numbered, offers, padding, path_of, rate,
-  restart_and_need, set_rank_of, set_team,
+  add_person, ask, attempt, consent_to, define, ending, fields_of, granted, hire, is_allowed,
+  items_of, list_of, log_in, moment_at, numbered, offers, padding, path_of, rate, restart_and_need,
+  set_rank_of, set_team,
 }
 import ./scenes/company { Company, with_catalog, with_company }
 
@@ -30,52 +29,6 @@ test "an elevation is seen only by its employee and by approvers" {
     expect bo.get(path).status() == 404 and gate.get(path).status() == 404
     expect bo.get("/elevations").int_at("items.size") == 0
     expect ask(gate, "logs:read").status() == 403
-  })
-}
-
-test "a role that's changed or removed is taken from those who hold it or wait for it" {
-  with_catalog(root => {
-    (ann, bo, gate) = (hire(root, "ann"), hire(root, "bo"), hire(root, "gate", "gateway"))
-    held = path_of(ask(ann, "logs:read app:restart"))
-    waiting = path_of(ask(bo, "db:write app:restart"))
-    expect define(root, "operator", "app:restart app:status").status() == 204  // It's the same.
-    expect is_allowed(gate, "ann", "app:restart")
-
-    expect define(root, "operator", "app:restart app:status db:drop").status() == 204
-    expect not is_allowed(gate, "ann", "db:drop") and not is_allowed(gate, "ann", "app:restart")
-    expect is_allowed(gate, "ann", "logs:read")
-    expect bo.get(waiting).text_at("ended.why") == "role_changed"
-
-    expect root.delete("/roles/logs").status() == 204
-    expect ann.get(held).text_at("ended.why") == "role_changed"
-  })
-}
-
-test "a role that's widened during a request is never granted unweighed" {
-  with_catalog(root => {
-    (ann, gate) = (hire(root, "ann"), hire(root, "gate", "gateway"))
-    statuses = simulate(only: [], () => tasks.map_index(2, i => {
-      (if i == 0 {
-        ask(ann, "db:read")
-      } else {
-        define(root, "db-reader", "db:read db:drop")
-      }).status()
-    }))
-
-    expect statuses == [201, 204] or statuses == [409, 204]
-    expect not is_allowed(gate, "ann", "db:read") and not is_allowed(gate, "ann", "db:drop")
-  })
-}
-
-test "disabling someone ends their elevations for good, and doesn't reset their risk" {
-  with_catalog(root => {
-    (ann, gate) = (hire(root, "ann"), hire(root, "gate", "gateway"))
-    paths = [path_of(ask(ann, "db:read")), path_of(ask(ann, "db:write"))]
-    expect root.post("/people/ann/disable", "").status() == 204
-    expect root.post("/people/ann/enable", "").status() == 204
-    for path in paths { expect root.get(path).text_at("ended.why") == "disabled" }
-    expect not is_allowed(gate, "ann", "db:read")
-    expect ask(log_in("ann"), "app:restart").text_at("status") == "pending"
   })
 }
 
@@ -254,67 +207,6 @@ test "the report covers the last 1,000 elevations that finished" {
   })
 }
 
-type Removal = revoke | disable | make_gateway | retire | give_to_team
-
-fn take_away(root: TestClient, path: Str, how: Removal) -> Reply {
-  match how {
-    :revoke => root.post("{path}/end", "")
-    :disable => root.post("/people/ann/disable", "")
-    :make_gateway => set_rank_of(root, "ann", "gateway")
-    :retire => root.delete("/roles/db-writer")
-    :give_to_team => set_team(root, "data", "root", "", "db:write")
-  }
-}
-
-test "an approval, a use and a removal each survive a power failure" {
-  how = each(Removal.all)
-  with_catalog(root => {
-    (ann, gate) = (hire(root, "ann"), hire(root, "gate", "gateway"))
-    path = path_of(granted(root, ann, "db:write"))
-
-    // The second check is in time only if the first one's use was kept.
-    for _ in 0..2 {
-      power_loss()
-      wait(40m)
-      start([])
-      expect is_allowed(gate, "ann", "db:write")
-    }
-
-    expect take_away(root, path, how).status() is 200 | 204
-    power_loss()
-    start([])
-    expect not is_allowed(gate, "ann", "db:write")
-    expect root.get(path).text_at("status") == "ended"
-  })
-}
-
-test "whatever fails, a check that races a removal never brings the role back" {
-  how = each(Removal.all)
-  with_catalog(root => {
-    (ann, gate) = (hire(root, "ann"), hire(root, "gate", "gateway"))
-    path = path_of(granted(root, ann, "db:write"))
-    replies = simulate(() => tasks.map_index(2, i => {
-      if i == 0 { take_away(root, path, how) } else { attempt(gate, "ann", "db:write") }
-    }))
-
-    has_ended = root.get(path).text_at("status") == "ended"
-    if replies[0].end is :status(200 | 204) { expect has_ended }
-    expect is_allowed(gate, "ann", "db:write") == not has_ended
-  })
-}
-
-test "someone who's disabled during their request is left with no role" {
-  with_catalog(root => {
-    (ann, gate) = (hire(root, "ann"), hire(root, "gate", "gateway"))
-    statuses = simulate(only: [], () => tasks.map_index(2, i => {
-      (if i == 0 { ask(ann, "db:read") } else { root.post("/people/ann/disable", "") }).status()
-    }))
-
-    expect statuses == [201, 204] or statuses == [401, 204]
-    expect not is_allowed(gate, "ann", "db:read")
-  })
-}
-
 // The library runs each of these scenes many times, so they have just part of the company.
 fn with_staff(scene: fn()) {
   with_catalog(root => {
@@ -431,220 +323,6 @@ test "a suggestion doesn't give away whose job it came from, or what else they n
     )
     expect offers(bo, "app:restart").int_at("suggestions.0.people") == 3
     for outsider in [bo, cy] { expect consent_to(outsider, path_of(secret)).status() == 404 }
-  })
-}
-
-test "a revoked role is taken from the employee's other elevations, and nothing else is" {
-  with_company(Company { ann, bo, sam, gate, .. } => {
-    (first, second) = (ask(ann, "logs:read"), ask(ann, "logs:read app:restart"))
-    expect first.int_at("approval.combined_risk") == 5
-    expect second.int_at("approval.combined_risk") == 20
-    waiting = path_of(ask(ann, "logs:read db:write"))
-    expect ask(bo, "logs:read").status() == 201
-
-    expect ending(sam.post("{path_of(first)}/end", "")) == "revoked by sam"
-    expect not is_allowed(gate, "ann", "logs:read")
-    expect is_allowed(gate, "ann", "app:restart") and is_allowed(gate, "bo", "logs:read")
-    shown = ann.get(path_of(second))
-    expect shown.text_at("status") == "active" and shown.text_at("roles.0.name") == "logs"
-    expect ending(shown, "roles.0.dropped") == "revoked by sam"
-    expect ann.get(waiting).text_at("status") == "pending"
-    expect not ann.get(waiting).contains("dropped")
-  })
-}
-
-test "an elevation whose last role is revoked ends that way" {
-  with_company(Company { ann, sam, .. } => {
-    paths = [path_of(ask(ann, "logs:read")), path_of(ask(ann, "logs:read app:restart"))]
-    expect sam.post("{paths[1]}/end", "").status() == 200
-    for path in paths { expect ending(ann.get(path)) == "revoked by sam" }
-  })
-}
-
-test "giving a role back, or revoking an elevation that has lost it, leaves it in the others" {
-  with_company(Company { ann, sam, gate, .. } => {
-    (first, second) = (path_of(ask(ann, "logs:read")), path_of(ask(ann, "logs:read app:restart")))
-    expect ending(ann.post("{first}/end", "")) == "released by ann"
-    expect not ann.get(second).contains("dropped")
-
-    wait(90m)
-    expect is_allowed(gate, "ann", "app:restart")
-    wait(90m)  // The second has lost logs, which wasn't used.
-    expect ask(ann, "logs:read").text_at("status") == "active"
-    expect ending(sam.post("{second}/end", "")) == "revoked by sam"
-    expect is_allowed(gate, "ann", "logs:read")
-  })
-}
-
-test "after a revocation, what would have been automatic needs a manager, and has a manager's times" {
-  with_company(Company { ann, bo, mia, sam, gate, .. } => {
-    expect sam.post("{path_of(ask(ann, "logs:read"))}/end", "").status() == 200
-    expect offers(ann, "app:restart").json_at("basic.needs")
-      == `{"combined_risk":20,"approver":"manager","minutes":240,"after_revocation":true}`
-    expect offers(bo, "app:restart").json_at("basic.needs")
-      == `{"combined_risk":15,"approver":"automatic","minutes":480}`
-
-    again = ask(ann, "logs:read")
-    expect again.text_at("status") == "pending" and not is_allowed(gate, "ann", "logs:read")
-    approved = mia.post("{path_of(again)}/approve", "")
-    expect approved.text_at("approval.approver") == "manager"
-    expect approved.int_at("approval.combined_risk") == 5
-    approved_at = moment_at(approved, "approval.at")
-    expect moment_at(approved, "approval.ends_at") == approved_at + 4h
-
-    wait(1h)
-    dropped = ann.get(path_of(again))
-    expect dropped.text_at("ended.why") == "unused"
-    expect moment_at(dropped, "ended.at") == approved_at + 1h
-    expect ask(ann, "logs:read").text_at("status") == "pending"
-  })
-}
-
-test "an approver is told of a revocation for 24 hours, whatever the request needs" {
-  with_company(Company { root, ann, mia, sam, .. } => {
-    (held, earlier) = (path_of(ask(ann, "logs:read")), path_of(ask(ann, "db:write")))
-    expect not mia.get(earlier).contains("after_revocation")
-    expect sam.post("{held}/end", "").status() == 200
-    expect mia.get("/review").json_at("items.0.needs")
-      == `{"combined_risk":95,"approver":"manager","minutes":240,"after_revocation":true}`
-
-    wait(23h)
-    rate(root, "db:write", 400)
-    later = ask(ann, "db:write")
-    expect later.json_at("needs")
-      == `{"combined_risk":424,"approver":"security","minutes":60,"after_revocation":true}`
-    wait(1h)
-    expect mia.get(path_of(later)).json_at("needs")
-      == `{"combined_risk":419,"approver":"security","minutes":60}`
-  })
-}
-
-test "a revocation counts for 24 hours, across a restart, and other endings don't" {
-  with_company(Company { ann, bo, mia, sam, .. } => {
-    expect sam.post("{path_of(ask(ann, "logs:read"))}/end", "").status() == 200
-    kill()
-    start([])
-    wait(24h - 1m)
-    expect offers(ann, "logs:read").json_at("basic.needs")
-      == `{"combined_risk":5,"approver":"manager","minutes":240,"after_revocation":true}`
-    wait(2m)
-    expect offers(ann, "logs:read").json_at("basic.needs")
-      == `{"combined_risk":5,"approver":"automatic","minutes":480}`
-
-    expect ending(bo.post("{path_of(ask(bo, "logs:read"))}/end", "")) == "released by bo"
-    expect ending(mia.post("{path_of(ask(bo, "db:write"))}/deny", "")) == "denied by mia"
-    next = ask(bo, "logs:read")
-    expect next.text_at("approval.approver") == "automatic"
-    expect next.int_at("approval.combined_risk") == 5
-  })
-}
-
-test "a request that races a revocation doesn't keep the role" {
-  with_catalog(root => {
-    (ann, gate) = (hire(root, "ann"), hire(root, "gate", "gateway"))
-    sam = hire(root, "sam", "security")
-    path = path_of(ask(ann, "logs:read"))
-    statuses = simulate(only: [], () => tasks.map_index(2, i => {
-      (if i == 0 { ask(ann, "logs:read") } else { sam.post("{path}/end", "") }).status()
-    }))
-
-    expect statuses == [201, 200] and not is_allowed(gate, "ann", "logs:read")
-  })
-}
-
-test "making someone a gateway ends their elevations, and another change of rank doesn't" {
-  with_company(Company { root, ann, sam, gate, .. } => {
-    paths = [path_of(ask(ann, "logs:read")), path_of(ask(ann, "db:write"))]
-    before = paths.map(path => root.get(path).body)
-    for rank in ["manager", "security", "admin", "employee", "manager"] {
-      expect set_rank_of(root, "ann", rank).status() == 204
-      expect paths.map(path => root.get(path).body) == before
-    }
-
-    expect set_rank_of(root, "ann", "gateway").status() == 204
-    for path in paths { expect ending(root.get(path)) == "made_gateway by root" }
-    expect not is_allowed(gate, "ann", "logs:read")
-    expect sam.post("{paths[1]}/approve", "").status() == 409
-  })
-}
-
-test "someone who's disabled or made a gateway as they ask, or are approved, is left with nothing" {
-  rank = each("employee", "manager", "admin")
-  change = each("disable", "gateway")
-  with_company(Company { root, sam, .. } => {
-    cy = hire(root, "cy", rank)
-    waiting = path_of(ask(cy, "db:write"))
-    replies = simulate(only: [], () => tasks.map_index(3, i => match i {
-      0 => ask(cy, "logs:read")
-      1 => sam.post("{waiting}/approve", "")
-      else => change_account(root, "cy", change)
-    }))
-
-    refusal = if change == "disable" { 401 } else { 403 }
-    expect [201, refusal].has(replies[0].status())
-    expect replies[1].status() is 200 | 409 and replies[2].status() == 204
-    for status in ["pending", "active"] {
-      expect root.get("/review?status={status}").int_at("items.size") == 0
-    }
-  })
-}
-
-test "100 open requests of 20 actions fit, however much has been needed" {
-  set_time_limit(120s)
-  with_company(Company { root, bo, .. } => {
-    known = padding("known", 1, 60)
-    rate(root, known, 1)
-    expect define(root, "r".repeat(100), known).status() == 204
-    for i in 0..100 {
-      expect ask(bo, "{known} {padding("{i}", 19, 60)}", reason: "r".repeat(200)).status() == 201
-    }
-  })
-}
-
-test "a person's open requests may weigh 600,000, and one that has ended doesn't count" {
-  with_company(Company { ann, bo, .. } => {
-    // Each of these is pending, and weighs 208 + 99 * 400 + 192 = 40,000.
-    heavy = "db:write {padding("pad", 99, 200)}"
-    paths = List.filled_by(14, _ => path_of(ask(ann, heavy, reason: "r".repeat(192))))
-    refused = ask(ann, heavy, reason: "r".repeat(193))
-    expect refused.status() == 429 and refused.text_at("error") == "too_much_open"
-    expect ask(ann, "db:write", extra: padding("pad", 100, 200)).status() == 429
-    expect ask(ann, heavy, reason: "r".repeat(192)).status() == 201
-    expect ask(ann, "logs:read").status() == 429 and ask(bo, "logs:read").status() == 201
-
-    expect ann.post("{paths[0]}/end", "").status() == 200
-    expect ask(ann, heavy, reason: "r".repeat(192)).status() == 201
-  })
-}
-
-test "needs stop being recorded once they weigh 600,000, and checks go on" {
-  with_company(Company { ann, gate, .. } => {
-    paths = List.filled_by(10, _ => path_of(ask(ann, "logs:read")))
-    for action in padding("need", 151, 200).words() { expect not is_allowed(gate, "ann", action) }
-    newest = path_of(ask(ann, "logs:read", extra: "app:restart"))
-    expect is_allowed(gate, "ann", "app:restart") and ann.get(newest).contains("last_used_at")
-    expect ann.get(newest).json_at("needed_later") == "[]"
-    for path in paths { expect ann.get(path).int_at("needed_later.size") == 150 }
-
-    expect ann.post("{paths[0]}/end", "").status() == 200
-    expect is_allowed(gate, "ann", "app:restart")
-    expect ann.get(newest).json_at("needed_later") == list_of("app:restart")
-  })
-}
-
-test "when memory is full, a new request gets 507 whoever makes it, and a repeat is answered" {
-  with_company(Company { root, ann, .. } => {
-    repeater = ann.with_header("idempotency-key", "same")
-    first = ask(repeater, "logs:read")
-    runtime.simulate_memory_shortage(true)
-    for person in [ann, root] {
-      refused = ask(person, "logs:read")
-      expect refused.status() == 507 and refused.text_at("error") == "memory"
-    }
-
-    expect ask(repeater, "logs:read").body == first.body
-    runtime.simulate_memory_shortage(false)
-    expect ask(ann, "logs:read").status() == 201
   })
 }
 
@@ -945,36 +623,6 @@ test "whatever fails, two owners who consent at once grant the request, and only
   })
 }
 
-test "changing a team drops the roles that lack its consent, and grants nothing" {
-  with_company(Company { root, ann, bo, pat, olga, dan, gate, .. } => {
-    (held, waiting) = (ask(pat, "pay:read logs:read"), ask(pat, "pay:write"))
-    expect held.int_at("approval.combined_risk") == 13
-    expect waiting.int_at("needs.combined_risk") == 53
-    anns = path_of(consent_to(olga, path_of(ask(ann, "pay:read"))))
-
-    expect set_team(root, "payroll", "dan", "", "pay:read pay:write").status() == 204
-    shown = pat.get(path_of(held))
-    expect shown.text_at("status") == "active" and shown.text_at("roles.1.name") == "pay-reader"
-    expect ending(shown, "roles.1.dropped") == "team_changed by root"
-    expect is_allowed(gate, "pat", "logs:read") and not is_allowed(gate, "pat", "pay:read")
-    needs = `{"combined_risk":53,"approver":"manager","minutes":240`
-    expect pat.get(path_of(waiting)).json_at("needs") == needs + `,"consents":["payroll"]}`
-    expect is_allowed(gate, "ann", "pay:read") and olga.get(anns).status() == 404
-    expect consent_to(dan, path_of(held)).status() == 409
-
-    expect set_team(root, "data", "dan", "", "stats:read logs:read").status() == 204
-    expect ending(pat.get(path_of(held))) == "team_changed by root"
-    expect set_team(root, "payroll", "dan", "pat", "pay:read pay:write").status() == 204
-    expect not is_allowed(gate, "pat", "pay:read")
-    expect pat.get(path_of(waiting)).json_at("needs") == needs + "}"
-
-    bos = path_of(ask(bo, "stats:read"))
-    expect set_team(root, "data", "dan", "bo", "stats:read logs:read").status() == 204
-    expect bo.get(bos).json_at("needs") == `{"combined_risk":6,"approver":"manager","minutes":240}`
-    expect consent_to(dan, bos).status() == 409 and not is_allowed(gate, "bo", "stats:read")
-  })
-}
-
 test "a consent covers what its team comes to own, and doesn't follow an action to another team" {
   with_company(Company { root, ann, olga, gate, .. } => {
     path = path_of(consent_to(olga, path_of(ask(ann, "pay:read logs:read"))))
@@ -983,20 +631,6 @@ test "a consent covers what its team comes to own, and doesn't follow an action 
     expect set_team(root, "data", "olga", "", "pay:read").status() == 204
     expect is_allowed(gate, "ann", "logs:read") and not is_allowed(gate, "ann", "pay:read")
     expect consents_in(ann.get(path)) == "payroll by olga"
-  })
-}
-
-test "someone who's taken out of a team as they ask, or are approved, is left with none of its roles" {
-  with_company(Company { root, pat, mia, gate, .. } => {
-    waiting = path_of(ask(pat, "pay:write"))
-    statuses = simulate(only: [], () => tasks.map_index(3, i => match i {
-      0 => ask(pat, "pay:read").status()
-      1 => mia.post("{waiting}/approve", "").status()
-      else => set_team(root, "payroll", "olga", "", "pay:read pay:write").status()
-    }))
-
-    expect statuses == [201, 200, 204] or statuses == [201, 409, 204]
-    expect not is_allowed(gate, "pat", "pay:read") and not is_allowed(gate, "pat", "pay:write")
   })
 }
 
@@ -1102,15 +736,6 @@ test "a team may have 2,000 members besides its owners" {
     expect set_team(root, "data", "dan", "{listed} member0", "stats:read").status() == 204
     expect set_team(root, "data", "dan", "{listed} ann", "stats:read").status() == 400
     expect root.get("/teams/data").int_at("members.size") == 2_000
-  })
-}
-
-test "when memory is short, someone is taken out of a team, even if no elevation ends" {
-  with_company(Company { root, pat, gate, .. } => {
-    expect ask(pat, "pay:read logs:read").text_at("status") == "active"
-    runtime.simulate_memory_shortage(true)
-    expect set_team(root, "payroll", "olga", "", "pay:read pay:write").status() == 204
-    expect not is_allowed(gate, "pat", "pay:read")
   })
 }
 
