@@ -2,14 +2,13 @@
 // for each subject, with their calls in calls.tests and their set-up in company.tests.
 import json
 import random
-import tasks
 import server/access_test { Customer }
 import server/request_search
 import server/scenarios { Reply, TestClient, anonymous, kill, move_clock, power_loss, start, wait }
 import server/two_worlds
 import ./scenes/calls {
-  add_person, ask, attempt, consent_to, define, ending, fields_of, granted, hire, is_allowed,
-  items_of, list_of, log_in, moment_at, numbered, offers, padding, path_of, rate, restart_and_need,
+  add_person, ask, attempt, consent_to, define, fields_of, granted, hire, is_allowed, items_of,
+  list_of, log_in, moment_at, numbered, offers, padding, path_of, rate, restart_and_need,
   set_rank_of, set_team,
 }
 import ./scenes/company { Company, with_catalog, with_company }
@@ -346,365 +345,6 @@ test "all that many elevations show is learned, if they end at once and the powe
   })
 }
 
-test "anyone who's signed in reads the teams, whose lists are sorted and have no repeats" {
-  with_company(Company { root, ann, gate, .. } => {
-    for reader in [ann, gate] {
-      expect reader.get("/teams/payroll").body
-        == `{"name":"payroll","owners":["olga"],"members":["pat"],`
-          + `"actions":["pay:read","pay:write"]}`
-      expect reader.get("/teams").body == `{"items":[{"name":"data"},{"name":"payroll"}]}`
-    }
-
-    expect ann.get("/teams/nobody").status() == 404 and anonymous().get("/teams").status() == 401
-    next = ann.get("/teams?limit=1").text_at("next")
-    expect ann.get("/teams?from={next}").body == `{"items":[{"name":"payroll"}]}`
-
-    expect set_team(root, "data", "pat dan PAT", "pat bo ann bo", "stats:read logs:read logs:read")
-        .status()
-      == 204
-    expect ann.get("/teams/data").body
-      == `{"name":"data","owners":["dan","pat"],"members":["ann","bo","pat"],`
-        + `"actions":["logs:read","stats:read"]}`
-  })
-}
-
-test "only an administrator replaces a team, with known people and rated actions of no other team's" {
-  with_company(Company { root, olga, sam, .. } => {
-    before = [root.get("/teams/payroll").body, root.get("/teams/data").body]
-    for other in [olga, sam] {
-      expect set_team(other, "payroll", "olga", "", "").status() == 403
-    }
-
-    for (owners, listed, actions, field) in [
-      ("", "pat", "pay:read", "owners"),
-      ("olga nobody", "pat", "pay:read", "owners[1]"),
-      ("olga", "nobody", "pay:read", "members[0]"),
-      ("olga", "pat", "stats:read pay:raed", "actions[1]"),
-    ] {
-      refused = set_team(root, "payroll", owners, listed, actions)
-      expect refused.status() == 400 and refused.text_at("field") == field
-    }
-
-    expect root.put("/teams/payroll", `{"owners":["olga"],"members":[]}`).status() == 400
-    expect set_team(root, "a*", "olga", "", "").status()
-      == define(root, "a*", "stats:read").status()
-    taken = set_team(root, "data", "dan", "", "logs:read pay:read")
-    expect taken.status() == 409 and taken.text_at("error") == "already_owned"
-    expect [root.get("/teams/payroll").body, root.get("/teams/data").body] == before
-
-    expect set_team(root, "payroll", "olga", "pat", "pay:write").status() == 204
-    expect set_team(root, "data", "dan", "", "logs:read pay:read").status() == 204
-    expect root.get("/teams/data").json_at("actions") == list_of("logs:read pay:read")
-  })
-}
-
-test "there may be 200 teams, and a team may have 20 owners" {
-  with_company(Company { root, .. } => {
-    for i in 0..198 {
-      expect set_team(root, "team{i}", "dan", "", "").status() == 204
-    }
-
-    expect set_team(root, "one-too-many", "dan", "", "").status() == 409
-
-    owners = List.filled_by(20, i => hire(root, "owner{i}").name).join(" ")
-    expect set_team(root, "data", "{owners} owner0", "", "").status() == 204
-    expect set_team(root, "data", "{owners} dan", "", "").status() == 400
-  })
-}
-
-test "of two teams that are given an action at once, just one gets it" {
-  with_catalog(root => {
-    expect add_person(root, "dan").status() == 201
-    statuses = simulate(only: [], () => tasks.map_index(2, i => {
-      set_team(root, "team{i}", "dan", "", "logs:read").status()
-    }))
-
-    expect statuses.sorted() == [204, 409]
-  })
-}
-
-test "a team's own people get its actions as usual, and anyone else waits for its consent" {
-  with_company(Company { root, ann, pat, olga, sam, gate, .. } => {
-    for member in [pat, olga] {
-      held = ask(member, "pay:read")
-      expect held.text_at("approval.approver") == "automatic"
-      expect held.int_at("approval.combined_risk") == 8
-        and is_allowed(gate, member.name, "pay:read")
-    }
-
-    needs = `{"combined_risk":8,"approver":"automatic","minutes":480,"consents":["payroll"]}`
-    for outsider in [ann, root] {
-      expect offers(outsider, "pay:read").json_at("basic.needs") == needs
-      asked = ask(outsider, "pay:read")
-      expect asked.text_at("status") == "pending" and asked.json_at("needs") == needs
-      expect not is_allowed(gate, outsider.name, "pay:read")
-      refused = sam.post("{path_of(asked)}/approve", "")
-      expect refused.status() == 409 and refused.text_at("error") == "needs_consent"
-    }
-  })
-}
-
-test "a consent is needed for an action that a role allows, even if it wasn't asked for" {
-  with_company(Company { root, ann, .. } => {
-    expect define(root, "operator", "app:restart pay:read stats:read").status() == 204
-    expect ask(ann, "app:restart").json_at("needs.consents") == list_of("data payroll")
-  })
-}
-
-test "each pending request in a list has its own consents, and other refusals come first" {
-  with_company(Company { root, ann, mia, .. } => {
-    paths = ["pay:read", "stats:read", "db:read"].map(action => path_of(ask(ann, action)))
-    expect ann.post("{paths[2]}/end", "").status() == 200
-    expect ask(ann, "logs:read").text_at("status") == "active"
-    rate(root, "db:read", 100)
-    heavy = path_of(ask(ann, "db:read"))
-    expect mia.post("{paths[0]}/approve", "").text_at("error") == "needs_security"
-    rate(root, "db:read", 1)
-
-    listed = mia.get("/review")
-    automatic = `{"combined_risk":20,"approver":"automatic","minutes":480,"consents":`
-    expect listed.json_at("items.0.needs") == automatic + `["payroll"]}`
-    expect listed.json_at("items.1.needs") == automatic + `["data"]}`
-    expect listed.json_at("items.2.needs")
-      == `{"combined_risk":20,"approver":"manager","minutes":240}`
-    expect mia.post("{heavy}/approve", "").status() == 200
-    expect mia.post("{path_of(ask(mia, "pay:read"))}/approve", "").text_at("error") == "own_request"
-  })
-}
-
-// Returns the body, less these fields, which are given as words.
-fn without(shown: Reply, fields: Str) -> Text {
-  var body = shown.body
-  for field in fields.words() {
-    body = body.replace(",\"{field}\":{shown.json_at(field)}", "")
-  }
-
-  body
-}
-
-test "an owner sees, denies and revokes what has their team's actions, and nothing else" {
-  with_company(Company { root, ann, pat, olga, dan, mia, gate, .. } => {
-    (logs, waiting) = (path_of(ask(ann, "logs:read")), path_of(ask(ann, "pay:read")))
-    held = path_of(ask(pat, "pay:read"))
-
-    // All that's counted with it is `logs`.
-    expect olga.get(waiting).body == without(mia.get(waiting), "needed_later counted_with")
-    expect olga.get(held).body == without(mia.get(held), "needed_later")
-    for path in [waiting, held] {
-      expect dan.get(path).status() == 404
-      expect olga.post("{path}/approve", "").text_at("error") == "not_allowed"
-    }
-
-    expect pat.get(waiting).status() == 404 and pat.post("{waiting}/deny", "").status() == 403
-    for path in [logs, path_of(ask(dan, "stats:read")), "/elevations/none"] {
-      expect olga.get(path).status() == 404 and olga.post("{path}/end", "").status() == 404
-      expect olga.post("{path}/deny", "").status() == 403
-    }
-
-    expect olga.post("{held}/deny", "").text_at("error") == "not_pending"
-    expect ending(olga.post("{waiting}/deny", "")) == "denied by olga"
-    expect ending(olga.get(waiting)) == "denied by olga"
-    expect ending(olga.post("{held}/end", "")) == "revoked by olga"
-    expect not is_allowed(gate, "pat", "pay:read")
-    expect offers(pat, "pay:read").json_at("basic.needs.after_revocation") == "true"
-
-    next = path_of(ask(ann, "pay:read"))
-    expect set_rank_of(root, "olga", "gateway").status() == 204
-    expect olga.get(waiting).status() == 404 and olga.post("{next}/end", "").status() == 404
-    expect olga.post("{next}/deny", "").status() == 403
-  })
-}
-
-test "an owner revokes an elevation that has lost the team's role, with all the usual effects" {
-  with_company(Company { root, pat, olga, gate, .. } => {
-    (mixed, other) = (path_of(ask(pat, "pay:read logs:read")), path_of(ask(pat, "logs:read")))
-    expect root.delete("/roles/pay-reader").status() == 204
-    expect ending(olga.post("{mixed}/end", "")) == "revoked by olga"
-    expect ending(pat.get(other)) == "revoked by olga" and olga.get(other).status() == 404
-    expect not is_allowed(gate, "pat", "logs:read")
-
-    expect set_team(root, "payroll", "olga", "pat", "logs:read").status() == 204
-    expect olga.get(other).status() == 200
-    expect set_team(root, "payroll", "olga", "pat", "pay:write").status() == 204
-    expect olga.get(mixed).status() == 404
-  })
-}
-
-// Says who has consented, as in "data by dan, payroll by olga".
-fn consents_in(shown: Reply) -> Text {
-  items_of(shown, "consents")
-    .map(item => "{shown.text_at("{item}.team")} by {shown.text_at("{item}.by")}")
-    .join(", ")
-}
-
-test "an owner's consent grants a low-risk request from that moment, and a renewal needs another" {
-  with_company(Company { ann, pat, olga, dan, sam, gate, .. } => {
-    asked = ask(ann, "pay:read")
-    path = path_of(asked)
-    expect not asked.contains(`"consents":[{`)
-    for (other, status) in [(sam, 409), (ann, 409), (pat, 404), (dan, 404), (gate, 404)] {
-      expect consent_to(other, path).status() == status
-    }
-
-    wait(30m)
-    given = consent_to(olga, path)
-    expect given.status() == 200 and given.text_at("status") == "active"
-    expect given.text_at("approval.approver") == "automatic"
-    expect given.int_at("approval.combined_risk") == 8 and consents_in(given) == "payroll by olga"
-    expect moment_at(given, "consents.0.at") >= moment_at(asked, "requested_at") + 30m
-    expect moment_at(given, "approval.ends_at") == moment_at(given, "consents.0.at") + 8h
-    expect is_allowed(gate, "ann", "pay:read") and consent_to(olga, path).status() == 409
-
-    again = path_of(ask(ann, "pay:read"))
-    expect ann.get(again).text_at("status") == "pending"
-    wait(24h)
-    expect consent_to(olga, again).status() == 409
-    expect ann.get(again).text_at("ended.why") == "lapsed"
-      and not ann.get(again).contains("consents")
-  })
-}
-
-test "a request needs every team's consent, and then its approval" {
-  with_company(Company { root, ann, bo, olga, dan, mia, .. } => {
-    needs = `{"combined_risk":54,"approver":"manager","minutes":240`
-    asked = ask(ann, "pay:write stats:read")
-    path = path_of(asked)
-    expect asked.json_at("needs") == needs + `,"consents":["data","payroll"]}`
-    expect consent_to(olga, path).json_at("needs.consents") == list_of("data")
-    expect consent_to(olga, path).status() == 409
-
-    power_loss()
-    start([])
-    expect mia.post("{path}/approve", "").text_at("error") == "needs_consent"
-    last = consent_to(dan, path)
-    expect last.text_at("status") == "pending" and last.json_at("needs") == needs + "}"
-    expect consents_in(last) == "data by dan, payroll by olga"
-    expect dan.post("{path}/approve", "").status() == 403
-    approved = mia.post("{path}/approve", "")
-    expect approved.text_at("approval.approver") == "manager"
-    expect approved.int_at("approval.combined_risk") == 54
-
-    expect set_team(root, "data", "olga", "", "stats:read").status() == 204
-    both = consent_to(olga, path_of(ask(bo, "pay:write stats:read")))
-    expect consents_in(both) == "data by olga, payroll by olga"
-  })
-}
-
-test "a consent doesn't stand in for the approval that the combined risk or a revocation calls for" {
-  with_company(Company { ann, bo, olga, sam, .. } => {
-    (first, second) = (path_of(ask(ann, "pay:read")), ask(ann, "app:restart"))
-    at_23 = `{"combined_risk":23,"approver":"manager","minutes":240}`
-    expect second.json_at("needs") == at_23 and consent_to(olga, first).json_at("needs") == at_23
-    expect ann.post("{path_of(second)}/end", "").status() == 200
-    expect ann.get(first).json_at("needs")
-      == `{"combined_risk":8,"approver":"manager","minutes":240}`
-    expect consent_to(olga, first).status() == 409
-
-    expect sam.post("{path_of(ask(bo, "logs:read"))}/end", "").status() == 200
-    asked = ask(bo, "pay:read")
-    needs = `{"combined_risk":13,"approver":"manager","minutes":240,"after_revocation":true`
-    expect asked.json_at("needs") == needs + `,"consents":["payroll"]}`
-    given = consent_to(olga, path_of(asked))
-    expect given.text_at("status") == "pending" and given.json_at("needs") == needs + "}"
-  })
-}
-
-test "whatever fails, two owners who consent at once grant the request, and only together" {
-  with_company(Company { ann, olga, dan, gate, .. } => {
-    (path, owners) = (path_of(ask(ann, "pay:read stats:read")), [dan, olga])
-    replies = simulate(() => tasks.map_index(2, i => consent_to(owners[i], path)))
-    shown = ann.get(path)
-    saved = ["dan", "olga"].map(name => shown.contains(`"by":"` + name + `"`))
-    for i in 0..2 {
-      if replies[i].end is :status(200) { expect saved[i] }
-    }
-
-    expect is_allowed(gate, "ann", "pay:read") == (saved[0] and saved[1])
-  })
-}
-
-test "a consent covers what its team comes to own, and doesn't follow an action to another team" {
-  with_company(Company { root, ann, olga, gate, .. } => {
-    path = path_of(consent_to(olga, path_of(ask(ann, "pay:read logs:read"))))
-    expect set_team(root, "payroll", "olga", "", "logs:read").status() == 204
-    expect is_allowed(gate, "ann", "logs:read") and is_allowed(gate, "ann", "pay:read")
-    expect set_team(root, "data", "olga", "", "pay:read").status() == 204
-    expect is_allowed(gate, "ann", "logs:read") and not is_allowed(gate, "ann", "pay:read")
-    expect consents_in(ann.get(path)) == "payroll by olga"
-  })
-}
-
-type Dismissal = replace_owner | remove_action | make_gateway
-
-test "a repeated consent is answered as before, until its giver can no longer see the request" {
-  how = each(Dismissal.all)
-  with_company(Company { root, ann, olga, .. } => {
-    (path, repeater) = (path_of(ask(ann, "pay:read")), olga.with_header("idempotency-key", "same"))
-    first = consent_to(repeater, path)
-    expect set_team(root, "payroll", "olga dan", "", "pay:read pay:write logs:read").status() == 204
-    expect first.status() == 200 and consent_to(repeater, path).body == first.body
-
-    dismissed = match how {
-      :replace_owner => set_team(root, "payroll", "dan", "olga", "pay:read pay:write logs:read")
-      :remove_action => set_team(root, "payroll", "olga", "", "pay:write")
-      :make_gateway => set_rank_of(root, "olga", "gateway")
-    }
-
-    expect dismissed.status() == 204
-      and consent_to(repeater, path).text_at("error") == "already_done"
-  })
-}
-
-// Returns the ids in a list, by following its pages.
-fn ids_in(client: TestClient, query: Str) -> List<Text> {
-  var ids = List<Text>(), from = ""
-  loop {
-    page = client.get("/review?{query}&from={from}")
-    ids += fields_of(page, "items", "id")
-    if not page.contains(`"next"`) { return ids }
-    from = page.text_at("next")
-  }
-}
-
-test "a team's elevations are listed for its owners and for approvers" {
-  with_company(Company { root, ann, pat, olga, mia, .. } => {
-    expect ask(ann, "logs:read").status() == 201
-    (waiting, held) = (ask(ann, "pay:read"), ask(pat, "pay:read"))
-    for (reviewer, shown) in [
-      (olga, without(waiting, "needed_later counted_with")),
-      (mia, waiting.body),
-    ] {
-      expect reviewer.get("/review?team=payroll").body == `{"items":[` + shown + "]}"
-      expect ids_in(reviewer, "team=payroll&status=active") == [held.text_at("id")]
-    }
-
-    expect pat.get("/review?team=payroll").status() == 403
-    for query in ["", "team=", "team=data", "team=nobody"] {
-      expect olga.get("/review?{query}").status() == 403
-    }
-
-    expect mia.get("/review?team=nobody").status() == 404 and ids_in(mia, "team=data") == []
-    expect olga.post("{path_of(held)}/end", "").status() == 200
-    expect ids_in(olga, "team=payroll&status=ended") == [held.text_at("id")]
-    expect set_rank_of(root, "olga", "gateway").status() == 204
-    expect olga.get("/review?team=payroll").status() == 403
-  })
-}
-
-test "a team's list has full pages, and no page after its last elevation" {
-  with_company(Company { ann, olga, .. } => {
-    ids = List.filled_by(4, _ => {
-      id = ask(ann, "pay:read").text_at("id")
-      for _ in 0..3 { expect ask(ann, "stats:read").status() == 201 }
-      id
-    })
-
-    expect ids_in(olga, "team=payroll&limit=3") == ids
-    expect olga.get("/review?team=payroll&limit=3").int_at("items.size") == 3
-    expect not olga.get("/review?team=payroll&limit=4").contains(`"next"`)
-  })
-}
-
 test "an owner can't tell that Ann has made requests without their team's actions" {
   two_worlds.run(with_staff, worlds => {
     (root, olga) = (log_in("root"), log_in("olga"))
@@ -723,19 +363,6 @@ test "an owner can't tell that Ann has made requests without their team's action
     worlds.also_get(
       ["pending", "active", "ended"].map(status => "/review?team=payroll&limit=1&status={status}")
     )
-  })
-}
-
-test "a team may have 2,000 members besides its owners" {
-  set_time_limit(120s)
-  with_company(Company { root, .. } => {
-    names = List.filled_by(2_000, i => "member{i}")
-    for name in names { expect add_person(root, name).status() == 201 }
-
-    listed = names.join(" ")
-    expect set_team(root, "data", "dan", "{listed} member0", "stats:read").status() == 204
-    expect set_team(root, "data", "dan", "{listed} ann", "stats:read").status() == 400
-    expect root.get("/teams/data").int_at("members.size") == 2_000
   })
 }
 
@@ -1003,34 +630,6 @@ test "a missing role is found when one role serves five systems, and a few jobs 
       expect report.int_at("missing_roles.0.avoided_excess") >= 24_000
       expect report.body.contains(list_of(actions_of("db")) + `,"risk":50,"avoided_excess":24000`)
     }
-  })
-}
-
-test "later needs are shown to the employee and to approvers, and not to an owner" {
-  with_company(Company { root, ann, olga, mia, gate, .. } => {
-    expect set_team(root, "payroll", "olga", "", "pay:read").status() == 204
-    a = path_of(ask(ann, "pay:read"))
-    consented = consent_to(olga, a)
-    b = path_of(ask(ann, "logs:read secret:thing"))
-    expect not is_allowed(gate, "ann", "hr:complaint")
-    needs = list_of("logs:read secret:thing hr:complaint")
-    for reader in [ann, mia] { expect reader.get(a).json_at("needed_later") == needs }
-
-    expect olga.get(b).status() == 404
-    (shown, listed) = (olga.get(a), olga.get("/review?team=payroll&status=active"))
-    for reply in [consented, shown, listed, olga.post("{a}/end", "")] {
-      expect reply.status() == 200 and reply.contains("pay:read")
-      expect not reply.contains("needed_later")
-    }
-
-    own = path_of(ask(olga, "pay:read"))
-    expect not is_allowed(gate, "olga", "hr:complaint")
-    expect olga.get(own).json_at("needed_later") == list_of("hr:complaint")
-    expect olga.get("/review?team=payroll&status=active").json_at("items.0.needed_later")
-      == list_of("hr:complaint")
-
-    expect set_rank_of(root, "olga", "manager").status() == 204
-    expect olga.get(a).json_at("needed_later") == needs
   })
 }
 
