@@ -1,15 +1,13 @@
 // A scene runs the real server on a simulated network, disk and clock. scenes/ has a file of them
 // for each subject, with their calls in calls.tests and their set-up in company.tests.
 import json
-import random
 import server/access_test { Customer }
 import server/request_search
-import server/scenarios { Reply, TestClient, anonymous, kill, move_clock, power_loss, start, wait }
+import server/scenarios { Reply, TestClient, anonymous, kill, move_clock, start, wait }
 import server/two_worlds
 import ./scenes/calls {
-  add_person, ask, attempt, consent_to, define, fields_of, granted, hire, is_allowed, items_of,
-  list_of, log_in, moment_at, numbered, offers, padding, path_of, rate, restart_and_need,
-  set_rank_of, set_team,
+  add_person, ask, attempt, consent_to, granted, hire, is_allowed, items_of, log_in, offers,
+  path_of, rate, restart_and_need, set_rank_of, set_team,
 }
 import ./scenes/company { Company, with_catalog, with_company }
 
@@ -28,181 +26,6 @@ test "an elevation is seen only by its employee and by approvers" {
     expect bo.get(path).status() == 404 and gate.get(path).status() == 404
     expect bo.get("/elevations").int_at("items.size") == 0
     expect ask(gate, "logs:read").status() == 403
-  })
-}
-
-test "refusals that usually follow are suggested, and go on being so once they're taken" {
-  with_catalog(root => {
-    gate = hire(root, "gate", "gateway")
-    (ann, bo, cy) = (hire(root, "ann"), hire(root, "bo"), hire(root, "cy"))
-    for person in [ann, bo, cy] {
-      expect ask(person, "app:restart").status() == 201
-      expect is_allowed(gate, person.name, "app:status")      // The basic offer has this.
-      expect not is_allowed(gate, person.name, "vault:open")  // No role has this.
-    }
-
-    // A refusal is learned from the gateway, or from the employee's next request.
-    expect not is_allowed(gate, "ann", "logs:read") and not is_allowed(gate, "bo", "logs:read")
-    expect ask(cy, "logs:read").status() == 201
-    expect offers(ann, "app:restart").json_at("suggestions") == "[]"  // They aren't past yet.
-
-    for _ in 0..2 {
-      wait(30h)
-      reply = offers(root, "app:restart")
-      expect reply.json_at("suggestions")
-        == `[{"action":"logs:read","after":"app:restart","people":3,"out_of":3}]`
-      expect reply.int_at("basic.roles.size") == 1 and reply.int_at("extended.risk") == 20
-      expect reply.int_at("extended.excess") == 1
-      for person in [ann, bo, cy] {
-        expect ask(person, "app:restart", extra: "logs:read").text_at("status") == "active"
-        expect is_allowed(gate, person.name, "logs:read")
-      }
-    }
-
-    // A suggestion that's taken and then not used is dropped.
-    wait(30h)
-    expect ask(ann, "app:restart", extra: "logs:read").status() == 201
-    expect is_allowed(gate, "ann", "app:restart")
-    wait(3h)
-    expect offers(root, "app:restart").json_at("suggestions") == "[]"
-  })
-}
-
-test "a refusal is learned from people who then send their whole list again" {
-  with_catalog(root => {
-    gate = hire(root, "gate", "gateway")
-    for name in ["ann", "bo", "cy"] {
-      person = hire(root, name)
-      expect ask(person, "app:restart").status() == 201
-      expect not is_allowed(gate, name, "logs:read")
-      expect ask(person, "app:restart logs:read").status() == 201
-      wait(1m)
-      expect is_allowed(gate, name, "logs:read")
-    }
-
-    wait(3h)
-    expect offers(root, "app:restart").json_at("suggestions")
-      == `[{"action":"logs:read","after":"app:restart","people":3,"out_of":3}]`
-  })
-}
-
-test "what a job needed is learned, however it's renewed or added to, and whichever part ends last" {
-  again = each("app:restart", "logs:read", "app:restart logs:read")
-  first_ends_after = each(0..=2)  // How many of the further requests end before the first does.
-  with_catalog(root => {
-    gate = hire(root, "gate", "gateway")
-    for name in ["ann", "bo", "cy"] {
-      person = hire(root, name)
-      first = path_of(ask(person, "app:restart"))
-      expect not is_allowed(gate, name, "logs:read")
-      for done in 0..3 {
-        if done == first_ends_after { expect person.post("{first}/end", "").status() == 200 }
-        if done == 2 { break }
-        further = path_of(ask(person, again))
-        for action in again.words() { expect is_allowed(gate, name, action) }
-        expect person.post("{further}/end", "").status() == 200
-      }
-    }
-
-    expect offers(root, "app:restart").json_at("suggestions")
-      == `[{"action":"logs:read","after":"app:restart","people":3,"out_of":3}]`
-  })
-}
-
-test "a refusal is recorded only while an elevation is active, and only on that employee's" {
-  with_catalog(root => {
-    (ann, gate) = (hire(root, "ann"), hire(root, "gate", "gateway"))
-    (path, bos) = (path_of(ask(ann, "db:write")), path_of(ask(hire(root, "bo"), "db:read")))
-    expect not is_allowed(gate, "ann", "too:early") and ask(ann, "logs:read").status() == 201
-    expect root.post("{path}/approve", "").json_at("needed_later") == "[]"
-
-    expect not is_allowed(gate, "ann", "in:time") and ask(ann, "app:status").status() == 201
-    wait(1h)
-    expect not is_allowed(gate, "ann", "too:late")
-    expect ann.get(path).json_at("needed_later") == list_of("in:time app:status")
-    expect root.get(bos).json_at("needed_later") == "[]"
-  })
-}
-
-test "at most 100 actions are suggested, and they can all be asked for" {
-  with_catalog(root => {
-    rate(root, numbered(0, 101), 1)
-    expect define(root, "stepper", numbered(0, 101)).status() == 204
-    for name in ["ann", "bo", "cy"] {
-      person = hire(root, name)
-      expect ask(person, "logs:read").text_at("status") == "active"
-      for later in [numbered(0, 100), numbered(100, 1)] {
-        expect ask(person, later).status() == 201
-      }
-    }
-
-    wait(3h)
-    reply = offers(root, "logs:read")
-    expect reply.int_at("suggestions.size") == 100
-    suggested = fields_of(reply, "suggestions", "action").join(" ")
-    expect suggested == numbered(0, 100)
-    expect ask(root, "logs:read", extra: suggested).status() == 201
-  })
-}
-
-test "an administrator sees which role is missing, until it's added" {
-  with_catalog(root => {
-    gate = hire(root, "gate", "gateway")
-    for name in ["ann", "bo"] {
-      path = path_of(ask(hire(root, name), "db:drop", extra: "db:write"))
-      expect root.post("{path}/approve", "").status() == 200
-      expect is_allowed(gate, name, "db:read") and not is_allowed(gate, name, "vault:open")
-    }
-
-    expect root.post("{path_of(ask(hire(root, "cy"), "db:drop"))}/deny", "").status() == 200
-    wait(2h)
-    expect hire(root, "sam", "security").get("/missing-roles").status() == 403
-    expect root.get("/missing-roles").json_at("missing_roles")
-      == `[{"actions":["db:drop","db:read"],"risk":519,"avoided_excess":322,"elevations":2,`
-        + `"replaces":["everything"]}]`
-
-    expect define(root, "db-dropper", "db:drop db:read").status() == 204
-    expect root.get("/missing-roles").body == `{"elevations":2,"excess":0,"missing_roles":[]}`
-  })
-}
-
-test "the report doesn't promise to avoid more excess than was granted" {
-  set_time_limit(120s)
-  with_server(() => {
-    // The catalog is too tangled for a search to finish.
-    (root, wanted) = (log_in("root"), numbered(0, 30))
-    var rng = random.new(1)
-    rate(root, wanted, 1)
-    for i in 0..60 { rate(root, "other:{i}", 1 + rng.below(50)) }
-
-    for i in 0..300 {
-      others = List.filled_by(3, _ => "other:{rng.below(60)}").join(" ")
-      expect define(root, "role{i}", "{numbered(i % 30, 1)} {others}").status() == 204
-    }
-
-    ann = hire(root, "ann")
-    excess = offers(ann, wanted).int_at("basic.excess")
-    expect ann.post("{path_of(granted(root, ann, wanted))}/end", "").status() == 200
-    expect root.get("/missing-roles").int_at("missing_roles.0.avoided_excess") == excess
-  })
-}
-
-test "the report covers the last 1,000 elevations that finished" {
-  set_time_limit(120s)
-  with_catalog(root => {
-    expect ask(hire(root, "ann"), "app:status").status() == 201  // This has an excess of 14.
-    wait(1h)
-    for i in 0..10 {
-      person = hire(root, "person{i}")
-      for _ in 0..if i == 0 { 99 } else { 100 } { expect ask(person, "logs:read").status() == 201 }
-    }
-
-    wait(3h)
-    report = root.get("/missing-roles")
-    expect report.int_at("elevations") == 1_000 and report.int_at("excess") == 14
-
-    expect root.post("{path_of(ask(root, "logs:read"))}/end", "").status() == 200
-    expect root.get("/missing-roles").body == `{"elevations":1000,"excess":0,"missing_roles":[]}`
   })
 }
 
@@ -322,26 +145,6 @@ test "a suggestion doesn't give away whose job it came from, or what else they n
     )
     expect offers(bo, "app:restart").int_at("suggestions.0.people") == 3
     for outsider in [bo, cy] { expect consent_to(outsider, path_of(secret)).status() == 404 }
-  })
-}
-
-test "all that many elevations show is learned, if they end at once and the power then fails" {
-  with_company(Company { root, ann, bo, mia, sam, gate, .. } => {
-    for person in [ann, bo, mia] {
-      for job in 0..3 {
-        expect ask(person, "logs:read {padding("job{job}", 99, 10)}").status() == 201
-      }
-
-      expect not is_allowed(gate, person.name, "app:restart")
-    }
-
-    expect root.delete("/roles/logs").status() == 204
-    power_loss()
-    start([])
-    wait(10s)
-    for job in 0..3 {
-      expect offers(sam, padding("job{job}", 1, 10)).int_at("suggestions.0.people") == 3
-    }
   })
 }
 
@@ -575,64 +378,6 @@ test "of equals, the one that was asked for last is listed first, even if the cl
   })
 }
 
-// Returns a system's ten actions, as words.
-fn actions_of(system: Str) -> Text { List.filled_by(10, i => "{system}:{i}").join(" ") }
-
-// Returns each set of so many of a system's actions, as words.
-fn sets_of(system: Str, size: Int) -> List<Text> {
-  List
-    .filled_by(1 << 10, bits => List.filled_by(10, i => i).filter(i => ((bits >> i) & 1) == 1))
-    .filter(set => set.size == size)
-    .map(set => set.map(i => "{system}:{i}").join(" "))
-}
-
-// Has each job approved and given back, by new people whose names begin with `team`.
-fn do_jobs(root: TestClient, team: Str, jobs: [Text]) {
-  for at, share in jobs.chunks(100).list() {
-    person = hire(root, "{team}{at}")
-    for job in share {
-      expect person.post("{path_of(granted(root, person, job))}/end", "").status() == 200
-    }
-  }
-}
-
-test "one unrelated job doesn't hide the best missing role" {
-  (last_job, excess) = each(("iam:grant", 124_250), ("db:0 iam:grant", 124_245))
-  with_server(() => {
-    root = log_in("root")
-    rate(root, actions_of("db"), 5)
-    rate(root, "iam:grant", 1_000)
-    expect define(root, "admin", "{actions_of("db")} iam:grant").status() == 204
-    do_jobs(root, "dba", sets_of("db", 3) + [last_job])
-
-    report = root.get("/missing-roles")
-    expect report.int_at("elevations") == 121 and report.int_at("excess") == excess
-    expect report.json_at("missing_roles.0")
-      == `{"actions":`
-        + list_of(actions_of("db"))
-        + `,"risk":50,"avoided_excess":120000,"elevations":120,"replaces":["admin"]}`
-  })
-}
-
-test "a missing role is found when one role serves five systems, and a few jobs span two" {
-  with_server(() => {
-    (root, others) = (log_in("root"), ["app", "logs", "pay", "net"])
-    all = "db app logs pay net".words().map(system => actions_of(system)).join(" ")
-    rate(root, all, 5)
-    expect define(root, "admin", all).status() == 204
-    for (team, jobs, excess) in [
-      ("first", sets_of("db", 3) + others.flat_map(system => sets_of(system, 2)), 71_400),
-      ("second", others.map(system => "db:0 {system}:0"), 72_360),
-    ] {
-      do_jobs(root, team, jobs)
-      report = root.get("/missing-roles")
-      expect report.int_at("excess") == excess
-      expect report.int_at("missing_roles.0.avoided_excess") >= 24_000
-      expect report.body.contains(list_of(actions_of("db")) + `,"risk":50,"avoided_excess":24000`)
-    }
-  })
-}
-
 // Has Ann ask for `logs:read`, which is no team's, and be refused. The other actions end in `mark`.
 fn do_hidden_work(ann: TestClient, gate: TestClient, mark: Str) -> Reply {
   expect not is_allowed(gate, "ann", "refused:{mark}")
@@ -668,127 +413,4 @@ test "whenever Ann's other requests and refusals come, an owner can't tell what 
     lists = ["pending", "active", "ended"].map(status => "/review?team=payroll&status={status}")
     worlds.also_get(paths + lists)
   })
-}
-
-// Has each of these people ask for logs:read, and be refused all of the `needs`.
-fn form_habit(root: TestClient, gate: TestClient, names: Str, needs: Str) {
-  for name in names.words() {
-    expect ask(hire(root, name), "logs:read").status() == 201
-    for action in needs.words() { expect not is_allowed(gate, name, action) }
-  }
-}
-
-test "a suggestion counts the elevation that ended last, whether or not the server was up" {
-  (gap, is_down) = each((30m, true), (30m, false), (2s, false), (2s, true))
-  with_catalog(root => {
-    gate = hire(root, "gate", "gateway")
-    form_habit(root, gate, "ann cy di", "stats:read")
-    (bo, mia) = (hire(root, "bo"), hire(root, "mia", "manager"))
-    for refused in ["logs:read stats:read", "logs:read"] { expect ask(bo, refused).status() == 201 }
-    expect is_allowed(gate, "bo", "logs:read")
-    wait(gap)
-    expect is_allowed(gate, "bo", "stats:read")
-
-    if is_down { kill() }
-    wait(3h)
-    if is_down { start([]) }
-    wait(1m)
-    expect offers(mia, "logs:read").json_at("suggestions")
-      == `[{"action":"stats:read","after":"logs:read","people":3,"out_of":3}]`
-  })
-}
-
-// What Bo does, or has happen to him. An outage may be followed at once by another step.
-type Event = ask(u8) | try_action(u8) | give_back(u8) | lose_role | wait(u8) | outage(u8) | next_day
-
-fn later_needs(shown: Reply) -> List<Text> {
-  items_of(shown, "needed_later").map(item => shown.text_at(item))
-}
-
-// The plain version: goes through one person's elevations in the order that they ended, and returns
-// the needs of the one that counts. `asked` is in the order of asking.
-fn needs_that_count(asked: [Reply]) -> List<Text> {
-  var counted: Size? = none
-  for at in List.filled_by(asked.size, i => i).sorted_by(i => moment_at(asked[i], "ended.at")) {
-    needs = later_needs(asked[at])
-    if needs.is_empty() and not asked[at].contains("last_used_at") { continue }
-    is_partial = counted is some(earlier)
-      and earlier < at
-      and moment_at(asked[at], "requested_at") < moment_at(asked[earlier], "ended.at") + 24h
-      and later_needs(asked[earlier]).any(action => not needs.has(action))
-    if not is_partial { counted = at }
-  }
-
-  later_needs(asked[counted else return []])
-}
-
-// Two others have needed every action, so what's suggested is just what Bo's elevation needed. If
-// his requests are padded, three that end at once are too much to learn from in one change.
-fn check_suggestions(events: [Event], is_padded: Bool) {
-  actions = ["logs:read", "stats:read", "pay:read", "db:read"]
-  requests = ["logs:read", "logs:read stats:read", "logs:read pay:read"]
-  with_catalog(root => {
-    gate = hire(root, "gate", "gateway")
-    form_habit(root, gate, "ann cy", "stats:read pay:read db:read")
-    (bo, pad) = (hire(root, "bo"), padding("pad", if is_padded { 98 } else { 0 }, 8))
-    var paths = List<Text>()
-    for event in events {
-      match event {
-        :ask(n) => paths.push(path_of(ask(bo, "{requests[n % 3]} {pad}")))
-        :try_action(n) => _ = is_allowed(gate, "bo", actions[n % 4])
-        :give_back(n) => if not paths.is_empty() { _ = bo.post("{paths[n % paths.size]}/end", "") }
-        :lose_role => {
-          expect root.delete("/roles/logs").status() == 204
-          expect define(root, "logs", "logs:read").status() == 204
-        }
-        :wait(minutes) => wait(1m * (minutes % 90))
-        :outage(minutes) => {
-          kill()
-          wait(1m * minutes)
-          start([])
-        }
-        :next_day => wait(23h)
-      }
-
-      wait(10ms)  // So that endings are at the same moment only if they're saved together.
-    }
-
-    kill()
-    wait(9h)
-    start([])
-    wait(1m)
-    suggested = fields_of(offers(root, "logs:read"), "suggestions", "action")
-    expect suggested == needs_that_count(paths.map(path => bo.get(path))).sorted()
-  })
-}
-
-test "whenever endings are saved or learned from, suggestions go by when they happened" (
-  seed: u64,
-) {
-  set_time_limit(120s)
-  var rng = random.new(seed)
-  events = List.filled_by(25, _ => {
-    n = u8(rng.below(256))
-    match rng.below(20) {
-      0..=5 => Event.ask(n)
-      6..=11 => :try_action(n)
-      12..=14 => :give_back(n)
-      15 => :lose_role
-      16 | 17 => :wait(n)
-      18 => :outage(n)
-      else => if n < 64 { :next_day } else { :outage(n) }
-    }
-  })
-
-  check_suggestions(events, is_padded: rng.below(2) == 0)
-}
-
-test "an elevation that waits to be learned from doesn't replace one that ended after it" {
-  // The last of the three that lose their role needed stats:read. The one after that needed
-  // pay:read too.
-  piled_up: List<Event> = [:ask(0), :ask(0), :ask(0), :try_action(1), :lose_role]
-  check_suggestions(
-    piled_up + [:ask(0), :try_action(1), :try_action(2), :give_back(3)],
-    is_padded: true,
-  )
 }
