@@ -1,34 +1,20 @@
 import random
 import ./access { Viewer }
-import ./desk { Wish }
-import ./offer
-import ./samples { actions }
 import ./catalog
+import ./desk
+import ./samples { ask, catalog_of }
 
 // Ann is granted a, b or both every 10 s. Partway through, their rating changes, and so do her
 // times.
 fn with_grants(edit rng: random.Rng, count: Int) -> State {
-  var state = State {}
-  for action in actions("ab") {
-    state.catalog.rate(action, 1)
-    state.catalog.define(action, Set.of([action]), action)
-  }
-
+  var state = State { catalog: catalog_of("a b") }
   for at in 0..count {
     (id, now) = ("{at}", Moment.epoch() + 10s * at)
     if rng.below(10) == 0 {
       state.catalog.rate("a", catalog.Rating(1 + 60 * rng.below(3)))
     }
 
-    refused = actions(["a", "b", "ab"][rng.below(3)])
-    wish = Wish { employee: "ann", reason: "a test", refused, extra: [] }
-    desk.submit(
-      edit state,
-      id,
-      wish,
-      offer.cover_for(state.catalog, state.teams, wish.employee, refused),
-      now,
-    )
+    ask(edit state, id, "ann", ["a", "b", "ab"][rng.below(3)], now)
     if state.elevation(id).status() is :pending {
       desk.approve(edit state, Viewer { id: "sam", rank: :security }, id, now)
     }

@@ -1,7 +1,7 @@
 // Runs random histories, and watches them only as a gateway could, by asking what's allowed.
 import ./checks
 import ./offer
-import ./samples { actions, letters_in, roster }
+import ./samples { actions, ask, catalog_of, letters_in, roster }
 
 const risks: List<catalog.Rating> = [4, 9, 12, 20, 35, 50, 70, 120]
 
@@ -10,13 +10,7 @@ type Step = ask(u8, u8) | approve(u8, Approver) | give_back(u8) | use(u8) | wait
 type Approver = manager | security
 
 fn stocked() -> State {
-  var state = State {}
-  for at, action in actions("abcdefgh") { state.catalog.rate(action, risks[at]) }
-  for name in "a b c d ab ce ef g abcdefgh".words() {
-    state.catalog.define(name, Set.of(actions(name)), name)
-  }
-
-  state
+  State { catalog: catalog_of("a b c d ab ce ef g abcdefgh", risks) }
 }
 
 test "whatever someone gets within a day was approved for all of it together" (steps: List<Step>) {
@@ -27,21 +21,9 @@ test "whatever someone gets within a day was approved for all of it together" (s
     var trusted_with: Int? = none  // The most risk that this step's grant may add up to.
     match step {
       :ask(some_bits, more_bits) => {
-        wish = Wish {
-          employee: "ann",
-          reason: "a test",
-          refused: actions(letters_in(some_bits & more_bits)),
-          extra: [],
-        }
-
-        if wish.refused.is_empty() or ids.size == max_requests_per_day { continue }
-        submit(
-          edit state,
-          "{at}",
-          wish,
-          offer.cover_for(state.catalog, state.teams, wish.employee, wish.refused),
-          now,
-        )
+        letters = letters_in(some_bits & more_bits)
+        if letters.is_empty() or ids.size == max_requests_per_day { continue }
+        ask(edit state, "{at}", "ann", letters, now)
         ids.push("{at}")
         if state.elevation("{at}").status() is :active { trusted_with = 20 }
       }
@@ -108,26 +90,14 @@ fn held_roles(state: State, ids: [Text], now: Moment) -> List<(Text, Text)> {
 }
 
 test "a revocation takes just its roles, and for a day nothing is automatic" (moves: List<Move>) {
-  var state = State {}, now = Moment.epoch(), ids = List<Text>(), revoked_at = Map<Text, Moment>()
-  for action in actions("abc") {
-    state.catalog.rate(action, 1)  // So only a revocation can make a request wait.
-    state.catalog.define(action, Set.of([action]), action)
-  }
-
+  var state = State { catalog: catalog_of("a b c") }  // So only a revocation makes a request wait.
+  var now = Moment.epoch(), ids = List<Text>(), revoked_at = Map<Text, Moment>()
   sam = Viewer { id: "sam", rank: :security }
   for at, move in moves {
     match move {
       :ask(is_ann, bits) => if ids.size < max_requests_per_day {
         employee = if is_ann { "ann" } else { "bo" }
-        refused = actions(letters_in(1 + bits % 7))
-        wish = Wish { employee, reason: "a test", refused, extra: [] }
-        submit(
-          edit state,
-          "{at}",
-          wish,
-          offer.cover_for(state.catalog, state.teams, wish.employee, refused),
-          now,
-        )
+        ask(edit state, "{at}", employee, letters_in(1 + bits % 7), now)
         ids.push("{at}")
         has_to_wait = revoked_at.get(employee) is some(then) and now - then < 24h
         expect state.elevation("{at}").status() == if has_to_wait { :pending } else { :active }
@@ -187,20 +157,15 @@ fn missing(plain: Map<Text, PlainTeam>, asked: PlainRequest, roles: [Text]) -> L
 }
 
 test "Ann holds just what a plain version of the teams and consents allows" (turns: List<Turn>) {
-  var state = State {}, now = Moment.epoch(), plain = Map<Text, PlainTeam>()
+  var state = State { catalog: catalog_of("a b bc cd") }
+  var now = Moment.epoch(), plain = Map<Text, PlainTeam>()
   var asked = List<PlainRequest>(), active = Set<Size>(), pending = Set<Size>()
-  for action in actions("abcd") { state.catalog.rate(action, 1) }
-  for role in ["a", "b", "bc", "cd"] { state.catalog.define(role, Set.of(actions(role)), role) }
-
   var was_revoked = false
   for turn in turns.first_items(100) {
     match turn {
       :ask(bits) => {
-        refused = actions(letters_in(1 + bits % 15))
-        found = offer.cover_for(state.catalog, state.teams, "ann", refused)
-        wish = Wish { employee: "ann", reason: "a test", refused, extra: [] }
-        submit(edit state, "{asked.size}", wish, found, now)
-        request = PlainRequest { roles: found.versions() }
+        ask(edit state, "{asked.size}", "ann", letters_in(1 + bits % 15), now)
+        request = PlainRequest { roles: state.elevation("{asked.size}").versions() }
         has_to_wait = was_revoked or not missing(plain, request, request.roles).is_empty()
         if has_to_wait { pending.add(asked.size) } else { active.add(asked.size) }
         asked.push(request)

@@ -1,15 +1,7 @@
 // These go through `cover_for`, so they judge the search with the effort that an employee gets.
 import random
 import ./catalog { Rating, actions_allowed_by, risk_of }
-import ./samples { actions, names, roster, tangled }
-
-fn catalog_of(role_names: Str, risks: [Rating]) -> Catalog {
-  var stocked = Catalog()
-  for at, action in actions("abcdefgh") { stocked.rate(action, risks.get(at) else 1) }
-  for name in role_names.words() { stocked.define(name, Set.of(actions(name)), name) }
-
-  stocked
-}
+import ./samples { actions, catalog_of, names, roster, tangled }
 
 fn without_teams(stocked: Catalog, wanted: [Text]) -> Cover {
   cover_for(stocked, Teams(), "ann", wanted)

@@ -1,7 +1,11 @@
-// Catalogs for tests. In the small ones, each action is one letter.
+// Catalogs and requests for the tests that need no server. In the small ones, each action is one
+// letter.
 import random
 import server/store
 import ./catalog { Catalog, Rating, Role }
+import ./desk { Wish }
+import ./offer
+import ./state { State }
 import ./teams { Roster }
 
 pub fn actions(letters: Str) -> List<Text> { letters.char_list().map(letter => "{letter}") }
@@ -23,6 +27,15 @@ pub fn ratings(risks: [Rating] = []) -> catalog.Ratings {
   }
 
   rated
+}
+
+// Rates a to h in the same way, and has these roles, each named after its actions.
+pub fn catalog_of(role_names: Str, risks: [Rating] = []) -> Catalog {
+  var stocked = Catalog()
+  for at, action in actions("abcdefgh") { stocked.rate(action, risks.get(at) else 1) }
+  for name in role_names.words() { stocked.define(name, Set.of(actions(name)), name) }
+
+  stocked
 }
 
 // Generated tests draw a set of the first eight letters as the bits of a byte.
@@ -54,4 +67,11 @@ pub fn roster(owners: Str, members: Str = "") -> Roster {
     owners: Frozen.of(Set.of(owners.words().map(id => "{id}"))),
     members: Frozen.of(Set.of(members.words().map(id => "{id}"))),
   }
+}
+
+// Asks for these actions as the route does, with the roles that an offer would have.
+pub fn ask(edit state: State, id: Str, employee: Str, letters: Str, now: Moment) {
+  wish = Wish { employee, reason: "job {id}", refused: actions(letters), extra: [] }
+  found = offer.cover_for(state.catalog, state.teams, employee, wish.refused)
+  desk.submit(edit state, id, wish, found, now)
 }

@@ -2,11 +2,10 @@
 import error
 import server/members
 import server/saved_state
-import ./desk { Wish }
-import ./offer
-import ./samples { actions, letters_in, roster }
-import ./state { database }
 import ./catalog
+import ./desk
+import ./samples { actions, catalog_of, letters_in, roster }
+import ./state { database }
 
 data Company {
   state: State,
@@ -19,22 +18,19 @@ data Company {
 
 // Each role is named after its actions. Olga's team owns `c`, and only Ann is in it.
 fn new_company() -> Company {
-  var tx = saved_state.fake_tx("", Moment.epoch()), state = State {}
+  var tx = saved_state.fake_tx("", Moment.epoch())
+  var state = State { catalog: catalog_of("a b c cd", [4, 4, 5, 5]) }
   [ann, bo, olga] = ["ann", "bo", "olga"].map(
     name => members.add_account(edit tx, name, members.no_password(), database).id
   ) else panic("there are three names")
 
-  for at, action in actions("abcd") { state.catalog.rate(action, catalog.Rating(4 + at / 2)) }
-  for role in ["a", "b", "c", "cd"] { state.catalog.define(role, Set.of(actions(role)), role) }
   state.teams.define("team", roster(olga, ann), Set.of(actions("c")))
   Company { state, people: tx.members, ann, bo, olga }
 }
 
 fn Company.ask(edit self, employee: Str, letters: Str, now: Moment) {
   id = @ids.size.zero_pad(3)
-  wish = Wish { employee, reason: "job {id}", refused: actions(letters), extra: [] }
-  found = offer.cover_for(@state.catalog, @state.teams, employee, wish.refused)
-  desk.submit(edit @state, id, wish, found, now)
+  samples.ask(edit @state, id, employee, letters, now)
   @ids.push(id)
 }
 
