@@ -10,41 +10,28 @@ import sys
 from concurrent.futures import ThreadPoolExecutor
 
 sys.path.append(os.path.join(os.path.dirname(__file__), "../test"))
-from service import PASSWORD, call, hire, log_in, send, start
+from service import PASSWORD, add_role, ask, call, hire, is_allowed, log_in, send, start
 
 numbers = itertools.count()
 
 
-def ask(token, action, padding):
-    """Returns the elevation's id, or none if memory is full."""
-    unknown = [f"{next(numbers)}:".ljust(200, "x") for _ in range(padding)]
-    status, text = send(token, "POST", "/elevations", {"refused": [action] + unknown, "reason": "r"})
-    assert status in [201, 507], (status, text)
-    return json.loads(text).get("id")
-
-
-def add_role(name):
-    call(root, "POST", "/actions", {"actions": [{"action": name, "risk": 5}]}, status=204)
-    call(root, "PUT", "/roles/{}", {"actions": [name]}, name, 204)
+def unknown(count):
+    return [f"{next(numbers)}:".ljust(200, "x") for _ in range(count)]
 
 
 def grant(name):
     """Hires someone who holds the role of that name through 100 requests, and returns one of those."""
-    add_role(name)
+    add_role(root, name, name, 5)
     token = hire(root, name, "employee")
-    return [ask(token, name, 13) for _ in range(100)][0]
+    return [ask(token, [name] + unknown(13)) for _ in range(100)][0]["id"]
 
 
 def log_in_and_out(times):
     for _ in range(times):
         status, text = send(None, "POST", "/login", {"name": "bo", "password": PASSWORD})
-        assert status in [200, 429, 507], (status, text)  # The ticket allows a limit, and memory is full.
+        assert status in [200, 429, 507], (status, text)  # Logins have a limit, and memory is full.
         if status == 200:
             call(json.loads(text)["token"], "POST", "/logout", status=204)
-
-
-def is_allowed(name):
-    return call(gate, "POST", "/checks", {"employee": name, "action": name})["allowed"]
 
 
 REMOVALS = {
@@ -59,17 +46,17 @@ try:
     root = log_in("root")
     gate, _, _ = hire(root, "gate", "gateway"), hire(root, "sam", "security"), hire(root, "bo", "employee")
     ids = {name: grant(name) for name in REMOVALS}
-    add_role("app")
+    add_role(root, "app", "app", 5)
     fillers = itertools.cycle([hire(root, f"filler-{i}", "employee") for i in range(40)])
     for padding in [99, 10, 0]:
-        while id := ask(token := next(fillers), "app", padding):
-            call(token, "POST", "/elevations/{}/end", name=id)
+        while held := ask(token := next(fillers), ["app"] + unknown(padding), statuses=[201, 507]):
+            call(token, "POST", "/elevations/{}/end", name=held["id"])
 
     with ThreadPoolExecutor(3) as pool:
         list(pool.map(log_in_and_out, [20_000] * 3))
     for name, take_away in REMOVALS.items():
-        assert is_allowed(name), name
+        assert is_allowed(gate, name, name), name
         take_away()
-        assert not is_allowed(name), name
+        assert not is_allowed(gate, name, name), name
 finally:
     server.kill()

@@ -9,15 +9,14 @@ import sys
 from concurrent.futures import ThreadPoolExecutor
 
 sys.path.append(os.path.join(os.path.dirname(__file__), "../test"))
-from service import call, hire, log_in, slowest, start
+from service import ask, call, hire, log_in, rate, slowest, start
 
 
 def work(name):
     """Each request is a need of the five before it, which are still active."""
     rng, token, held = random.Random(name), hire(root, name, "employee"), []
     for _ in range(50):
-        body = {"refused": rng.sample(actions, 100), "reason": "r"}
-        held.append(call(token, "POST", "/elevations", body, status=201)["id"])
+        held.append(ask(token, rng.sample(actions, 100))["id"])
         call(root, "POST", "/elevations/{}/approve", name=held[-1])
         if len(held) > 5:
             call(token, "POST", "/elevations/{}/end", name=held.pop(0))
@@ -28,7 +27,7 @@ def work(name):
 server = start(STET_MEMORY="4G")
 try:
     root, actions = log_in("root"), [f"{i:05}:".ljust(200, "x") for i in range(20_000)]
-    call(root, "POST", "/actions", {"actions": [{"action": a, "risk": 5} for a in actions]}, status=204)
+    rate(root, actions, 5)
     for i in range(100):
         call(root, "PUT", "/roles/{}", {"actions": actions[200 * i:200 * (i + 1)]}, f"role-{i}", 204)
     with ThreadPoolExecutor(4) as pool:

@@ -1,28 +1,15 @@
 #!/usr/bin/env python3
 """Fills the built server's memory with requests, and then takes a role away in each way that there is."""
 import itertools
-import json
 import random
 import shutil
 import string
 
-from service import call, hire, log_in, send, start
+from service import add_role, ask, call, hire, is_allowed, log_in, rate, set_team, start
 
 MEMORY = "128M"
 MAX_ACTIONS = 20_000
 rng = random.Random(1)
-
-
-def add_role(name, action, risk):
-    call(root, "POST", "/actions", {"actions": [{"action": action, "risk": risk}]}, status=204)
-    call(root, "PUT", "/roles/{}", {"actions": [action]}, name, 204)
-
-
-def ask(token, actions, reason="r"):
-    """Returns the status, and the elevation if there is one."""
-    body = {"refused": actions[:100], "extra": actions[100:], "reason": reason}
-    status, text = send(token, "POST", "/elevations", body)
-    return status, json.loads(text)
 
 
 def list_all(route, cursor=""):
@@ -34,37 +21,31 @@ def unknown(count, size):
     return ["".join(rng.choices(string.ascii_letters, k=size)) for _ in range(count)]
 
 
-def is_allowed(name, action):
-    return call(gate, "POST", "/checks", {"employee": name, "action": action})["allowed"]
-
-
 def fill_memory():
     """Makes smaller and smaller requests, until there's no room even for the smallest."""
     for size in [99, 10, 0]:
         for name, token in fillers:
-            status, reply = ask(token, ["app:restart"] + unknown(size, 200))
-            if status != 201:
+            reply = ask(token, ["app:restart"] + unknown(size, 200), statuses=[201, 507])
+            if reply is None:
                 break
-            assert is_allowed(name, "app:restart")  # So that the lessons fill much of the memory.
+            assert is_allowed(gate, name, "app:restart")  # So that the lessons fill much of the memory.
             call(token, "POST", "/elevations/{}/end", name=reply["id"])
-        assert status == 507, (status, reply)
 
 
 def grant(name, requests, refusals=(), reason="r"):
     """Hires someone who holds the role of that name through these requests, or as many as they may make."""
-    add_role(name, name, 5)
+    add_role(root, name, name, 5)
     token, ids = hire(root, name, "employee"), []
     for actions in requests:
-        status, reply = ask(token, [name] + actions, reason)
-        if status == 429:
+        reply = ask(token, [name] + actions, reason, statuses=[201, 429])
+        if reply is None:
             break
-        assert status == 201, (status, reply)
         ids.append(reply["id"])
         if reply["status"] == "pending":
             call(root, "POST", "/elevations/{}/approve", name=reply["id"])
-        assert is_allowed(name, name)  # Nothing is learned from one that wasn't used.
+        assert is_allowed(gate, name, name)  # Nothing is learned from one that wasn't used.
     for action in refusals:
-        assert not is_allowed(name, action)
+        assert not is_allowed(gate, name, action)
     return token, ids
 
 
@@ -73,7 +54,7 @@ def grant_to_all():
     these people makes one of those as large as they can."""
     known = unknown(199, 4)
     for action in known:
-        add_role(action.ljust(100, "x"), action, 1)
+        add_role(root, action.ljust(100, "x"), action, 1)
     return {name: grant(name, *shape) for name, shape in {
         "ordinary": [[[]]],
         "padded": [[unknown(199, 200)] * 100],
@@ -85,14 +66,9 @@ def grant_to_all():
     }.items()}
 
 
-def set_team():
-    """The team has all of the holders' actions, and as many more as it takes to fill the catalog."""
-    call(root, "PUT", "/teams/{}", {"owners": ["olga"], "members": members, "actions": owned}, "team", 204)
-
-
 def take_out_of_team(name, *_):
     members.remove(name)
-    set_team()
+    set_team(root, "team", members, owned)
 
 
 def release(name, token, ids):
@@ -115,19 +91,21 @@ server = start(STET_MEMORY=MEMORY)
 try:
     root = log_in("root")
     gate, sam = hire(root, "gate", "gateway"), hire(root, "sam", "security")
-    add_role("app", "app:restart", 10)
+    add_role(root, "app", "app:restart", 10)
     fillers = itertools.cycle([(f"filler-{i}", hire(root, f"filler-{i}", "employee")) for i in range(30)])
     grants = grant_to_all()
     olga, members = hire(root, "olga", "employee"), list(grants)
+
+    # The team has all of the holders' actions, and as many more as it takes to fill the catalog.
     owned = [item["action"] for item in list_all("/actions") if item["action"] != "app:restart"]
     padding = unknown(MAX_ACTIONS - 1 - len(owned), 200)
-    call(root, "POST", "/actions", {"actions": [{"action": a, "risk": 1} for a in padding]}, status=204)
+    rate(root, padding, 1)
     owned += padding
     call(root, "PUT", "/roles/{}", {"actions": padding}, "wide", 204)
-    _, wide = ask(hire(root, "wide", "employee"), padding[:1])
+    wide = ask(hire(root, "wide", "employee"), padding[:1])
     call(root, "POST", "/elevations/{}/approve", name=wide["id"])
     members.append("wide")
-    set_team()
+    set_team(root, "team", members, owned)
     fill_memory()
     server.kill()
     server.wait()
@@ -139,9 +117,9 @@ try:
         for name, (token, ids) in grants.items():
             fill_memory()
             sam = log_in("sam")
-            assert is_allowed(name, name), (how, name)
+            assert is_allowed(gate, name, name), (how, name)
             take_away(name, token, ids)
-            assert not is_allowed(name, name), (how, name)
+            assert not is_allowed(gate, name, name), (how, name)
         server.kill()
         server.wait()
         shutil.rmtree("data")
@@ -150,8 +128,8 @@ try:
     shutil.copytree("full", "data")
     server = start(STET_MEMORY=MEMORY)
     fill_memory()
-    assert is_allowed("wide", padding[0])
+    assert is_allowed(gate, "wide", padding[0])
     call(root, "DELETE", "/roles/{}", None, "wide", 204)
-    assert not is_allowed("wide", padding[0])
+    assert not is_allowed(gate, "wide", padding[0])
 finally:
     server.kill()

@@ -7,10 +7,11 @@ import random
 import sys
 from concurrent.futures import ThreadPoolExecutor
 
-from service import call, hire, log_in, slowest, start
+from service import ask, call, hire, is_allowed, log_in, rate, set_team, slowest, start
 
 ELEVATIONS = int(sys.argv[1]) if len(sys.argv) > 1 else 10
 DAILY_QUOTA = 100
+LONGEST_REASON = "r" * 1_000
 OPEN_AT_ONCE = 7  # One person may have no more of the largest requests open.
 
 
@@ -53,46 +54,39 @@ def do_batch(root, gate, name, token, rng, actions, count):
     ids = []
     for _ in range(count):
         picked = rng.sample(actions[100:], 199)
-        body = {"refused": picked[:99] + [actions[0]], "extra": picked[99:], "reason": "r" * 1_000}
-        ids.append(call(token, "POST", "/elevations", body, status=201)["id"])
+        wanted = picked[:99] + [actions[0]] + picked[99:]
+        ids.append(ask(token, wanted, LONGEST_REASON)["id"])
     if count == OPEN_AT_ONCE:
-        call(token, "POST", "/elevations", body, status=429)
+        ask(token, wanted, LONGEST_REASON, statuses=[429])
     assert len(call(root, "GET", "/review?limit=200")["items"]) > 0
     assert len(call(token, "GET", "/elevations?limit=200")["items"]) > 0
     for id in ids:
         call(root, "POST", "/elevations/{}/approve", name=id)
-    assert call(gate, "POST", "/checks", {"employee": name, "action": picked[0]})["allowed"]
-    assert not call(gate, "POST", "/checks", {"employee": name, "action": "unknown"})["allowed"]
+    assert is_allowed(gate, name, picked[0])
+    assert not is_allowed(gate, name, "unknown")
     for id in ids:
         call(token, "POST", "/elevations/{}/end", name=id)
-
-
-def set_team(root, name, members, actions):
-    call(root, "PUT", "/teams/{}", {"owners": ["olga"], "members": members, "actions": actions}, name, 204)
 
 
 def work_with_teams(root, gate, rng, actions):
     """One team owns every action, and then 200 share them, so that the largest requests need nearly all."""
     olga, ann, pat = (hire(root, name, "employee") for name in ["olga", "ann", "pat"])
-    is_allowed = lambda name, action: call(gate, "POST", "/checks", {"employee": name, "action": action})["allowed"]
 
-    def ask(token):
-        picked = rng.sample(actions, 200)
-        body = {"refused": picked[:100], "extra": picked[100:], "reason": "r" * 1_000}
-        return call(token, "POST", "/elevations", body, status=201)
+    def ask_for_most(token):
+        return ask(token, rng.sample(actions, 200), LONGEST_REASON)
 
     set_team(root, "team-0", ["pat"], actions)
     assert call(ann, "GET", "/teams/{}", name="team-0")["actions"] == actions
-    for held in [ask(pat) for _ in range(OPEN_AT_ONCE)]:
+    for held in [ask_for_most(pat) for _ in range(OPEN_AT_ONCE)]:
         call(root, "POST", "/elevations/{}/approve", name=held["id"])
-    assert is_allowed("pat", held["refused"][0])
+    assert is_allowed(gate, "pat", held["refused"][0])
     set_team(root, "team-0", [], actions)
-    assert not is_allowed("pat", held["refused"][0])
+    assert not is_allowed(gate, "pat", held["refused"][0])
 
     for i in range(200):
         set_team(root, f"team-{i}", [], actions[100 * i:100 * (i + 1)])
     assert call(ann, "POST", "/offers", {"refused": rng.sample(actions, 100)})["basic"]["needs"]["consents"]
-    asked = [ask(ann) for _ in range(OPEN_AT_ONCE)]
+    asked = [ask_for_most(ann) for _ in range(OPEN_AT_ONCE)]
     assert len(call(olga, "GET", "/review?limit=200&team=team-0")["items"]) > 0
     call(olga, "GET", "/review?limit=200&team=team-199&status=ended")
     check_counted(call(olga, "GET", "/elevations/{}", name=asked[0]["id"]), asked[1:])
@@ -100,20 +94,19 @@ def work_with_teams(root, gate, rng, actions):
         given = call(olga, "POST", "/elevations/{}/consent", name=held["id"])["consents"]
         assert [one["team"] for one in given] == held["needs"]["consents"]
         call(root, "POST", "/elevations/{}/approve", name=held["id"])
-    assert is_allowed("ann", held["refused"][0])
+    assert is_allowed(gate, "ann", held["refused"][0])
     assert call(olga, "POST", "/elevations/{}/end", name=held["id"])["ended"]["why"] == "revoked"
 
 
 def work_with_longest_lists(root):
     """The rest of a day's requests are each shown with five that have the most roles, and the longest names."""
     token, actions = hire(root, "lee", "employee"), [f"small-{i}" for i in range(200)]
-    call(root, "POST", "/actions", {"actions": [{"action": a, "risk": 1} for a in actions]}, status=204)
+    rate(root, actions, 1)
     for action in actions:
         call(root, "PUT", "/roles/{}", {"actions": [action]}, action.ljust(100, "x"), 204)
-    large = {"refused": actions[:100], "extra": actions[100:], "reason": "r" * 1_000}
-    call(root, "POST", "/actions", {"actions": [{"action": actions[-1], "risk": 2}]}, status=204)
-    bodies = [large] * 5 + [{"refused": actions[:1], "reason": "r"}] * (DAILY_QUOTA - 5)
-    asked = [call(token, "POST", "/elevations", body, status=201) for body in bodies]
+    rate(root, actions[-1:], 2)
+    asked = [ask(token, actions, LONGEST_REASON) for _ in range(5)]
+    asked += [ask(token, actions[:1]) for _ in range(DAILY_QUOTA - 5)]
 
     listed, page = [], {"next": ""}
     while "next" in page:

@@ -8,7 +8,7 @@ import shutil
 import sys
 from concurrent.futures import ThreadPoolExecutor
 
-from service import call, hire, log_in, slowest, start
+from service import ask, call, hire, is_allowed, log_in, rate, slowest, start
 
 PEOPLE, REQUESTS, ACTIONS, LENGTH, STATUS = map(int, sys.argv[1:] or [130, 14, 99, 200, 204])
 NAMES = [f"holder-{i}" for i in range(PEOPLE)]
@@ -23,11 +23,11 @@ def hold(name):
     token = hire(root, name, "employee")
     for i in range(REQUESTS):
         unknown = [f"{name}:{i}:{j}:".ljust(LENGTH, "x") for j in range(ACTIONS)]
-        call(token, "POST", "/elevations", {"refused": ["logs:read"] + unknown, "reason": "r"}, status=201)
+        ask(token, ["logs:read"] + unknown)
 
 
 def count_allowed():
-    return sum(call(gate, "POST", "/checks", {"employee": name, "action": "logs:read"})["allowed"] for name in NAMES)
+    return sum(is_allowed(gate, name, "logs:read") for name in NAMES)
 
 
 def restart(data):
@@ -43,7 +43,7 @@ server = start(STET_MEMORY="4G")
 try:
     root = log_in("root")
     gate = hire(root, "gate", "gateway")
-    call(root, "POST", "/actions", {"actions": [{"action": a, "risk": 5} for a in ["logs:read", "other"]]}, status=204)
+    rate(root, ["logs:read", "other"], 5)
     call(root, "PUT", "/roles/logs", {"actions": ["logs:read"]}, status=204)
     with ThreadPoolExecutor(4) as pool:
         list(pool.map(hold, NAMES))

@@ -1,4 +1,4 @@
-"""Starts and calls the built server, for the scripts in this folder.
+"""Starts and calls the built server, for the scripts in this folder and in slow/.
 
 A script starts in an empty folder, with the program's path in PROGRAM and a free port in PORT.
 """
@@ -46,3 +46,30 @@ def log_in(name):
 def hire(root, name, rank):
     call(root, "POST", "/people", {"name": name, "password": PASSWORD, "rank": rank}, status=201)
     return log_in(name)
+
+
+def rate(root, actions, risk):
+    call(root, "POST", "/actions", {"actions": [{"action": a, "risk": risk} for a in actions]}, status=204)
+
+
+def add_role(root, name, action, risk):
+    """Rates the action, and defines a role that allows just that."""
+    rate(root, [action], risk)
+    call(root, "PUT", "/roles/{}", {"actions": [action]}, name, 204)
+
+
+def set_team(root, name, members, actions):
+    """Olga is its owner."""
+    call(root, "PUT", "/teams/{}", {"owners": ["olga"], "members": members, "actions": actions}, name, 204)
+
+
+def ask(token, actions, reason="r", statuses=(201,)):
+    """Returns the elevation, or None if it gets another of the statuses. Actions past the first 100 are extra."""
+    body = {"refused": actions[:100], "extra": actions[100:], "reason": reason}
+    status, text = send(token, "POST", "/elevations", body)
+    assert status in statuses, (status, text[:200])
+    return json.loads(text) if status == 201 else None
+
+
+def is_allowed(gate, name, action):
+    return call(gate, "POST", "/checks", {"employee": name, "action": action})["allowed"]
