@@ -1,6 +1,6 @@
 // What a gateway is told, and how long a role lasts.
 import server/scenarios { becomes_true, kill, move_clock, start, wait }
-import ./calls { ask, attempt, granted, hire, is_allowed, moment_at, path_of }
+import ./calls { ask, attempt, granted, hire, is_allowed, moment_at, offers, path_of, rate }
 import ./company { with_catalog }
 
 with scenarios
@@ -87,6 +87,21 @@ test "a role that's held twice lasts as long as the longer grant" {
   })
 }
 
+test "a grant runs its course, even if its action is rated higher and its approver is disabled" {
+  with_catalog(root => {
+    (ann, gate) = (hire(root, "ann"), hire(root, "gate", "gateway"))
+    path = path_of(ask(ann, "pay:write"))
+    approved = hire(root, "mia", "manager").post("{path}/approve", "")
+    rate(root, "pay:write", 900)
+    expect root.post("/people/mia/disable", "").status() == 204
+
+    expect ann.get(path).body == approved.body and approved.int_at("roles.0.risk") == 48
+    expect is_allowed(gate, "ann", "pay:write")
+    expect offers(ann, "logs:read").json_at("basic.needs")
+      == `{"combined_risk":913,"approver":"security","minutes":60}`
+  })
+}
+
 test "one use of a role doesn't rewrite every elevation that has it" {
   with_catalog(root => {
     (ann, gate) = (hire(root, "ann"), hire(root, "gate", "gateway"))
@@ -132,6 +147,24 @@ test "a broad role isn't kept by uses that a narrower one allows" {
       expect attempt(gate, "ann", "logs:read").text_at("role") == "logs"
     }
 
+    expect not is_allowed(gate, "ann", "logs:export")
+  })
+}
+
+test "a renewal by a wider role drops away while the narrower one is used" {
+  with_catalog(root => {
+    (ann, gate) = (hire(root, "ann"), hire(root, "gate", "gateway"))
+    expect ask(ann, "logs:read").status() == 201
+    wait(30m)
+    wider = ask(ann, "logs:read logs:export")
+    for gap in [60m, 90m] {
+      wait(gap)
+      expect attempt(gate, "ann", "logs:read").text_at("role") == "logs"
+    }
+
+    shown = ann.get(path_of(wider))
+    expect shown.text_at("status") == "ended" and shown.text_at("ended.why") == "unused"
+    expect moment_at(shown, "ended.at") == moment_at(wider, "requested_at") + 2h
     expect not is_allowed(gate, "ann", "logs:export")
   })
 }

@@ -118,6 +118,38 @@ test "a request needs every team's consent, and then its approval" {
   })
 }
 
+test "an approver who owns the team gives the consent and then the approval, by two calls" {
+  with_company(Company { root, ann, mia, .. } => {
+    expect set_team(root, "payroll", "mia", "", "pay:read pay:write").status() == 204
+    path = path_of(ask(ann, "pay:write"))
+    early = mia.post("{path}/approve", "")
+    expect early.status() == 409 and early.text_at("error") == "needs_consent"
+
+    consented = consent_to(mia, path)
+    expect consented.text_at("status") == "pending"
+    expect consented.json_at("needs") == `{"combined_risk":48,"approver":"manager","minutes":240}`
+    approved = mia.post("{path}/approve", "")
+    expect approved.text_at("status") == "active" and approved.text_at("approval.by") == "mia"
+    expect consents_in(approved) == "payroll by mia"
+  })
+}
+
+test "if a team's only owner is disabled, its consent waits for a new owner" {
+  with_company(Company { root, ann, bo, mia, .. } => {
+    path = path_of(ask(ann, "pay:write"))
+    expect root.post("/people/olga/disable", "").status() == 204
+    expect root.get("/teams/payroll").json_at("owners") == list_of("olga")
+    for (step, code) in [("consent", "no_consent_to_give"), ("approve", "needs_consent")] {
+      refused = root.post("{path}/{step}", "")
+      expect refused.status() == 409 and refused.text_at("error") == code
+    }
+
+    expect set_team(root, "payroll", "bo", "", "pay:read pay:write").status() == 204
+    expect consent_to(bo, path).status() == 200
+    expect mia.post("{path}/approve", "").text_at("status") == "active"
+  })
+}
+
 test "a consent doesn't stand in for the approval that the combined risk or a revocation calls for" {
   with_company(Company { ann, bo, olga, sam, .. } => {
     (first, second) = (path_of(ask(ann, "pay:read")), ask(ann, "app:restart"))

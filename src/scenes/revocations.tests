@@ -1,7 +1,7 @@
 // Revoking an elevation, and the 24 hours that follow.
 import tasks
 import server/scenarios { kill, start, wait }
-import ./calls { ask, ending, hire, is_allowed, moment_at, offers, path_of, rate }
+import ./calls { ask, attempt, ending, hire, is_allowed, moment_at, offers, path_of, rate }
 import ./company { Company, with_catalog, with_company }
 
 with scenarios
@@ -45,6 +45,16 @@ test "giving a role back, or revoking an elevation that has lost it, leaves it i
     expect ask(ann, "logs:read").text_at("status") == "active"
     expect ending(sam.post("{second}/end", "")) == "revoked by sam"
     expect is_allowed(gate, "ann", "logs:read")
+  })
+}
+
+test "a revocation takes roles, so another role can still allow the same action" {
+  with_company(Company { ann, mia, gate, .. } => {
+    (narrow, wide) = (path_of(ask(ann, "logs:read")), path_of(ask(ann, "logs:export")))
+    expect attempt(gate, "ann", "logs:read").text_at("role") == "logs"
+    expect ending(mia.post("{narrow}/end", "")) == "revoked by mia"
+    expect ann.get(wide).text_at("status") == "active"
+    expect attempt(gate, "ann", "logs:read").text_at("role") == "logs-all"
   })
 }
 

@@ -235,6 +235,43 @@ test "a suggestion counts the elevation that ended last, whether or not the serv
   })
 }
 
+test "of two elevations that end together, the one that was asked for later counts" {
+  with_catalog(root => {
+    gate = hire(root, "gate", "gateway")
+    for name in ["ann", "cy", "olga"] {
+      person = hire(root, name)
+      path = path_of(ask(person, "logs:read"))
+      expect not is_allowed(gate, name, "logs:export")
+      expect person.post("{path}/end", "").status() == 200
+    }
+
+    bo = hire(root, "bo")
+    for refused in ["logs:read logs:export", "logs:read"] {
+      expect ask(bo, refused).status() == 201
+    }
+
+    expect is_allowed(gate, "bo", "logs:read") and is_allowed(gate, "bo", "logs:export")
+    expect root.post("/people/bo/disable", "").status() == 204
+    expect offers(hire(root, "mia", "manager"), "logs:read").json_at("suggestions")
+      == `[{"action":"logs:export","after":"logs:read","people":3,"out_of":4}]`
+  })
+}
+
+test "a suggestion comes from the 50 people who asked last, whenever their elevations ended" {
+  with_catalog(root => {
+    gate = hire(root, "gate", "gateway")
+    people = List.filled_by(51, i => hire(root, "p{i + 1}"))
+    paths = people.map(person => path_of(ask(person, "logs:read")))
+    for at, person in people {
+      expect not is_allowed(gate, person.name, if at < 25 { "pay:read" } else { "logs:export" })
+    }
+
+    for at, person in reverse people { expect person.post("{paths[at]}/end", "").status() == 200 }
+    expect offers(hire(root, "mia", "manager"), "logs:read").json_at("suggestions")
+      == `[{"action":"logs:export","after":"logs:read","people":26,"out_of":50}]`
+  })
+}
+
 test "an elevation that waits to be learned from doesn't replace one that ended after it" {
   // The last of the three that lose their role needed stats:read. The one after that needed
   // pay:read too.

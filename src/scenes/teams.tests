@@ -58,6 +58,24 @@ test "only an administrator replaces a team, with known people and rated actions
   })
 }
 
+test "a refused team or role names its first bad field, and changes nothing" {
+  with_company(Company { root, .. } => {
+    (before, unrated) = (root.get("/roles/logs").body, "logs:read x y x")
+    owned = "logs:read pay:write pay:read"
+    for (refused, status, code, field) in [
+      (define(root, "logs", unrated), 400, "unrated", "actions[1]"),
+      (set_team(root, "ops", "bo", "", unrated), 400, "unrated", "actions[1]"),
+      (set_team(root, "ops", "nobody", "", unrated), 400, "unknown_account", "owners[0]"),
+      (set_team(root, "ops", "bo", "", owned), 409, "already_owned", "actions[1]"),
+    ] {
+      expect refused.status() == status and refused.text_at("error") == code
+      expect refused.text_at("field") == field
+    }
+
+    expect root.get("/roles/logs").body == before and root.get("/teams/ops").status() == 404
+  })
+}
+
 test "there may be 200 teams, and a team may have 20 owners" {
   with_company(Company { root, .. } => {
     for i in 0..198 {
