@@ -1,5 +1,6 @@
 // One request for temporary roles, from when it's made until it ends.
 import json { Json }
+import server/store
 import ./policy { Tier }
 
 const approval_wait = 24h  // A request lapses if nobody has decided it by then.
@@ -8,7 +9,7 @@ const approval_wait = 24h  // A request lapses if nobody has decided it by then.
 const cooling_off = 24h
 
 // Nothing of an employee's is automatic for this long after a revocation.
-const probation = 24h
+const after_revocation_period = 24h
 
 pub type Ending =
   | denied
@@ -58,8 +59,8 @@ pub fn Approval.new(take by: Text?, tier: Tier, combined_risk: Int, now: Moment)
   }
 }
 
-// `extra` is what was asked for up front, though it hadn't been refused yet. `later` is what the
-// employee went on to need while it was active, apart from what's in `refused`.
+// `extra` is what was asked for up front, though it hadn't been refused yet. `needed_later` is what
+// the employee went on to need while it was active, apart from what's in `refused`.
 pub data Elevation {
   employee: Text,
   reason: Text,
@@ -70,8 +71,10 @@ pub data Elevation {
   requested_at: Moment,
   approval: Approval? = none,
   ended: End? = none,
-  later: List<Text> = [],
+  needed_later: List<Text> = [],
 }
+
+pub Elevation is store.Row { needed_later as "later" }  // That's its name in the saved data.
 
 pub type Status = pending | active | ended
 pub Status is Json
@@ -96,7 +99,7 @@ pub fn Elevation.holds(self, lease: Lease, now: Moment) -> Bool {
 // Whether all that has happened, apart from noting needs, is that some held roles have been used.
 pub spec fn is_only_used(earlier: Elevation, later: Elevation, now: Moment) -> Bool {
   if earlier.ended is not none { return later == earlier }
-  later == Elevation { ..earlier, leases: later.leases, later: later.later }
+  later == Elevation { ..earlier, leases: later.leases, needed_later: later.needed_later }
     and later.leases.size == earlier.leases.size
     and every at in 0..earlier.leases.size {
       later.leases[at] == earlier.leases[at]
@@ -134,14 +137,17 @@ pub fn request_weight(reason: Str, refused: [Text], extra: [Text]) -> Size {
   reason.size + total_weight(refused) + total_weight(extra)
 }
 
-const max_later = 500
+const max_needs = 500
 
 // Records a need, if it's news and its weight fits in `room`. Returns whether it did.
 pub fn Elevation.note_need(edit self, action: Str, edit room: Int) -> Bool {
-  if @refused.has(action) or @later.has(action) or @later.size >= max_later { return false }
+  if @refused.has(action) or @needed_later.has(action) or @needed_later.size >= max_needs {
+    return false
+  }
+
   if weight_of(action) > room { return false }
   room -= weight_of(action)
-  @later.push(action)
+  @needed_later.push(action)
   true
 }
 
@@ -164,15 +170,20 @@ pub fn Elevation.counts_until(self) -> Moment? {
 }
 
 // Until when a person has to approve all of the employee's requests, if this one was revoked.
-pub fn Elevation.probation_until(self) -> Moment? {
-  if @ended is some(end) and end.why is :revoked { end.at + probation } else { none }
+pub fn Elevation.after_revocation_until(self) -> Moment? {
+  if @ended is some(end) and end.why is :revoked { end.at + after_revocation_period } else { none }
 }
 
 // Whether all that has happened, apart from noting needs, is that some roles or the whole elevation
 // have ended, and none of that is dated before the role was lost.
 pub spec fn only_winds_down(earlier: Elevation, later: Elevation, now: Moment) -> Bool {
   if earlier.ended is not none { return later == earlier }
-  later == Elevation { ..earlier, leases: later.leases, ended: later.ended, later: later.later }
+  later == Elevation {
+    ..earlier,
+    leases: later.leases,
+    ended: later.ended,
+    needed_later: later.needed_later,
+  }
     and (later.ended is none or every lease in later.leases { lease.dropped is not none })
     and later.leases.size == earlier.leases.size
     and every at in 0..earlier.leases.size {

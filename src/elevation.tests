@@ -61,7 +61,7 @@ test "an elevation records its first 500 needs, once each, and not what it began
   }
 
   expect not held.note_need("one-too-many", edit room)
-  expect held.later == List.filled_by(500, i => "need{i}")
+  expect held.needed_later == List.filled_by(500, i => "need{i}")
 }
 
 test "an elevation whose last role is taken ends that way, even if another has just dropped" {

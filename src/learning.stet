@@ -13,8 +13,8 @@ pub LessonIndexes is store.Indexes<(Text, Text), Text> {
   fn add_keys(edit self, key: (Text, Text), id: Text) { @newest.add((key.0, id)) }
 }
 
-// For each refused action and employee, the id of their last finished job that began with it. That
-// gives everyone one vote, however often they ask.
+// For each refused action and employee, the id of their last ended elevation that began with it.
+// That gives everyone one vote, however often they ask.
 pub type Lessons = store.Table<(Text, Text), Text, store.InMemory, LessonIndexes>
 
 pub data BacklogIndexes { due: store.Due }
@@ -28,7 +28,7 @@ pub type Backlog = store.Table<Text, Moment, store.InMemory, BacklogIndexes>
 
 // Each lesson can copy several KB of the table, which the store frees a little later, and one
 // change may end hundreds of elevations when memory is full. So it learns from only this many
-// refused actions. A job does the rest, and takes `backlog_pace` over each.
+// refused actions. A background task does the rest, and takes `backlog_pace` over each.
 const max_per_change = 200
 const backlog_pace = 10ms
 
@@ -43,7 +43,7 @@ pub fn take_up(
 ) {
   var actions = 0, is_up_to_date = Map<Text, Bool>()  // By employee.
   for (_, id) in ended.sorted() {
-    row = finished_row(rows, id)
+    row = ended_row(rows, id)
     actions += row.refused.size
     is_next = actions <= max_per_change and is_up_to_date.get_or_insert_by(row.employee, () => {
       first_waiting(backlog, rows, row.employee) is none and not is_overdue(rows, row.employee, now)
@@ -67,17 +67,17 @@ pub fn take_turn(
   now: Moment,
 ) {
   if not backlog.has(id) { return }  // An earlier step has swapped with it.
-  employee = finished_row(rows, id).employee
+  employee = ended_row(rows, id).employee
   if is_overdue(rows, employee, now) { return backlog.put(id, now + 1s) }
 
   first = first_waiting(backlog, rows, employee) else panic("this one is waiting")
   turn = backlog.get(first) else panic("it was found there")
-  learn(edit lessons, rows, first, finished_row(rows, first))
+  learn(edit lessons, rows, first, ended_row(rows, first))
   backlog.remove(first)
   if first != id { backlog.put(id, max(turn, now + 1ms)) }
 }
 
-fn finished_row(rows: Elevations, id: Str) -> Elevation {
+fn ended_row(rows: Elevations, id: Str) -> Elevation {
   rows.get(id) else panic("elevations are never removed")
 }
 
@@ -105,18 +105,18 @@ fn is_overdue(rows: Elevations, employee: Str, now: Moment) -> Bool {
 
 // Each elevation is compared with the one that counts so far, so an employee's have to come here in
 // the order that they ended. One during which nothing was tried doesn't show what the job needs.
-fn learn(edit lessons: Lessons, rows: Elevations, id: Str, finished: Elevation) {
-  if finished.later.is_empty() and finished.leases.all(lease => lease.last_used_at is none) {
+fn learn(edit lessons: Lessons, rows: Elevations, id: Str, ended: Elevation) {
+  if ended.needed_later.is_empty() and ended.leases.all(lease => lease.last_used_at is none) {
     return
   }
 
-  needs = Set.of(finished.later)
-  for action in finished.refused {
-    if lessons.get((action, finished.employee)) is some(last) and last < id {
-      if rows.read(last, earlier => shows_more(earlier, finished, needs)) == true { continue }
+  needs = Set.of(ended.needed_later)
+  for action in ended.refused {
+    if lessons.get((action, ended.employee)) is some(last) and last < id {
+      if rows.read(last, earlier => shows_more(earlier, ended, needs)) == true { continue }
     }
 
-    lessons.put((action, finished.employee), id)
+    lessons.put((action, ended.employee), id)
   }
 }
 
@@ -124,7 +124,7 @@ fn learn(edit lessons: Lessons, rows: Elevations, id: Str, finished: Elevation) 
 // refusals that the earlier one met.
 fn shows_more(earlier: Elevation, sequel: Elevation, sequel_needs: Set<Text>) -> Bool {
   is_same_job = earlier.counts_until() is some(until) and sequel.requested_at < until
-  is_same_job and not earlier.later.all(action => sequel_needs.has(action))
+  is_same_job and not earlier.needed_later.all(action => sequel_needs.has(action))
 }
 
 // Of `out_of` people who were refused `after`, and not yet `action`, `people` went on to need it.
@@ -155,7 +155,7 @@ pub fn suggest(
 fn usual_followers(after: Str, jobs: [Elevation]) -> List<Suggestion> {
   var needed_later = Map<Text, Int>(), known_at_start = Map<Text, Int>()
   for job in jobs {
-    for action in job.later { needed_later.increment(action) }
+    for action in job.needed_later { needed_later.increment(action) }
     for action in job.refused { known_at_start.increment(action) }
   }
 

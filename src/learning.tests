@@ -5,7 +5,7 @@ import ./samples { actions }
 // soon as it's asked for, and the next comes after `gap`.
 fn suggested(jobs: [(Text, Text, Text)], refused: Str, gap: Duration = 0s) -> Text {
   var lessons: Lessons = store.Table(), rows: Elevations = store.Table()
-  for at, (employee, first, later) in jobs {
+  for at, (employee, first, needs) in jobs {
     now = Moment.epoch() + gap * at
     row = Elevation {
       employee,
@@ -17,7 +17,7 @@ fn suggested(jobs: [(Text, Text, Text)], refused: Str, gap: Duration = 0s) -> Te
       requested_at: now,
       approval: Approval(none, :automatic, 1, now),
       ended: End { at: now, why: :released },
-      later: actions(later),
+      needed_later: actions(needs),
     }
 
     learn(edit lessons, rows, at.zero_pad(4), row)
@@ -28,8 +28,8 @@ fn suggested(jobs: [(Text, Text, Text)], refused: Str, gap: Duration = 0s) -> Te
   found.map(one => "{one.after}>{one.action} {one.people}/{one.out_of}").join(", ")
 }
 
-fn by_people(count: Size, team: Str, first: Str, later: Str) -> List<(Text, Text, Text)> {
-  List.filled_by(count, i => ("{team}{i}", "{first}", "{later}"))
+fn by_people(count: Size, team: Str, first: Str, needs: Str) -> List<(Text, Text, Text)> {
+  List.filled_by(count, i => ("{team}{i}", "{first}", "{needs}"))
 }
 
 test "an action is suggested if more than half needed it, and at least three people" {

@@ -22,7 +22,8 @@ fn add_routes(edit router: http.Router<Text>) {
   accounts.add_routes(edit router)
   check_routes.add_routes(edit router)
 
-  // These search or weigh the catalog, which can take most of a second at its largest.
+  // Searching or weighing the largest catalog takes most of a second. The report on missing roles
+  // and taking a role from very many holders can each take several.
   router.with(http.Options { time_limit: 60s }, group => {
     catalog_routes.add_routes(edit group)
     team_routes.add_routes(edit group)

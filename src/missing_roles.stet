@@ -30,7 +30,7 @@ pub data Outcome { needs: List<Text>, versions: List<Text> }
 // Actions that it was never granted are left out, and so is a suggestion that wasn't used.
 pub fn outcome_of(catalog: Catalog, finished: Elevation) -> Outcome {
   granted = finished.leases.map(lease => catalog.actions_of(lease.version))
-  needs = (finished.refused + finished.later).filter(
+  needs = (finished.refused + finished.needed_later).filter(
     action => granted.any(actions => actions.has(action))
   )
   Outcome { needs: needs.sorted(), versions: finished.versions() }

@@ -28,8 +28,9 @@ pub fn is_fresh(row: Elevation, now: Moment) -> Bool {
     and row.leases.all(lease => lease.last_used_at is none and lease.dropped is none)
 }
 
-// A job has an employee's rank, and all that it does is to save what has come due. Which elevations
-// an owner may edit is too slow to test here, so `is_in_owners_reach` is only proved.
+// A background task has an employee's rank, and edits an elevation only to save what has come due.
+// Which elevations an owner may edit is too slow to test here, so `is_in_owners_reach` is only
+// proved.
 pub fn may_edit(tx: Tx, before: State, earlier: Elevation, later: Elevation) -> Bool {
   earlier.employee == tx.user_id
     or tx.role != Rank.employee.level

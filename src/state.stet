@@ -15,13 +15,15 @@ import ./teams { Teams }
 import ./combined_risk
 
 pub data ElevationIndexes {
-  requested: store.Index<(Text, Moment)>,        // By employee.
-  counts_until: store.Index<(Text, Moment)>,     // By employee.
-  probation_until: store.Index<(Text, Moment)>,  // By employee.
-  open: store.Index<Text>,                       // By employee, until it has ended.
-  open_needs: store.Index<Text>,                 // The same, for the weight of its needs.
+  // These are by employee.
+  requested: store.Index<(Text, Moment)>,
+  counts_until: store.Index<(Text, Moment)>,
+  after_revocation_until: store.Index<(Text, Moment)>,
+  open: store.Index<Text>,        // Until it has ended, with the weight of its request.
+  open_needs: store.Index<Text>,  // The same, with the weight of its needs.
+
   status: store.Index<Text>,
-  finished: store.Index<Moment>,  // Those that were granted and have ended.
+  finished: store.Index<Moment>,  // An elevation is finished if it was granted and has ended.
   due: store.Due,
 }
 
@@ -29,10 +31,13 @@ pub ElevationIndexes is store.Indexes<Text, Elevation> {
   fn add_keys(edit self, _id: Text, row: Elevation) {
     @requested.add((row.employee, row.requested_at))
     if row.counts_until() is some(until) { @counts_until.add((row.employee, until)) }
-    if row.probation_until() is some(until) { @probation_until.add((row.employee, until)) }
+    if row.after_revocation_until() is some(until) {
+      @after_revocation_until.add((row.employee, until))
+    }
+
     if row.ended is none {
       @open.add_amount(row.employee, request_weight(row.reason, row.refused, row.extra))
-      @open_needs.add_amount(row.employee, total_weight(row.later))
+      @open_needs.add_amount(row.employee, total_weight(row.needed_later))
     }
 
     @status.add(row.status().name)
@@ -91,15 +96,20 @@ pub fn State.requests_since(self, employee: Str, since: Moment) -> Size {
 pub fn State.is_after_revocation(self, employee: Str, now: Moment) -> Bool {
   claim result == record.was_revoked_lately(@elevations, employee, now)
 
-  ids = @elevations.all_by(it => it.probation_until).under(employee).after((employee, now)).keys()
+  ids = @elevations
+    .all_by(it => it.after_revocation_until)
+    .under(employee)
+    .after((employee, now))
+    .keys()
   prove every id: Text {
-    if @elevations.row(id) is some(row) and row.probation_until() is some(until) {
-      @elevations.rows_with(it => it.probation_until, (row.employee, until)).has(id)
+    if @elevations.row(id) is some(row) and row.after_revocation_until() is some(until) {
+      @elevations.rows_with(it => it.after_revocation_until, (row.employee, until)).has(id)
     }
   }
 
   prove every id: Text, until: Moment {
-    if now < until and @elevations.rows_with(it => it.probation_until, (employee, until)).has(id) {
+    if now < until
+        and @elevations.rows_with(it => it.after_revocation_until, (employee, until)).has(id) {
       ids.has(id)
     }
   }

@@ -318,7 +318,7 @@ test "an employee's open elevations don't grow past their limit" {
   for (count, broken) in [(1_490, ""), (1_501, rule)] {
     var row = request("ann", "small")
     padding = List.filled(Size(count), "x".repeat(200))
-    if is_need { row.later = padding } else { row.extra = padding }
+    if is_need { row.needed_later = padding } else { row.extra = padding }
     expect broken_rule(before, "ann", :employee, state => state.elevations.insert("2", row))
       == broken
 

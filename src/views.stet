@@ -134,7 +134,7 @@ pub fn show_in_list(
     refused: shown.refused,
     extra: shown.extra,
     uncovered: shown.uncovered,
-    needed_later: if viewer.may_see_all_of(shown.employee) { shown.later } else { none },
+    needed_later: if viewer.may_see_all_of(shown.employee) { shown.needed_later } else { none },
     roles: shown.leases.map(lease => show_lease(people, shown, lease)),
     requested_at: shown.requested_at,
     needs: if shown.status() is :pending {

@@ -181,8 +181,8 @@ test "at most 100 actions are suggested, and they can all be asked for" {
     for name in ["ann", "bo", "cy"] {
       person = hire(root, name)
       expect ask(person, "logs:read").text_at("status") == "active"
-      for later in [numbered(0, 100), numbered(100, 1)] {
-        expect ask(person, later).status() == 201
+      for needs in [numbered(0, 100), numbered(100, 1)] {
+        expect ask(person, needs).status() == 201
       }
     }
 
