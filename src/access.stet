@@ -2,7 +2,7 @@
 import error
 import server/http { SignedIn }
 import server/saved_state { Tx }
-import ./consent { KnownTeams, is_up_to_date }
+import ./consent { TeamCache, is_up_to_date }
 import ./elevation { Elevation }
 import ./policy { Rank }
 import ./state { State }
@@ -51,16 +51,16 @@ pub fn Viewer.owns(self, state: State, team: Str) -> Bool {
 fn Viewer.oversees(self, state: State, row: Elevation) -> Bool {
   claim result == @has_stake(state, row)
 
-  var known: KnownTeams = Map()
-  @recall_oversees(state, row, edit known)
+  var cache: TeamCache = Map()
+  @oversees_cached(state, row, edit cache)
 }
 
-fn Viewer.recall_oversees(self, state: State, row: Elevation, edit known: KnownTeams) -> Bool {
-  claim if is_up_to_date(old known, state) {
-    is_up_to_date(known, state) and result == @has_stake(state, row)
+fn Viewer.oversees_cached(self, state: State, row: Elevation, edit cache: TeamCache) -> Bool {
+  claim if is_up_to_date(old cache, state) {
+    is_up_to_date(cache, state) and result == @has_stake(state, row)
   }
 
-  concerned = consent.recall_teams_of(state, row.versions(), edit known)
+  concerned = consent.teams_of_cached(state, row.versions(), edit cache)
   proof stake_is_in_a_team(self, state, row, concerned)
   concerned.any(team => @owns(state, team))
 }
@@ -101,12 +101,12 @@ pub fn Viewer.permit_team_list(self, state: State, team: Str) {
 
 pub fn Viewer.may_see_all_of(self, employee: Str) -> Bool { employee == @id or may(@rank, :review) }
 
-pub fn Viewer.may_see(self, state: State, row: Elevation, edit known: KnownTeams) -> Bool {
-  claim if is_up_to_date(old known, state) {
-    is_up_to_date(known, state) and result == @is_entitled_to(state, row)
+pub fn Viewer.may_see_cached(self, state: State, row: Elevation, edit cache: TeamCache) -> Bool {
+  claim if is_up_to_date(old cache, state) {
+    is_up_to_date(cache, state) and result == @is_entitled_to(state, row)
   }
 
-  @may_see_all_of(row.employee) or @recall_oversees(state, row, edit known)
+  @may_see_all_of(row.employee) or @oversees_cached(state, row, edit cache)
 }
 
 // Returns the elevation as it stands now. One that the viewer may not see gets 404.
@@ -116,8 +116,8 @@ pub fn Viewer.find(self, state: State, id: Str, now: Moment) -> Elevation {
   }
 
   found = error.found(state.elevations.get(id)).as_of(now)
-  var known: KnownTeams = Map()
-  if not @may_see(state, found, edit known) { fail error.not_found() }
+  var cache: TeamCache = Map()
+  if not @may_see_cached(state, found, edit cache) { fail error.not_found() }
   found
 }
 

@@ -10,8 +10,9 @@ pub data Consent { by: Text, at: Moment }
 pub type Consents = store.Table<(Text, Text), Consent>
 
 // The teams that own each role's actions, by the role's version. A role may have thousands of
-// actions, so work that goes through many elevations keeps one of these.
-pub type KnownTeams = Map<Text, Set<Text>>
+// actions, so work that goes through many elevations keeps one of these. A function whose name
+// ends in `_cached` reads and fills the cache that it's given.
+pub type TeamCache = Map<Text, Set<Text>>
 
 // Whether the team owns an action that this version of a role allows.
 pub spec fn has_say(state: State, team: Text, version: Text) -> Bool {
@@ -32,30 +33,30 @@ spec fn are_teams_of_role(found: Set<Text>, state: State, version: Text) -> Bool
     and every team: Text { found.has(team) == has_say(state, team, version) }
 }
 
-pub spec fn is_up_to_date(known: KnownTeams, state: State) -> Bool {
-  every version, found in known { are_teams_of_role(found, state, version) }
+pub spec fn is_up_to_date(cache: TeamCache, state: State) -> Bool {
+  every version, found in cache { are_teams_of_role(found, state, version) }
 }
 
 // Returns the teams that own any action that these versions of roles allow.
 pub fn teams_of(state: State, versions: [Text]) -> Set<Text> {
   claim are_teams_of(result, state, versions)
 
-  var known: KnownTeams = Map()
-  recall_teams_of(state, versions, edit known)
+  var cache: TeamCache = Map()
+  teams_of_cached(state, versions, edit cache)
 }
 
-pub fn recall_teams_of(state: State, versions: [Text], edit known: KnownTeams) -> Set<Text> {
-  claim if is_up_to_date(old known, state) {
-    is_up_to_date(known, state) and are_teams_of(result, state, versions)
+pub fn teams_of_cached(state: State, versions: [Text], edit cache: TeamCache) -> Set<Text> {
+  claim if is_up_to_date(old cache, state) {
+    is_up_to_date(cache, state) and are_teams_of(result, state, versions)
   }
 
   var found = Set<Text>()
   for done, version in versions {
-    invariant if is_up_to_date(old known, state) {
-      is_up_to_date(known, state) and are_teams_of(found, state, versions[..done])
+    invariant if is_up_to_date(old cache, state) {
+      is_up_to_date(cache, state) and are_teams_of(found, state, versions[..done])
     }
 
-    found.add_all(known.get_or_insert_by(version, () => teams_of_role(state, version)))
+    found.add_all(cache.get_or_insert_by(version, () => teams_of_role(state, version)))
   }
 
   found
@@ -141,7 +142,7 @@ pub fn held_without(state: State, team: Str) -> (List<Text>, List<Text>) {
     if is_held_without(state, team, id, version) { result.0.has(id) and result.1.has(version) }
   }
 
-  var ids = List<Text>(), versions = Set<Text>(), known: KnownTeams = Map()
+  var ids = List<Text>(), versions = Set<Text>(), cache: TeamCache = Map()
   for row in state.elevations.all_with_key(it => it.status, Status.active.name) {
     invariant every id: Text, version: Text {
       if is_held_without(state, team, id, version) {
@@ -149,7 +150,7 @@ pub fn held_without(state: State, team: Str) -> (List<Text>, List<Text>) {
       }
     }
 
-    found = roles_held_without(state, team, row.key(), edit known)
+    found = roles_held_without(state, team, row.key(), edit cache)
     if not found.is_empty() { ids.push(row.key()) }
     versions.extend(found)
   }
@@ -157,9 +158,9 @@ pub fn held_without(state: State, team: Str) -> (List<Text>, List<Text>) {
   (ids, versions.keys())
 }
 
-fn roles_held_without(state: State, team: Str, id: Str, edit known: KnownTeams) -> List<Text> {
-  claim if is_up_to_date(old known, state) {
-    is_up_to_date(known, state) and every version: Text {
+fn roles_held_without(state: State, team: Str, id: Str, edit cache: TeamCache) -> List<Text> {
+  claim if is_up_to_date(old cache, state) {
+    is_up_to_date(cache, state) and every version: Text {
       if is_held_without(state, team, id, version) { result.has(version) }
     }
   }
@@ -168,15 +169,15 @@ fn roles_held_without(state: State, team: Str, id: Str, edit known: KnownTeams) 
   if state.teams.has_member(team, row.employee) or state.consents.has((id, team)) { return [] }
   var found = List<Text>()
   for done, lease in row.leases {
-    invariant if is_up_to_date(old known, state) {
-      is_up_to_date(known, state) and every earlier in row.leases[..done] {
+    invariant if is_up_to_date(old cache, state) {
+      is_up_to_date(cache, state) and every earlier in row.leases[..done] {
         if earlier.dropped is none and has_say(state, team, earlier.version) {
           found.has(earlier.version)
         }
       }
     }
 
-    if lease.dropped is none and recall_teams_of(state, [lease.version], edit known).has(team) {
+    if lease.dropped is none and teams_of_cached(state, [lease.version], edit cache).has(team) {
       found.push(lease.version)
     }
   }

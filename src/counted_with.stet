@@ -1,7 +1,7 @@
 // Picks the other elevations that a pending request is shown with, to explain its combined risk.
 import ./access { Viewer }
 import ./combined_risk { counts_for }
-import ./consent { KnownTeams, is_up_to_date }
+import ./consent { TeamCache, is_up_to_date }
 import ./elevation { Elevation }
 import ./state { State }
 
@@ -31,17 +31,17 @@ pub fn ranked(
   viewer: Viewer,
   employee: Str,
   now: Moment,
-  edit known: KnownTeams,
+  edit cache: TeamCache,
 ) -> List<Text> {
-  claim if is_up_to_date(old known, state) {
-    is_up_to_date(known, state) and are_counted(result, state, viewer, employee, now)
+  claim if is_up_to_date(old cache, state) {
+    is_up_to_date(cache, state) and are_counted(result, state, viewer, employee, now)
   }
 
   var found = List<(Int, Text)>()
   ids = combined_risk.counted_ids(state, employee, now)
   for done, id in ids {
-    invariant if is_up_to_date(old known, state) {
-      is_up_to_date(known, state)
+    invariant if is_up_to_date(old cache, state) {
+      is_up_to_date(cache, state)
         and every pair in found { is_counted(pair.1, state, viewer, employee, now) }
         and every earlier in ids[..done] {
           if is_counted(earlier, state, viewer, employee, now) {
@@ -51,7 +51,7 @@ pub fn ranked(
     }
 
     row = state.elevation(id)
-    if viewer.may_see(state, row, edit known) { found.push((highest_risk(row), id)) }
+    if viewer.may_see_cached(state, row, edit cache) { found.push((highest_risk(row), id)) }
   }
 
   // Ids are in the order of asking, even if the clock was set back.

@@ -15,7 +15,7 @@ import ./learning
 import ./offer { Extra, Refused }
 import ./paging { Listing, Paging }
 import ./state { database }
-import ./views { ElevationView, Known }
+import ./views { ElevationView, ListCache }
 
 pub fn add_routes(edit router: http.Router<Text>) {
   router.write("POST /elevations", submit)
@@ -106,9 +106,9 @@ fn list_own(caller: SignedIn<Text>, request: Request, paging: Paging) -> Listing
   (saved, people, now) = (database.state(), database.members(), Clock.now())
   saved_state.read(request, saved, state => {
     rows = state.elevations.all_by(it => it.requested).under(caller.id).reversed()
-    var known = Known {}
+    var cache = ListCache {}
     page = rows.page(paging.from, paging.limit, (id, _) => {
-      views.show_in_list(state, people.value, viewer, id, now, edit known)
+      views.show_cached(state, people.value, viewer, id, now, edit cache)
     })
 
     Listing { items: page.items, next: page.next }
@@ -130,15 +130,15 @@ fn list_for_review(
   saved_state.read(request, saved, state => {
     if filter.team is some(team) { viewer.permit_team_list(state, team) }
     rows = state.elevations.all_with_key(it => it.status, filter.status.name)
-    var known = Known {}
+    var cache = ListCache {}
     page = rows.page<ElevationView>(paging.from, paging.limit, (id, row) => {
       if filter.team is some(team) {
-        if not consent.recall_teams_of(state, row.versions(), edit known.teams).has(team) {
+        if not consent.teams_of_cached(state, row.versions(), edit cache.teams).has(team) {
           return none
         }
       }
 
-      views.show_in_list(state, people.value, viewer, id, now, edit known)
+      views.show_cached(state, people.value, viewer, id, now, edit cache)
     })
 
     Listing { items: page.items, next: page.next }

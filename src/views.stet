@@ -3,7 +3,7 @@ import json { Json }
 import server/members { Members }
 import ./access { Viewer }
 import ./combined_risk
-import ./consent { KnownTeams }
+import ./consent { TeamCache }
 import ./counted_with { are_counted, is_counted }
 import ./elevation { Elevation, End, Ending, Lease, Status }
 import ./policy { Assessment, Tier }
@@ -63,13 +63,13 @@ pub ElevationView is Json
 
 // What one viewer's list works out only once. An employee's pending requests all count toward each
 // other, so they have the same risk, and the same elevations count toward it.
-pub data Known {
+pub data ListCache {
   risks: Map<Text, Assessment> = Map(),
   counted: Map<Text, List<Text>> = Map(),
-  teams: KnownTeams = Map(),
+  teams: TeamCache = Map(),
 }
 
-spec fn Known.is_right_for(self, state: State, viewer: Viewer, now: Moment) -> Bool {
+spec fn ListCache.is_right_for(self, state: State, viewer: Viewer, now: Moment) -> Bool {
   consent.is_up_to_date(@teams, state)
     and every employee, ids in @counted { are_counted(ids, state, viewer, employee, now) }
 }
@@ -101,27 +101,27 @@ pub fn show(state: State, people: Members, viewer: Viewer, id: Str, now: Moment)
   claim lists_rightly(result, state, viewer, id, now)
   claim shows_needs_rightly(result, state, viewer, id)
 
-  var known = Known {}
-  show_in_list(state, people, viewer, id, now, edit known)
+  var cache = ListCache {}
+  show_cached(state, people, viewer, id, now, edit cache)
 }
 
-pub fn show_in_list(
+pub fn show_cached(
   state: State,
   people: Members,
   viewer: Viewer,
   id: Str,
   now: Moment,
-  edit known: Known,
+  edit cache: ListCache,
 ) -> ElevationView {
-  claim if (old known).is_right_for(state, viewer, now) {
-    known.is_right_for(state, viewer, now) and lists_rightly(result, state, viewer, id, now)
+  claim if (old cache).is_right_for(state, viewer, now) {
+    cache.is_right_for(state, viewer, now) and lists_rightly(result, state, viewer, id, now)
   }
 
   claim shows_needs_rightly(result, state, viewer, id)
 
   shown = state.elevation(id).as_of(now)
   (listed, more) = if shown.status() is :pending {
-    others_counted(state, viewer, id, shown.employee, now, edit known)
+    others_counted(state, viewer, id, shown.employee, now, edit cache)
   } else {
     (List<Text>(), 0)
   }
@@ -138,7 +138,7 @@ pub fn show_in_list(
     roles: shown.leases.map(lease => show_lease(people, shown, lease)),
     requested_at: shown.requested_at,
     needs: if shown.status() is :pending {
-      needs_of(state, id, shown, now, edit known)
+      needs_of(state, id, shown, now, edit cache)
     } else {
       none
     },
@@ -160,10 +160,16 @@ pub fn show_in_list(
   }
 }
 
-fn needs_of(state: State, id: Str, pending: Elevation, now: Moment, edit known: Known) -> Terms {
-  concerned = consent.recall_teams_of(state, pending.versions(), edit known.teams)
+fn needs_of(
+  state: State,
+  id: Str,
+  pending: Elevation,
+  now: Moment,
+  edit cache: ListCache,
+) -> Terms {
+  concerned = consent.teams_of_cached(state, pending.versions(), edit cache.teams)
   lacking = consent.lacking(state, id, pending.employee, concerned)
-  needed = known.risks.get_or_insert_by(
+  needed = cache.risks.get_or_insert_by(
     pending.employee,
     () => combined_risk.assess(state, pending.employee, pending.versions(), now),
   )
@@ -177,17 +183,17 @@ fn others_counted(
   id: Str,
   employee: Str,
   now: Moment,
-  edit known: Known,
+  edit cache: ListCache,
 ) -> (List<Text>, Size) {
-  claim if (old known).is_right_for(state, viewer, now) {
-    known.is_right_for(state, viewer, now) and every other in result.0 {
+  claim if (old cache).is_right_for(state, viewer, now) {
+    cache.is_right_for(state, viewer, now) and every other in result.0 {
       other != id and is_counted(other, state, viewer, employee, now)
     }
   }
 
-  ranked = known.counted.get_or_insert_by(
+  ranked = cache.counted.get_or_insert_by(
     employee,
-    () => counted_with.ranked(state, viewer, employee, now, edit known.teams),
+    () => counted_with.ranked(state, viewer, employee, now, edit cache.teams),
   )
 
   counted_with.others_than(id, ranked)

@@ -66,8 +66,8 @@ fn plainly_listed(take left: List<ElevationView>) -> List<CountedView> {
 }
 
 fn Company.check_list(self, viewer: Viewer, now: Moment) {
-  var known = Known {}
-  all = @ids.map(id => show_in_list(@state, @people, viewer, id, now, edit known))
+  var cache = ListCache {}
+  all = @ids.map(id => show_cached(@state, @people, viewer, id, now, edit cache))
   for request in all {
     if request.status is not :pending {
       expect request.counted_with is none and request.counted_more is none
