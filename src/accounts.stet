@@ -7,9 +7,9 @@ import server/http { Anyone, Created, NoLimit, Reply, Request, Response, SignedI
 import server/members { Member }
 import server/saved_state { Draft }
 import server/verbs { Verbs }
-import ./desk
 import ./paging { Listing, Paging }
 import ./policy { Rank }
+import ./removal
 import ./sessions
 import ./state { database }
 
@@ -101,7 +101,7 @@ fn set_rank(caller: Staff<Text>, request: Request, name: Str, new: NewRank) -> R
     member = error.found(tx.members.by_name(name))
     members.set_role(edit tx, member.id, new.rank.level, authority_over(member, caller), database)
     if new.rank is :gateway {
-      desk.end_all(edit state, member.id, :made_gateway, tx.user_id, tx.now)
+      removal.end_all(edit state, member.id, :made_gateway, tx.user_id, tx.now)
 
       // The library does this only for a rank that's lowered, and an employee's is raised.
       if state.teams.is_an_owner(member.id) { tx.withhold_stored_responses(member.id) }
@@ -127,7 +127,7 @@ fn disable(caller: Staff<Text>, request: Request, name: Str) -> Response {
   database.write(request, caller, (state, tx) => {
     member = error.found(tx.members.by_name(name))
     members.disable(edit tx, member.id, authority_over(member, caller), database)
-    desk.end_all(edit state, member.id, :disabled, tx.user_id, tx.now)
+    removal.end_all(edit state, member.id, :disabled, tx.user_id, tx.now)
     http.empty(204)
   })
 }

@@ -4,9 +4,9 @@ import json { Json }
 import server/http { Request, Response, SignedIn, Staff }
 import server/verbs { Verbs }
 import ./catalog { Action, Rating, RoleName, Unrated, risk_of }
-import ./desk
 import ./missing_roles { Report }
 import ./paging { Listing, Paging }
+import ./removal
 import ./state { database, takes_role_away }
 
 pub fn add_routes(edit router: http.Router<Text>) {
@@ -81,7 +81,7 @@ data NewRole is Json { actions: RoleActions }
 fn define_role(caller: Staff<Text>, request: Request, name: RoleName, new: NewRole) -> Response {
   database.write(request, caller, (state, tx) => {
     version = tx.new_id()
-    desk.change_role(edit state, name, tx.user_id, tx.now, edited => {
+    removal.change_role(edit state, name, tx.user_id, tx.now, edited => {
       edited.define(name, Set.of(new.actions), version)
     }) catch Unrated(unrated) {
       at = new.actions.find(Action(unrated.action)) else panic("the action came from this list")
@@ -98,7 +98,7 @@ fn define_role(caller: Staff<Text>, request: Request, name: RoleName, new: NewRo
 fn retire_role(caller: Staff<Text>, request: Request, name: Str) -> Response {
   database.write(request, caller, (state, tx) => {
     _ = error.found(state.catalog.role(name))
-    desk.change_role(edit state, name, tx.user_id, tx.now, edited => edited.retire(name))
+    removal.change_role(edit state, name, tx.user_id, tx.now, edited => edited.retire(name))
     http.empty(204)
   })
 }

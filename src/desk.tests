@@ -1,6 +1,7 @@
 // Runs random histories, and watches them only as a gateway could, by asking what's allowed.
 import ./checks
 import ./offer
+import ./removal { change_team }
 import ./samples { actions, ask, catalog_of, letters_in, roster }
 
 const risks: List<catalog.Rating> = [4, 9, 12, 20, 35, 50, 70, 120]

@@ -6,8 +6,8 @@ import server/members { Members }
 import server/saved_state
 import server/verbs { Verbs }
 import ./catalog { Action, RoleName }
-import ./desk
 import ./paging { Listing, Paging }
+import ./removal
 import ./state { database, takes_role_away }
 import ./teams { AlreadyOwned, Roster }
 import ./views { name_of }
@@ -64,7 +64,7 @@ fn define_team(caller: Staff<Text>, request: Request, name: RoleName, new: NewTe
       tx.withhold_stored_responses(owner)
     }
 
-    desk.change_team(
+    removal.change_team(
       edit state,
       name,
       roster,
