@@ -11,7 +11,6 @@ import ./checks
 import ./consent
 import ./desk { Wish }
 import ./elevation { Status }
-import ./learning
 import ./offer { Extra, Refused }
 import ./paging { Listing, Paging }
 import ./state { database }
@@ -31,16 +30,6 @@ pub fn add_routes(edit router: http.Router<Text>) {
       database,
       state => state.elevations.times(it => it.due),
       (state, tx, id) => { desk.catch_up(edit state, id, tx.now) },
-    )
-  })
-
-  router.background(() => {
-    jobs.when_due(
-      database,
-      state => state.backlog.times(it => it.due),
-      (state, tx, id) => {
-        learning.take_turn(edit state.lessons, edit state.backlog, state.elevations, id, tx.now)
-      },
     )
   })
 }

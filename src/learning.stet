@@ -1,10 +1,11 @@
 // Learns from past elevations which further actions a job usually goes on to need.
+// backlog.stet decides when each is learned from.
 import json { Json }
 import server/store
 import ./elevation { Elevation }
-import ./state { Elevations }
+import ./state { State }
 
-const people_asked = 50  // For each action, only this many people's latest jobs are looked at.
+const people_asked = 50  // For each action, only this many people count: those who asked last.
 const least_people = 3   // So that one or two people can't plant a suggestion.
 
 pub data LessonIndexes { newest: store.Index<(Text, Text)> }  // By action and elevation.
@@ -17,106 +18,22 @@ pub LessonIndexes is store.Indexes<(Text, Text), Text> {
 // That gives everyone one vote, however often they ask.
 pub type Lessons = store.Table<(Text, Text), Text, store.InMemory, LessonIndexes>
 
-pub data BacklogIndexes { due: store.Due }
-
-pub BacklogIndexes is store.Indexes<Text, Moment> {
-  fn add_keys(edit self, _id: Text, due: Moment) { @due.add(due) }
-}
-
-// The ids of ended elevations that are yet to be learned from, each with when that's due.
-pub type Backlog = store.Table<Text, Moment, store.InMemory, BacklogIndexes>
-
-// Each lesson can copy several KB of the table, which the store frees a little later, and one
-// change may end hundreds of elevations when memory is full. So it learns from only this many
-// refused actions. A background task does the rest, and takes `backlog_pace` over each.
-const max_per_change = 200
-const backlog_pace = 10ms
-
-// Learns from the elevations that one change has ended, or leaves them in the backlog. `ended` has
-// when each did, and its id.
-pub fn take_up(
-  edit lessons: Lessons,
-  edit backlog: Backlog,
-  rows: Elevations,
-  ended: [(Moment, Text)],
-  now: Moment,
-) {
-  var actions = 0, is_up_to_date = Map<Text, Bool>()  // By employee.
-  for (_, id) in ended.sorted() {
-    row = ended_row(rows, id)
-    actions += row.refused.size
-    is_next = actions <= max_per_change and is_up_to_date.get_or_insert_by(row.employee, () => {
-      first_waiting(backlog, rows, row.employee) is none and not is_overdue(rows, row.employee, now)
-    })
-
-    if is_next {
-      learn(edit lessons, rows, id, row)
-    } else {
-      backlog.put(id, now + backlog_pace * actions)
-    }
-  }
-}
-
-// The step that's run when an elevation's turn in the backlog comes. If one of the same employee's
-// ended sooner, the two swap turns.
-pub fn take_turn(
-  edit lessons: Lessons,
-  edit backlog: Backlog,
-  rows: Elevations,
-  id: Str,
-  now: Moment,
-) {
-  if not backlog.has(id) { return }  // An earlier step has swapped with it.
-  employee = ended_row(rows, id).employee
-  if is_overdue(rows, employee, now) { return backlog.put(id, now + 1s) }
-
-  first = first_waiting(backlog, rows, employee) else panic("this one is waiting")
-  turn = backlog.get(first) else panic("it was found there")
-  learn(edit lessons, rows, first, ended_row(rows, first))
-  backlog.remove(first)
-  if first != id { backlog.put(id, max(turn, now + 1ms)) }
-}
-
-fn ended_row(rows: Elevations, id: Str) -> Elevation {
-  rows.get(id) else panic("elevations are never removed")
-}
-
-// Of the employee's elevations in the backlog, returns the one that ended first.
-fn first_waiting(backlog: Backlog, rows: Elevations, employee: Str) -> Text? {
-  if backlog.size() == 0 { return none }
-  var waiting = List<(Moment, Text)>()
-  for row in rows.all_by(it => it.requested).under(employee) {
-    if backlog.has(row.key()) and row.read(one => one.ended?.at) is some(at) {
-      waiting.push((at, row.key()))
-    }
-  }
-
-  waiting.min()?.1
-}
-
-// Whether one of the employee's elevations may have ended without that being saved yet.
-fn is_overdue(rows: Elevations, employee: Str, now: Moment) -> Bool {
-  for row in rows.all_with_key(it => it.open, employee) {
-    if row.read(open => open.due()) is some(due) and due <= now { return true }
-  }
-
-  false
-}
-
 // Each elevation is compared with the one that counts so far, so an employee's have to come here in
 // the order that they ended. One during which nothing was tried doesn't show what the job needs.
-fn learn(edit lessons: Lessons, rows: Elevations, id: Str, ended: Elevation) {
+pub fn learn(edit state: State, id: Str, ended: Elevation) {
   if ended.needed_later.is_empty() and ended.leases.all(lease => lease.last_used_at is none) {
     return
   }
 
   needs = Set.of(ended.needed_later)
   for action in ended.refused {
-    if lessons.get((action, ended.employee)) is some(last) and last < id {
-      if rows.read(last, earlier => shows_more(earlier, ended, needs)) == true { continue }
+    if state.lessons.get((action, ended.employee)) is some(last) and last < id {
+      if state.elevations.read(last, earlier => shows_more(earlier, ended, needs)) == true {
+        continue
+      }
     }
 
-    lessons.put((action, ended.employee), id)
+    state.lessons.put((action, ended.employee), id)
   }
 }
 
@@ -132,14 +49,10 @@ pub data Suggestion { action: Text, after: Text, people: Int, out_of: Int }
 pub Suggestion is Json
 
 // Returns each action that usually follows one of these, with the likeliest first.
-pub fn suggest(
-  lessons: Lessons,
-  refused: [Text],
-  elevation_for: fn(Str) -> Elevation,
-) -> List<Suggestion> {
+pub fn suggest(state: State, refused: [Text]) -> List<Suggestion> {
   var all = refused.flat_map(action => {
-    ids = lessons.all_by(it => it.newest).under(action).reversed().limit(people_asked).values()
-    usual_followers(action, ids.map(id => elevation_for(id)))
+    newest = state.lessons.all_by(it => it.newest).under(action).reversed().limit(people_asked)
+    usual_followers(action, newest.values().map(id => state.elevation(id)))
   })
 
   all.sort_by(found => (-F64(found.people) / F64(found.out_of), -found.people, found.action[..]))

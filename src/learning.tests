@@ -4,7 +4,7 @@ import ./samples { actions }
 // Each job is an employee, what they were refused at first, and what they needed later. It ends as
 // soon as it's asked for, and the next comes after `gap`.
 fn suggested(jobs: [(Text, Text, Text)], refused: Str, gap: Duration = 0s) -> Text {
-  var lessons: Lessons = store.Table(), rows: Elevations = store.Table()
+  var state = State {}
   for at, (employee, first, needs) in jobs {
     now = Moment.epoch() + gap * at
     row = Elevation {
@@ -20,11 +20,11 @@ fn suggested(jobs: [(Text, Text, Text)], refused: Str, gap: Duration = 0s) -> Te
       needed_later: actions(needs),
     }
 
-    learn(edit lessons, rows, at.zero_pad(4), row)
-    rows.put(at.zero_pad(4), row)
+    learn(edit state, at.zero_pad(4), row)
+    state.elevations.put(at.zero_pad(4), row)
   }
 
-  found = suggest(lessons, actions(refused), id => rows.get(id) else panic("it was just saved"))
+  found = suggest(state, actions(refused))
   found.map(one => "{one.after}>{one.action} {one.people}/{one.out_of}").join(", ")
 }
 

@@ -10,6 +10,7 @@ import server/http
 import server/members
 import server/saved_state
 import ./accounts
+import ./backlog
 import ./catalog_routes
 import ./check_routes
 import ./elevation_routes
@@ -31,6 +32,7 @@ fn add_routes(edit router: http.Router<Text>) {
     elevation_routes.add_routes(edit group)
   })
 
+  router.background(() => backlog.work_through())
   router.health("/healthz", () => true)
 }
 

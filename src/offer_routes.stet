@@ -58,7 +58,7 @@ fn make_offers(caller: SignedIn<Text>, request: Request, question: Question) -> 
 
 // Leaves out what the basic offer allows anyway, and what no role allows.
 fn suggestions_for(state: State, refused: [Text], basic: Cover) -> List<Suggestion> {
-  var usual = learning.suggest(state.lessons, refused, id => state.elevation(id))
+  var usual = learning.suggest(state, refused)
   if usual.is_empty() { return usual }
   (possible, included) =
     (actions_allowed_by(state.catalog.roles()), actions_allowed_by(basic.roles))

@@ -4,10 +4,11 @@ import server/http
 import server/saved_state { Tx }
 import server/store
 import ./access { Viewer }
+import ./backlog { Backlog }
 import ./catalog { Catalog }
 import ./consent { Consents }
 import ./elevation { Elevation, request_weight, total_weight }
-import ./learning { Backlog, Lessons }
+import ./learning { Lessons }
 import ./policy { Rank }
 import ./record { all_edits, all_grants }
 import ./sessions { Tallies }
@@ -132,7 +133,7 @@ pub State is saved_state.Stored {
       true
     })
 
-    learning.take_up(edit after.lessons, edit after.backlog, after.elevations, ended, tx.now)
+    backlog.take_up(edit after, ended, tx.now)
   }
 
   fn rules(before: State, after: State, edit tx: Tx) {
