@@ -4,10 +4,11 @@ import json { Json }
 import server/http { Request, Response, SignedIn, Staff }
 import server/verbs { Verbs }
 import ./catalog { Action, Rating, RoleName, Unrated, risk_of }
+import ./headroom { takes_role_away }
 import ./missing_roles { Report }
 import ./paging { Listing, Paging }
 import ./removal
-import ./state { database, takes_role_away }
+import ./state { database }
 
 pub fn add_routes(edit router: http.Router<Text>) {
   router.read("GET /actions", list_actions)

@@ -1,6 +1,7 @@
 // Answers the company's systems, which ask here before they refuse an employee's action. That's how
 // temporary roles take effect, and how the service knows which of them are being used.
 import ./elevation { Elevation, Lease }
+import ./headroom { room_for_needs }
 import ./policy { longest_grant, longest_idle }
 import ./record { all_are_only_used, all_wind_down, has_allowed_times }
 import ./state { State }
@@ -35,7 +36,7 @@ pub fn check(edit state: State, employee: Str, action: Str, now: Moment) -> Perm
     row.leases.any(held => held.version == lease.version and row.holds(held, now))
   })
 
-  var until = now, room = state.room_for_needs(employee)
+  var until = now, room = room_for_needs(state, employee)
   for id in holders {
     invariant all_are_only_used((old state).elevations, state.elevations, now)
     invariant if has_allowed_times((old state).elevations) {
@@ -66,7 +67,7 @@ pub fn note_refusals(edit state: State, employee: Str, refused: [Text], now: Mom
     row.leases.any(lease => row.holds(lease, now))
   })
 
-  var room = state.room_for_needs(employee)
+  var room = room_for_needs(state, employee)
   for id in active {
     var row = state.elevation(id).as_of(now), has_news = false
     if row.status() is not :active { continue }

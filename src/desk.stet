@@ -7,6 +7,7 @@ import ./combined_risk { is_enough_for_all, is_enough_if_granted }
 import ./consent { Consent, holds_rightly }
 import ./cover { Cover }
 import ./elevation { Approval, Elevation, End, Ending, Lease }
+import ./headroom { request_weight, room_for_requests }
 import ./policy
 import ./record { heeds_revocations }
 import ./removal
@@ -16,7 +17,7 @@ const max_requests_per_day = 100
 
 pub data Wish { employee: Text, reason: Text, refused: List<Text>, extra: List<Text> }
 
-fn Wish.weight(self) -> Size { elevation.request_weight(@reason, @refused, @extra) }
+fn Wish.weight(self) -> Size { request_weight(@reason, @refused, @extra) }
 
 // Saves a request for the roles in `found`, and grants it at once if it needs nobody's approval or
 // consent.
@@ -50,7 +51,7 @@ pub fn submit(edit state: State, id: Str, wish: Wish, found: Cover, now: Moment)
     == (found.roles.is_empty()
       or found.roles.any(role => (old state).catalog.current.row(role.name) != role.version)
       or (old state).requests_since(wish.employee, now - 24h) >= 100
-      or wish.weight() > (old state).room_for_requests(wish.employee))
+      or wish.weight() > room_for_requests(old state, wish.employee))
 
   if found.roles.is_empty() {
     fail error.new(422, "no role allows any of these actions", code: "no_role")
@@ -64,7 +65,7 @@ pub fn submit(edit state: State, id: Str, wish: Wish, found: Cover, now: Moment)
     fail error.new(429, "you've made too many requests today", code: "too_many")
   }
 
-  if wish.weight() > state.room_for_requests(wish.employee) {
+  if wish.weight() > room_for_requests(state, wish.employee) {
     fail error.new(
       429,
       "your open requests hold too much text, so end one first",

@@ -1,6 +1,7 @@
 // One request for temporary roles, from when it's made until it ends.
 import json { Json }
 import server/store
+import ./headroom { weight_of }
 import ./policy { Tier }
 
 const approval_wait = 24h  // A request lapses if nobody has decided it by then.
@@ -125,16 +126,6 @@ pub fn Elevation.use_role(edit self, version: Str, now: Moment) -> Moment? {
   at = try @leases.find_where(lease => lease.version == version and @holds(lease, now))
   @leases[at].last_used_at = now
   @leases[at].deadline(approval)
-}
-
-// What an action counts for against the limit on an employee's open elevations. It costs more than
-// its name, since it may bring a role with it.
-fn weight_of(action: Str) -> Size { action.size + 200 }
-
-pub fn total_weight(actions: [Text]) -> Size { actions.sum(action => weight_of(action)) }
-
-pub fn request_weight(reason: Str, refused: [Text], extra: [Text]) -> Size {
-  reason.size + total_weight(refused) + total_weight(extra)
 }
 
 const max_needs = 500

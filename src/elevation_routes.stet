@@ -1,7 +1,5 @@
 // The routes by which elevations are asked for, looked at and decided.
-import error
 import json { Json }
-import server/config
 import server/http { Created, Reply, Request, Response, SignedIn }
 import server/jobs
 import server/saved_state
@@ -11,6 +9,7 @@ import ./checks
 import ./consent
 import ./desk { Wish }
 import ./elevation { Status }
+import ./headroom
 import ./offer { Extra, Refused }
 import ./paging { Listing, Paging }
 import ./state { database }
@@ -39,18 +38,6 @@ type Reason = Text
 
 data NewElevation is Json { refused: Refused, extra: Extra = [], reason: Reason }
 
-// Requests stop this far short of 70% of the memory limit, to leave room for taking access away.
-// The store goes on to 75%, but from there its reserve can refuse any change of more than a few KB.
-const spare_memory = 4 << 20
-
-// Taking someone out of a team means sending all of its actions again, which takes room to read.
-const spare_per_owned_action = 1_000
-
-fn memory_is_full() -> error.Error {
-  full = error.new_with_cause(507, "memory is full", :no_memory, code: "memory")
-  error.with_client_message(full, "there's no room to save it")
-}
-
 fn submit(caller: SignedIn<Text>, request: Request, new: NewElevation) -> Response {
   access.viewer_for(caller).permit(:ask)
   refused = Set<Text>.of(new.refused).keys()
@@ -61,11 +48,10 @@ fn submit(caller: SignedIn<Text>, request: Request, new: NewElevation) -> Respon
     offer.cover_for(state.catalog, state.teams, caller.id, refused + extra)
   })
 
-  owned_actions = database.state().teams.owning.size()
-  has_memory = config.has_memory_for_growth(spare_memory + owned_actions * spare_per_owned_action)
+  has_memory = headroom.has_memory_for_request()
   database.write(request, caller, (state, tx) => {
     access.permit_writer(tx, :ask)
-    if not has_memory { fail memory_is_full() }  // A repeat still gets its first response.
+    if not has_memory { fail headroom.memory_is_full() }  // A repeat still gets its first response.
     checks.note_refusals(edit state, tx.user_id, refused, tx.now)
     id = tx.new_id()
     desk.submit(

@@ -14,9 +14,10 @@ import ./backlog
 import ./catalog_routes
 import ./check_routes
 import ./elevation_routes
+import ./headroom { cpu_per_request, max_change_bytes }
 import ./offer_routes
 import ./policy { Rank }
-import ./state { database, max_change_bytes }
+import ./state { database }
 import ./team_routes
 
 fn add_routes(edit router: http.Router<Text>) {
@@ -46,9 +47,7 @@ fn main() {
   port = settings.port("PORT") else 8080
   http_config = http.Config {
     max_body: 65_536,
-
-    // Any write may be the one that copies a very large change, as the store rewrites its log.
-    cpu: 3s,
+    cpu: cpu_per_request,
     staff_role: Rank.admin.level,
     logged_params: ["id"],
   }

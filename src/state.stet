@@ -1,19 +1,18 @@
 // The stored data, and the rules that every change to it has to pass.
-import system
-import server/http
 import server/saved_state { Tx }
 import server/store
 import ./access { Viewer }
 import ./backlog { Backlog }
 import ./catalog { Catalog }
+import ./combined_risk
 import ./consent { Consents }
-import ./elevation { Elevation, request_weight, total_weight }
+import ./elevation { Elevation }
+import ./headroom { request_weight, room_for_needs, room_for_requests, total_weight }
 import ./learning { Lessons }
 import ./policy { Rank }
 import ./record { all_edits, all_grants }
 import ./sessions { Tallies }
 import ./teams { Teams }
-import ./combined_risk
 
 pub data ElevationIndexes {
   // These are by employee.
@@ -63,31 +62,12 @@ pub State is store.Tables
 
 pub const database = saved_state.Database<State>.new()
 
-// Taking a role away rewrites every open elevation that has it, in one change, so that everyone
-// loses it at once. A route that can do so needs these options, as well as room in the store's log.
-pub const max_change_bytes = 512 << 20
-pub const takes_role_away = http.Options { cpu: 60s, memory: system.no_limit }
-
 pub fn State.elevation(self, id: Str) -> Elevation {
   @elevations.get(id) else panic("elevations are never removed")
 }
 
 pub fn State.open_ids(self, employee: Str) -> List<Text> {
   @elevations.all_with_key(it => it.open, employee).keys()
-}
-
-// Taking someone's access away rewrites all of their open elevations in one change, which has to
-// work when memory is full. Requests and needs may each weigh this much, so that needs can't crowd
-// out requests.
-const max_open_weight = 600_000
-
-// These two are negative for someone who was over the limit before there was one.
-pub fn State.room_for_requests(self, employee: Str) -> Int {
-  max_open_weight - @elevations.sum_by(it => it.open, employee)
-}
-
-pub fn State.room_for_needs(self, employee: Str) -> Int {
-  max_open_weight - @elevations.sum_by(it => it.open_needs, employee)
 }
 
 pub fn State.requests_since(self, employee: Str, since: Moment) -> Size {
@@ -185,8 +165,8 @@ pub State is saved_state.Stored {
 
     within_limit = rows.all_changes(old_rows, (_, _, new_row) => {
       employee = new_row?.employee else return true
-      after.room_for_requests(employee) >= min(0, before.room_for_requests(employee))
-        and after.room_for_needs(employee) >= min(0, before.room_for_needs(employee))
+      room_for_requests(after, employee) >= min(0, room_for_requests(before, employee))
+        and room_for_needs(after, employee) >= min(0, room_for_needs(before, employee))
     })
 
     tx.guard_rule("an employee's open elevations don't grow past their limit", within_limit)

@@ -6,9 +6,10 @@ import server/members { Members }
 import server/saved_state
 import server/verbs { Verbs }
 import ./catalog { Action, RoleName }
+import ./headroom { takes_role_away }
 import ./paging { Listing, Paging }
 import ./removal
-import ./state { database, takes_role_away }
+import ./state { database }
 import ./teams { AlreadyOwned, Roster }
 import ./views { name_of }
 
