@@ -131,12 +131,14 @@ pub fn approve(edit state: State, viewer: Viewer, id: Str, now: Moment) {
   }
 
   if row.status() is not :pending { fail not_pending() }
-  needed = combined_risk.assess_pending(state, row, now)
+  lacks_consent = not lacking_consents(state, id, row).is_empty()
+  assessed = combined_risk.assess(state, row.employee, row.versions(), now)
+  needed = assessed.while_pending(lacks_consent)
   if not policy.may_approve(viewer.rank, needed.tier) {
     fail error.forbidden("this much risk needs security's approval", code: "needs_security")
   }
 
-  if not lacking_consents(state, id, row).is_empty() {
+  if lacks_consent {
     fail error.conflict("a team has yet to consent to it", code: "needs_consent")
   }
 

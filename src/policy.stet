@@ -45,6 +45,16 @@ pub fn Assessment.by_person(self) -> Assessment {
   Assessment { ..self, tier: if @tier is :automatic { :manager } else { @tier } }
 }
 
+// A request that waits, and lacks no consent, is decided by a person even if its risk has fallen.
+// Until then, its last consent may still grant it automatically.
+pub fn Assessment.while_pending(self, lacks_consent: Bool) -> Assessment {
+  claim every risk: Int {
+    if is_enough(@tier, risk) { is_enough(result.tier, risk) }
+  }
+
+  if lacks_consent { self } else { @by_person() }
+}
+
 // Weighs these actions together. The answer is enough for any job that can be done with them.
 pub fn assess(ratings: Ratings, allowed: Set<Text>) -> Assessment {
   claim result.tier == tier_for(result.risk)

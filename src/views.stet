@@ -174,7 +174,7 @@ fn needs_of(
     () => combined_risk.assess(state, pending.employee, pending.versions(), now),
   )
 
-  terms(if lacking.is_empty() { needed.by_person() } else { needed }, lacking)
+  terms(needed.while_pending(lacks_consent: not lacking.is_empty()), lacking)
 }
 
 fn others_counted(
