@@ -13,18 +13,6 @@ pub fn viewer_for(caller: SignedIn<Text>) -> Viewer {
   Viewer { id: caller.id, rank: Rank.of_level(caller.role) }
 }
 
-// `tx.role` is from when the request began, and the library refuses the change only if that level
-// has since been lowered. But a gateway's is above an employee's and below a manager's, so someone
-// can lose a right by being raised.
-fn latest_rank(tx: Tx) -> Rank {
-  Rank.of_level((tx.members.get(tx.user_id) else panic("accounts are never removed")).role)
-}
-
-pub fn writer_for(tx: Tx) -> Viewer {
-  rank = if latest_rank(tx) is :gateway { Rank.gateway } else { Rank.of_level(tx.role) }
-  Viewer { id: tx.user_id, rank }
-}
-
 pub type Task = ask | review | check
 
 pub table may(rank: Rank, task: Task) -> Bool {
@@ -38,9 +26,29 @@ pub fn Viewer.permit(self, task: Task) {
   if not may(@rank, task) { fail error.forbidden(code: "not_allowed") }
 }
 
-pub fn permit_writer(tx: Tx, task: Task) {
-  Viewer { id: tx.user_id, rank: Rank.of_level(tx.role) }.permit(task)
-  Viewer { id: tx.user_id, rank: latest_rank(tx) }.permit(task)
+// Returns the writer's rank when their call began, and their rank now. The library refuses a change
+// if the level was lowered in between. But a gateway's level is above an employee's and below a
+// manager's, so someone can also lose a right by being raised.
+//
+// A writer has only the rights of both ranks. A gateway and a person share none, so no one rank can
+// stand for someone who has been both. That's why a person's routes call `writer_for`, and a
+// gateway's calls `permit_gateway`.
+fn ranks_during(tx: Tx) -> (Rank, Rank) {
+  member = tx.members.get(tx.user_id) else panic("accounts are never removed")
+  (Rank.of_level(tx.role), Rank.of_level(member.role))
+}
+
+// Someone who was a gateway at either time acts as one here, and so has none of a person's rights.
+pub fn writer_for(tx: Tx) -> Viewer {
+  (first, latest) = ranks_during(tx)
+  Viewer { id: tx.user_id, rank: if latest is :gateway { latest } else { first } }
+}
+
+// Refuses anyone who wasn't a gateway at both times.
+pub fn permit_gateway(tx: Tx) {
+  (first, latest) = ranks_during(tx)
+  Viewer { id: tx.user_id, rank: first }.permit(:check)
+  Viewer { id: tx.user_id, rank: latest }.permit(:check)
 }
 
 pub fn Viewer.owns(self, state: State, team: Str) -> Bool {

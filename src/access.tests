@@ -1,13 +1,26 @@
 import server/members
+import ./samples { change_by_member }
 import ./state { database }
 
-test "someone who's made a gateway during their request acts as one" {
-  var setup = saved_state.fake_tx("", Moment.epoch())
-  id = members.add_account(edit setup, "olga", members.no_password(), database).id
-  rank = each(Rank.all)
-  members.set_role(edit setup, id, rank.level, members.allowed_by_app(), database)
+// Returns a change by someone whose rank was `first` when their call began.
+fn change_after_new_rank(first: Rank, latest: Rank) -> Tx {
+  var tx = change_by_member(first)
+  members.set_role(edit tx, tx.user_id, latest.level, members.allowed_by_app(), database)
+  tx
+}
 
-  var tx = saved_state.fake_tx(id, Moment.epoch(), role: Rank.employee.level)
-  tx.members = setup.members
-  expect writer_for(tx).rank == if rank is :gateway { Rank.gateway } else { Rank.employee }
+test "someone who's made a gateway during their request acts as one" {
+  (first, latest) = (each(Rank.all), each(Rank.all))
+  expect writer_for(change_after_new_rank(first, latest)).rank
+    == if latest is :gateway { Rank.gateway } else { first }
+}
+
+test "a check is answered only for someone who's a gateway throughout it" {
+  (first, latest) = (each(Rank.all), each(Rank.all))
+  tx = change_after_new_rank(first, latest)
+  if first is :gateway and latest is :gateway {
+    expect permit_gateway(tx) succeeds
+  } else {
+    expect permit_gateway(tx) fails error.Error { status: 403, .. }
+  }
 }

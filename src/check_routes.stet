@@ -17,7 +17,7 @@ data Verdict is Json { allowed: Bool, role: Text?, until: Moment? }
 fn check(caller: SignedIn<Text>, request: Request, attempt: Attempt) -> Response {
   // A repeat is checked afresh, since a stored answer could outlive the role that allowed it.
   database.write(request, rules.caller(caller).ignore_idempotency_key(), (state, tx) => {
-    access.permit_writer(tx, :check)
+    access.permit_gateway(tx)
     employee = error.found(tx.members.by_name(attempt.employee))
     permit = checks.check(edit state, employee.id, attempt.action, tx.now)
     http.json_of(200, Verdict {

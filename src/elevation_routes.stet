@@ -50,7 +50,8 @@ fn submit(caller: SignedIn<Text>, request: Request, new: NewElevation) -> Respon
 
   has_memory = headroom.has_memory_for_request()
   database.write(request, caller, (state, tx) => {
-    access.permit_writer(tx, :ask)
+    writer = access.writer_for(tx)
+    writer.permit(:ask)
     if not has_memory { fail headroom.memory_is_full() }  // A repeat still gets its first response.
     checks.note_refusals(edit state, tx.user_id, refused, tx.now)
     id = tx.new_id()
@@ -61,7 +62,7 @@ fn submit(caller: SignedIn<Text>, request: Request, new: NewElevation) -> Respon
       found,
       tx.now,
     )
-    Created(views.show(state, tx.members, access.writer_for(tx), id, tx.now)).respond()
+    Created(views.show(state, tx.members, writer, id, tx.now)).respond()
   })
 }
 

@@ -1,11 +1,14 @@
-// Catalogs and requests for the tests that need no server. In the small ones, each action is one
-// letter.
+// Catalogs, requests and changes for the tests that need no server. In a small catalog, each action
+// is one letter.
 import random
+import server/members
+import server/saved_state { Tx }
 import server/store
 import ./catalog { Catalog, Rating, Role }
 import ./desk { Wish }
 import ./offer
-import ./state { State }
+import ./policy { Rank }
+import ./state { State, database }
 import ./teams { Roster }
 
 pub fn actions(letters: Str) -> List<Text> { letters.char_list().map(letter => "{letter}") }
@@ -74,4 +77,14 @@ pub fn ask(edit state: State, id: Str, employee: Str, letters: Str, now: Moment)
   wish = Wish { employee, reason: "job {id}", refused: actions(letters), extra: [] }
   found = offer.cover_for(state.catalog, state.teams, employee, wish.refused)
   desk.submit(edit state, id, wish, found, now)
+}
+
+// Returns a change that's made by a new member of this rank.
+pub fn change_by_member(rank: Rank) -> Tx {
+  var setup = saved_state.fake_tx("", Moment.epoch())
+  id = members.add_account(edit setup, "ann", members.no_password(), database).id
+  members.set_role(edit setup, id, rank.level, members.allowed_by_app(), database)
+  var tx = saved_state.fake_tx(id, Moment.epoch(), role: rank.level)
+  tx.members = setup.members
+  tx
 }

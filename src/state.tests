@@ -3,9 +3,15 @@
 import server/members
 import ./consent { Consent }
 import ./elevation { Approval, End, Lease }
-import ./samples { roster }
+import ./samples { change_by_member, roster }
 
-// Returns the name or the message of the rule that this edit breaks, or "" if it breaks none.
+// Returns the name or the message of the rule that this change breaks, or "" if it breaks none.
+fn rule_broken_in(edit tx: Tx, before: State, after: State) -> Text {
+  saved_state.run_rules(before, after, edit tx)
+  if tx.broken_rule is some(broken) { broken.text() } else { "" }
+}
+
+// The same for an edit that this user makes.
 fn broken_rule(
   before: State,
   user_id: Str,
@@ -14,8 +20,7 @@ fn broken_rule(
 ) -> Text {
   var after = copy before, tx = saved_state.fake_tx(user_id, Moment.epoch(), role: rank.level)
   make_edit(edit after)
-  saved_state.run_rules(before, after, edit tx)
-  if tx.broken_rule is some(broken) { broken.text() } else { "" }
+  rule_broken_in(edit tx, before, after)
 }
 
 test "only an administrator changes the catalog" {
@@ -259,21 +264,6 @@ test "what was asked for, approved or ended stays so" {
   rule = "what was asked for, approved or ended stays so"
   expect broken_rule(before, "root", :admin, state => state.elevations.put("1", row)) == rule
   expect broken_rule(before, "root", :admin, state => state.elevations.remove("1")) == rule
-}
-
-// Returns a change that's made by a new member of this rank.
-fn change_by_member(rank: Rank) -> Tx {
-  var setup = saved_state.fake_tx("", start)
-  id = members.add_account(edit setup, "ann", members.no_password(), database).id
-  members.set_role(edit setup, id, rank.level, members.allowed_by_app(), database)
-  var tx = saved_state.fake_tx(id, start, role: rank.level)
-  tx.members = setup.members
-  tx
-}
-
-fn rule_broken_in(edit tx: Tx, before: State, after: State) -> Text {
-  saved_state.run_rules(before, after, edit tx)
-  if tx.broken_rule is some(broken) { broken.text() } else { "" }
 }
 
 test "an administrator is still one after their own change" {
