@@ -79,6 +79,11 @@ fn show_role(_: SignedIn<Text>, request: Request, name: Str) -> RoleDetail {
 type RoleActions = List<Action> where not it.is_empty(), "can't be empty"
 data NewRole is Json { actions: RoleActions }
 
+// Refuses a body because the action at this position in its `actions` has no rating.
+pub fn unrated_refusal(at: Size) -> error.Error {
+  error.with_field(error.bad_request("has no risk rating", code: "unrated"), "actions[{at}]")
+}
+
 fn define_role(caller: Staff<Text>, request: Request, name: RoleName, new: NewRole) -> Response {
   database.write(request, caller, (state, tx) => {
     version = tx.new_id()
@@ -86,10 +91,7 @@ fn define_role(caller: Staff<Text>, request: Request, name: RoleName, new: NewRo
       edited.define(name, Set.of(new.actions), version)
     }) catch Unrated(unrated) {
       at = new.actions.find(Action(unrated.action)) else panic("the action came from this list")
-      fail error.with_field(
-        error.bad_request("has no risk rating", code: "unrated"),
-        "actions[{at}]",
-      )
+      fail unrated_refusal(at)
     }
 
     http.empty(204)

@@ -1,10 +1,10 @@
 // The routes by which elevations are asked for, looked at and decided.
+import error
 import json { Json }
 import server/http { Created, Reply, Request, Response, SignedIn }
 import server/jobs
-import server/saved_state
 import server/verbs { Verbs }
-import ./access
+import ./access { Viewer }
 import ./checks
 import ./consent
 import ./desk { Wish }
@@ -12,7 +12,7 @@ import ./elevation { Status }
 import ./headroom
 import ./offer { Extra, Refused }
 import ./paging { Listing, Paging }
-import ./state { database }
+import ./state { State, database, read_with_people }
 import ./views { ElevationView, ListCache }
 
 pub fn add_routes(edit router: http.Router<Text>) {
@@ -68,23 +68,19 @@ fn submit(caller: SignedIn<Text>, request: Request, new: NewElevation) -> Respon
 
 fn show(caller: SignedIn<Text>, request: Request, id: Str) -> ElevationView {
   viewer = access.viewer_for(caller)
-
-  // The people are read after the State, so they include everyone that it names.
-  (saved, people, now) = (database.state(), database.members(), Clock.now())
-  saved_state.read(request, saved, state => {
+  read_with_people(request, (state, people, now) => {
     _ = viewer.find(state, id, now)
-    views.show(state, people.value, viewer, id, now)
+    views.show(state, people, viewer, id, now)
   })
 }
 
 fn list_own(caller: SignedIn<Text>, request: Request, paging: Paging) -> Listing<ElevationView> {
   viewer = access.viewer_for(caller)
-  (saved, people, now) = (database.state(), database.members(), Clock.now())
-  saved_state.read(request, saved, state => {
+  read_with_people(request, (state, people, now) => {
     rows = state.elevations.all_by(it => it.requested).under(caller.id).reversed()
     var cache = ListCache {}
     page = rows.page(paging.from, paging.limit, (id, _) => {
-      views.show_cached(state, people.value, viewer, id, now, edit cache)
+      views.show_cached(state, people, viewer, id, now, edit cache)
     })
 
     Listing { items: page.items, next: page.next }
@@ -102,8 +98,7 @@ fn list_for_review(
 ) -> Listing<ElevationView> {
   viewer = access.viewer_for(caller)
   if filter.team is none { viewer.permit(:review) }
-  (saved, people, now) = (database.state(), database.members(), Clock.now())
-  saved_state.read(request, saved, state => {
+  read_with_people(request, (state, people, now) => {
     if filter.team is some(team) { viewer.permit_team_list(state, team) }
     rows = state.elevations.all_with_key(it => it.status, filter.status.name)
     var cache = ListCache {}
@@ -114,37 +109,39 @@ fn list_for_review(
         }
       }
 
-      views.show_cached(state, people.value, viewer, id, now, edit cache)
+      views.show_cached(state, people, viewer, id, now, edit cache)
     })
 
     Listing { items: page.items, next: page.next }
   })
 }
 
-fn approve(caller: SignedIn<Text>, request: Request, id: Str) -> Response {
+// Takes one of the desk's decisions, and replies with the elevation as that leaves it.
+fn decide(
+  caller: SignedIn<Text>,
+  request: Request,
+  id: Str,
+  decision: pure fn(edit State, Viewer, Str, Moment) fails error.Error,
+) -> Response {
   database.write(request, caller, (state, tx) => {
-    desk.approve(edit state, access.writer_for(tx), id, tx.now)
-    http.json_of(200, views.show(state, tx.members, access.writer_for(tx), id, tx.now))
+    writer = access.writer_for(tx)
+    decision(edit state, writer, id, tx.now)
+    http.json_of(200, views.show(state, tx.members, writer, id, tx.now))
   })
+}
+
+fn approve(caller: SignedIn<Text>, request: Request, id: Str) -> Response {
+  decide(caller, request, id, desk.approve)
 }
 
 fn give_consent(caller: SignedIn<Text>, request: Request, id: Str) -> Response {
-  database.write(request, caller, (state, tx) => {
-    desk.give_consent(edit state, access.writer_for(tx), id, tx.now)
-    http.json_of(200, views.show(state, tx.members, access.writer_for(tx), id, tx.now))
-  })
+  decide(caller, request, id, desk.give_consent)
 }
 
 fn deny(caller: SignedIn<Text>, request: Request, id: Str) -> Response {
-  database.write(request, caller, (state, tx) => {
-    desk.deny(edit state, access.writer_for(tx), id, tx.now)
-    http.json_of(200, views.show(state, tx.members, access.writer_for(tx), id, tx.now))
-  })
+  decide(caller, request, id, desk.deny)
 }
 
 fn end(caller: SignedIn<Text>, request: Request, id: Str) -> Response {
-  database.write(request, caller, (state, tx) => {
-    desk.end(edit state, access.writer_for(tx), id, tx.now)
-    http.json_of(200, views.show(state, tx.members, access.writer_for(tx), id, tx.now))
-  })
+  decide(caller, request, id, desk.end)
 }

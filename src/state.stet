@@ -1,4 +1,7 @@
 // The stored data, and the rules that every change to it has to pass.
+import error
+import server/http { Request }
+import server/members { Members }
 import server/saved_state { Tx }
 import server/store
 import ./access { Viewer }
@@ -61,6 +64,16 @@ pub type State {
 pub State is store.Tables
 
 pub const database = saved_state.Database<State>.new()
+
+// Like `database.read`, for a reply that names people. They're read after the State, so they
+// include everyone that it names. `reply` is also given the time.
+pub fn read_with_people<T: Copy + Owned>(
+  request: Request,
+  reply: pure fn(State, Members, Moment) -> T fails error.Error,
+) -> T {
+  (saved, people, now) = (database.state(), database.members(), Clock.now())
+  saved_state.read(request, saved, state => reply(state, people.value, now))
+}
 
 pub fn State.elevation(self, id: Str) -> Elevation {
   @elevations.get(id) else panic("elevations are never removed")

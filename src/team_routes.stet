@@ -3,13 +3,13 @@ import error
 import json { Json }
 import server/http { Request, Response, SignedIn, Staff }
 import server/members { Members }
-import server/saved_state
 import server/verbs { Verbs }
 import ./catalog { Action, RoleName }
+import ./catalog_routes { unrated_refusal }
 import ./headroom { takes_role_away }
 import ./paging { Listing, Paging }
 import ./removal
-import ./state { database }
+import ./state { database, read_with_people }
 import ./teams { AlreadyOwned, Roster }
 import ./views { name_of }
 
@@ -36,14 +36,12 @@ fn list_teams(_: SignedIn<Text>, request: Request, paging: Paging) -> Listing<Te
 data TeamDetail is Json { name: Text, owners: List<Text>, members: List<Text>, actions: List<Text> }
 
 fn show_team(_: SignedIn<Text>, request: Request, name: Str) -> TeamDetail {
-  // The people are read after the State, so they include everyone that it names.
-  (saved, people) = (database.state(), database.members())
-  saved_state.read(request, saved, state => {
+  read_with_people(request, (state, people, _) => {
     roster = error.found(state.teams.rosters.get(name))
     TeamDetail {
       name,
-      owners: roster.owners.keys().map(id => name_of(people.value, id)).sorted(),
-      members: roster.members.keys().map(id => name_of(people.value, id)).sorted(),
+      owners: roster.owners.keys().map(id => name_of(people, id)).sorted(),
+      members: roster.members.keys().map(id => name_of(people, id)).sorted(),
       actions: state.teams.actions_of(name, _ => true),
     }
   })
@@ -55,8 +53,7 @@ fn define_team(caller: Staff<Text>, request: Request, name: RoleName, new: NewTe
   database.write(request, caller, (state, tx) => {
     roster = roster_for(tx.members, new)
     if new.actions.find_where(action => not state.catalog.ratings.has(action)) is some(at) {
-      unrated = error.bad_request("has no risk rating", code: "unrated")
-      fail error.with_field(unrated, "actions[{at}]")
+      fail unrated_refusal(at)
     }
 
     // A stored response may show an elevation that they can no longer see.
