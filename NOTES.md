@@ -8,25 +8,21 @@
 4. Nobody approves their own request, or one that's riskier than their rank allows.
 5. Nobody gets more than was approved, or keeps it for longer, and an unused role drops away early.
 6. What the service has confirmed survives a crash, and no elevation is erased from the record.
-7. Other employees can't see or change my requests, unless they're approvers, or own a team that owns
-   an action which that request's roles allow. The exceptions are a suggestion's counts, the combined
-   risk and `after_revocation` that an owner sees, and that an owner's revocation takes its roles from
-   my other elevations too.
+7. Other employees can't see, list or change my request, or learn the name of an action in it, unless
+   they're approvers, or own a team that owns an action which its roles allow. The exceptions are
+   suggestions, the combined risk and `after_revocation` that an owner sees, and that an owner's
+   revocation takes its roles from my other elevations too.
 8. Once a role is revoked, that employee is without it until it's granted again, and for 24 hours is
    granted nothing without another person's approval.
 9. There's always at least one administrator who isn't disabled.
 10. Nobody who's disabled or a gateway holds a role or waits for one, unless they were made a gateway
     by a build that had no `made_gateway`.
 11. Nobody outside a team holds one of its actions, unless one of its owners consented to that very
-    request.
-12. A consent never stands in for the approval that the combined risk or a revocation calls for.
-13. An owner who isn't an approver can't open or list anyone else's request that has none of their
-    teams' actions.
-14. Each elevation in a request's `counted_with` is that same employee's, and counts toward the
+    request. A consent never stands in for the approval that rules 3 and 8 call for.
+12. Each elevation in a request's `counted_with` is that same employee's, and counts toward the
     combined risk beside it.
-15. Suggestions aside, an owner never learns an action's name from a request that they can't open.
-16. Nothing that one employee does can stop access from being taken away, except for a moment.
-17. Suggestions go by when elevations ended, whether or not the server was up.
+13. Nothing that one employee does can stop access from being taken away, except for a moment.
+14. Suggestions go by when elevations ended, whether or not the server was up.
 
 Administrators are trusted. One could get round rules 3 and 4 by rating an action as 1 for a while,
 or by approving through an account that they made, and round rule 11 by joining the team.

@@ -194,89 +194,97 @@ access away can still get 507 or 503, and change nothing, in these cases:
   can give, until an administrator changes the team.
 
 ## What's proved, and what's tested
-The numbers are those of the rules in NOTES.md. The proofs are for calls that return, and they trust
-the library's store, its sign-in and the machine's clock. Two gaps run through them:
+`stet prove --thorough` checks the proofs, and `stet test --thorough --scripts` runs the tests. The
+proofs are for calls that return, and they trust the library's store, its sign-in and the machine's
+clock. Two gaps run through them:
 - They don't promise that a call to take access away succeeds, only what's true if it does. It can be
   refused for lack of room, as the sections on very many holders and on full memory describe.
 - They say which elevations an owner can open, and not all that those give away. The combined risk and
   `after_revocation` draw on all of the employee's requests.
 
-**Proved of every route and job** (`State.rules` in src/state.stet):
-- (3, 12) Every grant, even one that a consent sets off, has at least the approval that its combined
-  risk needs at that moment. An ending is never dated before the roles were lost, so the 24 hours
-  can't be cut short. That no more approval is asked for than the table says is only tested.
-- (4) A grant is automatic, or made by someone else whose rank allows it.
-- (5) A grant starts when it's made, and its duration and idle limit are at most its approver's in
-  the table above. Only a gateway records a use, at that moment, of a role that's still held. The
-  actions of a role's version never change.
-- (6) No elevation is erased, and what was asked for, approved or ended isn't rewritten.
-- (7) People ask only for themselves. Someone of the rank `employee` can change another person's
+### Proved of every route and background task
+- **Splitting a request gains nothing.** Every grant, even one that a consent sets off, has at least the
+  approval that its combined risk needs at that moment. An ending is never dated before the roles were
+  lost, so the 24 hours can't be cut short. That no more approval is asked for than the table of risks
+  says is only tested.
+- **Nobody approves their own request.** A grant is automatic, or made by someone else whose rank allows it.
+- **A grant has a time limit.** It starts when it's made, and its duration and idle limit are at most its
+  approver's in the table of risks. Only a gateway records a use, at that moment, of a role that's still
+  held. The actions of a role's version never change.
+- **The record is kept.** No elevation is erased, and what was asked for, approved or ended isn't rewritten.
+- **People ask only for themselves.** Someone of the rank `employee` can change another person's
   elevation only if they're one of its owners. The exception is for revoking: an owner of one active
   elevation can change that person's other active ones too. That an owner can do no more than consent,
   deny or revoke is only tested.
-- (8, 12) For 24 hours after one of an employee's elevations has ended as `revoked`, each grant to
-  them is another person's, and never automatic. That the hours then end, and that the reply has
-  `after_revocation`, is only tested.
-- (11) Whoever holds a role is in each team that owns one of its actions, or else that team has
-  consented to that very elevation. A consent is given by one of the team's owners to a pending
-  request, and is never changed or removed. It's only tested that an owner's consent is accepted,
-  that changing a team drops no more roles than it has to, and that an owner who's made a gateway in
-  the middle of their call is refused.
+- **Nothing is automatic after a revocation.** For 24 hours after one of an employee's elevations has
+  ended as `revoked`, each grant to them is another person's. That the hours then end, and that the
+  reply has `after_revocation`, is only tested.
+- **A team has a say over its actions.** Whoever holds a role is in each team that owns one of its
+  actions, or else that team has consented to that very elevation. A consent is given by one of the
+  team's owners to a pending request, and is never changed or removed. It's only tested that an owner's
+  consent is accepted, that changing a team drops no more roles than it has to, and that an owner who's
+  made a gateway in the middle of their call is refused.
 
-**Proved of the functions that decide.** That the routes pass them the right things, and send what
-they return, is only tested.
-- (1) The chosen roles are ones that the catalog has today, with just the actions that it gives them.
+### Proved of the functions that decide
+That the routes pass these functions the right things, and send what they return, is only tested.
+
+About offers and requests:
+- The roles of an offer are ones that the catalog has today, with just the actions that it gives them.
   They cover every requested action apart from those named as uncovered, and no role of today's
   allows any of those.
-- (2) None of the chosen roles can be removed without losing coverage.
+- None of those roles can be removed without losing coverage.
 - A request saves just the roles that were chosen. It's refused only if there are none, one has
   changed, the day's 100 requests are used up, or it weighs more than there's room for. The counting
   and the weighing are only tested, and so is the route's refusal when memory is full.
 - Security can approve anyone else's request for the 24 hours that it waits, if it lacks no consent.
   That a manager can approve is only tested.
-- (5) A check is allowed exactly when an approved, unended elevation of that employee's has a role
-  with the action, and that role is within its time and its idle limit. A check never keeps alive a
-  role that lacks the action, and its `until` is never later than the table allows. That it does
-  keep a role alive, which role that is, and that `until` isn't too early, are only tested.
-- (8) After a revocation, none of the employee's elevations holds a role that the revoked one held.
+
+About checks, and taking access away:
+- A check is allowed exactly when an approved, unended elevation of that employee's has a role with the
+  action, and that role is within its time and its idle limit. A check never keeps alive a role that
+  lacks the action, and its `until` is never later than the table of risks allows. That it does keep a
+  role alive, which role that is, and that `until` isn't too early, are only tested.
+- After a revocation, none of the employee's elevations holds a role that the revoked one held.
   That nothing else is taken, and that it's recorded as `revoked`, is only tested.
-- (10) Ending all of someone's elevations leaves none open. That disabling them does so is only tested.
+- Ending all of someone's elevations leaves none open. That disabling them does so is only tested.
 - Once a role is taken away, nobody holds it or waits for it. That changing or removing a role takes
   it away is only tested.
 - Changing a team grants nothing.
-- (7, 13) Only its employee, its owners and approvers can open an elevation by its id. Anyone else
-  gets the same refusal as if it didn't exist.
-- (13) Only approvers and a team's owners may list its elevations. Which ones are listed is only tested.
-- (7, 13, 14) Each id in a request's `counted_with` is another elevation of that same employee's, which
-  the reader may open, and which is waiting, is active, or was granted and ended in the last 24 hours.
-  That the figure beside it includes each one is only tested. So are which five are listed, their
-  order, what each entry shows, and `counted_more`.
-- (15) An elevation is shown with `needed_later` to its employee and to approvers, and to nobody else.
+
+About who sees what:
+- Only its employee, its owners and approvers can open an elevation by its id. Anyone else gets the
+  same refusal as if it didn't exist.
+- Only approvers and a team's owners may list its elevations. Which ones are listed is only tested.
+- Each id in a request's `counted_with` is another elevation of that same employee's, which the reader
+  may open, and which is waiting, is active, or was granted and ended in the last 24 hours. That the
+  figure beside it includes each one is only tested. So are which five are listed, their order, what
+  each entry shows, and `counted_more`.
+- An elevation is shown with `needed_later` to its employee and to approvers, and to nobody else.
   That no other field names an action of a request that an owner can't open is only tested.
 
-**Not proved, but checked on every change to the data:**
+### Not proved, but checked on every change to the data
 - Only an administrator edits the catalog or a team. The catalog stays within its limits, and there
   are at most 200 teams.
-- (9) An administrator who makes a change is still one after it, and isn't disabled.
-- (10) Nobody who's disabled or a gateway makes a request, and whoever is made a gateway has none open.
+- An administrator who makes a change is still one after it, and isn't disabled.
+- Nobody who's disabled or a gateway makes a request, and whoever is made a gateway has none open.
 - Nobody's open elevations grow past their limit.
 
-**Only tested:**
-- The routes and their JSON, and which rank may call each.
-- (7, 13, 15) That lists, offers and other replies don't give away another employee's requests, beyond a
-  suggestion's counts and what an owner sees. Tests run the server with and without those requests,
-  and compare all that an outsider is sent, but not how long it takes.
-- (6) Surviving crashes and races.
-- (9) That only administrators change accounts, and that of two who shut each other out, one succeeds.
-- (16) That access can be taken away when memory is full, which is tried at 128M on people who have gone
-  to each limit, and after 60,000 tries at logging in and out. The limit on logins, and which elevations
-  a check is saved on, are only tested too.
-- That a role is taken from very many holders, at each of the sizes above.
-- (17) That suggestions go by when elevations ended, on random histories with outages.
-- The rest of suggestions, the report on missing roles, and their limits. On 200 drawn histories in
-  which one role serves up to six systems, the first role saves at least nine tenths of what a role for
-  any one system would.
-- How little risk an offer has. With the effort that an employee gets, it matches trying every
+### Only tested
+- The routes reply with the right JSON, and each can be called only by the right ranks.
+- Lists, offers and other replies don't give away another employee's requests, beyond a suggestion's
+  counts and what an owner sees. Tests run the server with and without those requests, and compare all
+  that an outsider is sent, but not how long it takes.
+- What the service has confirmed survives crashes and races.
+- Only administrators change accounts, and of two who shut each other out, one succeeds.
+- Access can be taken away when memory is full. That's tried at 128M on people who have gone to each
+  limit, and after 60,000 tries at logging in and out. The limit on logins, and which elevations a check
+  is saved on, are only tested too.
+- A role is taken from very many holders, at each of the sizes above.
+- Suggestions go by when elevations ended, which is tried on random histories with outages.
+- The rest of suggestions, the report on missing roles, and their limits are only tested as well. On 200
+  drawn histories in which one role serves up to six systems, the report's first role saves at least
+  nine tenths of what a role for any one system would.
+- An offer has little risk. With the effort that an employee gets, the search matches trying every
   combination on catalogs of 40 roles and 14 actions, and on smaller ones with teams. On large ones it
   stops when that effort runs out, and can miss the best. On five tangled ones, it's held to what it
   finds today.
