@@ -1,6 +1,8 @@
 # Notes
 
 ## Rules that must always hold
+The top of src/rules.stet says where each of these is kept, by its number.
+
 1. An offer covers every action that I asked for, or names those that no role allows.
 2. No role in the basic offer can be removed without losing coverage.
 3. Splitting a request into several small ones never lowers the approval needed for their combined

@@ -1,4 +1,4 @@
-// What the rules in `State.rules` ask of each elevation that a change adds or edits.
+// What the rules in rules.stet ask of each elevation that a change adds or edits.
 import server/saved_state { Tx }
 import ./access { Viewer }
 import ./combined_risk

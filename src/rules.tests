@@ -1,9 +1,10 @@
-// These tests break each rule in `State.rules` on purpose. The routes never do, so nothing else
-// would notice if a rule were weakened or removed.
+// These tests break each rule on purpose, apart from those that are only proved. The routes never
+// do, so nothing else would notice if a rule were weakened or removed.
 import server/members
 import ./consent { Consent }
-import ./elevation { Approval, End, Lease }
+import ./elevation { Approval, Elevation, End, Lease }
 import ./samples { change_by_member, roster }
+import ./state { database }
 
 // Returns the name or the message of the rule that this change breaks, or "" if it breaks none.
 fn rule_broken_in(edit tx: Tx, before: State, after: State) -> Text {
