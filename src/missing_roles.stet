@@ -4,12 +4,15 @@ import json { Json }
 import ./catalog { Catalog, Ratings, Role, rating_of, risk_of }
 import ./cover { Cover }
 import ./elevation { Elevation }
-import ./narrowing { Demand }
+import ./narrowing { Idea, Swap }
 import ./search { Finder }
 
 const effort_per_job = 200_000
-const ideas_tried = 200
 const roles_reported = 20
+
+// How many ideas of each kind are weighed.
+const max_ideas_for_one_or_all = 200
+const max_ideas_for_some = 20
 
 // `avoided_excess` is for adding just this role, and `replaces` has the roles that it would spare.
 pub data MissingRole {
@@ -39,8 +42,8 @@ pub fn outcome_of(catalog: Catalog, finished: Elevation) -> Outcome {
 // `count` elevations had just these needs.
 data Job { needs: List<Text>, count: Int, excess: Int, swaps: List<Swap> }
 
-// A new role that allows all of `must_allow` could replace `roles`, and so avoid `excess`.
-data Swap { roles: List<Text>, must_allow: List<Text>, excess: Int }
+// The swaps of all the jobs, by the sorted names of the roles that they'd replace.
+type SwapsByRoles = Map<List<Text>, List<read Swap>>
 
 pub fn report(all_roles: [Role], ratings: Ratings, past: [Outcome]) -> Report {
   var counts = Map<Outcome, Int>()
@@ -48,13 +51,15 @@ pub fn report(all_roles: [Role], ratings: Ratings, past: [Outcome]) -> Report {
   finder = Finder(all_roles, ratings)
   jobs = counts.map((outcome, count) => replay(finder, outcome, count))
 
-  var tried = Set.of(ideas(jobs))
-  tried.extend(shared_ideas(jobs, ratings))
-  starts = swaps_by_first_action(jobs)
+  by_roles = swaps_by_roles(jobs)
+  var tried = Set.of(ideas_for_one_or_all(jobs, by_roles))
+  tried.extend(ideas_for_some(by_roles, ratings))
+
+  by_first_action = swaps_by_first_action(jobs)
   var missing = tried.keys()
     .map(actions => Set.of(actions))
     .filter(idea => not all_roles.any(role => role.actions.value == idea))
-    .map(idea => weigh(idea, jobs, starts, ratings))
+    .map(idea => weigh(idea, jobs, by_first_action, ratings))
 
   missing.retain(role => role.avoided_excess > 0)
   missing.sort_by(role => (-role.avoided_excess, role.risk))
@@ -91,7 +96,7 @@ fn replay(finder: Finder, outcome: Outcome, count: Int) -> Job {
   var swaps = List<Swap>()
   for at, role in found.roles {
     must_allow = needs.filter(action => cover.alone_allows(found.roles, at, action))
-    swaps.push(Swap { roles: [role.name], must_allow, excess: excess.only_from[at] })
+    swaps.push(Swap { roles: [role.name], must_allow, excess: excess.only_from[at], count })
   }
 
   if found.roles.size > 1 {
@@ -99,77 +104,87 @@ fn replay(finder: Finder, outcome: Outcome, count: Int) -> Job {
       roles: found.roles.map(role => role.name),
       must_allow: needs,
       excess: excess.total,
+      count,
     })
   }
 
   Job { needs, count, excess: excess.total, swaps: swaps.filter(swap => swap.excess > 0) }
 }
 
-// Returns the most promising new roles. Each is either just what one swap takes, or a role of
-// today's that's been cut down to what all the jobs took it for.
-fn ideas(jobs: [Job]) -> List<List<Text>> {
-  var promise = Map<List<Text>, Int>(), cut_down = Map<Text, (Set<Text>, Int)>()
+fn swaps_by_roles(jobs: [Job]) -> SwapsByRoles {
+  var by_roles: SwapsByRoles = Map()
+  for job in jobs {
+    for swap in job.swaps { by_roles.get_or_insert(swap.roles.sorted(), []).push(swap) }
+  }
+
+  by_roles
+}
+
+// Returns the most promising of the roles that would serve one job, or all the jobs that took a
+// role.
+fn ideas_for_one_or_all(jobs: [Job], by_roles: SwapsByRoles) -> List<List<Text>> {
+  var promises = Map<List<Text>, Int>()
   for job in jobs {
     for swap in job.swaps {
-      promise.get_or_insert(swap.must_allow, 0) += swap.excess * job.count
-      [name] = swap.roles else continue
-      edit role = cut_down.get_or_insert(name, (Set(), 0))
-      role.0.extend(swap.must_allow)
-      role.1 += swap.excess * job.count
+      promises.get_or_insert(swap.must_allow, 0) += swap.excess * swap.count
     }
   }
 
-  for _, (actions, excess) in cut_down {
-    edit best = promise.get_or_insert(actions.keys().sorted(), 0)
-    best = max(best, excess)
+  for roles, swaps in by_roles {
+    if roles.size > 1 { continue }
+    cut = narrowing.cut_for_all(swaps)
+    edit promise = promises.get_or_insert(cut.actions, 0)
+    promise = max(promise, cut.promise)
   }
 
-  promise.entry_list()
-    .sorted_by(entry => -entry.value)
-    .first_items(ideas_tried)
-    .map(entry => entry.key)
+  ideas = promises.map((actions, promise) => Idea { actions, promise })
+  most_promising(ideas, max_ideas_for_one_or_all)
 }
 
-// Returns the best of the roles that serve only some of the jobs which took the same roles. One odd
-// job can make a role for all of them as risky as what it would replace.
-fn shared_ideas(jobs: [Job], ratings: Ratings) -> List<List<Text>> {
-  var demands = Map<List<Text>, List<Demand>>()  // By the roles that would be replaced.
-  for job in jobs {
-    for swap in job.swaps {
-      demand = Demand { actions: swap.must_allow, excess: swap.excess, count: job.count }
-      demands.get_or_insert(swap.roles.sorted(), []).push(demand)
-    }
-  }
-
-  var found = List<narrowing.Narrower>()
-  for _, alike in demands { found.append(narrowing.narrower_roles(alike, ratings)) }
-  found.sort_by(role => -role.saving)
-  found.first_items(roles_reported).map(role => role.actions)
+// Returns the most promising of the roles that would serve just some of the jobs that took the same
+// roles.
+fn ideas_for_some(by_roles: SwapsByRoles, ratings: Ratings) -> List<List<Text>> {
+  var ideas = List<Idea>()
+  for _, swaps in by_roles { ideas.append(narrowing.cuts_for_some(swaps, ratings)) }
+  most_promising(ideas, max_ideas_for_some)
 }
 
-// The positions of each job and its swap, by the first action that the swap has to allow. A history
-// may have 200,000 swaps, which are too many to try on every idea.
-type Starts = Map<Text, List<(Size, Size)>>
+fn most_promising(take ideas: List<Idea>, count: Size) -> List<List<Text>> {
+  ideas.sort_by(idea => -idea.promise)
+  ideas.first_items(count).map(idea => idea.actions)
+}
 
-fn swaps_by_first_action(jobs: [Job]) -> Starts {
-  var starts: Starts = Map()
+// The position of a job, and of one of its swaps.
+data SwapPlace { job: Size, swap: Size }
+
+// Where each swap is, by the first action that it has to allow. A history may have 200,000 swaps,
+// which are too many to try on every idea.
+type SwapsByFirstAction = Map<Text, List<SwapPlace>>
+
+fn swaps_by_first_action(jobs: [Job]) -> SwapsByFirstAction {
+  var places: SwapsByFirstAction = Map()
   for job_at, job in jobs {
-    for at, swap in job.swaps {
+    for swap_at, swap in job.swaps {
       first = swap.must_allow.first() else panic("a cover has no spare role")
-      starts.get_or_insert(first, []).push((job_at, at))
+      places.get_or_insert(first, []).push(SwapPlace { job: job_at, swap: swap_at })
     }
   }
 
-  starts
+  places
 }
 
 // All of the idea that a job doesn't need is counted against it, so the saving is never overstated.
-fn weigh(idea: Set<Text>, jobs: [Job], starts: Starts, ratings: Ratings) -> MissingRole {
+fn weigh(
+  idea: Set<Text>,
+  jobs: [Job],
+  by_first_action: SwapsByFirstAction,
+  ratings: Ratings,
+) -> MissingRole {
   var possible = Map<Size, List<Size>>()  // The swaps that the idea allows, by the job.
   for action in idea {
-    for (job_at, at) in starts.get(action) else continue {
-      if jobs[job_at].swaps[at].must_allow.all(needed => idea.has(needed)) {
-        possible.get_or_insert(job_at, []).push(at)
+    for place in by_first_action.get(action) else continue {
+      if jobs[place.job].swaps[place.swap].must_allow.all(needed => idea.has(needed)) {
+        possible.get_or_insert(place.job, []).push(place.swap)
       }
     }
   }
