@@ -1,12 +1,26 @@
 # Just Enough Temporary Access
 
-A help desk service that turns a list of refused actions into a low-risk set of temporary roles.
-It searches the company's role catalog for the roles, suggests the further rights that such jobs
-usually need, and tells administrators which roles the catalog lacks. It's a JSON API over HTTP.
+An employee who hits a permission error tends to ask for full administrator rights. This help desk
+service lets them send in just the actions that they were refused. It searches the company's catalog
+for a low-risk set of roles that allows those, and grants the roles for a few hours. It also learns
+from past jobs, so it can suggest the further rights that such a job usually needs, and it tells
+administrators which roles the catalog lacks. It's a JSON API over HTTP.
 
-An administrator rates each action from 1 to 1,000. A set of roles is as risky as the sum of the
-distinct actions that it allows. A request's **combined risk** also takes in the employee's other
-requests that are waiting, are active, or were granted and ended in the last 24 hours.
+## How it works
+An administrator keeps the **catalog**, which has the company's **actions**, such as `db:write`, and its
+**roles**, each of which allows some actions. Every action is rated from 1 to 1,000, and a set of roles
+is as risky as the sum of the distinct actions that it allows.
+
+An employee who has been refused first asks for an **offer**, which shows the roles that they would get.
+It also has **suggestions**, which are actions that most people went on to need after the same refusal.
+
+They then ask for the roles, and that makes an **elevation**. An elevation is one request for temporary
+roles, from when it's made until it ends. It's `pending` while it waits for a decision, `active` once
+it's granted, and `ended` after that.
+
+Who has to approve it depends on its **combined risk**. That also takes in the employee's other requests
+that are waiting, are active, or were granted and ended in the last 24 hours, so splitting a request
+gains nothing. A pending elevation shows the approval that it's waiting for in `needs`.
 
 | Combined risk | Approver | Lasts | A role drops away if unused for |
 |-|-|-|-|
@@ -14,15 +28,8 @@ requests that are waiting, are active, or were granted and ended in the last 24 
 | 21 to 100 | manager | 4 hours | 1 hour |
 | Over 100 | security | 1 hour | 20 minutes |
 
-Beside its `needs`, a pending request has `counted_with`, which lists the employee's other elevations
-that count toward its combined risk at that moment:
-
-    "counted_with": [{"id": "…", "status": "ended", "reason": "Mend order 17", "roles": [{"name": "db", "risk": 90}]}]
-
-`roles` has each role, held or not, with the figures and order that its elevation shows. The elevation
-with the riskiest single role comes first, and of equals, the one that was asked for last. There are
-at most five, and `counted_more` says how many more there are. Each field is left out if there are
-none. The figures needn't add up to the combined risk, which counts each action once, at today's rating.
+The roles take effect through a **gateway**, which is any system of the company's that asks here
+before it refuses an action. Its **checks** also show which roles are used, and which refusals follow.
 
 An approver can **revoke** someone else's active elevation, which takes its roles from their other
 active ones too. For 24 hours after that, nothing of theirs is automatic, and each `needs` that's
@@ -31,20 +38,6 @@ shown for them has `"after_revocation": true`.
 A **team** can own actions. Anyone outside it then needs the **consent** of one of its owners for a
 role that allows any of them, as well as the approval in the table. `needs.consents` lists the teams
 that are still lacking. Owners can see, deny and revoke the elevations that have their team's actions.
-Unless they're approvers, `counted_with` and `counted_more` leave out the ones that they can't see,
-and someone else's elevation has no `needed_later`, which lists what its employee went on to need.
-
-The roles take effect through a **gateway**, which is any system of the company's that asks here
-before it refuses an action. Its checks also show which roles are used, and which refusals follow.
-A gateway should remember an answer for five minutes at most, and never past its `until`. Only a check
-counts as a use, so one that waits for `until` loses a role that's in constant use. It has to log in
-again after 30 days, however busy it is. An account keeps 20 sessions, so a further login ends the one
-that has gone unused for longest.
-
-The report on **missing roles** looks for narrower roles that many jobs could share, even if other
-jobs took the same broad role for something else. It doesn't always find the very best one, and never
-overstates a saving. Where one role serves several systems, the first that's listed may join two or
-three of them, since that avoids the most in all. Roles for just one often come further down.
 
 ## Running it
 
@@ -52,7 +45,11 @@ three of them, since that avoids the most in all. Roles for just one often come 
     ADMIN_NAME=root ADMIN_PASSWORD='a long password' tmp/main
 
 It listens on `HOST` and `PORT` (127.0.0.1:8080), and keeps its data in the folder `DATA` (data/).
-`ADMIN_NAME` and `ADMIN_PASSWORD` add the first administrator. In another shell:
+`ADMIN_NAME` and `ADMIN_PASSWORD` add the first administrator.
+
+### Asking for access
+Run these examples in turn, in another shell. In the first, an administrator fills the catalog, and Ann
+is granted a role, uses it and gives it back.
 
 ```sh
 call() { curl -s -X "$2" "127.0.0.1:8080$3" -H "Authorization: Bearer $1" --json "${4:-{\}}"; echo; }
@@ -75,8 +72,35 @@ call $ann POST /elevations/$id/end
 call $root GET /missing-roles  # a role of db:write alone would have avoided 5
 ```
 
-Here's a team at work, in the same shell. Payroll's own staff get `pay:read` at once, and Ann waits
-for its owner.
+### Getting a suggestion
+Three people each ask to read the logs, and are then refused an export. So when Ann is refused
+`logs:read`, she's offered `logs:export` before she runs into it.
+
+```sh
+call $root POST /actions '{"actions":[{"action":"logs:read","risk":5},{"action":"logs:export","risk":10}]}'
+call $root PUT /roles/logs '{"actions":["logs:read"]}'
+call $root PUT /roles/logs-all '{"actions":["logs:read","logs:export"]}'
+
+gate=$(login gate)
+for name in bo cy di; do
+  call $root POST /people '{"name":"'$name'","password":"a long password","rank":"employee"}'
+  token=$(login $name)
+  id=$(call $token POST /elevations '{"refused":["logs:read"],"reason":"Trace a fault"}' | field id)
+  call $gate POST /checks '{"employee":"'$name'","action":"logs:export"}'  # not allowed
+  call $token POST /elevations/$id/end
+done
+
+call $ann POST /offers '{"refused":["logs:read"]}'
+```
+
+The `basic` offer in that last reply has the role `logs`, and the `extended` one has `logs-all`, since:
+
+    "suggestions":[{"action":"logs:export","after":"logs:read","people":3,"out_of":3}]
+
+To take the suggestion, Ann would add `"extra":["logs:export"]` to her request.
+
+### Getting a team's consent
+Payroll's own staff get `pay:read` at once, and Ann waits for its owner.
 
 ```sh
 for name in olga pat; do
@@ -97,9 +121,10 @@ call $root PUT /teams/payroll '{"owners":["olga"],"members":[],"actions":["pay:r
 call $(login gate) POST /checks '{"employee":"pat","action":"pay:read"}'  # no longer allowed
 ```
 
-**If the administrators are lost, or one has shut out the rest,** restart the server with an
-`ADMIN_NAME` that no account has, and a new `ADMIN_PASSWORD`. That adds another administrator, who can
-then disable, enable or demote the others. A name that's already in use changes nothing.
+### If the administrators are lost
+If no administrator can log in, or one has shut out the rest, restart the server with an `ADMIN_NAME`
+that no account has, and a new `ADMIN_PASSWORD`. That adds another administrator, who can then disable,
+enable or demote the others. A name that's already in use changes nothing.
 
 ## Routes
 The ranks are `employee`, `manager`, `security`, `admin` and `gateway`. The middle three are
@@ -136,9 +161,38 @@ items ends early, at about 1 MB. An error is `{"error": code, "message": text}`.
 `idempotency-key` header to retry a request safely. Once memory is half full, a reply of over 2,000
 bytes isn't kept, so its repeat gets 409 `already_done`. A long `counted_with` can make it that large.
 
+### What a request is counted with
+Beside its `needs`, a pending request has `counted_with`, which lists the employee's other elevations
+that count toward its combined risk at that moment:
+
+    "counted_with": [{"id": "…", "status": "ended", "reason": "Mend order 17", "roles": [{"name": "db", "risk": 90}]}]
+
+`roles` has each role, held or not, with the figures and order that its elevation shows. The elevation
+with the riskiest single role comes first, and of equals, the one that was asked for last. There are
+at most five, and `counted_more` says how many more there are. Each field is left out if there are
+none. The figures needn't add up to the combined risk, which counts each action once, at today's rating.
+
+### What an owner doesn't see
+For an owner who isn't an approver, `counted_with` and `counted_more` leave out the elevations that they
+can't see. Someone else's elevation also has no `needed_later`, which lists what its employee went on to need.
+
+### Writing a gateway
+A gateway should remember an answer for five minutes at most, and never past its `until`. Only a check
+counts as a use, so one that waits for `until` loses a role that's in constant use. It has to log in
+again after 30 days, however busy it is.
+
+### Sessions
+An account keeps 20 sessions, so a further login ends the one that has gone unused for longest.
+
 An account may log in 1,000 times in ten minutes, counted from the first, and change its password as
 often. It then gets 429 `too_many` until the ten minutes are up, and its sessions go on working. A call
 with a wrong password doesn't count, so nobody can bring that on without the right one.
+
+### The report on missing roles
+The report looks for narrower roles that many jobs could share, even if other jobs took the same broad
+role for something else. It doesn't always find the very best one, and never overstates a saving. Where
+one role serves several systems, the first that's listed may join two or three of them, since that
+avoids the most in all. Roles for just one often come further down.
 
 ## A role with very many holders
 Removing a role, changing it or changing a team takes the role from everyone at once. That rewrites
