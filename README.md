@@ -173,8 +173,9 @@ at most five, and `counted_more` says how many more there are. Each field is lef
 none. The figures needn't add up to the combined risk, which counts each action once, at today's rating.
 
 ### What an owner doesn't see
-For an owner who isn't an approver, `counted_with` and `counted_more` leave out the elevations that they
-can't see. Someone else's elevation also has no `needed_later`, which lists what its employee went on to need.
+An owner who isn't an approver is shown the same as one, with two exceptions. `counted_with` and
+`counted_more` leave out the elevations that they can't open, so those may not explain the whole combined
+risk. And someone else's elevation has no `needed_later`, which lists what its employee went on to need.
 
 ### Writing a gateway
 A gateway should remember an answer for five minutes at most, and never past its `until`. Only a check
