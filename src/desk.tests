@@ -157,6 +157,11 @@ fn missing(plain: Map<Text, PlainTeam>, asked: PlainRequest, roles: [Text]) -> L
   })
 }
 
+fn works(step: fn() fails error.Error) -> Bool {
+  step() catch error.Error { status: 404 | 409, .. } { return false }
+  true
+}
+
 test "Ann holds just what a plain version of the teams and consents allows" (turns: List<Turn>) {
   var state = State { catalog: catalog_of("a b bc cd") }
   var now = Moment.epoch(), plain = Map<Text, PlainTeam>()
@@ -242,9 +247,4 @@ test "Ann holds just what a plain version of the teams and consents allows" (tur
       expect (row.status() is :pending) == pending.has(at)
     }
   }
-}
-
-fn works(step: fn() fails error.Error) -> Bool {
-  step() catch error.Error { status: 404 | 409, .. } { return false }
-  true
 }

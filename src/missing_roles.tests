@@ -95,6 +95,12 @@ test "the 200 most promising roles are tried" {
   expect best.avoided_excess == if decoys == 199 { 394 } else { 200 }
 }
 
+fn draw_from(edit rng: random.Rng, choices: [Text], count: Int) -> List<Text> {
+  var shuffled = copy choices
+  rng.shuffle(edit shuffled)
+  shuffled.first_items(count).sorted()
+}
+
 // Draws up to six systems, and jobs that each keep to one. A few more span two, or are unrelated.
 fn draw_systems(edit rng: random.Rng, edit rated: Ratings) -> (List<List<Text>>, List<List<Text>>) {
   systems = List.filled_by(1 + rng.below(6), system => {
@@ -122,10 +128,9 @@ fn draw_systems(edit rng: random.Rng, edit rated: Ratings) -> (List<List<Text>>,
   (systems, jobs)
 }
 
-fn draw_from(edit rng: random.Rng, choices: [Text], count: Int) -> List<Text> {
-  var shuffled = copy choices
-  rng.shuffle(edit shuffled)
-  shuffled.first_items(count).sorted()
+fn excess_with(added: [Text], all_roles: [Role], rated: Ratings, jobs: [List<Text>]) -> Int {
+  new = Role { name: "new", version: "new", actions: Frozen.of(Set.of(added)) }
+  total_excess(all_roles + [new], rated, jobs)
 }
 
 // The search can miss the very best, so the seeds are fixed, and it may fall short by a tenth.
@@ -142,9 +147,4 @@ test "the first role is about as good as one for any system that a broad role se
   if found.missing_roles.first() is some(first) {
     expect saving <= found.excess - excess_with(first.actions, broad, rated, jobs)
   }
-}
-
-fn excess_with(added: [Text], all_roles: [Role], rated: Ratings, jobs: [List<Text>]) -> Int {
-  new = Role { name: "new", version: "new", actions: Frozen.of(Set.of(added)) }
-  total_excess(all_roles + [new], rated, jobs)
 }

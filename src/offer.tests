@@ -74,6 +74,10 @@ test "an offer from a catalog that's too tangled to finish is no riskier than it
   expect risk_of(stocked.ratings, actions_allowed_by(found.roles)) <= limit
 }
 
+fn sparse_bits(edit rng: random.Rng) -> Int {
+  rng.below(1 << action_count) & rng.below(1 << action_count)
+}
+
 test "no combination is better than the offer, if each consent counts as 20" (seed: u64) {
   var rng = random.new(seed), stocked = Catalog(), teams = Teams(), closed = List<Int>()
   risks = List.filled_by(action_count, _ => Rating(1 + rng.below(30)))
@@ -95,10 +99,6 @@ test "no combination is better than the offer, if each consent counts as 20" (se
   consents = closed.count(owned => actions_in(owned).any(action => allowed.has(action)))
   expect (risk_of(stocked.ratings, allowed) + 20 * consents, Int(found.roles.size))
     == best_possible(roles, risks, wanted, closed)
-}
-
-fn sparse_bits(edit rng: random.Rng) -> Int {
-  rng.below(1 << action_count) & rng.below(1 << action_count)
 }
 
 test "consents that every cover needs don't change the offer from a tangled catalog" {

@@ -17,6 +17,29 @@ pub fn padding(mark: Str, count: Size, size: Size) -> Text {
   List.filled_by(count, i => "{mark}:{i}:".pad_end(size, 'x')).join(" ")
 }
 
+// Reading replies.
+
+pub fn path_of(shown: Reply) -> Text { "/elevations/{shown.text_at("id")}" }
+
+pub fn moment_at(reply: Reply, field: Str) -> Moment {
+  time.parse(reply.text_at(field)) else panic("it isn't a time")
+}
+
+// Returns the path of each item of a list, as in "roles.0" and "roles.1".
+pub fn items_of(reply: Reply, list: Str) -> List<Text> {
+  List.filled_by(Size(reply.int_at("{list}.size")), i => "{list}.{i}")
+}
+
+// Returns this field of each item of a list.
+pub fn fields_of(reply: Reply, list: Str, field: Str) -> List<Text> {
+  items_of(reply, list).map(item => reply.text_at("{item}.{field}"))
+}
+
+// Says how an elevation or one of its roles ended, as in "revoked by sam".
+pub fn ending(shown: Reply, field: Str = "ended") -> Text {
+  "{shown.text_at("{field}.why")} by {shown.text_at("{field}.by")}"
+}
+
 // Accounts. Ann's password is "ann password", and so on.
 
 pub fn try_login(name: Str) -> Reply {
@@ -101,27 +124,4 @@ pub fn restart_and_need(gate: TestClient, person: TestClient, needs: Str) -> Rep
   for action in needs.words() { expect not is_allowed(gate, person.name, action) }
 
   person.post("{path}/end", "")
-}
-
-// Reading replies.
-
-pub fn path_of(shown: Reply) -> Text { "/elevations/{shown.text_at("id")}" }
-
-pub fn moment_at(reply: Reply, field: Str) -> Moment {
-  time.parse(reply.text_at(field)) else panic("it isn't a time")
-}
-
-// Returns the path of each item of a list, as in "roles.0" and "roles.1".
-pub fn items_of(reply: Reply, list: Str) -> List<Text> {
-  List.filled_by(Size(reply.int_at("{list}.size")), i => "{list}.{i}")
-}
-
-// Returns this field of each item of a list.
-pub fn fields_of(reply: Reply, list: Str, field: Str) -> List<Text> {
-  items_of(reply, list).map(item => reply.text_at("{item}.{field}"))
-}
-
-// Says how an elevation or one of its roles ended, as in "revoked by sam".
-pub fn ending(shown: Reply, field: Str = "ended") -> Text {
-  "{shown.text_at("{field}.why")} by {shown.text_at("{field}.by")}"
 }
